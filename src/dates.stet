@@ -1,0 +1,142 @@
+// Reads the dates that are typed under a name, such as "1802-1870" or "b. c. 1802".
+
+pub type Year = Int where 0 <= it <= 9999
+
+pub table Event | noun: Str | verb: Str {
+  birth         | "birth"   | "Born"
+  death         | "death"   | "Died"
+}
+
+pub type Precision = exact | about | before | after
+
+// `text` is the date as it was typed, without a "b." or a "d." in front of it.
+pub data Date { event: Event, text: Text, year: Year, precision: Precision }
+
+// The years that a date allows, including both ends. A missing end is open.
+pub data Span { earliest: Int?, latest: Int? }
+
+// `margin` is how far off a year with "about" may be. Someone who was born "before March 1800" may
+// have been born in 1800, so "before" and "after" include their own year.
+pub fn Date.span(self, margin: Year) -> Span {
+  match @precision {
+    :exact => Span { earliest: @year, latest: @year }
+    :about => Span { earliest: @year - margin, latest: @year + margin }
+    :before => Span { earliest: none, latest: @year }
+    :after => Span { earliest: @year, latest: none }
+  }
+}
+
+table event_of(word: Str) -> Event? {
+  "b" or "born" or "*"        => :birth
+  "d" or "died" or "+" or "†" => :death
+  else                        => none
+}
+
+table precision_of(word: Str) -> Precision? {
+  "c" or "ca" or "circa" or "abt" or "about" or "~" => :about
+  "bef" or "before" or "<" => :before
+  "aft" or "after" or ">"  => :after
+  else                     => none
+}
+
+const months: List<Text> = [
+  "january", "february", "march", "april", "may", "june", "july", "august", "september", "october",
+  "november", "december",
+]
+
+// A run of letters, a run of digits or one symbol, in lower case, with its bytes in the text.
+type Token { word: Text, start: Int, end: Int }
+
+fn tokens_of(text: Str) -> List<Token> {
+  var tokens = List<Token>(), start = 0
+  for char in text.chars {
+    end = start + char.utf8_size()
+    word = if char is '–' | '—' { "-" } else { "{char.lower_ascii()}" }
+    if edit tokens.last() is some(last) and last.end == start and is_same_kind(last.word, word) {
+      last.word += word
+      last.end = end
+    } else if char is not ' ' | '.' | ',' | ';' | '(' | ')' {
+      tokens.push(Token { word, start, end })
+    }
+
+    start = end
+  }
+
+  tokens
+}
+
+fn is_same_kind(a: Str, b: Str) -> Bool {
+  (a[0].is_digit() and b[0].is_digit()) or (a[0].is_letter() and b[0].is_letter())
+}
+
+fn number_of(token: Token, digits: Int) -> Year? {
+  if token.word.size != digits { return none }
+  Year.of(try token.word.parse_digits(10))
+}
+
+fn is_day_or_month(token: Token) -> Bool {
+  if token.word.parse_digits(10) is some(number) {
+    return token.word.size <= 2 and 1 <= number <= 31
+  }
+
+  token.word == "/" or (token.word.size >= 3 and months.any(month => month.starts_with(token.word)))
+}
+
+// Reads one date, such as "abt 3 May 1802". There are no dates in "?" or in nothing at all.
+fn read_date(text: Str, tokens: [Token], event: Event) -> List<Date>? {
+  if tokens.all(token => token.word == "?") { return [] }
+  var rest = tokens, precision = Precision.exact
+  if precision_of(rest[0].word) is some(written) {
+    precision = written
+    rest = rest[1..]
+  } else if rest[rest.size - 1].word == "?" {
+    precision = :about
+    rest = rest[..rest.size - 1]
+  }
+
+  year = try number_of(try rest.last(), 4)
+  if not rest[..rest.size - 1].all(is_day_or_month) { return none }
+  [Date { event, text: text[tokens[0].start..tokens[tokens.size - 1].end], year, precision }]
+}
+
+// Reads dates that each follow a word for their event, as in "b. 1802 d. 1870".
+fn read_labeled(text: Str, tokens: [Token]) -> List<Date>? {
+  var dates = List<Date>(), rest = tokens
+  while rest.first() is some(label) {
+    size = rest[1..].find_where(token => event_of(token.word) is not none) else rest.size - 1
+    var date = rest[1..size + 1]
+    if date.last()?.word == "-" and size + 1 < rest.size { date = date[..size - 1] }
+    if date.is_empty() { return none }
+    dates.append(try read_date(text, date, try event_of(label.word)))
+    rest = rest[size + 1..]
+  }
+
+  dates
+}
+
+// Reads the two sides of a dash. In "1802-70" the death is in the next year that ends in 70.
+fn read_life(text: Str, left: [Token], right: [Token]) -> List<Date>? {
+  if left.is_empty() and right.is_empty() { return none }
+  births = try read_date(text, left, :birth)
+  if births is [birth] and right is [short] and number_of(short, 2) is some(ending) {
+    year = try Year.of(birth.year + (ending - birth.year).floor_mod(100))
+    return births
+      + [Date { event: :death, text: "{birth.text}-{short.word}", year, precision: :exact }]
+  }
+
+  births + try read_date(text, right, :death)
+}
+
+// Returns none unless the whole text is dates. A year by itself is a birth.
+pub fn parse(text: Str) -> List<Date>? {
+  tokens = tokens_of(text)
+  first = try tokens.first()
+  if event_of(first.word) is not none { return read_labeled(text, tokens) }
+  dash = tokens.find_where(token => token.word == "-") else return read_date(text, tokens, :birth)
+  read_life(text, tokens[..dash], tokens[dash + 1..])
+}
+
+// Whether the text has something in it that looks like a year.
+pub fn mentions_year(text: Str) -> Bool {
+  tokens_of(text).any(token => token.word.size >= 3 and token.word[0].is_digit())
+}

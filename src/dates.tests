@@ -1,0 +1,62 @@
+fn summary(text: Str) -> Text {
+  dates = parse(text) else return "not dates"
+  dates.map(date => "{date.event.name} {date.precision.name} {date.year} '{date.text}'").join(", ")
+}
+
+test summary {
+  "1802-1870"           => "birth exact 1802 '1802', death exact 1870 '1870'"
+  "(1802 – 1870)"       => "birth exact 1802 '1802', death exact 1870 '1870'"
+  "b. 1802, d. 1870"    => "birth exact 1802 '1802', death exact 1870 '1870'"
+  "b.1802 - d.1870"     => "birth exact 1802 '1802', death exact 1870 '1870'"
+  "*1802 †1870"         => "birth exact 1802 '1802', death exact 1870 '1870'"
+  "1802"                => "birth exact 1802 '1802'"
+  "1802-"               => "birth exact 1802 '1802'"
+  "1802-?"              => "birth exact 1802 '1802'"
+  "-1870"               => "death exact 1870 '1870'"
+  "?-1870"              => "death exact 1870 '1870'"
+  "?-?"                 => ""
+  "1802-70"             => "birth exact 1802 '1802', death exact 1870 '1802-70'"
+  "1890-05"             => "birth exact 1890 '1890', death exact 1905 '1890-05'"
+  "c.1802-aft. 1870"    => "birth about 1802 'c.1802', death after 1870 'aft. 1870'"
+  "1802?-1870"          => "birth about 1802 '1802?', death exact 1870 '1870'"
+  "Died bef 3 May 1870" => "death before 1870 'bef 3 May 1870'"
+  "b. 3/5/1802"         => "birth exact 1802 '3/5/1802'"
+  "1870-1802"           => "birth exact 1870 '1870', death exact 1802 '1802'"
+}
+
+test "anything else isn't guessed at" {
+  text = each(
+    "",
+    "-",
+    "May",
+    "D.",
+    "d. young",
+    "m. 1825",
+    "18O2-1870",
+    "180-1870",
+    "18020",
+    "1750/1",
+    "b. 1802 or 1803",
+    "1802-1870-1900",
+    "b. 1802-1805",
+    "9999-01",
+    "c.",
+  )
+  expect parse(text) is none
+}
+
+test "a date allows the years that its wording does" {
+  spans = ["1800", "c. 1800", "bef. 1800", "aft. 1800"]
+    .flat_map(text => parse(text) else [])
+    .map(date => date.span(3))
+  expect spans == [
+    Span { earliest: 1800, latest: 1800 },
+    Span { earliest: 1797, latest: 1803 },
+    Span { earliest: none, latest: 1800 },
+    Span { earliest: 1800, latest: none },
+  ]
+}
+
+test "any text can be tried" (text: Text) {
+  for date in parse(text) else [] { expect mentions_year(date.text) }
+}
