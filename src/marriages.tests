@@ -1,0 +1,34 @@
+import ./grid { Sheet, scan }
+
+fn couples(text: Str) -> Text {
+  chart = scan([Sheet { file: "a", text }])
+  var found = List<Finding>()
+  shown = find(chart, edit found).map(marriage => {
+    names = marriage.partners.map(partner => {
+      name = split_numbers(chart.words(partner.piece) else "").name
+      if partner.number is some(number) { "{name}#{number}" } else { name }
+    })
+
+    names.join("+") + if marriage.remark is some(id) { " {chart.words(id) else ""}" } else { "" }
+  })
+
+  (shown + found.map(finding => "{finding.kind.name} {finding.place}")).join(", ")
+}
+
+test couples {
+  "John = Mary   Tom     = Sue"         => "John+Mary, Tom+Sue"
+  "Mary = John = Ann"                   => "Mary+John, John+Ann"
+  "Tom = Mary = John = Ann"             => "Tom+Mary, Mary+John, John+Ann"
+  "Mary (1) = John = (2) Ann"           => "Mary#1+John, John+Ann#2"
+  "(1) Mary = John = Ann (2)"           => "Mary#1+John, John+Ann#2"
+  "Mary  (1)  = John =2 Ann"            => "Mary#1+John, John+Ann#2"
+  "Mary = (1) John (2) = Ann"           => "Mary+John#1, John#2+Ann"
+  "John (2) = (1) Mary"                 => "John#2+Mary#1"
+  "John = (2) Mary = (2) Bob"           => "John+Mary#2, Mary#2+Bob#2"
+  "John = (1) Mary = (2) Ann"           => "John+Mary#1, John+Ann#2, note a:1:17"
+  "Ann (2) = Mary (1) = John"           => "Ann#2+John, Mary#1+John, note a:1:9"
+  "Sue (1) = John = (2) Mary = (3) Ann" => "Sue#1+John, John+Mary#2, John+Ann#3, note a:1:27"
+  "John = Mary\n  m. 1825"              => "John+Mary m. 1825"
+  "John = | Mary"                       => "John, unclear a:1:6"
+  "=== The Ashbys ===\n=========="      => ""
+}
