@@ -1,4 +1,5 @@
 // Reads the dates that are typed under a name, such as "1802-1870" or "b. c. 1802".
+import unicode
 
 pub type Year = Int where 0 <= it <= 9999
 
@@ -139,4 +140,55 @@ pub fn parse(text: Str) -> List<Date>? {
 // Whether the text has something in it that looks like a year.
 pub fn mentions_year(text: Str) -> Bool {
   tokens_of(text).any(token => token.word.size >= 3 and token.word[0].is_digit())
+}
+
+// Whether the text was probably meant as a birth or a death, as "18O2-1870" is. In
+// "D. Ashby 1798" the letter is an initial.
+pub fn looks_like_dates(text: Str) -> Bool {
+  first = tokens_of(text).first() else return false
+  (word, rest) = text.cut(' ')
+  if first.word.size == 1 and is_capitalized(word) and is_capitalized(rest else "") { return false }
+  is_marked = event_of(first.word) is not none or precision_of(first.word) is not none
+  mentions_year(text) and (is_marked or first.word[0].is_digit() or first.word is "-" | "?")
+}
+
+// Dates, and the other words that were typed on the same line.
+pub data Split { dates: List<Date>, other: Text }
+
+// Enough for "born about 3 May 1802 - died about 9 June 1870". It keeps a line of prose cheap.
+const max_date_words = 12
+
+pub fn is_capitalized(text: Str) -> Bool { text.first_chars(1).char_list().any(unicode.is_upper) }
+
+// Splits a line such as "John Ashby (1798-1870)". The dates have to follow a capitalized word or a
+// question mark, so "John D. 1798" is a birth, and "Mary m. 1825" has no dates.
+pub fn split_after_name(text: Str) -> Split {
+  words = text.split(' ').list()
+  for at in max(words.size - max_date_words, 1)..words.size {
+    if is_capitalized(words[at]) or not ends_name(words[at - 1]) { continue }
+    if parse(words[at..].join(" ")) is some(dates) and not dates.is_empty() {
+      return Split { dates, other: words[..at].join(" ").trim_suffix(",") }
+    }
+  }
+
+  Split { dates: [], other: text }
+}
+
+fn ends_name(word: Str) -> Bool {
+  word == "?" or (word.char_list().any(unicode.is_upper) and not word.bytes.any(b => b.is_digit()))
+}
+
+// Splits a line such as "b. 1802 in Leeds". Nothing else may follow the dates, since a word such as
+// "approx" would change what they mean. And "1851 Census" isn't a birth.
+pub fn split_before_place(text: Str) -> Split? {
+  if parse(text) is some(dates) { return Split { dates, other: "" } }
+  words = text.split(' ').list()
+  for at in 1..min(words.size, max_date_words + 1) {
+    is_place = words[at] is "in" | "at" or is_capitalized(words[at])
+    (front, other) = (words[..at].join(" "), words[at..].join(" "))
+    if not is_place or mentions_year(other) or front.to_int() is not none { continue }
+    if parse(front) is some(dates) and not dates.is_empty() { return Split { dates, other } }
+  }
+
+  none
 }

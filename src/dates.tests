@@ -60,3 +60,24 @@ test "a date allows the years that its wording does" {
 test "any text can be tried" (text: Text) {
   for date in parse(text) else [] { expect mentions_year(date.text) }
 }
+
+fn shown(split: Split?) -> Text {
+  some(found) = split else return "none"
+  "{found.dates.map(date => "{date.event.name} {date.year}").join(" ")}|{found.other}"
+}
+
+test "dates can follow a name" {
+  expect shown(split_after_name("John Ashby (1798-1870)")) == "birth 1798 death 1870|John Ashby"
+  expect shown(split_after_name("John, d. 1870")) == "death 1870|John"
+  expect shown(split_after_name("John D. 1798")) == "birth 1798|John D."
+  expect shown(split_after_name("Mary May 1802")) == "birth 1802|Mary May"
+  expect shown(split_after_name("Mary ?")) == "|Mary ?"
+  expect shown(split_after_name("Mary m. 1825")) == "|Mary m. 1825"
+  expect shown(split_after_name("Mary 18O2 - 1870")) == "|Mary 18O2 - 1870"
+}
+
+test "a place can follow dates" {
+  expect shown(split_before_place("b. 3 May 1802 in Leeds")) == "birth 1802|in Leeds"
+  expect shown(split_before_place("1802-70 York")) == "birth 1802 death 1870|York"
+  expect split_before_place(each("b. 1802 approx", "1851 Census", "b. 1802 Leeds d. 1870")) is none
+}

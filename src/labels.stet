@@ -1,0 +1,110 @@
+// Gathers the words on a chart into labels: a name, with the dates and remarks that are under it.
+import ./dates
+import ./findings { Finding, Place }
+import ./grid { Grid }
+import ./marriages { Marriage }
+
+pub data WrittenDate { date: dates.Date, place: Place }
+
+// One appearance of a person on a chart, or else a title or some other stray text.
+pub data Label {
+  pieces: List<Int> = [],  // from the top down
+  name_piece: Int? = none,
+  name: Text = "",
+  dates: List<WrittenDate> = [],
+  remarks: List<Text> = [],
+  // These only matter if the label turns out to be a person.
+  doubts: List<Finding> = [],
+}
+
+pub data Labels { all: List<Label> = [], of_piece: Map<Int, Int> = Map() }
+
+fn Label.add_row(edit self, piece: Int, text: Str, place: Place) {
+  @pieces.push(piece)
+  if text.is_empty() { return }
+  is_unknown_name = @name_piece is none and text == "?"
+  if not is_unknown_name and dates.split_before_place(text) is some(split) {
+    @dates.append(split.dates.map(date => WrittenDate { date, place }))
+    if not split.other.is_empty() { @remarks.push(split.other) }
+    return
+  }
+
+  is_unread = dates.looks_like_dates(text)
+  is_name_open = @dates.is_empty() and @remarks.is_empty()
+  continues_name = is_name_open and dates.is_capitalized(text) and not dates.mentions_year(text)
+  if is_unread {
+    @remarks.push(text)
+    @doubt_dates(text, place)
+  } else if @name_piece is none or continues_name {
+    split = dates.split_after_name(text)
+    @name = "{@name} {split.other}".trim()
+    @name_piece = @name_piece else piece
+    @dates.append(split.dates.map(date => WrittenDate { date, place }))
+    if dates.mentions_year(split.other) { @doubt_dates(text, place) }
+  } else {
+    @remarks.push(text)
+  }
+}
+
+fn Label.doubt_dates(edit self, text: Str, place: Place) {
+  message = "The dates in \"{text}\" couldn't be read, so they weren't used."
+  @doubts.push(Finding { kind: :unclear, place, message })
+}
+
+// Whether a piece could be someone's name, as opposed to dates.
+fn could_be_name(grid: Grid, id: Int) -> Bool {
+  grid.words(id) is some(text) and not dates.looks_like_dates(marriages.split_numbers(text).name)
+}
+
+// Text that lies over an equals sign or over several names is a heading, and not part of a name.
+fn is_heading(grid: Grid, id: Int) -> Bool {
+  below = grid.below(id)
+  below.any(lower => grid.pieces[lower].shape is :equals)
+    or below.count(lower => could_be_name(grid, lower)) > 1
+}
+
+// The labels directly above a piece that it may be part of.
+fn Labels.above(self, grid: Grid, id: Int, spouses: Set<Int>) -> List<Int> {
+  var uppers = grid.above(id)
+  if could_be_name(grid, id) {
+    if uppers.any(upper => grid.stroke(upper)?.down == :reaches) { return [] }
+    uppers.retain(upper => not is_heading(grid, upper))
+  }
+
+  var labels = uppers.filter_map(upper => @of_piece.get(upper))
+  labels.dedup()
+  if spouses.has(id) {
+    labels.retain(label => not @all[label].pieces.any(piece => spouses.has(piece)))
+  }
+
+  labels
+}
+
+// Text belongs to the label that it's directly under. Under two, it belongs to neither.
+pub fn gather(grid: Grid, couples: [Marriage], edit findings: List<Finding>) -> Labels {
+  spouses = Set.of(couples.flat_map(marriage => marriage.partners.map(partner => partner.piece)))
+  remarks = Set.of(couples.filter_map(marriage => marriage.remark))
+  var labels = Labels {}
+  for id in 0..grid.pieces.size {
+    typed = grid.words(id) else continue
+    is_spouse = spouses.has(id)
+    if not is_spouse and (remarks.has(id) or marriages.lone_number(grid, id) is not none) {
+      continue
+    }
+
+    uppers = labels.above(grid, id, spouses)
+    if uppers.size > 1 and not is_spouse and not could_be_name(grid, id) {
+      message = "\"{typed}\" is under more than one name, so it wasn't used."
+      findings.push(Finding { kind: :unclear, place: grid.place(id), message })
+      continue
+    }
+
+    label = if uppers is [only] { only } else { labels.all.size }
+    if label == labels.all.size { labels.all.push(Label {}) }
+    text = if is_spouse { marriages.split_numbers(typed).name } else { typed.text() }
+    labels.all[label].add_row(id, text, grid.place(id))
+    labels.of_piece[id] = label
+  }
+
+  labels
+}

@@ -1,0 +1,44 @@
+import ./grid { Sheet, scan }
+
+fn labels_in(text: Str) -> Text {
+  chart = scan([Sheet { file: "a", text }])
+  var found = List<Finding>()
+  couples = marriages.find(chart, edit found)
+  labels = gather(chart, couples, edit found).all
+  shown = labels.map(label => {
+    years = label.dates.map(written => "{written.date.event.noun} {written.date.text}")
+    ([label.name] + years + label.remarks.map(remark => "<{remark}>")).join(" ")
+  })
+
+  found.append(labels.flat_map(label => label.doubts))
+  (shown + found.map(finding => "{finding.kind.name} {finding.place}")).join("; ")
+}
+
+test "dates and remarks go with the name that they're under" {
+  chart = """
+    The Ashbys of Leeds
+      John       = (1) Mary Hale (b. 1802)
+      Ashby      |     d. 1830 in York
+      farmer     |
+    1798-1870    |
+    """
+  expect labels_in(chart)
+    == "The Ashbys of Leeds; John Ashby birth 1798 death 1870 <farmer>; "
+      + "Mary Hale birth 1802 death 1830 <in York>"
+}
+
+test labels_in {
+  "John Henry Ashby\nb. 1798  d. 1870" => "John Henry Ashby birth 1798 death 1870"
+  "John     Mary\nAshby  = Hale"       => "John Ashby; Mary Hale"
+  "D. Ashby 1798"                      => "D. Ashby birth 1798"
+  "Al = Bo\nCy = Di"                   => "Al; Bo; Cy; Di"
+  "Al = ?\n  m. 1825"                  => "Al; ?"
+  "Al  (1)  = Bo"                      => "Al; Bo"
+  "Al\n\n1800"                         => "Al;  birth 1800"
+  "Al\n  1800"                         => "Al;  birth 1800"
+  "Al  |\n Robert"                     => "Al; Robert"
+  "Al\nemigrated 1850"                 => "Al <emigrated 1850>"
+  "Al = Bo\n1800-1870"                 => "Al; Bo; unclear a:2:1"
+  "Al\n18O2-1870"                      => "Al <18O2-1870>; unclear a:2:1"
+  "Al 18O2-1870"                       => "Al 18O2-1870; unclear a:1:1"
+}
