@@ -1,0 +1,186 @@
+// Follows the strokes of each line, to find what it hangs from and which names it reaches.
+import graph
+import ./grid { Arm, Grid, Stroke }
+import ./labels { Labels }
+import ./marriages { Marriage }
+
+// What a line hangs from: the equals sign of a marriage, or the label of one parent.
+pub type Source = marriage(Int) | label(Int)
+
+pub data Line {
+  strokes: List<Int> = [],
+  sources: List<Source> = [],
+  children: List<Int> = [],    // labels
+  loose_ends: List<Int> = [],  // strokes
+  // Whether a part that's missing might have led up to a couple.
+  is_cut: Bool = false,
+}
+
+// Each crossing has the two lines that meet there without a `+`. They may or may not be joined.
+pub data Drawing { lines: List<Line>, crossings: List<(Int, Int)> }
+
+table are_linked(one: Arm, other: Arm) -> Bool {
+  :closed  | _        => false
+  _        | :closed  => false
+  :reaches | _        => true
+  _        | :reaches => true
+  :turns   | :turns   => true
+  _        | _        => false
+}
+
+fn is_level(stroke: Stroke) -> Bool { stroke is :dash | :underscore }
+
+type Tracer {
+  grid: read Grid,
+  labels: read Labels,
+  marriages: [Marriage],
+  marriage_at: Map<Int, Int>,  // by the piece of its sign
+}
+
+// The piece that covers the cell so many rows down and columns right of a stroke.
+fn Tracer.near(self, id: Int, down: Int, right: Int) -> Int? {
+  piece = @grid.pieces[id]
+  @grid.within(piece.row + down, piece.start + right, piece.end + right).first()
+}
+
+// The stroke that a stroke is linked to, one cell away.
+fn Tracer.link(self, id: Int, down: Int, right: Int) -> Int? {
+  next = try @near(id, down, right)
+  (from, to) = (try @grid.stroke(id), try @grid.stroke(next))
+  is_linked = match (down, right) {
+    (1, _) => are_linked(from.down, to.up)
+    (-1, _) => are_linked(from.up, to.down)
+    (_, 1) => are_linked(from.right, to.left)
+    else => are_linked(from.left, to.right)
+  }
+
+  if is_linked { next } else { none }
+}
+
+// An underscore lies on the baseline, so its end touches the top of a `|` diagonally below it.
+fn Tracer.underscores_over(self, id: Int) -> List<Int> {
+  if @grid.stroke(id) != :upright or @near(id, -1, 0) is not none { return [] }
+  [-1, 1]
+    .filter_map(right => @near(id, -1, right))
+    .filter(upper => @grid.stroke(upper) == :underscore)
+}
+
+// The marriage whose sign is straight above a stroke, with nothing between them but the couple's
+// own dates.
+fn Tracer.marriage_over(self, id: Int) -> Int? {
+  var up = -1, passed = List<Int>()
+  while @near(id, up, 0) is some(piece) and @grid.words(piece) is not none {
+    if @labels.of_piece.get(piece) is some(label) { passed.push(label) }
+    up -= 1
+  }
+
+  marriage = try @marriage_at.get(try @near(id, up, 0))
+  spouses = @marriages[marriage].partners.map(partner => @labels.of_piece[partner.piece])
+  if passed.all(label => spouses.has(label)) { marriage } else { none }
+}
+
+// Only a stroke that points up hangs from a name. A corner or a dash may just be passing below it.
+fn Tracer.source_of(self, id: Int, stroke: Stroke) -> Source? {
+  if stroke.up == :closed { return none }
+  if @marriage_over(id) is some(marriage) { return :marriage(marriage) }
+  if stroke.up != :reaches { return none }
+  :label(try @labels.of_piece.get(try @near(id, -1, 0)))
+}
+
+// A line reaches a child by coming down on the top of the child's label.
+fn Tracer.child_of(self, id: Int, stroke: Stroke) -> Int? {
+  if stroke.down is :closed | :accepts { return none }
+  piece = try @near(id, 1, 0)
+  label = try @labels.of_piece.get(piece)
+  if @labels.all[label].pieces[0] == piece { label } else { none }
+}
+
+// Whether a level line stops here, and goes on after a gap of a column or two.
+fn Tracer.is_broken_at(self, id: Int) -> Bool {
+  [-1, 1].any(step => {
+    next = @grid.beside(id, step) else return false
+    distance = (@grid.pieces[next].start - @grid.pieces[id].start).abs()
+    2 <= distance <= 3 and @grid.stroke(next) is some(stroke) and is_level(stroke)
+  })
+}
+
+// All that one stroke touches.
+type Contacts {
+  id: Int,
+  stroke: Stroke,
+  up: Int?,
+  down: Int?,
+  sides: List<Int>,
+  source: Source?,
+  child: Int?,
+}
+
+fn Tracer.contacts(self, id: Int) -> Contacts? {
+  stroke = try @grid.stroke(id)
+  Contacts {
+    id,
+    stroke,
+    up: @link(id, -1, 0),
+    down: @link(id, 1, 0),
+    sides: [-1, 1].filter_map(right => @link(id, 0, right)) + @underscores_over(id),
+    source: @source_of(id, stroke),
+    child: @child_of(id, stroke),
+  }
+}
+
+fn Contacts.goes_up(self) -> Bool { @up is not none or @source is not none }
+fn Contacts.goes_down(self) -> Bool { @down is not none or @child is not none }
+
+// Whether the upright and the level parts of this cell could belong to two lines. That's so where
+// they cross without a `+`, and where a dash runs directly under an equals sign.
+fn Contacts.is_crossing(self) -> Bool {
+  if is_level(@stroke) and @source is not none { return true }
+  @stroke != :plus and @sides.size == 2 and @goes_up() and @goes_down()
+}
+
+// A level line may overhang its last child, but any other stroke has to lead somewhere.
+fn Contacts.is_loose(self) -> Bool {
+  not is_level(@stroke) and [@goes_up(), @goes_down()].count(goes => goes) + @sides.size < 2
+}
+
+// Each piece is two nodes, so that one line can go up and down through it, and another across.
+fn upright_node(id: Int) -> Int { 2 * id }
+fn level_node(id: Int) -> Int { 2 * id + 1 }
+
+pub fn trace_lines(grid: Grid, labels: Labels, marriages: [Marriage]) -> Drawing {
+  var marriage_at = Map<Int, Int>()
+  for index, marriage in marriages { marriage_at[marriage.sign] = index }
+  tracer = Tracer { grid, labels, marriages, marriage_at }
+
+  var nodes = graph.UnionFind.new(), strokes = List<Contacts>()
+  for id in 0..grid.pieces.size {
+    contacts = tracer.contacts(id) else continue
+    if contacts.down is some(lower) { _ = nodes.union(upright_node(id), upright_node(lower)) }
+    for side in contacts.sides { _ = nodes.union(level_node(id), level_node(side)) }
+    if not contacts.is_crossing() { _ = nodes.union(upright_node(id), level_node(id)) }
+    strokes.push(contacts)
+  }
+
+  var drawing = Drawing { lines: [], crossings: [] }, line_of_root = Map<Int, Int>()
+  for contacts in strokes {
+    id = contacts.id
+    [upright, level] = [upright_node(id), level_node(id)].map(node => {
+      line_of_root.get_or_insert(nodes.find(node), line_of_root.size)
+    }) else panic("there are two nodes")
+
+    drawing.lines.grow_to(line_of_root.size, Line {})
+    if upright != level { drawing.crossings.push((upright, level)) }
+    if contacts.source is some(source) { drawing.lines[upright].sources.push(source) }
+    if contacts.child is some(child) { drawing.lines[upright].children.push(child) }
+
+    edit line = drawing.lines[level]
+    line.strokes.push(id)
+    is_broken = is_level(contacts.stroke) and tracer.is_broken_at(id)
+    if is_broken or contacts.is_loose() {
+      line.loose_ends.push(id)
+      if is_broken or not contacts.goes_up() { line.is_cut = true }
+    }
+  }
+
+  drawing
+}
