@@ -55,7 +55,7 @@ pub type Shape = words(Text) | equals | stroke(Stroke)
 // A piece covers the columns `start..end` of its row. A stroke covers one.
 pub data Piece { row: Int, start: Int, end: Int, shape: Shape }
 
-type Row { file: Text, line: Int, first_piece: Int, end_piece: Int }
+type Row { file: Text, line: Int, page: Int, first_piece: Int, end_piece: Int }
 
 // All the sheets, one below another with an empty row between them. Pieces are in reading order,
 // and a piece's id is its position in that order.
@@ -64,6 +64,11 @@ pub type Grid { pub readonly pieces: List<Piece>, rows: List<Row> }
 pub fn Grid.place(self, id: Int) -> Place {
   piece = @pieces[id]
   Place { file: @rows[piece.row].file, line: @rows[piece.row].line, column: piece.start + 1 }
+}
+
+// A key that sorts pieces from left to right, a page at a time.
+pub fn Grid.across_pages(self, id: Int) -> (Int, Int) {
+  (@rows[@pieces[id].row].page, @pieces[id].start)
 }
 
 // The pieces of a row that cover any of the columns `start..end`.
@@ -228,11 +233,15 @@ fn pieces_of(rows: [TypedRow], index: Int) -> List<Piece> {
 
 // A form feed begins a new page, which no line can run onto.
 pub fn scan(sheets: [Sheet], tab_width: TabWidth = 8) -> Grid {
-  var typed = List<TypedRow>()
+  var typed = List<TypedRow>(), page_starts = List<Int>()
   for sheet in sheets {
     for index, line in sheet.text.replace("\r\n", "\n").replace("\r", "\n").lines() {
       for page, part in line.split('\u{c}').list() {
-        if page > 0 or index == 0 { typed.push(typed_row(sheet.file, index + 1, "", tab_width)) }
+        if page > 0 or index == 0 {
+          page_starts.push(typed.size)
+          typed.push(typed_row(sheet.file, index + 1, "", tab_width))
+        }
+
         typed.push(typed_row(sheet.file, index + 1, part, tab_width))
       }
     }
@@ -242,7 +251,14 @@ pub fn scan(sheets: [Sheet], tab_width: TabWidth = 8) -> Grid {
   for index, row in typed {
     first_piece = grid.pieces.size
     grid.pieces.append(pieces_of(typed, index))
-    grid.rows.push(Row { file: row.file, line: row.line, first_piece, end_piece: grid.pieces.size })
+    page = page_starts.partition_point(start => start <= index)
+    grid.rows.push(Row {
+      file: row.file,
+      line: row.line,
+      page,
+      first_piece,
+      end_piece: grid.pieces.size,
+    })
   }
 
   grid

@@ -16,6 +16,14 @@ pub data Line {
   is_cut: Bool = false,
 }
 
+pub fn Line.absorb(edit self, other: Line) {
+  @strokes.extend(other.strokes)
+  @sources.extend(other.sources)
+  @children.extend(other.children)
+  @loose_ends.extend(other.loose_ends)
+  @is_cut = @is_cut or other.is_cut
+}
+
 // Each crossing has the two lines that meet there without a `+`. They may or may not be joined.
 pub data Drawing { lines: List<Line>, crossings: List<(Int, Int)> }
 

@@ -1,0 +1,35 @@
+// Puts traced lines together into descents: each is all of one line, from parents to children.
+import graph
+import ./lines { Drawing, Line }
+
+// Whether a line has parents of its own, or would have if it were whole.
+fn is_fed(line: Line) -> Bool { not line.sources.is_empty() or line.is_cut }
+
+// `--|--` is typed both where two lines cross, and where a bar hangs from an upright. So lines that
+// would otherwise hang from nothing are joined to the line that they cross, if there's just one.
+pub fn settle(drawing: Drawing) -> List<Line> {
+  var joined = graph.UnionFind.new()
+  for (a, b) in drawing.crossings {
+    if not is_fed(drawing.lines[a]) and not is_fed(drawing.lines[b]) { _ = joined.union(a, b) }
+  }
+
+  var feeders = Map<Int, Set<Int>>()
+  for (a, b) in drawing.crossings {
+    for (fed, other) in [(a, b), (b, a)] {
+      if is_fed(drawing.lines[fed]) and not is_fed(drawing.lines[other]) {
+        _ = feeders.get_or_insert(joined.find(other), Set()).add(fed)
+      }
+    }
+  }
+
+  for line, candidates in feeders {
+    if candidates.keys() is [only] { _ = joined.union(line, only) }
+  }
+
+  var descents = Map<Int, Line>()
+  for index, line in drawing.lines {
+    descents.get_or_insert(joined.find(index), Line {}).absorb(line)
+  }
+
+  descents.values().filter(line => not line.strokes.is_empty())
+}

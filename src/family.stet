@@ -1,0 +1,242 @@
+// Works out the people on the charts, their marriages, and whose child each one is.
+import ./descents
+import ./findings { Finding, Kind, Place }
+import ./grid { Grid }
+import ./labels { Label, Labels, WrittenDate }
+import ./lines { Line, Source }
+import ./marriages { Marriage }
+
+pub data Person {
+  name: Text,
+  places: List<Place>,
+  dates: List<WrittenDate>,
+  remarks: List<Text>,
+  parents: Int? = none,      // a family
+  families: List<Int> = [],  // those that this person is a parent in
+}
+
+// A married couple, or a parent whose partner isn't on the charts.
+pub data Family {
+  parents: List<Int>,
+  is_marriage: Bool,
+  place: Place,
+  remarks: List<Text> = [],
+  children: List<Int> = [],
+}
+
+pub data Tree {
+  people: List<Person> = [],
+  families: List<Family> = [],
+  findings: List<Finding> = [],
+}
+
+// `reaching` has a family for each line that reaches a child.
+fn sole_family(reaching: [Int]) -> Int? {
+  // A child is only given to a family whose line reaches it, and only if no other family's does.
+  claim if result is some(family) {
+    reaching.has(family) and reaching.all(other => other == family)
+  }
+
+  // If just one family's lines reach the child, it's given to that family.
+  claim if reaching.size > 0 and reaching.all(other => other == reaching[0]) { result is not none }
+
+  first = try reaching.first()
+  if reaching.all(other => other == first) { first } else { none }
+}
+
+// The names of a family's parents, as in "John and Mary".
+pub fn Tree.parent_names(self, family: Int) -> Text {
+  @families[family].parents.map(parent => @people[parent].name).join(" and ")
+}
+
+type Builder {
+  grid: read Grid,
+  labels: read Labels,
+  marriages: [Marriage],
+  tree: Tree = Tree {},
+  person_of_label: Map<Int, Int> = Map(),
+  family_of_parents: Map<List<Int>, Int> = Map(),
+}
+
+fn Builder.report(edit self, kind: Kind, place: Place, message: Str, details: [Text] = []) {
+  @tree.findings.push(Finding { kind, place, message, details })
+}
+
+fn Builder.label_place(self, label: Label) -> Place {
+  @grid.place(label.name_piece else label.pieces[0])
+}
+
+fn Builder.spouse_labels(self, marriage: Marriage) -> List<Int> {
+  marriage.partners.map(partner => @labels.of_piece[partner.piece])
+}
+
+// A label is a person if it's connected to anyone, or has dates under its name.
+fn Builder.add_people(edit self, descents: [Line]) {
+  var connected = Set.of(@marriages.flat_map(marriage => @spouse_labels(marriage)))
+  for line in descents {
+    connected.extend(line.children)
+    for source in line.sources {
+      if source is :label(label) { _ = connected.add(label) }
+    }
+  }
+
+  for index, label in @labels.all {
+    place = @label_place(label)
+    if connected.has(index) {
+      @add_person(index)
+    } else if label.name_piece is none and not label.dates.is_empty() {
+      @report(:unclear, place, "These dates aren't under a name, so they weren't used.")
+    } else if label.dates.any(written => written.place.line > place.line) {
+      @add_person(index)
+      @report(:note, place, "No line or equals sign reaches {label.name}.")
+    } else {
+      typed = label.pieces.filter_map(piece => @grid.words(piece)).join(" / ")
+      @report(:note, place, "\"{typed}\" isn't joined to anything, so it wasn't read as a person.")
+    }
+  }
+}
+
+fn Builder.add_person(edit self, index: Int) {
+  label = @labels.all[index]
+  @person_of_label[index] = @tree.people.size
+  @tree.people.push(Person {
+    name: if label.name.is_empty() { "?" } else { label.name },
+    places: [@label_place(label)],
+    dates: label.dates,
+    remarks: label.remarks,
+  })
+
+  @tree.findings.extend(label.doubts)
+}
+
+// Returns the family that a line from this source belongs to, and adds it if it's new.
+fn Builder.family_of(edit self, source: Source) -> Int {
+  (labels, place) = match source {
+    :marriage(index) => (@spouse_labels(@marriages[index]), @grid.place(@marriages[index].sign))
+    :label(index) => (List.filled(1, index), @label_place(@labels.all[index]))
+  }
+
+  var parents = labels.map(label => @person_of_label[label])
+  parents.dedup()
+  is_marriage = source is :marriage(_)
+
+  // Each sign with a name missing is a marriage to a different unknown spouse.
+  if parents.size == 2 or not is_marriage {
+    family = @family_of_parents.get_or_insert(parents.sorted(), @tree.families.size)
+    if family < @tree.families.size { return family }
+  }
+
+  for parent in parents { @tree.people[parent].families.push(@tree.families.size) }
+  @tree.families.push(Family { parents, is_marriage, place })
+  @tree.families.size - 1
+}
+
+fn Builder.add_marriages(edit self) -> List<Int> {
+  var families = List<Int>()
+  for index, marriage in @marriages {
+    family = @family_of(:marriage(index))
+    if marriage.remark is some(piece) and @grid.words(piece) is some(remark) {
+      @tree.families[family].remarks.push_unique(remark)
+    }
+
+    families.push(family)
+  }
+
+  families
+}
+
+fn Builder.describe(self, family: Int) -> Text {
+  "{@tree.parent_names(family)}, at {@tree.families[family].place}"
+}
+
+fn Builder.check_line(edit self, line: Line, families: [Int]) {
+  if families.is_empty() and line.children.is_empty() { return }  // It's a border or a rule.
+  for stroke in line.loose_ends {
+    @report(
+      :unclear,
+      @grid.place(stroke),
+      "This line stops without reaching a name or another line.",
+    )
+  }
+
+  place = @grid.place(line.strokes[0])
+  children = line.children.map(child => {
+    "{@tree.people[@person_of_label[child]].name}, at {@label_place(@labels.all[child])}"
+  })
+
+  if families.is_empty() {
+    @report(
+      :unclear,
+      place,
+      "This line hangs from nobody, so these people have no parents:",
+      children,
+    )
+  } else if families.size > 1 {
+    message = "This line hangs from more than one couple, so its children weren't given to any:"
+    @report(:unclear, place, message, families.map(family => @describe(family)))
+  } else if children.is_empty() and line.loose_ends.is_empty() {
+    @report(:unclear, place, "This line doesn't come down on any name.")
+  }
+}
+
+fn Builder.add_children(edit self, descents: [Line], marriage_families: [Int]) {
+  var reaching = Map<Int, List<Int>>(), contested = Set<Int>()
+  for line in descents {
+    var families = Set<Int>()
+    for source in line.sources {
+      _ = families.add(
+        if source is :marriage(index) { marriage_families[index] } else { @family_of(source) }
+      )
+    }
+
+    @check_line(line, families.keys())
+    rivals = families.keys()
+    for label in line.children.sorted_by(
+      child => @grid.across_pages(@labels.all[child].pieces[0])
+    ) {
+      child = @person_of_label[label]
+      reaching.get_or_insert(child, []).extend(rivals.first_items(2))  // Two are enough to refuse.
+      if rivals.size > 1 { _ = contested.add(child) }
+    }
+  }
+
+  for child, families in reaching {
+    if sole_family(families) is some(family) {
+      @tree.people[child].parents = family
+      @tree.families[family].children.push(child)
+    } else if not families.is_empty() and not contested.has(child) {
+      person = @tree.people[child]
+      message = "{person.name} hangs from more than one couple, and wasn't given to any:"
+      @report(:contradiction, person.places[0], message, families.map(family => @describe(family)))
+    }
+  }
+}
+
+// Reports what's drawn clearly, but probably isn't what the typist meant.
+fn Builder.check_families(edit self) {
+  for family in copy @tree.families {
+    parents = family.parents.map(parent => @tree.people[parent])
+    if parents is [one, other] and one.parents is not none and one.parents == other.parents {
+      message = "{one.name} and {other.name} are married, but hang from the same parents."
+      @report(:unclear, family.place, message)
+    } else if parents is [parent] and not family.is_marriage and parent.families.size > 1 {
+      message = "A line hangs from {parent.name} and not from an equals sign, so its children's "
+        + "other parent is unknown."
+      @report(:note, family.place, message)
+    }
+  }
+}
+
+pub fn recover(grid: Grid) -> Tree {
+  var findings = List<Finding>()
+  couples = marriages.find(grid, edit findings)
+  names = labels.gather(grid, couples, edit findings)
+  whole_lines = descents.settle(lines.trace_lines(grid, names, couples))
+
+  var builder = Builder { grid, labels: names, marriages: couples, tree: Tree { findings } }
+  builder.add_people(whole_lines)
+  marriage_families = builder.add_marriages()
+  builder.add_children(whole_lines, marriage_families)
+  builder.check_families()
+  builder.tree
+}

@@ -1,0 +1,91 @@
+import ./grid { Sheet, scan }
+
+fn tree_of(texts: [Str]) -> Tree {
+  recover(scan(List.filled_by(texts.size, at => Sheet { file: "{at + 1}", text: texts[at] })))
+}
+
+// Shows each family with its children, and then the kind and place of each finding.
+fn families_in(texts: [Str]) -> Text {
+  tree = tree_of(texts)
+  shown = tree.families.map(family => {
+    parents = family.parents.map(parent => tree.people[parent].name).join("=")
+    ([parents + ":"] + family.children.map(child => tree.people[child].name)).join(" ")
+  })
+
+  (shown + tree.findings.map(finding => "{finding.kind.name} {finding.place}")).join("; ")
+}
+
+test "a child belongs to the couple whose line reaches it, and not to the one above it" {
+  chart = """
+    Mary (1) = John = (2) Ann
+             |      |
+             +------|-------+-----+
+                    |       |     |
+       +------------+       Tom   |
+       |                          Sue
+       Ben
+    """
+  expect families_in([chart]) == "Mary=John: Tom Sue; John=Ann: Ben"
+}
+
+test "a bar hangs from the upright that crosses it, if nothing else feeds it" {
+  chart = each(
+    "   Al = Bo\n      |\n -----|-----\n |    |    |\n Cy   Di   Ed",
+    "   Al = Bo\n      |\n -----------\n |    |    |\n Cy   Di   Ed",
+    "   Al = Bo\n -----------\n |    |    |\n Cy   Di   Ed",
+    "   Al = Bo\n  ____|____\n |    |    |\n Cy   Di   Ed",
+    "   Al = Bo\n ┌────┼────┐\n Cy   Di   Ed",
+  )
+  expect families_in([chart]) == "Al=Bo: Cy Di Ed"
+}
+
+test "a bar that crosses two couples' lines, or has lost its own, is given to neither" {
+  two = """
+    Abe = Bo  Cy = Di
+        |        |
+    +---|--------|---+
+    Ed  Fy       Gi  Hu
+    """
+  expect families_in([two]) == "Abe=Bo: Fy; Cy=Di: Gi; unclear 1:3:1"
+  missed = """
+    Al = Bo  Cy = Di
+        |       |
+        +-------|----+
+                Ed   Flo
+    """
+  expect families_in([missed]) == "Al=Bo:; Cy=Di: Ed; unclear 1:2:5; unclear 1:2:5"
+}
+
+test "a line that runs directly under another couple's equals sign isn't theirs" {
+  expect families_in(["Al = Bo  Cy = Di\n   +-------------+\n                 Ed"])
+    == "Al=Bo: Ed; Cy=Di:"
+}
+
+test "a child that two couples' lines reach is given to neither" {
+  expect families_in(["Al = Bo  Cy = Di\n   +---+----+\n       Ed"])
+    == "Al=Bo:; Cy=Di:; unclear 1:2:4"
+  expect families_in(["Al = Bo = Di\n   |    |\n   Edmund"])
+    == "Al=Bo:; Bo=Di:; contradiction 1:3:4"
+}
+
+test "a line from one spouse's name doesn't make the other a parent" {
+  expect families_in(["Al = Bo\n     |\n     Cy"]) == "Al=Bo:; Bo: Cy; note 1:1:6"
+  expect families_in(["Bo\n1800\n|\nCy"]) == "Bo: Cy"
+}
+
+test "people who share a name stay apart" {
+  tree = tree_of(["John = Mary\n     |\n  +--+--+\n John  John = Mary", "John = Mary"])
+  expect tree.people.size == 7 and tree.families.size == 3
+}
+
+test "text that's joined to nothing is reported" {
+  expect families_in(["+-------+\n| Title |\n+-------+"]) == "note 1:2:3"
+  expect families_in(["1800-1870"]) == "unclear 1:1:1"
+  expect tree_of(["Ashbys 1750-1900"]).people.is_empty()
+  expect tree_of(["John\n1800-1870"]).people.size == 1
+  expect families_in(["Al = Bo\n   |\n-------\n Cy"]) == "Al=Bo:; note 1:4:2; unclear 1:2:4"
+}
+
+test "a marriage between siblings is questioned" {
+  expect families_in(["Al = Bo\n+--+---+\nCy  =  Di"]) == "Al=Bo: Cy Di; Cy=Di:; unclear 1:3:5"
+}
