@@ -22,6 +22,14 @@ pub data Family {
   place: Place,
   remarks: List<Text> = [],
   children: List<Int> = [],
+  ordinal: Ordinal? = none,
+}
+
+// Says that a marriage was this person's first, second and so on.
+pub data Ordinal { person: Int, number: Int }
+
+pub fn Family.number_for(self, person: Int) -> Int? {
+  if @ordinal?.person == person { @ordinal?.number } else { none }
 }
 
 pub data Tree {
@@ -145,6 +153,49 @@ fn Builder.add_marriages(edit self) -> List<Int> {
   families
 }
 
+// "John = (2) Ann" is John's second marriage. In "Mary = (1) John (2) = Ann" the numbers can only
+// be John's too, since he alone married twice. Typists differ on "John (2) = (1) Ann", so that
+// isn't used.
+fn Builder.ordinal(self, marriage: Marriage) -> Ordinal? {
+  [left, right] = marriage.partners else return none
+  if left.number is not none and right.number is not none { return none }
+  number = try (left.number else right.number)
+  people = @spouse_labels(marriage).map(label => @person_of_label[label])
+  (near, far) = if left.number is none { (people[1], people[0]) } else { (people[0], people[1]) }
+  is_own = @tree.people[near].families.size > 1 and @tree.people[far].families.size == 1
+  Ordinal { person: if is_own { near } else { far }, number }
+}
+
+// Puts each person's marriages in order. Those without a number fill the gaps, in chart order.
+fn Builder.order_marriages(edit self, marriage_families: [Int]) {
+  for index, marriage in @marriages {
+    if @ordinal(marriage) is some(ordinal) {
+      @tree.families[marriage_families[index]].ordinal = ordinal
+    }
+  }
+
+  for index in 0..@tree.people.size {
+    person = @tree.people[index]
+    var taken = Set<Int>(), positions = Map<Int, Int>(), free = 1
+    for family in person.families {
+      number = @tree.families[family].number_for(index) else continue
+      positions[family] = number
+      if not taken.add(number) {
+        message = "{person.name} has more than one marriage numbered ({number})."
+        @report(:contradiction, @tree.families[family].place, message)
+      }
+    }
+
+    for family in person.families {
+      if positions.has(family) { continue }
+      while not taken.add(free) { free += 1 }
+      positions[family] = free
+    }
+
+    @tree.people[index].families.sort_by(family => positions[family])
+  }
+}
+
 fn Builder.describe(self, family: Int) -> Text {
   "{@tree.parent_names(family)}, at {@tree.families[family].place}"
 }
@@ -236,6 +287,7 @@ pub fn recover(grid: Grid) -> Tree {
   var builder = Builder { grid, labels: names, marriages: couples, tree: Tree { findings } }
   builder.add_people(whole_lines)
   marriage_families = builder.add_marriages()
+  builder.order_marriages(marriage_families)
   builder.add_children(whole_lines, marriage_families)
   builder.check_families()
   builder.tree

@@ -89,3 +89,27 @@ test "text that's joined to nothing is reported" {
 test "a marriage between siblings is questioned" {
   expect families_in(["Al = Bo\n+--+---+\nCy  =  Di"]) == "Al=Bo: Cy Di; Cy=Di:; unclear 1:3:5"
 }
+
+// John's wives in order, each with the number that his marriage to her has.
+fn wives_in(text: Str) -> Text {
+  tree = tree_of([text])
+  john = tree.people.find_where(person => person.name == "John") else panic("John is on the chart")
+  wives = tree.people[john].families.map(index => {
+    family = tree.families[index]
+    wife = family.parents.first_where(parent => parent != john) else panic("he has a wife")
+    "{tree.people[wife].name} {family.number_for(john) else 0}"
+  })
+
+  (wives + tree.findings.map(finding => finding.kind.name.text())).join(", ")
+}
+
+test wives_in {
+  "Ann = John = Mary"               => "Ann 0, Mary 0"
+  "Ann (2) = John = (1) Mary"       => "Mary 1, Ann 2"
+  "Ann = (2) John (1) = Mary"       => "Mary 1, Ann 2"
+  "Ann (2) = John = Mary"           => "Mary 0, Ann 2"
+  "John = (2) Ann = (1) Mary"       => "Mary 1, Ann 2, note"
+  "Ann (1) = John = (2) Mary = Bob" => "Ann 1, Mary 2"
+  "John (2) = (1) Ann"              => "Ann 0"
+  "Ann (1) = John = (1) Mary"       => "Ann 1, Mary 1, contradiction"
+}

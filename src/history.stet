@@ -22,7 +22,8 @@ fn Writer.write_family(edit self, person: Int, index: Int) {
   family = @tree.families[index]
   spouse = family.parents.first_where(parent => parent != person)
   name = if spouse is some(other) { @cite(other) } else { "someone unknown" }
-  words: List<Text> = [if family.is_marriage { "Married {name}" } else { "With {name}" }]
+  ordinal = if family.number_for(person) is some(number) { "({number}) " } else { "" }
+  words: List<Text> = [if family.is_marriage { "Married {ordinal}{name}" } else { "With {name}" }]
   @line(3, (words + family.remarks).join(", "))
   for child in family.children { @line(5, "Child: {@cite(child)}") }
 }
