@@ -31,5 +31,5 @@ pub fn settle(drawing: Drawing) -> List<Line> {
     descents.get_or_insert(joined.find(index), Line {}).absorb(line)
   }
 
-  descents.values().filter(line => not line.strokes.is_empty())
+  descents.values().filter(line => not line.pieces.is_empty())
 }

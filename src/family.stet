@@ -1,4 +1,5 @@
 // Works out the people on the charts, their marriages, and whose child each one is.
+import ./continuations
 import ./descents
 import ./findings { Finding, Kind, Place }
 import ./grid { Grid }
@@ -201,7 +202,8 @@ fn Builder.describe(self, family: Int) -> Text {
 }
 
 fn Builder.check_line(edit self, line: Line, families: [Int]) {
-  if families.is_empty() and line.children.is_empty() { return }  // It's a border or a rule.
+  // It's a border or a rule.
+  if families.is_empty() and line.children.is_empty() and line.stubs.is_empty() { return }
   for stroke in line.loose_ends {
     @report(
       :unclear,
@@ -210,12 +212,12 @@ fn Builder.check_line(edit self, line: Line, families: [Int]) {
     )
   }
 
-  place = @grid.place(line.strokes[0])
+  place = @grid.place(line.pieces[0])
   children = line.children.map(child => {
     "{@tree.people[@person_of_label[child]].name}, at {@label_place(@labels.all[child])}"
   })
 
-  if families.is_empty() {
+  if families.is_empty() and not children.is_empty() {
     @report(
       :unclear,
       place,
@@ -225,7 +227,7 @@ fn Builder.check_line(edit self, line: Line, families: [Int]) {
   } else if families.size > 1 {
     message = "This line hangs from more than one couple, so its children weren't given to any:"
     @report(:unclear, place, message, families.map(family => @describe(family)))
-  } else if children.is_empty() and line.loose_ends.is_empty() {
+  } else if children.is_empty() and line.loose_ends.is_empty() and not line.is_unfinished {
     @report(:unclear, place, "This line doesn't come down on any name.")
   }
 }
@@ -282,7 +284,8 @@ pub fn recover(grid: Grid) -> Tree {
   var findings = List<Finding>()
   couples = marriages.find(grid, edit findings)
   names = labels.gather(grid, couples, edit findings)
-  whole_lines = descents.settle(lines.trace_lines(grid, names, couples))
+  drawing = lines.trace_lines(grid, names, couples)
+  whole_lines = descents.settle(continuations.join(grid, names.stubs, drawing, edit findings))
 
   var builder = Builder { grid, labels: names, marriages: couples, tree: Tree { findings } }
   builder.add_people(whole_lines)

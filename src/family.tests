@@ -113,3 +113,47 @@ test wives_in {
   "John (2) = (1) Ann"              => "Ann 0"
   "Ann (1) = John = (1) Mary"       => "Ann 1, Mary 1, contradiction"
 }
+
+test "a stub continues a line on another sheet, whichever sheet comes first" {
+  upper = each("Al = Bo\n   |\n  (A) see sheet 2", "Al = Bo\n  [A]", "Al = Bo\n   +---> (A)")
+  lower = each(
+    "from sheet 1\n  (A)\n   |\n+--+--+\nCy    Di",
+    "  (A)\n-------\n|     |\nCy    Di",
+    "(A)--+---+\n     Cy  Di",
+    "  (A)\n   |\n---|---\n|     |\nCy    Di",
+  )
+  expect families_in(if each(true, false) { [upper[..], lower] } else { [lower[..], upper] })
+    == "Al=Bo: Cy Di"
+}
+
+test "each letter goes to its own couple, and a bar can run over several sheets" {
+  sheets = [
+    "Al = Bo = Cy\n   |    |\n  (B)   +---(A)\n        Di",
+    "(A)--+--(C)    (B)\n     Ed         |\n                Flo",
+    "(C)--+\n     Gus",
+  ]
+  expect families_in(sheets) == "Al=Bo: Flo; Bo=Cy: Di Ed Gus"
+}
+
+test "a letter that's typed once, or three times, isn't followed" {
+  expect families_in(["Al = Bo\n   |\n  (A)"]) == "Al=Bo:; unclear 1:3:3"
+  expect families_in(["Al = Bo\n  (A)", "Cy = Di\n  (A)", "(A)\n |\n Ed"])
+    == "Al=Bo:; Cy=Di:; unclear 1:2:3; unclear 3:2:2"
+}
+
+test "a line whose sheet is missing isn't given to a couple that it crosses" {
+  chart = """
+    (A)  Al = Bo
+     |      |
+     +------|----+
+            Cy   Di
+    """
+  expect families_in([chart]) == "Al=Bo: Cy; unclear 1:1:1; unclear 1:2:2"
+  expect families_in(["  Al = Bo\n     |\n(A)--|---+\n     Cy  Di"])
+    == "Al=Bo: Cy; unclear 1:3:1; unclear 1:3:4"
+}
+
+test "a stub that joins two couples' lines gives their children to neither" {
+  expect families_in(["Al = Bo\n  (A)", "Cy = Di\n   +--(A)\n   Ed"])
+    == "Al=Bo:; Cy=Di:; unclear 2:2:4"
+}

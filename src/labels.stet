@@ -2,6 +2,7 @@
 import ./dates
 import ./findings { Finding, Place }
 import ./grid { Grid }
+import ./marks { Stub }
 import ./marriages { Marriage }
 
 pub data WrittenDate { date: dates.Date, place: Place }
@@ -17,7 +18,8 @@ pub data Label {
   doubts: List<Finding> = [],
 }
 
-pub data Labels { all: List<Label> = [], of_piece: Map<Int, Int> = Map() }
+// `of_piece` and `stubs` are by piece.
+pub data Labels { all: List<Label> = [], of_piece: Map<Int, Int> = Map(), stubs: Map<Int, Stub> }
 
 fn Label.add_row(edit self, piece: Int, text: Str, place: Place) {
   @pieces.push(piece)
@@ -84,7 +86,7 @@ fn Labels.above(self, grid: Grid, id: Int, spouses: Set<Int>) -> List<Int> {
 pub fn gather(grid: Grid, couples: [Marriage], edit findings: List<Finding>) -> Labels {
   spouses = Set.of(couples.flat_map(marriage => marriage.partners.map(partner => partner.piece)))
   remarks = Set.of(couples.filter_map(marriage => marriage.remark))
-  var labels = Labels {}
+  var labels = Labels { stubs: marks.find_stubs(grid, spouses) }
   for id in 0..grid.pieces.size {
     typed = grid.words(id) else continue
     is_spouse = spouses.has(id)
@@ -92,6 +94,7 @@ pub fn gather(grid: Grid, couples: [Marriage], edit findings: List<Finding>) -> 
       continue
     }
 
+    if labels.stubs.has(id) or (marks.is_caption(typed) and not is_spouse) { continue }
     uppers = labels.above(grid, id, spouses)
     if uppers.size > 1 and not is_spouse and not could_be_name(grid, id) {
       message = "\"{typed}\" is under more than one name, so it wasn't used."

@@ -2,26 +2,32 @@
 import graph
 import ./grid { Arm, Grid, Stroke }
 import ./labels { Labels }
+import ./marks
 import ./marriages { Marriage }
 
 // What a line hangs from: the equals sign of a marriage, or the label of one parent.
 pub type Source = marriage(Int) | label(Int)
 
 pub data Line {
-  strokes: List<Int> = [],
+  pieces: List<Int> = [],  // strokes and stubs
+  stubs: List<Int> = [],
   sources: List<Source> = [],
   children: List<Int> = [],    // labels
   loose_ends: List<Int> = [],  // strokes
   // Whether a part that's missing might have led up to a couple.
   is_cut: Bool = false,
+  // Whether it has a stub that couldn't be followed.
+  is_unfinished: Bool = false,
 }
 
 pub fn Line.absorb(edit self, other: Line) {
-  @strokes.extend(other.strokes)
+  @pieces.extend(other.pieces)
+  @stubs.extend(other.stubs)
   @sources.extend(other.sources)
   @children.extend(other.children)
   @loose_ends.extend(other.loose_ends)
   @is_cut = @is_cut or other.is_cut
+  @is_unfinished = @is_unfinished or other.is_unfinished
 }
 
 // Each crossing has the two lines that meet there without a `+`. They may or may not be joined.
@@ -51,10 +57,20 @@ fn Tracer.near(self, id: Int, down: Int, right: Int) -> Int? {
   @grid.within(piece.row + down, piece.start + right, piece.end + right).first()
 }
 
-// The stroke that a stroke is linked to, one cell away.
+// The stroke or the stub that a stroke is linked to, one cell away.
 fn Tracer.link(self, id: Int, down: Int, right: Int) -> Int? {
+  from = try @grid.stroke(id)
+  if right != 0 and @grid.beside(id, right) is some(next) and @labels.stubs.has(next) {
+    return if marks.stroke_beside(@grid, next, -right) == id { next } else { none }
+  }
+
   next = try @near(id, down, right)
-  (from, to) = (try @grid.stroke(id), try @grid.stroke(next))
+  to = if @labels.stubs.get(next) is some(stub) {
+    if stub.position == :top { Stroke.upright } else { Stroke.plus }
+  } else {
+    try @grid.stroke(next)
+  }
+
   is_linked = match (down, right) {
     (1, _) => are_linked(from.down, to.up)
     (-1, _) => are_linked(from.up, to.down)
@@ -163,11 +179,16 @@ pub fn trace_lines(grid: Grid, labels: Labels, marriages: [Marriage]) -> Drawing
   var nodes = graph.UnionFind.new(), strokes = List<Contacts>()
   for id in 0..grid.pieces.size {
     contacts = tracer.contacts(id) else continue
-    if contacts.down is some(lower) { _ = nodes.union(upright_node(id), upright_node(lower)) }
+    for near in [contacts.up, contacts.down] {
+      if near is some(other) { _ = nodes.union(upright_node(id), upright_node(other)) }
+    }
+
     for side in contacts.sides { _ = nodes.union(level_node(id), level_node(side)) }
     if not contacts.is_crossing() { _ = nodes.union(upright_node(id), level_node(id)) }
     strokes.push(contacts)
   }
+
+  for id, _ in labels.stubs { _ = nodes.union(upright_node(id), level_node(id)) }
 
   var drawing = Drawing { lines: [], crossings: [] }, line_of_root = Map<Int, Int>()
   for contacts in strokes {
@@ -182,11 +203,22 @@ pub fn trace_lines(grid: Grid, labels: Labels, marriages: [Marriage]) -> Drawing
     if contacts.child is some(child) { drawing.lines[upright].children.push(child) }
 
     edit line = drawing.lines[level]
-    line.strokes.push(id)
+    line.pieces.push(id)
     is_broken = is_level(contacts.stroke) and tracer.is_broken_at(id)
     if is_broken or contacts.is_loose() {
       line.loose_ends.push(id)
       if is_broken or not contacts.goes_up() { line.is_cut = true }
+    }
+  }
+
+  for id, _ in labels.stubs {
+    index = line_of_root.get_or_insert(nodes.find(level_node(id)), line_of_root.size)
+    drawing.lines.grow_to(line_of_root.size, Line {})
+    edit line = drawing.lines[index]
+    line.pieces.push(id)
+    line.stubs.push(id)
+    for upper in grid.above(id) {
+      if marriage_at.get(upper) is some(marriage) { line.sources.push(:marriage(marriage)) }
     }
   }
 

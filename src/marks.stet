@@ -1,0 +1,95 @@
+// Finds continuation marks: a capital letter in brackets, such as (A) or [B2].
+import ./grid { Grid }
+
+pub data Marked { letters: List<Text>, rest: Text }
+
+const caption_words: List<Text> = [
+  "see", "to", "from", "on", "go", "cont", "contd", "cont'd", "continued", "continues", "sheet",
+  "page", "chart", "next", "previous",
+]
+
+// Whether the text only directs the reader, as "see sheet 2" does. Page is also a surname.
+pub fn is_caption(text: Str) -> Bool {
+  words = text.words().map(word => word.trim_chars(punctuation).lower_ascii())
+  text != "Page"
+    and words.any(word => caption_words.has(word))
+    and words.all(word => caption_words.has(word) or (word.size <= 3 and word.to_u64() is not none))
+}
+
+const punctuation = ascii_set(".,:()[]")
+
+// The letter of a mark that the text begins with.
+fn letter_at(text: Str) -> Str? {
+  closer = match try text.get(0) {
+    '(' => u8(')')
+    '[' => u8(']')
+    else => return none
+  }
+
+  if text.get(1) is not some('A'..='Z') { return none }
+  end = 2 + try text.bytes[2..].find_where(byte => not byte.is_digit())
+  if text[end] == closer { text[1..end] } else { none }
+}
+
+// Takes the marks out of a text, with any caption that's beside them.
+pub fn split(text: Str) -> Marked {
+  var letters = List<Text>(), parts = List<Str>(), start = 0
+  for at, byte in text.bytes {
+    if byte is '(' | '[' and letter_at(text[at..]) is some(letter) {
+      letters.push(letter)
+      parts.push(text[start..at].trim())
+      start = at + letter.size + 2
+    }
+  }
+
+  if letters.is_empty() { return Marked { letters, rest: text } }
+  parts.push(text[start..].trim())
+  Marked {
+    letters,
+    rest: parts.filter(part => not part.is_empty() and not is_caption(part)).join(" "),
+  }
+}
+
+// Which end of its line a stub is at.
+pub type Position = top | side | bottom
+
+// A mark that stands by itself, at the end of a line.
+pub data Stub { letter: Text, position: Position }
+
+// The stroke that runs into a piece from one side, with at most one space between them.
+pub fn stroke_beside(grid: Grid, id: Int, step: Int) -> Int? {
+  next = try grid.beside(id, step)
+  stroke = try grid.stroke(next)
+  gap = grid.pieces[max(id, next)].start - grid.pieces[min(id, next)].end
+  arm = if step > 0 { stroke.left } else { stroke.right }
+  if (arm == :reaches and gap <= 1) or (arm == :turns and gap == 0) { next } else { none }
+}
+
+// Returns the stubs by their pieces. A mark with no line, directly above or below some words,
+// belongs to those words and isn't a stub.
+pub fn find_stubs(grid: Grid, spouses: Set<Int>) -> Map<Int, Stub> {
+  var stubs = Map<Int, Stub>()
+  for id in 0..grid.pieces.size {
+    marked = split(grid.words(id) else continue)
+    [letter] = marked.letters else continue
+    if not marked.rest.is_empty() or spouses.has(id) { continue }
+
+    (above, below) = (grid.above(id), grid.below(id))
+    hangs = above.any(upper => {
+      grid.pieces[upper].shape is :equals or grid.stroke(upper)?.down is some(:reaches | :turns)
+    })
+
+    leads_down = below.any(lower => grid.stroke(lower)?.up is some(:reaches | :turns))
+    is_by_words =
+      (above + below).any(near => grid.words(near) is some(text) and not is_caption(text))
+    if hangs {
+      stubs[id] = Stub { letter, position: :bottom }
+    } else if [-1, 1].any(step => stroke_beside(grid, id, step) is not none) {
+      stubs[id] = Stub { letter, position: :side }
+    } else if leads_down or not is_by_words {
+      stubs[id] = Stub { letter, position: :top }
+    }
+  }
+
+  stubs
+}
