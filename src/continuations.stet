@@ -1,57 +1,200 @@
-// Pairs up continuation marks, and joins the lines that they continue.
+// Pairs up continuation marks. A pair continues a line, or says that two labels are one person.
 import graph
-import ./findings { Finding }
+import unicode
+import ./findings { Finding, Kind, Place }
 import ./grid { Grid }
-import ./lines { Drawing, Line }
-import ./marks { Position, Stub }
+import ./labels { Label, Labels }
+import ./lines { Drawing, Line, Source }
+import ./marks { Position }
+import ./marriages { Marriage }
+
+// What a mark is on: someone's label, the end of a line, or nothing that it could continue.
+type Anchor = label(Int) | stub(line: Int, position: Position) | nothing
 
 // One place where a letter is typed.
-type End { piece: Int, line: Int, position: Position }
+type End { piece: Int, anchor: Anchor }
 
-// Returns the drawing with each set of joined lines made into one.
-fn merge_lines(drawing: Drawing, joined: graph.UnionFind) -> Drawing {
-  roots = joined.labels(drawing.lines.size)
-  var lines = List.filled(drawing.lines.size, Line {})
-  for index, line in drawing.lines { lines[roots[index]].absorb(line) }
-  Drawing { lines, crossings: drawing.crossings.map(((a, b)) => (Int(roots[a]), Int(roots[b]))) }
+// `same_people` has pairs of labels.
+pub data Continued { drawing: Drawing, same_people: List<(Int, Int)> }
+
+// "Thomas" agrees with "THOMAS Ashby". That's needed for two labels to be one, and never enough.
+pub fn names_agree(one: Str, other: Str) -> Bool {
+  if one.is_empty() or other.is_empty() { return true }
+  (a, b) = (unicode.name_key(one) + " ", unicode.name_key(other) + " ")
+  a.starts_with(b) or b.starts_with(a)
+}
+
+fn birth_year(label: Label) -> Int? {
+  date = try label.dates.first_where(written => written.date.event == :birth)?.date
+  if date.precision is :exact | :about { date.year } else { none }
+}
+
+type Joiner {
+  grid: read Grid,
+  labels: read Labels,
+  marriages: [Marriage],
+  lines: List<Line>,
+  joined: graph.UnionFind = graph.UnionFind.new(),
+  same_people: List<(Int, Int)> = [],
+  findings: List<Finding> = [],
+}
+
+fn Joiner.report(edit self, kind: Kind, ends: [End], message: Str) {
+  in_order = ends.sorted_by(end => end.piece)
+  details = in_order[1..].map(end => "The mark is also at {@grid.place(end.piece)}")
+  @findings.push(Finding { kind, place: @grid.place(in_order[0].piece), message, details })
+}
+
+fn Joiner.refuse(edit self, ends: [End], message: Str) {
+  @report(:unclear, ends, message)
+  for end in ends {
+    :stub(line, position) = end.anchor else continue
+    @lines[line].is_unfinished = true
+    if position != :bottom { @lines[line].is_cut = true }
+  }
+}
+
+// The one label that a mark is on, or that its line leads down to and nowhere else.
+fn Joiner.name_at(self, end: End) -> Int? {
+  match end.anchor {
+    :label(label) => label
+    :stub(index, _) => {
+      line = @lines[index]
+      if line.sources.is_empty() and line.stubs.size == 1 and line.children is [only] {
+        only
+      } else {
+        none
+      }
+    }
+    :nothing => none
+  }
+}
+
+// The labels of those whom a stub hangs from, if its line has no other children.
+fn Joiner.parents_at(self, end: End) -> List<Int> {
+  :stub(index, _) = end.anchor else return []
+  line = @lines[index]
+  if line.stubs.size > 1 or not line.children.is_empty() { return [] }
+  line.sources.flat_map(source => match source {
+    :marriage(marriage) =>
+      @marriages[marriage].partners.map(partner => @labels.of_piece[partner.piece])
+    :label(label) => List.filled(1, label)
+  })
+}
+
+// A stub that hangs from one Thomas and leads to another may repeat him, or lead to his son.
+// Returns both labels.
+fn Joiner.namesakes(self, upper: End, lower: End) -> (Int, Int)? {
+  child = try @name_at(lower)
+  parent = try @parents_at(upper).first_where(label => {
+    names_agree(@labels.all[label].name, @labels.all[child].name)
+  })
+
+  (parent, child)
+}
+
+fn Joiner.join_people(edit self, ends: [End], one: Int, other: Int) {
+  @same_people.push((one, other))
+  for end in ends {
+    if end.anchor is :stub(line, _) { @lines[line] = Line {} }  // It only pointed at the person.
+  }
+}
+
+// `upper` comes first if it's a stub that hangs from something, and `lower` is last if it's a
+// label.
+fn Joiner.join_pair(edit self, letter: Str, upper: End, lower: End) {
+  ends = [upper, lower]
+  if @namesakes(upper, lower) is some((parent, child)) {
+    births = [parent, child].filter_map(label => birth_year(@labels.all[label]))
+    if births is [one, other] {
+      if one == other { return @join_people(ends, parent, child) }
+    } else {
+      name = @labels.all[child].name
+      @report(
+        :note,
+        ends,
+        "Mark ({letter}) was read as leading from {name} to a child of the same "
+          + "name. If they're one person, type the mark beside both names in place of the line.",
+      )
+    }
+  }
+
+  match (upper.anchor, lower.anchor) {
+    (:nothing, _) | (_, :nothing) =>
+      @refuse(ends, "One of the marks ({letter}) is on neither a line nor a name.")
+    (:stub(one, _), :stub(other, _)) => _ = @joined.union(one, other)
+    (:stub(line, :side | :bottom), :label(child)) => @lines[line].children.push(child)
+    else => {
+      if (@name_at(upper), @name_at(lower)) is (some(one), some(other))
+          and names_agree(@labels.all[one].name, @labels.all[other].name) {
+        @join_people(ends, one, other)
+      } else {
+        @refuse(
+          ends,
+          "Mark ({letter}) is on a name, but doesn't lead to that name alone, so it wasn't followed.",
+        )
+      }
+    }
+  }
+}
+
+// Every mark, by its letter.
+fn Joiner.ends(self) -> Map<Text, List<End>> {
+  var all = List<(Text, End)>()
+  for index, line in @lines {
+    for piece in line.stubs {
+      stub = @labels.stubs[piece]
+      is_adrift = line.pieces.size == 1 and line.sources.is_empty()
+      anchor: Anchor = if is_adrift { :nothing } else { :stub(index, stub.position) }
+      all.push((stub.letter, End { piece, anchor }))
+    }
+  }
+
+  spouses = Set.of(@marriages.flat_map(marriage => marriage.partners.map(partner => partner.piece)))
+  for index, label in @labels.all {
+    for (letter, piece) in label.marks {
+      is_adrift = label.name_piece is none and not spouses.has(piece)
+      all.push((letter, End { piece, anchor: if is_adrift { :nothing } else { :label(index) } }))
+    }
+  }
+
+  var ends = Map<Text, List<End>>()
+  for (letter, end) in all { ends.get_or_insert(letter, []).push(end) }
+
+  ends
+}
+
+fn height(end: End) -> Int {
+  match end.anchor {
+    :stub(_, :bottom) => 0
+    :stub(_, :side) => 1
+    :stub(_, :top) => 2
+    :label(_) | :nothing => 3
+  }
 }
 
 // A letter has to be typed exactly twice. With more, there's no telling which two belong together.
 pub fn join(
   grid: Grid,
-  stubs: Map<Int, Stub>,
-  take drawing: Drawing,
+  labels: Labels,
+  marriages: [Marriage],
+  drawing: Drawing,
   edit findings: List<Finding>,
-) -> Drawing {
-  var ends = Map<Text, List<End>>(), joined = graph.UnionFind.new()
-  for index, line in drawing.lines {
-    for piece in line.stubs {
-      end = End { piece, line: index, position: stubs[piece].position }
-      ends.get_or_insert(stubs[piece].letter, []).push(end)
+) -> Continued {
+  var joiner = Joiner { grid, labels, marriages, lines: drawing.lines }
+  for letter, ends in joiner.ends() {
+    match ends.sorted_by(height) {
+      [upper, lower] => joiner.join_pair(letter, upper, lower)
+      [_] => joiner.refuse(ends, "Mark ({letter}) isn't continued anywhere. Is a sheet missing?")
+      else =>
+        joiner.refuse(ends, "Mark ({letter}) is typed more than twice, so it wasn't followed.")
     }
   }
 
-  for letter, unsorted in ends {
-    found = unsorted.sorted_by(end => end.piece)
-    if found is [one, other] {
-      _ = joined.union(one.line, other.line)
-      continue
-    }
-
-    for end in found {
-      drawing.lines[end.line].is_unfinished = true
-      if end.position != :bottom { drawing.lines[end.line].is_cut = true }
-    }
-
-    message = if found.size == 1 {
-      "Mark ({letter}) isn't continued anywhere. Is a sheet missing?"
-    } else {
-      "Mark ({letter}) is typed more than twice, so it wasn't followed. It's also at:"
-    }
-
-    details = found[1..].map(end => "{grid.place(end.piece)}")
-    findings.push(Finding { kind: :unclear, place: grid.place(found[0].piece), message, details })
-  }
-
-  merge_lines(drawing, joined)
+  findings.extend(joiner.findings)
+  roots = joiner.joined.labels(joiner.lines.size)
+  var lines = List.filled(joiner.lines.size, Line {})
+  for index, line in joiner.lines { lines[roots[index]].absorb(line) }
+  crossings = drawing.crossings.map(((a, b)) => (Int(roots[a]), Int(roots[b])))
+  Continued { drawing: Drawing { lines, crossings }, same_people: joiner.same_people }
 }

@@ -1,4 +1,5 @@
 // Works out the people on the charts, their marriages, and whose child each one is.
+import graph
 import ./continuations
 import ./descents
 import ./findings { Finding, Kind, Place }
@@ -8,10 +9,10 @@ import ./lines { Line, Source }
 import ./marriages { Marriage }
 
 pub data Person {
-  name: Text,
-  places: List<Place>,
-  dates: List<WrittenDate>,
-  remarks: List<Text>,
+  name: Text = "?",
+  places: List<Place> = [],
+  dates: List<WrittenDate> = [],
+  remarks: List<Text> = [],
   parents: Int? = none,      // a family
   families: List<Int> = [],  // those that this person is a parent in
 }
@@ -79,9 +80,16 @@ fn Builder.spouse_labels(self, marriage: Marriage) -> List<Int> {
   marriage.partners.map(partner => @labels.of_piece[partner.piece])
 }
 
-// A label is a person if it's connected to anyone, or has dates under its name.
-fn Builder.add_people(edit self, descents: [Line]) {
+// A label is a person if it's connected to anyone, or has dates under its name. Labels are only
+// made one person by `same_people`, the pairs that continuation marks join.
+fn Builder.add_people(edit self, descents: [Line], same_people: [(Int, Int)]) {
   var connected = Set.of(@marriages.flat_map(marriage => @spouse_labels(marriage)))
+  var same = graph.UnionFind.new()
+  for (one, other) in same_people {
+    _ = same.union(one, other)
+    connected.extend([one, other])
+  }
+
   for line in descents {
     connected.extend(line.children)
     for source in line.sources {
@@ -92,11 +100,11 @@ fn Builder.add_people(edit self, descents: [Line]) {
   for index, label in @labels.all {
     place = @label_place(label)
     if connected.has(index) {
-      @add_person(index)
+      @add_appearance(index, same.find(index))
     } else if label.name_piece is none and not label.dates.is_empty() {
       @report(:unclear, place, "These dates aren't under a name, so they weren't used.")
     } else if label.dates.any(written => written.place.line > place.line) {
-      @add_person(index)
+      @add_appearance(index, index)
       @report(:note, place, "No line or equals sign reaches {label.name}.")
     } else {
       typed = label.pieces.filter_map(piece => @grid.words(piece)).join(" / ")
@@ -105,16 +113,19 @@ fn Builder.add_people(edit self, descents: [Line]) {
   }
 }
 
-fn Builder.add_person(edit self, index: Int) {
-  label = @labels.all[index]
-  @person_of_label[index] = @tree.people.size
-  @tree.people.push(Person {
-    name: if label.name.is_empty() { "?" } else { label.name },
-    places: [@label_place(label)],
-    dates: label.dates,
-    remarks: label.remarks,
-  })
+// `first` is the first label of the same person, which may be this one.
+fn Builder.add_appearance(edit self, index: Int, first: Int) {
+  if first == index { @tree.people.push(Person {}) }
+  number = if first == index { @tree.people.size - 1 } else { @person_of_label[first] }
+  @person_of_label[index] = number
 
+  label = @labels.all[index]
+  place = @label_place(label)
+  edit person = @tree.people[number]
+  if not label.name.is_empty() and label.name.size >= person.name.size { person.name = label.name }
+  person.places.push(place)
+  person.dates.extend(label.dates)
+  for remark in label.remarks { person.remarks.push_unique(remark) }
   @tree.findings.extend(label.doubts)
 }
 
@@ -203,7 +214,9 @@ fn Builder.describe(self, family: Int) -> Text {
 
 fn Builder.check_line(edit self, line: Line, families: [Int]) {
   // It's a border or a rule.
-  if families.is_empty() and line.children.is_empty() and line.stubs.is_empty() { return }
+  // A border or an underline isn't a mistake, and a mark with no line has been reported already.
+  is_unconnected = families.is_empty() and line.children.is_empty()
+  if is_unconnected and (line.stubs.is_empty() or line.pieces.size == 1) { return }
   for stroke in line.loose_ends {
     @report(
       :unclear,
@@ -280,18 +293,42 @@ fn Builder.check_families(edit self) {
   }
 }
 
+// Points out where a continuation mark may have been meant.
+fn Builder.check_people(edit self) {
+  for index, person in copy @tree.people {
+    spouses = person.families
+      .flat_map(family => @tree.families[family].parents.filter(parent => parent != index))
+      .map(spouse => @tree.people[spouse])
+    if spouses.is_empty() and person.dates.is_empty() and person.name.bytes is ['A'..='Z'] {
+      message = "{person.name} was read as a name. If it's a mark, type it as ({person.name})."
+      @report(:note, person.places[0], message)
+    }
+
+    if person.places.size == 1 { continue }
+    for at, spouse in spouses {
+      twin = spouses[..at].first_where(other => continuations.names_agree(other.name, spouse.name))
+        else continue
+      message = "This {spouse.name} and the one at {twin.places[0]} were read as two spouses of "
+        + "{person.name}. If they're one person, type a mark beside both."
+      @report(:note, spouse.places[0], message)
+    }
+  }
+}
+
 pub fn recover(grid: Grid) -> Tree {
   var findings = List<Finding>()
   couples = marriages.find(grid, edit findings)
   names = labels.gather(grid, couples, edit findings)
   drawing = lines.trace_lines(grid, names, couples)
-  whole_lines = descents.settle(continuations.join(grid, names.stubs, drawing, edit findings))
+  continued = continuations.join(grid, names, couples, drawing, edit findings)
+  whole_lines = descents.settle(continued.drawing)
 
   var builder = Builder { grid, labels: names, marriages: couples, tree: Tree { findings } }
-  builder.add_people(whole_lines)
+  builder.add_people(whole_lines, continued.same_people)
   marriage_families = builder.add_marriages()
   builder.order_marriages(marriage_families)
   builder.add_children(whole_lines, marriage_families)
   builder.check_families()
+  builder.check_people()
   builder.tree
 }

@@ -157,3 +157,50 @@ test "a stub that joins two couples' lines gives their children to neither" {
   expect families_in(["Al = Bo\n  (A)", "Cy = Di\n   +--(A)\n   Ed"])
     == "Al=Bo:; Cy=Di:; unclear 2:2:4"
 }
+
+test "a mark on a name continues that person" {
+  upper = each("Al = Bo\n   |\n Tom (A)\n 1830", "Al = Bo\n   |\n Tom\n 1830\n (A)\n see sheet 2")
+  lower = each(
+    "(A) Tom Ashby = Sue\n              |\n              Ed",
+    "(A)\nTom Ashby = Sue\n          |\n          Ed",
+    "(A)\n |\nTom Ashby = Sue\n          |\n          Ed",
+  )
+  expect families_in([upper[..], lower]) == "Al=Bo: Tom Ashby; Tom Ashby=Sue: Ed"
+  expect tree_of([upper[..], lower]).people.size == 5
+}
+
+test "a line can end in a mark that's on the child's name, and a mark can stand for a spouse" {
+  expect families_in(["Al = Bo\n   |\n  (A)", "(A) Tom = Sue"]) == "Al=Bo: Tom; Tom=Sue:"
+  expect families_in(["Al = Bo\n   |\n Tom (A)", "(A) = Sue"]) == "Al=Bo: Tom; Tom=Sue:"
+}
+
+test "a mark doesn't make two different names one person" {
+  expect families_in(["Tom (A) = Sue", "Tommy (A) = Jo"]) == "Tom=Sue:; Tommy=Jo:; unclear 1:1:1"
+  expect families_in(["Tom (A) = Sue", "(A)\n |\n Ed"]) == "Tom=Sue:; unclear 1:1:1; unclear 2:2:2"
+  expect families_in(["Tom (A) = Sue", "(A)"]) == "Tom=Sue:; unclear 1:1:1"
+}
+
+test "a line from Tom to a stub leads to his son Tom, unless they were born in the same year" {
+  father = "Tom\n1800\n |\n(A)"
+  expect families_in([father, "(A)\n |\nTom = Jo"]) == "Tom=Jo:; Tom: Tom; note 1:4:1"
+  expect families_in([father, "(A)\n |\nTom = Jo\n1830"]) == "Tom=Jo:; Tom: Tom"
+  expect families_in([father, "(A)\n |\nTom = Jo\n1800"]) == "Tom=Jo:"
+  expect tree_of([father, "(A)\n |\nTom = Jo\n1800"]).people.size == 2
+  expect tree_of([father, "(A)\n |\nTom = Jo\nbef. 1800"]).people.size == 3
+}
+
+test "a spouse who's typed again is only the same person by a mark of her own" {
+  expect families_in(["Tom (A) = Sue", "Tom (A) = Sue\n        |\n        Ed"])
+    == "Tom=Sue:; Tom=Sue: Ed; note 2:1:11"
+  expect families_in(["Tom (A) = Sue (B)", "Sue (B) = Tom (A)\n        |\n        Ed"])
+    == "Tom=Sue: Ed"
+}
+
+test "someone who's continued under other parents is given to neither" {
+  expect families_in(["Al = Bo\n   |\n Tom (A)", "Cy = Di\n   |\n Tom (A)"])
+    == "Al=Bo:; Cy=Di:; contradiction 1:3:2"
+}
+
+test "a letter without brackets is a name" {
+  expect families_in(["Al = Bo\n   |\n   A"]) == "Al=Bo: A; note 1:3:4"
+}

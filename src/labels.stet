@@ -14,6 +14,7 @@ pub data Label {
   name: Text = "",
   dates: List<WrittenDate> = [],
   remarks: List<Text> = [],
+  marks: List<(Text, Int)> = [],  // each letter, with its piece
   // These only matter if the label turns out to be a person.
   doubts: List<Finding> = [],
 }
@@ -104,7 +105,9 @@ pub fn gather(grid: Grid, couples: [Marriage], edit findings: List<Finding>) -> 
 
     label = if uppers is [only] { only } else { labels.all.size }
     if label == labels.all.size { labels.all.push(Label {}) }
-    text = if is_spouse { marriages.split_numbers(typed).name } else { typed.text() }
+    marked = marks.split(typed)
+    text = if is_spouse { marriages.split_numbers(marked.rest).name } else { marked.rest }
+    labels.all[label].marks.append(marked.letters.map(letter => (letter, id)))
     labels.all[label].add_row(id, text, grid.place(id))
     labels.of_piece[id] = label
   }
