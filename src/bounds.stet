@@ -1,0 +1,135 @@
+// Spreads what's known of some events' years to the others. It knows nothing about families.
+import ./dates { Span }
+
+// Event `to` is at least `gap` years after event `from`. A gap can be negative.
+pub data Rule { from: Int, to: Int, gap: Int }
+
+// An event's year is in this span.
+pub data Fact { event: Int, span: Span }
+
+pub table Side | opposite: Side {
+  earliest     | :latest
+  latest       | :earliest
+}
+
+pub fn Side.of(self, span: Span) -> Int? {
+  if self == :earliest { span.earliest } else { span.latest }
+}
+
+// Whether `year` is a tighter bound than `other`.
+pub fn Side.is_tighter(self, year: Int, other: Int) -> Bool {
+  if self == :earliest { year > other } else { year < other }
+}
+
+// A rule as it applies to one side: a bound on event `from`, plus `years`, is a bound on `to`.
+pub data Step { from: Int, to: Int, years: Int }
+
+pub fn Side.step(self, rule: Rule) -> Step {
+  if self == :earliest {
+    Step { from: rule.from, to: rule.to, years: rule.gap }
+  } else {
+    Step { from: rule.to, to: rule.from, years: -rule.gap }
+  }
+}
+
+// `year` is `offset` years after the same side of `fact`. `rule` is the last that led here.
+pub data Bound { year: Int, fact: Int, offset: Int, rule: Int? }
+
+// `years` has a year for each event.
+pub spec fn obeys(years: [Int], rules: [Rule]) -> Bool {
+  every rule in rules {
+    0 <= rule.from < years.size
+      and 0 <= rule.to < years.size
+      and years[rule.to] - years[rule.from] >= rule.gap
+  }
+}
+
+pub spec fn agrees(years: [Int], fact: Fact) -> Bool {
+  0 <= fact.event < years.size
+    and (if fact.span.earliest is some(year) { years[fact.event] >= year })
+    and (if fact.span.latest is some(year) { years[fact.event] <= year })
+}
+
+// Whether a bound names a fact, and is its stated number of years from it.
+pub spec fn is_cited(bound: Bound, side: Side, facts: [Fact]) -> Bool {
+  0 <= bound.fact < facts.size
+    and side.of(facts[bound.fact].span) is some(year)
+    and bound.year == year + bound.offset
+}
+
+pub spec fn is_within(year: Int, bound: Bound, side: Side) -> Bool {
+  if side == :earliest { year >= bound.year } else { year <= bound.year }
+}
+
+// Whether the one fact that a bound names is enough to make it true of these years.
+pub spec fn follows(years: [Int], event: Int, bound: Bound, side: Side, facts: [Fact]) -> Bool {
+  if 0 <= event < years.size and 0 <= bound.fact < facts.size and agrees(years, facts[bound.fact]) {
+    is_within(years[event], bound, side)
+  }
+}
+
+pub spec fn are_sound(bounds: [Bound?], side: Side, rules: [Rule], facts: [Fact]) -> Bool {
+  every event, found in bounds {
+    if found is some(bound) {
+      is_cited(bound, side, facts) and every years: [Int] {
+        if obeys(years, rules) { follows(years, event, bound, side, facts) }
+      }
+    }
+  }
+}
+
+// Returns whether the bound was tighter than the one that it had.
+fn tighten(edit known: Bound?, side: Side, bound: Bound) -> Bool {
+  if known is some(old_bound) and not side.is_tighter(bound.year, old_bound.year) { return false }
+  known = bound
+  true
+}
+
+// Returns one side's tightest bound for each event. An event that `is_fixed` takes no bound from
+// the rules. The rules mustn't contradict each other, or this wouldn't end.
+pub fn spread(side: Side, rules: [Rule], facts: [Fact], is_fixed: [Bool]) -> List<Bound?> {
+  claim result.size == is_fixed.size
+
+  // Each bound names a fact. Whatever the true years are, if they obey the rules and that one fact
+  // is right, they're within the bound.
+  claim are_sound(result, side, rules, facts)
+
+  var leaving = List.filled(is_fixed.size, List<Int>())
+  for index, rule in rules { leaving[side.step(rule).from].push(index) }
+
+  var bounds = List<Bound?>.filled(is_fixed.size, none)
+  for index, fact in facts {
+    invariant are_sound(bounds, side, rules, facts)
+
+    year = side.of(fact.span) else continue
+    _ = tighten(edit bounds[fact.event], side, Bound { year, fact: index, offset: 0, rule: none })
+  }
+
+  var waiting = Deque<Int>(), is_waiting = List.filled(bounds.size, true)
+  for event in 0..bounds.size { waiting.push_back(event) }
+  while waiting.pop_front() is some(event) {
+    invariant are_sound(bounds, side, rules, facts)
+
+    is_waiting[event] = false
+    for index in leaving[event] {
+      invariant are_sound(bounds, side, rules, facts)
+
+      step = side.step(rules[index])
+      from = bounds[step.from] else break
+      if is_fixed[step.to] { continue }
+      bound = Bound {
+        year: from.year + step.years,
+        fact: from.fact,
+        offset: from.offset + step.years,
+        rule: index,
+      }
+
+      if tighten(edit bounds[step.to], side, bound) and not is_waiting[step.to] {
+        is_waiting[step.to] = true
+        waiting.push_back(step.to)
+      }
+    }
+  }
+
+  bounds
+}
