@@ -1,10 +1,20 @@
 // Writes the numbered family history, and then the findings.
+import ./bounds { Bound }
 import ./dates { Event }
 import ./family { Tree }
 import ./findings { Finding, Kind }
+import ./narrowing { Clash }
 import ./numbering { Numbering }
+import ./timeline { Link, PersonDate, Timeline }
 
-type Writer { tree: read Tree, numbering: Numbering, text: Text = "" }
+type Writer {
+  tree: read Tree,
+  timeline: read Timeline,
+  this_year: Int,
+  numbering: Numbering,
+  facts_of_event: Map<Int, List<Int>> = Map(),
+  text: Text = "",
+}
 
 fn Writer.line(edit self, indent: Int, line: Str) { @text.add("{" ".repeat(indent)}{line}\n") }
 
@@ -13,9 +23,58 @@ fn Writer.cite(self, person: Int) -> Text {
   "{@tree.people[person].name} [{@numbering.numbers[person]}]"
 }
 
+fn Writer.cite_date(self, fact: Int) -> Text {
+  PersonDate { person, written } = @timeline.dates[fact]
+  "the {written.date.event.noun} of {@cite(person)}, written {written.date.text} at {written.place}"
+}
+
+fn Writer.write_source(edit self, heading: Str, bound: Bound) {
+  years = bound.offset.abs().with_noun("year", "years")
+  distance = match bound.offset.sign() {
+    1 => "{years} after"
+    -1 => "{years} before"
+    else => "the year of"
+  }
+
+  start = bound.year - bound.offset
+  taken = if start == @timeline.dates[bound.fact].written.date.year {
+    ""
+  } else {
+    " and taken as {start}"
+  }
+
+  @line(5, "{heading} {bound.year}: {distance} {@cite_date(bound.fact)}{taken}")
+}
+
+// A latest year that's still to come says nothing, so it's left out.
+fn Writer.write_inferred(edit self, id: Int, event: Event) {
+  earliest = @timeline.narrowed.earliest[id]
+  limit = @timeline.narrowed.latest[id]
+  latest = if limit is some(bound) and bound.year < @this_year { limit } else { none }
+  range = match (earliest?.year, latest?.year) {
+    (none, none) => return @line(3, "Year of {event.noun} unknown")
+    (some(from), none) => "{from} or later"
+    (none, some(to)) => "{to} or earlier"
+    (some(from), some(to)) => if from == to { "in {from}" } else { "between {from} and {to}" }
+  }
+
+  may_be_living = event == :death and latest is none
+  @line(3, "{if may_be_living { "May be living, or died" } else { event.verb }} {range} (inferred)")
+  if earliest is some(bound) { @write_source("Not before", bound) }
+  if latest is some(bound) { @write_source("Not after", bound) }
+}
+
+// Only a year that nobody wrote is inferred.
 fn Writer.write_event(edit self, person: Int, event: Event) {
-  written = @tree.people[person].dates.filter(each => each.date.event == event)
-  for each in written { @line(3, "{event.verb} {each.date.text}") }
+  id = timeline.event_id(person, event)
+  facts = @facts_of_event.get(id) else return @write_inferred(id, event)
+  var lines = List<Text>()
+  for fact in facts {
+    warning = if @timeline.narrowed.is_disputed[fact] { " (see the contradictions)" } else { "" }
+    lines.push_unique("{event.verb} {@timeline.dates[fact].written.date.text}{warning}")
+  }
+
+  for line in lines { @line(3, line) }
 }
 
 fn Writer.write_family(edit self, person: Int, index: Int) {
@@ -41,6 +100,41 @@ fn Writer.write_person(edit self, index: Int) {
   for family in person.families { @write_family(index, family) }
 }
 
+fn Writer.explain(self, link: Link) -> Text {
+  (from, to) = (@cite(timeline.person_of(link.rule.from)), @cite(timeline.person_of(link.rule.to)))
+  years = link.rule.gap.abs()
+  match link.reason {
+    :born_first => "{from} can't have died before being born."
+    :lifespan => "{from} can't have lived more than {years} years."
+    :old_enough => "{from} must have been at least {years} when their child {to} was born."
+    :young_enough => "{to} must have been at most {years} when their child {from} was born."
+    :parent_alive => "{to} can't have died more than a year before their child {from} was born."
+    :spouse_alive => "{to} can't have died before their spouse {from} was born."
+  }
+}
+
+fn Writer.clash_finding(self, clash: Clash) -> Finding {
+  reasons = clash.rules.map(rule => @explain(@timeline.links[rule]))
+  Finding {
+    kind: :contradiction,
+    place: @timeline.dates[clash.first].written.place,
+    message: "These two dates don't fit together:",
+    details: [clash.first, clash.second].map(fact => "- {@cite_date(fact)}") + reasons,
+  }
+}
+
+fn Writer.circle_finding(self, circle: [Link]) -> Finding {
+  places = circle.map(link => @tree.people[timeline.person_of(link.rule.from)].places[0])
+  var details = List<Text>()
+  for at, link in circle { details.push("{places[at]}: {@explain(link)}") }
+  Finding {
+    kind: :contradiction,
+    place: places[0],
+    message: "No dates could make all of these true:",
+    details,
+  }
+}
+
 fn Writer.write_findings(edit self, kind: Kind, all: [Finding]) {
   found = all.filter(finding => finding.kind == kind)
   if found.is_empty() and kind != :contradiction { return }
@@ -54,9 +148,20 @@ fn Writer.write_findings(edit self, kind: Kind, all: [Finding]) {
   }
 }
 
-pub fn write(tree: Tree) -> Text {
-  var writer = Writer { tree, numbering: numbering.number_people(tree) }
-  writer.line(0, "FAMILY HISTORY")
+pub fn write(tree: Tree, years: Timeline, this_year: Int) -> Text {
+  var writer = Writer { tree, timeline: years, this_year, numbering: numbering.number_people(tree) }
+  for fact, each in years.dates {
+    id = timeline.event_id(each.person, each.written.date.event)
+    writer.facts_of_event.get_or_insert(id, []).push(fact)
+  }
+
+  limits = years.limits
+  writer.line(0, "FAMILY HISTORY\n")
+  writer.line(
+    0,
+    "Inferred years suppose that parents were {limits.min_parent_age} to "
+      + "{limits.max_parent_age} years old, and that nobody lived past {limits.max_lifespan}.",
+  )
   if tree.people.is_empty() { writer.line(0, "\nNobody was found on the charts.") }
   var section = (0, 0)
   for entry in copy writer.numbering.entries {
@@ -68,6 +173,9 @@ pub fn write(tree: Tree) -> Text {
     writer.write_person(entry.person)
   }
 
-  for kind in Kind.all { writer.write_findings(kind, tree.findings) }
+  all = tree.findings
+    + years.circles.map(circle => writer.circle_finding(circle))
+    + years.narrowed.clashes.map(clash => writer.clash_finding(clash))
+  for kind in Kind.all { writer.write_findings(kind, all) }
   writer.text
 }

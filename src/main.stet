@@ -3,15 +3,25 @@ import cli
 import io
 import printf
 import system
+import time
+import ./dates { Year }
 import ./family
 import ./grid { Sheet, TabWidth }
 import ./history
+import ./timeline { Age, Limits }
 
 // Reads typed drop line charts, and writes a numbered family history with any contradictions.
 data Options {
-  charts: List<cli.File>,   // the sheets, in any order; without any, standard input is read
-  tab_width: TabWidth = 8,  // the columns from one tab stop to the next
+  charts: List<cli.File>,    // the sheets, in any order; without any, standard input is read
+  min_parent_age: Age = 14,  // the youngest that a parent can be at a birth
+  max_parent_age: Age = 70,  // the oldest that a parent can be at a birth
+  max_lifespan: Age = 110,   // the longest that anyone lives
+  about: Year = 5,           // how many years a date such as "c. 1800" can be off
+  this_year: Year?,          // for telling who may be living; by default, the clock's
+  tab_width: TabWidth = 8,   // the columns from one tab stop to the next
 }
+  where min_parent_age <= max_parent_age and min_parent_age <= max_lifespan,
+    "--min-parent-age is above --max-parent-age or --max-lifespan"
 
 Options is cli.Cli { charts as "CHART" }
 
@@ -40,9 +50,22 @@ fn main() -> u8 {
   }
 
   tree = family.recover(grid.scan(sheets, options.tab_width))
-  io.with_stdout(add => add(history.write(tree))) catch e {
+  years = timeline.work_out(tree, Limits {
+    min_parent_age: options.min_parent_age,
+    max_parent_age: options.max_parent_age,
+    max_lifespan: options.max_lifespan,
+    about: options.about,
+  })
+
+  this_year = options.this_year else time.date(Clock.now()).year
+  io.with_stdout(add => add(history.write(tree, years, this_year))) catch e {
     return io.report(3, "families: the history is incomplete: {e}")
   }
 
-  if tree.people.is_empty() or tree.findings.any(finding => finding.kind != :note) { 1 } else { 0 }
+  is_unclear = tree.people.is_empty() or tree.findings.any(finding => finding.kind != :note)
+  if is_unclear or not years.circles.is_empty() or not years.narrowed.clashes.is_empty() {
+    1
+  } else {
+    0
+  }
 }
