@@ -1,4 +1,5 @@
 // Gathers the words on a chart into labels: a name, with the dates and remarks that are under it.
+import unicode
 import ./dates
 import ./findings { Finding, Place }
 import ./grid { Grid }
@@ -83,7 +84,39 @@ fn Labels.above(self, grid: Grid, id: Int, spouses: Set<Int>) -> List<Int> {
   labels
 }
 
-// Text belongs to the label that it's directly under. Under two, it belongs to neither.
+// Neighbors' dates can run together, as in "b. 1802 b. 1805". Returns each part with its label and
+// its place, if every part is dates and is under one label.
+fn Labels.share_dates(self, grid: Grid, id: Int) -> List<(Int, Text, Place)>? {
+  piece = grid.pieces[id]
+  var parts = List<(Int, Text, Place)>(), start = piece.start, pending = ""
+  for word in (try grid.words(id)).split(' ') {
+    pending += word
+    if not word.bytes.any(byte => byte.is_digit() or byte == '?') {
+      pending += " "
+      continue
+    }
+
+    end = start + unicode.display_width(pending)
+    [label] = grid.within(piece.row - 1, start, end).filter_map(upper => @of_piece.get(upper))
+      else return none
+    if edit parts.last() is some(last) and last.0 == label {
+      last.1 += " {pending}"
+    } else {
+      parts.push((label, pending, Place { ..grid.place(id), column: start + 1 }))
+    }
+
+    start = end + 1
+    pending = ""
+  }
+
+  if pending.is_empty() and parts.all(part => dates.parse(part.1) is not none) {
+    parts
+  } else {
+    none
+  }
+}
+
+// Text belongs to the label that it's directly under.
 pub fn gather(grid: Grid, couples: [Marriage], edit findings: List<Finding>) -> Labels {
   spouses = Set.of(couples.flat_map(marriage => marriage.partners.map(partner => partner.piece)))
   remarks = Set.of(couples.filter_map(marriage => marriage.remark))
@@ -98,8 +131,13 @@ pub fn gather(grid: Grid, couples: [Marriage], edit findings: List<Finding>) -> 
     if labels.stubs.has(id) or (marks.is_caption(typed) and not is_spouse) { continue }
     uppers = labels.above(grid, id, spouses)
     if uppers.size > 1 and not is_spouse and not could_be_name(grid, id) {
-      message = "\"{typed}\" is under more than one name, so it wasn't used."
-      findings.push(Finding { kind: :unclear, place: grid.place(id), message })
+      if labels.share_dates(grid, id) is some(parts) {
+        for (label, text, place) in parts { labels.all[label].add_row(id, text, place) }
+      } else {
+        message = "\"{typed}\" is under more than one name, so it wasn't used."
+        findings.push(Finding { kind: :unclear, place: grid.place(id), message })
+      }
+
       continue
     }
 

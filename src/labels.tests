@@ -38,6 +38,9 @@ test labels_in {
   "Al\n  1800"                         => "Al;  birth 1800"
   "Al  |\n Robert"                     => "Al; Robert"
   "Al\nemigrated 1850"                 => "Al <emigrated 1850>"
+  "Alfred = Bo\nb. 1800 b. 1805"       => "Alfred birth 1800; Bo birth 1805"
+  "Alfred  =  Bo\n1800 - 70 1805-"     => "Alfred birth 1800 death 1800-70; Bo birth 1805"
+  "Al = Bo\n1800 m.1825"               => "Al; Bo; unclear a:2:1"
   "Al = Bo\n1800-1870"                 => "Al; Bo; unclear a:2:1"
   "Al\n18O2-1870"                      => "Al <18O2-1870>; unclear a:2:1"
   "Al 18O2-1870"                       => "Al 18O2-1870; unclear a:1:1"
