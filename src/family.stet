@@ -225,6 +225,15 @@ fn Builder.check_line(edit self, line: Line, families: [Int]) {
     )
   }
 
+  var seen = Set<Int>(), repeated = Set<Int>()
+  for child in line.children {
+    label = @labels.all[child]
+    if not seen.add(child) and repeated.add(child) {
+      message = "A line comes down twice on \"{label.name}\". If that's two people, leave two spaces between them."
+      @report(:unclear, @label_place(label), message)
+    }
+  }
+
   place = @grid.place(line.pieces[0])
   children = line.children.map(child => {
     "{@tree.people[@person_of_label[child]].name}, at {@label_place(@labels.all[child])}"

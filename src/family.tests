@@ -204,3 +204,8 @@ test "someone who's continued under other parents is given to neither" {
 test "a letter without brackets is a name" {
   expect families_in(["Al = Bo\n   |\n   A"]) == "Al=Bo: A; note 1:3:4"
 }
+
+test "two children whose names run together are reported" {
+  expect families_in(["Al = Bo\n+--+-+\nTom Ann"]) == "Al=Bo: Tom Ann; unclear 1:3:1"
+  expect families_in(["Al = Bo\n+--+-----+\nTom Lee  Ann"]) == "Al=Bo: Tom Lee Ann"
+}

@@ -128,7 +128,9 @@ pub fn gather(grid: Grid, couples: [Marriage], edit findings: List<Finding>) -> 
       continue
     }
 
-    if labels.stubs.has(id) or (marks.is_caption(typed) and not is_spouse) { continue }
+    // One word by itself may be a name, such as See or To.
+    is_caption = marks.is_caption(typed) and (typed.has(' ') or not dates.is_capitalized(typed))
+    if labels.stubs.has(id) or (is_caption and not is_spouse) { continue }
     uppers = labels.above(grid, id, spouses)
     if uppers.size > 1 and not is_spouse and not could_be_name(grid, id) {
       if labels.share_dates(grid, id) is some(parts) {

@@ -41,6 +41,7 @@ test labels_in {
   "Alfred = Bo\nb. 1800 b. 1805"       => "Alfred birth 1800; Bo birth 1805"
   "Alfred  =  Bo\n1800 - 70 1805-"     => "Alfred birth 1800 death 1800-70; Bo birth 1805"
   "Al = Bo\n1800 m.1825"               => "Al; Bo; unclear a:2:1"
+  "Ann\nSee\nsee sheet 2"              => "Ann See"
   "Al = Bo\n1800-1870"                 => "Al; Bo; unclear a:2:1"
   "Al\n18O2-1870"                      => "Al <18O2-1870>; unclear a:2:1"
   "Al 18O2-1870"                       => "Al 18O2-1870; unclear a:1:1"

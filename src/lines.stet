@@ -191,6 +191,7 @@ pub fn trace_lines(grid: Grid, labels: Labels, marriages: [Marriage]) -> Drawing
   for id, _ in labels.stubs { _ = nodes.union(upright_node(id), level_node(id)) }
 
   var drawing = Drawing { lines: [], crossings: [] }, line_of_root = Map<Int, Int>()
+  var junctions = List<(Int, Int)>()
   for contacts in strokes {
     id = contacts.id
     [upright, level] = [upright_node(id), level_node(id)].map(node => {
@@ -200,7 +201,13 @@ pub fn trace_lines(grid: Grid, labels: Labels, marriages: [Marriage]) -> Drawing
     drawing.lines.grow_to(line_of_root.size, Line {})
     if upright != level { drawing.crossings.push((upright, level)) }
     if contacts.source is some(source) { drawing.lines[upright].sources.push(source) }
-    if contacts.child is some(child) { drawing.lines[upright].children.push(child) }
+    if contacts.child is some(child) {
+      if contacts.stroke == :plus and contacts.goes_up() {
+        junctions.push((upright, child))
+      } else {
+        drawing.lines[upright].children.push(child)
+      }
+    }
 
     edit line = drawing.lines[level]
     line.pieces.push(id)
@@ -210,6 +217,9 @@ pub fn trace_lines(grid: Grid, labels: Labels, marriages: [Marriage]) -> Drawing
       if is_broken or not contacts.goes_up() { line.is_cut = true }
     }
   }
+
+  // The `+` where a bar hangs may just happen to be over a name that the bar reaches anyway.
+  for (line, child) in junctions { drawing.lines[line].children.push_unique(child) }
 
   for id, _ in labels.stubs {
     index = line_of_root.get_or_insert(nodes.find(level_node(id)), line_of_root.size)
