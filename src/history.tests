@@ -1,0 +1,189 @@
+// Draws random families as charts, and checks what's read back from them.
+import random
+import ./grid { Sheet }
+import ./timeline { Limits }
+
+// Everyone is called John or Mary, and is told apart by the year under the name. `parents` has the
+// years of each person's parents.
+type Typist {
+  rng: random.Rng,
+  sheets: List<List<List<u8>>> = [],
+  parents: Map<Int, List<Int>> = Map(),
+  marks: Int = 0,
+}
+
+type Spot { sheet: Int, row: Int, column: Int }
+
+fn Spot.moved(self, down: Int, right: Int) -> Spot {
+  Spot { sheet: @sheet, row: @row + down, column: @column + right }
+}
+
+fn Typist.put(edit self, at: Spot, text: Str) {
+  edit rows = @sheets[at.sheet]
+  if rows.size <= at.row { rows.grow_to(at.row + 1, []) }
+  edit row = rows[at.row]
+  for offset, byte in text.bytes {
+    if row.size <= at.column + offset { row.grow_to(at.column + offset + 1, ' ') }
+
+    // Where two lines cross, either one may show.
+    is_hidden = row[at.column + offset] != ' ' and byte != '+' and @rng.chance(0.5)
+    if not is_hidden { row[at.column + offset] = byte }
+  }
+}
+
+fn Typist.new_sheet(edit self) -> Spot {
+  @sheets.push([])
+  Spot { sheet: @sheets.size - 1, row: 0, column: 0 }
+}
+
+fn Typist.new_mark(edit self) -> Text {
+  @marks += 1
+  "({Char(u8(65 + @marks % 26))}{@marks / 26})"
+}
+
+fn Typist.new_person(edit self, parents: [Int]) -> Int {
+  year = 1000 + @parents.size
+  @parents[year] = parents.sorted()
+  year
+}
+
+fn Typist.label(edit self, at: Spot, year: Int) {
+  @put(at, if year % 3 == 0 { "Mary" } else { "John" })
+  @put(at.moved(1, 0), "{year}")
+}
+
+// Draws a line down from `top` to a bar in `bar_row`, and from there to children who begin at `at`.
+// Returns the first free column.
+fn Typist.children(
+  edit self,
+  top: Spot,
+  bar_row: Int,
+  at: Spot,
+  parents: [Int],
+  depth: Int,
+) -> Int {
+  var columns: List<Int> = [top.column], free = at.column
+  for row in top.row..bar_row { @put(Spot { ..top, row }, "|") }
+  for _ in 0..@rng.between(1, 3) {
+    child = @new_person(parents)
+    (column, end) = @person(Spot { ..at, column: free }, child, depth - 1)
+    for row in bar_row + 1..at.row { @put(Spot { ..at, row, column }, "|") }
+    columns.push(column)
+    free = end
+  }
+
+  columns.sort()
+  for column in columns[0]..=columns[columns.size - 1] {
+    @put(Spot { ..at, row: bar_row, column }, if columns.has(column) { "+" } else { "-" })
+  }
+
+  free
+}
+
+// Draws someone with up to two spouses, and their descendants. Either couple's children may come
+// first, so they're often under the other couple. Returns a column of the name, and the first free
+// column.
+fn Typist.person(edit self, at: Spot, year: Int, depth: Int) -> (Int, Int) {
+  if depth > 0 and @rng.chance(0.2) {
+    (mark, other) = (@new_mark(), @new_sheet())
+    @label(at, year)
+    @put(at.moved(2, 0), mark)
+    (column, _) = @person_here(other.moved(1, 0), year, depth)
+    @put(Spot { ..other, column: column - 1 }, mark)
+    return (at.column + 1, at.column + 7)
+  }
+
+  @person_here(at, year, depth)
+}
+
+fn Typist.person_here(edit self, at: Spot, year: Int, depth: Int) -> (Int, Int) {
+  spouses = if depth > 0 { @rng.below(3) } else { 0 }
+  own = if spouses == 2 { 7 } else { 0 }
+  @label(at.moved(0, own), year)
+  var sides = List.filled_by(spouses, side => side), free = at.column
+  @rng.shuffle(edit sides)
+  for turn, side in sides {
+    spouse = @new_person([])
+    @label(at.moved(0, if spouses == 2 { 14 * side } else { 7 }), spouse)
+    sign = at.moved(0, 5 + 7 * side)
+    @put(sign, "=")
+    if @rng.chance(0.3) {
+      (mark, other) = (@new_mark(), @new_sheet())
+      @put(sign.moved(1, 0), "|")
+      @put(sign.moved(2, -1), mark)
+      @put(other.moved(0, 4), mark)
+      _ = @children(other.moved(1, 5), 2, other.moved(4, 0), [year, spouse], depth)
+    } else {
+      first = Spot { ..at, row: at.row + 8, column: free }
+      free = @children(sign.moved(1, 0), at.row + 4 + 2 * turn, first, [year, spouse], depth)
+    }
+  }
+
+  (at.column + own + 1, max(free, at.column + 7 * (spouses + 1)))
+}
+
+const limits = Limits { min_parent_age: 14, max_parent_age: 70, max_lifespan: 110, about: 5 }
+
+test "a random family is read back from its charts, in any order" (seed: u32) {
+  var typist = Typist { rng: random.new(seed) }
+  (start, top) = (typist.new_sheet(), typist.new_person([]))
+  _ = typist.person_here(start, top, 3)
+  var sheets = typist.sheets.map(rows => {
+    Sheet { file: "a", text: rows.map(row => row.utf8_lossy()).join("\n") }
+  })
+
+  typist.rng.shuffle(edit sheets)
+
+  tree = family.recover(grid.scan(sheets))
+  expect tree.findings.all(finding => finding.kind == :note)
+  expect tree.people.size == typist.parents.size
+  for person in tree.people {
+    parents = if person.parents is some(index) { tree.families[index].parents } else { [] }
+    expect parents.map(parent => Int(tree.people[parent].dates[0].date.year)).sorted()
+      == typist.parents[person.dates[0].date.year]
+  }
+
+  // These years contradict each other all over, and every one still comes out as it was written.
+  history = write(tree, timeline.work_out(tree, limits), 2027)
+  for year, _ in typist.parents { expect history.count("   Born {year}") == 1 }
+}
+
+const scraps: List<Text> = [
+  "Al",
+  "Bo",
+  "?",
+  "=",
+  " = ",
+  "(1)",
+  "(2)",
+  "(A)",
+  "(B)",
+  "|",
+  "|",
+  "+",
+  "---",
+  "__",
+  "┼",
+  "1800",
+  "1830-",
+  "d. 1820",
+  "m. 1825",
+  "see",
+  " ",
+  " ",
+  "  ",
+  "\t",
+  "山",
+  "\n",
+  "\n",
+  "\n",
+  "\u{c}",
+]
+
+test "any jumble of a chart's parts gives a history" (seed: u32) {
+  var rng = random.new(seed), text = ""
+  for _ in 0..rng.below(120) { text += scraps[rng.below(scraps.size)] }
+  tree = family.recover(grid.scan([Sheet { file: "a", text }]))
+  history = write(tree, timeline.work_out(tree, limits), 2027)
+  expect history.count("  (a:") >= tree.people.size
+}
