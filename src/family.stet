@@ -229,7 +229,7 @@ fn Builder.check_line(edit self, line: Line, families: [Int]) {
   for child in line.children {
     label = @labels.all[child]
     if not seen.add(child) and repeated.add(child) {
-      message = "A line comes down twice on \"{label.name}\". If that's two people, leave two spaces between them."
+      message = "A line comes down on this name twice. If it's two, leave two spaces between them."
       @report(:unclear, @label_place(label), message)
     }
   }

@@ -1,0 +1,58 @@
+#!/usr/bin/env python3
+"""Runs the built program on charts far larger than anyone would type."""
+import os
+import subprocess
+import time
+
+
+def run(name, pages, exit_code, people):
+    with open(name, "w") as chart:
+        chart.write("\f".join(pages))
+    start = time.time()
+    done = subprocess.run([os.environ["PROGRAM"], name], capture_output=True, text=True, timeout=60)
+    print(f"{name}: {time.time() - start:.1f} s")
+    assert done.returncode == exit_code, (name, done.returncode, done.stderr)
+    assert done.stdout.count(f"  ({name}:") == people, name
+    return done.stdout
+
+
+def family(number, year, marks):
+    """A sheet with a couple, and a line to a stub for each of their children."""
+    rows = [f"(A{number})" if number else "", " |" if number else "", "John = Mary", f"{year:4} |"]
+    if not marks:
+        return "\n".join(rows[:3] + [str(year), ""])
+    rows.append(" +---+------+")
+    rows.append("  ".join(f"(A{mark})".ljust(8) for mark in marks))
+    return "\n".join(rows + [""])
+
+
+def pedigree(year_of):
+    """Fourteen generations, with two children each."""
+    count = 2**14 - 1
+    return [
+        family(n, year_of(n), [m for m in (2 * n + 1, 2 * n + 2) if m < count]) for n in range(count)
+    ]
+
+
+def true_year(number):
+    return 1400 + 30 * (number + 1).bit_length()
+
+
+history = run("wide", pedigree(true_year), 0, 32766)
+assert history.count("   Child of ") == 16382 and "Family 2," not in history
+
+history = run("mistyped", pedigree(lambda n: true_year(n) + 100 * (n % 50 == 7)), 1, 32766)
+assert "don't fit together" in history
+
+generations = [f"(A{n})\n |\n Al\n |\n(A{n + 1})\n" for n in range(3000)]
+history = run("deep", generations[::-1] + ["Al\n1000\n |\n(A0)", "(A3000)\n |\n Bo"], 0, 3002)
+assert "generation 3002" in history
+
+history = run("circle", generations + ["(A3000)\n |\n(A0)"], 1, 3000)
+assert history.count("No dates could make") == 1
+
+history = run("circle-in-wide", pedigree(true_year) + ["(B)\n |\n Al\n |\n Bo\n |\n(B)"], 1, 32768)
+assert history.count("No dates could make") == 1
+
+history = run("long", ["Al = Bo\n   " + "+---" * 20000 + "\n   " + "Cy  " * 20000], 0, 20002)
+assert history.count("     Child: ") == 40000
