@@ -10,8 +10,15 @@ pub table Event | noun: Str | verb: Str {
 
 pub type Precision = exact | about | before | after
 
-// `text` is the date as it was typed, without a "b." or a "d." in front of it.
-pub data Date { event: Event, text: Text, year: Year, precision: Precision }
+// `typed` is the date as it was typed, without a "b." or a "d." in front of it.
+pub data Date { event: Event, typed: Text, year: Year, precision: Precision }
+
+// The date as it was typed, with its year if that was cut short, as in "1802-70".
+pub Date is Shown {
+  fn text(self) -> Text {
+    if @typed.contains("{@year}") { @typed } else { "{@typed} (that is, {@year})" }
+  }
+}
 
 // The years that a date allows, including both ends. A missing end is open.
 pub data Span { earliest: Int?, latest: Int? }
@@ -97,7 +104,7 @@ fn read_date(text: Str, tokens: [Token], event: Event) -> List<Date>? {
 
   year = try number_of(try rest.last(), 4)
   if not rest[..rest.size - 1].all(is_day_or_month) { return none }
-  [Date { event, text: text[tokens[0].start..tokens[tokens.size - 1].end], year, precision }]
+  [Date { event, typed: text[tokens[0].start..tokens[tokens.size - 1].end], year, precision }]
 }
 
 // Reads dates that each follow a word for their event, as in "b. 1802 d. 1870".
@@ -122,7 +129,7 @@ fn read_life(text: Str, left: [Token], right: [Token]) -> List<Date>? {
   if births is [birth] and right is [short] and number_of(short, 2) is some(ending) {
     year = try Year.of(birth.year + (ending - birth.year).floor_mod(100))
     return births
-      + [Date { event: :death, text: "{birth.text}-{short.word}", year, precision: :exact }]
+      + [Date { event: :death, typed: "{birth.typed}-{short.word}", year, precision: :exact }]
   }
 
   births + try read_date(text, right, :death)

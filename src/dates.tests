@@ -1,6 +1,6 @@
 fn summary(text: Str) -> Text {
   dates = parse(text) else return "not dates"
-  dates.map(date => "{date.event.name} {date.precision.name} {date.year} '{date.text}'").join(", ")
+  dates.map(date => "{date.event.name} {date.precision.name} {date.year} '{date.typed}'").join(", ")
 }
 
 test summary {
@@ -58,7 +58,7 @@ test "a date allows the years that its wording does" {
 }
 
 test "any text can be tried" (text: Text) {
-  for date in parse(text) else [] { expect mentions_year(date.text) }
+  for date in parse(text) else [] { expect mentions_year(date.typed) }
 }
 
 fn shown(split: Split?) -> Text {

@@ -25,7 +25,7 @@ fn Writer.cite(self, person: Int) -> Text {
 
 fn Writer.cite_date(self, fact: Int) -> Text {
   PersonDate { person, written } = @timeline.dates[fact]
-  "the {written.date.event.noun} of {@cite(person)}, written {written.date.text} at {written.place}"
+  "the {written.date.event.noun} of {@cite(person)}, written {written.date} at {written.place}"
 }
 
 fn Writer.write_source(edit self, heading: Str, bound: Bound) {
@@ -71,7 +71,7 @@ fn Writer.write_event(edit self, person: Int, event: Event) {
   var lines = List<Text>()
   for fact in facts {
     warning = if @timeline.narrowed.is_disputed[fact] { " (see the contradictions)" } else { "" }
-    lines.push_unique("{event.verb} {@timeline.dates[fact].written.date.text}{warning}")
+    lines.push_unique("{event.verb} {@timeline.dates[fact].written.date}{warning}")
   }
 
   for line in lines { @line(3, line) }

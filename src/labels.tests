@@ -6,7 +6,7 @@ fn labels_in(text: Str) -> Text {
   couples = marriages.find(chart, edit found)
   labels = gather(chart, couples, edit found).all
   shown = labels.map(label => {
-    years = label.dates.map(written => "{written.date.event.noun} {written.date.text}")
+    years = label.dates.map(written => "{written.date.event.noun} {written.date.typed}")
     ([label.name] + years + label.remarks.map(remark => "<{remark}>")).join(" ")
   })
 

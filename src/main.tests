@@ -38,7 +38,7 @@ test "it writes a numbered history" with scenarios {
     3. Cy  (stdin:4:13)
        Child of Al [1] and Bo [2]
        Born 1830
-       Died 1830-31
+       Died 1830-31 (that is, 1831)
 
     CONTRADICTIONS
 

@@ -32,7 +32,13 @@ fn tree_of(births: [Birth], typed: [Typed]) -> Tree {
   }
 
   for each in typed.first_items(5) {
-    date = Date { event: each.event, text: "", year: 1800 + each.offset, precision: each.precision }
+    date = Date {
+      event: each.event,
+      typed: "",
+      year: 1800 + each.offset,
+      precision: each.precision,
+    }
+
     tree.people[each.person].dates.push(WrittenDate { date, place })
   }
 
