@@ -55,7 +55,7 @@ fn sole_family(reaching: [Int]) -> Int? {
 }
 
 // The names of a family's parents, as in "John and Mary".
-pub fn Tree.parent_names(self, family: Int) -> Text {
+fn Tree.parent_names(self, family: Int) -> Text {
   @families[family].parents.map(parent => @people[parent].name).join(" and ")
 }
 
@@ -213,7 +213,6 @@ fn Builder.describe(self, family: Int) -> Text {
 }
 
 fn Builder.check_line(edit self, line: Line, families: [Int]) {
-  // It's a border or a rule.
   // A border or an underline isn't a mistake, and a mark with no line has been reported already.
   is_unconnected = families.is_empty() and line.children.is_empty()
   if is_unconnected and (line.stubs.is_empty() or line.pieces.size == 1) { return }
@@ -264,8 +263,8 @@ fn Builder.add_children(edit self, descents: [Line], marriage_families: [Int]) {
       )
     }
 
-    @check_line(line, families.keys())
     rivals = families.keys()
+    @check_line(line, rivals)
     for label in line.children.sorted_by(
       child => @grid.across_pages(@labels.all[child].pieces[0])
     ) {

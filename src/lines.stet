@@ -171,6 +171,13 @@ fn Contacts.is_loose(self) -> Bool {
 fn upright_node(id: Int) -> Int { 2 * id }
 fn level_node(id: Int) -> Int { 2 * id + 1 }
 
+// Returns the line for a set of joined nodes, and adds it if it's new.
+fn Drawing.line_for(edit self, root: Int, edit line_of_root: Map<Int, Int>) -> Int {
+  index = line_of_root.get_or_insert(root, @lines.size)
+  if index == @lines.size { @lines.push(Line {}) }
+  index
+}
+
 pub fn trace_lines(grid: Grid, labels: Labels, marriages: [Marriage]) -> Drawing {
   var marriage_at = Map<Int, Int>()
   for index, marriage in marriages { marriage_at[marriage.sign] = index }
@@ -194,11 +201,8 @@ pub fn trace_lines(grid: Grid, labels: Labels, marriages: [Marriage]) -> Drawing
   var junctions = List<(Int, Int)>()
   for contacts in strokes {
     id = contacts.id
-    [upright, level] = [upright_node(id), level_node(id)].map(node => {
-      line_of_root.get_or_insert(nodes.find(node), line_of_root.size)
-    }) else panic("there are two nodes")
-
-    drawing.lines.grow_to(line_of_root.size, Line {})
+    upright = drawing.line_for(nodes.find(upright_node(id)), edit line_of_root)
+    level = drawing.line_for(nodes.find(level_node(id)), edit line_of_root)
     if upright != level { drawing.crossings.push((upright, level)) }
     if contacts.source is some(source) { drawing.lines[upright].sources.push(source) }
     if contacts.child is some(child) {
@@ -222,8 +226,7 @@ pub fn trace_lines(grid: Grid, labels: Labels, marriages: [Marriage]) -> Drawing
   for (line, child) in junctions { drawing.lines[line].children.push_unique(child) }
 
   for id, _ in labels.stubs {
-    index = line_of_root.get_or_insert(nodes.find(level_node(id)), line_of_root.size)
-    drawing.lines.grow_to(line_of_root.size, Line {})
+    index = drawing.line_for(nodes.find(level_node(id)), edit line_of_root)
     edit line = drawing.lines[index]
     line.pieces.push(id)
     line.stubs.push(id)

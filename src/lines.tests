@@ -62,6 +62,16 @@ test "a line passes by names that it doesn't come down on" {
   expect lines_in(chart) == "Al=Bo > Flo Gus"
 }
 
+test "box corners that face away from each other aren't joined" {
+  chart = """
+    Al = Bo  Cy = Di
+    ┌──┴┬───┐┌──┘
+    Ed  Fy  │Gus
+           Hu
+    """
+  expect lines_in(chart) == "Al=Bo > Ed Fy Hu; Cy=Di > Gus"
+}
+
 test "a line from an equals sign goes on through the couple's dates" {
   expect lines_in("Al = Bo\n m. 1825\n   |\n   Cy") == "Al=Bo > Cy"
   expect lines_in("Al =      Bo\n1800-70\n   |\n   Cy") == "Al=Bo > Cy"
