@@ -98,6 +98,12 @@ fn trusted(facts: [Fact], is_disputed: [Bool]) -> List<Fact> {
   })
 }
 
+spec fn are_marked(clashes: [Clash], is_disputed: [Bool]) -> Bool {
+  every clash in clashes {
+    is_disputed.get(clash.first) == true and is_disputed.get(clash.second) == true
+  }
+}
+
 // Nobody can tell which of two clashing facts is wrong, so both are set aside. That can uncover
 // more clashes, between the facts on either side of them. The rules mustn't contradict each other.
 pub fn narrow(event_count: Int, rules: [Rule], facts: [Fact]) -> Narrowed {
@@ -105,7 +111,9 @@ pub fn narrow(event_count: Int, rules: [Rule], facts: [Fact]) -> Narrowed {
   claim are_sound(result.earliest, :earliest, rules, facts)
   claim are_sound(result.latest, :latest, rules, facts)
 
-  // No bound comes from a disputed fact.
+  // Both facts of a clash are disputed, and no bound comes from a disputed fact.
+  claim are_marked(result.clashes, result.is_disputed)
+
   claim every found in result.earliest {
     if found is some(bound) { not result.is_disputed[bound.fact] }
   }
@@ -116,14 +124,17 @@ pub fn narrow(event_count: Int, rules: [Rule], facts: [Fact]) -> Narrowed {
 
   var clashes = List<Clash>(), is_disputed = List.filled(facts.size, false)
   loop {
+    invariant are_marked(clashes, is_disputed)
+
     found = find_clashes(event_count, rules, trusted(facts, is_disputed))
     if found.is_empty() { break }
     for clash in found {
+      invariant are_marked(clashes, is_disputed)
+
       is_disputed[clash.first] = true
       is_disputed[clash.second] = true
+      clashes.push(clash)
     }
-
-    clashes.extend(found)
   }
 
   (remaining, is_fixed) = (trusted(facts, is_disputed), List.filled(event_count, false))
