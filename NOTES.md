@@ -10,6 +10,9 @@ SPEC.md is a short brief, so these were decided here. The owner may want them ot
   and infers nothing from either.
 - **Whom did Ann marry in `John = (1) Mary = (2) Ann`?** John, as in printed pedigrees, and the
   history notes that reading. Without the numbers, she married Mary.
+- **If a line runs from Tom to a stub, and on from its partner to another Tom, are they one man?**
+  Only if both have the same birth year written. Otherwise the second is his son, with a note if
+  either year is missing. A mark typed beside both names settles it.
 
 ## Rules that must always hold
 1. A child belongs to the couple whose line actually reaches it, however close another name is. If
@@ -20,3 +23,26 @@ SPEC.md is a short brief, so these were decided here. The owner may want them ot
 5. Every inferred range names the written dates that it came from.
 6. If the dates can't all be right, I'm told which ones clash, and where they are on the charts.
 7. Everyone on the charts is in the history once, under one number.
+
+## Other rules
+- A year by itself is a birth. `1802-70` ends in the next year that ends in 70, and is printed whole.
+- "Before" and "after" include their own year. Days and months are printed, but not compared.
+- A marriage date, or any other dated remark, is printed but narrows nothing.
+- A rough date such as `c. 1800` helps to narrow other years, but isn't narrowed itself.
+- Spouses were alive at the same time. No age at marriage is supposed.
+- A latest year that isn't past yet isn't printed, and with no latest death a person "may be living".
+- Relationships that no dates could satisfy, such as being one's own ancestor, are a contradiction.
+  They stay in the history, but nothing is inferred through them.
+- Dates that are set aside can leave their neighbors clashing with each other, which is listed too.
+- A line from under one name gives the children that parent alone, even if the person is married.
+- A bar that hangs from nothing belongs to the line that it crosses, if it crosses just one, has no
+  visible break and has no unmatched stub at its top or side.
+- A marriage number counts for the spouse across the sign, unless only the nearer one married more
+  than once. Numbers on both sides of one sign aren't used.
+- Names that share a mark have to agree, ignoring case: one may be the other's first words, and the
+  longer is printed.
+- A capitalized line under a name, before any dates, continues the name. Other text is a remark.
+- Text that's joined to nothing is listed in the notes, and is only a person if it has dates under it.
+- An equals sign with a name on one side only is a marriage to someone unknown, and is reported.
+- Children are listed from left to right, a sheet at a time in the order that the sheets were given.
+- A file that isn't UTF-8 stops the run, and control characters are printed as �.
