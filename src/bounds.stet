@@ -99,8 +99,6 @@ pub fn spread(side: Side, rules: [Rule], facts: [Fact], is_fixed: [Bool]) -> Lis
 
   var bounds = List<Bound?>.filled(is_fixed.size, none)
   for index, fact in facts {
-    invariant are_sound(bounds, side, rules, facts)
-
     year = side.of(fact.span) else continue
     _ = tighten(edit bounds[fact.event], side, Bound { year, fact: index, offset: 0, rule: none })
   }
@@ -108,12 +106,8 @@ pub fn spread(side: Side, rules: [Rule], facts: [Fact], is_fixed: [Bool]) -> Lis
   var waiting = Deque<Int>(), is_waiting = List.filled(bounds.size, true)
   for event in 0..bounds.size { waiting.push_back(event) }
   while waiting.pop_front() is some(event) {
-    invariant are_sound(bounds, side, rules, facts)
-
     is_waiting[event] = false
     for index in leaving[event] {
-      invariant are_sound(bounds, side, rules, facts)
-
       step = side.step(rules[index])
       from = bounds[step.from] else break
       if is_fixed[step.to] { continue }

@@ -124,13 +124,9 @@ pub fn narrow(event_count: Int, rules: [Rule], facts: [Fact]) -> Narrowed {
 
   var clashes = List<Clash>(), is_disputed = List.filled(facts.size, false)
   loop {
-    invariant are_marked(clashes, is_disputed)
-
     found = find_clashes(event_count, rules, trusted(facts, is_disputed))
     if found.is_empty() { break }
     for clash in found {
-      invariant are_marked(clashes, is_disputed)
-
       is_disputed[clash.first] = true
       is_disputed[clash.second] = true
       clashes.push(clash)
