@@ -1,18 +1,7 @@
 # Notes
 
 ## Open questions
-SPEC.md is a short brief, so these were decided here. The owner may want them otherwise.
-
-- **Should mothers and fathers have different limits?** Charts don't say who is which, and a name or
-  a side of the equals sign would be a guess. So one pair of limits covers both, and either parent
-  may die the year before a birth.
-- **Which of two contradictory dates is wrong?** The program can't know. It prints both as written,
-  and infers nothing from either.
-- **Whom did Ann marry in `John = (1) Mary = (2) Ann`?** John, as in printed pedigrees, and the
-  history notes that reading. Without the numbers, she married Mary.
-- **If a line runs from Tom to a stub, and on from its partner to another Tom, are they one man?**
-  Only if both have the same birth year written. Otherwise the second is his son, with a note if
-  either year is missing. A mark typed beside both names settles it.
+None.
 
 ## Rules that must always hold
 1. A child belongs to the couple whose line actually reaches it, however close another name is. If
@@ -25,6 +14,13 @@ SPEC.md is a short brief, so these were decided here. The owner may want them ot
 7. Everyone on the charts is in the history once, under one number.
 
 ## Other rules
+- One pair of age limits covers mothers and fathers, and either may die the year before a birth.
+- Both dates of a contradiction are printed as written, and nothing is inferred from either.
+- In `John = (1) Mary = (2) Ann`, Ann married John, and the history notes that reading. Without the
+  numbers, she married Mary.
+- If a line runs from Tom to a stub, and on from its partner to another Tom, they're one man only if
+  both have the same birth year written. Otherwise the second is his son, with a note if either year
+  is missing. A mark typed beside both names settles it.
 - A year by itself is a birth. `1802-70` ends in the next year that ends in 70, and is printed whole.
 - "Before" and "after" include their own year. Days and months are printed, but not compared.
 - A marriage date, or any other dated remark, is printed but narrows nothing.
