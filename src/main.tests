@@ -214,3 +214,311 @@ test "each kind of contradiction is explained" with scenarios {
     expect run.exit_code == 1 and run.stdout.contains(reason)
   })
 }
+
+const opening = """
+  FAMILY HISTORY
+
+  Inferred years suppose that parents were 14 to 70 years old, and that nobody lived past 110.
+
+  Family 1, generation 1
+
+
+  """
+
+test "a marriage date can go under the couple's dates" with scenarios {
+  chart = """
+    John Webb = Ann Cole
+    1790-1850 | 1795-1860
+           m. 1815
+              |
+            Thomas
+            b. 1816
+    """
+  expected = """
+    1. John Webb  (a:1:1)
+       Born 1790
+       Died 1850
+       Married Ann Cole [2], m. 1815
+         Child: Thomas [3]
+
+    2. Ann Cole  (a:1:13)
+       Born 1795
+       Died 1860
+       Married John Webb [1], m. 1815
+         Child: Thomas [3]
+
+    Family 1, generation 2
+
+    3. Thomas  (a:5:9)
+       Child of John Webb [1] and Ann Cole [2]
+       Born 1816
+       Died between 1816 and 1926 (inferred)
+         Not before 1816: the year of the birth of Thomas [3], written 1816 at a:6:9
+         Not after 1926: 110 years after the birth of Thomas [3], written 1816 at a:6:9
+
+    CONTRADICTIONS
+
+    None were found.
+
+    """
+  with_tool(() => {
+    write_file("a", chart)
+    expect run_command("a") == CommandResult { stdout: opening + expected }
+  })
+}
+
+test "a marriage date can go between the names and their dates" with scenarios {
+  chart = """
+    John Webb = Ann Cole
+           m. 1815
+    1790-1850 | 1795-1860
+              |
+            Thomas
+            b. 1816
+    """
+  expected = """
+    1. John Webb  (a:1:1)
+       Born 1790
+       Died 1850
+       Married Ann Cole [2], m. 1815
+         Child: Thomas [3]
+
+    2. Ann Cole  (a:1:13)
+       Born 1795
+       Died 1860
+       Married John Webb [1], m. 1815
+         Child: Thomas [3]
+
+    Family 1, generation 2
+
+    3. Thomas  (a:5:9)
+       Child of John Webb [1] and Ann Cole [2]
+       Born 1816
+       Died between 1816 and 1926 (inferred)
+         Not before 1816: the year of the birth of Thomas [3], written 1816 at a:6:9
+         Not after 1926: 110 years after the birth of Thomas [3], written 1816 at a:6:9
+
+    CONTRADICTIONS
+
+    None were found.
+
+    """
+  with_tool(() => {
+    write_file("a", chart)
+    expect run_command("a") == CommandResult { stdout: opening + expected }
+  })
+}
+
+test "a marriage date needs no upright, and an initial M is a name" with scenarios {
+  chart = """
+    John Webb     =     Ann Cole
+    1790-1850           1795-1860
+               m. 1815
+                  |
+                M. Webb 1816
+    """
+  expected = """
+    1. John Webb  (a:1:1)
+       Born 1790
+       Died 1850
+       Married Ann Cole [2], m. 1815
+         Child: M. Webb [3]
+
+    2. Ann Cole  (a:1:21)
+       Born 1795
+       Died 1860
+       Married John Webb [1], m. 1815
+         Child: M. Webb [3]
+
+    Family 1, generation 2
+
+    3. M. Webb  (a:5:13)
+       Child of John Webb [1] and Ann Cole [2]
+       Born 1816
+       Died between 1816 and 1926 (inferred)
+         Not before 1816: the year of the birth of M. Webb [3], written 1816 at a:5:13
+         Not after 1926: 110 years after the birth of M. Webb [3], written 1816 at a:5:13
+
+    CONTRADICTIONS
+
+    None were found.
+
+    """
+  with_tool(() => {
+    write_file("a", chart)
+    expect run_command("a") == CommandResult { stdout: opening + expected }
+  })
+}
+
+test "each of two marriages has its own date and children" with scenarios {
+  chart = """
+    Sarah Pugh (1) = William Webb = (2) Jane Price
+    b. 1792        | b. 1788      |     b. 1800
+    d. 1821        | d. 1860      |     d. 1871
+                   |              |
+                m. 1812     married 3 May 1823
+                   |         +----+----+
+                 Mary      George     Ellen
+               1813-1880   1824-1854  1826-1900
+    """
+  expected = """
+    1. William Webb  (a:1:18)
+       Born 1788
+       Died 1860
+       Married (1) Sarah Pugh [2], m. 1812
+         Child: Mary [4]
+       Married (2) Jane Price [3], married 3 May 1823
+         Child: George [5]
+         Child: Ellen [6]
+
+    2. Sarah Pugh  (a:1:1)
+       Born 1792
+       Died 1821
+       Married William Webb [1], m. 1812
+         Child: Mary [4]
+
+    3. Jane Price  (a:1:33)
+       Born 1800
+       Died 1871
+       Married William Webb [1], married 3 May 1823
+         Child: George [5]
+         Child: Ellen [6]
+
+    Family 1, generation 2
+
+    4. Mary  (a:7:14)
+       Child of Sarah Pugh [2] and William Webb [1]
+       Born 1813
+       Died 1880
+
+    5. George  (a:7:24)
+       Child of William Webb [1] and Jane Price [3]
+       Born 1824
+       Died 1854
+
+    6. Ellen  (a:7:35)
+       Child of William Webb [1] and Jane Price [3]
+       Born 1826
+       Died 1900
+
+    CONTRADICTIONS
+
+    None were found.
+
+    """
+  with_tool(() => {
+    write_file("a", chart)
+    expect run_command("a") == CommandResult { stdout: opening + expected }
+  })
+}
+
+test "a mark can go under a marriage date" with scenarios {
+  chart = """
+    John Webb = Ann Cole
+    1790-1850 | 1795-1860
+          (m. 1815)
+             (A)
+    """
+  expected = """
+    1. John Webb  (a:1:1)
+       Born 1790
+       Died 1850
+       Married Ann Cole [2], (m. 1815)
+         Child: Thomas [3]
+
+    2. Ann Cole  (a:1:13)
+       Born 1795
+       Died 1860
+       Married John Webb [1], (m. 1815)
+         Child: Thomas [3]
+
+    Family 1, generation 2
+
+    3. Thomas  (b:3:1)
+       Child of John Webb [1] and Ann Cole [2]
+       Born 1816
+       Died 1880
+
+    CONTRADICTIONS
+
+    None were found.
+
+    """
+  with_tool(() => {
+    write_file("a", chart)
+    write_file("b", "(A)\n |\nThomas\n1816-1880\n")
+    expect run_command("a b") == CommandResult { stdout: opening + expected }
+  })
+}
+
+test "an upright can end at a marriage date" with scenarios {
+  chart = """
+    John Webb = Ann Cole
+    1790-1850 | 1795-1860
+              |
+           m. 1815 at Ludlow
+    """
+  expected = """
+    1. John Webb  (a:1:1)
+       Born 1790
+       Died 1850
+       Married Ann Cole [2], m. 1815 at Ludlow
+
+    2. Ann Cole  (a:1:13)
+       Born 1795
+       Died 1860
+       Married John Webb [1], m. 1815 at Ludlow
+
+    CONTRADICTIONS
+
+    None were found.
+
+    """
+  with_tool(() => {
+    write_file("a", chart)
+    expect run_command("a") == CommandResult { stdout: opening + expected }
+  })
+}
+
+test "the dates under a marriage date can contradict others" with scenarios {
+  chart = """
+    John Webb = Ann Cole
+           m. 1815
+    1790-1850 | 1795-1820
+              |
+            Thomas
+            1825-1880
+    """
+  expected = """
+    1. John Webb  (a:1:1)
+       Born 1790
+       Died 1850
+       Married Ann Cole [2], m. 1815
+         Child: Thomas [3]
+
+    2. Ann Cole  (a:1:13)
+       Born 1795
+       Died 1820 (see the contradictions)
+       Married John Webb [1], m. 1815
+         Child: Thomas [3]
+
+    Family 1, generation 2
+
+    3. Thomas  (a:5:9)
+       Child of John Webb [1] and Ann Cole [2]
+       Born 1825 (see the contradictions)
+       Died 1880
+
+    CONTRADICTIONS
+
+    a:6:9: These two dates don't fit together:
+       - the birth of Thomas [3], written 1825 at a:6:9
+       - the death of Ann Cole [2], written 1820 at a:3:13
+       Ann Cole [2] can't have died more than a year before their child Thomas [3] was born.
+
+    """
+  with_tool(() => {
+    write_file("a", chart)
+    expect run_command("a") == CommandResult { exit_code: 1, stdout: opening + expected }
+  })
+}
