@@ -4,11 +4,13 @@ import ./grid { Sheet }
 import ./timeline { Limits }
 
 // Everyone is called John or Mary, and is told apart by the year under the name. `parents` has the
-// years of each person's parents.
+// years of each person's parents, and `signs` and `marriage_dates` go by a couple's years.
 type Typist {
   rng: random.Rng,
   sheets: List<List<List<u8>>> = [],
   parents: Map<Int, List<Int>> = Map(),
+  signs: Map<List<Int>, Spot> = Map(),
+  marriage_dates: Map<List<Int>, Text> = Map(),
   marks: Int = 0,
 }
 
@@ -107,6 +109,7 @@ fn Typist.person_here(edit self, at: Spot, year: Int, depth: Int) -> (Int, Int) 
     @label(at.moved(0, if spouses == 2 { 14 * side } else { 7 }), spouse)
     sign = at.moved(0, 5 + 7 * side)
     @put(sign, "=")
+    @signs[[year, spouse].sorted()] = sign
     if @rng.chance(0.3) {
       (mark, other) = (@new_mark(), @new_sheet())
       @put(sign.moved(1, 0), "|")
@@ -122,30 +125,101 @@ fn Typist.person_here(edit self, at: Spot, year: Int, depth: Int) -> (Int, Int) 
   (at.column + own + 1, max(free, at.column + 7 * (spouses + 1)))
 }
 
-const limits = Limits { min_parent_age: 14, max_parent_age: 70, max_lifespan: 110, about: 5 }
+// Types a date that no other couple has over the upright at `at`, if there's room for it.
+fn Typist.marriage_date(edit self, at: Spot, couple: [Int]) {
+  year = couple[1]
+  wordings: List<Text> = [
+    "m. {year}",
+    "m {year}",
+    "M.{year}",
+    "(m. {year})",
+    "married May {year}",
+    "m. {year} at Ely",
+  ]
+  text = wordings[@rng.below(wordings.size)]
+  start = at.column - @rng.below(min(text.size, at.column + 1))
+  edit row = @sheets[at.sheet][at.row]
+  if any column in start - 2..start + text.size + 2 {
+    column != at.column and (row.get(column) else ' ') != ' '
+  } {
+    return
+  }
 
-test "a random family is read back from its charts, in any order" (seed: u32) {
+  if row.size < start + text.size { row.grow_to(start + text.size, ' ') }
+  for offset, byte in text.bytes { row[start + offset] = byte }
+  @marriage_dates[couple] = text
+}
+
+// Opens a new row under each row of couples, and types marriage dates in it. It may come before
+// their years, or after them and over an upright, a mark or a bar.
+fn Typist.add_marriage_dates(edit self) {
+  rows = @signs.entry_list()
+    .sorted_by(sign => -sign.value.row)
+    .group_by(sign => (sign.value.sheet, sign.value.row))
+  for (sheet, sign_row), signs in rows {
+    row = sign_row + @rng.between(1, 4)
+    below = @sheets[sheet].get(row) else continue
+    uprights =
+      @sheets[sheet][row - 1].map(byte => if byte is '|' | '=' { u8('|') } else { u8(' ') })
+
+    // A person's own mark has to stay directly under their year.
+    if any column in 0..below.size { below[column] == '(' and uprights.get(column + 1) != '|' } {
+      continue
+    }
+
+    @sheets[sheet].insert(row, uprights)
+    for sign in signs {
+      if uprights.get(sign.value.column) == '|' {
+        @marriage_date(Spot { ..sign.value, row }, sign.key)
+      }
+    }
+  }
+}
+
+fn random_family(seed: u32) -> Typist {
   var typist = Typist { rng: random.new(seed) }
   (start, top) = (typist.new_sheet(), typist.new_person([]))
   _ = typist.person_here(start, top, 3)
-  var sheets = typist.sheets.map(rows => {
+  typist
+}
+
+const limits = Limits { min_parent_age: 14, max_parent_age: 70, max_lifespan: 110, about: 5 }
+
+fn Typist.check_read_back(edit self) {
+  var sheets = @sheets.map(rows => {
     Sheet { file: "a", text: rows.map(row => row.utf8_lossy()).join("\n") }
   })
 
-  typist.rng.shuffle(edit sheets)
+  @rng.shuffle(edit sheets)
 
   tree = family.recover(grid.scan(sheets))
   expect tree.findings.all(finding => finding.kind == :note)
-  expect tree.people.size == typist.parents.size
+  expect tree.people.size == @parents.size
   for person in tree.people {
     parents = if person.parents is some(index) { tree.families[index].parents } else { [] }
     expect parents.map(parent => Int(tree.people[parent].dates[0].date.year)).sorted()
-      == typist.parents[person.dates[0].date.year]
+      == @parents[person.dates[0].date.year]
+  }
+
+  for couple in tree.families {
+    years = couple.parents.map(parent => Int(tree.people[parent].dates[0].date.year)).sorted()
+    expect couple.remarks.join("; ") == (@marriage_dates.get(years) else "")
   }
 
   // These years contradict each other all over, and every one still comes out as it was written.
   history = write(tree, timeline.work_out(tree, limits), 2027)
-  for year, _ in typist.parents { expect history.count("   Born {year}") == 1 }
+  for year, _ in @parents { expect history.count("   Born {year}") == 1 }
+}
+
+test "a random family is read back from its charts, in any order" (seed: u32) {
+  var typist = random_family(seed)
+  typist.check_read_back()
+}
+
+test "marriage dates go to their own couples, and change nothing else" (seed: u32) {
+  var typist = random_family(seed)
+  typist.add_marriage_dates()
+  typist.check_read_back()
 }
 
 const scraps: List<Text> = [
