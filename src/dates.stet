@@ -149,12 +149,16 @@ pub fn mentions_year(text: Str) -> Bool {
   tokens_of(text).any(token => token.word.size >= 3 and token.word[0].is_digit())
 }
 
-// Whether the text was probably meant as a birth or a death, as "18O2-1870" is. In
-// "D. Ashby 1798" the letter is an initial.
+// In "D. Ashby 1798" and "M. May 1798" the letter is an initial.
+fn starts_with_initial(text: Str, first: Token) -> Bool {
+  (word, rest) = text.cut(' ')
+  first.word.size == 1 and is_capitalized(word) and is_capitalized(rest else "")
+}
+
+// Whether the text was probably meant as a birth or a death, as "18O2-1870" is.
 pub fn looks_like_dates(text: Str) -> Bool {
   first = tokens_of(text).first() else return false
-  (word, rest) = text.cut(' ')
-  if first.word.size == 1 and is_capitalized(word) and is_capitalized(rest else "") { return false }
+  if starts_with_initial(text, first) { return false }
   is_marked = event_of(first.word) is not none or precision_of(first.word) is not none
   mentions_year(text) and (is_marked or first.word[0].is_digit() or first.word is "-" | "?")
 }
@@ -199,3 +203,17 @@ pub fn split_before_place(text: Str) -> Split? {
 
   none
 }
+
+// Whether the text is a marriage date, such as "m. 1825" or "(married 3 May 1825 at Leeds)". With a
+// second year it may hold someone's birth or death, so it isn't one.
+pub fn is_marriage(text: Str) -> Bool {
+  if text.trim_chars(openers).get(0) is not some('m' | 'M') { return false }
+  tokens = tokens_of(text).filter(token => token.word is not "[" | "]" | "st" | "nd" | "rd" | "th")
+  if tokens[0].word is not "m" | "married" or starts_with_initial(text, tokens[0]) { return false }
+  year = tokens.find_last_where(token => number_of(token, 4) is not none) else return false
+  is_lifespan =
+    tokens.get(year + 1)?.word == "-" and tokens.get(year + 2)?.word[0].is_letter() != true
+  not is_lifespan and read_date(text, tokens[1..year + 1], :birth) is not none
+}
+
+const openers = ascii_set("([ ")

@@ -81,3 +81,17 @@ test "a place can follow dates" {
   expect shown(split_before_place("1802-70 York")) == "birth 1802 death 1870|York"
   expect split_before_place(each("b. 1802 approx", "1851 Census", "b. 1802 Leeds d. 1870")) is none
 }
+
+test "a marriage date is its word, then a date, and perhaps a place" {
+  word = each("m. ", "m.", "m ", "M. ", "married ", "Married ")
+  date = each("1815", "3 May 1815", "3rd May 1815", "3/5/1815", "c. 1815", "1815?", "(1815)")
+  place = each("", " at Ludlow", ", St Mary's", " - near Ludlow")
+  (open, close) = each(("", ""), ("(", ")"), ("[", "]"))
+  expect is_marriage("{open}{word}{date}{place}{close}")
+  expect is_marriage("{open}{word}{date}{close}{place}")
+}
+
+test "names and lifespans aren't marriage dates" {
+  expect not is_marriage(each("", "[", "m.", "M. ?", "Mary 1816", "May 1816", "Mary m. 1815"))
+  expect not is_marriage(each("M. Webb 1816", "M. May 1816", "M. 1816-80", "m. 1815 d. 1860"))
+}

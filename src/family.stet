@@ -153,13 +153,11 @@ fn Builder.family_of(edit self, source: Source) -> Int {
 
 fn Builder.add_marriages(edit self) -> List<Int> {
   var families = List<Int>()
-  for index, marriage in @marriages {
-    family = @family_of(:marriage(index))
-    if marriage.remark is some(piece) and @grid.words(piece) is some(remark) {
-      @tree.families[family].remarks.push_unique(remark)
+  for index in 0..@marriages.size { families.push(@family_of(:marriage(index))) }
+  for piece, reaching in @labels.stems.marriages_of_date {
+    if reaching is [only] and @grid.words(piece) is some(date) {
+      @tree.families[families[only]].remarks.push_unique(date)
     }
-
-    families.push(family)
   }
 
   families

@@ -5,6 +5,7 @@ import ./findings { Finding, Place }
 import ./grid { Grid }
 import ./marks { Stub }
 import ./marriages { Marriage }
+import ./stems { Stems }
 
 pub data WrittenDate { date: dates.Date, place: Place }
 
@@ -21,7 +22,12 @@ pub data Label {
 }
 
 // `of_piece` and `stubs` are by piece.
-pub data Labels { all: List<Label> = [], of_piece: Map<Int, Int> = Map(), stubs: Map<Int, Stub> }
+pub data Labels {
+  all: List<Label> = [],
+  of_piece: Map<Int, Int> = Map(),
+  stubs: Map<Int, Stub>,
+  stems: Stems = Stems.new(),
+}
 
 fn Label.add_row(edit self, piece: Int, text: Str, place: Place) {
   @pieces.push(piece)
@@ -39,7 +45,7 @@ fn Label.add_row(edit self, piece: Int, text: Str, place: Place) {
   if is_unread {
     @remarks.push(text)
     @doubt_dates(text, place)
-  } else if @name_piece is none or continues_name {
+  } else if (@name_piece is none or continues_name) and not dates.is_marriage(text) {
     split = dates.split_after_name(text)
     @name = "{@name} {split.other}".trim()
     @name_piece = @name_piece else piece
@@ -60,11 +66,15 @@ fn could_be_name(grid: Grid, id: Int) -> Bool {
   grid.words(id) is some(text) and not dates.looks_like_dates(marriages.split_numbers(text).name)
 }
 
+fn is_marriage_date(grid: Grid, id: Int) -> Bool {
+  grid.words(id) is some(text) and dates.is_marriage(text)
+}
+
 // Text that lies over an equals sign or over several names is a heading, and not part of a name.
 fn is_heading(grid: Grid, id: Int) -> Bool {
   below = grid.below(id)
   below.any(lower => grid.pieces[lower].shape is :equals)
-    or below.count(lower => could_be_name(grid, lower)) > 1
+    or below.count(lower => could_be_name(grid, lower) and not is_marriage_date(grid, lower)) > 1
 }
 
 // The labels directly above a piece that it may be part of.
@@ -116,15 +126,25 @@ fn Labels.share_dates(self, grid: Grid, id: Int) -> List<(Int, Text, Place)>? {
   }
 }
 
-// Text belongs to the label that it's directly under.
+fn unused(grid: Grid, id: Int, typed: Str, under: Str) -> Finding {
+  message = "\"{typed}\" is under {under}, so it wasn't used."
+  Finding { kind: :unclear, place: grid.place(id), message }
+}
+
+// Text belongs to the label that it's directly under, unless it's a couple's marriage date.
 pub fn gather(grid: Grid, couples: [Marriage], edit findings: List<Finding>) -> Labels {
   spouses = Set.of(couples.flat_map(marriage => marriage.partners.map(partner => partner.piece)))
-  remarks = Set.of(couples.filter_map(marriage => marriage.remark))
-  var labels = Labels { stubs: marks.find_stubs(grid, spouses) }
-  for id in 0..grid.pieces.size {
+  var labels = Labels { stubs: marks.find_stubs(grid, spouses) }, stems = Stems.new()
+  for id, piece in grid.pieces {
+    stems.descend(grid, labels, couples, piece.row)
     typed = grid.words(id) else continue
     is_spouse = spouses.has(id)
-    if not is_spouse and (remarks.has(id) or marriages.lone_number(grid, id) is not none) {
+    if not is_spouse and marriages.lone_number(grid, id) is not none { continue }
+    if not is_spouse and stems.marriages_of_date.get(id) is some(reaching) {
+      if reaching.size > 1 {
+        findings.push(unused(grid, id, typed, "more than one equals sign"))
+      }
+
       continue
     }
 
@@ -132,12 +152,17 @@ pub fn gather(grid: Grid, couples: [Marriage], edit findings: List<Finding>) -> 
     is_caption = marks.is_caption(typed) and (typed.has(' ') or not dates.is_capitalized(typed))
     if labels.stubs.has(id) or (is_caption and not is_spouse) { continue }
     uppers = labels.above(grid, id, spouses)
+    if uppers.size != 1 and dates.is_marriage(typed) {
+      stems.add_stray(id)
+      findings.push(unused(grid, id, typed, "neither a couple's equals sign nor one name"))
+      continue
+    }
+
     if uppers.size > 1 and not is_spouse and not could_be_name(grid, id) {
       if labels.share_dates(grid, id) is some(parts) {
         for (label, text, place) in parts { labels.all[label].add_row(id, text, place) }
       } else {
-        message = "\"{typed}\" is under more than one name, so it wasn't used."
-        findings.push(Finding { kind: :unclear, place: grid.place(id), message })
+        findings.push(unused(grid, id, typed, "more than one name"))
       }
 
       continue
@@ -152,5 +177,6 @@ pub fn gather(grid: Grid, couples: [Marriage], edit findings: List<Finding>) -> 
     labels.of_piece[id] = label
   }
 
+  labels.stems = stems
   labels
 }

@@ -90,15 +90,22 @@ fn Tracer.underscores_over(self, id: Int) -> List<Int> {
 }
 
 // The marriage whose sign is straight above a stroke, with nothing between them but the couple's
-// own dates.
+// own dates, or all that leads down to their marriage date.
 fn Tracer.marriage_over(self, id: Int) -> Int? {
   var up = -1, passed = List<Int>()
   while @near(id, up, 0) is some(piece) and @grid.words(piece) is not none {
+    if @labels.stems.marriages_of_date.has(piece) { break }
     if @labels.of_piece.get(piece) is some(label) { passed.push(label) }
     up -= 1
   }
 
-  marriage = try @marriage_at.get(try @near(id, up, 0))
+  top = try @near(id, up, 0)
+  marriage = if @labels.stems.marriages_of_date.get(top) is some(reaching) {
+    try reaching.first_where(index => @grid.share_column(id, @marriages[index].sign))
+  } else {
+    try @marriage_at.get(top)
+  }
+
   spouses = @marriages[marriage].partners.map(partner => @labels.of_piece[partner.piece])
   if passed.all(label => spouses.has(label)) { marriage } else { none }
 }
@@ -106,7 +113,10 @@ fn Tracer.marriage_over(self, id: Int) -> Int? {
 // Only a stroke that points up hangs from a name. A corner or a dash may just be passing below it.
 fn Tracer.source_of(self, id: Int, stroke: Stroke) -> Source? {
   if stroke.up == :closed { return none }
-  if @marriage_over(id) is some(marriage) { return :marriage(marriage) }
+  if (@labels.stems.marriage_of_upright.get(id) else @marriage_over(id)) is some(marriage) {
+    return :marriage(marriage)
+  }
+
   if stroke.up != :reaches { return none }
   :label(try @labels.of_piece.get(try @near(id, -1, 0)))
 }
@@ -137,6 +147,7 @@ type Contacts {
   sides: List<Int>,
   source: Source?,
   child: Int?,
+  leads_to_date: Bool,  // whether it's an upright over its couple's marriage date
 }
 
 fn Tracer.contacts(self, id: Int) -> Contacts? {
@@ -149,11 +160,12 @@ fn Tracer.contacts(self, id: Int) -> Contacts? {
     sides: [-1, 1].filter_map(right => @link(id, 0, right)) + @underscores_over(id),
     source: @source_of(id, stroke),
     child: @child_of(id, stroke),
+    leads_to_date: @labels.stems.marriage_of_upright.has(id),
   }
 }
 
 fn Contacts.goes_up(self) -> Bool { @up is not none or @source is not none }
-fn Contacts.goes_down(self) -> Bool { @down is not none or @child is not none }
+fn Contacts.goes_down(self) -> Bool { @down is not none or @child is not none or @leads_to_date }
 
 // Whether the upright and the level parts of this cell could belong to two lines. That's so where
 // they cross without a `+`, and where a dash runs directly under an equals sign.
@@ -213,6 +225,8 @@ pub fn trace_lines(grid: Grid, labels: Labels, marriages: [Marriage]) -> Drawing
       }
     }
 
+    // An upright that only leads to a marriage date isn't a line to children.
+    if contacts.leads_to_date and contacts.sides.is_empty() and contacts.child is none { continue }
     edit line = drawing.lines[level]
     line.pieces.push(id)
     is_broken = is_level(contacts.stroke) and tracer.is_broken_at(id)

@@ -6,7 +6,8 @@ import ./grid { Grid }
 // `number` is the 2 in "= (2) Ann".
 pub data Partner { piece: Int, number: Int? }
 
-// `remark` is a piece such as "m. 1825", directly under the sign.
+// `remark` is a marriage date directly under the sign, where it can be worded loosely, as in
+// "m. at Leeds, Easter 1825".
 pub data Marriage { sign: Int, partners: List<Partner>, remark: Int? }
 
 pub data Numbered { leading: Int?, name: Text, trailing: Int? }
@@ -42,6 +43,7 @@ fn partner_beside(grid: Grid, sign: Int, step: Int) -> Partner? {
   apart = lone_number(grid, piece)
   if apart is not none { piece = try grid.beside(piece, step) }
   numbered = split_numbers(try grid.words(piece))
+  if dates.is_marriage(numbered.name) { return none }
   (near, far) = if step > 0 {
     (numbered.leading, numbered.trailing)
   } else {

@@ -1,0 +1,74 @@
+// Follows the columns under each equals sign, to find whose each marriage date is.
+import ./dates
+import ./grid { Grid }
+import ./labels { Labels }
+import ./marriages { Marriage }
+
+// The rows under a marriage's sign, as far as each holds the couple's upright or their own words.
+type Stem { marriage: Int, uprights: List<Int> = [] }
+
+pub type Stems {
+  // By piece, the marriages whose stems reach a marriage date. A stray date has none.
+  pub readonly marriages_of_date: Map<Int, List<Int>> = Map(),
+  // By piece, the marriage of each upright that's between its sign and its date.
+  pub readonly marriage_of_upright: Map<Int, Int> = Map(),
+  open: List<Stem> = [],  // those that reach `row`
+  row: Int = -1,
+  next_marriage: Int = 0,
+}
+
+pub fn Stems.new() -> Stems { Stems {} }
+
+pub fn Stems.add_stray(edit self, date: Int) { @marriages_of_date[date] = [] }
+
+fn under_sign(grid: Grid, marriage: Marriage, row: Int) -> List<Int> {
+  grid.within(row, grid.pieces[marriage.sign].start, grid.pieces[marriage.sign].end)
+}
+
+fn is_upright(grid: Grid, id: Int) -> Bool {
+  grid.stroke(id) is some(stroke) and stroke.up == :reaches and stroke.down == :reaches
+}
+
+// Whether a row holds something of the couple's, and nothing of anyone else's under their sign.
+fn Stems.passes(self, grid: Grid, labels: Labels, marriage: Marriage, row: Int) -> Bool {
+  spouses = marriage.partners.map(partner => labels.of_piece[partner.piece])
+  pieces = under_sign(grid, marriage, row)
+  if pieces.is_empty() {
+    return spouses.any(spouse => {
+      labels.all[spouse].pieces.last() is some(last) and grid.pieces[last].row == row
+    })
+  }
+
+  pieces.all(id => {
+    if labels.of_piece.get(id) is some(label) { return spouses.has(label) }
+    if @marriages_of_date.get(id) is some(reaching) { return not reaching.is_empty() }
+    is_upright(grid, id) or (grid.words(id) is not none and not labels.stubs.has(id))
+  })
+}
+
+// Extends the stems to a row, and finds the marriage dates that they reach there. It has to be
+// called for each row that has pieces, when `labels` has just the rows above it.
+pub fn Stems.descend(edit self, grid: Grid, labels: Labels, couples: [Marriage], row: Int) {
+  if row == @row { return }
+  @row = row
+  var open = replace(edit @open, [])
+  open.retain(stem => @passes(grid, labels, couples[stem.marriage], row - 1))
+  @open = open
+  while couples.get(@next_marriage) is some(marriage) and grid.pieces[marriage.sign].row < row {
+    if grid.pieces[marriage.sign].row == row - 1 { @open.push(Stem { marriage: @next_marriage }) }
+    @next_marriage += 1
+  }
+
+  for edit stem in @open {
+    marriage = couples[stem.marriage]
+    for id in under_sign(grid, marriage, row) {
+      if is_upright(grid, id) {
+        stem.uprights.push(id)
+      } else if marriage.remark == id or dates.is_marriage(grid.words(id) else continue) {
+        @marriages_of_date.get_or_insert(id, []).push(stem.marriage)
+        for upright in stem.uprights { @marriage_of_upright[upright] = stem.marriage }
+        stem.uprights.clear()
+      }
+    }
+  }
+}
