@@ -77,9 +77,25 @@ fn is_heading(grid: Grid, id: Int) -> Bool {
     or below.count(lower => could_be_name(grid, lower) and not is_marriage_date(grid, lower)) > 1
 }
 
-// The labels directly above a piece that it may be part of.
-fn Labels.above(self, grid: Grid, id: Int, spouses: Set<Int>) -> List<Int> {
+fn is_dates_or_remark(text: Str) -> Bool {
+  dates.looks_like_dates(text)
+    or (text != "?" and dates.split_before_place(text) is not none)
+    or text.trim_prefix("(").first_chars(1).char_list().any(unicode.is_lower)
+}
+
+// The labels directly above a piece that it may be part of. Dates and remarks look past a couple's
+// marriage date, but a name doesn't.
+fn Labels.above(self, grid: Grid, stems: Stems, id: Int, spouses: Set<Int>) -> List<Int> {
+  piece = grid.pieces[id]
   var uppers = grid.above(id)
+  past_dates = stems.above(grid, piece.row, piece.start, piece.end)
+  if past_dates != uppers
+      and not spouses.has(id)
+      and grid.words(id) is some(text)
+      and is_dates_or_remark(text) {
+    uppers = past_dates
+  }
+
   if could_be_name(grid, id) {
     if uppers.any(upper => grid.stroke(upper)?.down == :reaches) { return [] }
     uppers.retain(upper => not is_heading(grid, upper))
@@ -88,7 +104,7 @@ fn Labels.above(self, grid: Grid, id: Int, spouses: Set<Int>) -> List<Int> {
   var labels = uppers.filter_map(upper => @of_piece.get(upper))
   labels.dedup()
   if spouses.has(id) {
-    labels.retain(label => not @all[label].pieces.any(piece => spouses.has(piece)))
+    labels.retain(label => not @all[label].pieces.any(part => spouses.has(part)))
   }
 
   labels
@@ -96,7 +112,7 @@ fn Labels.above(self, grid: Grid, id: Int, spouses: Set<Int>) -> List<Int> {
 
 // Neighbors' dates can run together, as in "b. 1802 b. 1805". Returns each part with its label and
 // its place, if every part is dates and is under one label.
-fn Labels.share_dates(self, grid: Grid, id: Int) -> List<(Int, Text, Place)>? {
+fn Labels.share_dates(self, grid: Grid, stems: Stems, id: Int) -> List<(Int, Text, Place)>? {
   piece = grid.pieces[id]
   var parts = List<(Int, Text, Place)>(), start = piece.start, pending = ""
   for word in (try grid.words(id)).split(' ') {
@@ -107,7 +123,7 @@ fn Labels.share_dates(self, grid: Grid, id: Int) -> List<(Int, Text, Place)>? {
     }
 
     end = start + unicode.display_width(pending)
-    [label] = grid.within(piece.row - 1, start, end).filter_map(upper => @of_piece.get(upper))
+    [label] = stems.above(grid, piece.row, start, end).filter_map(upper => @of_piece.get(upper))
       else return none
     if edit parts.last() is some(last) and last.0 == label {
       last.1 += " {pending}"
@@ -151,7 +167,7 @@ pub fn gather(grid: Grid, couples: [Marriage], edit findings: List<Finding>) -> 
     // One word by itself may be a name, such as See or To.
     is_caption = marks.is_caption(typed) and (typed.has(' ') or not dates.is_capitalized(typed))
     if labels.stubs.has(id) or (is_caption and not is_spouse) { continue }
-    uppers = labels.above(grid, id, spouses)
+    uppers = labels.above(grid, stems, id, spouses)
     if uppers.size != 1 and dates.is_marriage(typed) {
       stems.add_stray(id)
       findings.push(unused(grid, id, typed, "neither a couple's equals sign nor one name"))
@@ -159,7 +175,7 @@ pub fn gather(grid: Grid, couples: [Marriage], edit findings: List<Finding>) -> 
     }
 
     if uppers.size > 1 and not is_spouse and not could_be_name(grid, id) {
-      if labels.share_dates(grid, id) is some(parts) {
+      if labels.share_dates(grid, stems, id) is some(parts) {
         for (label, text, place) in parts { labels.all[label].add_row(id, text, place) }
       } else {
         findings.push(unused(grid, id, typed, "more than one name"))

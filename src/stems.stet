@@ -12,7 +12,8 @@ pub type Stems {
   pub readonly marriages_of_date: Map<Int, List<Int>> = Map(),
   // By piece, the marriage of each upright that's between its sign and its date.
   pub readonly marriage_of_upright: Map<Int, Int> = Map(),
-  open: List<Stem> = [],  // those that reach `row`
+  dated_rows: Set<Int> = Set(),  // where a stem reaches a marriage date
+  open: List<Stem> = [],         // those that reach `row`
   row: Int = -1,
   next_marriage: Int = 0,
 }
@@ -20,6 +21,19 @@ pub type Stems {
 pub fn Stems.new() -> Stems { Stems {} }
 
 pub fn Stems.add_stray(edit self, date: Int) { @marriages_of_date[date] = [] }
+
+// The pieces above the columns `start..end` of a row, past any rows that couples' marriage dates
+// take up. Such a row parts everyone's name from their dates, and not only that couple's.
+pub fn Stems.above(self, grid: Grid, row: Int, start: Int, end: Int) -> List<Int> {
+  var upper = row - 1
+  while @dated_rows.has(upper) and grid.within(upper, start, end).all(id => @reaches(id)) {
+    upper -= 1
+  }
+
+  grid.within(upper, start, end)
+}
+
+fn Stems.reaches(self, date: Int) -> Bool { @marriages_of_date.get(date) is some([_, ..]) }
 
 fn under_sign(grid: Grid, marriage: Marriage, row: Int) -> List<Int> {
   grid.within(row, grid.pieces[marriage.sign].start, grid.pieces[marriage.sign].end)
@@ -41,7 +55,7 @@ fn Stems.passes(self, grid: Grid, labels: Labels, marriage: Marriage, row: Int) 
 
   pieces.all(id => {
     if labels.of_piece.get(id) is some(label) { return spouses.has(label) }
-    if @marriages_of_date.get(id) is some(reaching) { return not reaching.is_empty() }
+    if @marriages_of_date.has(id) { return @reaches(id) }
     is_upright(grid, id) or (grid.words(id) is not none and not labels.stubs.has(id))
   })
 }
@@ -66,6 +80,7 @@ pub fn Stems.descend(edit self, grid: Grid, labels: Labels, couples: [Marriage],
         stem.uprights.push(id)
       } else if marriage.remark == id or dates.is_marriage(grid.words(id) else continue) {
         @marriages_of_date.get_or_insert(id, []).push(stem.marriage)
+        _ = @dated_rows.add(row)
         for upright in stem.uprights { @marriage_of_upright[upright] = stem.marriage }
         stem.uprights.clear()
       }

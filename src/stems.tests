@@ -79,3 +79,25 @@ test "a marriage date under two signs is given to neither, and each couple keeps
   expect reading(["Al = Bo = Cy", "   |    |", "   m. 1815", "   |    |", "   Di   Ed"])
     == "Al, Bo, Cy, Di, Ed; Al=Bo: Di; Bo=Cy: Ed; unclear a:3:4"
 }
+
+test "spouses keep the dates and remarks that are below their marriage date" {
+  expect reading(["Alfred = Bo", "    m. 1815", each("b. 1790  b. 1795", "b. 1790 b. 1795")])
+    == "Alfred 1790, Bo 1795; Alfred=Bo: <m. 1815>"
+  expect reading(["Al      = Bo", "b. 1790 | b. 1795", "     m. 1815", "d. 1850   d. 1860"])
+    == "Al 1790 1850, Bo 1795 1860; Al=Bo: <m. 1815>"
+  expect reading(["Al    = Bo", "   m. 1815", "smith | May 1795", "1790  Cy"])
+    == "Al 1790 <smith>, Bo 1795, Cy; Al=Bo: <m. 1815> Cy"
+  expect reading(["Al =       Bo", "m. 1815", "1790-1850", "   |", "   Cy"])
+    == "Al 1790 1850, Bo, Cy; Al=Bo: <m. 1815> Cy"
+}
+
+test "the row of a marriage date costs the couple's neighbors no dates" {
+  expect reading(["Al   = Bo   = Cy    Di", "  m. 1815", "1790   1795   1800  1805"])
+    == "Al 1790, Bo 1795, Cy 1800, Di 1805; Al=Bo: <m. 1815>; Bo=Cy:; note a:1:21"
+}
+
+test "dates under a marriage date aren't given to a name in other columns" {
+  expect reading(["Al   =   Bo", "  m. 1815", "   1816"])
+    == "Al, Bo; Al=Bo: <m. 1815>; unclear a:3:4"
+  expect reading(["Al = Bo", "m. 1815", "1790-1850"]) == "Al, Bo; Al=Bo: <m. 1815>; unclear a:3:1"
+}
