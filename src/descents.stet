@@ -1,6 +1,6 @@
 // Puts traced lines together into descents: each is all of one line, from parents to children.
 import graph
-import ./lines { Drawing, Line }
+import ./lines { Drawing, Line, Source }
 
 // Whether a line has parents of its own, or would have if it were whole.
 fn is_fed(line: Line) -> Bool { not line.sources.is_empty() or line.is_cut }
@@ -29,6 +29,13 @@ pub fn settle(drawing: Drawing) -> List<Line> {
   var descents = Map<Int, Line>()
   for index, line in drawing.lines {
     descents.get_or_insert(joined.find(index), Line {}).absorb(line)
+  }
+
+  // A bar that nothing else could feed hangs from the marriage date that it's directly under.
+  for root, edit line in descents {
+    if not is_fed(line) and not feeders.has(root) and not line.children.is_empty() {
+      line.sources = line.dates_over.map(marriage => Source.marriage(marriage))
+    }
   }
 
   descents.values().filter(line => not line.pieces.is_empty())

@@ -88,10 +88,6 @@ pub fn Grid.below(self, id: Int) -> List<Int> {
   @within(@pieces[id].row + 1, @pieces[id].start, @pieces[id].end)
 }
 
-pub fn Grid.share_column(self, one: Int, other: Int) -> Bool {
-  @pieces[one].start < @pieces[other].end and @pieces[other].start < @pieces[one].end
-}
-
 // The next piece in the same row, however far away. `step` is -1 for left, and 1 for right.
 pub fn Grid.beside(self, id: Int, step: Int) -> Int? {
   if @pieces.get(id + step)?.row == @pieces[id].row { id + step } else { none }

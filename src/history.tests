@@ -173,6 +173,8 @@ fn Typist.add_marriage_dates(edit self) {
         @marriage_date(Spot { ..sign.value, row }, sign.key)
       }
     }
+
+    if @sheets[sheet][row] == uprights { _ = @sheets[sheet].remove(row) }  // No date had room.
   }
 }
 

@@ -164,6 +164,12 @@ pub fn gather(grid: Grid, couples: [Marriage], edit findings: List<Finding>) -> 
       continue
     }
 
+    if not is_spouse
+        and stems.marriage_over_mark(grid, couples, id) is not none
+        and marks.lone_mark(grid, id) is some(mark) {
+      labels.stubs[id] = Stub { letter: mark.letter, position: :bottom }
+    }
+
     // One word by itself may be a name, such as See or To.
     is_caption = marks.is_caption(typed) and (typed.has(' ') or not dates.is_capitalized(typed))
     if labels.stubs.has(id) or (is_caption and not is_spouse) { continue }

@@ -14,6 +14,8 @@ pub data Line {
   sources: List<Source> = [],
   children: List<Int> = [],    // labels
   loose_ends: List<Int> = [],  // strokes
+  // The marriages whose dates it runs directly under. It may just be passing below them.
+  dates_over: List<Int> = [],
   // Whether a part that's missing might have led up to a couple.
   is_cut: Bool = false,
   // Whether it has a stub that couldn't be followed.
@@ -26,6 +28,7 @@ pub fn Line.absorb(edit self, other: Line) {
   @sources.extend(other.sources)
   @children.extend(other.children)
   @loose_ends.extend(other.loose_ends)
+  @dates_over.extend(other.dates_over)
   @is_cut = @is_cut or other.is_cut
   @is_unfinished = @is_unfinished or other.is_unfinished
 }
@@ -94,20 +97,22 @@ fn Tracer.underscores_over(self, id: Int) -> List<Int> {
 fn Tracer.marriage_over(self, id: Int) -> Int? {
   var up = -1, passed = List<Int>()
   while @near(id, up, 0) is some(piece) and @grid.words(piece) is not none {
-    if @labels.stems.marriages_of_date.has(piece) { break }
     if @labels.of_piece.get(piece) is some(label) { passed.push(label) }
+    if @labels.stems.marriages_of_date.has(piece) { break }
     up -= 1
   }
 
   top = try @near(id, up, 0)
-  marriage = if @labels.stems.marriages_of_date.get(top) is some(reaching) {
-    try reaching.first_where(index => @grid.share_column(id, @marriages[index].sign))
-  } else {
-    try @marriage_at.get(top)
-  }
-
+  column = @grid.pieces[id].start
+  marriage = try (@marriage_at.get(top)
+    else @labels.stems.marriage_through(@grid, @marriages, top, column, column + 1))
   spouses = @marriages[marriage].partners.map(partner => @labels.of_piece[partner.piece])
   if passed.all(label => spouses.has(label)) { marriage } else { none }
+}
+
+// The marriage whose date is directly above a stroke, in any of the date's columns.
+fn Tracer.date_over(self, id: Int, stroke: Stroke) -> Int? {
+  if stroke.up == :closed { none } else { @labels.stems.sole_marriage(try @near(id, -1, 0)) }
 }
 
 // Only a stroke that points up hangs from a name. A corner or a dash may just be passing below it.
@@ -148,11 +153,12 @@ type Contacts {
   source: Source?,
   child: Int?,
   leads_to_date: Bool,  // whether it's an upright over its couple's marriage date
+  date_over: Int?,      // a marriage
 }
 
 fn Tracer.contacts(self, id: Int) -> Contacts? {
   stroke = try @grid.stroke(id)
-  Contacts {
+  var contacts = Contacts {
     id,
     stroke,
     up: @link(id, -1, 0),
@@ -161,7 +167,14 @@ fn Tracer.contacts(self, id: Int) -> Contacts? {
     source: @source_of(id, stroke),
     child: @child_of(id, stroke),
     leads_to_date: @labels.stems.marriage_of_upright.has(id),
+    date_over: @date_over(id, stroke),
   }
+
+  if contacts.source is none and contacts.date_over is some(marriage) and contacts.points_up() {
+    contacts.source = :marriage(marriage)
+  }
+
+  contacts
 }
 
 fn Contacts.goes_up(self) -> Bool { @up is not none or @source is not none }
@@ -177,6 +190,11 @@ fn Contacts.is_crossing(self) -> Bool {
 // A level line may overhang its last child, but any other stroke has to lead somewhere.
 fn Contacts.is_loose(self) -> Bool {
   not is_level(@stroke) and [@goes_up(), @goes_down()].count(goes => goes) + @sides.size < 2
+}
+
+// Whether a stroke needs something above it. One that's typed as part of a bar doesn't.
+fn Contacts.points_up(self) -> Bool {
+  @is_loose() or (@stroke != :upright and @stroke.up == :reaches)
 }
 
 // Each piece is two nodes, so that one line can go up and down through it, and another across.
@@ -229,6 +247,7 @@ pub fn trace_lines(grid: Grid, labels: Labels, marriages: [Marriage]) -> Drawing
     if contacts.leads_to_date and contacts.sides.is_empty() and contacts.child is none { continue }
     edit line = drawing.lines[level]
     line.pieces.push(id)
+    if contacts.date_over is some(marriage) { line.dates_over.push(marriage) }
     is_broken = is_level(contacts.stroke) and tracer.is_broken_at(id)
     if is_broken or contacts.is_loose() {
       line.loose_ends.push(id)
@@ -246,6 +265,10 @@ pub fn trace_lines(grid: Grid, labels: Labels, marriages: [Marriage]) -> Drawing
     line.stubs.push(id)
     for upper in grid.above(id) {
       if marriage_at.get(upper) is some(marriage) { line.sources.push(:marriage(marriage)) }
+    }
+
+    if labels.stems.marriage_over_mark(grid, marriages, id) is some(marriage) {
+      line.sources.push(:marriage(marriage))
     }
   }
 

@@ -1,4 +1,5 @@
 // Finds continuation marks: a capital letter in brackets, such as (A) or [B2].
+import unicode
 import ./grid { Grid }
 
 pub data Marked { letters: List<Text>, rest: Text }
@@ -65,14 +66,31 @@ pub fn stroke_beside(grid: Grid, id: Int, step: Int) -> Int? {
   if (arm == :reaches and gap <= 1) or (arm == :turns and gap == 0) { next } else { none }
 }
 
+pub fn is_beside_line(grid: Grid, id: Int) -> Bool {
+  [-1, 1].any(step => stroke_beside(grid, id, step) is not none)
+}
+
+// `start..end` are the columns of the mark without its caption.
+pub data LoneMark { letter: Text, start: Int, end: Int }
+
+// The mark in a piece that has nothing else in it but a caption.
+pub fn lone_mark(grid: Grid, id: Int) -> LoneMark? {
+  text = try grid.words(id)
+  marked = split(text)
+  [letter] = marked.letters else return none
+  if not marked.rest.is_empty() { return none }
+  at = try (text.bytes.find_bytes("({letter})") else text.bytes.find_bytes("[{letter}]"))
+  start = grid.pieces[id].start + unicode.display_width(text[..at])
+  LoneMark { letter, start, end: start + letter.size + 2 }
+}
+
 // Returns the stubs by their pieces. A mark with no line, directly above or below some words,
 // belongs to those words and isn't a stub.
 pub fn find_stubs(grid: Grid, spouses: Set<Int>) -> Map<Int, Stub> {
   var stubs = Map<Int, Stub>()
   for id in 0..grid.pieces.size {
-    marked = split(grid.words(id) else continue)
-    [letter] = marked.letters else continue
-    if not marked.rest.is_empty() or spouses.has(id) { continue }
+    letter = lone_mark(grid, id)?.letter else continue
+    if spouses.has(id) { continue }
 
     (above, below) = (grid.above(id), grid.below(id))
     hangs = above.any(upper => {
@@ -84,7 +102,7 @@ pub fn find_stubs(grid: Grid, spouses: Set<Int>) -> Map<Int, Stub> {
       (above + below).any(near => grid.words(near) is some(text) and not is_caption(text))
     if hangs {
       stubs[id] = Stub { letter, position: :bottom }
-    } else if [-1, 1].any(step => stroke_beside(grid, id, step) is not none) {
+    } else if is_beside_line(grid, id) {
       stubs[id] = Stub { letter, position: :side }
     } else if leads_down or not is_by_words {
       stubs[id] = Stub { letter, position: :top }

@@ -2,6 +2,7 @@
 import ./dates
 import ./grid { Grid }
 import ./labels { Labels }
+import ./marks
 import ./marriages { Marriage }
 
 // The rows under a marriage's sign, as far as each holds the couple's upright or their own words.
@@ -13,6 +14,7 @@ pub type Stems {
   // By piece, the marriage of each upright that's between its sign and its date.
   pub readonly marriage_of_upright: Map<Int, Int> = Map(),
   dated_rows: Set<Int> = Set(),  // where a stem reaches a marriage date
+  crossed: Set<Int> = Set(),     // the marriage dates that another line comes down on
   open: List<Stem> = [],         // those that reach `row`
   row: Int = -1,
   next_marriage: Int = 0,
@@ -31,6 +33,39 @@ pub fn Stems.above(self, grid: Grid, row: Int, start: Int, end: Int) -> List<Int
   }
 
   grid.within(upper, start, end)
+}
+
+// The marriage whose line may go on from any column of a date, since no other line meets that date.
+pub fn Stems.sole_marriage(self, date: Int) -> Int? {
+  if @marriages_of_date.get(date) is some([only]) and not @crossed.has(date) { only } else { none }
+}
+
+// The marriage whose line goes straight through a date, from its sign to the columns `start..end`.
+pub fn Stems.marriage_through(
+  self,
+  grid: Grid,
+  couples: [Marriage],
+  date: Int,
+  start: Int,
+  end: Int,
+) -> Int? {
+  over = (try @marriages_of_date.get(date)).filter(marriage => {
+    sign = grid.pieces[couples[marriage].sign]
+    sign.start < end and start < sign.end
+  })
+
+  if over is [only] { only } else { none }
+}
+
+// The marriage whose date a lone mark hangs from. Only the mark's own columns count, since its
+// caption may run on under another couple's date.
+pub fn Stems.marriage_over_mark(self, grid: Grid, couples: [Marriage], id: Int) -> Int? {
+  row = grid.pieces[id].row - 1
+  if not @dated_rows.has(row) { return none }
+  mark = try marks.lone_mark(grid, id)
+  [date] = grid.within(row, mark.start, mark.end) else return none
+  straight = @marriage_through(grid, couples, date, mark.start, mark.end)
+  if marks.is_beside_line(grid, id) { straight } else { straight else @sole_marriage(date) }
 }
 
 fn Stems.reaches(self, date: Int) -> Bool { @marriages_of_date.get(date) is some([_, ..]) }
@@ -83,6 +118,12 @@ pub fn Stems.descend(edit self, grid: Grid, labels: Labels, couples: [Marriage],
         _ = @dated_rows.add(row)
         for upright in stem.uprights { @marriage_of_upright[upright] = stem.marriage }
         stem.uprights.clear()
+        is_crossed = grid.above(id).any(upper => {
+          grid.stroke(upper)?.down is some(:reaches | :turns)
+            and not @marriage_of_upright.has(upper)
+        })
+
+        if is_crossed { _ = @crossed.add(id) }
       }
     }
   }

@@ -101,3 +101,48 @@ test "dates under a marriage date aren't given to a name in other columns" {
     == "Al, Bo; Al=Bo: <m. 1815>; unclear a:3:4"
   expect reading(["Al = Bo", "m. 1815", "1790-1850"]) == "Al, Bo; Al=Bo: <m. 1815>; unclear a:3:1"
 }
+
+test "a couple's line goes on under any column of their marriage date" {
+  margin = " ".repeat(each(0..7))
+  line = each("  |", "+-+-+\n|   |", "┌─┴─┐", "__|__\n|   |", "-----\n|   |")
+  (names, children) = if line == "  |" { ("  Cy", "Cy") } else { ("Cy  Di", "Cy Di") }
+  below = "{line}\n{names}".lines().map(row => margin + row).join("\n")
+  expect reading([each("Al   = Bo", "Al   = Bo\n     |"), "  m. 1815", below])
+    == "Al, Bo, {children.replace(" ", ", ")}; Al=Bo: <m. 1815> {children}"
+}
+
+test "a mark can hang under any column of a marriage date" {
+  mark = " ".repeat(each(0..9)) + each("(A)", "[A] see sheet 2")
+  expect reading(["Al   = Bo", "  m. 1815", mark, "\u{c}(A)", " |", " Cy"])
+    == "Al, Bo, Cy; Al=Bo: <m. 1815> Cy"
+}
+
+test "a line that misses a marriage date hangs from nobody" {
+  expect reading(["Al = Bo", "m. 1815", "       |", "       Cy"])
+    == "Al, Bo, Cy; Al=Bo: <m. 1815>; unclear a:3:8; unclear a:3:8"
+}
+
+test "a marriage date takes no child from a bar or a caption that passes under it" {
+  below = each(
+    "   +----------+\n              Di",
+    "   |----------|\n              Di",
+    "   └──────────┐\n              Di",
+    "   +---------(A)\n\u{c}(A)\n |\n Di",
+    "  (A) see sheet 2\n\u{c}(A)\n |\n Di",
+  )
+  expect reading(["Al = Bo    = Cy", "   |       |", "m. 1812  m. 1823", below])
+    == "Al, Bo, Cy, Di; Al=Bo: <m. 1812> Di; Bo=Cy: <m. 1823>"
+}
+
+test "a marriage date takes no child from a line that it's typed over" {
+  found = reading([
+    "Al = Bo    Cy",
+    "   |       |",
+    "m. 1815 at Ludlow",
+    each("   |       |", "   |      ++-"),
+    "   Di      Ed",
+  ])
+  expect found.starts_with(
+    "Al, Bo, Cy, Di, Ed; Al=Bo: <m. 1815 at Ludlow> Di; Cy:; unclear a:2:12;"
+  )
+}
