@@ -44,6 +44,14 @@ assert history.count("   Child of ") == 16382 and "Family 2," not in history
 history = run("mistyped", pedigree(lambda n: true_year(n) + 100 * (n % 50 == 7)), 1, 32766)
 assert "don't fit together" in history
 
+dated = [page.replace("Mary\n", "Mary\n  m. 1815\n") for page in pedigree(true_year)]
+history = run("dated", dated, 0, 32766)
+assert history.count(", m. 1815\n") == 32766 and history.count("   Child of ") == 16382
+
+rows = ["Al   = Bo", "1790 | 1795", "  m. 1815", "     |", "     Cy"]
+history = run("dated-row", ["\n".join(row.ljust(14) * 10000 for row in rows)], 0, 30000)
+assert history.count(", m. 1815\n     Child: Cy") == 20000
+
 generations = [f"(A{n})\n |\n Al\n |\n(A{n + 1})\n" for n in range(3000)]
 history = run("deep", generations[::-1] + ["Al\n1000\n |\n(A0)", "(A3000)\n |\n Bo"], 0, 3002)
 assert "generation 3002" in history
