@@ -1,7 +1,11 @@
 # Notes
 
 ## Open questions
-None.
+- **Whose is a marriage date that covers two couples' signs?** It can't be both couples', so it's
+  reported and given to neither, even directly under the signs. Each couple's line still goes
+  straight down through it.
+- **Is `M. May 1816` a marriage date?** It's read as a name and a birth, like `M. Webb 1816`, except
+  directly under a sign. `m. May 1816` and `M. 1816` are marriage dates.
 
 ## Rules that must always hold
 1. A child belongs to the couple whose line actually reaches it, however close another name is. If
@@ -12,6 +16,9 @@ None.
 5. Every inferred range names the written dates that it came from.
 6. If the dates can't all be right, I'm told which ones clash, and where they are on the charts.
 7. Everyone on the charts is in the history once, under one number.
+8. Typing a couple's marriage date in any of its places adds no person, changes nobody's parents,
+   and loses nobody's dates.
+9. A marriage date is never given to another couple.
 
 ## Other rules
 - One pair of age limits covers mothers and fathers, and either may die the year before a birth.
@@ -24,6 +31,15 @@ None.
 - A year by itself is a birth. `1802-70` ends in the next year that ends in 70, and is printed whole.
 - "Before" and "after" include their own year. Days and months are printed, but not compared.
 - A marriage date, or any other dated remark, is printed but narrows nothing.
+- A couple's marriage date is printed as typed, on both spouses' "Married" lines.
+- Directly under a sign, any text with a year that begins `m.`, `m ` or `married` is a marriage date.
+  Elsewhere the date has to follow that word directly, and be the only one.
+- No line runs through a marriage date that's nobody's.
+- Anyone's dates, and remarks in lower case, are read past a row that has a couple's marriage date.
+  The rest of a name, or a person's mark, isn't.
+- A couple's line can go on under any column of their marriage date, or only under their sign if
+  another line comes down on the date. A bar that's clear of the sign is theirs only if it could hang
+  from nothing else.
 - A rough date such as `c. 1800` helps to narrow other years, but isn't narrowed itself.
 - Spouses were alive at the same time. No age at marriage is supposed.
 - A latest year that isn't past yet isn't printed, and with no latest death a person "may be living".
