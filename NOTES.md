@@ -1,11 +1,7 @@
 # Notes
 
 ## Open questions
-- **Whose is a marriage date that covers two couples' signs?** It can't be both couples', so it's
-  reported and given to neither, even directly under the signs. Each couple's line still goes
-  straight down through it.
-- **Is `M. May 1816` a marriage date?** It's read as a name and a birth, like `M. Webb 1816`, except
-  directly under a sign. `m. May 1816` and `M. 1816` are marriage dates.
+None.
 
 ## Rules that must always hold
 1. A child belongs to the couple whose line actually reaches it, however close another name is. If
@@ -34,7 +30,11 @@
 - A couple's marriage date is printed as typed, on both spouses' "Married" lines.
 - Directly under a sign, any text with a year that begins `m.`, `m ` or `married` is a marriage date.
   Elsewhere the date has to follow that word directly, and be the only one.
-- No line runs through a marriage date that's nobody's.
+- `M. May 1816` is a name and a birth, like `M. Webb 1816`, except directly under a sign.
+  `m. May 1816` and `M. 1816` are marriage dates.
+- A marriage date that covers two couples' signs is reported and given to neither, even directly
+  under the signs. Each couple's line still goes straight down through it.
+- No line runs through any other marriage date that's nobody's.
 - Anyone's dates, and remarks in lower case, are read past a row that has a couple's marriage date.
   The rest of a name, or a person's mark, isn't.
 - A couple's line can go on under any column of their marriage date, or only under their sign if
