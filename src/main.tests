@@ -522,3 +522,315 @@ test "the dates under a marriage date can contradict others" with scenarios {
     expect run_command("a") == CommandResult { exit_code: 1, stdout: opening + expected }
   })
 }
+
+test "a year under the sign is the couple's marriage date" with scenarios {
+  chart = """
+    John Webb   =   Ann Cole
+              1815
+                |
+               Tom
+    """
+  expected = """
+    1. John Webb  (a:1:1)
+       Year of birth unknown
+       Year of death unknown
+       Married Ann Cole [2], 1815
+         Child: Tom [3]
+
+    2. Ann Cole  (a:1:17)
+       Year of birth unknown
+       Year of death unknown
+       Married John Webb [1], 1815
+         Child: Tom [3]
+
+    Family 1, generation 2
+
+    3. Tom  (a:4:12)
+       Child of John Webb [1] and Ann Cole [2]
+       Year of birth unknown
+       Year of death unknown
+
+    CONTRADICTIONS
+
+    None were found.
+
+    """
+  with_tool(() => {
+    write_file("a", chart)
+    expect run_command("--this-year 2027 a") == CommandResult { stdout: opening + expected }
+  })
+}
+
+test "a year under the sign isn't the birth of a spouse that it overlaps" with scenarios {
+  chart = """
+    John Webb = Ann Cole
+             1815
+              |
+            Thomas
+            1816-1880
+    """
+  expected = """
+    1. John Webb  (a:1:1)
+       Born between 1746 and 1802 (inferred)
+         Not before 1746: 70 years before the birth of Thomas [3], written 1816 at a:5:9
+         Not after 1802: 14 years before the birth of Thomas [3], written 1816 at a:5:9
+       Died between 1815 and 1912 (inferred)
+         Not before 1815: 1 year before the birth of Thomas [3], written 1816 at a:5:9
+         Not after 1912: 96 years after the birth of Thomas [3], written 1816 at a:5:9
+       Married Ann Cole [2], 1815
+         Child: Thomas [3]
+
+    2. Ann Cole  (a:1:13)
+       Born between 1746 and 1802 (inferred)
+         Not before 1746: 70 years before the birth of Thomas [3], written 1816 at a:5:9
+         Not after 1802: 14 years before the birth of Thomas [3], written 1816 at a:5:9
+       Died between 1815 and 1912 (inferred)
+         Not before 1815: 1 year before the birth of Thomas [3], written 1816 at a:5:9
+         Not after 1912: 96 years after the birth of Thomas [3], written 1816 at a:5:9
+       Married John Webb [1], 1815
+         Child: Thomas [3]
+
+    Family 1, generation 2
+
+    3. Thomas  (a:4:9)
+       Child of John Webb [1] and Ann Cole [2]
+       Born 1816
+       Died 1880
+
+    CONTRADICTIONS
+
+    None were found.
+
+    """
+  with_tool(() => {
+    write_file("a", chart)
+    expect run_command("--this-year 2027 a") == CommandResult { stdout: opening + expected }
+  })
+}
+
+test "a bare date can go under the couple's dates" with scenarios {
+  chart = """
+    John Webb = Ann Cole
+    1790-1850 | 1795-1860
+          3 May 1815
+              |
+            Thomas
+            1816-1880
+    """
+  expected = """
+    1. John Webb  (a:1:1)
+       Born 1790
+       Died 1850
+       Married Ann Cole [2], 3 May 1815
+         Child: Thomas [3]
+
+    2. Ann Cole  (a:1:13)
+       Born 1795
+       Died 1860
+       Married John Webb [1], 3 May 1815
+         Child: Thomas [3]
+
+    Family 1, generation 2
+
+    3. Thomas  (a:5:9)
+       Child of John Webb [1] and Ann Cole [2]
+       Born 1816
+       Died 1880
+
+    CONTRADICTIONS
+
+    None were found.
+
+    """
+  with_tool(() => {
+    write_file("a", chart)
+    expect run_command("--this-year 2027 a") == CommandResult { stdout: opening + expected }
+  })
+}
+
+test "a bare date can go between the names and their dates" with scenarios {
+  chart = """
+    John Webb = Ann Cole
+            1815
+    1790-1850 | 1795-1860
+              |
+            Thomas
+            1816-1880
+    """
+  expected = """
+    1. John Webb  (a:1:1)
+       Born 1790
+       Died 1850
+       Married Ann Cole [2], 1815
+         Child: Thomas [3]
+
+    2. Ann Cole  (a:1:13)
+       Born 1795
+       Died 1860
+       Married John Webb [1], 1815
+         Child: Thomas [3]
+
+    Family 1, generation 2
+
+    3. Thomas  (a:5:9)
+       Child of John Webb [1] and Ann Cole [2]
+       Born 1816
+       Died 1880
+
+    CONTRADICTIONS
+
+    None were found.
+
+    """
+  with_tool(() => {
+    write_file("a", chart)
+    expect run_command("--this-year 2027 a") == CommandResult { stdout: opening + expected }
+  })
+}
+
+test "a bare date can have a mark or a bar under it" with scenarios {
+  chart = """
+    Sarah Pugh (1) = William Webb = (2) Jane Price
+    1792-1821      | 1788-1860    |     1800-1871
+                   |              |
+                (1812)         c. 1823
+                  (A)        +----+----+
+                           George     Ellen
+                           1824-1854  1826-1900
+    """
+  expected = """
+    1. William Webb  (a:1:18)
+       Born 1788
+       Died 1860
+       Married (1) Sarah Pugh [2], (1812)
+         Child: Mary [4]
+       Married (2) Jane Price [3], c. 1823
+         Child: George [5]
+         Child: Ellen [6]
+
+    2. Sarah Pugh  (a:1:1)
+       Born 1792
+       Died 1821
+       Married William Webb [1], (1812)
+         Child: Mary [4]
+
+    3. Jane Price  (a:1:33)
+       Born 1800
+       Died 1871
+       Married William Webb [1], c. 1823
+         Child: George [5]
+         Child: Ellen [6]
+
+    Family 1, generation 2
+
+    4. Mary  (b:3:1)
+       Child of Sarah Pugh [2] and William Webb [1]
+       Born 1813
+       Died 1880
+
+    5. George  (a:6:24)
+       Child of William Webb [1] and Jane Price [3]
+       Born 1824
+       Died 1854
+
+    6. Ellen  (a:6:35)
+       Child of William Webb [1] and Jane Price [3]
+       Born 1826
+       Died 1900
+
+    CONTRADICTIONS
+
+    None were found.
+
+    """
+  with_tool(() => {
+    write_file("a", chart)
+    write_file("b", "(A)\n |\nMary\n1813-1880\n")
+    expect run_command("--this-year 2027 a b") == CommandResult { stdout: opening + expected }
+  })
+}
+
+test "a year that covers a spouse's whole name is their birth" with scenarios {
+  chart = """
+    Jo = Ann Cole
+    1790
+       |
+      Tom
+      1816-1880
+    """
+  expected = """
+    1. Jo  (a:1:1)
+       Born 1790
+       Died between 1815 and 1900 (inferred)
+         Not before 1815: 1 year before the birth of Tom [3], written 1816 at a:5:3
+         Not after 1900: 110 years after the birth of Jo [1], written 1790 at a:2:1
+       Married Ann Cole [2]
+         Child: Tom [3]
+
+    2. Ann Cole  (a:1:6)
+       Born between 1746 and 1802 (inferred)
+         Not before 1746: 70 years before the birth of Tom [3], written 1816 at a:5:3
+         Not after 1802: 14 years before the birth of Tom [3], written 1816 at a:5:3
+       Died between 1815 and 1912 (inferred)
+         Not before 1815: 1 year before the birth of Tom [3], written 1816 at a:5:3
+         Not after 1912: 96 years after the birth of Tom [3], written 1816 at a:5:3
+       Married Jo [1]
+         Child: Tom [3]
+
+    Family 1, generation 2
+
+    3. Tom  (a:4:3)
+       Child of Jo [1] and Ann Cole [2]
+       Born 1816
+       Died 1880
+
+    CONTRADICTIONS
+
+    None were found.
+
+    """
+  with_tool(() => {
+    write_file("a", chart)
+    expect run_command("--this-year 2027 a") == CommandResult { stdout: opening + expected }
+  })
+}
+
+test "a year that an upright ends at is a child with no name" with scenarios {
+  chart = """
+    John Webb = Ann Cole
+    1790-1850 | 1795-1860
+              |
+             1816
+    """
+  expected = """
+    1. John Webb  (a:1:1)
+       Born 1790
+       Died 1850
+       Married Ann Cole [2]
+         Child: ? [3]
+
+    2. Ann Cole  (a:1:13)
+       Born 1795
+       Died 1860
+       Married John Webb [1]
+         Child: ? [3]
+
+    Family 1, generation 2
+
+    3. ?  (a:4:10)
+       Child of John Webb [1] and Ann Cole [2]
+       Born 1816
+       Died between 1816 and 1926 (inferred)
+         Not before 1816: the year of the birth of ? [3], written 1816 at a:4:10
+         Not after 1926: 110 years after the birth of ? [3], written 1816 at a:4:10
+
+    CONTRADICTIONS
+
+    None were found.
+
+    """
+  with_tool(() => {
+    write_file("a", chart)
+    expect run_command("--this-year 2027 a") == CommandResult { stdout: opening + expected }
+  })
+}
