@@ -125,19 +125,18 @@ fn Typist.person_here(edit self, at: Spot, year: Int, depth: Int) -> (Int, Int) 
   (at.column + own + 1, max(free, at.column + 7 * (spouses + 1)))
 }
 
+const worded_dates: List<Text> = ["m. #", "m #", "M.#", "(m. #)", "married May #", "m. # at Ely"]
+const bare_dates: List<Text> = ["#", "(#)", "[#]", "c. #", "#?", "May #", "3 May #", "3/5/#"]
+
 // Types a date that no other couple has over the upright at `at`, if there's room for it.
-fn Typist.marriage_date(edit self, at: Spot, couple: [Int]) {
-  year = couple[1]
-  wordings: List<Text> = [
-    "m. {year}",
-    "m {year}",
-    "M.{year}",
-    "(m. {year})",
-    "married May {year}",
-    "m. {year} at Ely",
-  ]
-  text = wordings[@rng.below(wordings.size)]
+fn Typist.marriage_date(edit self, at: Spot, couple: [Int], wordings: [Text]) {
+  wording = wordings[@rng.below(wordings.size)]
+  text = wording.replace("#", "{couple[1]}")
   start = at.column - @rng.below(min(text.size, at.column + 1))
+
+  // Each name reaches five columns from the sign, and a bare date that covers one is a birth.
+  covers_name = start <= at.column - 5 or start + text.size > at.column + 5
+  if covers_name and bare_dates.has(wording) { return }
   edit row = @sheets[at.sheet][at.row]
   if any column in start - 2..start + text.size + 2 {
     column != at.column and (row.get(column) else ' ') != ' '
@@ -152,7 +151,7 @@ fn Typist.marriage_date(edit self, at: Spot, couple: [Int]) {
 
 // Opens a new row under each row of couples, and types marriage dates in it. It may come before
 // their years, or after them and over an upright, a mark or a bar.
-fn Typist.add_marriage_dates(edit self) {
+fn Typist.add_marriage_dates(edit self, wordings: [Text]) {
   rows = @signs.entry_list()
     .sorted_by(sign => -sign.value.row)
     .group_by(sign => (sign.value.sheet, sign.value.row))
@@ -170,7 +169,7 @@ fn Typist.add_marriage_dates(edit self) {
     @sheets[sheet].insert(row, uprights)
     for sign in signs {
       if uprights.get(sign.value.column) == '|' {
-        @marriage_date(Spot { ..sign.value, row }, sign.key)
+        @marriage_date(Spot { ..sign.value, row }, sign.key, wordings)
       }
     }
 
@@ -220,7 +219,13 @@ test "a random family is read back from its charts, in any order" (seed: u32) {
 
 test "marriage dates go to their own couples, and change nothing else" (seed: u32) {
   var typist = random_family(seed)
-  typist.add_marriage_dates()
+  typist.add_marriage_dates(worded_dates)
+  typist.check_read_back()
+}
+
+test "so do bare dates, alone or among worded ones" (seed: u32, is_mixed: Bool) {
+  var typist = random_family(seed)
+  typist.add_marriage_dates(if is_mixed { bare_dates + worded_dates } else { bare_dates })
   typist.check_read_back()
 }
 
