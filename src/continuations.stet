@@ -153,7 +153,7 @@ fn Joiner.ends(self) -> Map<Text, List<End>> {
   spouses = Set.of(@marriages.flat_map(marriage => marriage.partners.map(partner => partner.piece)))
   for index, label in @labels.all {
     for (letter, piece) in label.marks {
-      is_adrift = label.name_piece is none and not spouses.has(piece)
+      is_adrift = label.name_piece() is none and not spouses.has(piece)
       all.push((letter, End { piece, anchor: if is_adrift { :nothing } else { :label(index) } }))
     }
   }

@@ -204,11 +204,24 @@ pub fn split_before_place(text: Str) -> Split? {
   none
 }
 
+// The tokens of a marriage date, which may be in square brackets or have a day such as "3rd".
+fn marriage_tokens(text: Str) -> List<Token> {
+  tokens_of(text).filter(token => token.word is not "[" | "]" | "st" | "nd" | "rd" | "th")
+}
+
+// Whether the text is a single date that doesn't say what happened, such as "1815" or "(c. 1815)".
+pub fn is_bare(text: Str) -> Bool { read_date(text, marriage_tokens(text), :birth) is some([_]) }
+
+// Whether the text is just a word such as "b." or "died".
+pub fn is_event_word(text: Str) -> Bool {
+  tokens_of(text) is [only] and event_of(only.word) is not none
+}
+
 // Whether the text is a marriage date, such as "m. 1825" or "(married 3 May 1825 at Leeds)". With a
 // second year it may hold someone's birth or death, so it isn't one.
 pub fn is_marriage(text: Str) -> Bool {
   if text.trim_chars(openers).get(0) is not some('m' | 'M') { return false }
-  tokens = tokens_of(text).filter(token => token.word is not "[" | "]" | "st" | "nd" | "rd" | "th")
+  tokens = marriage_tokens(text)
   if tokens[0].word is not "m" | "married" or starts_with_initial(text, tokens[0]) { return false }
   year = tokens.find_last_where(token => number_of(token, 4) is not none) else return false
   is_lifespan =

@@ -95,3 +95,14 @@ test "names and lifespans aren't marriage dates" {
   expect not is_marriage(each("", "[", "m.", "M. ?", "Mary 1816", "May 1816", "Mary m. 1815"))
   expect not is_marriage(each("M. Webb 1816", "M. May 1816", "M. 1816-80", "m. 1815 d. 1860"))
 }
+
+test "a bare date is one date, with no word for what happened" {
+  date = each("1815", "3 May 1815", "3rd May 1815", "May 1815", "c. 1815", "bef. 1815", "1815?")
+  expect is_bare(each("{date}", "({date})", "[{date}]"))
+  expect not is_bare(each("b. ", "d. ", "born ", "Died ", "*", "†", "m. ", "Tom ") + date)
+}
+
+test "lifespans and other text aren't bare dates" {
+  expect not is_bare(each("", "?", "[]", "c.", "May", "1790-1850", "1802-", "-1870", "1802-70"))
+  expect not is_bare(each("1790 1795", "1851 Census", "3 May 1815 at Ely", "18O2"))
+}

@@ -73,7 +73,7 @@ fn Builder.report(edit self, kind: Kind, place: Place, message: Str, details: [T
 }
 
 fn Builder.label_place(self, label: Label) -> Place {
-  @grid.place(label.name_piece else label.pieces[0])
+  @grid.place(label.name_piece() else label.pieces[0])
 }
 
 fn Builder.spouse_labels(self, marriage: Marriage) -> List<Int> {
@@ -101,7 +101,7 @@ fn Builder.add_people(edit self, descents: [Line], same_people: [(Int, Int)]) {
     place = @label_place(label)
     if connected.has(index) {
       @add_appearance(index, same.find(index))
-    } else if label.name_piece is none and not label.dates.is_empty() {
+    } else if label.name_piece() is none and not label.dates.is_empty() {
       @report(:unclear, place, "These dates aren't under a name, so they weren't used.")
     } else if label.dates.any(written => written.place.line > place.line) {
       @add_appearance(index, index)

@@ -97,6 +97,14 @@ pub fn Grid.words(self, id: Int) -> Str? {
   if @pieces[id].shape is :words(text) { text } else { none }
 }
 
+// The columns of some of a piece's words, or of the whole piece if they aren't together in it.
+pub fn Grid.columns_of(self, id: Int, part: Str) -> (Int, Int) {
+  piece = @pieces[id]
+  (before, some(_)) = (@words(id) else "").cut_text(part) else return (piece.start, piece.end)
+  start = piece.start + unicode.display_width(before)
+  (start, start + unicode.display_width(part))
+}
+
 pub fn Grid.stroke(self, id: Int) -> Stroke? {
   if @pieces[id].shape is :stroke(stroke) { stroke } else { none }
 }

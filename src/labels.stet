@@ -12,8 +12,8 @@ pub data WrittenDate { date: dates.Date, place: Place }
 // One appearance of a person on a chart, or else a title or some other stray text.
 pub data Label {
   pieces: List<Int> = [],  // from the top down
-  name_piece: Int? = none,
   name: Text = "",
+  name_parts: List<(Int, Text)> = [],  // each row's piece, with its words that are in the name
   dates: List<WrittenDate> = [],
   remarks: List<Text> = [],
   marks: List<(Text, Int)> = [],  // each letter, with its piece
@@ -26,13 +26,26 @@ pub data Labels {
   all: List<Label> = [],
   of_piece: Map<Int, Int> = Map(),
   stubs: Map<Int, Stub>,
-  stems: Stems = Stems.new(),
+  stems: Stems = Stems.new(Set()),
+}
+
+pub fn Label.name_piece(self) -> Int? { (try @name_parts.first()).0 }
+
+// Whether a piece covers every column of the name, or of whatever is typed in place of one.
+pub fn Label.is_covered_by(self, grid: Grid, id: Int) -> Bool {
+  columns = if @name_parts.is_empty() {
+    @pieces.first_items(1).map(piece => (grid.pieces[piece].start, grid.pieces[piece].end))
+  } else {
+    @name_parts.map(((piece, words)) => grid.columns_of(piece, words))
+  }
+
+  columns.all(((start, end)) => grid.pieces[id].start <= start and end <= grid.pieces[id].end)
 }
 
 fn Label.add_row(edit self, piece: Int, text: Str, place: Place) {
   @pieces.push(piece)
   if text.is_empty() { return }
-  is_unknown_name = @name_piece is none and text == "?"
+  is_unknown_name = @name_parts.is_empty() and text == "?"
   if not is_unknown_name and dates.split_before_place(text) is some(split) {
     @dates.append(split.dates.map(date => WrittenDate { date, place }))
     if not split.other.is_empty() { @remarks.push(split.other) }
@@ -45,10 +58,10 @@ fn Label.add_row(edit self, piece: Int, text: Str, place: Place) {
   if is_unread {
     @remarks.push(text)
     @doubt_dates(text, place)
-  } else if (@name_piece is none or continues_name) and not dates.is_marriage(text) {
+  } else if (@name_parts.is_empty() or continues_name) and not dates.is_marriage(text) {
     split = dates.split_after_name(text)
     @name = "{@name} {split.other}".trim()
-    @name_piece = @name_piece else piece
+    @name_parts.push((piece, split.other))
     @dates.append(split.dates.map(date => WrittenDate { date, place }))
     if dates.mentions_year(split.other) { @doubt_dates(text, place) }
   } else {
@@ -66,15 +79,16 @@ fn could_be_name(grid: Grid, id: Int) -> Bool {
   grid.words(id) is some(text) and not dates.looks_like_dates(marriages.split_numbers(text).name)
 }
 
-fn is_marriage_date(grid: Grid, id: Int) -> Bool {
-  grid.words(id) is some(text) and dates.is_marriage(text)
+fn is_marriage_date(grid: Grid, stems: Stems, id: Int) -> Bool {
+  stems.marriages_of_date.has(id) or (grid.words(id) is some(text) and dates.is_marriage(text))
 }
 
 // Text that lies over an equals sign or over several names is a heading, and not part of a name.
-fn is_heading(grid: Grid, id: Int) -> Bool {
+fn is_heading(grid: Grid, stems: Stems, id: Int) -> Bool {
   below = grid.below(id)
   below.any(lower => grid.pieces[lower].shape is :equals)
-    or below.count(lower => could_be_name(grid, lower) and not is_marriage_date(grid, lower)) > 1
+    or below.count(lower => could_be_name(grid, lower) and not is_marriage_date(grid, stems, lower))
+      > 1
 }
 
 fn is_dates_or_remark(text: Str) -> Bool {
@@ -98,7 +112,7 @@ fn Labels.above(self, grid: Grid, stems: Stems, id: Int, spouses: Set<Int>) -> L
 
   if could_be_name(grid, id) {
     if uppers.any(upper => grid.stroke(upper)?.down == :reaches) { return [] }
-    uppers.retain(upper => not is_heading(grid, upper))
+    uppers.retain(upper => not is_heading(grid, stems, upper))
   }
 
   var labels = uppers.filter_map(upper => @of_piece.get(upper))
@@ -150,7 +164,7 @@ fn unused(grid: Grid, id: Int, typed: Str, under: Str) -> Finding {
 // Text belongs to the label that it's directly under, unless it's a couple's marriage date.
 pub fn gather(grid: Grid, couples: [Marriage], edit findings: List<Finding>) -> Labels {
   spouses = Set.of(couples.flat_map(marriage => marriage.partners.map(partner => partner.piece)))
-  var labels = Labels { stubs: marks.find_stubs(grid, spouses) }, stems = Stems.new()
+  var labels = Labels { stubs: marks.find_stubs(grid, spouses) }, stems = Stems.new(spouses)
   for id, piece in grid.pieces {
     stems.descend(grid, labels, couples, piece.row)
     typed = grid.words(id) else continue

@@ -6,13 +6,14 @@ import ./marks
 import ./marriages { Marriage }
 
 // The rows under a marriage's sign, as far as each holds the couple's upright or their own words.
-type Stem { marriage: Int, uprights: List<Int> = [] }
+type Stem { marriage: Int, uprights: List<Int> = [], dates: List<Int> = [] }
 
 pub type Stems {
   // By piece, the marriages whose stems reach a marriage date. A stray date has none.
   pub readonly marriages_of_date: Map<Int, List<Int>> = Map(),
   // By piece, the marriage of each upright that's between its sign and its date.
   pub readonly marriage_of_upright: Map<Int, Int> = Map(),
+  people: Set<Int>,              // pieces that stand for someone, even if they're just a date
   dated_rows: Set<Int> = Set(),  // where a stem reaches a marriage date
   crossed: Set<Int> = Set(),     // the marriage dates that another line comes down on
   open: List<Stem> = [],         // those that reach `row`
@@ -20,7 +21,7 @@ pub type Stems {
   next_marriage: Int = 0,
 }
 
-pub fn Stems.new() -> Stems { Stems {} }
+pub fn Stems.new(take people: Set<Int>) -> Stems { Stems { people } }
 
 pub fn Stems.add_stray(edit self, date: Int) { @marriages_of_date[date] = [] }
 
@@ -78,6 +79,48 @@ fn is_upright(grid: Grid, id: Int) -> Bool {
   grid.stroke(id) is some(stroke) and stroke.up == :reaches and stroke.down == :reaches
 }
 
+fn comes_down(grid: Grid, id: Int) -> Bool { grid.stroke(id)?.down is some(:reaches | :turns) }
+
+// Whether a stroke or a lone mark is directly under a piece.
+fn Stems.has_line_under(self, grid: Grid, id: Int) -> Bool {
+  grid.below(id).any(lower => {
+    if grid.stroke(lower) is some(stroke) { return stroke.up != :closed }
+    mark = marks.lone_mark(grid, lower) else return false
+    not @people.has(lower) and grid.within(grid.pieces[id].row, mark.start, mark.end).has(id)
+  })
+}
+
+// Whether a bare date that a stem reaches is about one person, and isn't the couple's.
+fn Stems.is_personal(self, grid: Grid, labels: Labels, stem: Stem, sign: Int, date: Int) -> Bool {
+  piece = grid.pieces[date]
+  covers_name = grid.within(grid.pieces[sign].row, piece.start, piece.end).any(name => {
+    labels.of_piece.get(name) is some(label) and labels.all[label].is_covered_by(grid, date)
+  })
+
+  is_second = stem.dates.any(upper => @marriages_of_date[upper].size == 1)
+  is_child =
+    grid.above(date).any(upper => comes_down(grid, upper)) and not @has_line_under(grid, date)
+
+  // Two spaces part a date from its word, as in "b.  3 May 1790".
+  has_word = grid.beside(date, -1) is some(left) and dates.is_event_word(grid.words(left) else "")
+  covers_name or is_second or is_child or has_word or @people.has(date)
+}
+
+// The bare dates in a row that are marriage dates. Two stems that reach one have to agree on it.
+fn Stems.bare_dates(self, grid: Grid, labels: Labels, couples: [Marriage], row: Int) -> Set<Int> {
+  var bare = Set<Int>(), personal = Set<Int>()
+  for stem in @open {
+    marriage = couples[stem.marriage]
+    for id in under_sign(grid, marriage, row) {
+      if not dates.is_bare(grid.words(id) else continue) { continue }
+      _ = bare.add(id)
+      if @is_personal(grid, labels, stem, marriage.sign, id) { _ = personal.add(id) }
+    }
+  }
+
+  bare.difference(personal)
+}
+
 // Whether a row holds something of the couple's, and nothing of anyone else's under their sign.
 fn Stems.passes(self, grid: Grid, labels: Labels, marriage: Marriage, row: Int) -> Bool {
   spouses = marriage.partners.map(partner => labels.of_piece[partner.piece])
@@ -108,19 +151,22 @@ pub fn Stems.descend(edit self, grid: Grid, labels: Labels, couples: [Marriage],
     @next_marriage += 1
   }
 
+  bare = @bare_dates(grid, labels, couples, row)
   for edit stem in @open {
     marriage = couples[stem.marriage]
     for id in under_sign(grid, marriage, row) {
       if is_upright(grid, id) {
         stem.uprights.push(id)
-      } else if marriage.remark == id or dates.is_marriage(grid.words(id) else continue) {
+      } else if marriage.remark == id
+          or bare.has(id)
+          or dates.is_marriage(grid.words(id) else continue) {
         @marriages_of_date.get_or_insert(id, []).push(stem.marriage)
+        stem.dates.push(id)
         _ = @dated_rows.add(row)
         for upright in stem.uprights { @marriage_of_upright[upright] = stem.marriage }
         stem.uprights.clear()
         is_crossed = grid.above(id).any(upper => {
-          grid.stroke(upper)?.down is some(:reaches | :turns)
-            and not @marriage_of_upright.has(upper)
+          comes_down(grid, upper) and not @marriage_of_upright.has(upper)
         })
 
         if is_crossed { _ = @crossed.add(id) }

@@ -1,3 +1,4 @@
+import random
 import ./family
 import ./grid { Sheet, scan }
 
@@ -145,4 +146,120 @@ test "a marriage date takes no child from a line that it's typed over" {
   expect found.starts_with(
     "Al, Bo, Cy, Di, Ed; Al=Bo: <m. 1815 at Ludlow> Di; Cy:; unclear a:2:12;"
   )
+}
+
+test "a bare date is a birth if it covers every column of a name, and not if it leaves one" {
+  expect reading(["Jo = Ann", "1790"]) == "Jo 1790, Ann; Jo=Ann:"
+  expect reading(["Jo = Ann", " 1815"]) == "Jo, Ann; Jo=Ann: <1815>"
+  expect reading(["Jo = Ann", "  (1795)"]) == "Jo, Ann 1795; Jo=Ann:"
+  expect reading(["Jo = Ann", " (1815)"]) == "Jo, Ann; Jo=Ann: <(1815)>"
+  expect reading(["? = Ann", "1790"]) == "? 1790, Ann; ?=Ann:"
+  expect reading(["Ann = 山田", "   (1795)"]) == "Ann, 山田; Ann=山田: <(1795)>"
+  expect reading(["Ann = 山田", "    (1795)"]) == "Ann, 山田 1795; Ann=山田:"
+  expect reading(["Al = (1) Jo = (2) Ann", "         1790"]).starts_with("Al, Jo 1790, Ann;")
+}
+
+test "a name's columns take in all its rows, and leave out its number, mark and dates" {
+  expect reading(["(1) Jo = Ann", "    1790"]) == "Jo 1790, Ann; Jo=Ann:"
+  expect reading(["(A) Jo = Ann", "    1790", "\u{c}Jo (A)"]) == "Jo 1790, Ann; Jo=Ann:"
+  expect reading(["Ann = Jo d. 1850", "    1790"]) == "Ann, Jo 1850 1790; Ann=Jo:"
+  expect reading(["   Jo = Ann", "Ashby", "   1815"]) == "Jo Ashby, Ann; Jo Ashby=Ann: <1815>"
+}
+
+test "a mark that stands for a spouse counts as their name" {
+  expect reading(["(A) = Ann", "(1790)", "\u{c}Jo (A)"]) == "Jo 1790, Ann; Jo=Ann:"
+  expect reading(["(A) = Ann", "  1815", "\u{c}Jo (A)"]) == "Jo, Ann; Jo=Ann: <1815>"
+}
+
+test "a bare date below the couple's marriage date is someone's birth" {
+  date = each("m. 1815", "1815")
+  expect reading(["Alfred = Bo", "     {date}", "    1790"])
+    == "Alfred 1790, Bo; Alfred=Bo: <{date}>"
+  expect reading(["Alfred = Bo", "     {date}", "       |", "     1816", "       |", "       Di"])
+    == "Alfred, Bo, ? 1816, Di; Alfred=Bo: <{date}> ?; ?: Di"
+}
+
+test "a bare date that an upright ends at is a child, unless a line goes on under it" {
+  upper = "Alfred = Bo\n       |\n     1816"
+  expect reading([upper]) == "Alfred, Bo, ? 1816; Alfred=Bo: ?"
+  expect reading([upper, "     d. 1820"]) == "Alfred, Bo, ? 1816 1820; Alfred=Bo: ?"
+  expect reading([upper, "    (A) = Cy", "\u{c}Di (A)"])
+    == "Alfred, Bo, ? 1816, Di, Cy; Alfred=Bo: ?; Di=Cy:"
+  line = each("       |\n       Cy", "     |\n     Cy", "+-------\nCy", "   (A)\n\u{c}(A)\n |\n Cy")
+  expect reading([upper, line]) == "Alfred, Bo, Cy; Alfred=Bo: <1816> Cy"
+}
+
+test "a bare date with no upright over it needs no line under it" {
+  expect reading(["Alfred    = Bo", "1790-1850", "        1815"])
+    == "Alfred 1790 1850, Bo; Alfred=Bo: <1815>"
+}
+
+test "a bare date that's clear of the sign, or out of its reach, isn't the couple's" {
+  expect reading(["Alfred = Bo", "   1790"]) == "Alfred 1790, Bo; Alfred=Bo:"
+  expect reading(["Alfred = Bo", "", "     1815"]) == "Alfred, Bo; Alfred=Bo:; unclear a:3:6"
+  expect reading(["Alfred = Bo", "       |", "       Cy", "     1816", "       |", "       Di"])
+    == "Alfred, Bo, Cy 1816, Di; Alfred=Bo: Cy; Cy: Di"
+}
+
+test "a bare date beside another sign is still a spouse" {
+  expect reading(["Alfred = Bo", "       |", "     1816 = Cy", "       |", "       Di"])
+    .starts_with("Alfred, Bo, ? 1816, Cy, Di; Alfred=Bo: ?; ?=Cy:; ?: Di;")
+}
+
+test "a date keeps its word across two spaces" {
+  expect reading(["Alfred Webb = Bo", "b.   3/5/1790"])
+    == "Alfred Webb 1790 <b.>, Bo; Alfred Webb=Bo:"
+}
+
+test "a bare date doesn't make a heading of the name over it" {
+  date = each("May 1815", "3 May 1815", "[1815]")
+  expect reading(["Alfred Webb = Bo Cole", "smith   {date}"])
+    == "Alfred Webb <smith>, Bo Cole; Alfred Webb=Bo Cole: <{date}>"
+}
+
+test "a bare date under two signs is given to neither couple" {
+  expect reading(["Al  = Bo = Cy", "   Robinson", "    (1815)", "    |    |", "    Di   Ed"])
+    == "Al, Bo Robinson, Cy, Di, Ed; Al=Bo Robinson: Di; Bo Robinson=Cy: Ed; unclear a:3:5"
+}
+
+const couple_rows: List<Text> = [
+  "Alfred Webb = Bo Cole",
+  "Alfred      =      Bo",
+  "         Al = Bo",
+  "Alfred Webb = Bo   = Cy",
+  "    Alfred === (2) Bo",
+]
+
+const scraps: List<Text> = [
+  "|", "|", "|", "+--+--+", "--|--", "-----", "(A)", "Cy", "smith", "1790", "1790-1850", "m. 1820",
+]
+
+// A couple with their sign in column 12, and then rows of scraps, with `date` under the sign in
+// one.
+fn jumble(seed: u32, date: Str) -> List<Text> {
+  var rng = random.new(seed), rows: List<Text> = [couple_rows[rng.below(couple_rows.size)]]
+  date_row = rng.between(1, 3)
+  for row in 1..6 {
+    middle = if row == date_row { date } else { scraps[rng.below(scraps.size)] }
+    left = if rng.chance(0.5) { "" } else { scraps[rng.below(scraps.size)].first_bytes(4) }
+    right = if rng.chance(0.5) { "" } else { scraps[rng.below(scraps.size)] }
+    rows.push("{left.pad_end(12 - rng.below(min(middle.size, 7)))}{middle}  {right}")
+  }
+
+  rows + ["\u{c}(A)\n |\n Di"]
+}
+
+test "a bare date that's a marriage date reads as it would with its word" (seed: u32) {
+  (bare, worded) =
+    each(("(1815)", "m.1815"), ("May 1815", "m.3/1815"), ("3 May 1815", "m May 1815"))
+  found = reading(jumble(seed, bare))
+  if found.contains("<{bare}>") {
+    expect found.replace(bare, worded) == reading(jumble(seed, worded))
+  }
+}
+
+test "a birth, a death or a lifespan is never a marriage date" (seed: u32) {
+  date = each("b. 1815", "d.1815", "(b. c. 1815)", "died 1815", "*1815", "1815-", "1815-50")
+  tree = family.recover(scan([Sheet { file: "a", text: jumble(seed, date).join("\n") }]))
+  expect not tree.families.any(couple => couple.remarks.any(remark => remark.contains("1815")))
 }
