@@ -1,6 +1,8 @@
 // Puts traced lines together into descents: each is all of one line, from parents to children.
 import graph
+import ./grid { Grid }
 import ./lines { Drawing, Line, Source }
+import ./stems { Stems }
 
 // Whether a line has parents of its own, or would have if it were whole.
 fn is_fed(line: Line) -> Bool { not line.sources.is_empty() or line.is_cut }
@@ -39,4 +41,25 @@ pub fn settle(drawing: Drawing) -> List<Line> {
   }
 
   descents.values().filter(line => not line.pieces.is_empty())
+}
+
+// The tentative marriage dates that no line goes on from, since the one under them is just passing.
+pub fn dead_ends(grid: Grid, stems: Stems, descents: [Line]) -> List<Int> {
+  if stems.tentative.is_empty() { return [] }
+  var owned = Set<Int>(), going_on = Set<Int>()
+  for line in descents {
+    if line.sources.is_empty() { continue }
+    owned.extend(line.pieces)
+    above_date = Set.of(line.pieces.filter_map(piece => stems.marriage_of_upright.get(piece)))
+    for source in line.sources {
+      if source is :marriage(marriage) and not above_date.has(marriage) {
+        _ = going_on.add(marriage)
+      }
+    }
+  }
+
+  stems.tentative.filter(date => {
+    grid.below(date).any(lower => owned.has(lower))
+      and not stems.marriages_of_date[date].any(marriage => going_on.has(marriage))
+  })
 }

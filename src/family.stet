@@ -321,20 +321,30 @@ fn Builder.check_people(edit self) {
   }
 }
 
+// Only following the lines shows whose line is under a bare date. So if one that was taken for a
+// marriage date turns out to be a child, the charts are read again.
 pub fn recover(grid: Grid) -> Tree {
-  var findings = List<Finding>()
-  couples = marriages.find(grid, edit findings)
-  names = labels.gather(grid, couples, edit findings)
-  drawing = lines.trace_lines(grid, names, couples)
-  continued = continuations.join(grid, names, couples, drawing, edit findings)
-  whole_lines = descents.settle(continued.drawing)
+  var children = Set<Int>()
+  loop {
+    var findings = List<Finding>()
+    couples = marriages.find(grid, edit findings)
+    names = labels.gather(grid, couples, edit findings, children)
+    drawing = lines.trace_lines(grid, names, couples)
+    continued = continuations.join(grid, names, couples, drawing, edit findings)
+    whole_lines = descents.settle(continued.drawing)
+    dead_ends = descents.dead_ends(grid, names.stems, whole_lines)
+    if not dead_ends.is_empty() {
+      children.extend(dead_ends)
+      continue
+    }
 
-  var builder = Builder { grid, labels: names, marriages: couples, tree: Tree { findings } }
-  builder.add_people(whole_lines, continued.same_people)
-  marriage_families = builder.add_marriages()
-  builder.order_marriages(marriage_families)
-  builder.add_children(whole_lines, marriage_families)
-  builder.check_families()
-  builder.check_people()
-  builder.tree
+    var builder = Builder { grid, labels: names, marriages: couples, tree: Tree { findings } }
+    builder.add_people(whole_lines, continued.same_people)
+    marriage_families = builder.add_marriages()
+    builder.order_marriages(marriage_families)
+    builder.add_children(whole_lines, marriage_families)
+    builder.check_families()
+    builder.check_people()
+    return builder.tree
+  }
 }

@@ -162,9 +162,16 @@ fn unused(grid: Grid, id: Int, typed: Str, under: Str) -> Finding {
 }
 
 // Text belongs to the label that it's directly under, unless it's a couple's marriage date.
-pub fn gather(grid: Grid, couples: [Marriage], edit findings: List<Finding>) -> Labels {
+// `children` has the bare dates that are known to be children with no name.
+pub fn gather(
+  grid: Grid,
+  couples: [Marriage],
+  edit findings: List<Finding>,
+  children: Set<Int> = Set(),
+) -> Labels {
   spouses = Set.of(couples.flat_map(marriage => marriage.partners.map(partner => partner.piece)))
-  var labels = Labels { stubs: marks.find_stubs(grid, spouses) }, stems = Stems.new(spouses)
+  var labels = Labels { stubs: marks.find_stubs(grid, spouses) }
+  var stems = Stems.new(spouses.union(children))
   for id, piece in grid.pieces {
     stems.descend(grid, labels, couples, piece.row)
     typed = grid.words(id) else continue

@@ -13,6 +13,9 @@ pub type Stems {
   pub readonly marriages_of_date: Map<Int, List<Int>> = Map(),
   // By piece, the marriage of each upright that's between its sign and its date.
   pub readonly marriage_of_upright: Map<Int, Int> = Map(),
+  // The bare marriage dates that an upright ends at. Each is a child after all, if what's under it
+  // turns out to be someone else's line.
+  pub readonly tentative: List<Int> = [],
   people: Set<Int>,              // pieces that stand for someone, even if they're just a date
   dated_rows: Set<Int> = Set(),  // where a stem reaches a marriage date
   crossed: Set<Int> = Set(),     // the marriage dates that another line comes down on
@@ -81,6 +84,8 @@ fn is_upright(grid: Grid, id: Int) -> Bool {
 
 fn comes_down(grid: Grid, id: Int) -> Bool { grid.stroke(id)?.down is some(:reaches | :turns) }
 
+fn hangs(grid: Grid, id: Int) -> Bool { grid.above(id).any(upper => comes_down(grid, upper)) }
+
 // Whether a stroke or a lone mark is directly under a piece.
 fn Stems.has_line_under(self, grid: Grid, id: Int) -> Bool {
   grid.below(id).any(lower => {
@@ -98,8 +103,7 @@ fn Stems.is_personal(self, grid: Grid, labels: Labels, stem: Stem, sign: Int, da
   })
 
   is_second = stem.dates.any(upper => @marriages_of_date[upper].size == 1)
-  is_child =
-    grid.above(date).any(upper => comes_down(grid, upper)) and not @has_line_under(grid, date)
+  is_child = hangs(grid, date) and not @has_line_under(grid, date)
 
   // Two spaces part a date from its word, as in "b.  3 May 1790".
   has_word = grid.beside(date, -1) is some(left) and dates.is_event_word(grid.words(left) else "")
@@ -152,6 +156,7 @@ pub fn Stems.descend(edit self, grid: Grid, labels: Labels, couples: [Marriage],
   }
 
   bare = @bare_dates(grid, labels, couples, row)
+  @tentative.extend(bare.filter(date => hangs(grid, date)).keys())
   for edit stem in @open {
     marriage = couples[stem.marriage]
     for id in under_sign(grid, marriage, row) {

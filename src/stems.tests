@@ -189,6 +189,39 @@ test "a bare date that an upright ends at is a child, unless a line goes on unde
   expect reading([upper, line]) == "Alfred, Bo, Cy; Alfred=Bo: <1816> Cy"
 }
 
+test "another couple's line that passes under a child with no name doesn't go on from it" {
+  below = each(
+    "   +-----------------+\n                     Di",
+    "   +------------+\n                Di",
+    "   └─────────────────┐\n                     Di",
+    "   +------------(A)\n\u{c}(A)\n |\n Di",
+  )
+  expect reading(["Al = Bo Cole = Cyril", "   |         |", "   |        1816", below])
+    == "Al, Bo Cole, Cyril, ? 1816, Di; Al=Bo Cole: Di; Bo Cole=Cyril: ?"
+}
+
+test "nor does one that comes from another sheet, or passes under one of several children" {
+  expect reading([
+    "     Alfred = Bo",
+    "            |-----+",
+    "           1816   Cy",
+    "(A)-------------+",
+    "                Di",
+    "\u{c}Ed = Flo\n  (A)",
+  ]) == "Alfred, Bo, ? 1816, Cy, Di, Ed, Flo; Alfred=Bo: ? Cy; Ed=Flo: Di"
+}
+
+test "a couple's line can go on from a bare date across another's bar" {
+  expect reading([
+    "Al = Bo Cole = Cyril",
+    "   |         |",
+    "   |        1815",
+    "   +---------{each("|", "-")}-----+",
+    "             |     Di",
+    "             Ed",
+  ]) == "Al, Bo Cole, Cyril, Di, Ed; Al=Bo Cole: Di; Bo Cole=Cyril: <1815> Ed"
+}
+
 test "a bare date with no upright over it needs no line under it" {
   expect reading(["Alfred    = Bo", "1790-1850", "        1815"])
     == "Alfred 1790 1850, Bo; Alfred=Bo: <1815>"
