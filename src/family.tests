@@ -209,3 +209,8 @@ test "two children whose names run together are reported" {
   expect families_in(["Al = Bo\n+--+-+\nTom Ann"]) == "Al=Bo: Tom Ann; unclear 1:3:1"
   expect families_in(["Al = Bo\n+--+-----+\nTom Lee  Ann"]) == "Al=Bo: Tom Lee Ann"
 }
+
+test "a child is kept when another line crosses the only stroke above it" {
+  expect families_in(["Al = Bo   Cy = Di\n   +---------|-----+\n             Ed    Flo"])
+    == "Al=Bo: Flo; Cy=Di: Ed"
+}
