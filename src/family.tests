@@ -214,3 +214,20 @@ test "a child is kept when another line crosses the only stroke above it" {
   expect families_in(["Al = Bo   Cy = Di\n   +---------|-----+\n             Ed    Flo"])
     == "Al=Bo: Flo; Cy=Di: Ed"
 }
+
+test "a line reaches its child, whatever it hangs from and wherever it's crossed" {
+  (top, parents) = each(
+    ("Cy = Di", "Cy=Di"),
+    ("Cy = Di\n   |\nm. 1815", "Cy=Di"),
+    ("Cy = Di\n   |\n  1815", "Cy=Di"),
+    ("Cyril", "Cyril"),
+    ("Cy = Di\n  (A)\n\n  (A)", "Cy=Di"),
+  )
+  var rows = top.lines().map(row => "   |      {row}")
+  rows[0] = "Al = Bo   {top.lines()[0]}"
+  rows.grow_by(each(0..3), "   |         |")
+  rows.push(each("   +---------|-----+", "   └─────────┼─────┐"))
+  rows.grow_by(each(0..3), "             |     |")
+  rows.push("             Ed    Flo")
+  expect families_in([rows.join("\n")]) == "Al=Bo: Flo; {parents}: Ed"
+}
