@@ -221,7 +221,7 @@ test "a line reaches its child, whatever it hangs from and wherever it's crossed
     ("Cy = Di\n   |\nm. 1815", "Cy=Di"),
     ("Cy = Di\n   |\n  1815", "Cy=Di"),
     ("Cyril", "Cyril"),
-    ("Cy = Di\n  (A)\n\n  (A)", "Cy=Di"),
+    ("Cy = Di\n  (A)\n\n  (A)\n   |", "Cy=Di"),
   )
   var rows = top.lines().map(row => "   |      {row}")
   rows[0] = "Al = Bo   {top.lines()[0]}"

@@ -236,6 +236,7 @@ pub fn trace_lines(grid: Grid, labels: Labels, marriages: [Marriage]) -> Drawing
     if upright != level { drawing.crossings.push((upright, level)) }
     if contacts.source is some(source) { drawing.lines[upright].sources.push(source) }
     if contacts.child is some(child) {
+      if upright != level { drawing.lines[upright].pieces.push(id) }  // It may be the only stroke.
       if contacts.stroke == :plus and contacts.goes_up() {
         junctions.push((upright, child))
       } else {
