@@ -52,6 +52,15 @@ rows = ["Al   = Bo", "1790 | 1795", "  m. 1815", "     |", "     Cy"]
 history = run("dated-row", ["\n".join(row.ljust(14) * 10000 for row in rows)], 0, 30000)
 assert history.count(", m. 1815\n     Child: Cy") == 20000
 
+bare = [page.replace("m. 1815", "   1815") for page in dated]
+history = run("bare", bare, 0, 32766)
+assert history.count(", 1815\n") == 32766 and history.count("   Child of ") == 16382
+
+# Under the second year is the first couple's line, so that year is a child with no name.
+rows = ["Al = Bo Cole = Cy", "  1815       |", "   |        1816", "   +-------------+", " " * 17 + "Di"]
+history = run("bare-row", ["\n".join(row.ljust(22) * 6000 for row in rows)], 0, 30000)
+assert history.count(", 1815\n     Child: Di") == history.count("     Child: ?") == 12000
+
 generations = [f"(A{n})\n |\n Al\n |\n(A{n + 1})\n" for n in range(3000)]
 history = run("deep", generations[::-1] + ["Al\n1000\n |\n(A0)", "(A3000)\n |\n Bo"], 0, 3002)
 assert "generation 3002" in history
