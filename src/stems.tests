@@ -61,6 +61,11 @@ test "directly under the sign, a marriage date can be worded loosely" {
   expect reading(["Al = Bo", date, "   |", "   Cy"]) == "Al, Bo, Cy; Al=Bo: <{date}> Cy"
 }
 
+test "a marriage date that runs into a birth or a death is reported, and the line goes on" {
+  date = each("m. 1815 b. 1795", "m. 1815, d. c. 1860 in Ely", "(married 1815; died 1860)")
+  expect reading(["Al = Bo", date, "   |", "   Cy"]) == "Al, Bo, Cy; Al=Bo: Cy; unclear a:2:1"
+}
+
 test "a marriage date that's nobody's is unclear, and no line runs through it" {
   expect reading(["Al = Bo", "", "m. 1815"]) == "Al, Bo; Al=Bo:; unclear a:3:1"
   expect reading(["Al = Bo", "", "m. 1815", "   |", "   Cy"])
