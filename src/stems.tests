@@ -298,6 +298,7 @@ test "a bare date that's a marriage date reads as it would with its word" (seed:
 
 test "a birth, a death or a lifespan is never a marriage date" (seed: u32) {
   date = each("b. 1815", "d.1815", "(b. c. 1815)", "died 1815", "*1815", "1815-", "1815-50")
-  tree = family.recover(scan([Sheet { file: "a", text: jumble(seed, date).join("\n") }]))
+  before = if date.starts_with("1815") { "" } else { each("", "m. 1812 ", "Married, ", "M. Webb ") }
+  tree = family.recover(scan([Sheet { file: "a", text: jumble(seed, before + date).join("\n") }]))
   expect not tree.families.any(couple => couple.remarks.any(remark => remark.contains("1815")))
 }
