@@ -217,6 +217,15 @@ pub fn is_event_word(text: Str) -> Bool {
   tokens_of(text) is [only] and event_of(only.word) is not none
 }
 
+// Whether there's a date anywhere in the text that follows a word such as "b." or "died".
+pub fn mentions_event(text: Str) -> Bool {
+  tokens = marriage_tokens(text)
+  tokens.split_where(token => event_of(token.word) is not none)[1..].any(after => {
+    year = after.find_where(token => number_of(token, 4) is not none) else return false
+    read_date(text, after[..year + 1], :birth) is not none
+  })
+}
+
 // Whether the text is a marriage date, such as "m. 1825" or "(married 3 May 1825 at Leeds)". With a
 // second year it may hold someone's birth or death, so it isn't one.
 pub fn is_marriage(text: Str) -> Bool {

@@ -106,3 +106,8 @@ test "lifespans and other text aren't bare dates" {
   expect not is_bare(each("", "?", "[]", "c.", "May", "1790-1850", "1802-", "-1870", "1802-70"))
   expect not is_bare(each("1790 1795", "1851 Census", "3 May 1815 at Ely", "18O2"))
 }
+
+test "a birth or a death is found among other words, but an initial isn't one" {
+  expect mentions_event(each("b. 1795", "m. 1815 d.1860", "m. 1815 (died 3rd May 1860 at Ely)"))
+  expect not mentions_event(each("", "m. 1815 div. 1820", "m. by D. Webb 1815", "m. 1815 d. young"))
+}

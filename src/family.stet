@@ -1,6 +1,7 @@
 // Works out the people on the charts, their marriages, and whose child each one is.
 import graph
 import ./continuations
+import ./dates
 import ./descents
 import ./findings { Finding, Kind, Place }
 import ./grid { Grid }
@@ -155,7 +156,7 @@ fn Builder.add_marriages(edit self) -> List<Int> {
   var families = List<Int>()
   for index in 0..@marriages.size { families.push(@family_of(:marriage(index))) }
   for piece, reaching in @labels.stems.marriages_of_date {
-    if reaching is [only] and @grid.words(piece) is some(date) {
+    if reaching is [only] and @grid.words(piece) is some(date) and not dates.mentions_event(date) {
       @tree.families[families[only]].remarks.push_unique(date)
     }
   }

@@ -180,6 +180,8 @@ pub fn gather(
     if not is_spouse and stems.marriages_of_date.get(id) is some(reaching) {
       if reaching.size > 1 {
         findings.push(unused(grid, id, typed, "more than one equals sign"))
+      } else if dates.mentions_event(typed) {
+        findings.push(unused(grid, id, typed, "an equals sign but has a birth or a death in it"))
       }
 
       continue
