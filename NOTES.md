@@ -1,7 +1,8 @@
 # Notes
 
 ## Open questions
-None.
+- **Is `3 May 1815 at Leeds` a bare date?** The ticket's definition has no place in it, so it isn't.
+  Under a sign it's still read as a birth, and needs `m.` to be a marriage date.
 
 ## Rules that must always hold
 1. A child belongs to the couple whose line actually reaches it, however close another name is. If
@@ -15,6 +16,9 @@ None.
 8. Typing a couple's marriage date in any of its places adds no person, changes nobody's parents,
    and loses nobody's dates.
 9. A marriage date is never given to another couple.
+10. A bare date that's read as a marriage date gives the same people, parents and years as it would
+    with `m.` before it.
+11. A date typed with `b.` or `d.` is never taken for a marriage date.
 
 ## Other rules
 - One pair of age limits covers mothers and fathers, and either may die the year before a birth.
@@ -24,12 +28,20 @@ None.
 - If a line runs from Tom to a stub, and on from its partner to another Tom, they're one man only if
   both have the same birth year written. Otherwise the second is his son, with a note if either year
   is missing. A mark typed beside both names settles it.
-- A year by itself is a birth. `1802-70` ends in the next year that ends in 70, and is printed whole.
+- A bare date that isn't a marriage date is a birth.
+- `1802-70` ends in the next year that ends in 70, and is printed whole.
 - "Before" and "after" include their own year. Days and months are printed, but not compared.
 - A marriage date, or any other dated remark, is printed but narrows nothing.
 - A couple's marriage date is printed as typed, on both spouses' "Married" lines.
 - Directly under a sign, any text with a year that begins `m.`, `m ` or `married` is a marriage date.
   Elsewhere the date has to follow that word directly, and be the only one.
+- A marriage date with a birth or a death run into it, as in `m. 1815 b. 1795`, is reported and not
+  used. Directly under the sign, the couple's line still goes on under it.
+- The columns of a name, which a bare date may cover, take in all its rows, and leave out its number,
+  mark and dates.
+- A bare date isn't a marriage date if it's a spouse at another sign, as in `1816 = Ann`, or if the
+  text before it in its row is just a word such as `b.`, however far away.
+- Another couple's line that passes under a bare date doesn't count as going on from it.
 - `M. May 1816` is a name and a birth, like `M. Webb 1816`, except directly under a sign.
   `m. May 1816` and `M. 1816` are marriage dates.
 - A marriage date that covers two couples' signs is reported and given to neither, even directly
