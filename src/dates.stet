@@ -1,5 +1,6 @@
 // Reads the dates that are typed under a name, such as "1802-1870" or "b. c. 1802".
 import unicode
+import ./marks
 
 pub type Year = Int where 0 <= it <= 9999
 
@@ -55,12 +56,21 @@ const months: List<Text> = [
 // A run of letters, a run of digits or one symbol, in lower case, with its bytes in the text.
 type Token { word: Text, start: Int, end: Int }
 
+// Every mark is the same word, so that (B) isn't read as "b.", nor (M) as "m.", nor (A100) as a
+// year.
 fn tokens_of(text: Str) -> List<Token> {
-  var tokens = List<Token>(), start = 0
+  var tokens = List<Token>(), start = 0, mark_end = 0
   for char in text.chars {
     end = start + char.utf8_size()
     word = if char is '–' | '—' { "-" } else { "{char.lower_ascii()}" }
-    if edit tokens.last() is some(last) and last.end == start and is_same_kind(last.word, word) {
+    if char is '(' | '[' and marks.letter_at(text[start..]) is some(letter) {
+      mark_end = end + letter.size + 1
+      tokens.push(Token { word: "mark", start, end: mark_end })
+    } else if start < mark_end {
+      // The rest of the mark is in its token already.
+    } else if edit tokens.last() is some(last)
+        and last.end == start
+        and is_same_kind(last.word, word) {
       last.word += word
       last.end = end
     } else if char is not ' ' | '.' | ',' | ';' | '(' | ')' {

@@ -111,3 +111,11 @@ test "a birth or a death is found among other words, but an initial isn't one" {
   expect mentions_event(each("b. 1795", "m. 1815 d.1860", "m. 1815 (died 3rd May 1860 at Ely)"))
   expect not mentions_event(each("", "m. 1815 div. 1820", "m. by D. Webb 1815", "m. 1815 d. young"))
 }
+
+test "a mark's letter and number are no part of a date" {
+  mark = each("(B)", "[B]", "(C)", "(D)", "(M)", "[M]", "(B1815)", "(C1815)", "(M1815)", "(A100)")
+  expect not (is_event_word(mark) or mentions_year(mark))
+  text = each(mark, "{mark} 1815", "{mark} Tom 1815")
+  expect parse(text) is none
+  expect not (looks_like_dates(text) or is_bare(text) or is_marriage(text) or mentions_event(text))
+}

@@ -38,9 +38,11 @@ fn Typist.new_sheet(edit self) -> Spot {
   Spot { sheet: @sheets.size - 1, row: 0, column: 0 }
 }
 
+// The first marks are plain letters, and the very first could be taken for parts of a date.
 fn Typist.new_mark(edit self) -> Text {
+  (round, letter) = (@marks / 26, Char("BDMCAEFGHIJKLNOPQRSTUVWXYZ"[@marks % 26]))
   @marks += 1
-  "({Char(u8(65 + @marks % 26))}{@marks / 26})"
+  if round == 0 { "({letter})" } else { "({letter}{round})" }
 }
 
 fn Typist.new_person(edit self, parents: [Int]) -> Int {
@@ -267,4 +269,27 @@ test "any jumble of a chart's parts gives a history" (seed: u32) {
   tree = family.recover(grid.scan([Sheet { file: "a", text }]))
   history = write(tree, timeline.work_out(tree, limits), 2027)
   expect history.count("  (a:") >= tree.people.size
+}
+
+const marked_scraps: List<Text> = [
+  "(A)", "[A]", "(A) 1800", "(A) Al 1800", "(A) May 1815", "Bo (A)", "1800 (A)", "m. (A) 1815",
+  "(A) ?", "1832", "Al = Bo", "  |", "\n",
+]
+
+fn history_of(text: Str) -> Text {
+  tree = family.recover(grid.scan([Sheet { file: "a", text }]))
+  write(tree, timeline.work_out(tree, limits), 2027)
+}
+
+test "which letter a mark has changes nothing else in the history" (seed: u32) {
+  var rng = random.new(seed), text = "Alfred = Bo\n"
+  for _ in 0..rng.below(30) {
+    from = if rng.chance(0.5) { scraps } else { marked_scraps }
+    text += from[rng.below(from.size)].replace("(B)", "(Z)") + " ".repeat(rng.below(4))
+  }
+
+  letter = each("B", "C", "D", "M")
+  renamed = text.replace("(A)", "({letter})").replace("[A]", "[{letter}]")
+  expect history_of(renamed).replace("({letter})", "(A)").replace("[{letter}]", "[A]")
+    == history_of(text)
 }

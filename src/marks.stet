@@ -20,7 +20,7 @@ pub fn is_caption(text: Str) -> Bool {
 const punctuation = ascii_set(".,:()[]")
 
 // The letter of a mark that the text begins with.
-fn letter_at(text: Str) -> Str? {
+pub fn letter_at(text: Str) -> Str? {
   closer = match try text.get(0) {
     '(' => u8(')')
     '[' => u8(']')

@@ -249,6 +249,23 @@ test "a date keeps its word across two spaces" {
     == "Alfred Webb 1790 <b.>, Bo; Alfred Webb=Bo:"
 }
 
+test "a mark beside a bare date isn't a word such as b. or d." {
+  mark = "({Char(u8(each(65..=90)))})"
+  expect reading([
+    "Mary Hale = John Ashby   =   Ann Roe",
+    "          |              |",
+    "         {mark}           1832",
+    "                         |",
+    "                        Tom",
+    "",
+    " {mark}",
+    "  |",
+    " Sam",
+  ])
+    == "Mary Hale, John Ashby, Ann Roe, Tom, Sam; Mary Hale=John Ashby: Sam; "
+      + "John Ashby=Ann Roe: <1832> Tom"
+}
+
 test "a bare date doesn't make a heading of the name over it" {
   date = each("May 1815", "3 May 1815", "[1815]")
   expect reading(["Alfred Webb = Bo Cole", "smith   {date}"])
