@@ -60,7 +60,8 @@
 - Dates that are set aside can leave their neighbors clashing with each other, which is listed too.
 - A line from under one name gives the children that parent alone, even if the person is married.
 - A bar that hangs from nothing belongs to the line that it crosses, if it crosses just one, has no
-  visible break and has no unmatched stub at its top or side.
+  visible break and has no unmatched stub at its top or side. A gap of one cell between it and a `+`,
+  or the loose end of an upright, is a break.
 - A marriage number counts for the spouse across the sign, unless only the nearer one married more
   than once. Numbers on both sides of one sign aren't used.
 - Names that share a mark have to agree, ignoring case: one may be the other's first words, and the

@@ -56,6 +56,18 @@ test "a bar that crosses two couples' lines, or has lost its own, is given to ne
   expect families_in([missed]) == "Al=Bo:; Cy=Di: Ed; unclear 1:2:5; unclear 1:2:5"
 }
 
+test "a bar that's parted from its own line by a gap isn't given to the line that it crosses" {
+  rows = each(
+    "+--|--------\n|  Fy\nEd",
+    "+--|------- +\n|  Fy\nEd",
+    "+--|------- +---+\n|  Fy           Gus\nEd",
+    "   |\n+--|--------+--\n|  Fy\nEd",
+  )
+  tree = tree_of(["Al = Bo  Cy = Di\n   |        |\n{rows}"])
+  expect tree.families[0].children.map(child => tree.people[child].name) == ["Fy"]
+  expect tree.findings.any(finding => finding.details.any(detail => detail.starts_with("Ed, at")))
+}
+
 test "a line that runs directly under another couple's equals sign isn't theirs" {
   expect families_in(["Al = Bo  Cy = Di\n   +-------------+\n                 Ed"])
     == "Al=Bo: Ed; Cy=Di:"

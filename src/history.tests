@@ -11,6 +11,7 @@ type Typist {
   parents: Map<Int, List<Int>> = Map(),
   signs: Map<List<Int>, Spot> = Map(),
   marriage_dates: Map<List<Int>, Text> = Map(),
+  crossings: Set<Spot> = Set(),
   marks: Int = 0,
 }
 
@@ -28,8 +29,9 @@ fn Typist.put(edit self, at: Spot, text: Str) {
     if row.size <= at.column + offset { row.grow_to(at.column + offset + 1, ' ') }
 
     // Where two lines cross, either one may show.
-    is_hidden = row[at.column + offset] != ' ' and byte != '+' and @rng.chance(0.5)
-    if not is_hidden { row[at.column + offset] = byte }
+    is_crossing = row[at.column + offset] != ' ' and byte != '+'
+    if is_crossing { _ = @crossings.add(at.moved(0, offset)) }
+    if not (is_crossing and @rng.chance(0.5)) { row[at.column + offset] = byte }
   }
 }
 
@@ -188,20 +190,26 @@ fn random_family(seed: u32) -> Typist {
 
 const limits = Limits { min_parent_age: 14, max_parent_age: 70, max_lifespan: 110, about: 5 }
 
-fn Typist.check_read_back(edit self) {
+fn Typist.read_back(edit self) -> Tree {
   var sheets = @sheets.map(rows => {
     Sheet { file: "a", text: rows.map(row => row.utf8_lossy()).join("\n") }
   })
 
   @rng.shuffle(edit sheets)
+  family.recover(grid.scan(sheets))
+}
 
-  tree = family.recover(grid.scan(sheets))
+fn parents_years(tree: Tree, person: family.Person) -> List<Int> {
+  parents = tree.families[person.parents else return []].parents
+  parents.map(parent => Int(tree.people[parent].dates[0].date.year)).sorted()
+}
+
+fn Typist.check_read_back(edit self) {
+  tree = @read_back()
   expect tree.findings.all(finding => finding.kind == :note)
   expect tree.people.size == @parents.size
   for person in tree.people {
-    parents = if person.parents is some(index) { tree.families[index].parents } else { [] }
-    expect parents.map(parent => Int(tree.people[parent].dates[0].date.year)).sorted()
-      == @parents[person.dates[0].date.year]
+    expect parents_years(tree, person) == @parents[person.dates[0].date.year]
   }
 
   for couple in tree.families {
@@ -229,6 +237,47 @@ test "so do bare dates, alone or among worded ones" (seed: u32, is_mixed: Bool) 
   var typist = random_family(seed)
   typist.add_marriage_dates(if is_mixed { bare_dates + worded_dates } else { bare_dates })
   typist.check_read_back()
+}
+
+fn Typist.byte_at(self, at: Spot) -> u8 { @sheets[at.sheet].get(at.row)?.get(at.column) else ' ' }
+
+// Rubs out one stroke of a line, or one mark, and returns where it was. A crossing keeps its four
+// arms, since with three it's a junction that no reader could tell from one that was meant.
+fn Typist.rub_out(edit self) -> Spot? {
+  var spots = List<Spot>()
+  for sheet, rows in @sheets {
+    for row, bytes in rows {
+      for column, byte in bytes {
+        if byte is not '|' | '+' | '-' | '(' { continue }
+        spot = Spot { sheet, row, column }
+        is_by_crossing = [(-1, 0), (1, 0), (0, -1), (0, 1)].any(
+          ((down, right)) => @crossings.has(spot.moved(down, right))
+        )
+        if not is_by_crossing { spots.push(spot) }
+      }
+    }
+  }
+
+  at = try @rng.choice(spots)
+  edit row = @sheets[at.sheet][at.row]
+  size = if row[at.column] == '(' { row[at.column..].find_or_end(')') + 1 } else { 1 }
+  for column in at.column..at.column + size { row[column] = ' ' }
+  at
+}
+
+test "a gap gives nobody the wrong parents, and a line that it cuts is reported" (seed: u32) {
+  var typist = random_family(seed)
+  gap = typist.rub_out() else return
+  tree = typist.read_back()
+
+  // Without its one upright, a name just stands clear of a bar that's whole.
+  is_whole = typist.byte_at(gap.moved(-1, 0)) == '+' and typist.byte_at(gap.moved(1, 0)).is_letter()
+  is_reported = tree.findings.any(finding => finding.kind == :unclear)
+  for person in tree.people {
+    parents = parents_years(tree, person)
+    expect parents == typist.parents[person.dates[0].date.year]
+      or (parents.is_empty() and (is_reported or is_whole))
+  }
 }
 
 const scraps: List<Text> = [

@@ -197,6 +197,26 @@ fn Contacts.points_up(self) -> Bool {
   @is_loose() or (@stroke != :upright and @stroke.up == :reaches)
 }
 
+// The strokes that this one stops just short of: a `+` that a level line would reach with one more
+// dash, or whatever a loose end would come down on. Each comes with the stroke itself.
+fn Tracer.gaps_at(self, contacts: Contacts) -> List<Int> {
+  id = contacts.id
+  past = if is_level(contacts.stroke) {
+    [-1, 1]
+      .filter(step => @near(id, 0, step) is none)
+      .filter_map(step => @near(id, 0, 2 * step))
+      .filter(piece => @grid.stroke(piece) == :plus)
+  } else if contacts.is_loose() and @near(id, 1, 0) is none {
+    [(1, -1), (1, 1), (2, 0)]
+      .filter_map(((down, right)) => @near(id, down, right))
+      .filter(piece => @grid.stroke(piece) is not none)
+  } else {
+    []
+  }
+
+  if past.is_empty() { past } else { past + [id] }
+}
+
 // Each piece is two nodes, so that one line can go up and down through it, and another across.
 fn upright_node(id: Int) -> Int { 2 * id }
 fn level_node(id: Int) -> Int { 2 * id + 1 }
@@ -228,7 +248,7 @@ pub fn trace_lines(grid: Grid, labels: Labels, marriages: [Marriage]) -> Drawing
   for id, _ in labels.stubs { _ = nodes.union(upright_node(id), level_node(id)) }
 
   var drawing = Drawing { lines: [], crossings: [] }, line_of_root = Map<Int, Int>()
-  var junctions = List<(Int, Int)>()
+  var junctions = List<(Int, Int)>(), by_gaps = List<Int>()
   for contacts in strokes {
     id = contacts.id
     upright = drawing.line_for(nodes.find(upright_node(id)), edit line_of_root)
@@ -254,6 +274,13 @@ pub fn trace_lines(grid: Grid, labels: Labels, marriages: [Marriage]) -> Drawing
       line.loose_ends.push(id)
       if is_broken or not contacts.goes_up() { line.is_cut = true }
     }
+
+    by_gaps.extend(tracer.gaps_at(contacts))
+  }
+
+  // A bar beside a gap may belong to the line across the gap, and not to one that it crosses.
+  for id in by_gaps {
+    drawing.lines[line_of_root[nodes.find(level_node(id))]].is_cut = true
   }
 
   // The `+` where a bar hangs may just happen to be over a name that the bar reaches anyway.
