@@ -100,6 +100,20 @@ fn is_day_or_month(token: Token) -> Bool {
   token.word == "/" or (token.word.size >= 3 and months.any(month => month.starts_with(token.word)))
 }
 
+// The text from the first token to the last, with the other half of any bracket in it, as in
+// "1802 (?)".
+fn as_typed(text: Str, tokens: [Token]) -> Str {
+  var start = tokens[0].start, end = tokens[tokens.size - 1].end, open = 0
+  for byte in text[start..end].bytes {
+    if byte == '(' { open += 1 }
+    if byte != ')' { continue }
+    if open > 0 { open -= 1 } else if text[..start].ends_with("(") { start -= 1 }
+  }
+
+  if open > 0 and text[end..].starts_with(")") { end += 1 }
+  text[start..end]
+}
+
 // Reads one date, such as "abt 3 May 1802". There are no dates in "?" or in nothing at all.
 fn read_date(text: Str, tokens: [Token], event: Event) -> List<Date>? {
   if tokens.all(token => token.word == "?") { return [] }
@@ -114,7 +128,7 @@ fn read_date(text: Str, tokens: [Token], event: Event) -> List<Date>? {
 
   year = try number_of(try rest.last(), 4)
   if not rest[..rest.size - 1].all(is_day_or_month) { return none }
-  [Date { event, typed: text[tokens[0].start..tokens[tokens.size - 1].end], year, precision }]
+  [Date { event, typed: as_typed(text, tokens), year, precision }]
 }
 
 // Reads dates that each follow a word for their event, as in "b. 1802 d. 1870".

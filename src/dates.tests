@@ -58,7 +58,32 @@ test "a date allows the years that its wording does" {
 }
 
 test "any text can be tried" (text: Text) {
-  for date in parse(text) else [] { expect mentions_year(date.typed) }
+  for date in parse(each(text, "{text}1802")) else [] { expect mentions_year(date.typed) }
+}
+
+const wordings: List<(Text, Precision)> = [
+  ("#", :exact),
+  ("3 May #", :exact),
+  ("(3 May) #", :exact),
+  ("3.5.#", :exact),
+  ("c.#", :about),
+  ("(c.) #", :about),
+  ("Abt May #", :about),
+  ("#?", :about),
+  ("# (?)", :about),
+  ("bef. #", :before),
+  ("<#", :before),
+  ("after 31/12/#", :after),
+]
+
+test "each date keeps its own wording and year, in every layout" {
+  layout = each("B-D", "(B – D)", "b. B, d. D", "(born B; died D)", "*B †D")
+  (birth, death) = (each(wordings), each(wordings))
+  (born, died) = (birth.0.replace("#", "1870"), death.0.replace("#", "1802"))
+  expect parse(layout.replace("D", died).replace("B", born)) == [
+    Date { event: :birth, typed: born, year: 1870, precision: birth.1 },
+    Date { event: :death, typed: died, year: 1802, precision: death.1 },
+  ]
 }
 
 fn shown(split: Split?) -> Text {
