@@ -78,6 +78,61 @@ pub spec fn are_sound(bounds: [Bound?], side: Side, rules: [Rule], facts: [Fact]
   }
 }
 
+// Whether an event has a bound that's at least as tight as `year`.
+pub spec fn is_held_to(bounds: [Bound?], event: Int, side: Side, year: Int) -> Bool {
+  bounds.get(event) is some(some(bound))
+    and (if side == :earliest { bound.year >= year } else { bound.year <= year })
+}
+
+// The event that a rule takes one side's bound from, the one that it limits, and the years between.
+pub spec fn source(rule: Rule, side: Side) -> Int {
+  if side == :earliest { rule.from } else { rule.to }
+}
+
+pub spec fn target(rule: Rule, side: Side) -> Int {
+  if side == :earliest { rule.to } else { rule.from }
+}
+
+pub spec fn distance(rule: Rule, side: Side) -> Int {
+  if side == :earliest { rule.gap } else { -rule.gap }
+}
+
+spec fn is_passed_on(bounds: [Bound?], side: Side, rule: Rule, is_fixed: [Bool]) -> Bool {
+  if bounds.get(source(rule, side)) is some(some(bound))
+      and is_fixed.get(target(rule, side)) != true {
+    is_held_to(bounds, target(rule, side), side, bound.year + distance(rule, side))
+  }
+}
+
+spec fn use_facts(bounds: [Bound?], side: Side, facts: [Fact]) -> Bool {
+  every fact in facts {
+    if side.of(fact.span) is some(year) { is_held_to(bounds, fact.event, side, year) }
+  }
+}
+
+// Whether no fact and no rule could tighten any of the bounds.
+pub spec fn are_complete(
+  bounds: [Bound?],
+  side: Side,
+  rules: [Rule],
+  facts: [Fact],
+  is_fixed: [Bool],
+) -> Bool {
+  use_facts(bounds, side, facts)
+    and every rule in rules { is_passed_on(bounds, side, rule, is_fixed) }
+}
+
+// Whether each bound that names a rule could have come by it.
+pub spec fn are_traced(bounds: [Bound?], side: Side, rules: [Rule]) -> Bool {
+  every event, found in bounds {
+    if found is some(bound) and bound.rule is some(index) {
+      rules.get(index) is some(rule)
+        and target(rule, side) == event
+        and is_held_to(bounds, source(rule, side), side, bound.year - distance(rule, side))
+    }
+  }
+}
+
 // Returns whether the bound was tighter than the one that it had.
 fn tighten(edit known: Bound?, side: Side, bound: Bound) -> Bool {
   if known is some(old_bound) and not side.is_tighter(bound.year, old_bound.year) { return false }
@@ -94,20 +149,70 @@ pub fn spread(side: Side, rules: [Rule], facts: [Fact], is_fixed: [Bool]) -> Lis
   // is right, they're within the bound.
   claim are_sound(result, side, rules, facts)
 
+  // No bound is left out, or left looser than it could be.
+  claim are_complete(result, side, rules, facts, is_fixed)
+  claim are_traced(result, side, rules)
+
   var leaving = List.filled(is_fixed.size, List<Int>())
-  for index, rule in rules { leaving[side.step(rule).from].push(index) }
+  for index, rule in rules {
+    invariant leaving.size == is_fixed.size
+    invariant every done in 0..index {
+      leaving.get(source(rules[done], side)) is some(listed) and listed.has(done)
+    }
+
+    invariant every event, listed in leaving {
+      every each in listed { rules.get(each) is some(r) and source(r, side) == event }
+    }
+
+    leaving[side.step(rule).from].push(index)
+  }
 
   var bounds = List<Bound?>.filled(is_fixed.size, none)
   for index, fact in facts {
+    invariant use_facts(bounds, side, facts[..index])
+    invariant are_traced(bounds, side, rules)
+    invariant are_sound(bounds, side, rules, facts)
+
     year = side.of(fact.span) else continue
     _ = tighten(edit bounds[fact.event], side, Bound { year, fact: index, offset: 0, rule: none })
   }
 
   var waiting = Deque<Int>(), is_waiting = List.filled(bounds.size, true)
-  for event in 0..bounds.size { waiting.push_back(event) }
+  for event in 0..bounds.size {
+    invariant every done in 0..event { waiting.items().has(done) }
+
+    waiting.push_back(event)
+  }
+
   while waiting.pop_front() is some(event) {
+    invariant bounds.size == is_fixed.size and is_waiting.size == is_fixed.size
+    invariant use_facts(bounds, side, facts)
+    invariant are_traced(bounds, side, rules)
+    invariant are_sound(bounds, side, rules, facts)
+    invariant every other in 0..is_waiting.size {
+      if is_waiting[other] { waiting.items().has(other) }
+    }
+
+    invariant every rule in rules {
+      is_waiting.get(source(rule, side)) == true or is_passed_on(bounds, side, rule, is_fixed)
+    }
+
     is_waiting[event] = false
-    for index in leaving[event] {
+    for at, index in leaving[event] {
+      invariant bounds.size == is_fixed.size and is_waiting.size == is_fixed.size
+      invariant use_facts(bounds, side, facts)
+      invariant are_traced(bounds, side, rules)
+      invariant are_sound(bounds, side, rules, facts)
+      invariant every other in 0..is_waiting.size {
+        if is_waiting[other] { waiting.items().has(other) }
+      }
+
+      invariant every other, rule in rules {
+        is_waiting.get(source(rule, side)) == true
+          or leaving[event][at..].has(other)
+          or is_passed_on(bounds, side, rule, is_fixed)
+      }
+
       step = side.step(rules[index])
       from = bounds[step.from] else break
       if is_fixed[step.to] { continue }
