@@ -155,7 +155,6 @@ pub fn spread(side: Side, rules: [Rule], facts: [Fact], is_fixed: [Bool]) -> Lis
 
   var leaving = List.filled(is_fixed.size, List<Int>())
   for index, rule in rules {
-    invariant leaving.size == is_fixed.size
     invariant every done in 0..index {
       leaving.get(source(rules[done], side)) is some(listed) and listed.has(done)
     }
@@ -170,8 +169,6 @@ pub fn spread(side: Side, rules: [Rule], facts: [Fact], is_fixed: [Bool]) -> Lis
   var bounds = List<Bound?>.filled(is_fixed.size, none)
   for index, fact in facts {
     invariant use_facts(bounds, side, facts[..index])
-    invariant are_traced(bounds, side, rules)
-    invariant are_sound(bounds, side, rules, facts)
 
     year = side.of(fact.span) else continue
     _ = tighten(edit bounds[fact.event], side, Bound { year, fact: index, offset: 0, rule: none })
@@ -185,10 +182,6 @@ pub fn spread(side: Side, rules: [Rule], facts: [Fact], is_fixed: [Bool]) -> Lis
   }
 
   while waiting.pop_front() is some(event) {
-    invariant bounds.size == is_fixed.size and is_waiting.size == is_fixed.size
-    invariant use_facts(bounds, side, facts)
-    invariant are_traced(bounds, side, rules)
-    invariant are_sound(bounds, side, rules, facts)
     invariant every other in 0..is_waiting.size {
       if is_waiting[other] { waiting.items().has(other) }
     }
@@ -199,10 +192,7 @@ pub fn spread(side: Side, rules: [Rule], facts: [Fact], is_fixed: [Bool]) -> Lis
 
     is_waiting[event] = false
     for at, index in leaving[event] {
-      invariant bounds.size == is_fixed.size and is_waiting.size == is_fixed.size
       invariant use_facts(bounds, side, facts)
-      invariant are_traced(bounds, side, rules)
-      invariant are_sound(bounds, side, rules, facts)
       invariant every other in 0..is_waiting.size {
         if is_waiting[other] { waiting.items().has(other) }
       }

@@ -1,5 +1,5 @@
 // Finds the facts that contradict each other, and narrows every event's year from the rest.
-import ./bounds { Bound, Fact, Rule, Side, are_sound }
+import ./bounds { Bound, Fact, Rule, Side, agrees, are_sound, are_traced, obeys }
 import ./dates { Span }
 
 // Following `rules` from the earliest year of fact `first` leads past the latest year of fact
@@ -32,23 +32,62 @@ fn clash_of(side: Side, source: Int, target: Int, backward_rules: [Int]) -> Clas
   }
 }
 
-// Finds the facts that one side's bounds overrun. With `is_local`, bounds stop at each event that
-// has a fact to test, so a mistyped year only clashes with its nearest dated relatives.
-fn overruns(
-  side: Side,
-  event_count: Int,
-  rules: [Rule],
-  facts: [Fact],
-  is_local: Bool,
-) -> List<Clash> {
-  var limits = List.filled(event_count, List<(Int, Int)>())
+// Whether a clash is of two facts that can't both be right, whatever the true years are.
+pub spec fn is_real(clash: Clash, rules: [Rule], facts: [Fact]) -> Bool {
+  0 <= clash.first < facts.size and 0 <= clash.second < facts.size and every years: [Int] {
+    if obeys(years, rules) {
+      not (agrees(years, facts[clash.first]) and agrees(years, facts[clash.second]))
+    }
+  }
+}
+
+spec fn are_real(clashes: [Clash], rules: [Rule], facts: [Fact]) -> Bool {
+  every clash in clashes { is_real(clash, rules, facts) }
+}
+
+// Whether no bound is past the far end of a fact about its own event.
+spec fn overrun_nothing(found: [Bound?], side: Side, facts: [Fact]) -> Bool {
+  every fact in facts {
+    if side.opposite.of(fact.span) is some(year) {
+      found.get(fact.event) is some(known)
+        and (if known is some(bound) { bounds.is_within(year, bound, side) })
+    }
+  }
+}
+
+// Finds the facts that one side's bounds overrun.
+fn overruns(side: Side, rules: [Rule], facts: [Fact], found: [Bound?]) -> List<Clash> {
+  proved require are_sound(found, side, rules, facts) and are_traced(found, side, rules)
+  claim are_real(result, rules, facts)
+  claim if result.is_empty() { overrun_nothing(found, side, facts) }
+
+  var limits = List.filled(found.size, List<(Int, Int)>())
   for index, fact in facts {
+    invariant every event, listed in limits {
+      every limit in listed {
+        facts.get(limit.0) is some(f) and f.event == event and side.opposite.of(f.span) == limit.1
+      }
+    }
+
+    invariant every done in 0..index {
+      if side.opposite.of(facts[done].span) is some(year) {
+        limits.get(facts[done].event) is some(listed) and listed.has((done, year))
+      }
+    }
+
     if side.opposite.of(fact.span) is some(year) { limits[fact.event].push((index, year)) }
   }
 
-  found = bounds.spread(side, rules, facts, limits.map(each => is_local and not each.is_empty()))
   var clashes = List<Clash>()
   for event, event_limits in limits {
+    invariant if clashes.is_empty() {
+      every done in 0..event {
+        if found[done] is some(b) and b.rule is none {
+          every limit in limits[done] { bounds.is_within(limit.1, b, side) }
+        }
+      }
+    }
+
     bound = found[event] else continue
     for (fact, year) in event_limits {
       if bound.rule is none and side.is_tighter(bound.year, year) {
@@ -58,9 +97,23 @@ fn overruns(
   }
 
   for index, rule in rules {
+    invariant if clashes.is_empty() {
+      every done, known in found {
+        if known is some(b) and (b.rule else -1) < index {
+          every limit in limits[done] { bounds.is_within(limit.1, b, side) }
+        }
+      }
+    }
+
     step = side.step(rule)
     bound = found[step.from] else continue
-    for (fact, year) in limits[step.to] {
+    for at, (fact, year) in limits[step.to] {
+      invariant if clashes.is_empty() {
+        every limit in limits[step.to][..at] {
+          not side.is_tighter(bound.year + step.years, limit.1)
+        }
+      }
+
       if side.is_tighter(bound.year + step.years, year) {
         clashes.push(
           clash_of(side, bound.fact, fact, [index] + trail(side, rules, found, step.from))
@@ -72,16 +125,26 @@ fn overruns(
   clashes
 }
 
-// Returns one clash for each pair of facts, and only looks further if there are no local ones.
-fn find_clashes(event_count: Int, rules: [Rule], facts: [Fact]) -> List<Clash> {
-  var clashes = List<Clash>(), pairs = Set<(Int, Int)>()
-  for is_local in [true, false] {
-    all = Side.all.flat_map(side => overruns(side, event_count, rules, facts, is_local))
-    for clash in all.sorted_by(each => each.rules.size) {
-      if pairs.add((clash.first, clash.second)) { clashes.push(clash) }
-    }
+// Here bounds stop at each event that has a fact to test, so a mistyped year only clashes with its
+// nearest dated relatives.
+fn local_overruns(side: Side, event_count: Int, rules: [Rule], facts: [Fact]) -> List<Clash> {
+  claim are_real(result, rules, facts)
 
-    if not clashes.is_empty() { break }
+  var is_fixed = List.filled(event_count, false)
+  for fact in facts {
+    if side.opposite.of(fact.span) is not none { is_fixed[fact.event] = true }
+  }
+
+  overruns(side, rules, facts, bounds.spread(side, rules, facts, is_fixed))
+}
+
+// Keeps the shortest clash of each pair of facts.
+fn one_for_each_pair(all: [Clash]) -> List<Clash> {
+  claim every clash in result { all.has(clash) }
+
+  var clashes = List<Clash>(), pairs = Set<(Int, Int)>()
+  for clash in all.sorted_by(each => each.rules.size) {
+    if pairs.add((clash.first, clash.second)) { clashes.push(clash) }
   }
 
   clashes
@@ -104,6 +167,68 @@ spec fn are_marked(clashes: [Clash], is_disputed: [Bool]) -> Bool {
   }
 }
 
+pub spec fn are_explained(is_disputed: [Bool], clashes: [Clash]) -> Bool {
+  every fact, disputed in is_disputed {
+    if disputed {
+      any clash in clashes { clash.first == fact or clash.second == fact }
+    }
+  }
+}
+
+// Each event's year at one end of its range. Where that end is open, it's the event's year in
+// `possible`, moved further out than any Int could be.
+pub spec fn years_at_end(found: [Bound?], side: Side, possible: [Int]) -> [Int] {
+  claim result.size == found.size
+
+  range_list(0, found.size).map(event => {
+    if found[event] is some(bound) {
+      bound.year
+    } else {
+      (possible.get(event) else 0) + if side == :earliest { -(1 << 66) } else { 1 << 66 }
+    }
+  })
+}
+
+// Whether, if any years obey the rules, the ends of the ranges do too and agree with every fact
+// that isn't disputed.
+pub spec fn are_reached(
+  found: [Bound?],
+  side: Side,
+  rules: [Rule],
+  facts: [Fact],
+  is_disputed: [Bool],
+) -> Bool {
+  every possible: [Int] {
+    if possible.size == found.size and obeys(possible, rules) {
+      obeys(years_at_end(found, side, possible), rules) and every index, fact in facts {
+        is_disputed.get(index) == true or is_met(years_at_end(found, side, possible), fact)
+      }
+    }
+  }
+}
+
+// A fact about an event that doesn't exist says nothing.
+pub spec fn is_met(years: [Int], fact: Fact) -> Bool {
+  if 0 <= fact.event < years.size { agrees(years, fact) }
+}
+
+proof fn ends_are_reached(
+  found: [Bound?],
+  side: Side,
+  rules: [Rule],
+  facts: [Fact],
+  is_fixed: [Bool],
+) {
+  require bounds.are_complete(found, side, rules, facts, is_fixed) and not is_fixed.has(true)
+  require overrun_nothing(found, side, facts)
+  claim every possible: [Int] {
+    if possible.size == found.size and obeys(possible, rules) {
+      obeys(years_at_end(found, side, possible), rules)
+        and every fact in facts { is_met(years_at_end(found, side, possible), fact) }
+    }
+  }
+}
+
 // Nobody can tell which of two clashing facts is wrong, so both are set aside. That can uncover
 // more clashes, between the facts on either side of them. The rules mustn't contradict each other.
 pub fn narrow(event_count: Int, rules: [Rule], facts: [Fact]) -> Narrowed {
@@ -122,22 +247,45 @@ pub fn narrow(event_count: Int, rules: [Rule], facts: [Fact]) -> Narrowed {
     if found is some(bound) { not result.is_disputed[bound.fact] }
   }
 
+  // Each clash is real, and a fact is only disputed if it's in one.
+  claim are_real(result.clashes, rules, facts)
+  claim result.is_disputed.size == facts.size
+  claim are_explained(result.is_disputed, result.clashes)
+
+  // No clash is missed, and no range could be narrower.
+  claim result.earliest.size == event_count and result.latest.size == event_count
+  claim are_reached(result.earliest, :earliest, rules, facts, result.is_disputed)
+  claim are_reached(result.latest, :latest, rules, facts, result.is_disputed)
+
   var clashes = List<Clash>(), is_disputed = List.filled(facts.size, false)
   loop {
-    found = find_clashes(event_count, rules, trusted(facts, is_disputed))
-    if found.is_empty() { break }
-    for clash in found {
+    invariant are_real(clashes, rules, facts)
+    invariant are_explained(is_disputed, clashes)
+    invariant are_marked(clashes, is_disputed)
+
+    remaining = trusted(facts, is_disputed)
+    var found = local_overruns(:earliest, event_count, rules, remaining)
+      + local_overruns(:latest, event_count, rules, remaining)
+    if found.is_empty() {
+      is_fixed = List.filled(event_count, false)
+      earliest = bounds.spread(:earliest, rules, remaining, is_fixed)
+      latest = bounds.spread(:latest, rules, remaining, is_fixed)
+      found = overruns(:earliest, rules, remaining, earliest)
+        + overruns(:latest, rules, remaining, latest)
+      if found.is_empty() {
+        // Nothing could tighten these bounds, and they overrun nothing, so they're years that fit.
+        proof ends_are_reached(earliest, :earliest, rules, remaining, is_fixed)
+
+        // So are these.
+        proof ends_are_reached(latest, :latest, rules, remaining, is_fixed)
+        return Narrowed { earliest, latest, clashes, is_disputed }
+      }
+    }
+
+    for clash in one_for_each_pair(found) {
       is_disputed[clash.first] = true
       is_disputed[clash.second] = true
       clashes.push(clash)
     }
-  }
-
-  (remaining, is_fixed) = (trusted(facts, is_disputed), List.filled(event_count, false))
-  Narrowed {
-    earliest: bounds.spread(:earliest, rules, remaining, is_fixed),
-    latest: bounds.spread(:latest, rules, remaining, is_fixed),
-    clashes,
-    is_disputed,
   }
 }
