@@ -36,12 +36,14 @@ pub fn Side.step(self, rule: Rule) -> Step {
 pub data Bound { year: Int, fact: Int, offset: Int, rule: Int? }
 
 // `years` has a year for each event.
+pub spec fn keeps(years: [Int], rule: Rule) -> Bool {
+  0 <= rule.from < years.size
+    and 0 <= rule.to < years.size
+    and years[rule.to] - years[rule.from] >= rule.gap
+}
+
 pub spec fn obeys(years: [Int], rules: [Rule]) -> Bool {
-  every rule in rules {
-    0 <= rule.from < years.size
-      and 0 <= rule.to < years.size
-      and years[rule.to] - years[rule.from] >= rule.gap
-  }
+  every rule in rules { keeps(years, rule) }
 }
 
 pub spec fn agrees(years: [Int], fact: Fact) -> Bool {
@@ -193,9 +195,6 @@ pub fn spread(side: Side, rules: [Rule], facts: [Fact], is_fixed: [Bool]) -> Lis
     is_waiting[event] = false
     for at, index in leaving[event] {
       invariant use_facts(bounds, side, facts)
-      invariant every other in 0..is_waiting.size {
-        if is_waiting[other] { waiting.items().has(other) }
-      }
 
       invariant every other, rule in rules {
         is_waiting.get(source(rule, side)) == true

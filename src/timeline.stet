@@ -2,7 +2,8 @@
 import graph
 import ./bounds { Fact, Rule }
 import ./dates { Event, Year }
-import ./family { Tree }
+import ./family { Family, Tree }
+import ./lives { Years }
 import ./labels { WrittenDate }
 import ./narrowing { Narrowed }
 
@@ -39,24 +40,58 @@ fn link(reason: Reason, from: Int, to: Int, limits: Limits) -> Link {
   Link { reason, rule: Rule { from: event_id(from, first), to: event_id(to, second), gap } }
 }
 
-fn links_in(tree: Tree, limits: Limits) -> List<Link> {
-  var links = List<Link>()
-  for person in 0..tree.people.size {
-    links.push(link(:born_first, person, person, limits))
-    links.push(link(:lifespan, person, person, limits))
+spec fn keep(years: Years, links: [Link]) -> Bool {
+  every each in links { bounds.keeps(years.of, each.rule) }
+}
+
+fn life_links(person: Int, limits: Limits) -> List<Link> {
+  claim every years: Years { keep(years, result) == years.fit_life(person, limits) }
+
+  [link(:born_first, person, person, limits), link(:lifespan, person, person, limits)]
+}
+
+fn child_links(parent: Int, child: Int, limits: Limits) -> List<Link> {
+  claim every years: Years {
+    keep(years, result) == years.fit_birth(parent, child, limits)
   }
 
-  for family in tree.families {
-    for parent in family.parents {
-      for child in family.children {
-        links.push(link(:old_enough, parent, child, limits))
-        links.push(link(:young_enough, child, parent, limits))
-        links.push(link(:parent_alive, child, parent, limits))
+  [
+    link(:old_enough, parent, child, limits),
+    link(:young_enough, child, parent, limits),
+    link(:parent_alive, child, parent, limits),
+  ]
+}
+
+fn parent_links(family: Family, parent: Int, limits: Limits) -> List<Link> {
+  claim every years: Years {
+    keep(years, result) == years.fit_parent(family, parent, limits)
+  }
+
+  family.children.flat_map(child => child_links(parent, child, limits))
+    + family.parents
+      .filter(spouse => spouse != parent)
+      .map(spouse => link(:spouse_alive, parent, spouse, limits))
+}
+
+fn links_in(tree: Tree, limits: Limits) -> List<Link> {
+  // The links ask just what the family and the limits do: no more, and no less.
+  claim every years: Years {
+    years.fit(tree, limits) == (years.of.size == 2 * tree.people.size and keep(years, result))
+  }
+
+  var links = List<Link>()
+  for person in 0..tree.people.size { links.append(life_links(person, limits)) }
+
+  for index, family in tree.families {
+    for at, parent in family.parents {
+      invariant every years: Years {
+        keep(years, links)
+          == (years.fit_lives(tree, limits)
+            and (every done in 0..index { years.fit_family(tree.families[done], limits) })
+            and every done in 0..at { years.fit_parent(family, family.parents[done], limits) })
       }
 
-      for spouse in family.parents {
-        if spouse != parent { links.push(link(:spouse_alive, parent, spouse, limits)) }
-      }
+      links.append(parent_links(family, parent, limits))
     }
   }
 
@@ -93,9 +128,12 @@ pub data Timeline {
   narrowed: Narrowed,
 }
 
-pub fn work_out(tree: Tree, limits: Limits) -> Timeline {
-  event_count = 2 * tree.people.size
-  var links = links_in(tree, limits), circles = List<List<Link>>()
+// Takes the relationships of each circle out of the links, and returns the circles.
+fn remove_circles(edit links: List<Link>, event_count: Int) -> List<List<Link>> {
+  claim every each in links { (old links).has(each) }
+  claim if result.is_empty() { links == old links }
+
+  var circles = List<List<Link>>()
   while find_circle(event_count, links) is some(circle) {
     related = Set.of(circle.map(people_linked))
     links.retain(
@@ -104,16 +142,67 @@ pub fn work_out(tree: Tree, limits: Limits) -> Timeline {
     circles.push(circle)
   }
 
+  circles
+}
+
+fn dates_in(tree: Tree) -> List<PersonDate> {
+  claim lives.are_dates_of(result, tree)
+
   var all = List<PersonDate>()
   for index, person in tree.people {
-    for written in person.dates { all.push(PersonDate { person: index, written }) }
+    all.append(person.dates.map(written => PersonDate { person: index, written }))
   }
 
-  facts = all.map(each => Fact {
-    event: event_id(each.person, each.written.date.event),
-    span: each.written.date.span(limits.about),
-  })
+  all
+}
 
-  narrowed = narrowing.narrow(event_count, links.map(each => each.rule), facts)
+fn fact_of(date: PersonDate, limits: Limits) -> Fact {
+  claim every years: Years {
+    if years.has_death(date.person) {
+      bounds.agrees(years.of, result) == years.bear_out(date, limits)
+    }
+  }
+
+  claim result.event == 2 * date.person + if date.written.date.event == :birth { 0 } else { 1 }
+
+  Fact {
+    event: event_id(date.person, date.written.date.event),
+    span: date.written.date.span(limits.about),
+  }
+}
+
+pub fn work_out(tree: Tree, limits: Limits) -> Timeline {
+  // The dates that are used and cited are just those that were written, each for its own person.
+  claim lives.are_dates_of(result.dates, tree) and result.limits == limits
+
+  // Each end of a range names a date. If that date and the limits are right, so is that end.
+  claim every of: [Int] {
+    if Years { of }.fit(tree, limits) { Years { of }.are_inside_ranges(result, limits) }
+  }
+
+  // Two dates that are said to clash can't both be right.
+  claim every of: [Int] {
+    if Years { of }.fit(tree, limits) { Years { of }.deny_each_clash(result, limits) }
+  }
+
+  // No contradiction is missed, and no range could be narrower. If the relationships are possible,
+  // the earliest years of the ranges fit the family and every date that's in no clash, and so do
+  // the latest.
+  claim every of: [Int] {
+    if result.circles.is_empty() and Years { of }.fit(tree, limits) {
+      Years { of }.moved_to_end(result, :earliest).fit_undisputed(tree, result, limits)
+        and Years { of }.moved_to_end(result, :latest).fit_undisputed(tree, result, limits)
+    }
+  }
+
+  event_count = 2 * tree.people.size
+  var links = links_in(tree, limits)
+  circles = remove_circles(edit links, event_count)
+  all = dates_in(tree)
+  facts = all.map(each => fact_of(each, limits))
+  rules = links.map(each => each.rule)
+  narrowed = narrowing.narrow(event_count, rules, facts)
+  prove every years: Years { keep(years, links) == bounds.obeys(years.of, rules) }
+
   Timeline { limits, dates: all, links, circles, narrowed }
 }
