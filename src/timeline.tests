@@ -1,4 +1,6 @@
 // Compares the timeline with a slow model, on generated families.
+import arrays
+import random
 import ./dates { Date, Precision }
 import ./family { Family, Person }
 import ./findings { Place }
@@ -10,7 +12,6 @@ type Step = Int where 0 <= it <= 3
 data Birth { child: Who, parent: Who, spouse: Who? }
 data Typed { person: Who, event: Event, offset: Offset, precision: Precision }
 
-const size = 5
 const place = Place { file: "a", line: 1, column: 1 }
 
 // The limits are small, so that the generated years often land on them.
@@ -24,7 +25,7 @@ fn small_limits(low: Step, more: Step, life: Step) -> Limits {
 }
 
 fn tree_of(births: [Birth], typed: [Typed]) -> Tree {
-  var tree = Tree { people: List.filled(size, Person {}) }
+  var tree = Tree { people: List.filled(5, Person {}) }
   for birth in births.first_items(4) {
     var parents: List<Int> = [birth.parent]
     if birth.spouse is some(spouse) { parents.push_unique(spouse) }
@@ -45,16 +46,52 @@ fn tree_of(births: [Birth], typed: [Typed]) -> Tree {
   tree
 }
 
-// The most that each year can be after each other one. Births are 0 to 4, deaths are 5 to 9, and
-// 10 is the year 0.
-type Model { most: List<List<Int?>> }
+// Up to twelve people in families of up to three children, with dates near their true years. Unless
+// it `is_tangled`, parents come before their children.
+fn random_tree(seed: u32, is_tangled: Bool) -> Tree {
+  var rng = random.new(seed)
+  size = rng.between(6, 12)
+  var tree = Tree { people: List.filled(size, Person {}) }, born = List.filled(size, 1800), next = 2
+  while next < size {
+    var parents = List<Int>()
+    for _ in 0..2 {
+      parents.push_unique(rng.below(if is_tangled { size } else { next }))
+    }
+
+    children = List.filled_by(min(rng.between(0, 3), size - next), at => next + at)
+    for child in children { born[child] = born[parents[0]] + rng.between(1, 5) }
+    tree.families.push(Family { parents, is_marriage: true, place, children })
+    next += children.size + rng.below(2)
+  }
+
+  for _ in 0..rng.below(size) {
+    (person, event) = (rng.below(size), Event.all[rng.below(2)])
+    year = born[person] + if event == :death { rng.below(8) } else { 0 }
+    date = Date { event, typed: "", year, precision: Precision.all[rng.below(4)] }
+    tree.people[person].dates.push(WrittenDate { date, place })
+  }
+
+  tree
+}
+
+// The most that each year can be after each other one. The births come first, then the deaths, and
+// last of all the year 0.
+type Model { size: Int, most: List<List<Int?>> }
+
+fn Model.year(self, person: Int, event: Event) -> Int {
+  person + if event == :death { @size } else { 0 }
+}
+
+fn Model.zero(self) -> Int { 2 * @size }
 
 fn Model.at_most(edit self, later: Int, earlier: Int, years: Int) {
   @most[later][earlier] = min(@most[later][earlier] else years, years)
 }
 
-fn model_of(tree: Tree, limits: Limits, written: [PersonDate]) -> Model {
-  var model = Model { most: List.filled(11, List<Int?>.filled(11, none)) }
+// What the family asks directly, without the relationships between the pairs in `parted`.
+fn model_of(tree: Tree, limits: Limits, parted: [(Int, Int)]) -> Model {
+  size = tree.people.size
+  var model = Model { size, most: List.filled(2 * size + 1, List<Int?>.filled(2 * size + 1, none)) }
   for person in 0..size {
     model.at_most(person, size + person, 0)
     model.at_most(size + person, person, limits.max_lifespan)
@@ -62,27 +99,15 @@ fn model_of(tree: Tree, limits: Limits, written: [PersonDate]) -> Model {
 
   for family in tree.families {
     for parent in family.parents {
-      model.at_most(family.children[0], parent, limits.max_parent_age)
-      model.at_most(parent, family.children[0], -limits.min_parent_age)
-      model.at_most(family.children[0], size + parent, 1)
-      for spouse in family.parents { model.at_most(spouse, size + parent, 0) }
-    }
-  }
+      for child in family.children {
+        if parted.has((parent, child)) { continue }
+        model.at_most(child, parent, limits.max_parent_age)
+        model.at_most(parent, child, -limits.min_parent_age)
+        model.at_most(child, size + parent, 1)
+      }
 
-  for each in written {
-    date = each.written.date
-    year = each.person + if date.event == :death { size } else { 0 }
-    margin = if date.precision == :about { limits.about } else { 0 }
-    if date.precision != :after { model.at_most(year, 10, date.year + margin) }
-    if date.precision != :before { model.at_most(10, year, margin - date.year) }
-  }
-
-  for via in 0..11 {
-    for a in 0..11 {
-      for b in 0..11 {
-        if (model.most[a][via], model.most[via][b]) is (some(x), some(y)) {
-          model.at_most(a, b, x + y)
-        }
+      for spouse in family.parents {
+        if not parted.has((parent, spouse)) { model.at_most(spouse, size + parent, 0) }
       }
     }
   }
@@ -90,28 +115,74 @@ fn model_of(tree: Tree, limits: Limits, written: [PersonDate]) -> Model {
   model
 }
 
-fn Model.is_possible(self) -> Bool {
-  every year in 0..11 { (@most[year][year] else 0) >= 0 }
+// Adds the dates, and all that follows. It returns none if they can't all hold.
+fn Model.given(self, written: [PersonDate], limits: Limits) -> Model? {
+  var model = copy self
+  for each in written {
+    date = each.written.date
+    year = @year(each.person, date.event)
+    margin = if date.precision == :about { limits.about } else { 0 }
+    if date.precision != :after { model.at_most(year, @zero(), date.year + margin) }
+    if date.precision != :before { model.at_most(@zero(), year, margin - date.year) }
+  }
+
+  for via in 0..=@zero() {
+    for a in 0..=@zero() {
+      first = model.most[a][via] else continue
+      for b in 0..=@zero() {
+        model.at_most(a, b, first + (model.most[via][b] else continue))
+      }
+
+      if (model.most[a][a] else 0) < 0 { return none }
+    }
+  }
+
+  model
+}
+
+// Expects the links to lead from one event to another, each asking no more than the family does.
+// Returns the years that they add up to.
+fn Model.follow(self, links: [Link], from: Int, to: Int) -> Int {
+  var at = from
+  for each in links {
+    expect each.rule.from == at
+    [earlier, later] = arrays.map([at, each.rule.to], id => @year(id / 2, Event.all[id % 2]))
+    expect @most[earlier][later] is some(most) and most <= -each.rule.gap
+    at = each.rule.to
+  }
+
+  expect at == to
+  links.sum(each => each.rule.gap)
 }
 
 fn check_against_model(tree: Tree, limits: Limits) {
   found = work_out(tree, limits)
   narrowed = found.narrowed
-  expect found.circles.is_empty() == model_of(tree, limits, []).is_possible()
-  if not found.circles.is_empty() { return }
 
-  // There's a clash just when the dates are impossible, and each pair is impossible by itself.
-  expect narrowed.clashes.is_empty() == model_of(tree, limits, found.dates).is_possible()
+  // Each circle is impossible even without the earlier ones, and what's left is possible.
+  var parted = List<(Int, Int)>()
+  for circle in found.circles {
+    start = circle[0].rule.from
+    expect model_of(tree, limits, parted).follow(circle, start, start) > 0
+    for each in circle {
+      (one, other) = (each.rule.from / 2, each.rule.to / 2)
+      parted.extend([(one, other), (other, one)])
+    }
+  }
+
+  relatives = model_of(tree, limits, parted)
+  expect relatives.given([], limits) is not none
+
+  // There's a clash just when the dates are impossible, and each pair is impossible by itself, for
+  // the reasons that are given.
+  expect narrowed.clashes.is_empty() == (relatives.given(found.dates, limits) is not none)
   for clash in narrowed.clashes {
     pair = [found.dates[clash.first], found.dates[clash.second]]
-    expect not model_of(tree, limits, pair).is_possible()
-    var at = event_id(pair[0].person, pair[0].written.date.event)
-    for index in clash.rules {
-      expect found.links[index].rule.from == at
-      at = found.links[index].rule.to
-    }
-
-    expect at == event_id(pair[1].person, pair[1].written.date.event)
+    expect relatives.given(pair, limits) is none
+    [from, to] = arrays.map(pair, each => event_id(each.person, each.written.date.event))
+    years = relatives.follow(clash.rules.map(index => found.links[index]), from, to)
+    [first, second] = arrays.map(pair, each => each.written.date.span(limits.about))
+    expect (first.earliest, second.latest) is (some(low), some(high)) and low + years > high
   }
 
   // The ranges are as narrow as the other dates allow.
@@ -120,13 +191,12 @@ fn check_against_model(tree: Tree, limits: Limits) {
     if not narrowed.is_disputed[index] { kept.push(date) }
   }
 
-  model = model_of(tree, limits, kept)
-  expect model.is_possible()
-  for person in 0..size {
-    for (event, year) in [(Event.birth, person), (Event.death, size + person)] {
-      expect narrowed.latest[event_id(person, event)]?.year == model.most[year][10]
-      expect narrowed.earliest[event_id(person, event)]?.year
-        == model.most[10][year].map(most => -most)
+  model = relatives.given(kept, limits) else panic("the undisputed dates can all hold")
+  for person in 0..model.size {
+    for event in Event.all {
+      (id, year) = (event_id(person, event), model.year(person, event))
+      expect narrowed.latest[id]?.year == model.most[year][model.zero()]
+      expect narrowed.earliest[id]?.year == model.most[model.zero()][year].map(most => -most)
     }
   }
 }
@@ -149,6 +219,16 @@ test "three generations agree with the model" (
 ) {
   births = [Birth { child: 2, parent: 0, spouse: 1 }, Birth { child: 4, parent: 2, spouse: 3 }]
   check_against_model(tree_of(births, typed), small_limits(low, more, life))
+}
+
+test "larger families agree with the model, with circles or without" (
+  seed: u32,
+  is_tangled: Bool,
+  low: Step,
+  more: Step,
+  life: Step,
+) {
+  check_against_model(random_tree(seed, is_tangled), small_limits(low, more, life))
 }
 
 test "a circle of ancestors is found once, and the rest is still narrowed" {
