@@ -2,12 +2,12 @@
 import graph
 import ./continuations
 import ./dates
-import ./descents
 import ./findings { Finding, Kind, Place }
 import ./grid { Grid }
-import ./labels { Label, Labels, WrittenDate }
+import ./labels { Label, WrittenDate }
 import ./lines { Line, Source }
 import ./marriages { Marriage }
+import ./reading { Reading }
 
 pub data Person {
   name: Text = "?",
@@ -39,6 +39,9 @@ pub data Tree {
   people: List<Person> = [],
   families: List<Family> = [],
   findings: List<Finding> = [],
+  // Who and what each part of the charts was taken to be.
+  person_of_label: Map<Int, Int> = Map(),
+  family_of_source: Map<Source, Int> = Map(),
 }
 
 // `reaching` has a family for each line that reaches a child.
@@ -62,10 +65,8 @@ fn Tree.parent_names(self, family: Int) -> Text {
 
 type Builder {
   grid: read Grid,
-  labels: read Labels,
-  marriages: [Marriage],
-  tree: Tree = Tree {},
-  person_of_label: Map<Int, Int> = Map(),
+  chart: read Reading,
+  tree: Tree,
   family_of_parents: Map<List<Int>, Int> = Map(),
 }
 
@@ -78,27 +79,27 @@ fn Builder.label_place(self, label: Label) -> Place {
 }
 
 fn Builder.spouse_labels(self, marriage: Marriage) -> List<Int> {
-  marriage.partners.map(partner => @labels.of_piece[partner.piece])
+  marriage.partners.map(partner => @chart.labels.of_piece[partner.piece])
 }
 
 // A label is a person if it's connected to anyone, or has dates under its name. Labels are only
 // made one person by `same_people`, the pairs that continuation marks join.
-fn Builder.add_people(edit self, descents: [Line], same_people: [(Int, Int)]) {
-  var connected = Set.of(@marriages.flat_map(marriage => @spouse_labels(marriage)))
+fn Builder.add_people(edit self) {
+  var connected = Set.of(@chart.marriages.flat_map(marriage => @spouse_labels(marriage)))
   var same = graph.UnionFind.new()
-  for (one, other) in same_people {
+  for (one, other) in @chart.same_people {
     _ = same.union(one, other)
     connected.extend([one, other])
   }
 
-  for line in descents {
+  for line in @chart.descents {
     connected.extend(line.children)
     for source in line.sources {
       if source is :label(label) { _ = connected.add(label) }
     }
   }
 
-  for index, label in @labels.all {
+  for index, label in @chart.labels.all {
     place = @label_place(label)
     if connected.has(index) {
       @add_appearance(index, same.find(index))
@@ -117,10 +118,10 @@ fn Builder.add_people(edit self, descents: [Line], same_people: [(Int, Int)]) {
 // `first` is the first label of the same person, which may be this one.
 fn Builder.add_appearance(edit self, index: Int, first: Int) {
   if first == index { @tree.people.push(Person {}) }
-  number = if first == index { @tree.people.size - 1 } else { @person_of_label[first] }
-  @person_of_label[index] = number
+  number = if first == index { @tree.people.size - 1 } else { @tree.person_of_label[first] }
+  @tree.person_of_label[index] = number
 
-  label = @labels.all[index]
+  label = @chart.labels.all[index]
   place = @label_place(label)
   edit person = @tree.people[number]
   if not label.name.is_empty() and label.name.size >= person.name.size { person.name = label.name }
@@ -133,11 +134,12 @@ fn Builder.add_appearance(edit self, index: Int, first: Int) {
 // Returns the family that a line from this source belongs to, and adds it if it's new.
 fn Builder.family_of(edit self, source: Source) -> Int {
   (labels, place) = match source {
-    :marriage(index) => (@spouse_labels(@marriages[index]), @grid.place(@marriages[index].sign))
-    :label(index) => (List.filled(1, index), @label_place(@labels.all[index]))
+    :marriage(index) =>
+      (@spouse_labels(@chart.marriages[index]), @grid.place(@chart.marriages[index].sign))
+    :label(index) => (List.filled(1, index), @label_place(@chart.labels.all[index]))
   }
 
-  var parents = labels.map(label => @person_of_label[label])
+  var parents = labels.map(label => @tree.person_of_label[label])
   parents.dedup()
   is_marriage = source is :marriage(_)
 
@@ -152,16 +154,26 @@ fn Builder.family_of(edit self, source: Source) -> Int {
   @tree.families.size - 1
 }
 
-fn Builder.add_marriages(edit self) -> List<Int> {
-  var families = List<Int>()
-  for index in 0..@marriages.size { families.push(@family_of(:marriage(index))) }
-  for piece, reaching in @labels.stems.marriages_of_date {
+fn Builder.add_source(edit self, source: Source) {
+  if @tree.family_of_source.has(source) { return }
+  family = @family_of(source)
+  @tree.family_of_source[source] = family
+}
+
+fn Builder.add_marriages(edit self) {
+  for index in 0..@chart.marriages.size { @add_source(:marriage(index)) }
+  for piece, reaching in @chart.labels.stems.marriages_of_date {
     if reaching is [only] and @grid.words(piece) is some(date) and not dates.mentions_event(date) {
-      @tree.families[families[only]].remarks.push_unique(date)
+      @tree.families[@tree.family_of_source[:marriage(only)]].remarks.push_unique(date)
     }
   }
+}
 
-  families
+// A line from under one name gives the children that parent alone.
+fn Builder.add_lone_parents(edit self) {
+  for line in @chart.descents {
+    for source in line.sources { @add_source(source) }
+  }
 }
 
 // "John = (2) Ann" is John's second marriage. In "Mary = (1) John (2) = Ann" the numbers can only
@@ -171,17 +183,17 @@ fn Builder.ordinal(self, marriage: Marriage) -> Ordinal? {
   [left, right] = marriage.partners else return none
   if left.number is not none and right.number is not none { return none }
   number = try (left.number else right.number)
-  people = @spouse_labels(marriage).map(label => @person_of_label[label])
+  people = @spouse_labels(marriage).map(label => @tree.person_of_label[label])
   (near, far) = if left.number is none { (people[1], people[0]) } else { (people[0], people[1]) }
   is_own = @tree.people[near].families.size > 1 and @tree.people[far].families.size == 1
   Ordinal { person: if is_own { near } else { far }, number }
 }
 
 // Puts each person's marriages in order. Those without a number fill the gaps, in chart order.
-fn Builder.order_marriages(edit self, marriage_families: [Int]) {
-  for index, marriage in @marriages {
+fn Builder.order_marriages(edit self) {
+  for index, marriage in @chart.marriages {
     if @ordinal(marriage) is some(ordinal) {
-      @tree.families[marriage_families[index]].ordinal = ordinal
+      @tree.families[@tree.family_of_source[:marriage(index)]].ordinal = ordinal
     }
   }
 
@@ -225,7 +237,7 @@ fn Builder.check_line(edit self, line: Line, families: [Int]) {
 
   var seen = Set<Int>(), repeated = Set<Int>()
   for child in line.children {
-    label = @labels.all[child]
+    label = @chart.labels.all[child]
     if not seen.add(child) and repeated.add(child) {
       message = "A line comes down on this name twice. If it's two, leave two spaces between them."
       @report(:unclear, @label_place(label), message)
@@ -234,7 +246,7 @@ fn Builder.check_line(edit self, line: Line, families: [Int]) {
 
   place = @grid.place(line.pieces[0])
   children = line.children.map(child => {
-    "{@tree.people[@person_of_label[child]].name}, at {@label_place(@labels.all[child])}"
+    "{@tree.people[@tree.person_of_label[child]].name}, at {@label_place(@chart.labels.all[child])}"
   })
 
   if families.is_empty() and not children.is_empty() {
@@ -252,22 +264,20 @@ fn Builder.check_line(edit self, line: Line, families: [Int]) {
   }
 }
 
-fn Builder.add_children(edit self, descents: [Line], marriage_families: [Int]) {
-  var reaching = Map<Int, List<Int>>(), contested = Set<Int>()
-  for line in descents {
-    var families = Set<Int>()
-    for source in line.sources {
-      _ = families.add(
-        if source is :marriage(index) { marriage_families[index] } else { @family_of(source) }
-      )
-    }
+// The families that a line hangs from.
+fn Tree.families_over(self, line: Line) -> List<Int> {
+  Set.of(line.sources.map(source => @family_of_source[source])).keys()
+}
 
-    rivals = families.keys()
+fn Builder.add_children(edit self) {
+  var reaching = Map<Int, List<Int>>(), contested = Set<Int>()
+  for line in @chart.descents {
+    rivals = @tree.families_over(line)
     @check_line(line, rivals)
     for label in line.children.sorted_by(
-      child => @grid.across_pages(@labels.all[child].pieces[0])
+      child => @grid.across_pages(@chart.labels.all[child].pieces[0])
     ) {
-      child = @person_of_label[label]
+      child = @tree.person_of_label[label]
       reaching.get_or_insert(child, []).extend(rivals.first_items(2))  // Two are enough to refuse.
       if rivals.size > 1 { _ = contested.add(child) }
     }
@@ -322,30 +332,15 @@ fn Builder.check_people(edit self) {
   }
 }
 
-// Only following the lines shows whose line is under a bare date. So if one that was taken for a
-// marriage date turns out to be a child, the charts are read again.
 pub fn recover(grid: Grid) -> Tree {
-  var children = Set<Int>()
-  loop {
-    var findings = List<Finding>()
-    couples = marriages.find(grid, edit findings)
-    names = labels.gather(grid, couples, edit findings, children)
-    drawing = lines.trace_lines(grid, names, couples)
-    continued = continuations.join(grid, names, couples, drawing, edit findings)
-    whole_lines = descents.settle(continued.drawing)
-    dead_ends = descents.dead_ends(grid, names.stems, whole_lines)
-    if not dead_ends.is_empty() {
-      children.extend(dead_ends)
-      continue
-    }
-
-    var builder = Builder { grid, labels: names, marriages: couples, tree: Tree { findings } }
-    builder.add_people(whole_lines, continued.same_people)
-    marriage_families = builder.add_marriages()
-    builder.order_marriages(marriage_families)
-    builder.add_children(whole_lines, marriage_families)
-    builder.check_families()
-    builder.check_people()
-    return builder.tree
-  }
+  chart = reading.read_charts(grid)
+  var builder = Builder { grid, chart, tree: Tree { findings: chart.findings } }
+  builder.add_people()
+  builder.add_marriages()
+  builder.order_marriages()
+  builder.add_lone_parents()
+  builder.add_children()
+  builder.check_families()
+  builder.check_people()
+  builder.tree
 }

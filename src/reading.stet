@@ -1,0 +1,43 @@
+// Reads all that's drawn on the charts, before anything on them is taken to be a person.
+import ./continuations
+import ./descents
+import ./findings { Finding }
+import ./grid { Grid }
+import ./labels { Labels }
+import ./lines { Line }
+import ./marriages { Marriage }
+
+// `same_people` has the pairs of labels that continuation marks join.
+pub data Reading {
+  labels: Labels,
+  marriages: List<Marriage>,
+  descents: List<Line>,
+  same_people: List<(Int, Int)>,
+  findings: List<Finding>,
+}
+
+// Only following the lines shows whose line is under a bare date. So if one that was taken for a
+// marriage date turns out to be a child, the charts are read again.
+pub fn read_charts(grid: Grid) -> Reading {
+  var children = Set<Int>()
+  loop {
+    var findings = List<Finding>()
+    couples = marriages.find(grid, edit findings)
+    names = labels.gather(grid, couples, edit findings, children)
+    drawing = lines.trace_lines(grid, names, couples)
+    continued = continuations.join(grid, names, couples, drawing, edit findings)
+    whole_lines = descents.settle(continued.drawing)
+    dead_ends = descents.dead_ends(grid, names.stems, whole_lines)
+    if dead_ends.is_empty() {
+      return Reading {
+        labels: names,
+        marriages: couples,
+        descents: whole_lines,
+        same_people: continued.same_people,
+        findings,
+      }
+    }
+
+    children.extend(dead_ends)
+  }
+}
