@@ -4,6 +4,7 @@ import ./continuations
 import ./dates
 import ./findings { Finding, Kind, Place }
 import ./grid { Grid }
+import ./kinship
 import ./labels { Label, WrittenDate }
 import ./lines { Line, Source }
 import ./marriages { Marriage }
@@ -85,6 +86,8 @@ fn Builder.spouse_labels(self, marriage: Marriage) -> List<Int> {
 // A label is a person if it's connected to anyone, or has dates under its name. Labels are only
 // made one person by `same_people`, the pairs that continuation marks join.
 fn Builder.add_people(edit self) {
+  claim if kinship.is_childless(old @tree) { kinship.is_childless(@tree) }
+
   var connected = Set.of(@chart.marriages.flat_map(marriage => @spouse_labels(marriage)))
   var same = graph.UnionFind.new()
   for (one, other) in @chart.same_people {
@@ -117,6 +120,8 @@ fn Builder.add_people(edit self) {
 
 // `first` is the first label of the same person, which may be this one.
 fn Builder.add_appearance(edit self, index: Int, first: Int) {
+  claim if kinship.is_childless(old @tree) { kinship.is_childless(@tree) }
+
   if first == index { @tree.people.push(Person {}) }
   number = if first == index { @tree.people.size - 1 } else { @tree.person_of_label[first] }
   @tree.person_of_label[index] = number
@@ -155,12 +160,16 @@ fn Builder.family_of(edit self, source: Source) -> Int {
 }
 
 fn Builder.add_source(edit self, source: Source) {
+  claim if kinship.is_childless(old @tree) { kinship.is_childless(@tree) }
+
   if @tree.family_of_source.has(source) { return }
   family = @family_of(source)
   @tree.family_of_source[source] = family
 }
 
 fn Builder.add_marriages(edit self) {
+  claim if kinship.is_childless(old @tree) { kinship.is_childless(@tree) }
+
   for index in 0..@chart.marriages.size { @add_source(:marriage(index)) }
   for piece, reaching in @chart.labels.stems.marriages_of_date {
     if reaching is [only] and @grid.words(piece) is some(date) and not dates.mentions_event(date) {
@@ -171,6 +180,8 @@ fn Builder.add_marriages(edit self) {
 
 // A line from under one name gives the children that parent alone.
 fn Builder.add_lone_parents(edit self) {
+  claim if kinship.is_childless(old @tree) { kinship.is_childless(@tree) }
+
   for line in @chart.descents {
     for source in line.sources { @add_source(source) }
   }
@@ -191,6 +202,8 @@ fn Builder.ordinal(self, marriage: Marriage) -> Ordinal? {
 
 // Puts each person's marriages in order. Those without a number fill the gaps, in chart order.
 fn Builder.order_marriages(edit self) {
+  claim if kinship.is_childless(old @tree) { kinship.is_childless(@tree) }
+
   for index, marriage in @chart.marriages {
     if @ordinal(marriage) is some(ordinal) {
       @tree.families[@tree.family_of_source[:marriage(index)]].ordinal = ordinal
@@ -266,24 +279,130 @@ fn Builder.check_line(edit self, line: Line, families: [Int]) {
 
 // The families that a line hangs from.
 fn Tree.families_over(self, line: Line) -> List<Int> {
+  claim every family: Int {
+    result.has(family) == kinship.hangs_from(line, family, @family_of_source)
+  }
+
+  claim result.size < 2 or result[0] != result[1]
+
   Set.of(line.sources.map(source => @family_of_source[source])).keys()
 }
 
-fn Builder.add_children(edit self) {
-  var reaching = Map<Int, List<Int>>(), contested = Set<Int>()
-  for line in @chart.descents {
+spec fn has_rivals(found: [Int]) -> Bool {
+  any one in found {
+    any other in found { one != other }
+  }
+}
+
+// Whether `found` has only families whose lines reach a person, and either all of those or two.
+spec fn settles(
+  found: [Int],
+  person: Int,
+  lines: [Line],
+  people: Map<Int, Int>,
+  families: Map<Source, Int>,
+) -> Bool {
+  (every family in found { kinship.run(lines, family, person, people, families) })
+    and (has_rivals(found) or every line in lines {
+      if kinship.reaches(line, person, people) {
+        every family: Int {
+          if kinship.hangs_from(line, family, families) { found.has(family) }
+        }
+      }
+    })
+}
+
+// Each child that a line reaches, from left to right, with the families that those lines hang from.
+fn Builder.lines_to_children(self) -> Map<Int, List<Int>> {
+  claim every person: Int {
+    settles(
+      result.get(person) else [],
+      person,
+      @chart.descents,
+      @tree.person_of_label,
+      @tree.family_of_source,
+    )
+  }
+
+  var reaching = Map<Int, List<Int>>()
+  for index, line in @chart.descents {
+    invariant every person: Int {
+      settles(
+        reaching.get(person) else [],
+        person,
+        @chart.descents[..index],
+        @tree.person_of_label,
+        @tree.family_of_source,
+      )
+    }
+
     rivals = @tree.families_over(line)
-    @check_line(line, rivals)
-    for label in line.children.sorted_by(
-      child => @grid.across_pages(@chart.labels.all[child].pieces[0])
-    ) {
-      child = @tree.person_of_label[label]
-      reaching.get_or_insert(child, []).extend(rivals.first_items(2))  // Two are enough to refuse.
-      if rivals.size > 1 { _ = contested.add(child) }
+    spec before = reaching
+    in_order =
+      line.children.sorted_by(child => @grid.across_pages(@chart.labels.all[child].pieces[0]))
+    for at, label in in_order {
+      invariant every person: Int {
+        every family: Int {
+          (reaching.get(person) else []).has(family)
+            == ((before.get(person) else []).has(family)
+              or (rivals.first_items(2).has(family)
+                and any done in in_order[..at] { @tree.person_of_label.get(done) == person }))
+        }
+      }
+
+      // Two are enough to refuse.
+      reaching.get_or_insert(@tree.person_of_label[label], []).extend(rivals.first_items(2))
+    }
+
+    prove every person: Int {
+      if has_rivals(before.get(person) else []) { has_rivals(reaching.get(person) else []) }
+    }
+
+    prove every person: Int {
+      if kinship.reaches(line, person, @tree.person_of_label) {
+        every family in rivals.first_items(2) { (reaching.get(person) else []).has(family) }
+      }
+    }
+
+    prove every person: Int {
+      if kinship.reaches(line, person, @tree.person_of_label) and rivals.size >= 2 {
+        has_rivals(reaching.get(person) else [])
+      }
     }
   }
 
+  reaching
+}
+
+// Returns the children of the lines that hang from more than one family.
+fn Builder.check_lines(edit self) -> Set<Int> {
+  var contested = Set<Int>()
+  for line in @chart.descents {
+    rivals = @tree.families_over(line)
+    @check_line(line, rivals)
+    if rivals.size > 1 {
+      contested.extend(line.children.map(label => @tree.person_of_label[label]))
+    }
+  }
+
+  contested
+}
+
+fn Builder.add_children(edit self) {
+  proved require kinship.is_childless(@tree)
+  claim kinship.children_agree(@tree)
+  claim kinship.parents_are_drawn(@tree, @chart)
+  claim kinship.no_child_is_left_out(@tree, @chart)
+
+  contested = @check_lines()
+  reaching = @lines_to_children()
   for child, families in reaching {
+    invariant kinship.children_agree(@tree)
+    invariant every index, person in @tree.people {
+      person.parents
+        == if _rest.has(index) { none } else { sole_family(reaching.get(index) else []) }
+    }
+
     if sole_family(families) is some(family) {
       @tree.people[child].parents = family
       @tree.families[family].children.push(child)
@@ -333,6 +452,10 @@ fn Builder.check_people(edit self) {
 }
 
 pub fn recover(grid: Grid) -> Tree {
+  claim kinship.parents_are_drawn(result, reading.read_charts(grid))
+  claim kinship.no_child_is_left_out(result, reading.read_charts(grid))
+  claim kinship.children_agree(result)
+
   chart = reading.read_charts(grid)
   var builder = Builder { grid, chart, tree: Tree { findings: chart.findings } }
   builder.add_people()
