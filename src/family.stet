@@ -71,6 +71,12 @@ type Builder {
   family_of_parents: Map<List<Int>, Int> = Map(),
 }
 
+spec fn Builder.has_right_couples(self) -> Bool {
+  kinship.couples_are_drawn(@tree, @chart) and every parents, index in @family_of_parents {
+    @tree.families.get(index) is some(family) and is_permutation(parents, family.parents)
+  }
+}
+
 fn Builder.report(edit self, kind: Kind, place: Place, message: Str, details: [Text] = []) {
   @tree.findings.push(Finding { kind, place, message, details })
 }
@@ -138,14 +144,26 @@ fn Builder.add_appearance(edit self, index: Int, first: Int) {
 
 // Returns the family that a line from this source belongs to, and adds it if it's new.
 fn Builder.family_of(edit self, source: Source) -> Int {
+  claim if (old self).has_right_couples() {
+    @has_right_couples()
+      and @tree.families.get(result) is some(family)
+      and kinship.are_parents_at(family.parents, source, @tree.person_of_label, @chart)
+  }
+
   (labels, place) = match source {
     :marriage(index) =>
       (@spouse_labels(@chart.marriages[index]), @grid.place(@chart.marriages[index].sign))
     :label(index) => (List.filled(1, index), @label_place(@chart.labels.all[index]))
   }
 
+  prove every label: Int {
+    labels.has(label) == kinship.is_label_of(label, source, @chart)
+  }
+
   var parents = labels.map(label => @tree.person_of_label[label])
+  prove kinship.are_parents_at(parents, source, @tree.person_of_label, @chart)
   parents.dedup()
+  prove kinship.are_parents_at(parents, source, @tree.person_of_label, @chart)
   is_marriage = source is :marriage(_)
 
   // Each sign with a name missing is a marriage to a different unknown spouse.
@@ -160,6 +178,7 @@ fn Builder.family_of(edit self, source: Source) -> Int {
 }
 
 fn Builder.add_source(edit self, source: Source) {
+  claim if (old self).has_right_couples() { @has_right_couples() }
   claim if kinship.is_childless(old @tree) { kinship.is_childless(@tree) }
 
   if @tree.family_of_source.has(source) { return }
@@ -168,6 +187,7 @@ fn Builder.add_source(edit self, source: Source) {
 }
 
 fn Builder.add_marriages(edit self) {
+  claim if (old self).has_right_couples() { @has_right_couples() }
   claim if kinship.is_childless(old @tree) { kinship.is_childless(@tree) }
 
   for index in 0..@chart.marriages.size { @add_source(:marriage(index)) }
@@ -180,6 +200,7 @@ fn Builder.add_marriages(edit self) {
 
 // A line from under one name gives the children that parent alone.
 fn Builder.add_lone_parents(edit self) {
+  claim if (old self).has_right_couples() { @has_right_couples() }
   claim if kinship.is_childless(old @tree) { kinship.is_childless(@tree) }
 
   for line in @chart.descents {
@@ -202,6 +223,7 @@ fn Builder.ordinal(self, marriage: Marriage) -> Ordinal? {
 
 // Puts each person's marriages in order. Those without a number fill the gaps, in chart order.
 fn Builder.order_marriages(edit self) {
+  claim if (old self).has_right_couples() { @has_right_couples() }
   claim if kinship.is_childless(old @tree) { kinship.is_childless(@tree) }
 
   for index, marriage in @chart.marriages {
@@ -237,6 +259,11 @@ fn Builder.describe(self, family: Int) -> Text {
 }
 
 fn Builder.check_line(edit self, line: Line, families: [Int]) {
+  claim if kinship.has_trouble(old @tree.findings) { kinship.has_trouble(@tree.findings) }
+  claim if families.size != 1 and not line.children.is_empty() {
+    kinship.has_trouble(@tree.findings)
+  }
+
   // A border or an underline isn't a mistake, and a mark with no line has been reported already.
   is_unconnected = families.is_empty() and line.children.is_empty()
   if is_unconnected and (line.stubs.is_empty() or line.pieces.size == 1) { return }
@@ -314,6 +341,10 @@ spec fn settles(
 
 // Each child that a line reaches, from left to right, with the families that those lines hang from.
 fn Builder.lines_to_children(self) -> Map<Int, List<Int>> {
+  claim every line in @chart.descents {
+    every label in line.children { @tree.person_of_label.has(label) }
+  }
+
   claim every person: Int {
     settles(
       result.get(person) else [],
@@ -336,11 +367,16 @@ fn Builder.lines_to_children(self) -> Map<Int, List<Int>> {
       )
     }
 
+    invariant every done in @chart.descents[..index] {
+      every label in done.children { @tree.person_of_label.has(label) }
+    }
+
     rivals = @tree.families_over(line)
     spec before = reaching
     in_order =
       line.children.sorted_by(child => @grid.across_pages(@chart.labels.all[child].pieces[0]))
     for at, label in in_order {
+      invariant every done in in_order[..at] { @tree.person_of_label.has(done) }
       invariant every person: Int {
         every family: Int {
           (reaching.get(person) else []).has(family)
@@ -376,6 +412,12 @@ fn Builder.lines_to_children(self) -> Map<Int, List<Int>> {
 
 // Returns the children of the lines that hang from more than one family.
 fn Builder.check_lines(edit self) -> Set<Int> {
+  claim kinship.has_trouble(@tree.findings)
+    or (result.is_empty() and every line in @chart.descents {
+      line.children.is_empty()
+        or any family: Int { kinship.hangs_from(line, family, @tree.family_of_source) }
+    })
+
   var contested = Set<Int>()
   for line in @chart.descents {
     rivals = @tree.families_over(line)
@@ -390,14 +432,33 @@ fn Builder.check_lines(edit self) -> Set<Int> {
 
 fn Builder.add_children(edit self) {
   proved require kinship.is_childless(@tree)
+  claim if (old self).has_right_couples() { @has_right_couples() }
   claim kinship.children_agree(@tree)
   claim kinship.parents_are_drawn(@tree, @chart)
   claim kinship.no_child_is_left_out(@tree, @chart)
+  claim kinship.doubts_are_reported(@tree, @chart)
 
   contested = @check_lines()
+  spec was_clear = not kinship.has_trouble(@tree.findings)
   reaching = @lines_to_children()
+  prove if was_clear {
+    every line in @chart.descents {
+      every label in line.children {
+        @tree.person_of_label.get(label) is some(person)
+          and not (reaching.get(person) else []).is_empty()
+      }
+    }
+  }
+
   for child, families in reaching {
     invariant kinship.children_agree(@tree)
+    invariant kinship.has_trouble(@tree.findings)
+      or (was_clear and every person: Int {
+        _rest.has(person)
+          or (reaching.get(person) else []).is_empty()
+          or (@tree.people.get(person) is some(found) and found.parents is not none)
+      })
+
     invariant every index, person in @tree.people {
       person.parents
         == if _rest.has(index) { none } else { sole_family(reaching.get(index) else []) }
@@ -416,6 +477,8 @@ fn Builder.add_children(edit self) {
 
 // Reports what's drawn clearly, but probably isn't what the typist meant.
 fn Builder.check_families(edit self) {
+  claim if kinship.has_trouble(old @tree.findings) { kinship.has_trouble(@tree.findings) }
+
   for family in copy @tree.families {
     parents = family.parents.map(parent => @tree.people[parent])
     if parents is [one, other] and one.parents is not none and one.parents == other.parents {
@@ -431,6 +494,8 @@ fn Builder.check_families(edit self) {
 
 // Points out where a continuation mark may have been meant.
 fn Builder.check_people(edit self) {
+  claim if kinship.has_trouble(old @tree.findings) { kinship.has_trouble(@tree.findings) }
+
   for index, person in copy @tree.people {
     spouses = person.families
       .flat_map(family => @tree.families[family].parents.filter(parent => parent != index))
@@ -455,6 +520,8 @@ pub fn recover(grid: Grid) -> Tree {
   claim kinship.parents_are_drawn(result, reading.read_charts(grid))
   claim kinship.no_child_is_left_out(result, reading.read_charts(grid))
   claim kinship.children_agree(result)
+  claim kinship.couples_are_drawn(result, reading.read_charts(grid))
+  claim kinship.doubts_are_reported(result, reading.read_charts(grid))
 
   chart = reading.read_charts(grid)
   var builder = Builder { grid, chart, tree: Tree { findings: chart.findings } }

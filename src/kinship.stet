@@ -1,6 +1,7 @@
 // What it means for a tree to be true to the charts. The claims of `family.recover` are in these
 // terms, so nothing here may call the code that they judge.
 import ./family { Family, Tree }
+import ./findings { Finding }
 import ./lines { Line, Source }
 import ./reading { Reading }
 
@@ -68,4 +69,54 @@ pub spec fn children_agree(tree: Tree) -> Bool {
 pub spec fn is_childless(tree: Tree) -> Bool {
   (every person in tree.people { person.parents is none })
     and every family in tree.families { family.children.is_empty() }
+}
+
+// Whether a label is the name that a line hangs from, or a spouse at the sign that it hangs from.
+pub spec fn is_label_of(label: Int, source: Source, chart: Reading) -> Bool {
+  match source {
+    :label(only) => label == only
+    :marriage(index) => chart.marriages.get(index) is some(marriage)
+      and any partner in marriage.partners { chart.labels.of_piece.get(partner.piece) == label }
+  }
+}
+
+pub spec fn are_parents_at(
+  parents: [Int],
+  source: Source,
+  people: Map<Int, Int>,
+  chart: Reading,
+) -> Bool {
+  (every label: Int {
+    if is_label_of(label, source, chart) {
+      people.get(label) is some(person) and parents.has(person)
+    }
+  })
+    and every parent in parents {
+      any label: Int {
+        is_label_of(label, source, chart) and people.get(label) == parent
+      }
+    }
+}
+
+// The parents in the family that a line hangs from are just the people at the top of that line.
+pub spec fn couples_are_drawn(tree: Tree, chart: Reading) -> Bool {
+  every source, index in tree.family_of_source {
+    tree.families.get(index) is some(family)
+      and are_parents_at(family.parents, source, tree.person_of_label, chart)
+  }
+}
+
+pub spec fn has_trouble(findings: [Finding]) -> Bool {
+  any finding in findings { finding.kind != :note }
+}
+
+// Whoever a line reaches has parents, unless a contradiction or an unclear place is reported.
+pub spec fn doubts_are_reported(tree: Tree, chart: Reading) -> Bool {
+  has_trouble(tree.findings) or every line in chart.descents {
+    every label in line.children {
+      tree.person_of_label.get(label) is some(index)
+        and tree.people.get(index) is some(child)
+        and child.parents is not none
+    }
+  }
 }
