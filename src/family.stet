@@ -77,6 +77,10 @@ spec fn Builder.has_right_couples(self) -> Bool {
   }
 }
 
+spec fn keeps_dates(before: [Person], after: [Person]) -> Bool {
+  after.size == before.size and every index, person in after { person.dates == before[index].dates }
+}
+
 fn Builder.report(edit self, kind: Kind, place: Place, message: Str, details: [Text] = []) {
   @tree.findings.push(Finding { kind, place, message, details })
 }
@@ -89,33 +93,110 @@ fn Builder.spouse_labels(self, marriage: Marriage) -> List<Int> {
   marriage.partners.map(partner => @chart.labels.of_piece[partner.piece])
 }
 
-// A label is a person if it's connected to anyone, or has dates under its name. Labels are only
-// made one person by `same_people`, the pairs that continuation marks join.
-fn Builder.add_people(edit self) {
-  claim if kinship.is_childless(old @tree) { kinship.is_childless(@tree) }
-
-  var connected = Set.of(@chart.marriages.flat_map(marriage => @spouse_labels(marriage)))
-  var same = graph.UnionFind.new()
-  for (one, other) in @chart.same_people {
-    _ = same.union(one, other)
-    connected.extend([one, other])
+// The labels that an equals sign, a line or a mark joins to another.
+fn connected_labels(chart: Reading) -> Set<Int> {
+  claim every label: Int {
+    if kinship.is_related(label, chart) { result.has(label) }
   }
 
-  for line in @chart.descents {
+  claim every pair in chart.same_people { result.has(pair.0) and result.has(pair.1) }
+
+  spouses = chart.marriages.flat_map(
+    marriage => marriage.partners.map(partner => chart.labels.of_piece[partner.piece])
+  )
+  prove every marriage in chart.marriages {
+    every partner in marriage.partners {
+      chart.labels.of_piece.get(partner.piece) is some(label) and spouses.has(label)
+    }
+  }
+
+  var connected = Set.of(spouses)
+  for (one, other) in chart.same_people { connected.extend([one, other]) }
+  for index, line in chart.descents {
+    invariant every label in spouses { connected.has(label) }
+    invariant every label: Int {
+      every done in chart.descents[..index] {
+        if done.children.has(label) or done.sources.has(:label(label)) { connected.has(label) }
+      }
+    }
+
     connected.extend(line.children)
-    for source in line.sources {
+    spec before = connected
+    for at, source in line.sources {
+      invariant every label: Int {
+        if before.has(label) or line.sources[..at].has(:label(label)) { connected.has(label) }
+      }
+
       if source is :label(label) { _ = connected.add(label) }
     }
   }
 
+  connected
+}
+
+// For each label, the first that a chain of marks joins it to, which may be itself.
+fn first_labels(count: Size, same_people: [(Int, Int)]) -> List<Size> {
+  claim result.size == count
+  claim every label, first in result { first <= label and result[first] == first }
+  claim every pair in same_people {
+    if 0 <= pair.0 < count and 0 <= pair.1 < count { result[pair.0] == result[pair.1] }
+  }
+
+  claim every group: Set<Int> {
+    if kinship.is_closed(group, same_people) {
+      every label, first in result { group.has(label) == group.has(first) }
+    }
+  }
+
+  var same = graph.UnionFind.new()
+  for at, (one, other) in same_people {
+    invariant every pair in same_people[..at] {
+      same.smallest_in_set(pair.0) == same.smallest_in_set(pair.1)
+    }
+
+    invariant every group: Set<Int> {
+      if kinship.is_closed(group, same_people) {
+        every label: Int { group.has(label) == group.has(same.smallest_in_set(label)) }
+      }
+    }
+
+    _ = same.union(one, other)
+  }
+
+  same.labels(count)
+}
+
+// A label is a person if it's connected to anyone, or has dates under its name.
+fn Builder.add_people(edit self) {
+  proved require @tree.people.is_empty() and @tree.person_of_label.is_empty()
+  claim if kinship.is_childless(old @tree) { kinship.is_childless(@tree) }
+  claim kinship.only_marks_merge(@tree.person_of_label, @chart)
+  claim kinship.nobody_is_lost(@tree.person_of_label, @chart)
+  claim kinship.dates_are_kept(@tree, @chart.labels.all)
+
+  connected = connected_labels(@chart)
+  firsts = first_labels(@chart.labels.all.size, @chart.same_people)
   for index, label in @chart.labels.all {
+    invariant kinship.dates_are_kept(@tree, @chart.labels.all)
+    invariant every done, person in @tree.person_of_label {
+      0 <= done < index and @tree.person_of_label.get(firsts[done]) == person
+    }
+
+    invariant every done in 0..index {
+      if connected.has(done) { @tree.person_of_label.has(done) }
+    }
+
+    invariant every one, person in @tree.person_of_label {
+      every other, same in @tree.person_of_label { person != same or firsts[one] == firsts[other] }
+    }
+
     place = @label_place(label)
     if connected.has(index) {
-      @add_appearance(index, same.find(index))
+      @add_appearance(index, firsts[index])
     } else if label.name_piece() is none and not label.dates.is_empty() {
       @report(:unclear, place, "These dates aren't under a name, so they weren't used.")
     } else if label.dates.any(written => written.place.line > place.line) {
-      @add_appearance(index, index)
+      @add_appearance(index, firsts[index])
       @report(:note, place, "No line or equals sign reaches {label.name}.")
     } else {
       typed = label.pieces.filter_map(piece => @grid.words(piece)).join(" / ")
@@ -126,6 +207,18 @@ fn Builder.add_people(edit self) {
 
 // `first` is the first label of the same person, which may be this one.
 fn Builder.add_appearance(edit self, index: Int, first: Int) {
+  proved require not @tree.person_of_label.has(index)
+  claim @tree.person_of_label.get(index)
+    == if first == index { old @tree.people.size } else { (old @tree.person_of_label).get(first) }
+  claim @tree.person_of_label.has(index)
+  claim every other: Int {
+    other == index or @tree.person_of_label.get(other) == (old @tree.person_of_label).get(other)
+  }
+
+  claim if kinship.dates_are_kept(old @tree, @chart.labels.all) {
+    kinship.dates_are_kept(@tree, @chart.labels.all)
+  }
+
   claim if kinship.is_childless(old @tree) { kinship.is_childless(@tree) }
 
   if first == index { @tree.people.push(Person {}) }
@@ -178,6 +271,7 @@ fn Builder.family_of(edit self, source: Source) -> Int {
 }
 
 fn Builder.add_source(edit self, source: Source) {
+  claim keeps_dates(old @tree.people, @tree.people)
   claim if (old self).has_right_couples() { @has_right_couples() }
   claim if kinship.is_childless(old @tree) { kinship.is_childless(@tree) }
 
@@ -187,6 +281,7 @@ fn Builder.add_source(edit self, source: Source) {
 }
 
 fn Builder.add_marriages(edit self) {
+  claim keeps_dates(old @tree.people, @tree.people)
   claim if (old self).has_right_couples() { @has_right_couples() }
   claim if kinship.is_childless(old @tree) { kinship.is_childless(@tree) }
 
@@ -200,6 +295,7 @@ fn Builder.add_marriages(edit self) {
 
 // A line from under one name gives the children that parent alone.
 fn Builder.add_lone_parents(edit self) {
+  claim keeps_dates(old @tree.people, @tree.people)
   claim if (old self).has_right_couples() { @has_right_couples() }
   claim if kinship.is_childless(old @tree) { kinship.is_childless(@tree) }
 
@@ -223,6 +319,7 @@ fn Builder.ordinal(self, marriage: Marriage) -> Ordinal? {
 
 // Puts each person's marriages in order. Those without a number fill the gaps, in chart order.
 fn Builder.order_marriages(edit self) {
+  claim keeps_dates(old @tree.people, @tree.people)
   claim if (old self).has_right_couples() { @has_right_couples() }
   claim if kinship.is_childless(old @tree) { kinship.is_childless(@tree) }
 
@@ -433,6 +530,7 @@ fn Builder.check_lines(edit self) -> Set<Int> {
 fn Builder.add_children(edit self) {
   proved require kinship.is_childless(@tree)
   claim if (old self).has_right_couples() { @has_right_couples() }
+  claim keeps_dates(old @tree.people, @tree.people)
   claim kinship.children_agree(@tree)
   claim kinship.parents_are_drawn(@tree, @chart)
   claim kinship.no_child_is_left_out(@tree, @chart)
@@ -520,6 +618,9 @@ pub fn recover(grid: Grid) -> Tree {
   claim kinship.parents_are_drawn(result, reading.read_charts(grid))
   claim kinship.no_child_is_left_out(result, reading.read_charts(grid))
   claim kinship.children_agree(result)
+  claim kinship.only_marks_merge(result.person_of_label, reading.read_charts(grid))
+  claim kinship.nobody_is_lost(result.person_of_label, reading.read_charts(grid))
+  claim kinship.dates_are_kept(result, reading.read_charts(grid).labels.all)
   claim kinship.couples_are_drawn(result, reading.read_charts(grid))
   claim kinship.doubts_are_reported(result, reading.read_charts(grid))
 

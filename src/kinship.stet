@@ -1,7 +1,8 @@
 // What it means for a tree to be true to the charts. The claims of `family.recover` are in these
 // terms, so nothing here may call the code that they judge.
-import ./family { Family, Tree }
+import ./family { Family, Person, Tree }
 import ./findings { Finding }
+import ./labels { Label }
 import ./lines { Line, Source }
 import ./reading { Reading }
 
@@ -119,4 +120,57 @@ pub spec fn doubts_are_reported(tree: Tree, chart: Reading) -> Bool {
         and child.parents is not none
     }
   }
+}
+
+// Whether no mark joins a label that's in a group to one that's outside it.
+pub spec fn is_closed(group: Set<Int>, same_people: [(Int, Int)]) -> Bool {
+  every pair in same_people { group.has(pair.0) == group.has(pair.1) }
+}
+
+// Two labels are only one person if a chain of marks leads from one to the other, which is to say
+// that no closed group parts them.
+pub spec fn only_marks_merge(people: Map<Int, Int>, chart: Reading) -> Bool {
+  every group: Set<Int> {
+    if is_closed(group, chart.same_people) {
+      every one, person in people {
+        every other, same in people { person != same or group.has(one) == group.has(other) }
+      }
+    }
+  }
+}
+
+// Whether a label is a spouse, or is at either end of a line.
+pub spec fn is_related(label: Int, chart: Reading) -> Bool {
+  (any marriage in chart.marriages {
+    any partner in marriage.partners { chart.labels.of_piece.get(partner.piece) == label }
+  }) or any line in chart.descents { line.children.has(label) or line.sources.has(:label(label)) }
+}
+
+// Everyone who's related to anyone is a person, and is just one however often marks repeat them.
+pub spec fn nobody_is_lost(people: Map<Int, Int>, chart: Reading) -> Bool {
+  (every label in 0..chart.labels.all.size {
+    if is_related(label, chart) { people.has(label) }
+  })
+    and every pair in chart.same_people {
+      if 0 <= pair.0 < chart.labels.all.size and 0 <= pair.1 < chart.labels.all.size {
+        people.has(pair.0) and people.get(pair.0) == people.get(pair.1)
+      }
+    }
+}
+
+// Each person comes from some labels, and has just the dates that were read in those, with the same
+// wording, years and places.
+pub spec fn dates_are_kept(tree: Tree, labels: [Label]) -> Bool {
+  (every at, index in tree.person_of_label {
+    labels.get(at) is some(label)
+      and tree.people.get(index) is some(person)
+      and every written in label.dates { person.dates.has(written) }
+  })
+    and every index, person in tree.people {
+      (any _, owner in tree.person_of_label { owner == index }) and every written in person.dates {
+        any at, owner in tree.person_of_label {
+          owner == index and labels.get(at) is some(label) and label.dates.has(written)
+        }
+      }
+    }
 }
