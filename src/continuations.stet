@@ -3,6 +3,7 @@ import graph
 import unicode
 import ./findings { Finding, Kind, Place }
 import ./grid { Grid }
+import ./kinship
 import ./labels { Label, Labels }
 import ./lines { Drawing, Line, Source }
 import ./marks { Position }
@@ -37,6 +38,39 @@ type Joiner {
   joined: graph.UnionFind = graph.UnionFind.new(),
   same_people: List<(Int, Int)> = [],
   findings: List<Finding> = [],
+  drawn: ProofOnly<List<Line>>,  // `lines`, before any mark was followed
+}
+
+spec fn Joiner.is_end_of(self, end: End, letter: Str) -> Bool {
+  match end.anchor {
+    :label(label) => kinship.bears(label, letter, @labels)
+    :stub(index, _) => @drawn.get(index) is some(line)
+      and line.stubs.has(end.piece)
+      and @labels.stubs.get(end.piece)?.letter == letter
+    :nothing => true
+  }
+}
+
+// A line can only be rubbed out, or gain a child who bears the letter of one of its stubs.
+spec fn Joiner.is_as_drawn(self) -> Bool {
+  @lines.size == @drawn.size and every index, line in @lines {
+    (line.sources.is_empty() and line.stubs.is_empty())
+      or (line.sources == @drawn[index].sources
+        and line.stubs == @drawn[index].stubs
+        and every child in line.children {
+          @drawn[index].children.has(child) or any piece in line.stubs {
+            @labels.stubs.get(piece) is some(stub) and kinship.bears(child, stub.letter, @labels)
+          }
+        })
+  }
+}
+
+spec fn Joiner.is_marked(self, label: Int, letter: Str) -> Bool {
+  kinship.is_marked(label, letter, @drawn, @labels, @marriages)
+}
+
+spec fn Joiner.is_sound(self) -> Bool {
+  @is_as_drawn() and kinship.share_marks(@same_people, @drawn, @labels, @marriages)
 }
 
 fn Joiner.report(edit self, kind: Kind, ends: [End], message: Str) {
@@ -46,6 +80,8 @@ fn Joiner.report(edit self, kind: Kind, ends: [End], message: Str) {
 }
 
 fn Joiner.refuse(edit self, ends: [End], message: Str) {
+  claim if (old self).is_as_drawn() { @is_as_drawn() }
+
   @report(:unclear, ends, message)
   for end in ends {
     :stub(line, position) = end.anchor else continue
@@ -56,6 +92,12 @@ fn Joiner.refuse(edit self, ends: [End], message: Str) {
 
 // The one label that a mark is on, or that its line leads down to and nowhere else.
 fn Joiner.name_at(self, end: End) -> Int? {
+  claim every letter: Text {
+    if @is_as_drawn() and @is_end_of(end, letter) and result is some(label) {
+      @is_marked(label, letter)
+    }
+  }
+
   match end.anchor {
     :label(label) => label
     :stub(index, _) => {
@@ -72,6 +114,12 @@ fn Joiner.name_at(self, end: End) -> Int? {
 
 // The labels of those whom a stub hangs from, if its line has no other children.
 fn Joiner.parents_at(self, end: End) -> List<Int> {
+  claim every letter: Text {
+    if @is_as_drawn() and @is_end_of(end, letter) {
+      every label in result { @is_marked(label, letter) }
+    }
+  }
+
   :stub(index, _) = end.anchor else return []
   line = @lines[index]
   if line.stubs.size > 1 or not line.children.is_empty() { return [] }
@@ -94,6 +142,9 @@ fn Joiner.namesakes(self, upper: End, lower: End) -> (Int, Int)? {
 }
 
 fn Joiner.join_people(edit self, ends: [End], one: Int, other: Int) {
+  claim if (old self).is_as_drawn() { @is_as_drawn() }
+  claim @same_people == old @same_people + [(one, other)]
+
   @same_people.push((one, other))
   for end in ends {
     if end.anchor is :stub(line, _) { @lines[line] = Line {} }  // It only pointed at the person.
@@ -103,6 +154,9 @@ fn Joiner.join_people(edit self, ends: [End], one: Int, other: Int) {
 // `upper` comes first if it's a stub that hangs from something, and `lower` is last if it's a
 // label.
 fn Joiner.join_pair(edit self, letter: Str, upper: End, lower: End) {
+  proved require @is_sound() and @is_end_of(upper, letter) and @is_end_of(lower, letter)
+  claim @is_sound()
+
   ends = [upper, lower]
   if @namesakes(upper, lower) is some((parent, child)) {
     births = [parent, child].filter_map(label => birth_year(@labels.all[label]))
@@ -140,9 +194,18 @@ fn Joiner.join_pair(edit self, letter: Str, upper: End, lower: End) {
 
 // Every mark, by its letter.
 fn Joiner.ends(self) -> Map<Text, List<End>> {
+  proved require @lines == @drawn
+  claim every letter, ends in result {
+    every end in ends { @is_end_of(end, letter) }
+  }
+
   var all = List<(Text, End)>()
   for index, line in @lines {
+    invariant every found in all { @is_end_of(found.1, found.0) }
+
     for piece in line.stubs {
+      invariant every found in all { @is_end_of(found.1, found.0) }
+
       stub = @labels.stubs[piece]
       is_adrift = line.pieces.size == 1 and line.sources.is_empty()
       anchor: Anchor = if is_adrift { :nothing } else { :stub(index, stub.position) }
@@ -152,14 +215,24 @@ fn Joiner.ends(self) -> Map<Text, List<End>> {
 
   spouses = Set.of(@marriages.flat_map(marriage => marriage.partners.map(partner => partner.piece)))
   for index, label in @labels.all {
+    invariant every found in all { @is_end_of(found.1, found.0) }
+
     for (letter, piece) in label.marks {
+      invariant every found in all { @is_end_of(found.1, found.0) }
+
       is_adrift = label.name_piece() is none and not spouses.has(piece)
       all.push((letter, End { piece, anchor: if is_adrift { :nothing } else { :label(index) } }))
     }
   }
 
   var ends = Map<Text, List<End>>()
-  for (letter, end) in all { ends.get_or_insert(letter, []).push(end) }
+  for (letter, end) in all {
+    invariant every key, found in ends {
+      every each in found { @is_end_of(each, key) }
+    }
+
+    ends.get_or_insert(letter, []).push(end)
+  }
 
   ends
 }
@@ -181,8 +254,19 @@ pub fn join(
   drawing: Drawing,
   edit findings: List<Finding>,
 ) -> Continued {
-  var joiner = Joiner { grid, labels, marriages, lines: drawing.lines }
+  claim kinship.share_marks(result.same_people, drawing.lines, labels, marriages)
+
+  var joiner = Joiner {
+    grid,
+    labels,
+    marriages,
+    lines: drawing.lines,
+    drawn: proof_only(drawing.lines),
+  }
+
   for letter, ends in joiner.ends() {
+    invariant joiner.is_sound()
+
     match ends.sorted_by(height) {
       [upper, lower] => joiner.join_pair(letter, upper, lower)
       [_] => joiner.refuse(ends, "Mark ({letter}) isn't continued anywhere. Is a sheet missing?")

@@ -250,7 +250,7 @@ fn Builder.family_of(edit self, source: Source) -> Int {
   }
 
   prove every label: Int {
-    labels.has(label) == kinship.is_label_of(label, source, @chart)
+    labels.has(label) == kinship.is_label_of(label, source, @chart.labels, @chart.marriages)
   }
 
   var parents = labels.map(label => @tree.person_of_label[label])

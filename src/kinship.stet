@@ -2,8 +2,9 @@
 // terms, so nothing here may call the code that they judge.
 import ./family { Family, Person, Tree }
 import ./findings { Finding }
-import ./labels { Label }
+import ./labels { Label, Labels }
 import ./lines { Line, Source }
+import ./marriages { Marriage }
 import ./reading { Reading }
 
 pub spec fn reaches(line: Line, person: Int, person_of_label: Map<Int, Int>) -> Bool {
@@ -73,11 +74,11 @@ pub spec fn is_childless(tree: Tree) -> Bool {
 }
 
 // Whether a label is the name that a line hangs from, or a spouse at the sign that it hangs from.
-pub spec fn is_label_of(label: Int, source: Source, chart: Reading) -> Bool {
+pub spec fn is_label_of(label: Int, source: Source, labels: Labels, couples: [Marriage]) -> Bool {
   match source {
     :label(only) => label == only
-    :marriage(index) => chart.marriages.get(index) is some(marriage)
-      and any partner in marriage.partners { chart.labels.of_piece.get(partner.piece) == label }
+    :marriage(index) => couples.get(index) is some(marriage)
+      and any partner in marriage.partners { labels.of_piece.get(partner.piece) == label }
   }
 }
 
@@ -88,13 +89,13 @@ pub spec fn are_parents_at(
   chart: Reading,
 ) -> Bool {
   (every label: Int {
-    if is_label_of(label, source, chart) {
+    if is_label_of(label, source, chart.labels, chart.marriages) {
       people.get(label) is some(person) and parents.has(person)
     }
   })
     and every parent in parents {
       any label: Int {
-        is_label_of(label, source, chart) and people.get(label) == parent
+        is_label_of(label, source, chart.labels, chart.marriages) and people.get(label) == parent
       }
     }
 }
@@ -118,6 +119,41 @@ pub spec fn doubts_are_reported(tree: Tree, chart: Reading) -> Bool {
       tree.person_of_label.get(label) is some(index)
         and tree.people.get(index) is some(child)
         and child.parents is not none
+    }
+  }
+}
+
+// Whether a mark with this letter is typed in a label.
+pub spec fn bears(label: Int, letter: Str, labels: Labels) -> Bool {
+  labels.all.get(label) is some(found) and any mark in found.marks { mark.0 == letter }
+}
+
+// Whether a letter is typed in a label, or on a line that leads down to it or hangs from it.
+pub spec fn is_marked(
+  label: Int,
+  letter: Str,
+  lines: [Line],
+  labels: Labels,
+  couples: [Marriage],
+) -> Bool {
+  bears(label, letter, labels) or any line in lines {
+    (any piece in line.stubs { labels.stubs.get(piece)?.letter == letter })
+      and (line.children.has(label)
+        or any source in line.sources { is_label_of(label, source, labels, couples) })
+  }
+}
+
+// Whether the two labels of each pair are marked with the same letter.
+pub spec fn share_marks(
+  pairs: [(Int, Int)],
+  lines: [Line],
+  labels: Labels,
+  couples: [Marriage],
+) -> Bool {
+  every pair in pairs {
+    any letter: Text {
+      is_marked(pair.0, letter, lines, labels, couples)
+        and is_marked(pair.1, letter, lines, labels, couples)
     }
   }
 }

@@ -3,6 +3,7 @@ import ./continuations
 import ./descents
 import ./findings { Finding }
 import ./grid { Grid }
+import ./kinship
 import ./labels { Labels }
 import ./lines { Line }
 import ./marriages { Marriage }
@@ -14,11 +15,15 @@ pub data Reading {
   descents: List<Line>,
   same_people: List<(Int, Int)>,
   findings: List<Finding>,
+  drawn: ProofOnly<List<Line>>,  // the lines on each sheet, before marks and crossings join them
 }
 
 // Only following the lines shows whose line is under a bare date. So if one that was taken for a
 // marriage date turns out to be a child, the charts are read again.
 pub fn read_charts(grid: Grid) -> Reading {
+  // Two labels are never paired without a mark, however alike their names are.
+  claim kinship.share_marks(result.same_people, result.drawn, result.labels, result.marriages)
+
   var children = Set<Int>()
   loop {
     var findings = List<Finding>()
@@ -35,6 +40,7 @@ pub fn read_charts(grid: Grid) -> Reading {
         descents: whole_lines,
         same_people: continued.same_people,
         findings,
+        drawn: proof_only(drawing.lines),
       }
     }
 
