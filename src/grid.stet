@@ -60,6 +60,31 @@ type Row { file: Text, line: Int, page: Int, first_piece: Int, end_piece: Int }
 // All the sheets, one below another with an empty row between them. Pieces are in reading order,
 // and a piece's id is its position in that order.
 pub type Grid { pub readonly pieces: List<Piece>, rows: List<Row> }
+  claim are_in_order(@pieces)
+  claim are_rows_of(@rows, @pieces)
+
+// Whether each piece has a width, and is below or to the right of all those before it.
+pub spec fn are_in_order(pieces: [Piece]) -> Bool {
+  every id, piece in pieces {
+    piece.start < piece.end and every earlier in 0..id {
+      pieces[earlier].row < piece.row
+        or (pieces[earlier].row == piece.row and pieces[earlier].end <= piece.start)
+    }
+  }
+}
+
+spec fn are_rows_of(rows: [Row], pieces: [Piece]) -> Bool {
+  (every piece in pieces { 0 <= piece.row < rows.size }) and every index, row in rows {
+    0 <= row.first_piece <= row.end_piece <= pieces.size and every id, piece in pieces {
+      (piece.row == index) == (row.first_piece <= id < row.end_piece)
+    }
+  }
+}
+
+// Whether a piece is in a row, and covers any of the columns `start..end`.
+pub spec fn Piece.covers(self, row: Int, start: Int, end: Int) -> Bool {
+  @row == row and @start < end and start < @end
+}
 
 pub fn Grid.place(self, id: Int) -> Place {
   piece = @pieces[id]
@@ -73,11 +98,26 @@ pub fn Grid.across_pages(self, id: Int) -> (Int, Int) {
 
 // The pieces of a row that cover any of the columns `start..end`.
 pub fn Grid.within(self, row: Int, start: Int, end: Int) -> List<Int> {
+  claim every id: Int {
+    result.has(id) == (@pieces.get(id) is some(piece) and piece.covers(row, start, end))
+  }
+
   bounds = @rows.get(row) else return []
   pieces = @pieces[bounds.first_piece..bounds.end_piece]
   first = pieces.partition_point(piece => piece.end <= start)
   last = pieces.partition_point(piece => piece.start < end)
-  List.filled_by(last - first, index => bounds.first_piece + first + index)
+  prove every at, piece in pieces { (at < first) == (piece.end <= start) }
+  prove every at, piece in pieces { (at < last) == (piece.start < end) }
+  ids = List.filled_by(last - first, index => bounds.first_piece + first + index)
+  prove every id in bounds.first_piece + first..bounds.first_piece + last {
+    ids[id - bounds.first_piece - first] == id
+  }
+
+  prove every id in bounds.first_piece..bounds.end_piece {
+    pieces[id - bounds.first_piece] == @pieces[id]
+  }
+
+  ids
 }
 
 pub fn Grid.above(self, id: Int) -> List<Int> {
@@ -210,10 +250,15 @@ fn classify(rows: [TypedRow], index: Int) -> List<Cell> {
 
 // Words with one space between them are one piece.
 fn pieces_of(rows: [TypedRow], index: Int) -> List<Piece> {
+  claim are_in_order(result) and every piece in result { piece.row == index }
+
   row = rows[index]
   cells = classify(rows, index)
   var pieces = List<Piece>(), start = 0
   while cells.get(start) is some(cell) {
+    invariant are_in_order(pieces)
+      and every piece in pieces { piece.row == index and piece.end <= start }
+
     var end = start + 1
     match cell {
       :blank => {}
@@ -255,19 +300,15 @@ pub fn scan(sheets: [Sheet], tab_width: TabWidth = 8) -> Grid {
     }
   }
 
-  var grid = Grid { pieces: [], rows: [] }
+  var pieces = List<Piece>(), rows = List<Row>()
   for index, row in typed {
-    first_piece = grid.pieces.size
-    grid.pieces.append(pieces_of(typed, index))
+    invariant rows.size == index and are_in_order(pieces) and are_rows_of(rows, pieces)
+
+    first_piece = pieces.size
+    pieces.append(pieces_of(typed, index))
     page = page_starts.partition_point(start => start <= index)
-    grid.rows.push(Row {
-      file: row.file,
-      line: row.line,
-      page,
-      first_piece,
-      end_piece: grid.pieces.size,
-    })
+    rows.push(Row { file: row.file, line: row.line, page, first_piece, end_piece: pieces.size })
   }
 
-  grid
+  Grid { pieces, rows }
 }
