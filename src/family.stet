@@ -77,6 +77,12 @@ spec fn Builder.has_right_couples(self) -> Bool {
   }
 }
 
+spec fn Builder.has_own_dates(self) -> Bool { kinship.marriage_dates_are_own(@tree, @grid, @chart) }
+
+spec fn Builder.has_all_dates(self) -> Bool {
+  kinship.no_marriage_date_is_lost(@tree, @grid, @chart)
+}
+
 spec fn keeps_dates(before: [Person], after: [Person]) -> Bool {
   after.size == before.size and every index, person in after { person.dates == before[index].dates }
 }
@@ -271,6 +277,8 @@ fn Builder.family_of(edit self, source: Source) -> Int {
 }
 
 fn Builder.add_source(edit self, source: Source) {
+  claim if (old self).has_own_dates() { @has_own_dates() }
+  claim if (old self).has_all_dates() { @has_all_dates() }
   claim keeps_dates(old @tree.people, @tree.people)
   claim if (old self).has_right_couples() { @has_right_couples() }
   claim if kinship.is_childless(old @tree) { kinship.is_childless(@tree) }
@@ -281,12 +289,21 @@ fn Builder.add_source(edit self, source: Source) {
 }
 
 fn Builder.add_marriages(edit self) {
+  proved require kinship.are_under_signs(
+    @chart.labels.stems.marriages_of_date, @grid, @chart.marriages,
+  )
+  claim if (old self).has_own_dates() { @has_own_dates() }
+  claim @has_all_dates()
   claim keeps_dates(old @tree.people, @tree.people)
   claim if (old self).has_right_couples() { @has_right_couples() }
   claim if kinship.is_childless(old @tree) { kinship.is_childless(@tree) }
 
   for index in 0..@chart.marriages.size { @add_source(:marriage(index)) }
   for piece, reaching in @chart.labels.stems.marriages_of_date {
+    invariant every done: Int {
+      _rest.has(done) or kinship.is_given(done, @tree, @grid, @chart)
+    }
+
     if reaching is [only] and @grid.words(piece) is some(date) and not dates.mentions_event(date) {
       @tree.families[@tree.family_of_source[:marriage(only)]].remarks.push_unique(date)
     }
@@ -295,6 +312,8 @@ fn Builder.add_marriages(edit self) {
 
 // A line from under one name gives the children that parent alone.
 fn Builder.add_lone_parents(edit self) {
+  claim if (old self).has_own_dates() { @has_own_dates() }
+  claim if (old self).has_all_dates() { @has_all_dates() }
   claim keeps_dates(old @tree.people, @tree.people)
   claim if (old self).has_right_couples() { @has_right_couples() }
   claim if kinship.is_childless(old @tree) { kinship.is_childless(@tree) }
@@ -319,6 +338,8 @@ fn Builder.ordinal(self, marriage: Marriage) -> Ordinal? {
 
 // Puts each person's marriages in order. Those without a number fill the gaps, in chart order.
 fn Builder.order_marriages(edit self) {
+  claim if (old self).has_own_dates() { @has_own_dates() }
+  claim if (old self).has_all_dates() { @has_all_dates() }
   claim keeps_dates(old @tree.people, @tree.people)
   claim if (old self).has_right_couples() { @has_right_couples() }
   claim if kinship.is_childless(old @tree) { kinship.is_childless(@tree) }
@@ -531,6 +552,8 @@ fn Builder.add_children(edit self) {
   proved require kinship.is_childless(@tree)
   claim if (old self).has_right_couples() { @has_right_couples() }
   claim keeps_dates(old @tree.people, @tree.people)
+  claim if (old self).has_own_dates() { @has_own_dates() }
+  claim if (old self).has_all_dates() { @has_all_dates() }
   claim kinship.children_agree(@tree)
   claim kinship.parents_are_drawn(@tree, @chart)
   claim kinship.no_child_is_left_out(@tree, @chart)
@@ -618,6 +641,8 @@ pub fn recover(grid: Grid) -> Tree {
   claim kinship.parents_are_drawn(result, reading.read_charts(grid))
   claim kinship.no_child_is_left_out(result, reading.read_charts(grid))
   claim kinship.children_agree(result)
+  claim kinship.no_marriage_date_is_lost(result, grid, reading.read_charts(grid))
+  claim kinship.marriage_dates_are_own(result, grid, reading.read_charts(grid))
   claim kinship.only_marks_merge(result.person_of_label, reading.read_charts(grid))
   claim kinship.nobody_is_lost(result.person_of_label, reading.read_charts(grid))
   claim kinship.dates_are_kept(result, reading.read_charts(grid).labels.all)

@@ -1,7 +1,9 @@
 // What it means for a tree to be true to the charts. The claims of `family.recover` are in these
 // terms, so nothing here may call the code that they judge.
+import ./dates
 import ./family { Family, Person, Tree }
 import ./findings { Finding }
+import ./grid { Grid }
 import ./labels { Label, Labels }
 import ./lines { Line, Source }
 import ./marriages { Marriage }
@@ -209,4 +211,86 @@ pub spec fn dates_are_kept(tree: Tree, labels: [Label]) -> Bool {
         }
       }
     }
+}
+
+// Whether a piece is lower than a marriage's sign, and covers one of its columns.
+pub spec fn is_under_sign(date: Int, marriage: Int, grid: Grid, couples: [Marriage]) -> Bool {
+  couples.get(marriage) is some(couple)
+    and grid.pieces.get(couple.sign) is some(sign)
+    and grid.pieces.get(date) is some(piece)
+    and piece.row > sign.row
+    and piece.start < sign.end
+    and sign.start < piece.end
+}
+
+pub spec fn are_under_signs(
+  marriages_of_date: Map<Int, List<Int>>,
+  grid: Grid,
+  couples: [Marriage],
+) -> Bool {
+  every date, found in marriages_of_date {
+    every marriage in found { is_under_sign(date, marriage, grid, couples) }
+  }
+}
+
+pub spec fn is_spouse(piece: Int, couples: [Marriage]) -> Bool {
+  any couple in couples {
+    any partner in couple.partners { partner.piece == piece }
+  }
+}
+
+// A marriage date is no part of anyone's label, unless it's also beside a sign, where a name goes.
+pub spec fn dates_are_nobody(labels: Labels, couples: [Marriage]) -> Bool {
+  every label in labels.all {
+    every piece in label.pieces {
+      not labels.stems.marriages_of_date.has(piece) or is_spouse(piece, couples)
+    }
+  }
+}
+
+// Whether a text is typed under the sign of one of a family's marriages, and no other sign's stem
+// reaches it.
+pub spec fn is_date_of(
+  text: Str,
+  family: Int,
+  families: Map<Source, Int>,
+  grid: Grid,
+  chart: Reading,
+) -> Bool {
+  any date, found in chart.labels.stems.marriages_of_date {
+    found is [only]
+      and families.get(:marriage(only)) == family
+      and is_under_sign(date, only, grid, chart.marriages)
+      and grid.pieces.get(date)?.shape is some(:words(typed))
+      and typed == text
+  }
+}
+
+// Each marriage date is as it was typed under that couple's own sign, and has no birth or death in
+// it.
+pub spec fn marriage_dates_are_own(tree: Tree, grid: Grid, chart: Reading) -> Bool {
+  every index, family in tree.families {
+    every text in family.remarks {
+      is_date_of(text, index, tree.family_of_source, grid, chart)
+        and (if dates.mentions_event(text) returns has_event { not has_event })
+    }
+  }
+}
+
+// Whether a piece that's one couple's marriage date, with no birth or death in it, is on their
+// family.
+pub spec fn is_given(date: Int, tree: Tree, grid: Grid, chart: Reading) -> Bool {
+  if chart.labels.stems.marriages_of_date.get(date) is some([only])
+      and grid.pieces.get(date)?.shape is some(:words(text)) {
+    if dates.mentions_event(text) returns has_event {
+      has_event
+        or (tree.family_of_source.get(:marriage(only)) is some(index)
+          and tree.families.get(index) is some(family)
+          and family.remarks.has(text))
+    }
+  }
+}
+
+pub spec fn no_marriage_date_is_lost(tree: Tree, grid: Grid, chart: Reading) -> Bool {
+  every date: Int { is_given(date, tree, grid, chart) }
 }

@@ -3,6 +3,7 @@ import unicode
 import ./dates
 import ./findings { Finding, Place }
 import ./grid { Grid }
+import ./kinship
 import ./marks { Stub }
 import ./marriages { Marriage }
 import ./stems { Stems }
@@ -43,6 +44,8 @@ pub fn Label.is_covered_by(self, grid: Grid, id: Int) -> Bool {
 }
 
 fn Label.add_row(edit self, piece: Int, text: Str, place: Place) {
+  claim @pieces == old @pieces + [piece]
+
   @pieces.push(piece)
   if text.is_empty() { return }
   is_unknown_name = @name_parts.is_empty() and text == "?"
@@ -161,6 +164,20 @@ fn unused(grid: Grid, id: Int, typed: Str, under: Str) -> Finding {
   Finding { kind: :unclear, place: grid.place(id), message }
 }
 
+// Whether the labels have only pieces before `end`, and no marriage date that isn't a spouse too.
+spec fn are_personal(
+  all: [Label],
+  end: Int,
+  marriages_of_date: Map<Int, List<Int>>,
+  spouses: Set<Int>,
+) -> Bool {
+  every label in all {
+    every piece in label.pieces {
+      0 <= piece < end and (spouses.has(piece) or not marriages_of_date.has(piece))
+    }
+  }
+}
+
 // Text belongs to the label that it's directly under, unless it's a couple's marriage date.
 // `children` has the bare dates that are known to be children with no name.
 pub fn gather(
@@ -169,11 +186,20 @@ pub fn gather(
   edit findings: List<Finding>,
   children: Set<Int> = Set(),
 ) -> Labels {
+  claim kinship.are_under_signs(result.stems.marriages_of_date, grid, couples)
+  claim kinship.dates_are_nobody(result, couples)
+
   spouses = Set.of(couples.flat_map(marriage => marriage.partners.map(partner => partner.piece)))
+  prove every piece in spouses { kinship.is_spouse(piece, couples) }
   var labels = Labels { stubs: marks.find_stubs(grid, spouses) }
   var stems = Stems.new(spouses.union(children))
   for id, piece in grid.pieces {
+    invariant stems.is_sound(grid, couples)
+    invariant stems.lowest_row() == if id == 0 { -1 } else { grid.pieces[id - 1].row }
+    invariant are_personal(labels.all, id, stems.marriages_of_date, spouses)
+
     stems.descend(grid, labels, couples, piece.row)
+    prove are_personal(labels.all, id, stems.marriages_of_date, spouses)
     typed = grid.words(id) else continue
     is_spouse = spouses.has(id)
     if not is_spouse and marriages.lone_number(grid, id) is not none { continue }
@@ -205,7 +231,11 @@ pub fn gather(
 
     if uppers.size > 1 and not is_spouse and not could_be_name(grid, id) {
       if labels.share_dates(grid, stems, id) is some(parts) {
-        for (label, text, place) in parts { labels.all[label].add_row(id, text, place) }
+        for (label, text, place) in parts {
+          invariant are_personal(labels.all, id + 1, stems.marriages_of_date, spouses)
+
+          labels.all[label].add_row(id, text, place)
+        }
       } else {
         findings.push(unused(grid, id, typed, "more than one name"))
       }

@@ -23,6 +23,8 @@ pub data Reading {
 pub fn read_charts(grid: Grid) -> Reading {
   // Two labels are never paired without a mark, however alike their names are.
   claim kinship.share_marks(result.same_people, result.drawn, result.labels, result.marriages)
+  claim kinship.are_under_signs(result.labels.stems.marriages_of_date, grid, result.marriages)
+  claim kinship.dates_are_nobody(result.labels, result.marriages)
 
   var children = Set<Int>()
   loop {

@@ -1,6 +1,7 @@
 // Follows the columns under each equals sign, to find whose each marriage date is.
 import ./dates
 import ./grid { Grid }
+import ./kinship
 import ./labels { Labels }
 import ./marks
 import ./marriages { Marriage }
@@ -142,15 +143,39 @@ fn Stems.passes(self, grid: Grid, labels: Labels, marriage: Marriage, row: Int) 
   })
 }
 
+spec fn is_above(stem: Stem, row: Int, grid: Grid, couples: [Marriage]) -> Bool {
+  couples.get(stem.marriage) is some(couple)
+    and grid.pieces.get(couple.sign) is some(sign)
+    and sign.row < row
+}
+
+// Whether each stem, and each date so far, is under its own sign.
+pub spec fn Stems.is_sound(self, grid: Grid, couples: [Marriage]) -> Bool {
+  kinship.are_under_signs(@marriages_of_date, grid, couples)
+    and every stem in @open { is_above(stem, @row, grid, couples) }
+}
+
+pub spec fn Stems.lowest_row(self) -> Int { @row }
+
 // Extends the stems to a row, and finds the marriage dates that they reach there. It has to be
 // called for each row that has pieces, when `labels` has just the rows above it.
 pub fn Stems.descend(edit self, grid: Grid, labels: Labels, couples: [Marriage], row: Int) {
+  proved require @is_sound(grid, couples) and row >= @lowest_row()
+  claim @is_sound(grid, couples) and @lowest_row() == row
+
+  // Only the dates in a new row are added.
+  claim every date, _ in @marriages_of_date {
+    (old @marriages_of_date).has(date) or (row != old @row and grid.pieces.get(date)?.row == row)
+  }
+
   if row == @row { return }
   @row = row
   var open = replace(edit @open, [])
   open.retain(stem => @passes(grid, labels, couples[stem.marriage], row - 1))
   @open = open
   while couples.get(@next_marriage) is some(marriage) and grid.pieces[marriage.sign].row < row {
+    invariant every stem in @open { is_above(stem, row, grid, couples) }
+
     if grid.pieces[marriage.sign].row == row - 1 { @open.push(Stem { marriage: @next_marriage }) }
     @next_marriage += 1
   }
@@ -158,8 +183,18 @@ pub fn Stems.descend(edit self, grid: Grid, labels: Labels, couples: [Marriage],
   bare = @bare_dates(grid, labels, couples, row)
   @tentative.extend(bare.filter(date => hangs(grid, date)).keys())
   for edit stem in @open {
+    invariant kinship.are_under_signs(@marriages_of_date, grid, couples)
+    invariant every date, _ in @marriages_of_date {
+      (old @marriages_of_date).has(date) or grid.pieces.get(date)?.row == row
+    }
+
     marriage = couples[stem.marriage]
     for id in under_sign(grid, marriage, row) {
+      invariant kinship.are_under_signs(@marriages_of_date, grid, couples)
+      invariant every date, _ in @marriages_of_date {
+        (old @marriages_of_date).has(date) or grid.pieces.get(date)?.row == row
+      }
+
       if is_upright(grid, id) {
         stem.uprights.push(id)
       } else if marriage.remark == id
