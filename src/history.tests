@@ -239,6 +239,31 @@ test "so do bare dates, alone or among worded ones" (seed: u32, is_mixed: Bool) 
   typist.check_read_back()
 }
 
+// Pastes the sheets side by side on one, each a few rows up or down, so that anything can come to
+// be beside anything else.
+fn Typist.paste_together(edit self) {
+  var pasted = List<List<u8>>(), width = 0
+  @rng.shuffle(edit @sheets)
+  for rows in @sheets {
+    (top, left) = (@rng.below(4), width)
+    if pasted.size < top + rows.size { pasted.grow_to(top + rows.size, []) }
+    for at, row in rows {
+      pasted[top + at].grow_to(left, ' ')
+      pasted[top + at].extend(row)
+      width = max(width, left + row.size + 2)
+    }
+  }
+
+  @sheets = [pasted]
+}
+
+test "nothing that's beside a marriage date changes how it's read" (seed: u32, is_bare: Bool) {
+  var typist = random_family(seed)
+  typist.add_marriage_dates(if is_bare { bare_dates } else { worded_dates })
+  typist.paste_together()
+  typist.check_read_back()
+}
+
 fn Typist.byte_at(self, at: Spot) -> u8 { @sheets[at.sheet].get(at.row)?.get(at.column) else ' ' }
 
 // Rubs out one stroke of a line, or one mark, and returns where it was. A crossing keeps its four

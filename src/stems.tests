@@ -266,6 +266,25 @@ test "a mark beside a bare date isn't a word such as b. or d." {
       + "John Ashby=Ann Roe: <1832> Tom"
 }
 
+const neighbors: List<Text> = [
+  "(B)", "[D]", "(C)", "(M)", "(B2)", "see (D)", "Di (B)", "D. Webb", "M. Webb", "Di", "?", "(2)",
+  "smith", "1790", "b. 1790", "d. 1850", "1790-", "m. 1820", "|", "+--+", "Di = Ed",
+]
+
+test "a marriage date reads as an upright would, whatever is beside it" {
+  date = each("1815", "(c. 1815)", "m. 1815")
+  (neighbor, is_on_left) = (each(neighbors), each(true, false))
+  (left, right) = if is_on_left { (neighbor, "") } else { ("", neighbor) }
+  var rows: List<Text> = ["Alfred = Bo Cole", "       |", "       |", "       |", "       Cy"]
+  for edit row in rows { row = " ".repeat(10) + row }
+  at = each(1, 2)
+  rows[at] = "{left.pad_end(17)}{"|".pad_end(12)}{right}"
+  plain = reading(rows)
+  rows[at] = "{left.pad_end(15)}{date.pad_end(14)}{right}"
+  expect plain.contains("Alfred=Bo Cole: Cy")
+  expect reading(rows) == plain.replace("Alfred=Bo Cole:", "Alfred=Bo Cole: <{date}>")
+}
+
 test "a bare date doesn't make a heading of the name over it" {
   date = each("May 1815", "3 May 1815", "[1815]")
   expect reading(["Alfred Webb = Bo Cole", "smith   {date}"])
