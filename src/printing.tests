@@ -1,0 +1,204 @@
+// Types families whose true years are known, and checks the printed history against the truth and
+// against the sheets. It uses nothing of the program's but the text that's printed.
+import random
+import ./family
+import ./grid { Sheet }
+import ./history
+import ./timeline { Limits }
+
+const limits = Limits { min_parent_age: 16, max_parent_age: 30, max_lifespan: 60, about: 3 }
+
+// `years` has the true birth and death, and `typed` has each as it's written, if it is.
+type Relative { parents: List<Int>, years: [Int; 2], typed: List<Text?> }
+
+// `mistake` is the one date that's wrong, as a relative and an event.
+type Clan {
+  rng: random.Rng,
+  relatives: List<Relative> = [],
+  sheets: List<Sheet> = [],
+  mistake: (Int, Int)? = none,
+}
+
+const nouns: List<Text> = ["birth", "death"]
+const verbs: List<Text> = ["Born", "Died"]
+
+fn Clan.wording(edit self, year: Int) -> Text? {
+  match @rng.below(10) {
+    0 => "{year}"
+    1 => "3 May {year}"
+    2 => "c. {year + @rng.between(-3, 3)}"
+    3 => "{year + @rng.between(-3, 3)} (?)"
+    4 => "bef. {year + @rng.below(3)}"
+    5 => "aft. {year - @rng.below(3)}"
+    else => none
+  }
+}
+
+// Often on a limit, where an error of one year would show.
+fn Clan.within(edit self, low: Int, high: Int) -> Int {
+  [low, high, @rng.between(low, high)][@rng.below(3)]
+}
+
+fn Clan.add(edit self, parents: [Int], born: Int, alive_in: Int, has_mistake: Bool) -> Int {
+  years = [born, @within(max(born, alive_in), born + limits.max_lifespan)]
+  var typed = years.map(year => @wording(year))
+  if has_mistake and @mistake is none and @rng.chance(0.2) {
+    (event, other) = if @rng.chance(0.5) { (0, 1) } else { (1, 0) }
+    (typed[event], typed[other]) = ("{years[event] + 100}", "{years[other]}")
+    @mistake = (@relatives.size, event)
+  }
+
+  @relatives.push(Relative { parents, years, typed })
+  @relatives.size - 1
+}
+
+fn Clan.dates_of(self, person: Int) -> Text {
+  typed = @relatives[person].typed
+  [(typed[0], "b."), (typed[1], "d.")].filter_map(((date, word)) => "{word} {try date}").join(" ")
+}
+
+// Adds someone and their descendants. Each marriage has a sheet, where a mark repeats the person.
+fn Clan.add_line(edit self, parents: [Int], born: Int, depth: Int, has_mistake: Bool) -> Int {
+  spouse_born = born + @rng.between(-5, 5)
+  (first, last) = (max(born, spouse_born) + 16, min(born, spouse_born) + 30)
+  births = List.filled_by(if depth > 0 { @rng.below(3) } else { 0 }, _ => @within(first, last))
+  alive_in = (births.max() else born) - 1
+  person = @add(parents, born, alive_in, has_mistake)
+  if births.is_empty() { return person }
+
+  spouse = @add([], spouse_born, alive_in, has_mistake)
+  own_dates = if parents.is_empty() { @dates_of(person) } else { "" }
+  mark = if parents.is_empty() { "" } else { " (A{person})" }
+  var rows: List<Text> = [
+    "{"Kin{person}{mark}".pad_end(40)}= Kin{spouse}",
+    "{own_dates.pad_end(40)}| {@dates_of(spouse)}",
+    "+".pad_end(40, '-') + "+",
+    "",
+    "",
+  ]
+  for year in births {
+    child = @add_line([person, spouse], year, depth - 1, has_mistake)
+    has_sheet = @relatives.any(relative => relative.parents.has(child))
+    rows[3] += "Kin{child}{if has_sheet { " (A{child})" } else { "" }}".pad_end(40)
+    rows[4] += @dates_of(child).pad_end(40)
+  }
+
+  @sheets.push(Sheet { file: "{@sheets.size}", text: rows.join("\n") })
+  person
+}
+
+// The text on the sheets from a place such as "2:4:41" on.
+fn Clan.text_at(self, place: Str) -> Text {
+  [sheet, line, column] =
+    place.split(':').filter_map(part => part.to_int()) else panic("{place} is a place")
+  @sheets[sheet].text.lines()[line - 1][column - 1..].cut_text("  ").0
+}
+
+fn after(text: Str, start: Str) -> Str { text.cut_text(start).1 else panic("{text} has {start}") }
+
+fn number_in(text: Str) -> Int {
+  text.bytes.split_where(byte => not byte.is_digit()).filter_map(digits => digits.to_int())[0]
+}
+
+// Checks words such as "the birth of Kin3 [5], written c. 1800 at 2:4:41", and returns the relative
+// and the event.
+fn Clan.check_citation(self, words: Str, numbers: Map<Int, Int>) -> (Int, Int) {
+  person = number_in(after(words, " of Kin"))
+  event = if words.contains("the birth of Kin") { 0 } else { 1 }
+  typed = @relatives[person].typed[event] else panic("{words} cites a date that was written")
+  place = after(words, "the {nouns[event]} of Kin{person} [{numbers[person]}], written {typed} at ")
+    .cut(' ').0
+  expect @text_at(place) == @dates_of(person)
+  (person, event)
+}
+
+// Checks an inferred range, and the lines under it that say where its ends came from.
+fn Clan.check_range(self, lines: [Str], true_year: Int, numbers: Map<Int, Int>) {
+  var ends: List<Int?> = [none, none]
+  for line in lines[1..] {
+    (end, year) = (if line.starts_with("     Not before") { 0 } else { 1 }, number_in(line))
+    ends[end] = year
+    reason = after(line, ": ")
+    (person, event) = @check_citation(reason, numbers)
+    expect @mistake != (person, event)
+    expect if end == 0 { year <= true_year } else { true_year <= year }
+
+    written = @relatives[person].typed[event]?.trim_prefix("3 May") else ""
+    start = number_in(reason.cut_text(" and taken as ").1 else written)
+    distance = if reason.starts_with("the year of") { 0 } else { number_in(reason) }
+    expect year == start + if reason.contains(" before the ") { -distance } else { distance }
+  }
+
+  expect lines[0].ends_with(match (ends[0], ends[1]) {
+    (some(from), some(to)) => if from == to {
+      " in {from} (inferred)"
+    } else {
+      " between {from} and {to} (inferred)"
+    }
+    (some(from), none) => " {from} or later (inferred)"
+    (none, some(to)) => " {to} or earlier (inferred)"
+    (none, none) => " unknown"
+  })
+}
+
+fn Clan.check_entry(self, entry: Str, numbers: Map<Int, Int>) {
+  lines = entry.lines()
+  person = number_in(after(lines[0], "Kin"))
+  relative = @relatives[person]
+  cited = relative.parents.map(parent => "Kin{parent} [{numbers[parent]}]")
+  expect lines.filter(line => line.starts_with("   Child of ")).join("")
+    == if cited.is_empty() { "" } else { "   Child of {cited.join(" and ")}" }
+  for child, other in @relatives {
+    expect lines.count(line => line == "     Child: Kin{child} [{numbers[child]}]")
+      == other.parents.count(parent => parent == person)
+  }
+
+  var rest = lines[1..].filter(line => not line.contains("Child") and not line.contains("Married"))
+  for event, typed in relative.typed {
+    size = 1 + (rest[1..].find_where(line => not line.starts_with("     ")) else rest.size - 1)
+    if typed is some(date) {
+      expect size == 1
+        and rest[0].trim_suffix(" (see the contradictions)") == "   {verbs[event]} {date}"
+    } else {
+      @check_range(rest[..size], relative.years[event], numbers)
+    }
+
+    rest.remove_range(0, size)
+  }
+
+  expect rest.is_empty()
+}
+
+test "the printed history is true to the family, and to what was written" (
+  seed: u32,
+  has_mistake: Bool,
+) {
+  var clan = Clan { rng: random.new(seed) }
+  _ = clan.add_line([], 1700, 3, has_mistake)
+  if clan.sheets.is_empty() { return }
+  tree = family.recover(grid.scan(clan.sheets))
+  printed = history.write(tree, timeline.work_out(tree, limits), 2027)
+  (people, some(findings)) =
+    printed.cut_text("\nCONTRADICTIONS\n\n") else panic("there's a list of contradictions")
+
+  // Everyone is there once, and the numbers count up from 1.
+  entries = people.split_text("\n\n").filter(entry => entry.contains(". Kin"))
+  numbers = Map.of(entries, entry => (number_in(after(entry, "Kin")), number_in(entry)))
+  expect entries.size == clan.relatives.size and numbers.size == entries.size
+  for at, entry in entries {
+    expect number_in(entry) == at + 1
+    clan.check_entry(entry, numbers)
+  }
+
+  // The wrong date is in every clash, and there's none without it.
+  mistake = clan.mistake else {
+    expect findings == "None were found.\n"
+    return
+  }
+
+  cited = findings.lines()
+    .filter(line => line.starts_with("   - "))
+    .map(line => clan.check_citation(line, numbers))
+  expect cited.size == 2 * findings.count("don't fit together") and not cited.is_empty()
+  for pair in cited.chunks(2) { expect pair.has(mistake) }
+}
