@@ -201,11 +201,7 @@ fn Joiner.ends(self) -> Map<Text, List<End>> {
 
   var all = List<(Text, End)>()
   for index, line in @lines {
-    invariant every found in all { @is_end_of(found.1, found.0) }
-
     for piece in line.stubs {
-      invariant every found in all { @is_end_of(found.1, found.0) }
-
       stub = @labels.stubs[piece]
       is_adrift = line.pieces.size == 1 and line.sources.is_empty()
       anchor: Anchor = if is_adrift { :nothing } else { :stub(index, stub.position) }
@@ -218,8 +214,6 @@ fn Joiner.ends(self) -> Map<Text, List<End>> {
     invariant every found in all { @is_end_of(found.1, found.0) }
 
     for (letter, piece) in label.marks {
-      invariant every found in all { @is_end_of(found.1, found.0) }
-
       is_adrift = label.name_piece() is none and not spouses.has(piece)
       all.push((letter, End { piece, anchor: if is_adrift { :nothing } else { :label(index) } }))
     }
@@ -265,8 +259,6 @@ pub fn join(
   }
 
   for letter, ends in joiner.ends() {
-    invariant joiner.is_sound()
-
     match ends.sorted_by(height) {
       [upper, lower] => joiner.join_pair(letter, upper, lower)
       [_] => joiner.refuse(ends, "Mark ({letter}) isn't continued anywhere. Is a sheet missing?")

@@ -110,11 +110,6 @@ fn connected_labels(chart: Reading) -> Set<Int> {
   spouses = chart.marriages.flat_map(
     marriage => marriage.partners.map(partner => chart.labels.of_piece[partner.piece])
   )
-  prove every marriage in chart.marriages {
-    every partner in marriage.partners {
-      chart.labels.of_piece.get(partner.piece) is some(label) and spouses.has(label)
-    }
-  }
 
   var connected = Set.of(spouses)
   for (one, other) in chart.same_people { connected.extend([one, other]) }

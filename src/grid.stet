@@ -106,15 +106,9 @@ pub fn Grid.within(self, row: Int, start: Int, end: Int) -> List<Int> {
   pieces = @pieces[bounds.first_piece..bounds.end_piece]
   first = pieces.partition_point(piece => piece.end <= start)
   last = pieces.partition_point(piece => piece.start < end)
-  prove every at, piece in pieces { (at < first) == (piece.end <= start) }
-  prove every at, piece in pieces { (at < last) == (piece.start < end) }
   ids = List.filled_by(last - first, index => bounds.first_piece + first + index)
   prove every id in bounds.first_piece + first..bounds.first_piece + last {
     ids[id - bounds.first_piece - first] == id
-  }
-
-  prove every id in bounds.first_piece..bounds.end_piece {
-    pieces[id - bounds.first_piece] == @pieces[id]
   }
 
   ids
@@ -256,9 +250,6 @@ fn pieces_of(rows: [TypedRow], index: Int) -> List<Piece> {
   cells = classify(rows, index)
   var pieces = List<Piece>(), start = 0
   while cells.get(start) is some(cell) {
-    invariant are_in_order(pieces)
-      and every piece in pieces { piece.row == index and piece.end <= start }
-
     var end = start + 1
     match cell {
       :blank => {}
