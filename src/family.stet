@@ -77,14 +77,19 @@ spec fn Builder.has_right_couples(self) -> Bool {
   }
 }
 
+// Whether a stage has left everyone's dates alone, and the couples and their dates still right.
+spec fn Builder.builds_on(self, before: Builder) -> Bool {
+  @tree.people.size == before.tree.people.size
+    and (every index, person in @tree.people { person.dates == before.tree.people[index].dates })
+    and (if before.has_right_couples() { @has_right_couples() })
+    and (if before.has_own_dates() { @has_own_dates() })
+    and (if before.has_all_dates() { @has_all_dates() })
+}
+
 spec fn Builder.has_own_dates(self) -> Bool { kinship.marriage_dates_are_own(@tree, @grid, @chart) }
 
 spec fn Builder.has_all_dates(self) -> Bool {
   kinship.no_marriage_date_is_lost(@tree, @grid, @chart)
-}
-
-spec fn keeps_dates(before: [Person], after: [Person]) -> Bool {
-  after.size == before.size and every index, person in after { person.dates == before[index].dates }
 }
 
 fn Builder.report(edit self, kind: Kind, place: Place, message: Str, details: [Text] = []) {
@@ -272,10 +277,11 @@ fn Builder.family_of(edit self, source: Source) -> Int {
 }
 
 fn Builder.add_source(edit self, source: Source) {
-  claim if (old self).has_own_dates() { @has_own_dates() }
-  claim if (old self).has_all_dates() { @has_all_dates() }
-  claim keeps_dates(old @tree.people, @tree.people)
-  claim if (old self).has_right_couples() { @has_right_couples() }
+  claim every each: Source {
+    @tree.family_of_source.has(each) == (each == source or (old @tree.family_of_source).has(each))
+  }
+
+  claim @builds_on(old self)
   claim if kinship.is_childless(old @tree) { kinship.is_childless(@tree) }
 
   if @tree.family_of_source.has(source) { return }
@@ -287,10 +293,8 @@ fn Builder.add_marriages(edit self) {
   proved require kinship.are_under_signs(
     @chart.labels.stems.marriages_of_date, @grid, @chart.marriages,
   )
-  claim if (old self).has_own_dates() { @has_own_dates() }
   claim @has_all_dates()
-  claim keeps_dates(old @tree.people, @tree.people)
-  claim if (old self).has_right_couples() { @has_right_couples() }
+  claim @builds_on(old self)
   claim if kinship.is_childless(old @tree) { kinship.is_childless(@tree) }
 
   for index in 0..@chart.marriages.size { @add_source(:marriage(index)) }
@@ -307,10 +311,8 @@ fn Builder.add_marriages(edit self) {
 
 // A line from under one name gives the children that parent alone.
 fn Builder.add_lone_parents(edit self) {
-  claim if (old self).has_own_dates() { @has_own_dates() }
-  claim if (old self).has_all_dates() { @has_all_dates() }
-  claim keeps_dates(old @tree.people, @tree.people)
-  claim if (old self).has_right_couples() { @has_right_couples() }
+  claim kinship.sources_have_families(@chart.descents, @tree.family_of_source)
+  claim @builds_on(old self)
   claim if kinship.is_childless(old @tree) { kinship.is_childless(@tree) }
 
   for line in @chart.descents {
@@ -333,10 +335,7 @@ fn Builder.ordinal(self, marriage: Marriage) -> Ordinal? {
 
 // Puts each person's marriages in order. Those without a number fill the gaps, in chart order.
 fn Builder.order_marriages(edit self) {
-  claim if (old self).has_own_dates() { @has_own_dates() }
-  claim if (old self).has_all_dates() { @has_all_dates() }
-  claim keeps_dates(old @tree.people, @tree.people)
-  claim if (old self).has_right_couples() { @has_right_couples() }
+  claim @builds_on(old self)
   claim if kinship.is_childless(old @tree) { kinship.is_childless(@tree) }
 
   for index, marriage in @chart.marriages {
@@ -545,10 +544,7 @@ fn Builder.check_lines(edit self) -> Set<Int> {
 
 fn Builder.add_children(edit self) {
   proved require kinship.is_childless(@tree)
-  claim if (old self).has_right_couples() { @has_right_couples() }
-  claim keeps_dates(old @tree.people, @tree.people)
-  claim if (old self).has_own_dates() { @has_own_dates() }
-  claim if (old self).has_all_dates() { @has_all_dates() }
+  claim @builds_on(old self)
   claim kinship.children_agree(@tree)
   claim kinship.parents_are_drawn(@tree, @chart)
   claim kinship.no_child_is_left_out(@tree, @chart)
@@ -633,16 +629,25 @@ fn Builder.check_people(edit self) {
 }
 
 pub fn recover(grid: Grid) -> Tree {
-  claim kinship.parents_are_drawn(result, reading.read_charts(grid))
-  claim kinship.no_child_is_left_out(result, reading.read_charts(grid))
+  spec drawn = reading.read_charts(grid)
+
+  // A child belongs to the one couple whose line reaches it. Otherwise it's nobody's, and the user
+  // is told.
+  claim kinship.sources_have_families(drawn.descents, result.family_of_source)
+  claim kinship.couples_are_drawn(result, drawn)
+  claim kinship.parents_are_drawn(result, drawn)
+  claim kinship.no_child_is_left_out(result, drawn)
+  claim kinship.doubts_are_reported(result, drawn)
   claim kinship.children_agree(result)
-  claim kinship.no_marriage_date_is_lost(result, grid, reading.read_charts(grid))
-  claim kinship.marriage_dates_are_own(result, grid, reading.read_charts(grid))
-  claim kinship.only_marks_merge(result.person_of_label, reading.read_charts(grid))
-  claim kinship.nobody_is_lost(result.person_of_label, reading.read_charts(grid))
-  claim kinship.dates_are_kept(result, reading.read_charts(grid).labels.all)
-  claim kinship.couples_are_drawn(result, reading.read_charts(grid))
-  claim kinship.doubts_are_reported(result, reading.read_charts(grid))
+
+  // Only marks make two names one person, and each relative is there with the dates that were read.
+  claim kinship.only_marks_merge(result.person_of_label, drawn)
+  claim kinship.nobody_is_lost(result.person_of_label, drawn)
+  claim kinship.dates_are_kept(result, drawn.labels.all)
+
+  // Each marriage date goes to its own couple, and to no other.
+  claim kinship.no_marriage_date_is_lost(result, grid, drawn)
+  claim kinship.marriage_dates_are_own(result, grid, drawn)
 
   chart = reading.read_charts(grid)
   var builder = Builder { grid, chart, tree: Tree { findings: chart.findings } }

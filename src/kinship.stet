@@ -102,6 +102,12 @@ pub spec fn are_parents_at(
     }
 }
 
+pub spec fn sources_have_families(lines: [Line], families: Map<Source, Int>) -> Bool {
+  every line in lines {
+    every source in line.sources { families.has(source) }
+  }
+}
+
 // The parents in the family that a line hangs from are just the people at the top of that line.
 pub spec fn couples_are_drawn(tree: Tree, chart: Reading) -> Bool {
   every source, index in tree.family_of_source {
