@@ -29,6 +29,7 @@
   both have the same birth year written. Otherwise the second is his son, with a note if either year
   is missing. A mark typed beside both names settles it.
 - A bare date that isn't a marriage date is a birth.
+- A `+` before a date, with a space or without, marks a death unless a line or a sign meets it.
 - `1802-70` ends in the next year that ends in 70, and is printed whole.
 - "Before" and "after" include their own year. Days and months are printed, but not compared.
 - A marriage date, or any other dated remark, is printed but narrows nothing.

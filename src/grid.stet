@@ -193,6 +193,19 @@ fn is_writing(char: Char) -> Bool {
 
 fn could_join_dashes(char: Char) -> Bool { drawn_stroke(char) is not none or char is '+' | '!' }
 
+// Whether a cell is the cross in "+ 1870": it's before a number, and no line or sign could meet it.
+fn is_death_cross(rows: [TypedRow], index: Int, column: Int) -> Bool {
+  row = rows[index]
+  row.at(column) == '+'
+    and row.at(column - 1) == ' '
+    and row.at(column + 1) == ' '
+    and row.at(column + 2).is_digit()
+    and [index - 1, index + 1].all(near => {
+      char = rows.get(near)?.at(column) else ' '
+      not is_equals(char) and not could_join_dashes(char)
+    })
+}
+
 // Whether the punctuation in `start..end` is part of a line. It isn't in "Mary-Ann", in
 // "1802 - 1870", or where dashes that meet no line stand for a name, as in "Mary ____".
 fn is_line(rows: [TypedRow], index: Int, start: Int, end: Int) -> Bool {
@@ -200,7 +213,7 @@ fn is_line(rows: [TypedRow], index: Int, start: Int, end: Int) -> Bool {
   run = row.cells[start..end]
   (left, right) = (row.at(start - 1), row.at(end))
   length = run.count(char => char is '-' | '–' | '—' | '_' | '+' | '!')
-  if length == 0 { return false }
+  if length == 0 or is_death_cross(rows, index, start) { return false }
   if is_writing(left) or is_writing(right) {
     if length == 1 or (length == 2 and (left.is_digit() or right.is_digit())) { return false }
   }

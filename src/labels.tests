@@ -43,6 +43,9 @@ test labels_in {
   "Al = Bo\n1800 m.1825"               => "Al; Bo; unclear a:2:1"
   "Ann\nSee\nsee sheet 2"              => "Ann See"
   "Al = Bo\n1800-1870"                 => "Al; Bo; unclear a:2:1"
+  "Alfred\n+ 1870"                     => "Alfred death 1870"
+  "Alfred\n* 1802 + 1870"              => "Alfred birth 1802 death 1870"
+  "Alfred = Bo\n1790   + 1795"         => "Alfred birth 1790; Bo birth 1795"
   "Al\n18O2-1870"                      => "Al <18O2-1870>; unclear a:2:1"
   "Al 18O2-1870"                       => "Al 18O2-1870; unclear a:1:1"
 }
