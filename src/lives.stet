@@ -1,5 +1,6 @@
 // What it means for a family's true years to be possible, and for a written date to be right. The
 // timeline's claims are in these terms, so nothing here may call the code that they judge.
+import ./dates { Date }
 import ./family { Family, Tree }
 import ./timeline { Limits, PersonDate, Timeline }
 import ./bounds { Bound, Side }
@@ -87,6 +88,27 @@ pub spec fn Years.are_inside_ranges(self, timeline: Timeline, limits: Limits) ->
       }
     }
   }
+}
+
+// Whether each end of each range is its stated number of years from a date that's in no clash. A
+// rough date is taken at its own earliest or latest.
+pub spec fn are_ranges_cited(timeline: Timeline, limits: Limits) -> Bool {
+  every side: Side {
+    every found in ends(timeline, side) {
+      if found is some(bound) {
+        timeline.dates.get(bound.fact) is some(dated)
+          and bound.year == taken_as(dated.written.date, side, limits) + bound.offset
+          and every clash in timeline.narrowed.clashes {
+            clash.first != bound.fact and clash.second != bound.fact
+          }
+      }
+    }
+  }
+}
+
+spec fn taken_as(date: Date, side: Side, limits: Limits) -> Int {
+  margin = if date.precision == :about { limits.about } else { 0 }
+  if side == :earliest { date.year - margin } else { date.year + margin }
 }
 
 pub spec fn Years.deny_each_clash(self, timeline: Timeline, limits: Limits) -> Bool {

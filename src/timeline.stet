@@ -176,6 +176,7 @@ pub fn work_out(tree: Tree, limits: Limits) -> Timeline {
   claim lives.are_dates_of(result.dates, tree) and result.limits == limits
 
   // Each end of a range names a date. If that date and the limits are right, so is that end.
+  claim lives.are_ranges_cited(result, limits)
   claim every of: [Int] {
     if Years { of }.fit(tree, limits) { Years { of }.are_inside_ranges(result, limits) }
   }
