@@ -3,6 +3,8 @@
 ## Open questions
 - **Is `3 May 1815 at Leeds` a bare date?** The ticket's definition has no place in it, so it isn't.
   Under a sign it's still read as a birth, and needs `m.` to be a marriage date.
+- **Should a `+` in the middle of a bar, with nothing under it, be reported?** It isn't. If a child's
+  only upright is missing there, the child gets no parents, and at most a note says so.
 
 ## Rules that must always hold
 1. A child belongs to the couple whose line actually reaches it, however close another name is. If
@@ -29,6 +31,8 @@
   both have the same birth year written. Otherwise the second is his son, with a note if either year
   is missing. A mark typed beside both names settles it.
 - A bare date that isn't a marriage date is a birth.
+- A capital letter in brackets is always a mark, so `(B)`, `(C)`, `(D)` and `(M)` never stand for
+  `b.`, `c.`, `d.` or `m.`.
 - A `+` before a date, with a space or without, marks a death unless a line or a sign meets it.
 - `1802-70` ends in the next year that ends in 70, and is printed whole.
 - "Before" and "after" include their own year. Days and months are printed, but not compared.
