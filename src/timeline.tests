@@ -1,5 +1,4 @@
 // Compares the timeline with a slow model, on generated families.
-import arrays
 import random
 import ./dates { Date, Precision }
 import ./family { Family, Person }
@@ -82,6 +81,7 @@ fn Model.year(self, person: Int, event: Event) -> Int {
   person + if event == :death { @size } else { 0 }
 }
 
+fn Model.year_of_id(self, id: Int) -> Int { @year(id / 2, Event.all[id % 2]) }
 fn Model.zero(self) -> Int { 2 * @size }
 
 fn Model.at_most(edit self, later: Int, earlier: Int, years: Int) {
@@ -146,7 +146,7 @@ fn Model.follow(self, links: [Link], from: Int, to: Int) -> Int {
   var at = from
   for each in links {
     expect each.rule.from == at
-    [earlier, later] = arrays.map([at, each.rule.to], id => @year(id / 2, Event.all[id % 2]))
+    (earlier, later) = (@year_of_id(at), @year_of_id(each.rule.to))
     expect @most[earlier][later] is some(most) and most <= -each.rule.gap
     at = each.rule.to
   }
@@ -179,10 +179,10 @@ fn check_against_model(tree: Tree, limits: Limits) {
   for clash in narrowed.clashes {
     pair = [found.dates[clash.first], found.dates[clash.second]]
     expect relatives.given(pair, limits) is none
-    [from, to] = arrays.map(pair, each => event_id(each.person, each.written.date.event))
-    years = relatives.follow(clash.rules.map(index => found.links[index]), from, to)
-    [first, second] = arrays.map(pair, each => each.written.date.span(limits.about))
-    expect (first.earliest, second.latest) is (some(low), some(high)) and low + years > high
+    events = pair.map(each => event_id(each.person, each.written.date.event))
+    years = relatives.follow(clash.rules.map(index => found.links[index]), events[0], events[1])
+    spans = pair.map(each => each.written.date.span(limits.about))
+    expect (spans[0].earliest, spans[1].latest) is (some(low), some(high)) and low + years > high
   }
 
   // The ranges are as narrow as the other dates allow.
