@@ -243,3 +243,11 @@ test "a line reaches its child, whatever it hangs from and wherever it's crossed
   rows.push("             Ed    Flo")
   expect families_in([rows.join("\n")]) == "Al=Bo: Flo; {parents}: Ed"
 }
+
+test "a gap beside a crossing doesn't make a junction of it" {
+  (rows, found) = each(
+    ("+--+------- |----+\nGus         Ed   Flo", "Al=Bo: Gus; Cy=Di: Ed; unclear 1:3:13"),
+    ("   |\n   +--------|----+\n            Ed   Flo", "Al=Bo: Flo; Cy=Di:; unclear"),
+  )
+  expect families_in(["Al = Bo  Cy = Di\n   |        |\n{rows}"]).starts_with(found)
+}
