@@ -11,7 +11,6 @@ type Typist {
   parents: Map<Int, List<Int>> = Map(),
   signs: Map<List<Int>, Spot> = Map(),
   marriage_dates: Map<List<Int>, Text> = Map(),
-  crossings: Set<Spot> = Set(),
   marks: Int = 0,
 }
 
@@ -30,7 +29,6 @@ fn Typist.put(edit self, at: Spot, text: Str) {
 
     // Where two lines cross, either one may show.
     is_crossing = row[at.column + offset] != ' ' and byte != '+'
-    if is_crossing { _ = @crossings.add(at.moved(0, offset)) }
     if not (is_crossing and @rng.chance(0.5)) { row[at.column + offset] = byte }
   }
 }
@@ -266,19 +264,13 @@ test "nothing that's beside a marriage date changes how it's read" (seed: u32, i
 
 fn Typist.byte_at(self, at: Spot) -> u8 { @sheets[at.sheet].get(at.row)?.get(at.column) else ' ' }
 
-// Rubs out one stroke of a line, or one mark, and returns where it was. A crossing keeps its four
-// arms, since with three it's a junction that no reader could tell from one that was meant.
+// Rubs out one stroke of a line, or one mark, and returns where it was.
 fn Typist.rub_out(edit self) -> Spot? {
   var spots = List<Spot>()
   for sheet, rows in @sheets {
     for row, bytes in rows {
       for column, byte in bytes {
-        if byte is not '|' | '+' | '-' | '(' { continue }
-        spot = Spot { sheet, row, column }
-        is_by_crossing = [(-1, 0), (1, 0), (0, -1), (0, 1)].any(
-          ((down, right)) => @crossings.has(spot.moved(down, right))
-        )
-        if not is_by_crossing { spots.push(spot) }
+        if byte is '|' | '+' | '-' | '(' { spots.push(Spot { sheet, row, column }) }
       }
     }
   }
@@ -302,6 +294,64 @@ test "a gap gives nobody the wrong parents, and a line that it cuts is reported"
     parents = parents_years(tree, person)
     expect parents == typist.parents[person.dates[0].date.year]
       or (parents.is_empty() and (is_reported or is_whole))
+  }
+}
+
+// Draws a line through these corners, which are each a row and a column.
+fn Typist.zigzag(edit self, corners: [(Int, Int)]) {
+  for at in 1..corners.size {
+    (from, to) = (corners[at - 1], corners[at])
+    for row in from.0 + 1..to.0 { @put(Spot { sheet: 0, row, column: to.1 }, "|") }
+    for column in min(from.1, to.1) + 1..max(from.1, to.1) {
+      @put(Spot { sheet: 0, row: to.0, column }, "-")
+    }
+
+    if at < corners.size - 1 { @put(Spot { sheet: 0, row: to.0, column: to.1 }, "+") }
+  }
+}
+
+// Three couples' lines cross each other on the way to their children, often with no room between
+// one crossing or corner and the next.
+fn tangle(seed: u32) -> Typist {
+  var typist = Typist { rng: random.new(seed) }
+  sheet = typist.new_sheet()
+  var uppers = [2, 3, 4, 5], lowers = [6, 7, 8, 9], middles = [20, 21, 22, 23], ends = [1, 18, 25]
+  typist.rng.shuffle(edit uppers)
+  typist.rng.shuffle(edit lowers)
+  typist.rng.shuffle(edit middles)
+  typist.rng.shuffle(edit ends)
+  for at in 0..3 {
+    couple = [typist.new_person([]), typist.new_person([])]
+    sign = 5 + 14 * at
+    typist.label(sheet.moved(0, sign - 5), couple[0])
+    typist.put(sheet.moved(0, sign), "=")
+    typist.label(sheet.moved(0, sign + 2), couple[1])
+    typist.label(sheet.moved(11, ends[at]), typist.new_person(couple))
+    typist.zigzag([
+      (0, sign),
+      (uppers[at], sign),
+      (uppers[at], middles[at]),
+      (lowers[at], middles[at]),
+      (lowers[at], ends[at]),
+      (11, ends[at]),
+    ])
+  }
+
+  typist
+}
+
+test "crowded lines give nobody the wrong parents, with a gap or without" (
+  seed: u32,
+  has_gap: Bool,
+) {
+  var typist = tangle(seed)
+  if has_gap { _ = typist.rub_out() }
+  tree = typist.read_back()
+  is_reported = tree.findings.any(finding => finding.kind == :unclear)
+  for person in tree.people {
+    parents = parents_years(tree, person)
+    expect parents == typist.parents[person.dates[0].date.year]
+      or (parents.is_empty() and is_reported)
   }
 }
 
