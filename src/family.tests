@@ -251,3 +251,8 @@ test "a gap beside a crossing doesn't make a junction of it" {
   )
   expect families_in(["Al = Bo  Cy = Di\n   |        |\n{rows}"]).starts_with(found)
 }
+
+test "a bar with no pluses can pass under a couple who have no children" {
+  expect families_in(["Al = Bo = Cy\n   |\n---------\n|       |\nDi      Ed"])
+    == "Al=Bo: Di Ed; Bo=Cy:"
+}

@@ -340,12 +340,8 @@ fn tangle(seed: u32) -> Typist {
   typist
 }
 
-test "crowded lines give nobody the wrong parents, with a gap or without" (
-  seed: u32,
-  has_gap: Bool,
-) {
+test "crowded lines give nobody the wrong parents" (seed: u32) {
   var typist = tangle(seed)
-  if has_gap { _ = typist.rub_out() }
   tree = typist.read_back()
   is_reported = tree.findings.any(finding => finding.kind == :unclear)
   for person in tree.people {
@@ -353,6 +349,20 @@ test "crowded lines give nobody the wrong parents, with a gap or without" (
     expect parents == typist.parents[person.dates[0].date.year]
       or (parents.is_empty() and is_reported)
   }
+}
+
+// Here a gap can leave a crossing just like a junction, so only the report is certain.
+test "a gap in crowded lines is reported if it changes anyone's parents" (seed: u32) {
+  var typist = tangle(seed)
+  gap = typist.rub_out() else panic("there are strokes")
+
+  // That leaves a faultless chart, of a couple with no children over another couple's bar.
+  if gap.row == 1 and typist.byte_at(gap.moved(1, 0)) == '-' { return }
+  tree = typist.read_back()
+  expect tree.findings.any(finding => finding.kind == :unclear)
+    or tree.people.all(
+      person => parents_years(tree, person) == typist.parents[person.dates[0].date.year]
+    )
 }
 
 const scraps: List<Text> = [

@@ -45,6 +45,15 @@ table are_linked(one: Arm, other: Arm) -> Bool {
   _        | _        => false
 }
 
+fn arm_of(stroke: Stroke, down: Int, right: Int) -> Arm {
+  match (down, right) {
+    (1, _) => stroke.down
+    (-1, _) => stroke.up
+    (_, 1) => stroke.right
+    else => stroke.left
+  }
+}
+
 fn is_level(stroke: Stroke) -> Bool { stroke is :dash | :underscore }
 
 type Tracer {
@@ -74,14 +83,7 @@ fn Tracer.link(self, id: Int, down: Int, right: Int) -> Int? {
     try @grid.stroke(next)
   }
 
-  is_linked = match (down, right) {
-    (1, _) => are_linked(from.down, to.up)
-    (-1, _) => are_linked(from.up, to.down)
-    (_, 1) => are_linked(from.right, to.left)
-    else => are_linked(from.left, to.right)
-  }
-
-  if is_linked { next } else { none }
+  if are_linked(arm_of(from, down, right), arm_of(to, -down, -right)) { next } else { none }
 }
 
 // An underscore lies on the baseline, so its end touches the top of a `|` diagonally below it.
@@ -217,6 +219,62 @@ fn Tracer.gaps_at(self, contacts: Contacts) -> List<Int> {
   if past.is_empty() { past } else { past + [id] }
 }
 
+const directions: List<(Int, Int)> = [(-1, 0), (1, 0), (0, -1), (0, 1)]
+
+// The stroke that points at a cell from one direction, past any lines that run across its way. The
+// cell is `at` so many rows down and columns right of the stroke `id`.
+fn Tracer.pointing_at(self, id: Int, at: (Int, Int), direction: (Int, Int)) -> Int? {
+  (down, right) = direction
+  var distance = 1
+  loop {
+    other = try @near(id, at.0 + down * distance, at.1 + right * distance)
+    facing = arm_of(try @grid.stroke(other), -down, -right)
+    if facing != :accepts {
+      return if facing == :closed { none } else { other }
+    }
+
+    distance += 1
+  }
+}
+
+// What would have given a stroke an arm on one side, but for a gap of one cell or a lack of room.
+fn Tracer.short_of(self, contacts: Contacts, side: (Int, Int)) -> Int? {
+  id = contacts.id
+  if @near(id, side.0, side.1) is not none { return @pointing_at(id, (0, 0), side) }
+  if side.0 < 0 and contacts.stroke.up == :reaches and @near(id, -2, 0) is some(sign) {
+    if @marriage_at.has(sign) { return sign }
+  }
+
+  directions
+    .filter(direction => direction != (-side.0, -side.1))
+    .filter_map(direction => @pointing_at(id, side, direction))
+    .first()
+}
+
+// An arm that a crossing has lost, with the piece that stops short of it.
+type LostArm { is_upright: Bool, short: Int }
+
+// Lines that meet without a `+` are joined, unless each arm that's missing was on its way. Then
+// they may be what's left of a crossing.
+fn Tracer.lost_arms(self, contacts: Contacts) -> List<LostArm> {
+  if contacts.stroke is not :upright | :dash | :underscore | :cross { return [] }
+  if contacts.sides.is_empty() or not (contacts.goes_up() or contacts.goes_down()) { return [] }
+  var lost = List<LostArm>()
+  for side in directions {
+    has_arm = match side {
+      (-1, _) => contacts.goes_up()
+      (1, _) => contacts.goes_down()
+      (_, right) => @link(contacts.id, 0, right) is not none
+    }
+
+    if has_arm { continue }
+    short = @short_of(contacts, side) else return []
+    lost.push(LostArm { is_upright: side.0 != 0, short })
+  }
+
+  lost
+}
+
 // Each piece is two nodes, so that one line can go up and down through it, and another across.
 fn upright_node(id: Int) -> Int { 2 * id }
 fn level_node(id: Int) -> Int { 2 * id + 1 }
@@ -241,7 +299,10 @@ pub fn trace_lines(grid: Grid, labels: Labels, marriages: [Marriage]) -> Drawing
     }
 
     for side in contacts.sides { _ = nodes.union(level_node(id), level_node(side)) }
-    if not contacts.is_crossing() { _ = nodes.union(upright_node(id), level_node(id)) }
+    if not contacts.is_crossing() and tracer.lost_arms(contacts).is_empty() {
+      _ = nodes.union(upright_node(id), level_node(id))
+    }
+
     strokes.push(contacts)
   }
 
@@ -262,6 +323,12 @@ pub fn trace_lines(grid: Grid, labels: Labels, marriages: [Marriage]) -> Drawing
       } else {
         drawing.lines[upright].children.push(child)
       }
+    }
+
+    for arm in tracer.lost_arms(contacts) {
+      drawing.lines[if arm.is_upright { upright } else { level }].is_cut = true
+      drawing.lines[level].loose_ends.push_unique(id)
+      if grid.stroke(arm.short) is not none { by_gaps.push(arm.short) }
     }
 
     // An upright that only leads to a marriage date isn't a line to children.
