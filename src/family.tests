@@ -256,3 +256,9 @@ test "a bar with no pluses can pass under a couple who have no children" {
   expect families_in(["Al = Bo = Cy\n   |\n---------\n|       |\nDi      Ed"])
     == "Al=Bo: Di Ed; Bo=Cy:"
 }
+
+test "a bar that misses a child is reported, though it reaches the others" {
+  expect families_in(["Al = Bo\n+--+--+---------+\nCy     Di = Ed  Fy"])
+    == "Al=Bo: Cy Fy; Di=Ed:; unclear 1:2:7"
+  expect families_in(["Al = Bo\n+--+-----Di = Ed\nCy"]) == "Al=Bo: Cy; Di=Ed:; unclear 1:2:10"
+}
