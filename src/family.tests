@@ -262,3 +262,24 @@ test "a bar that misses a child is reported, though it reaches the others" {
     == "Al=Bo: Cy Fy; Di=Ed:; unclear 1:2:7"
   expect families_in(["Al = Bo\n+--+-----Di = Ed\nCy"]) == "Al=Bo: Cy; Di=Ed:; unclear 1:2:10"
 }
+
+test "wherever a child is typed along a bar, they're reached or it's reported" {
+  bar = each("+--+--------+--------+", "|--|--------|--------|", "┌──┴────────┬────────┐")
+  (column, depth) = (each(5..18), each(0..3))
+  drops = "|                    |\n".repeat(depth)
+  tree = tree_of(["Al = Bo\n{bar}\n{drops}{"Cy".pad_end(column) + "Di".pad_end(21 - column)}Ed"])
+  is_reached = depth == 0 and column <= 12 < column + 2
+  expect tree.families[0].children.size == if is_reached { 3 } else { 2 }
+  expect tree.findings.any(finding => finding.kind == :unclear) != is_reached
+}
+
+test "a line that runs into either side of a name is reported, in any style" {
+  (dashes, gap) = (each("----", "____", "────", "--->"), each("", " "))
+  chart = each(
+    "  Al = Bo\n  +--+{dashes}{gap}Di = Ed\n  Cy",
+    "{" ".repeat(gap.size + 8)}Al = Bo\nEd = Di{gap}{dashes}+--+\n{" ".repeat(gap.size + 14)}Cy",
+  )
+  tree = tree_of([chart])
+  expect tree.families.map(family => family.children.size) == [1, 0]
+  expect tree.findings is [Finding { kind: :unclear, .. }]
+}

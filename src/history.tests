@@ -284,16 +284,16 @@ fn Typist.rub_out(edit self) -> Spot? {
 
 test "a gap gives nobody the wrong parents, and a line that it cuts is reported" (seed: u32) {
   var typist = random_family(seed)
-  gap = typist.rub_out() else return
-  tree = typist.read_back()
+  _ = typist.rub_out()
+  typist.check_no_wrong_parents()
+}
 
-  // Without its one upright, a name just stands clear of a bar that's whole.
-  is_whole = typist.byte_at(gap.moved(-1, 0)) == '+' and typist.byte_at(gap.moved(1, 0)).is_letter()
+fn Typist.check_no_wrong_parents(edit self) {
+  tree = @read_back()
   is_reported = tree.findings.any(finding => finding.kind == :unclear)
   for person in tree.people {
     parents = parents_years(tree, person)
-    expect parents == typist.parents[person.dates[0].date.year]
-      or (parents.is_empty() and (is_reported or is_whole))
+    expect parents == @parents[person.dates[0].date.year] or (parents.is_empty() and is_reported)
   }
 }
 
@@ -342,13 +342,7 @@ fn tangle(seed: u32) -> Typist {
 
 test "crowded lines give nobody the wrong parents" (seed: u32) {
   var typist = tangle(seed)
-  tree = typist.read_back()
-  is_reported = tree.findings.any(finding => finding.kind == :unclear)
-  for person in tree.people {
-    parents = parents_years(tree, person)
-    expect parents == typist.parents[person.dates[0].date.year]
-      or (parents.is_empty() and is_reported)
-  }
+  typist.check_no_wrong_parents()
 }
 
 // Here a gap can leave a crossing just like a junction, so only the report is certain.
