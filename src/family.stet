@@ -387,6 +387,11 @@ fn Builder.check_line(edit self, line: Line, families: [Int]) {
     )
   }
 
+  for label in line.sideways {
+    message = "A line runs into the side of this name. It only reaches a child from above."
+    @report(:unclear, @label_place(@chart.labels.all[label]), message)
+  }
+
   var seen = Set<Int>(), repeated = Set<Int>()
   for child in line.children {
     label = @chart.labels.all[child]

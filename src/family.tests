@@ -267,7 +267,8 @@ test "wherever a child is typed along a bar, they're reached or it's reported" {
   bar = each("+--+--------+--------+", "|--|--------|--------|", "┌──┴────────┬────────┐")
   (column, depth) = (each(5..18), each(0..3))
   drops = "|                    |\n".repeat(depth)
-  tree = tree_of(["Al = Bo\n{bar}\n{drops}{"Cy".pad_end(column) + "Di".pad_end(21 - column)}Ed"])
+  names = "Cy".pad_end(column) + "Di".pad_end(21 - column) + "Ed"
+  tree = tree_of(["Al = Bo\n   |\n{bar}\n{drops}{names}"])
   is_reached = depth == 0 and column <= 12 < column + 2
   expect tree.families[0].children.size == if is_reached { 3 } else { 2 }
   expect tree.findings.any(finding => finding.kind == :unclear) != is_reached

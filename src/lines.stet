@@ -14,6 +14,7 @@ pub data Line {
   sources: List<Source> = [],
   children: List<Int> = [],    // labels
   loose_ends: List<Int> = [],  // strokes
+  sideways: List<Int> = [],    // the labels whose names it runs into from the side
   // The marriages whose dates it runs directly under. It may just be passing below them.
   dates_over: List<Int> = [],
   // Whether a part that's missing might have led up to a couple.
@@ -28,6 +29,7 @@ pub fn Line.absorb(edit self, other: Line) {
   @sources.extend(other.sources)
   @children.extend(other.children)
   @loose_ends.extend(other.loose_ends)
+  @sideways.extend(other.sideways)
   @dates_over.extend(other.dates_over)
   @is_cut = @is_cut or other.is_cut
   @is_unfinished = @is_unfinished or other.is_unfinished
@@ -145,6 +147,16 @@ fn Tracer.is_broken_at(self, id: Int) -> Bool {
   })
 }
 
+// The labels whose names a level line runs into from the side.
+fn Tracer.names_beside(self, id: Int) -> List<Int> {
+  [-1, 1].filter_map(step => {
+    piece = try @grid.beside(id, step)
+    label = try @labels.of_piece.get(piece)
+    is_name = @labels.all[label].name_piece() == piece
+    if is_name and marks.stroke_beside(@grid, piece, -step) == id { label } else { none }
+  })
+}
+
 // All that one stroke touches.
 type Contacts {
   id: Int,
@@ -189,9 +201,11 @@ fn Contacts.is_crossing(self) -> Bool {
   @stroke != :plus and @sides.size == 2 and @goes_up() and @goes_down()
 }
 
-// A level line may overhang its last child, but any other stroke has to lead somewhere.
+// A level line may overhang its last child, but any other stroke has to lead somewhere, and not
+// only along its row.
 fn Contacts.is_loose(self) -> Bool {
-  not is_level(@stroke) and [@goes_up(), @goes_down()].count(goes => goes) + @sides.size < 2
+  uprights = [@goes_up(), @goes_down()].count(goes => goes)
+  not is_level(@stroke) and (uprights == 0 or uprights + @sides.size < 2)
 }
 
 // Whether a stroke needs something above it. One that's typed as part of a bar doesn't.
@@ -336,6 +350,7 @@ pub fn trace_lines(grid: Grid, labels: Labels, marriages: [Marriage]) -> Drawing
     edit line = drawing.lines[level]
     line.pieces.push(id)
     if contacts.date_over is some(marriage) { line.dates_over.push(marriage) }
+    if is_level(contacts.stroke) { line.sideways.extend(tracer.names_beside(id)) }
     is_broken = is_level(contacts.stroke) and tracer.is_broken_at(id)
     if is_broken or contacts.is_loose() {
       line.loose_ends.push(id)
