@@ -284,3 +284,21 @@ test "a line that runs into either side of a name is reported, in any style" {
   expect tree.families.map(family => family.children.size) == [1, 0]
   expect tree.findings is [Finding { kind: :unclear, .. }]
 }
+
+test "a line doesn't hang from someone whose dates are typed over it" {
+  chart = """
+    Al = Bo    Cy = Di
+       |          |
+      Tom         |
+      b. 1802 in Leeds
+                  |
+                  Ed
+    """
+  expect families_in([chart])
+    == "Al=Bo: Tom; Cy=Di:; unclear 1:3:15; unclear 1:5:15; unclear 1:5:15"
+}
+
+test "a remark under an equals sign isn't a parent" {
+  expect families_in(["John Webb = Ann Cole\n     of Ludlow\n          |\n         Tom"])
+    == "John Webb=Ann Cole: Tom; unclear 1:2:6"
+}
