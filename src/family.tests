@@ -302,3 +302,37 @@ test "a remark under an equals sign isn't a parent" {
   expect families_in(["John Webb = Ann Cole\n     of Ludlow\n          |\n         Tom"])
     == "John Webb=Ann Cole: Tom; unclear 1:2:6"
 }
+
+test "text that's typed across a line, and isn't a name, takes none of its children" {
+  text = each("of Ludlow", "(divorced)", "m. at Ely", "farmer", ":", "/ \\")
+  var rows: List<Text> = ["{each("John     =      Ann", "Jonathan = Ann")}", "         |"]
+  rows.insert(each(1, 2), " ".repeat(9 - each(0..text.size)) + text)
+  if rows[1].contains("|") { rows.push("         |") }
+  tree = tree_of([(rows + ["         Tom"]).join("\n")])
+  tom = tree.people.first_where(person => person.name == "Tom") else panic("Tom is on the chart")
+  expect tom.parents == 0
+    or (tom.parents is none and tree.findings.any(finding => finding.kind == :unclear))
+}
+
+test "nor does any row of a neighbor's label, wherever the line runs through it" {
+  (text, margin) = (each("b. 1802 in Leeds", "1802 - c. 1870", "farmer at Leeds"), each(6..14))
+  (couple, upright) = ("Cy = Di", "|".pad_start(margin + 1))
+  tree = tree_of([
+    [
+      "{" ".repeat(margin - 3)}{couple}",
+      upright,
+      "Tom{upright[3..]}",
+      text,
+      upright,
+      "Ed".pad_start(margin + 2),
+    ].join("\n"),
+  ])
+  ed = tree.people.first_where(person => person.name == "Ed") else panic("Ed is on the chart")
+  expect ed.parents is none and tree.findings.any(finding => finding.kind == :unclear)
+}
+
+test "someone who's typed directly under a sign, with no line, is reported" {
+  name = each("Cy", "Ludlow", "1816-80")
+  expect families_in(["Al    =       Bo\n      {name}\n      |\n      Di"])
+    .ends_with("unclear 1:2:7")
+}
