@@ -94,10 +94,18 @@ fn is_heading(grid: Grid, stems: Stems, id: Int) -> Bool {
       > 1
 }
 
-fn is_dates_or_remark(text: Str) -> Bool {
-  dates.looks_like_dates(text)
-    or (text != "?" and dates.split_before_place(text) is not none)
-    or text.trim_prefix("(").first_chars(1).char_list().any(unicode.is_lower)
+fn is_dates(text: Str) -> Bool {
+  dates.looks_like_dates(text) or (text != "?" and dates.split_before_place(text) is not none)
+}
+
+fn starts_in_lower_case(text: Str) -> Bool {
+  text.trim_prefix("(").first_chars(1).char_list().any(unicode.is_lower)
+}
+
+// Whether words begin in lower case, or are only punctuation that couldn't stand for a name.
+pub fn is_remark(text: Str) -> Bool {
+  is_punctuation = text.bytes.all(byte => byte is ' ' | ':' | '/' | '\\' | '(' | ')' | '^')
+  not text.is_empty() and (starts_in_lower_case(text) or is_punctuation) and not is_dates(text)
 }
 
 // The labels directly above a piece that it may be part of. Dates and remarks look past a couple's
@@ -109,7 +117,7 @@ fn Labels.above(self, grid: Grid, stems: Stems, id: Int, spouses: Set<Int>) -> L
   if past_dates != uppers
       and not spouses.has(id)
       and grid.words(id) is some(text)
-      and is_dates_or_remark(text) {
+      and (is_dates(text) or starts_in_lower_case(text)) {
     uppers = past_dates
   }
 
@@ -243,8 +251,23 @@ pub fn gather(
       continue
     }
 
+    is_under_sign = grid.above(id).any(upper => grid.pieces[upper].shape is :equals)
+    is_nobodys = uppers.size > 1 or (uppers.is_empty() and is_under_sign)
+    if is_nobodys and not is_spouse and is_remark(typed) {
+      under = if uppers.is_empty() { "an equals sign and no name" } else { "more than one name" }
+      findings.push(unused(grid, id, typed, under))
+      continue
+    }
+
     label = if uppers is [only] { only } else { labels.all.size }
-    if label == labels.all.size { labels.all.push(Label {}) }
+    if label == labels.all.size {
+      labels.all.push(Label {})
+      if is_under_sign and not is_spouse {
+        message = "\"{typed}\" is directly under an equals sign. A child needs a line."
+        labels.all[label].doubts.push(Finding { kind: :unclear, place: grid.place(id), message })
+      }
+    }
+
     marked = marks.split(typed)
     text = if is_spouse { marriages.split_numbers(marked.rest).name } else { marked.rest }
     labels.all[label].marks.append(marked.letters.map(letter => (letter, id)))

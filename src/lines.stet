@@ -127,7 +127,19 @@ fn Tracer.source_of(self, id: Int, stroke: Stroke) -> Source? {
   }
 
   if stroke.up != :reaches { return none }
-  :label(try @labels.of_piece.get(try @near(id, -1, 0)))
+  label = try @labels.of_piece.get(try @near(id, -1, 0))
+  if @is_typed_across(label, id) { none } else { :label(label) }
+}
+
+// Whether the label over a stroke is only in the way of a line that comes down the same column. It
+// isn't if that line comes down on its name.
+fn Tracer.is_typed_across(self, label: Int, id: Int) -> Bool {
+  var up = -1
+  while @near(id, up - 1, 0) is some(piece) and @labels.of_piece.get(piece) == label { up -= 1 }
+  upper = @near(id, up - 1, 0) else return false
+  @grid.stroke(upper)?.down == :reaches
+    and (@near(id, up, 0) != @labels.all[label].pieces[0]
+      or labels.is_remark(@labels.all[label].name))
 }
 
 // A line reaches a child by coming down on the top of the child's label.
