@@ -336,3 +336,7 @@ test "someone who's typed directly under a sign, with no line, is reported" {
   expect families_in(["Al    =       Bo\n      {name}\n      |\n      Di"])
     .ends_with("unclear 1:2:7")
 }
+
+test "an equals sign that marries nobody is reported" {
+  expect families_in(["John\n =\nMary\n |\nTom"]) == "Mary: Tom; unclear 1:2:2; note 1:1:1"
+}
