@@ -340,3 +340,11 @@ test "someone who's typed directly under a sign, with no line, is reported" {
 test "an equals sign that marries nobody is reported" {
   expect families_in(["John\n =\nMary\n |\nTom"]) == "Mary: Tom; unclear 1:2:2; note 1:1:1"
 }
+
+test "every equals sign joins two people, or is reported" {
+  sides: List<Text> = ["", "Tom", "Tom (A)", "(A)", "?", "(1)", "|", "m. 1815"]
+  (left, sign, right) = (each(sides), each("=", "=="), each(sides))
+  tree = tree_of(["{left.pad_end(8)}{sign} {right}"])
+  expect (tree.families is [family] and family.parents.size == 2)
+    or tree.findings.any(finding => finding.kind == :unclear and finding.place.column == 9)
+}
