@@ -596,6 +596,14 @@ fn Builder.add_children(edit self) {
 fn Builder.check_families(edit self) {
   claim if kinship.has_trouble(old @tree.findings) { kinship.has_trouble(@tree.findings) }
 
+  for marriage in @chart.marriages {
+    people = @spouse_labels(marriage).map(label => @tree.person_of_label[label])
+    if people is [one, other] and one == other {
+      message = "Marks make one person of the names on both sides of this equals sign."
+      @report(:unclear, @grid.place(marriage.sign), message)
+    }
+  }
+
   for family in copy @tree.families {
     parents = family.parents.map(parent => @tree.people[parent])
     if parents is [one, other] and one.parents is not none and one.parents == other.parents {

@@ -348,3 +348,7 @@ test "every equals sign joins two people, or is reported" {
   expect (tree.families is [family] and family.parents.size == 2)
     or tree.findings.any(finding => finding.kind == :unclear and finding.place.column == 9)
 }
+
+test "a row of equals signs can underline a title" {
+  expect families_in(["======\nAl\n|\nBo"]) == "Al: Bo"
+}

@@ -199,6 +199,7 @@ pub fn gather(
 
   spouses = Set.of(couples.flat_map(marriage => marriage.partners.map(partner => partner.piece)))
   prove every piece in spouses { kinship.is_spouse(piece, couples) }
+  signs = Set.of(couples.map(marriage => marriage.sign))
   var labels = Labels { stubs: marks.find_stubs(grid, spouses) }
   var stems = Stems.new(spouses.union(children))
   for id, piece in grid.pieces {
@@ -251,7 +252,7 @@ pub fn gather(
       continue
     }
 
-    is_under_sign = grid.above(id).any(upper => grid.pieces[upper].shape is :equals)
+    is_under_sign = grid.above(id).any(upper => signs.has(upper))
     is_nobodys = uppers.size > 1 or (uppers.is_empty() and is_under_sign)
     if is_nobodys and not is_spouse and is_remark(typed) {
       under = if uppers.is_empty() { "an equals sign and no name" } else { "more than one name" }

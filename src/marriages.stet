@@ -103,9 +103,14 @@ pub fn find(grid: Grid, edit findings: List<Finding>) -> List<Marriage> {
       }
 
       chains[chains.size - 1].marriages.push(marriage)
-    } else if partners.size == 1 and piece.end - piece.start < 3 {  // A longer one decorates a title.
-      marriages.push(marriage)
-      message = "This equals sign has a name on only one side. Type ? for an unknown spouse."
+    } else if piece.end - piece.start < 3 {  // A longer one decorates a title.
+      if not partners.is_empty() { marriages.push(marriage) }
+      message = if partners.is_empty() {
+        "This equals sign has no name beside it. Type both spouses in its row."
+      } else {
+        "This equals sign has a name on only one side. Type ? for an unknown spouse."
+      }
+
       findings.push(Finding { kind: :unclear, place: grid.place(sign), message })
     }
   }
