@@ -28,24 +28,28 @@ test "dates and remarks go with the name that they're under" {
 }
 
 test labels_in {
-  "John Henry Ashby\nb. 1798  d. 1870" => "John Henry Ashby birth 1798 death 1870"
-  "John     Mary\nAshby  = Hale"       => "John Ashby; Mary Hale"
-  "D. Ashby 1798"                      => "D. Ashby birth 1798"
-  "Al = Bo\nCy = Di"                   => "Al; Bo; Cy; Di"
-  "Al = ?\n  m. 1825"                  => "Al; ?"
-  "Al  (1)  = Bo"                      => "Al; Bo"
-  "Al\n\n1800"                         => "Al;  birth 1800"
-  "Al\n  1800"                         => "Al;  birth 1800"
-  "Al  |\n Robert"                     => "Al; Robert"
-  "Al\nemigrated 1850"                 => "Al <emigrated 1850>"
-  "Alfred = Bo\nb. 1800 b. 1805"       => "Alfred birth 1800; Bo birth 1805"
-  "Alfred  =  Bo\n1800 - 70 1805-"     => "Alfred birth 1800 death 1800-70; Bo birth 1805"
-  "Al = Bo\n1800 m.1825"               => "Al; Bo; unclear a:2:1"
-  "Ann\nSee\nsee sheet 2"              => "Ann See"
-  "Al = Bo\n1800-1870"                 => "Al; Bo; unclear a:2:1"
-  "Alfred\n+ 1870"                     => "Alfred death 1870"
-  "Alfred\n* 1802 + 1870"              => "Alfred birth 1802 death 1870"
-  "Alfred = Bo\n1790   + 1795"         => "Alfred birth 1790; Bo birth 1795"
-  "Al\n18O2-1870"                      => "Al <18O2-1870>; unclear a:2:1"
-  "Al 18O2-1870"                       => "Al 18O2-1870; unclear a:1:1"
+  "John Henry Ashby\nb. 1798  d. 1870"  => "John Henry Ashby birth 1798 death 1870"
+  "John     Mary\nAshby  = Hale"        => "John Ashby; Mary Hale"
+  "D. Ashby 1798"                       => "D. Ashby birth 1798"
+  "Al = Bo\nCy = Di"                    => "Al; Bo; Cy; Di"
+  "Al = ?\n  m. 1825"                   => "Al; ?"
+  "Al  (1)  = Bo"                       => "Al; Bo"
+  "Al\n\n1800"                          => "Al;  birth 1800"
+  "Al\n  1800"                          => "Al;  birth 1800"
+  "Al  |\n Robert"                      => "Al; Robert"
+  "Al\nemigrated 1850"                  => "Al <emigrated 1850>"
+  "Alfred = Bo\nb. 1800 b. 1805"        => "Alfred birth 1800; Bo birth 1805"
+  "Alfred  =  Bo\n1800 - 70 1805-"      => "Alfred birth 1800 death 1800-70; Bo birth 1805"
+  "Al = Bo\n1800 m.1825"                => "Al; Bo; unclear a:2:1"
+  "Ann\nSee\nsee sheet 2"               => "Ann See"
+  "Al = Bo\n1800-1870"                  => "Al; Bo; unclear a:2:1"
+  "Alfred\n+ 1870"                      => "Alfred death 1870"
+  "Alfred\n* 1802 + 1870"               => "Alfred birth 1802 death 1870"
+  "Alfred = Bo\n1790   + 1795"          => "Alfred birth 1790; Bo birth 1795"
+  "Al\n18O2-1870"                       => "Al <18O2-1870>; unclear a:2:1"
+  "Alfred\n[1790]"                      => "Alfred birth 1790"
+  "Alfred\n3rd May 1790"                => "Alfred birth 3rd May 1790"
+  "John         Ann\n3 May 1790 = 1795" => "John birth 3 May 1790; Ann birth 1795"
+  "Al b. 1802 in Leeds"                 => "Al birth 1802 <in Leeds>"
+  "Al 18O2-1870"                        => "Al 18O2-1870; unclear a:1:1"
 }
