@@ -53,3 +53,24 @@ test labels_in {
   "Al b. 1802 in Leeds"                 => "Al birth 1802 <in Leeds>"
   "Al 18O2-1870"                        => "Al 18O2-1870; unclear a:1:1"
 }
+
+// Each wording, with the events and dates that it gives.
+const wordings: List<(Text, Text)> = [
+  ("1790", "birth 1790"),
+  ("3 May 1790", "birth 3 May 1790"),
+  ("21st May 1790", "birth 21st May 1790"),
+  ("c. 1790", "birth c. 1790"),
+  ("1790 [?]", "birth 1790 [?]"),
+  ("1790-1850", "birth 1790 death 1850"),
+  ("d. 2nd June 1850", "death 2nd June 1850"),
+  ("b. 1790, d. bef. 1850", "birth 1790 death bef. 1850"),
+]
+
+test "a date is read alike in any brackets, and wherever it can go" {
+  (typed, read) = each(wordings)
+  date = each("{typed}", "({typed})", "[{typed}]")
+  place = if typed == "1790" { "" } else { each("", " in Leeds") }
+  layout = each("Alfred\n#", "Alfred #", "Alfred # = Bo", "Alfred\n# = Bo")
+  remark = if place.is_empty() { "" } else { " <in Leeds>" }
+  expect labels_in(layout.replace("#", date + place)).trim_suffix("; Bo") == "Alfred {read}{remark}"
+}
