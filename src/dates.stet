@@ -73,14 +73,19 @@ fn tokens_of(text: Str) -> List<Token> {
         and is_same_kind(last.word, word) {
       last.word += word
       last.end = end
-    } else if char is not ' ' | '.' | ',' | ';' | '(' | ')' {
+    } else if char is not ' ' | '.' | ',' | ';' | '(' | ')' | '[' | ']' {
       tokens.push(Token { word, start, end })
     }
 
     start = end
   }
 
-  tokens
+  tokens.filter(token => not ends_day(text, token))
+}
+
+// Whether a token is the "rd" of "3rd".
+fn ends_day(text: Str, token: Token) -> Bool {
+  token.word is "st" | "nd" | "rd" | "th" and text.get(token.start - 1) is some('0'..='9')
 }
 
 fn is_same_kind(a: Str, b: Str) -> Bool {
@@ -105,12 +110,12 @@ fn is_day_or_month(token: Token) -> Bool {
 fn as_typed(text: Str, tokens: [Token]) -> Str {
   var start = tokens[0].start, end = tokens[tokens.size - 1].end, open = 0
   for byte in text[start..end].bytes {
-    if byte == '(' { open += 1 }
-    if byte != ')' { continue }
-    if open > 0 { open -= 1 } else if text[..start].ends_with("(") { start -= 1 }
+    if byte is '(' | '[' { open += 1 }
+    if byte is not ')' | ']' { continue }
+    if open > 0 { open -= 1 } else if text.get(start - 1) is some('(' | '[') { start -= 1 }
   }
 
-  if open > 0 and text[end..].starts_with(")") { end += 1 }
+  if open > 0 and text.get(end) is some(')' | ']') { end += 1 }
   text[start..end]
 }
 
@@ -187,8 +192,8 @@ pub fn looks_like_dates(text: Str) -> Bool {
   mentions_year(text) and (is_marked or first.word[0].is_digit() or first.word is "-" | "?")
 }
 
-// Dates, and the other words that were typed on the same line.
-pub data Split { dates: List<Date>, other: Text }
+// Dates, with any name that was typed before them and any place after them.
+pub data Split { name: Text = "", dates: List<Date> = [], place: Text = "" }
 
 // Enough for "born about 3 May 1802 - died about 9 June 1870". It keeps a line of prose cheap.
 const max_date_words = 12
@@ -199,14 +204,18 @@ pub fn is_capitalized(text: Str) -> Bool { text.first_chars(1).char_list().any(u
 // question mark, so "John D. 1798" is a birth, and "Mary m. 1825" has no dates.
 pub fn split_after_name(text: Str) -> Split {
   words = text.split(' ').list()
-  for at in max(words.size - max_date_words, 1)..words.size {
+  year = words.find_where(mentions_year) else return Split { name: text }
+  for at in max(year - max_date_words, 1)..=year {
     if is_capitalized(words[at]) or not ends_name(words[at - 1]) { continue }
-    if parse(words[at..].join(" ")) is some(dates) and not dates.is_empty() {
-      return Split { dates, other: words[..at].join(" ").trim_suffix(",") }
+    split = split_before_place(words[at..].join(" ")) else continue
+
+    // A place needs its "in" or "at" here, or it could be the next name along.
+    if not split.dates.is_empty() and not is_capitalized(split.place) {
+      return Split { ..split, name: words[..at].join(" ").trim_suffix(",") }
     }
   }
 
-  Split { dates: [], other: text }
+  Split { name: text }
 }
 
 fn ends_name(word: Str) -> Bool {
@@ -216,25 +225,20 @@ fn ends_name(word: Str) -> Bool {
 // Splits a line such as "b. 1802 in Leeds". Nothing else may follow the dates, since a word such as
 // "approx" would change what they mean. And "1851 Census" isn't a birth.
 pub fn split_before_place(text: Str) -> Split? {
-  if parse(text) is some(dates) { return Split { dates, other: "" } }
+  if parse(text) is some(dates) { return Split { dates } }
   words = text.split(' ').list()
   for at in 1..min(words.size, max_date_words + 1) {
     is_place = words[at] is "in" | "at" or is_capitalized(words[at])
-    (front, other) = (words[..at].join(" "), words[at..].join(" "))
-    if not is_place or mentions_year(other) or front.to_int() is not none { continue }
-    if parse(front) is some(dates) and not dates.is_empty() { return Split { dates, other } }
+    (front, place) = (words[..at].join(" "), words[at..].join(" "))
+    if not is_place or mentions_year(place) or front.to_int() is not none { continue }
+    if parse(front) is some(dates) and not dates.is_empty() { return Split { dates, place } }
   }
 
   none
 }
 
-// The tokens of a marriage date, which may be in square brackets or have a day such as "3rd".
-fn marriage_tokens(text: Str) -> List<Token> {
-  tokens_of(text).filter(token => token.word is not "[" | "]" | "st" | "nd" | "rd" | "th")
-}
-
 // Whether the text is a single date that doesn't say what happened, such as "1815" or "(c. 1815)".
-pub fn is_bare(text: Str) -> Bool { read_date(text, marriage_tokens(text), :birth) is some([_]) }
+pub fn is_bare(text: Str) -> Bool { read_date(text, tokens_of(text), :birth) is some([_]) }
 
 // Whether the text is just a word such as "b." or "died".
 pub fn is_event_word(text: Str) -> Bool {
@@ -243,7 +247,7 @@ pub fn is_event_word(text: Str) -> Bool {
 
 // Whether there's a date anywhere in the text that follows a word such as "b." or "died".
 pub fn mentions_event(text: Str) -> Bool {
-  tokens = marriage_tokens(text)
+  tokens = tokens_of(text)
   tokens.split_where(token => event_of(token.word) is not none)[1..].any(after => {
     year = after.find_where(token => number_of(token, 4) is not none) else return false
     read_date(text, after[..year + 1], :birth) is not none
@@ -254,7 +258,7 @@ pub fn mentions_event(text: Str) -> Bool {
 // second year it may hold someone's birth or death, so it isn't one.
 pub fn is_marriage(text: Str) -> Bool {
   if text.trim_chars(openers).get(0) is not some('m' | 'M') { return false }
-  tokens = marriage_tokens(text)
+  tokens = tokens_of(text)
   if tokens[0].word is not "m" | "married" or starts_with_initial(text, tokens[0]) { return false }
   year = tokens.find_last_where(token => number_of(token, 4) is not none) else return false
   is_lifespan =

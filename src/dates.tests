@@ -88,7 +88,7 @@ test "each date keeps its own wording and year, in every layout" {
 
 fn shown(split: Split?) -> Text {
   some(found) = split else return "none"
-  "{found.dates.map(date => "{date.event.name} {date.year}").join(" ")}|{found.other}"
+  "{found.dates.map(date => "{date.event.name} {date.year}").join(" ")}|{found.name}{found.place}"
 }
 
 test "dates can follow a name" {

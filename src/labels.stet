@@ -50,9 +50,7 @@ fn Label.add_row(edit self, piece: Int, text: Str, place: Place) {
   if text.is_empty() { return }
   is_unknown_name = @name_parts.is_empty() and text == "?"
   if not is_unknown_name and dates.split_before_place(text) is some(split) {
-    @dates.append(split.dates.map(date => WrittenDate { date, place }))
-    if not split.other.is_empty() { @remarks.push(split.other) }
-    return
+    return @add_dates(split, place)
   }
 
   is_unread = dates.looks_like_dates(text)
@@ -63,13 +61,18 @@ fn Label.add_row(edit self, piece: Int, text: Str, place: Place) {
     @doubt_dates(text, place)
   } else if (@name_parts.is_empty() or continues_name) and not dates.is_marriage(text) {
     split = dates.split_after_name(text)
-    @name = "{@name} {split.other}".trim()
-    @name_parts.push((piece, split.other))
-    @dates.append(split.dates.map(date => WrittenDate { date, place }))
-    if dates.mentions_year(split.other) { @doubt_dates(text, place) }
+    @name = "{@name} {split.name}".trim()
+    @name_parts.push((piece, split.name))
+    @add_dates(split, place)
+    if dates.mentions_year(split.name) { @doubt_dates(text, place) }
   } else {
     @remarks.push(text)
   }
+}
+
+fn Label.add_dates(edit self, split: dates.Split, place: Place) {
+  @dates.append(split.dates.map(date => WrittenDate { date, place }))
+  if not split.place.is_empty() { @remarks.push(split.place) }
 }
 
 fn Label.doubt_dates(edit self, text: Str, place: Place) {

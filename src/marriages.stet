@@ -13,10 +13,11 @@ pub data Marriage { sign: Int, partners: List<Partner>, remark: Int? }
 pub data Numbered { leading: Int?, name: Text, trailing: Int? }
 
 // Takes the marriage numbers off a text such as "(1) Mary", "Mary (1)" or, from "=1 Mary", "1
-// Mary".
+// Mary". In "3 May 1790" the number is a day.
 pub fn split_numbers(text: Str) -> Numbered {
   var numbered = Numbered { leading: none, name: text, trailing: none }
   for number in 1..=9 {
+    if text.starts_with("{number} ") and dates.split_before_place(text) is not none { continue }
     if (text.strip_prefix("({number})") else text.strip_prefix("{number} ")) is some(rest) {
       numbered = Numbered { leading: number, name: rest.trim(), trailing: none }
     }
