@@ -74,3 +74,9 @@ test "a date is read alike in any brackets, and wherever it can go" {
   remark = if place.is_empty() { "" } else { " <in Leeds>" }
   expect labels_in(layout.replace("#", date + place)).trim_suffix("; Bo") == "Alfred {read}{remark}"
 }
+
+test "a marriage or a death after a name isn't read as a birth" {
+  expect labels_in("Mary m. 3 May 1825") == "Mary m. 3 May 1825; unclear a:1:1"
+  expect labels_in("Mary d. Leeds 1870") == "Mary d. Leeds 1870; unclear a:1:1"
+  expect labels_in("MARY DIED 1870") == "MARY death 1870"
+}
