@@ -80,3 +80,46 @@ test "a marriage or a death after a name isn't read as a birth" {
   expect labels_in("Mary d. Leeds 1870") == "Mary d. Leeds 1870; unclear a:1:1"
   expect labels_in("MARY DIED 1870") == "MARY death 1870"
 }
+
+// The years in a text's one label, or none if it's reported that they couldn't be read.
+fn years_in(text: Str) -> Text? {
+  chart = scan([Sheet { file: "a", text }])
+  var found = List<Finding>()
+  labels = gather(chart, marriages.find(chart, edit found), edit found).all
+  years = labels
+    .flat_map(label => label.dates)
+    .map(each => "{each.date.event.noun} {each.date.precision.name} {each.date.year}")
+  is_reported = (found + labels.flat_map(label => label.doubts)).any(each => each.kind == :unclear)
+  if years.is_empty() and is_reported { none } else { years.join(", ") }
+}
+
+// Words that say what a date is, with the years that they give before 1870.
+const openings: List<(Text, Text)> = [
+  ("d.", "death exact 1870"),
+  ("died", "death exact 1870"),
+  ("Died", "death exact 1870"),
+  ("DIED", "death exact 1870"),
+  ("†", "death exact 1870"),
+  ("+", "death exact 1870"),
+  ("d. bef.", "death before 1870"),
+  ("Born", "birth exact 1870"),
+  ("c.", "birth about 1870"),
+  ("Abt", "birth about 1870"),
+  ("b. Aft.", "birth after 1870"),
+  ("m.", ""),
+  ("Married", ""),
+  ("bur.", ""),
+  ("Buried", ""),
+  ("Bapt.", ""),
+]
+
+test "a date after a name means what its word says, or it's reported" {
+  name = each("Mary", "Mary van Dyke", "Mary d'Arcy (née Hale)")
+  (word, years) = each(openings)
+  between = each("", "May ", "3rd May ", "Leeds ", "at Ely, May ")
+  found = years_in("{name} {word} {between}1870")
+  is_plain = not years.is_empty() and between is "" | "May " | "3rd May "
+  expect found == if is_plain { years } else { none }
+  expect years_in("{name} 1870") == "birth exact 1870"
+  expect years_in("{name} {each("killed at Sedan", "emigrated May")} 1870") is none
+}
