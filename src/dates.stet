@@ -48,6 +48,17 @@ table precision_of(word: Str) -> Precision? {
   else                     => none
 }
 
+// Events whose dates narrow nothing.
+const other_events: List<Text> = [
+  "m", "married", "div", "divorced", "bap", "bapt", "baptised", "baptized", "chr", "christened",
+  "bur", "buried",
+]
+
+// Words that are in lower case in a name.
+const particles: List<Text> = [
+  "of", "the", "née", "nee", "van", "von", "der", "den", "de", "del", "di", "da", "du", "la", "le",
+]
+
 const months: List<Text> = [
   "january", "february", "march", "april", "may", "june", "july", "august", "september", "october",
   "november", "december",
@@ -195,27 +206,52 @@ pub fn looks_like_dates(text: Str) -> Bool {
 // Dates, with any name that was typed before them and any place after them.
 pub data Split { name: Text = "", dates: List<Date> = [], place: Text = "" }
 
-// Enough for "born about 3 May 1802 - died about 9 June 1870". It keeps a line of prose cheap.
+// Enough for "born about 3 May 1802 - died about 9 June 1870". These keep a line of prose cheap.
 const max_date_words = 12
+const max_name_words = 20
 
 pub fn is_capitalized(text: Str) -> Bool { text.first_chars(1).char_list().any(unicode.is_upper) }
 
 // Splits a line such as "John Ashby (1798-1870)". The dates have to follow a capitalized word or a
-// question mark, so "John D. 1798" is a birth, and "Mary m. 1825" has no dates.
+// question mark, so "John D. 1798" is a birth. A name has no word in it that says what a date is,
+// so "Mary m. May 1825" has no dates.
 pub fn split_after_name(text: Str) -> Split {
   words = text.split(' ').list()
   year = words.find_where(mentions_year) else return Split { name: text }
-  for at in max(year - max_date_words, 1)..=year {
-    if is_capitalized(words[at]) or not ends_name(words[at - 1]) { continue }
-    split = split_before_place(words[at..].join(" ")) else continue
+  for at in 1..=min(year, max_name_words) {
+    if is_date_word(words[at - 1]) { break }
+    is_in_name = is_capitalized(words[at]) and not is_date_word(words[at])
+    if is_in_name or not ends_name(words[at - 1]) { continue }
+    rest = words[at..].join(" ")
+    split = split_before_place(rest) else continue
 
     // A place needs its "in" or "at" here, or it could be the next name along.
-    if not split.dates.is_empty() and not is_capitalized(split.place) {
-      return Split { ..split, name: words[..at].join(" ").trim_suffix(",") }
-    }
+    if split.dates.is_empty() or is_capitalized(split.place) { continue }
+
+    // In "John killed at Sedan 1870" the date is whatever those words say.
+    if is_bare(rest.trim_suffix(split.place)) and words[..at].any(is_prose) { break }
+    return Split { ..split, name: words[..at].join(" ").trim_suffix(",") }
   }
 
   Split { name: text }
+}
+
+// Whether a word says what a date is, as "d.", "Died", "abt" and "bur." do. "D." may be an initial.
+fn is_date_word(word: Str) -> Bool {
+  [token] = tokens_of(word.cut('.').0) else return false
+  is_initial = token.word.size == 1 and is_capitalized(word[token.start..])
+  not is_initial
+    and (event_of(token.word) is not none
+      or precision_of(token.word) is not none
+      or other_events.has(token.word))
+}
+
+// Whether a word is in lower case, and isn't one that names have.
+fn is_prose(word: Str) -> Bool {
+  chars = word.char_list()
+  chars.any(unicode.is_lower)
+    and not chars.any(unicode.is_upper)
+    and not particles.has(word.trim_chars(openers))
 }
 
 fn ends_name(word: Str) -> Bool {
@@ -245,13 +281,22 @@ pub fn is_event_word(text: Str) -> Bool {
   tokens_of(text) is [only] and event_of(only.word) is not none
 }
 
+// Whether the text begins with a number, or with a date such as "c. May 1870".
+pub fn starts_with_date(text: Str) -> Bool {
+  text.get(0) is some('0'..='9') or has_date_first(text, tokens_of(text))
+}
+
+fn has_date_first(text: Str, tokens: [Token]) -> Bool {
+  year = tokens.find_where(token => number_of(token, 4) is not none) else return false
+  read_date(text, tokens[..year + 1], :birth) is not none
+}
+
 // Whether there's a date anywhere in the text that follows a word such as "b." or "died".
 pub fn mentions_event(text: Str) -> Bool {
   tokens = tokens_of(text)
-  tokens.split_where(token => event_of(token.word) is not none)[1..].any(after => {
-    year = after.find_where(token => number_of(token, 4) is not none) else return false
-    read_date(text, after[..year + 1], :birth) is not none
-  })
+  tokens
+    .split_where(token => event_of(token.word) is not none)[1..]
+    .any(after => has_date_first(text, after))
 }
 
 // Whether the text is a marriage date, such as "m. 1825" or "(married 3 May 1825 at Leeds)". With a

@@ -1,5 +1,6 @@
 // Cuts typed sheets into pieces: stretches of words, equals signs, and the strokes of lines.
 import unicode
+import ./dates
 import ./findings { Place }
 
 pub data Sheet { file: Text, text: Text }
@@ -193,17 +194,17 @@ fn is_writing(char: Char) -> Bool {
 
 fn could_join_dashes(char: Char) -> Bool { drawn_stroke(char) is not none or char is '+' | '!' }
 
-// Whether a cell is the cross in "+ 1870": it's before a number, and no line or sign could meet it.
+// Whether a cell is the cross in "+ 1870": it's before a date, and no line or sign could meet it.
 fn is_death_cross(rows: [TypedRow], index: Int, column: Int) -> Bool {
   row = rows[index]
   row.at(column) == '+'
     and row.at(column - 1) == ' '
     and row.at(column + 1) == ' '
-    and row.at(column + 2).is_digit()
     and [index - 1, index + 1].all(near => {
       char = rows.get(near)?.at(column) else ' '
       not is_equals(char) and not could_join_dashes(char)
     })
+    and dates.starts_with_date(row.text[row.offsets[column + 1]..].trim_start().cut_text("  ").0)
 }
 
 // Whether the punctuation in `start..end` is part of a line. It isn't in "Mary-Ann", in
