@@ -126,3 +126,10 @@ test "a date after a name means what its word says, or it's reported" {
   expect years_in("{name} 1870") == "birth exact 1870"
   expect years_in("{name} {each("killed at Sedan", "emigrated May")} 1870") is none
 }
+
+test "a date keeps its word from two spaces away, or from the row above" {
+  expect labels_in(each("John Ashby\nd.  1870", "John Ashby\nDied\n1870"))
+    == "John Ashby death 1870"
+  expect labels_in("John Ashby\nd. 3 May\n1870") == "John Ashby death 3 May 1870"
+  expect labels_in("John Ashby\n1802-\n1870") == "John Ashby birth 1802 death 1870"
+}
