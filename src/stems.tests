@@ -338,3 +338,10 @@ test "a birth, a death or a lifespan is never a marriage date" (seed: u32) {
   tree = family.recover(scan([Sheet { file: "a", text: jumble(seed, before + date).join("\n") }]))
   expect not tree.families.any(couple => couple.remarks.any(remark => remark.contains("1815")))
 }
+
+test "a birth or a death that's parted from its word is still no marriage date" {
+  word = each("b.", "d.", "d. c.", "d. 3 May")
+  date = each("{word.pad_start(8)}  1850", "{word.pad_start(11)}\n          1850")
+  expect reading(["Alfred Webb =    Bo Cole", date])
+    == "Alfred Webb 1850, Bo Cole; Alfred Webb=Bo Cole:"
+}
