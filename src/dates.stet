@@ -237,13 +237,16 @@ pub fn split_after_name(text: Str) -> Split {
 }
 
 // Whether a word says what a date is, as "d.", "Died", "abt" and "bur." do. "D." may be an initial.
-fn is_date_word(word: Str) -> Bool {
+pub fn is_date_word(word: Str) -> Bool {
   [token] = tokens_of(word.cut('.').0) else return false
   is_initial = token.word.size == 1 and is_capitalized(word[token.start..])
-  not is_initial
-    and (event_of(token.word) is not none
-      or precision_of(token.word) is not none
-      or other_events.has(token.word))
+  is_date_token(token) and not is_initial
+}
+
+fn is_date_token(token: Token) -> Bool {
+  event_of(token.word) is not none
+    or precision_of(token.word) is not none
+    or other_events.has(token.word)
 }
 
 // Whether a word is in lower case, and isn't one that names have.
@@ -276,9 +279,31 @@ pub fn split_before_place(text: Str) -> Split? {
 // Whether the text is a single date that doesn't say what happened, such as "1815" or "(c. 1815)".
 pub fn is_bare(text: Str) -> Bool { read_date(text, tokens_of(text), :birth) is some([_]) }
 
-// Whether the text is just a word such as "b." or "died".
-pub fn is_event_word(text: Str) -> Bool {
-  tokens_of(text) is [only] and event_of(only.word) is not none
+// Whether the text is a date as far as its year, as "d.", "bef." and "m. 3 May" are.
+pub fn lacks_year(text: Str) -> Bool {
+  tokens = tokens_of(text)
+  first = tokens.first() else return false
+  (is_date_token(first) or first.word[0].is_digit())
+    and tokens.all(token => is_date_token(token) or is_day_or_month(token))
+}
+
+// Whether the text is a birth or a death as far as its year.
+pub fn is_unfinished_event(text: Str) -> Bool {
+  lacks_year(text) and event_of(tokens_of(text)[0].word) is not none
+}
+
+// Whether a text may be the rest of a date that was begun in the piece before it. A bare date may
+// also follow a place, as in "d. at Ely", unless it would be a birth anyway.
+pub fn runs_on(before: Str, text: Str) -> Bool {
+  whole = "{before} {text}"
+  if lacks_year(before) and (lacks_year(whole) or split_before_place(whole) is not none) {
+    return true
+  }
+
+  word = before.cut(' ').0
+  is_begun =
+    lacks_year(before) or (is_date_word(word) and event_of(tokens_of(word)[0].word) != :birth)
+  is_begun and not mentions_year(before) and is_bare(text)
 }
 
 // Whether the text begins with a number, or with a date such as "c. May 1870".

@@ -139,7 +139,7 @@ test "a birth or a death is found among other words, but an initial isn't one" {
 
 test "a mark's letter and number are no part of a date" {
   mark = each("(B)", "[B]", "(C)", "(D)", "(M)", "[M]", "(B1815)", "(C1815)", "(M1815)", "(A100)")
-  expect not (is_event_word(mark) or mentions_year(mark))
+  expect not (lacks_year(mark) or mentions_year(mark))
   text = each(mark, "{mark} 1815", "{mark} Tom 1815")
   expect parse(text) is none
   expect not (looks_like_dates(text) or is_bare(text) or is_marriage(text) or mentions_event(text))

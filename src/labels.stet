@@ -17,6 +17,7 @@ pub data Label {
   name_parts: List<(Int, Text)> = [],  // each row's piece, with its words that are in the name
   dates: List<WrittenDate> = [],
   remarks: List<Text> = [],
+  last_words: Text = "",          // those of the last piece, with any date that it went on from
   marks: List<(Text, Int)> = [],  // each letter, with its piece
   // These only matter if the label turns out to be a person.
   doubts: List<Finding> = [],
@@ -43,11 +44,35 @@ pub fn Label.is_covered_by(self, grid: Grid, id: Int) -> Bool {
   columns.all(((start, end)) => grid.pieces[id].start <= start and end <= grid.pieces[id].end)
 }
 
-fn Label.add_row(edit self, piece: Int, text: Str, place: Place) {
+// Returns a piece's words, after those of the last piece if they're one date, as "d." and "1870"
+// are. Those are then taken out of the name or the remarks.
+fn Label.rejoin(edit self, words: Str) -> Text {
+  claim @pieces == old @pieces
+
+  before = replace(edit @last_words, "")
+  is_open_life = before.ends_with("-") and dates.parse(before) is some([_])
+  if is_open_life and dates.is_bare(words) { return "-{words}" }
+  if not dates.runs_on(before, words) { return words }
+  if @remarks.last() == before {
+    _ = @remarks.pop()
+  } else if @name_parts.last()?.1 == before
+      and (@name_parts.size > 1 or dates.is_date_word(before.cut(' ').0)) {
+    _ = @name_parts.pop()
+    @name = @name_parts.map(part => part.1).join(" ")
+  } else {
+    return words
+  }
+
+  "{before} {words}"
+}
+
+fn Label.add_row(edit self, piece: Int, words: Str, place: Place) {
   claim @pieces == old @pieces + [piece]
 
   @pieces.push(piece)
-  if text.is_empty() { return }
+  if words.is_empty() { return }
+  text = @rejoin(words)
+  @last_words = text
   is_unknown_name = @name_parts.is_empty() and text == "?"
   if not is_unknown_name and dates.split_before_place(text) is some(split) {
     return @add_dates(split, place)
@@ -93,8 +118,11 @@ fn is_marriage_date(grid: Grid, stems: Stems, id: Int) -> Bool {
 fn is_heading(grid: Grid, stems: Stems, id: Int) -> Bool {
   below = grid.below(id)
   below.any(lower => grid.pieces[lower].shape is :equals)
-    or below.count(lower => could_be_name(grid, lower) and not is_marriage_date(grid, stems, lower))
-      > 1
+    or below.count(lower => {
+      could_be_name(grid, lower)
+        and not is_marriage_date(grid, stems, lower)
+        and not dates.lacks_year(grid.words(lower) else "")
+    }) > 1
 }
 
 fn is_dates(text: Str) -> Bool {
@@ -175,6 +203,19 @@ fn unused(grid: Grid, id: Int, typed: Str, under: Str) -> Finding {
   Finding { kind: :unclear, place: grid.place(id), message }
 }
 
+// Whether a date follows a word such as "d." that isn't in its label, and may be meant for it.
+fn Labels.is_cut_off(self, grid: Grid, id: Int, uppers: [Int]) -> Bool {
+  left = grid.beside(id, -1) else return false
+  label = @of_piece.get(left) else return false
+  word = grid.words(left) else return false
+  is_near = grid.pieces[id].start - grid.pieces[left].end <= 2 or @all[label].pieces.size == 1
+  is_near
+    and not uppers.has(label)
+    and dates.is_date_word(word.cut(' ').0)
+    and dates.lacks_year(word)
+    and dates.is_bare(grid.words(id) else "")
+}
+
 // Whether the labels have only pieces before `end`, and no marriage date that isn't a spouse too.
 spec fn are_personal(
   all: [Label],
@@ -252,6 +293,11 @@ pub fn gather(
         findings.push(unused(grid, id, typed, "more than one name"))
       }
 
+      continue
+    }
+
+    if not is_spouse and labels.is_cut_off(grid, id, uppers) {
+      findings.push(unused(grid, id, typed, "a different name from the word before it"))
       continue
     }
 

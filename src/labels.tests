@@ -137,6 +137,7 @@ test "a date keeps its word from two spaces away, or from the row above" {
 test "a date means the same however it's parted into pieces" {
   (word, years) = each(openings + [("D.", "death exact 1870"), ("C.", "birth about 1870")])
   gap = each("  ", "\t", "\n")
+  if word == "+" and gap == "\n" { return }  // That's a line, coming down on a child with no name.
   date = each("{word}#1870", "{word}#May 1870", "{word} 3 May#1870", "{word}#3 May#1870")
   whole = years_in("Jonathan Ashby of Leeds\n{date.replace("#", " ")}")
   expect years_in("Jonathan Ashby of Leeds\n{date.replace("#", gap)}") == whole
@@ -145,6 +146,6 @@ test "a date means the same however it's parted into pieces" {
 
 test "a year isn't a birth if its word is under another name, or has a place after it" {
   word = each("d.", "died", "†", "bef.", "m.", "bur.")
-  expect years_in("{"Al".pad_end(word.char_count() + 2)}Bo\n{word}  1870") is none
+  expect years_in("{"A".pad_end(word.char_count() + 2)}Bo\n{word}  1870") is none
   expect (years_in("Alfred\n{each("d.", "Died", "m.", "buried")} at Ely\n1870") else "") == ""
 }

@@ -106,8 +106,10 @@ fn Stems.is_personal(self, grid: Grid, labels: Labels, stem: Stem, sign: Int, da
   is_second = stem.dates.any(upper => @marriages_of_date[upper].size == 1)
   is_child = hangs(grid, date) and not @has_line_under(grid, date)
 
-  // Two spaces part a date from its word, as in "b.  3 May 1790".
-  has_word = grid.beside(date, -1) is some(left) and dates.is_event_word(grid.words(left) else "")
+  // A date can be parted from its word by two spaces, as in "b.  3 May 1790", or be under it.
+  var before = grid.above(date)
+  if grid.beside(date, -1) is some(left) { before.push(left) }
+  has_word = before.any(id => dates.is_unfinished_event(grid.words(id) else ""))
   covers_name or is_second or is_child or has_word or @people.has(date)
 }
 

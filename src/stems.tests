@@ -245,8 +245,7 @@ test "a bare date beside another sign is still a spouse" {
 }
 
 test "a date keeps its word across two spaces" {
-  expect reading(["Alfred Webb = Bo", "b.   3/5/1790"])
-    == "Alfred Webb 1790 <b.>, Bo; Alfred Webb=Bo:"
+  expect reading(["Alfred Webb = Bo", "b.   3/5/1790"]) == "Alfred Webb 1790, Bo; Alfred Webb=Bo:"
 }
 
 test "a mark beside a bare date isn't a word such as b. or d." {
