@@ -149,3 +149,7 @@ test "a year isn't a birth if its word is under another name, or has a place aft
   expect years_in("{"A".pad_end(word.char_count() + 2)}Bo\n{word}  1870") is none
   expect (years_in("Alfred\n{each("d.", "Died", "m.", "buried")} at Ely\n1870") else "") == ""
 }
+
+test "one life isn't shared out between two names" {
+  expect labels_in("Tom = Ann\n1800 - 1870") == "Tom; Ann; unclear a:2:1"
+}
