@@ -153,3 +153,10 @@ test "a year isn't a birth if its word is under another name, or has a place aft
 test "one life isn't shared out between two names" {
   expect labels_in("Tom = Ann\n1800 - 1870") == "Tom; Ann; unclear a:2:1"
 }
+
+test "a birth and a death that are typed together go to one person, or to nobody" {
+  life = each("1800 - 1870", "1800- 1870", "1800 -1870", "b. 1800 d. 1870", "c. 1800 - 3 May 1870")
+  (margin, width, more) = (each(0..6), each(6..16), each("", " b. 1805"))
+  found = labels_in("{" ".repeat(margin)}{"Tom".pad_end(width)}Ann\n{life}{more}")
+  for label in found.split_text("; ") { expect label.contains("1800") == label.contains("1870") }
+}
