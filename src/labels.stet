@@ -166,8 +166,15 @@ fn Labels.above(self, grid: Grid, stems: Stems, id: Int, spouses: Set<Int>) -> L
   labels
 }
 
+// Whether one text ends in a birth, and the next reads as the death that goes with it.
+fn could_be_one_life(left: Str, right: Str) -> Bool {
+  before = dates.parse(left) else return false
+  before.last()?.event == :birth
+    and dates.parse("{left} {right}")?.get(before.size)?.event == :death
+}
+
 // Neighbors' dates can run together, as in "b. 1802 b. 1805". Returns each part with its label and
-// its place, if every part is dates and is under one label.
+// its place, if every part is dates and is under one label, and no life is cut in two.
 fn Labels.share_dates(self, grid: Grid, stems: Stems, id: Int) -> List<(Int, Text, Place)>? {
   piece = grid.pieces[id]
   var parts = List<(Int, Text, Place)>(), start = piece.start, pending = ""
@@ -191,7 +198,8 @@ fn Labels.share_dates(self, grid: Grid, stems: Stems, id: Int) -> List<(Int, Tex
     pending = ""
   }
 
-  if pending.is_empty() and parts.all(part => dates.parse(part.1) is not none) {
+  splits_life = any at in 1..parts.size { could_be_one_life(parts[at - 1].1, parts[at].1) }
+  if pending.is_empty() and parts.all(part => dates.parse(part.1) is not none) and not splits_life {
     parts
   } else {
     none
