@@ -160,3 +160,10 @@ test "a birth and a death that are typed together go to one person, or to nobody
   found = labels_in("{" ".repeat(margin)}{"Tom".pad_end(width)}Ann\n{life}{more}")
   for label in found.split_text("; ") { expect label.contains("1800") == label.contains("1870") }
 }
+
+test "a birth or a death that's left in a remark is reported" {
+  expect labels_in("John\nAshby (1798-1870)") == "John <Ashby (1798-1870)>; unclear a:2:1"
+  expect labels_in("John\nfarmer, d. 1870") == "John <farmer, d. 1870>; unclear a:2:1"
+  expect labels_in("John Webb = Ann Cole\n      m. 1815 1795-1860")
+    == "John Webb; Ann Cole; unclear a:2:7"
+}
