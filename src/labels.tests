@@ -167,3 +167,22 @@ test "a birth or a death that's left in a remark is reported" {
   expect labels_in("John Webb = Ann Cole\n      m. 1815 1795-1860")
     == "John Webb; Ann Cole; unclear a:2:7"
 }
+
+test "a birth or a death is used or reported, whatever is typed before it" {
+  (date, years) = each(
+    ("b. 1798", "birth exact 1798"),
+    ("(died c. 1870)", "death about 1870"),
+    ("1798-1870", "birth exact 1798, death exact 1870"),
+  )
+  before = each("John ", "John\n", "John\nAshby ", "Al = Bo\nm. 1815 ", "John\nm. 1815 ")
+  expect (years_in(before + date) else years) == years
+  if date != "1798-1870" {
+    expect years_in("John\n{each("farmer, ", "of Ely\nwed ")}{date}") is none
+  }
+}
+
+test "other dated remarks aren't questioned" {
+  remark = each("emigrated 1850", "mayor 1840-1845", "census 1851, 1861", "m. 1815 div. 1820")
+  expect labels_in("John\n{remark}") == "John <{remark}>"
+  expect labels_in("John\n1798\nMayor 1840-45") == "John birth 1798 <Mayor 1840-45>"
+}
