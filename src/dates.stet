@@ -316,9 +316,17 @@ fn has_date_first(text: Str, tokens: [Token]) -> Bool {
   read_date(text, tokens[..year + 1], :birth) is not none
 }
 
-// Whether there's a date anywhere in the text that follows a word such as "b." or "died".
+// Whether there's a date anywhere in the text that follows a word such as "b." or "died", or that
+// runs on from a marriage date, as in "m. 1815 1795-1860".
 pub fn mentions_event(text: Str) -> Bool {
   tokens = tokens_of(text)
+  if tokens.first()?.word is some("m" | "married")
+      and tokens.first_where(token => number_of(token, 4) is not none) is some(year)
+      and text[year.end..].cut(' ').1 is some(rest)
+      and split_before_place(rest)?.dates.is_empty() == false {
+    return true
+  }
+
   tokens
     .split_where(token => event_of(token.word) is not none)[1..]
     .any(after => has_date_first(text, after))

@@ -80,7 +80,8 @@ fn Label.add_row(edit self, piece: Int, words: Str, place: Place) {
 
   is_unread = dates.looks_like_dates(text)
   is_name_open = @dates.is_empty() and @remarks.is_empty()
-  continues_name = is_name_open and dates.is_capitalized(text) and not dates.mentions_year(text)
+  could_continue_name = is_name_open and dates.is_capitalized(text)
+  continues_name = could_continue_name and not dates.mentions_year(text)
   if is_unread {
     @remarks.push(text)
     @doubt_dates(text, place)
@@ -92,6 +93,10 @@ fn Label.add_row(edit self, piece: Int, words: Str, place: Place) {
     if dates.mentions_year(split.name) { @doubt_dates(text, place) }
   } else {
     @remarks.push(text)
+
+    // "Ashby 1798" may be a surname and a birth, but it looks just like "Emigrated 1850".
+    ends_name = could_continue_name and not dates.split_after_name(text).dates.is_empty()
+    if ends_name or dates.mentions_event(text) { @doubt_dates(text, place) }
   }
 }
 
