@@ -186,3 +186,7 @@ test "other dated remarks aren't questioned" {
   expect labels_in("John\n{remark}") == "John <{remark}>"
   expect labels_in("John\n1798\nMayor 1840-45") == "John birth 1798 <Mayor 1840-45>"
 }
+
+test "someone who's named after a month keeps their name" {
+  expect labels_in("Al = June (1802-1870)") == "Al; June birth 1802 death 1870"
+}
