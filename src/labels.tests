@@ -190,3 +190,15 @@ test "other dated remarks aren't questioned" {
 test "someone who's named after a month keeps their name" {
   expect labels_in("Al = June (1802-1870)") == "Al; June birth 1802 death 1870"
 }
+
+test "a name with dates after it is kept, or there's a note that it was read as a date" {
+  name = each("May", "April", "June", "August", "Jan", "JUNE", "Mary", "June Hale")
+  for dates_after in ["1802-1870", "(1802-70)", "1802-", "b. 1802"] {
+    expect labels_in("{name} {dates_after}").starts_with("{name} birth 1802")
+  }
+
+  bare = "{each(name, "C. {name}", "D. {name}")} {each("1802", "(1802)")}"
+  found = labels_in(bare)
+  expect found == "{bare.cut_last(' ').0} birth 1802" or found.ends_with("; note a:1:1")
+  expect labels_in("Al\nMay 1802-1870") == "Al birth May 1802 death 1870"
+}
