@@ -236,6 +236,17 @@ pub fn split_after_name(text: Str) -> Split {
   Split { name: text }
 }
 
+// Whether the text is a month and then more than a bare date, as in "June (1802-1870)". Where a
+// name is expected, that's someone called June.
+pub fn is_month_then_life(text: Str) -> Bool {
+  (word, some(rest)) = text.cut(' ') else return false
+  is_capitalized(word)
+    and tokens_of(word) is [month]
+    and is_day_or_month(month)
+    and split_after_name(text).name == word.trim_suffix(",")
+    and not is_bare(rest)
+}
+
 // Whether a word says what a date is, as "d.", "Died", "abt" and "bur." do. "D." may be an initial.
 pub fn is_date_word(word: Str) -> Bool {
   [token] = tokens_of(word.cut('.').0) else return false

@@ -74,7 +74,13 @@ fn Label.add_row(edit self, piece: Int, words: Str, place: Place) {
   text = @rejoin(words)
   @last_words = text
   is_unknown_name = @name_parts.is_empty() and text == "?"
-  if not is_unknown_name and dates.split_before_place(text) is some(split) {
+  is_month_name = @pieces.size == 1 and dates.is_month_then_life(text)
+  if not is_unknown_name and not is_month_name and dates.split_before_place(text) is some(split) {
+    if @pieces.size == 1 and not dates.split_after_name(text).dates.is_empty() {
+      message = "\"{text}\" was read as a date. If it begins with a name, type b. before the year."
+      @doubts.push(Finding { kind: :note, place, message })
+    }
+
     return @add_dates(split, place)
   }
 
