@@ -352,3 +352,7 @@ test "every equals sign joins two people, or is reported" {
 test "a row of equals signs can underline a title" {
   expect families_in(["======\nAl\n|\nBo"]) == "Al: Bo"
 }
+
+test "a child with no name isn't taken for a parent who was born in the same year" {
+  expect families_in(["Al   = Bo\n1800 |\n    (A)", "(A)\n |\n1800"]) == "Al=Bo: ?"
+}
