@@ -356,3 +356,9 @@ test "a row of equals signs can underline a title" {
 test "a child with no name isn't taken for a parent who was born in the same year" {
   expect families_in(["Al   = Bo\n1800 |\n    (A)", "(A)\n |\n1800"]) == "Al=Bo: ?"
 }
+
+test "cutting a line with a mark changes nothing, unless its two ends have one name" {
+  (parent, child) = each(("Al", "Cy"), ("Al", ""), ("", "Cy"), ("", ""), ("?", "?"), ("?", ""))
+  (upper, lower) = ("{parent}\n1800\n |", " |\n{child}\n{each(1800, 1830)}".replace("\n\n", "\n"))
+  expect families_in(["{upper}\n(A)", "(A)\n{lower}"]) == families_in(["{upper}\n{lower}"])
+}
