@@ -25,6 +25,8 @@ pub fn names_agree(one: Str, other: Str) -> Bool {
   a.starts_with(b) or b.starts_with(a)
 }
 
+fn is_known(name: Str) -> Bool { name is not "" | "?" }
+
 fn birth_year(label: Label) -> Int? {
   date = try label.dates.first_where(written => written.date.event == :birth)?.date
   if date.precision is :exact | :about { date.year } else { none }
@@ -135,7 +137,8 @@ fn Joiner.parents_at(self, end: End) -> List<Int> {
 fn Joiner.namesakes(self, upper: End, lower: End) -> (Int, Int)? {
   child = try @name_at(lower)
   parent = try @parents_at(upper).first_where(label => {
-    names_agree(@labels.all[label].name, @labels.all[child].name)
+    (one, other) = (@labels.all[label].name, @labels.all[child].name)
+    is_known(one) and is_known(other) and names_agree(one, other)
   })
 
   (parent, child)

@@ -359,6 +359,6 @@ test "a child with no name isn't taken for a parent who was born in the same yea
 
 test "cutting a line with a mark changes nothing, unless its two ends have one name" {
   (parent, child) = each(("Al", "Cy"), ("Al", ""), ("", "Cy"), ("", ""), ("?", "?"), ("?", ""))
-  (upper, lower) = ("{parent}\n1800\n |", " |\n{child}\n{each(1800, 1830)}".replace("\n\n", "\n"))
+  (upper, lower) = ("{parent}\n1800\n|", "|\n{child}\n{each(1800, 1830)}".replace("\n\n", "\n"))
   expect families_in(["{upper}\n(A)", "(A)\n{lower}"]) == families_in(["{upper}\n{lower}"])
 }
