@@ -50,7 +50,7 @@ table precision_of(word: Str) -> Precision? {
 
 // Events whose dates narrow nothing.
 const other_events: List<Text> = [
-  "m", "married", "div", "divorced", "bap", "bapt", "baptised", "baptized", "chr", "christened",
+  "m", "married", "div", "divorced", "bap", "bapt", "baptised", "baptized", "christened",
   "bur", "buried",
 ]
 

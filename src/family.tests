@@ -300,7 +300,8 @@ test "a line doesn't hang from someone whose dates are typed over it" {
 
 test "a remark under an equals sign isn't a parent" {
   expect families_in(["John Webb = Ann Cole\n     of Ludlow\n          |\n         Tom"])
-    == "John Webb=Ann Cole: Tom; unclear 1:2:6"
+    == "John Webb=Ann Cole: Tom; note 1:2:6"
+  expect families_in(["John Webb = Ann Cole\n      no issue"]) == "John Webb=Ann Cole:; note 1:2:7"
 }
 
 test "text that's typed across a line, and isn't a name, takes none of its children" {

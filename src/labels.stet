@@ -324,7 +324,7 @@ pub fn gather(
     is_nobodys = uppers.size > 1 or (uppers.is_empty() and is_under_sign)
     if is_nobodys and not is_spouse and is_remark(typed) {
       under = if uppers.is_empty() { "an equals sign and no name" } else { "more than one name" }
-      findings.push(unused(grid, id, typed, under))
+      findings.push(Finding { ..unused(grid, id, typed, under), kind: :note })
       continue
     }
 
