@@ -82,6 +82,8 @@ spec fn Builder.builds_on(self, before: Builder) -> Bool {
   @tree.people.size == before.tree.people.size
     and (every index, person in @tree.people { person.dates == before.tree.people[index].dates })
     and (if before.has_right_couples() { @has_right_couples() })
+    and (if kinship.parents_agree(before.tree) { kinship.parents_agree(@tree) })
+    and (every source, _ in before.tree.family_of_source { @tree.family_of_source.has(source) })
     and (if before.has_own_dates() { @has_own_dates() })
     and (if before.has_all_dates() { @has_all_dates() })
 }
@@ -176,6 +178,7 @@ fn first_labels(count: Size, same_people: [(Int, Int)]) -> List<Size> {
 fn Builder.add_people(edit self) {
   proved require @tree.people.is_empty() and @tree.person_of_label.is_empty()
   claim if kinship.is_childless(old @tree) { kinship.is_childless(@tree) }
+  claim every person in @tree.people { person.families.is_empty() }
   claim kinship.only_marks_merge(@tree.person_of_label, @chart)
   claim kinship.nobody_is_lost(@tree.person_of_label, @chart)
   claim kinship.dates_are_kept(@tree, @chart.labels.all)
@@ -227,6 +230,10 @@ fn Builder.add_appearance(edit self, index: Int, first: Int) {
 
   claim if kinship.is_childless(old @tree) { kinship.is_childless(@tree) }
 
+  claim if every person in old @tree.people { person.families.is_empty() } {
+    every person in @tree.people { person.families.is_empty() }
+  }
+
   if first == index { @tree.people.push(Person {}) }
   number = if first == index { @tree.people.size - 1 } else { @tree.person_of_label[first] }
   @tree.person_of_label[index] = number
@@ -248,6 +255,8 @@ fn Builder.family_of(edit self, source: Source) -> Int {
       and @tree.families.get(result) is some(family)
       and kinship.are_parents_at(family.parents, source, @tree.person_of_label, @chart)
   }
+
+  claim if kinship.parents_agree(old @tree) { kinship.parents_agree(@tree) }
 
   (labels, place) = match source {
     :marriage(index) =>
@@ -271,7 +280,20 @@ fn Builder.family_of(edit self, source: Source) -> Int {
     if family < @tree.families.size { return family }
   }
 
-  for parent in parents { @tree.people[parent].families.push(@tree.families.size) }
+  for done, parent in parents {
+    invariant if kinship.parents_agree(old @tree) {
+      every index, person in @tree.people {
+        every at: Int {
+          person.families.has(at)
+            == ((old @tree).people[index].families.has(at)
+              or (at == @tree.families.size and parents[..done].has(index)))
+        }
+      }
+    }
+
+    @tree.people[parent].families.push(@tree.families.size)
+  }
+
   @tree.families.push(Family { parents, is_marriage, place })
   @tree.families.size - 1
 }
@@ -294,6 +316,7 @@ fn Builder.add_marriages(edit self) {
     @chart.labels.stems.marriages_of_date, @grid, @chart.marriages,
   )
   claim @has_all_dates()
+  claim kinship.marriages_have_families(@chart.marriages, @tree.family_of_source)
   claim @builds_on(old self)
   claim if kinship.is_childless(old @tree) { kinship.is_childless(@tree) }
 
@@ -652,6 +675,10 @@ pub fn recover(grid: Grid) -> Tree {
   claim kinship.no_child_is_left_out(result, drawn)
   claim kinship.doubts_are_reported(result, drawn)
   claim kinship.children_agree(result)
+
+  // No marriage is lost, even one with no children, and each is on both its spouses' entries.
+  claim kinship.marriages_have_families(drawn.marriages, result.family_of_source)
+  claim kinship.parents_agree(result)
 
   // Only marks make two names one person, and each relative is there with the dates that were read.
   claim kinship.only_marks_merge(result.person_of_label, drawn)

@@ -116,6 +116,21 @@ pub spec fn couples_are_drawn(tree: Tree, chart: Reading) -> Bool {
   }
 }
 
+pub spec fn marriages_have_families(couples: [Marriage], families: Map<Source, Int>) -> Bool {
+  every index in 0..couples.size { families.has(:marriage(index)) }
+}
+
+// Each person's own families, which are the ones printed under them, are just those that they're a
+// parent in.
+pub spec fn parents_agree(tree: Tree) -> Bool {
+  every index, person in tree.people {
+    every at: Int {
+      person.families.has(at)
+        == (tree.families.get(at) is some(family) and family.parents.has(index))
+    }
+  }
+}
+
 pub spec fn has_trouble(findings: [Finding]) -> Bool {
   any finding in findings { finding.kind != :note }
 }
