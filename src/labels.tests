@@ -203,3 +203,15 @@ test "a name with dates after it is kept, or there's a note that it was read as 
   expect found == "{bare.cut_last(' ').0} birth 1802" or found.ends_with("; note a:1:1")
   expect labels_in("Al\nMay 1802-1870") == "Al birth May 1802 death 1870"
 }
+
+test "a date keeps its word from the end of a name or a remark in the row above" {
+  (word, years) = each(openings.filter(opening => opening.0 != "+"))
+  begun = each("{word}", "{word} 3 May")
+  for text in ["Alfred {begun}\n1870", "Alfred\nfarmer, {begun}\n1870"] {
+    expect (years_in(text) else "") == years
+  }
+
+  expect labels_in("Alfred d.\n1870") == "Alfred death 1870"
+  expect labels_in("Alfred\nfarmer, died\n1870") == "Alfred death 1870 <farmer>"
+  expect labels_in("Alfred D.\n1798") == "Alfred D. birth 1798"
+}
