@@ -254,6 +254,13 @@ pub fn is_date_word(word: Str) -> Bool {
   is_date_token(token) and not is_initial
 }
 
+// Cuts "John d. 3 May" into "John" and "d. 3 May".
+pub fn cut_at_date_word(text: Str) -> (Text, Text) {
+  words = text.split(' ').list()
+  at = words.find_where(is_date_word) else words.size
+  (words[..at].join(" ").trim_suffix(","), words[at..].join(" "))
+}
+
 fn is_date_token(token: Token) -> Bool {
   event_of(token.word) is not none
     or precision_of(token.word) is not none
@@ -298,9 +305,10 @@ pub fn lacks_year(text: Str) -> Bool {
     and tokens.all(token => is_date_token(token) or is_day_or_month(token))
 }
 
-// Whether the text is a birth or a death as far as its year.
+// Whether the text ends in a birth or a death as far as its year.
 pub fn is_unfinished_event(text: Str) -> Bool {
-  lacks_year(text) and event_of(tokens_of(text)[0].word) is not none
+  begun = if lacks_year(text) { text.text() } else { cut_at_date_word(text).1 }
+  lacks_year(begun) and event_of(tokens_of(begun)[0].word) is not none
 }
 
 // Whether a text may be the rest of a date that was begun in the piece before it. A bare date may

@@ -44,26 +44,30 @@ pub fn Label.is_covered_by(self, grid: Grid, id: Int) -> Bool {
   columns.all(((start, end)) => grid.pieces[id].start <= start and end <= grid.pieces[id].end)
 }
 
-// Returns a piece's words, after those of the last piece if they're one date, as "d." and "1870"
-// are. Those are then taken out of the name or the remarks.
+// Returns a piece's words, after any that the last piece ended with if they're one date, as "d."
+// and "1870" are. Those are then taken out of the name or the remarks.
 fn Label.rejoin(edit self, words: Str) -> Text {
   claim @pieces == old @pieces
 
   before = replace(edit @last_words, "")
   is_open_life = before.ends_with("-") and dates.parse(before) is some([_])
   if is_open_life and dates.is_bare(words) { return "-{words}" }
-  if not dates.runs_on(before, words) { return words }
-  if @remarks.last() == before {
+  is_remark_open = @remarks.last() == before
+  if not is_remark_open and @name_parts.last()?.1 != before { return words }
+
+  // An initial can be all of a name's first row, but not of a later one.
+  is_whole = dates.lacks_year(before) and (is_remark_open or @name_parts.size > 1)
+  (kept, begun) = if is_whole { ("".text(), before) } else { dates.cut_at_date_word(before) }
+  if not dates.runs_on(begun, words) { return words }
+  if is_remark_open {
     _ = @remarks.pop()
-  } else if @name_parts.last()?.1 == before
-      and (@name_parts.size > 1 or dates.is_date_word(before.cut(' ').0)) {
-    _ = @name_parts.pop()
+    if not kept.is_empty() { @remarks.push(kept) }
+  } else if @name_parts.pop() is some((piece, _)) {
+    if not kept.is_empty() { @name_parts.push((piece, kept)) }
     @name = @name_parts.map(part => part.1).join(" ")
-  } else {
-    return words
   }
 
-  "{before} {words}"
+  "{begun} {words}"
 }
 
 fn Label.add_row(edit self, piece: Int, words: Str, place: Place) {

@@ -343,4 +343,6 @@ test "a birth or a death that's parted from its word is still no marriage date" 
   date = each("{word.pad_start(8)}  1850", "{word.pad_start(11)}\n          1850")
   expect reading(["Alfred Webb =    Bo Cole", date])
     == "Alfred Webb 1850, Bo Cole; Alfred Webb=Bo Cole:"
+  expect reading(["Alfred {word} = Bo", "1850".pad_start(word.size + 9)])
+    == "Alfred 1850, Bo; Alfred=Bo:"
 }
