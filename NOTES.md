@@ -3,8 +3,20 @@
 ## Open questions
 - **Is `3 May 1815 at Leeds` a bare date?** The ticket's definition has no place in it, so it isn't.
   Under a sign it's still read as a birth, and needs `m.` to be a marriage date.
-- **Should a `+` in the middle of a bar, with nothing under it, be reported?** It isn't. If a child's
-  only upright is missing there, the child gets no parents, and at most a note says so.
+- **Is `John D. 1870` a death?** It's read as John D., born 1870, with no warning. On a chart in
+  capitals that's wrong, and it could be reported in place of that.
+- **Is a year under a remark that remark's?** `emigrated` over `1850` is a remark and a birth, like
+  `farmer` over `1850`. Only the words for births, baptisms, marriages, divorces, deaths and burials
+  are known. Every bare year under a remark could be reported in place of that.
+- **Can dates be two spaces after a spouse's name?** In `John  1790-1850 = Ann`, Ann marries a "?",
+  and John is only in the notes. The dates could go to the name on their left.
+- **Should a bar that just ends over a name be reported?** With no `+` or `|` there, it isn't, since
+  bars pass over spouses all the time. So a child can be left without parents, with at most a note.
+- **Is a mark's caption part of its line?** It is, so `(A) see sheet 2` that runs on under another
+  couple's sign is reported as shared. Only the mark's own columns could count.
+- **Should a year that's still to come be a contradiction?** `b. 2980` isn't one by itself. And should
+  `d. ?` stop "may be living"? It doesn't, and it isn't printed.
+- **Are `:`, `/`, `\`, `v` and `║` strokes?** They're text, so at the end of a line they're a name.
 
 ## Rules that must always hold
 1. A child belongs to the couple whose line actually reaches it, however close another name is. If
@@ -29,8 +41,19 @@
   numbers, she married Mary.
 - If a line runs from Tom to a stub, and on from its partner to another Tom, they're one man only if
   both have the same birth year written. Otherwise the second is his son, with a note if either year
-  is missing. A mark typed beside both names settles it.
-- A bare date that isn't a marriage date is a birth.
+  is missing. A mark typed beside both names settles it. People with no name, or `?`, are never one
+  in this way.
+- A bare date that isn't a marriage date is a birth, unless it goes on from a word such as `d.`, `c.`,
+  `m.` or `bur.` earlier in the same person's row or in their row above. Under `1802-` it's the
+  death. If that word is just before it but under another name, the date is reported and not used.
+- In a name's row, `Died`, `Born`, `Abt` and the like begin the dates, though some are surnames too.
+  A date there is reported and not used if it follows `m.` or `bur.`, if other words part it from its
+  `b.` or `d.`, or if it's bare and follows words in lower case other than `of`, `van` and the like.
+- `May 1802-1870` in a name's place is someone called May. `May 1802` there is a date, with a note.
+- A birth or a death in a remark, as in `farmer, d. 1870`, is reported and not used. So are dates
+  after a later row of a name, as in `Ashby 1798`, which looks just like `Emigrated 1850`.
+- Dates that run together under two names are shared out, unless that would part a birth from the
+  death after it. Then they're reported and not used.
 - A capital letter in brackets is always a mark, so `(B)`, `(C)`, `(D)` and `(M)` never stand for
   `b.`, `c.`, `d.` or `m.`.
 - A `+` before a date, with a space or without, marks a death unless a line or a sign meets it.
@@ -40,12 +63,14 @@
 - A couple's marriage date is printed as typed, on both spouses' "Married" lines.
 - Directly under a sign, any text with a year that begins `m.`, `m ` or `married` is a marriage date.
   Elsewhere the date has to follow that word directly, and be the only one.
-- A marriage date with a birth or a death run into it, as in `m. 1815 b. 1795`, is reported and not
-  used. Directly under the sign, the couple's line still goes on under it.
+- A marriage date with a birth or a death run into it, as in `m. 1815 b. 1795` or
+  `m. 1815 1795-1860`, is reported and not used. Directly under the sign, the couple's line still
+  goes on under it.
 - The columns of a name, which a bare date may cover, take in all its rows, and leave out its number,
   mark and dates.
 - A bare date isn't a marriage date if it's a spouse at another sign, as in `1816 = Ann`, or if the
-  text before it in its row is just a word such as `b.`, however far away.
+  text directly above it, or before it in its row however far away, ends in a word such as `b.`, with
+  at most a day and a month after that.
 - Another couple's line that passes under a bare date doesn't count as going on from it.
 - `M. May 1816` is a name and a birth, like `M. Webb 1816`, except directly under a sign.
   `m. May 1816` and `M. 1816` are marriage dates.
@@ -67,12 +92,22 @@
 - A bar that hangs from nothing belongs to the line that it crosses, if it crosses just one, has no
   visible break and has no unmatched stub at its top or side. A gap of one cell between it and a `+`,
   or the loose end of an upright, is a break.
+- Lines that meet without a `+` are joined, unless another stroke stops just short of making it a
+  crossing. That's reported, and what's cut off hangs from nobody.
+- A `+` with nothing above or below it is reported, and so is a level line that ends within a space
+  of the side of a name.
+- No line hangs from text that's typed across it: a later row of someone's label, or a name that
+  begins in lower case or is only punctuation. What's below hangs from nobody, and is reported.
+- Text in lower case under two names, or directly under a sign and no name, is listed in the notes,
+  and the couple's line goes on through it. A person directly under a sign is reported.
 - A marriage number counts for the spouse across the sign, unless only the nearer one married more
   than once. Numbers on both sides of one sign aren't used.
 - Names that share a mark have to agree, ignoring case: one may be the other's first words, and the
   longer is printed.
 - A capitalized line under a name, before any dates, continues the name. Other text is a remark.
 - Text that's joined to nothing is listed in the notes, and is only a person if it has dates under it.
-- An equals sign with a name on one side only is a marriage to someone unknown, and is reported.
+- An equals sign with a name on one side only is a marriage to someone unknown, and is reported. A
+  sign with no name, or one person on both sides, is reported too. Three or more in a row may
+  decorate a title, and need no names.
 - Children are listed from left to right, a sheet at a time in the order that the sheets were given.
 - A file that isn't UTF-8 stops the run, and control characters are printed as �.
