@@ -1,25 +1,7 @@
 import random
 import ./family
 import ./grid { Sheet, scan }
-
-// Shows the people with their years and remarks, then the families with their marriage dates and
-// children, and then the findings.
-fn reading(rows: [Str]) -> Text {
-  tree = family.recover(scan([Sheet { file: "a", text: rows.join("\n") }]))
-  people = tree.people.map(person => {
-    years = person.dates.map(written => "{written.date.year}")
-    ([person.name] + years + person.remarks.map(remark => "<{remark}>")).join(" ")
-  })
-
-  families = tree.families.map(couple => {
-    parents = couple.parents.map(parent => tree.people[parent].name).join("=")
-    children = couple.children.map(child => tree.people[child].name)
-    ([parents + ":"] + couple.remarks.map(remark => "<{remark}>") + children).join(" ")
-  })
-
-  found = tree.findings.map(finding => "{finding.kind.name} {finding.place}")
-  ([people.join(", ")] + families + found).join("; ")
-}
+import ./helpers { reading }
 
 test "a marriage date is the couple's past their upright, dates and remarks" {
   expect reading(["Al   = Bo", each("1790 |", "1790"), "  m. 1815", "     |", "     Cy"])
