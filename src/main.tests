@@ -834,3 +834,87 @@ test "a year that an upright ends at is a child with no name" with scenarios {
     expect run_command("--this-year 2027 a") == CommandResult { stdout: opening + expected }
   })
 }
+
+test "dates can be two spaces after a name" with scenarios {
+  chart = """
+    John Webb  1790-1850 = Ann Cole  (1795-1860)
+                         |
+                        Tom  b. 1816  d. 1880
+    """
+  expected = """
+    1. John Webb  (a:1:1)
+       Born 1790
+       Died 1850
+       Married Ann Cole [2]
+         Child: Tom [3]
+
+    2. Ann Cole  (a:1:24)
+       Born 1795
+       Died 1860
+       Married John Webb [1]
+         Child: Tom [3]
+
+    Family 1, generation 2
+
+    3. Tom  (a:3:21)
+       Child of John Webb [1] and Ann Cole [2]
+       Born 1816
+       Died 1880
+
+    CONTRADICTIONS
+
+    None were found.
+
+    """
+  with_tool(() => {
+    write_file("a", chart)
+    expect run_command("--this-year 2027 a") == CommandResult { stdout: opening + expected }
+  })
+}
+
+test "a spouse who is only dates is reported" with scenarios {
+  chart = """
+    John Webb   1790-1850 = Ann Cole
+                          | 1795-1860
+                         Tom
+                         1816-1880
+    """
+  expected = """
+    1. ?  (a:1:13)
+       Born 1790
+       Died 1850
+       Married Ann Cole [2]
+         Child: Tom [3]
+
+    2. Ann Cole  (a:1:25)
+       Born 1795
+       Died 1860
+       Married ? [1]
+         Child: Tom [3]
+
+    Family 1, generation 2
+
+    3. Tom  (a:3:22)
+       Child of ? [1] and Ann Cole [2]
+       Born 1816
+       Died 1880
+
+    CONTRADICTIONS
+
+    None were found.
+
+    UNCLEAR PLACES
+
+    a:1:13: These dates have no name, so they were read as an unknown spouse.
+
+    NOTES
+
+    a:1:1: "John Webb" isn't joined to anything, so it wasn't read as a person.
+
+    """
+  with_tool(() => {
+    write_file("a", chart)
+    expect run_command("--this-year 2027 a")
+      == CommandResult { exit_code: 1, stdout: opening + expected }
+  })
+}
