@@ -1,0 +1,74 @@
+// Tests of how whole charts are read, where that's the work of several modules.
+import ./helpers { reading }
+
+// Each # is a name and its dates, in a field of 40 columns.
+const name_places: List<Text> = [
+  "#= Ann",
+  "Ann = #",
+  "Ann (1) = #= (2) Sue",
+  "Al = (1) #= (2) Sue",
+  "#= Ann\n                                        |\n                                        Cy",
+  "Al = Bo\n   |\n   #\n   farmer\n    |\n    Cy",
+  "Al = Bo\n   +---------------------------------------+\n   #Di",
+  "The Webbs of Ludlow, and all who were married to them\n#= Ann",
+  "Sir\n#= Ann",
+  "Sir Jonathan Henry\n#= Ann",
+  "     (A)\n#= Ann\n\u{c}(A) = Sue",
+]
+
+// Each _ is a gap of one or two spaces.
+const spaced_dates: List<Text> = [
+  "_1790",
+  "_1790-1850",
+  "_(1790-1850)",
+  "_3 May 1790",
+  "_c. 1790",
+  "_b. 1790 in Leeds",
+  "_+ 1850",
+  "_b. 1790_d. 1850",
+  " b. 1790_d. 1850",
+  "_b._1790_died_1850",
+  " d._1850",
+  "_18O2-1850",
+]
+
+// Leaves out the places of the findings, which move with the text.
+fn reading_anywhere(chart: Str) -> Text {
+  reading([chart]).split_text("; ").map(part => part.cut_text(" a:").0.text()).join("; ")
+}
+
+test "dates two spaces after a name are read as they are with one" {
+  (layout, name) = (each(name_places), each("John", "John Webb", "Jo (B)", "?"))
+  for typed in spaced_dates {
+    found = [" ", "  "].map(gap => {
+      reading_anywhere(layout.replace("#", (name + typed.replace("_", gap)).pad_end(40)))
+    })
+
+    expect found[1] == found[0]
+  }
+}
+
+test "dates after a name stay with another name, a line or a sign that they're under" {
+  expect reading(["         Alfred = Bo", "Cy = Di  1790"])
+    == "Alfred 1790, Bo, Cy, Di; Alfred=Bo:; Cy=Di:"
+  expect reading(["Al =     Bo  b. 1790", "    Cy = Di  d. 1850"]).starts_with("Al, Bo 1790 1850, ")
+  expect reading(["Al = Bo", "+--+-+", "Tom  1816-80"]) == "Al, Bo, Tom, ? 1816 1880; Al=Bo: Tom ?"
+  date = each("1815", "m. 1815")
+  expect reading(["Alfred  = Bo", "Webb  {date}"]) == "Alfred Webb, Bo; Alfred Webb=Bo: <{date}>"
+}
+
+test "only dates go with the name before them, and only from two spaces away" {
+  name = each("June (1802-70)", "(1) Di 1802", "D. Cole 1802", "C", "?", "? 1802")
+  expect reading(["Al = Bo  {name} = Cy"]).starts_with("Al, Bo, ")
+  expect reading(["Al = Bo   1790"]) == "Al, Bo; Al=Bo:; unclear a:1:11"
+  expect reading(["Al = Bo", "     smith  1790"]) == "Al, Bo <smith>; Al=Bo:; unclear a:2:13"
+}
+
+test "a spouse who is only dates is reported, unless a name, a mark or a line says who it is" {
+  typed = each("1790", "1790-1850", "(b. 1790)", "d. 1850 in Leeds", "?-?")
+  row = each("{typed} = Ann", "{typed} (1) = Ann", "{typed} = Ann\nfarmer")
+  expect reading([row]).ends_with("?=Ann:; unclear a:1:1")
+  expect reading(["Ann = {typed} = Sue"]).ends_with("?=Sue:; unclear a:1:7")
+  expect not reading([each("John", "Al\n|"), row]).contains("unclear")
+  expect not reading(["(A) {typed} = Ann", "\u{c}John (A)"]).contains("unclear")
+}
