@@ -8,8 +8,6 @@
 - **Is a year under a remark that remark's?** `emigrated` over `1850` is a remark and a birth, like
   `farmer` over `1850`. Only the words for births, baptisms, marriages, divorces, deaths and burials
   are known. Every bare year under a remark could be reported in place of that.
-- **Can dates be two spaces after a spouse's name?** In `John  1790-1850 = Ann`, Ann marries a "?",
-  and John is only in the notes. The dates could go to the name on their left.
 - **Should a bar that just ends over a name be reported?** With no `+` or `|` there, it isn't, since
   bars pass over spouses all the time. So a child can be left without parents, with at most a note.
 - **Is a mark's caption part of its line?** It is, so `(A) see sheet 2` that runs on under another
@@ -33,6 +31,8 @@
 10. A bare date that's read as a marriage date gives the same people, parents and years as it would
     with `m.` before it.
 11. A date typed with `b.` or `d.` is never taken for a marriage date.
+12. Dates two spaces after a name give the same people, parents and years as with one space, unless
+    they're under another name, a line comes down on them, or they're a marriage date.
 
 ## Other rules
 - One pair of age limits covers mothers and fathers, and either may die the year before a birth.
@@ -52,6 +52,9 @@
 - `May 1802-1870` in a name's place is someone called May. `May 1802` there is a date, with a note.
 - A birth or a death in a remark, as in `farmer, d. 1870`, is reported and not used. So are dates
   after a later row of a name, as in `Ashby 1798`, which looks just like `Emigrated 1850`.
+- Dates two spaces after a name are cited at the name's place, as they are with one space. That goes
+  for any row of a name, so `Ashby  1798` as a second row is reported too. A heading isn't another
+  name for them to be under. `bur. 1870`, `June (1802-70)` and `? 1802` aren't joined to a name.
 - Dates that run together under two names are shared out, unless that would part a birth from the
   death after it. Then they're reported and not used.
 - A capital letter in brackets is always a mark, so `(B)`, `(C)`, `(D)` and `(M)` never stand for

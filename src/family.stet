@@ -9,6 +9,7 @@ import ./labels { Label, WrittenDate }
 import ./lines { Line, Source }
 import ./marriages { Marriage }
 import ./reading { Reading }
+import ./spacing
 
 pub data Person {
   name: Text = "?",
@@ -664,8 +665,9 @@ fn Builder.check_people(edit self) {
   }
 }
 
-pub fn recover(grid: Grid) -> Tree {
-  spec drawn = reading.read_charts(grid)
+pub fn recover(scanned: Grid) -> Tree {
+  spec closed = spacing.close_up(scanned)
+  spec drawn = reading.read_charts(closed)
 
   // A child belongs to the one couple whose line reaches it. Otherwise it's nobody's, and the user
   // is told.
@@ -686,9 +688,10 @@ pub fn recover(grid: Grid) -> Tree {
   claim kinship.dates_are_kept(result, drawn.labels.all)
 
   // Each marriage date goes to its own couple, and to no other.
-  claim kinship.no_marriage_date_is_lost(result, grid, drawn)
-  claim kinship.marriage_dates_are_own(result, grid, drawn)
+  claim kinship.no_marriage_date_is_lost(result, closed, drawn)
+  claim kinship.marriage_dates_are_own(result, closed, drawn)
 
+  grid = spacing.close_up(scanned)
   chart = reading.read_charts(grid)
   var builder = Builder { grid, chart, tree: Tree { findings: chart.findings } }
   builder.add_people()

@@ -144,6 +144,39 @@ pub fn Grid.stroke(self, id: Int) -> Stroke? {
   if @pieces[id].shape is :stroke(stroke) { stroke } else { none }
 }
 
+// The same grid, with each of these pieces of words added to the words before it, after one space.
+pub fn Grid.joined(self, ids: Set<Int>) -> Grid {
+  var pieces = List<Piece>(), rows = List<Row>()
+  for index, row in @rows {
+    invariant rows.size == index and are_in_order(pieces) and are_rows_of(rows, pieces)
+
+    first_piece = pieces.size
+    pieces.append(@joined_row(index, ids))
+    rows.push(Row { ..row, first_piece, end_piece: pieces.size })
+  }
+
+  Grid { pieces, rows }
+}
+
+fn Grid.joined_row(self, index: Int, ids: Set<Int>) -> List<Piece> {
+  claim are_in_order(result) and every piece in result { piece.row == index }
+
+  var pieces = List<Piece>()
+  for id in @rows[index].first_piece..@rows[index].end_piece {
+    piece = @pieces[id]
+    if ids.has(id) and edit pieces.last() is some(last) {
+      (:words(before), :words(words)) =
+        (last.shape, piece.shape) else panic("only words are joined")
+      last.shape = :words("{before} {words}")
+      last.end = piece.end
+    } else {
+      pieces.push(piece)
+    }
+  }
+
+  pieces
+}
+
 // A row as it was typed, with a cell for each column. `offsets` says where each cell begins in
 // `text`, and ends with the size of `text`. A wide character is in two cells.
 type TypedRow {

@@ -121,7 +121,7 @@ fn Label.doubt_dates(edit self, text: Str, place: Place) {
 }
 
 // Whether a piece could be someone's name, as opposed to dates.
-fn could_be_name(grid: Grid, id: Int) -> Bool {
+pub fn could_be_name(grid: Grid, id: Int) -> Bool {
   grid.words(id) is some(text) and not dates.looks_like_dates(marriages.split_numbers(text).name)
 }
 
@@ -130,7 +130,7 @@ fn is_marriage_date(grid: Grid, stems: Stems, id: Int) -> Bool {
 }
 
 // Text that lies over an equals sign or over several names is a heading, and not part of a name.
-fn is_heading(grid: Grid, stems: Stems, id: Int) -> Bool {
+pub fn is_heading(grid: Grid, stems: Stems, id: Int) -> Bool {
   below = grid.below(id)
   below.any(lower => grid.pieces[lower].shape is :equals)
     or below.count(lower => {
@@ -140,7 +140,7 @@ fn is_heading(grid: Grid, stems: Stems, id: Int) -> Bool {
     }) > 1
 }
 
-fn is_dates(text: Str) -> Bool {
+pub fn is_dates(text: Str) -> Bool {
   dates.looks_like_dates(text) or (text != "?" and dates.split_before_place(text) is not none)
 }
 
@@ -237,6 +237,18 @@ fn Labels.is_cut_off(self, grid: Grid, id: Int, uppers: [Int]) -> Bool {
     and dates.is_date_word(word.cut(' ').0)
     and dates.lacks_year(word)
     and dates.is_bare(grid.words(id) else "")
+}
+
+// Reports each spouse who has dates in place of a name, and whom no mark or line identifies.
+fn Labels.nameless_spouses(self, grid: Grid, spouses: Set<Int>) -> List<Finding> {
+  spouses.filter_map(spouse => {
+    label = @all[@of_piece[spouse]]
+    if label.name_piece() is not none or not label.marks.is_empty() { return none }
+    if stems.hangs(grid, label.pieces[0]) { return none }
+    _ = try dates.split_before_place(marriages.split_numbers(try grid.words(spouse)).name)
+    message = "These dates have no name, so they were read as an unknown spouse."
+    Finding { kind: :unclear, place: grid.place(label.pieces[0]), message }
+  })
 }
 
 // Whether the labels have only pieces before `end`, and no marriage date that isn't a spouse too.
@@ -348,6 +360,7 @@ pub fn gather(
     labels.of_piece[id] = label
   }
 
+  findings.append(labels.nameless_spouses(grid, spouses))
   labels.stems = stems
   labels
 }

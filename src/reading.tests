@@ -25,6 +25,7 @@ const spaced_dates: List<Text> = [
   "_c. 1790",
   "_b. 1790 in Leeds",
   "_+ 1850",
+  "_? - 1850",
   "_b. 1790_d. 1850",
   " b. 1790_d. 1850",
   "_b._1790_died_1850",
@@ -62,11 +63,15 @@ test "only dates go with the name before them, and only from two spaces away" {
   expect reading(["Al = Bo  {name} = Cy"]).starts_with("Al, Bo, ")
   expect reading(["Al = Bo   1790"]) == "Al, Bo; Al=Bo:; unclear a:1:11"
   expect reading(["Al = Bo", "     smith  1790"]) == "Al, Bo <smith>; Al=Bo:; unclear a:2:13"
+  above = each("", "farmer at Ely\n", "b. 1790 at Ely\n")
+  left = if above.is_empty() { "May 1790" } else { "Mayor" }
+  found = reading(["Jonathan Webb of Ludlow\n{above}{left}  d. 1850"])
+  expect found.contains(" 1850") and not found.contains("unclear")
 }
 
 test "a spouse who is only dates is reported, unless a name, a mark or a line says who it is" {
   typed = each("1790", "1790-1850", "(b. 1790)", "d. 1850 in Leeds", "?-?")
-  row = each("{typed} = Ann", "{typed} (1) = Ann", "{typed} = Ann\nfarmer")
+  row = each("{typed} = Ann", "{typed} (1) = Ann", "{typed}      = Ann\nd. 1860")
   expect reading([row]).ends_with("?=Ann:; unclear a:1:1")
   expect reading(["Ann = {typed} = Sue"]).ends_with("?=Sue:; unclear a:1:7")
   expect not reading([each("John", "Al\n|"), row]).contains("unclear")

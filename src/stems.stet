@@ -85,7 +85,8 @@ fn is_upright(grid: Grid, id: Int) -> Bool {
 
 fn comes_down(grid: Grid, id: Int) -> Bool { grid.stroke(id)?.down is some(:reaches | :turns) }
 
-fn hangs(grid: Grid, id: Int) -> Bool { grid.above(id).any(upper => comes_down(grid, upper)) }
+// Whether a line comes down on a piece.
+pub fn hangs(grid: Grid, id: Int) -> Bool { grid.above(id).any(upper => comes_down(grid, upper)) }
 
 // Whether a stroke or a lone mark is directly under a piece.
 fn Stems.has_line_under(self, grid: Grid, id: Int) -> Bool {

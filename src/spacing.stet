@@ -1,0 +1,108 @@
+// Joins dates to the name that's two spaces before them, so that they're read as with one space.
+import ./dates
+import ./findings { Finding }
+import ./grid { Grid }
+import ./labels { Labels }
+import ./marks
+import ./marriages
+import ./stems
+
+// The words that are exactly two spaces after a piece.
+fn words_after(grid: Grid, id: Int) -> Str? {
+  next = try grid.beside(id, 1)
+  if grid.pieces[next].start == grid.pieces[id].end + 2 { grid.words(next) } else { none }
+}
+
+// In "? - 1870" the question mark is a birth, and not a name.
+fn is_unknown_name_first(text: Str) -> Bool {
+  text == "?" or (text.starts_with("? ") and dates.split_before_place(text) is none)
+}
+
+// A later row of a name is kept as a remark if it has dates in it, as "Ashby b. 1798" has.
+fn begins_with_name(text: Str) -> Bool {
+  is_unknown_name_first(text) or (dates.is_capitalized(text) and not labels.is_dates(text))
+}
+
+// "June (1802-1870)" and "? 1802" look like dates, but they begin with a name.
+fn is_only_dates(text: Str) -> Bool {
+  labels.is_dates(text) and not dates.is_month_then_life(text) and not is_unknown_name_first(text)
+}
+
+// The pieces of dates that follow a name, two spaces apart, as far as the first that `is_taken`.
+fn dates_after(grid: Grid, name: Int, is_taken: fn(Int) -> Bool) -> List<Int> {
+  var count = 0, id = name, begun = ""
+  while words_after(grid, id) is some(words) and not is_taken(id + 1) {
+    id += 1
+    text = begun + marriages.split_numbers(words).name
+    if is_only_dates(text) {
+      (count, begun) = (id - name, "")
+    } else if dates.lacks_year(text) {
+      begun = "{text} "
+    } else {
+      break
+    }
+  }
+
+  List.filled_by(count, at => name + 1 + at)
+}
+
+fn could_have_dates(grid: Grid, id: Int) -> Bool {
+  if words_after(grid, id) is none { return false }
+  text = marriages.split_numbers(grid.words(id) else return false).name
+  (labels.could_be_name(grid, id) or is_unknown_name_first(text))
+    and not dates.lacks_year(text)
+    and not dates_after(grid, id, _ => false).is_empty()
+}
+
+// A first reading of the charts, with every piece still apart.
+type Draft { grid: read Grid, labels: Labels, spouses: Set<Int> }
+
+// Whether a piece is under someone other than `own`. A heading or a lone mark is nobody, unless
+// it's a spouse or a child.
+fn Draft.is_under_another(self, id: Int, own: Int) -> Bool {
+  piece = @grid.pieces[id]
+  @labels.stems.above(@grid, piece.row, piece.start, piece.end).any(upper => {
+    label = @labels.of_piece.get(upper) else return false
+    top = @labels.all[label].pieces[0]
+    is_nobody =
+      labels.is_heading(@grid, @labels.stems, upper) or marks.lone_mark(@grid, upper) is not none
+    label != own and (@spouses.has(top) or stems.hangs(@grid, top) or not is_nobody)
+  })
+}
+
+fn Draft.is_taken(self, id: Int, own: Int) -> Bool {
+  @is_under_another(id, own) or stems.hangs(@grid, id) or @labels.stems.marriages_of_date.has(id)
+}
+
+// The dates that follow a label's name. Any dates end a name, so the rows below them are remarks.
+fn Draft.dates_of(self, own: Int) -> List<Int> {
+  label = @labels.all[own]
+  for piece in label.pieces {
+    text = @grid.words(piece) else ""
+    is_in_name = piece == label.pieces[0] or label.name_parts.any(part => part.0 == piece)
+    if not is_in_name and not begins_with_name(text) { break }
+    if could_have_dates(@grid, piece) {
+      found = dates_after(@grid, piece, id => @is_taken(id, own))
+      if not found.is_empty() { return found }
+    }
+
+    if not is_in_name or dates.mentions_year(text) { break }
+  }
+
+  []
+}
+
+// Only a reading shows what's a name or a marriage date, so one is drafted if any dates could move.
+pub fn close_up(grid: Grid) -> Grid {
+  if not (any id in 0..grid.pieces.size { could_have_dates(grid, id) }) { return grid }
+  var unused = List<Finding>(), joined = Set<Int>()
+  couples = marriages.find(grid, edit unused)
+  draft = Draft {
+    grid,
+    labels: labels.gather(grid, couples, edit unused),
+    spouses: Set.of(couples.flat_map(couple => couple.partners.map(partner => partner.piece))),
+  }
+
+  for label in 0..draft.labels.all.size { joined.extend(draft.dates_of(label)) }
+  grid.joined(joined)
+}
