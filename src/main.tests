@@ -918,3 +918,43 @@ test "a spouse who is only dates is reported" with scenarios {
       == CommandResult { exit_code: 1, stdout: opening + expected }
   })
 }
+
+test "a bare marriage date can have a place" with scenarios {
+  chart = """
+    John Webb          =          Ann Cole
+    1790-1850          |          1795-1860
+              3 May 1815 at Leeds
+                       |
+                      Tom
+                      1816-1880
+    """
+  expected = """
+    1. John Webb  (a:1:1)
+       Born 1790
+       Died 1850
+       Married Ann Cole [2], 3 May 1815 at Leeds
+         Child: Tom [3]
+
+    2. Ann Cole  (a:1:31)
+       Born 1795
+       Died 1860
+       Married John Webb [1], 3 May 1815 at Leeds
+         Child: Tom [3]
+
+    Family 1, generation 2
+
+    3. Tom  (a:5:19)
+       Child of John Webb [1] and Ann Cole [2]
+       Born 1816
+       Died 1880
+
+    CONTRADICTIONS
+
+    None were found.
+
+    """
+  with_tool(() => {
+    write_file("a", chart)
+    expect run_command("--this-year 2027 a") == CommandResult { stdout: opening + expected }
+  })
+}
