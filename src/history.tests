@@ -128,7 +128,11 @@ fn Typist.person_here(edit self, at: Spot, year: Int, depth: Int) -> (Int, Int) 
 }
 
 const worded_dates: List<Text> = ["m. #", "m #", "M.#", "(m. #)", "married May #", "m. # at Ely"]
-const bare_dates: List<Text> = ["#", "(#)", "[#]", "c. #", "#?", "May #", "3 May #", "3/5/#"]
+
+const bare_dates: List<Text> = [
+  "#", "(#)", "[#]", "c. #", "#?", "May #", "3 May #", "3/5/#", "# Ely", "#, Ely", "# at Ely",
+  "(#) Ely",
+]
 
 // Types a date that no other couple has over the upright at `at`, if there's room for it.
 fn Typist.marriage_date(edit self, at: Spot, couple: [Int], wordings: [Text]) {

@@ -305,8 +305,12 @@ fn jumble(seed: u32, date: Str) -> List<Text> {
 }
 
 test "a bare date that's a marriage date reads as it would with its word" (seed: u32) {
-  (bare, worded) =
-    each(("(1815)", "m.1815"), ("May 1815", "m.3/1815"), ("3 May 1815", "m May 1815"))
+  (bare, worded) = each(
+    ("(1815)", "m.1815"),
+    ("May 1815", "m.3/1815"),
+    ("3 May 1815", "m May 1815"),
+    ("(1815) at Ely", "m.1815 at Ely"),
+  )
   found = reading(jumble(seed, bare))
   if found.contains("<{bare}>") {
     expect found.replace(bare, worded) == reading(jumble(seed, worded))
@@ -327,4 +331,51 @@ test "a birth or a death that's parted from its word is still no marriage date" 
     == "Alfred Webb 1850, Bo Cole; Alfred Webb=Bo Cole:"
   expect reading(["Alfred {word} = Bo", "1850".pad_start(word.size + 9)])
     == "Alfred 1850, Bo; Alfred=Bo:"
+}
+
+const places: List<Text> = [" at Leeds", " in church", " Leeds", ", St Mary's", " - near Ludlow"]
+
+test "a bare date with a place is the couple's wherever it would be with its word" {
+  (date, place) = (each("1815", "3 May 1815", "c. 1815", "1815?"), each(places))
+  for text in ["{date}{place}", "({date}){place}", "[{date}{place}]", "m. {date}{place}"] {
+    for above in ["", "\n1790         |"] {
+      for below in ["|\n             Cy", "+--+\n                Cy"] {
+        found = reading([
+          "Alfred Webb  ={"Bo Cole".pad_start(40)}{above}",
+          "            {text}",
+          "             {below}",
+        ])
+        expect found.replace(" 1790", "")
+          == "Alfred Webb, Bo Cole, Cy; Alfred Webb=Bo Cole: <{text}> Cy"
+      }
+    }
+  }
+}
+
+test "a date with a place is a birth where a bare date would be" {
+  date = "May 1790 at Ely"
+  expect reading(["Alfred Webb      = Bo", date])
+    == "Alfred Webb 1790 <at Ely>, Bo; Alfred Webb=Bo:"
+  expect reading(["Jo =             Ann", date]) == "Jo 1790 <at Ely>, Ann; Jo=Ann:"
+  expect reading(["Alfred  =        Bo", "     m. 1815", "  {date}"])
+    == "Alfred 1790 <at Ely>, Bo; Alfred=Bo: <m. 1815>"
+  expect reading(["Alfred  =        Bo", "        |", "  {date}"])
+    == "Alfred, Bo, ? 1790 <at Ely>; Alfred=Bo: ?"
+}
+
+test "only a place can follow a bare marriage date" {
+  rest = each(
+    "- Leeds",
+    "-50 Leeds",
+    " - ? Leeds",
+    " - present",
+    " farmer",
+    " d. Leeds",
+    " (A)",
+    " at Ely 1850",
+  )
+  expect reading(["Alfred  =             Bo", "   May 1790{rest}"])
+      .cut_text("=Bo:").1
+      ?.contains("<")
+    == false
 }
