@@ -1,8 +1,6 @@
 # Notes
 
 ## Open questions
-- **Is `3 May 1815 at Leeds` a bare date?** The ticket's definition has no place in it, so it isn't.
-  Under a sign it's still read as a birth, and needs `m.` to be a marriage date.
 - **Is `John D. 1870` a death?** It's read as John D., born 1870, with no warning. On a chart in
   capitals that's wrong, and it could be reported in place of that.
 - **Is a year under a remark that remark's?** `emigrated` over `1850` is a remark and a birth, like
@@ -71,6 +69,8 @@
   goes on under it.
 - The columns of a name, which a bare date may cover, take in all its rows, and leave out its number,
   mark and dates.
+- The place after a bare marriage date has `in`, `at` or a capitalized word in it, and no mark, second
+  year or word such as `d.`. Its columns count as the date's, for covering a sign or a spouse's name.
 - A bare date isn't a marriage date if it's a spouse at another sign, as in `1816 = Ann`, or if the
   text directly above it, or before it in its row however far away, ends in a word such as `b.`, with
   at most a day and a month after that.

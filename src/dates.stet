@@ -297,6 +297,30 @@ pub fn split_before_place(text: Str) -> Split? {
 // Whether the text is a single date that doesn't say what happened, such as "1815" or "(c. 1815)".
 pub fn is_bare(text: Str) -> Bool { read_date(text, tokens_of(text), :birth) is some([_]) }
 
+// Whether the text is a bare date, perhaps with a place after it, as in "3 May 1815 at Leeds".
+pub fn is_bare_with_any_place(text: Str) -> Bool {
+  if is_bare(text) { return true }
+  tokens = tokens_of(text)
+  at = tokens.find_last_where(token => number_of(token, 4) is not none) else return false
+  rest = text[tokens[at].end..]
+
+  // In "1802- Leeds" and "1802 - 70 Leeds" the dash is part of a life.
+  is_life = tokens.get(at + 1) is some(dash)
+    and dash.word == "-"
+    and (dash.start == tokens[at].end or tokens.get(at + 2)?.word[0] is some('?' | '0'..='9'))
+  read_date(text, tokens[..at + 1], :birth) is not none and not is_life and is_place(rest)
+}
+
+// Whether words could say where something happened, and don't say what it was or whose.
+fn is_place(text: Str) -> Bool {
+  words = text.split(' ').map(word => word.trim_chars(around_places))
+  words.any(word => word is "in" | "at" or is_capitalized(word))
+    and not words.any(is_date_word)
+    and marks.split(text).letters.is_empty()
+}
+
+const around_places = ascii_set("([,")
+
 // Whether the text is a date as far as its year, as "d.", "bef." and "m. 3 May" are.
 pub fn lacks_year(text: Str) -> Bool {
   tokens = tokens_of(text)

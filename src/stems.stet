@@ -120,7 +120,7 @@ fn Stems.bare_dates(self, grid: Grid, labels: Labels, couples: [Marriage], row: 
   for stem in @open {
     marriage = couples[stem.marriage]
     for id in under_sign(grid, marriage, row) {
-      if not dates.is_bare(grid.words(id) else continue) { continue }
+      if not dates.is_bare_with_any_place(grid.words(id) else continue) { continue }
       _ = bare.add(id)
       if @is_personal(grid, labels, stem, marriage.sign, id) { _ = personal.add(id) }
     }
