@@ -958,3 +958,50 @@ test "a bare marriage date can have a place" with scenarios {
     expect run_command("--this-year 2027 a") == CommandResult { stdout: opening + expected }
   })
 }
+
+test "a year after a name that ends in D. isn't guessed at" with scenarios {
+  chart = """
+    JOHN WEBB D. 1870 = ANN COLE (D. 1860)
+                      | B. 1795
+                      |
+                    JOHN D. 1816-1880
+    """
+  expected = """
+    1. JOHN WEBB D. 1870  (a:1:1)
+       Born between 1746 and 1802 (inferred)
+         Not before 1746: 70 years before the birth of JOHN D. [3], written 1816 at a:4:17
+         Not after 1802: 14 years before the birth of JOHN D. [3], written 1816 at a:4:17
+       Died between 1815 and 1912 (inferred)
+         Not before 1815: 1 year before the birth of JOHN D. [3], written 1816 at a:4:17
+         Not after 1912: 96 years after the birth of JOHN D. [3], written 1816 at a:4:17
+       Married ANN COLE [2]
+         Child: JOHN D. [3]
+
+    2. ANN COLE  (a:1:21)
+       Born 1795
+       Died 1860
+       Married JOHN WEBB D. 1870 [1]
+         Child: JOHN D. [3]
+
+    Family 1, generation 2
+
+    3. JOHN D.  (a:4:17)
+       Child of JOHN WEBB D. 1870 [1] and ANN COLE [2]
+       Born 1816
+       Died 1880
+
+    CONTRADICTIONS
+
+    None were found.
+
+    UNCLEAR PLACES
+
+    a:1:1: The dates in "JOHN WEBB D. 1870" couldn't be read, so they weren't used.
+
+    """
+  with_tool(() => {
+    write_file("a", chart)
+    expect run_command("--this-year 2027 a")
+      == CommandResult { exit_code: 1, stdout: opening + expected }
+  })
+}
