@@ -215,3 +215,27 @@ test "a date keeps its word from the end of a name or a remark in the row above"
   expect labels_in("Alfred\nfarmer, died\n1870") == "Alfred death 1870 <farmer>"
   expect labels_in("Alfred D.\n1798") == "Alfred D. birth 1798"
 }
+
+test "typing a name's row in capitals changes no year, unless it's reported" {
+  (name, word) = (each("John", "John Webb,", "J.", "John\nWebb"), each(openings).0.lower_ascii())
+  for letters in [word, word.trim_suffix(".")] {
+    for date in ["1870", "(1870)", "1870?", "May 1870", "3 May 1870", "abt 1870"] {
+      typed = "{name} {letters} {date}"
+      if letters == "+" and years_in(typed) != "death exact 1870" { continue }  // It's a stroke.
+      found = years_in(typed.upper_ascii())
+      expect found is none or found == years_in(typed)
+    }
+  }
+}
+
+test "a lone C, D or M before a bare date is kept as typed, and other initials are read" {
+  typed = "JOHN {each("C", "C.", "D", "D.", "M", "M.")} {each("1870", "3 May 1870 at Ely")}"
+  expect labels_in(typed) == "{typed}; unclear a:1:1"
+  expect labels_in("JOHN D. 1816-1880") == "JOHN D. birth 1816 death 1880"
+  expect labels_in("JOHN D. b. 1816") == "JOHN D. birth 1816"
+  expect labels_in(each("JOHN (D. 1870)", "JOHN\nD. 1870")) == "JOHN death 1870"
+  expect labels_in("JOHN DIED C. 1870") == "JOHN death C. 1870"
+  expect labels_in("JOHN E. 1816") == "JOHN E. birth 1816"
+  expect labels_in("JOHN D. WEBB 1816") == "JOHN D. WEBB birth 1816"
+  expect labels_in("M. MAY 1816") == "M. MAY birth 1816"
+}

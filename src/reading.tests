@@ -39,7 +39,7 @@ fn reading_anywhere(chart: Str) -> Text {
 }
 
 test "dates two spaces after a name are read as they are with one" {
-  (layout, name) = (each(name_places), each("John", "John Webb", "Jo (B)", "?"))
+  (layout, name) = (each(name_places), each("John", "John Webb", "JOHN D.", "Jo (B)", "?"))
   for typed in spaced_dates {
     found = [" ", "  "].map(gap => {
       reading_anywhere(layout.replace("#", (name + typed.replace("_", gap)).pad_end(40)))
