@@ -1,8 +1,6 @@
 # Notes
 
 ## Open questions
-- **Is `John D. 1870` a death?** It's read as John D., born 1870, with no warning. On a chart in
-  capitals that's wrong, and it could be reported in place of that.
 - **Is a year under a remark that remark's?** `emigrated` over `1850` is a remark and a birth, like
   `farmer` over `1850`. Only the words for births, baptisms, marriages, divorces, deaths and burials
   are known. Every bare year under a remark could be reported in place of that.
@@ -47,6 +45,8 @@
 - In a name's row, `Died`, `Born`, `Abt` and the like begin the dates, though some are surnames too.
   A date there is reported and not used if it follows `m.` or `bur.`, if other words part it from its
   `b.` or `d.`, or if it's bare and follows words in lower case other than `of`, `van` and the like.
+- `JOHN D. MAY 1870` is reported like `JOHN D. 1870`, since May could be a month. `JOHN D.` with
+  `1870` in the row under it is a birth.
 - `May 1802-1870` in a name's place is someone called May. `May 1802` there is a date, with a note.
 - A birth or a death in a remark, as in `farmer, d. 1870`, is reported and not used. So are dates
   after a later row of a name, as in `Ashby 1798`, which looks just like `Emigrated 1850`.

@@ -213,8 +213,8 @@ const max_name_words = 20
 pub fn is_capitalized(text: Str) -> Bool { text.first_chars(1).char_list().any(unicode.is_upper) }
 
 // Splits a line such as "John Ashby (1798-1870)". The dates have to follow a capitalized word or a
-// question mark, so "John D. 1798" is a birth. A name has no word in it that says what a date is,
-// so "Mary m. May 1825" has no dates.
+// question mark. A name has no word in it that says what a date is, so "Mary m. May 1825" has no
+// dates. A capital letter is taken for an initial, which `has_doubtful_initial` may question.
 pub fn split_after_name(text: Str) -> Split {
   words = text.split(' ').list()
   year = words.find_where(mentions_year) else return Split { name: text }
@@ -234,6 +234,17 @@ pub fn split_after_name(text: Str) -> Split {
   }
 
   Split { name: text }
+}
+
+// Whether a bare date directly follows a letter in the name that could stand for "c.", "d." or
+// "m.", as in "JOHN D. 1870" and "JOHN D. MAY 1870". `split` is the text's `split_after_name`.
+pub fn has_doubtful_initial(text: Str, split: Split) -> Bool {
+  if split.dates.is_empty() { return false }
+  words = text.trim_suffix(split.place).split(' ').list()
+  any at in 1..=split.name.count(" ") {
+    words[at].trim_suffix(",").trim_suffix(".") is "C" | "D" | "M"
+      and is_bare(words[at + 1..].join(" "))
+  }
 }
 
 // Whether the text is a month and then more than a bare date, as in "June (1802-1870)". Where a

@@ -96,7 +96,8 @@ fn Label.add_row(edit self, piece: Int, words: Str, place: Place) {
     @remarks.push(text)
     @doubt_dates(text, place)
   } else if (@name_parts.is_empty() or continues_name) and not dates.is_marriage(text) {
-    split = dates.split_after_name(text)
+    var split = dates.split_after_name(text)
+    if dates.has_doubtful_initial(text, split) { split = dates.Split { name: text } }
     @name = "{@name} {split.name}".trim()
     @name_parts.push((piece, split.name))
     @add_dates(split, place)
