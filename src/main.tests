@@ -1005,3 +1005,55 @@ test "a year after a name that ends in D. isn't guessed at" with scenarios {
       == CommandResult { exit_code: 1, stdout: opening + expected }
   })
 }
+
+test "a year under a remark isn't a birth" with scenarios {
+  chart = """
+    John Webb = Ann Cole
+    farmer    | 1795-1860
+    1790-1850 |
+            Thomas
+            emigrated
+            1850
+    """
+  expected = """
+    1. John Webb  (a:1:1)
+       Born 1790
+       Died 1850
+       Remark: farmer
+       Married Ann Cole [2]
+         Child: Thomas [3]
+
+    2. Ann Cole  (a:1:13)
+       Born 1795
+       Died 1860
+       Married John Webb [1]
+         Child: Thomas [3]
+
+    Family 1, generation 2
+
+    3. Thomas  (a:4:9)
+       Child of John Webb [1] and Ann Cole [2]
+       Born between 1809 and 1851 (inferred)
+         Not before 1809: 14 years after the birth of Ann Cole [2], written 1795 at a:2:13
+         Not after 1851: 1 year after the death of John Webb [1], written 1850 at a:3:1
+       Died between 1809 and 1961 (inferred)
+         Not before 1809: 14 years after the birth of Ann Cole [2], written 1795 at a:2:13
+         Not after 1961: 111 years after the death of John Webb [1], written 1850 at a:3:1
+       Remark: emigrated
+       Remark: 1850
+
+    CONTRADICTIONS
+
+    None were found.
+
+    UNCLEAR PLACES
+
+    a:6:9: The dates in "1850" couldn't be read, so they weren't used.
+
+    """
+  with_tool(() => {
+    write_file("a", chart)
+    expect run_command("--this-year 2027 a")
+      == CommandResult { exit_code: 1, stdout: opening + expected }
+  })
+}
