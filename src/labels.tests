@@ -239,3 +239,32 @@ test "a lone C, D or M before a bare date is kept as typed, and other initials a
   expect labels_in("JOHN D. WEBB 1816") == "JOHN D. WEBB birth 1816"
   expect labels_in("M. MAY 1816") == "M. MAY birth 1816"
 }
+
+const remarks: List<Text> = [
+  "emigrated", "(to Canada)", "farmer, left Ely", "mayor 1840", "m. 1840",
+]
+
+test "a remark's year is never a birth, wherever its row is broken" {
+  (remark, date) = (each(remarks), each("1850", "(1850)", "c. 1850", "3 May 1850", "3 May\n1850"))
+  for top in ["Thomas Webb", "Thomas\nWebb", "Thomas Webb\nsmith", "Thomas Webb\nb. 1820\nMayor"] {
+    found = labels_in("{top}\n{remark}\n{date}")
+    expect found.count("1850") == 1
+    expect found.contains("{date.lines().map(row => "<{row}>").join(" ")}; unclear")
+  }
+}
+
+test "each of two neighbors' years is kept by the remark that it's under" {
+  expect labels_in("Al    Bo\nleft  1795\n 1850 d. 1860")
+    == "Al <left> <1850>; Bo birth 1795 death 1860; unclear a:3:2"
+}
+
+test "dates that say what they are, or aren't directly under a remark, are still read" {
+  (typed, read) = each(wordings[5..] + [("b. 1790", "birth 1790"), ("1790-", "birth 1790")])
+  expect labels_in("Thomas\nfarmer\n{typed}") == "Thomas {read} <farmer>"
+  expect labels_in("Thomas Webb\nfarmer  1790") == "Thomas Webb birth 1790 <farmer>"
+  expect labels_in("Thomas\nfarmer\nd. 1850\n1790") == "Thomas death 1850 birth 1790 <farmer>"
+  expect labels_in("Thomas\nd.  1850\n1790") == "Thomas death 1850 birth 1790"
+  expect labels_in("Thomas\n3 May\n1790") == "Thomas birth 3 May 1790"
+  begun = each("b.", "born", "b. Ely", "born at Ely", "farmer, b. at Ely", "born at Ely\n3 May")
+  expect years_in("Thomas\nfarmer\n{begun}\n1790") == "birth exact 1790"
+}

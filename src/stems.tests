@@ -379,3 +379,9 @@ test "only a place can follow a bare marriage date" {
       ?.contains("<")
     == false
 }
+
+test "a year under a remark can be a marriage date, and is the remark's past one" {
+  expect reading(["Alfred = Bo", "farmer", "    1815"]) == "Alfred <farmer>, Bo; Alfred=Bo: <1815>"
+  expect reading(["Alfred = Bo", "left", "    m. 1815", "1850"])
+    == "Alfred <left> <1850>, Bo; Alfred=Bo: <m. 1815>; unclear a:4:1"
+}
