@@ -1,9 +1,6 @@
 # Notes
 
 ## Open questions
-- **Is a year under a remark that remark's?** `emigrated` over `1850` is a remark and a birth, like
-  `farmer` over `1850`. Only the words for births, baptisms, marriages, divorces, deaths and burials
-  are known. Every bare year under a remark could be reported in place of that.
 - **Should a bar that just ends over a name be reported?** With no `+` or `|` there, it isn't, since
   bars pass over spouses all the time. So a child can be left without parents, with at most a note.
 - **Is a mark's caption part of its line?** It is, so `(A) see sheet 2` that runs on under another
@@ -39,9 +36,12 @@
   both have the same birth year written. Otherwise the second is his son, with a note if either year
   is missing. A mark typed beside both names settles it. People with no name, or `?`, are never one
   in this way.
-- A bare date that isn't a marriage date is a birth, unless it goes on from a word such as `d.`, `c.`,
-  `m.` or `bur.` earlier in the same person's row or in their row above. Under `1802-` it's the
-  death. If that word is just before it but under another name, the date is reported and not used.
+- A bare date that isn't a marriage date is a birth, unless it's under a remark or goes on from a
+  word such as `d.`, `c.`, `m.` or `bur.` earlier in the same person's row or in their row above.
+  Under `1802-` it's the death. If that word is just before it but under another name, the date is
+  reported and not used.
+- A bare date is under a remark even with a couple's marriage date in the row between. A name or
+  dates with a place aren't a remark, and under `born at Ely` a year is still the birth.
 - In a name's row, `Died`, `Born`, `Abt` and the like begin the dates, though some are surnames too.
   A date there is reported and not used if it follows `m.` or `bur.`, if other words part it from its
   `b.` or `d.`, or if it's bare and follows words in lower case other than `of`, `van` and the like.

@@ -346,6 +346,17 @@ pub fn is_unfinished_event(text: Str) -> Bool {
   lacks_year(begun) and event_of(tokens_of(begun)[0].word) is not none
 }
 
+// Whether the text is a day and a month with no year, as "3 May" is.
+pub fn is_day_and_month(text: Str) -> Bool {
+  lacks_year(text) and tokens_of(text)[0].word[0].is_digit()
+}
+
+// Whether the text has "b." or "born" and no year, as "born at Ely" has.
+pub fn awaits_birth_year(text: Str) -> Bool {
+  word = tokens_of(cut_at_date_word(text).1).first() else return false
+  event_of(word.word) == :birth and not mentions_year(text)
+}
+
 // Whether a text may be the rest of a date that was begun in the piece before it. A bare date may
 // also follow a place, as in "d. at Ely", unless it would be a birth anyway.
 pub fn runs_on(before: Str, text: Str) -> Bool {

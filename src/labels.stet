@@ -17,8 +17,9 @@ pub data Label {
   name_parts: List<(Int, Text)> = [],  // each row's piece, with its words that are in the name
   dates: List<WrittenDate> = [],
   remarks: List<Text> = [],
-  last_words: Text = "",          // those of the last piece, with any date that it went on from
-  marks: List<(Text, Int)> = [],  // each letter, with its piece
+  remark_pieces: Set<Int> = Set(),  // the pieces that have a remark and nothing else
+  last_words: Text = "",            // those of the last piece, with any date that it went on from
+  marks: List<(Text, Int)> = [],    // each letter, with its piece
   // These only matter if the label turns out to be a person.
   doubts: List<Finding> = [],
 }
@@ -49,6 +50,7 @@ pub fn Label.is_covered_by(self, grid: Grid, id: Int) -> Bool {
 fn Label.rejoin(edit self, words: Str) -> Text {
   claim @pieces == old @pieces
 
+  last = @pieces.last() else return words
   before = replace(edit @last_words, "")
   is_open_life = before.ends_with("-") and dates.parse(before) is some([_])
   if is_open_life and dates.is_bare(words) { return "-{words}" }
@@ -61,7 +63,7 @@ fn Label.rejoin(edit self, words: Str) -> Text {
   if not dates.runs_on(begun, words) { return words }
   if is_remark_open {
     _ = @remarks.pop()
-    if not kept.is_empty() { @remarks.push(kept) }
+    if kept.is_empty() { _ = @remark_pieces.swap_remove(last) } else { @remarks.push(kept) }
   } else if @name_parts.pop() is some((piece, _)) {
     if not kept.is_empty() { @name_parts.push((piece, kept)) }
     @name = @name_parts.map(part => part.1).join(" ")
@@ -70,13 +72,30 @@ fn Label.rejoin(edit self, words: Str) -> Text {
   "{begun} {words}"
 }
 
-fn Label.add_row(edit self, piece: Int, words: Str, place: Place) {
+fn Label.add_remark(edit self, piece: Int, text: Str) {
+  @remarks.push(text)
+  _ = @remark_pieces.add(piece)
+}
+
+// `above` has the pieces that the words are under.
+fn Label.add_row(edit self, piece: Int, words: Str, place: Place, above: [Int]) {
   claim @pieces == old @pieces + [piece]
 
-  @pieces.push(piece)
-  if words.is_empty() { return }
+  if words.is_empty() { return @pieces.push(piece) }
+  is_under_remark =
+    above.any(upper => @remark_pieces.has(upper)) and not dates.awaits_birth_year(@last_words)
   text = @rejoin(words)
+  @pieces.push(piece)
   @last_words = text
+
+  // Under "emigrated", a bare date is when that happened, even if its year is in the next row.
+  if is_under_remark and text == words and (dates.is_bare(text) or dates.is_day_and_month(text)) {
+    @add_remark(piece, text)
+    @last_words = ""
+    if dates.is_bare(text) { @doubt_dates(text, place) }
+    return
+  }
+
   is_unknown_name = @name_parts.is_empty() and text == "?"
   is_month_name = @pieces.size == 1 and dates.is_month_then_life(text)
   if not is_unknown_name and not is_month_name and dates.split_before_place(text) is some(split) {
@@ -93,7 +112,7 @@ fn Label.add_row(edit self, piece: Int, words: Str, place: Place) {
   could_continue_name = is_name_open and dates.is_capitalized(text)
   continues_name = could_continue_name and not dates.mentions_year(text)
   if is_unread {
-    @remarks.push(text)
+    @add_remark(piece, text)
     @doubt_dates(text, place)
   } else if (@name_parts.is_empty() or continues_name) and not dates.is_marriage(text) {
     var split = dates.split_after_name(text)
@@ -103,7 +122,7 @@ fn Label.add_row(edit self, piece: Int, words: Str, place: Place) {
     @add_dates(split, place)
     if dates.mentions_year(split.name) { @doubt_dates(text, place) }
   } else {
-    @remarks.push(text)
+    @add_remark(piece, text)
 
     // "Ashby 1798" may be a surname and a birth, but it looks just like "Emigrated 1850".
     ends_name = could_continue_name and not dates.split_after_name(text).dates.is_empty()
@@ -318,12 +337,13 @@ pub fn gather(
       continue
     }
 
+    above = stems.above(grid, piece.row, piece.start, piece.end)
     if uppers.size > 1 and not is_spouse and not could_be_name(grid, id) {
       if labels.share_dates(grid, stems, id) is some(parts) {
         for (label, text, place) in parts {
           invariant are_personal(labels.all, id + 1, stems.marriages_of_date, spouses)
 
-          labels.all[label].add_row(id, text, place)
+          labels.all[label].add_row(id, text, place, above)
         }
       } else {
         findings.push(unused(grid, id, typed, "more than one name"))
@@ -357,7 +377,7 @@ pub fn gather(
     marked = marks.split(typed)
     text = if is_spouse { marriages.split_numbers(marked.rest).name } else { marked.rest }
     labels.all[label].marks.append(marked.letters.map(letter => (letter, id)))
-    labels.all[label].add_row(id, text, grid.place(id))
+    labels.all[label].add_row(id, text, grid.place(id), above)
     labels.of_piece[id] = label
   }
 

@@ -73,7 +73,7 @@ test "spouses keep the dates and remarks that are below their marriage date" {
     == "Alfred 1790, Bo 1795; Alfred=Bo: <m. 1815>"
   expect reading(["Al      = Bo", "b. 1790 | b. 1795", "     m. 1815", "d. 1850   d. 1860"])
     == "Al 1790 1850, Bo 1795 1860; Al=Bo: <m. 1815>"
-  expect reading(["Al    = Bo", "   m. 1815", "smith | May 1795", "1790  Cy"])
+  expect reading(["Al    = Bo", "   m. 1815", "smith | May 1795", "*1790 |", "      Cy"])
     == "Al 1790 <smith>, Bo 1795, Cy; Al=Bo: <m. 1815> Cy"
   expect reading(["Al =       Bo", "m. 1815", "1790-1850", "   |", "   Cy"])
     == "Al 1790 1850, Bo, Cy; Al=Bo: <m. 1815> Cy"
@@ -312,7 +312,8 @@ test "a bare date that's a marriage date reads as it would with its word" (seed:
     ("(1815) at Ely", "m.1815 at Ely"),
   )
   found = reading(jumble(seed, bare))
-  if found.contains("<{bare}>") {
+  (_people, families) = found.cut(';')
+  if families?.contains("<{bare}>") == true {
     expect found.replace(bare, worded) == reading(jumble(seed, worded))
   }
 }
