@@ -1057,3 +1057,59 @@ test "a year under a remark isn't a birth" with scenarios {
       == CommandResult { exit_code: 1, stdout: opening + expected }
   })
 }
+
+test "a bar that just ends over a child is reported" with scenarios {
+  chart = """
+    John Webb = Ann Cole
+              |
+       +------+--------
+       |
+      Tom             Sam = Eve
+    """
+  expected = """
+    1. John Webb  (a:1:1)
+       Year of birth unknown
+       Year of death unknown
+       Married Ann Cole [2]
+         Child: Tom [3]
+
+    2. Ann Cole  (a:1:13)
+       Year of birth unknown
+       Year of death unknown
+       Married John Webb [1]
+         Child: Tom [3]
+
+    Family 1, generation 2
+
+    3. Tom  (a:5:3)
+       Child of John Webb [1] and Ann Cole [2]
+       Year of birth unknown
+       Year of death unknown
+
+    Family 2, generation 1
+
+    4. Sam  (a:5:19)
+       Year of birth unknown
+       Year of death unknown
+       Married Eve [5]
+
+    5. Eve  (a:5:25)
+       Year of birth unknown
+       Year of death unknown
+       Married Sam [4]
+
+    CONTRADICTIONS
+
+    None were found.
+
+    UNCLEAR PLACES
+
+    a:3:19: This line stops without reaching a name or another line.
+
+    """
+  with_tool(() => {
+    write_file("a", chart)
+    expect run_command("--this-year 2027 a")
+      == CommandResult { exit_code: 1, stdout: opening + expected }
+  })
+}
