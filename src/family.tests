@@ -363,3 +363,31 @@ test "cutting a line with a mark changes nothing, unless its two ends have one n
   (upper, lower) = ("{parent}\n1800\n|", "|\n{child}\n{each(1800, 1830)}".replace("\n\n", "\n"))
   expect families_in(["{upper}\n(A)", "(A)\n{lower}"]) == families_in(["{upper}\n{lower}"])
 }
+
+test "a bar's loose end is reported just if it's over a name, with at most one row between" {
+  bar = each("+--+--------", "|--|________", "┌──┴────────", "+--+------->")
+  (column, depth, is_mirrored) = (each(7..14), each(0..3), each(false, true))
+  var rows: List<Text> = ["Al = Bo", "   |", bar]
+  rows.grow_by(depth, "|")
+  rows.push("Cy".pad_end(column) + each("Sam", "Sam = Eve"))
+  if is_mirrored {
+    if bar.has('>') or not bar.bytes.is_ascii() { return }
+    rows = rows.map(row => row.pad_end(24).bytes.reversed().utf8_lossy())
+  }
+
+  tree = tree_of([rows.join("\n")])
+  expect tree.families[0].children.size == 1
+  places = tree.findings.filter(finding => finding.kind == :unclear).map(each => "{each.place}")
+  is_over_name = depth <= 1 and column <= 11 < column + 3
+  expect places.join(" ")
+    == if is_over_name { "1:3:{if is_mirrored { 13 } else { 12 }}" } else { "" }
+}
+
+test "a bar can end over a name that a line reaches, or at the foot of a sheet" {
+  expect families_in(["Al = Bo\n+--+--+--\nCy    Dinah"]) == "Al=Bo: Cy Dinah"
+  expect families_in(["Al = Bo\n+--+---\nCy    Sam (A)", "Di = Ed\n  (A)"])
+    == "Al=Bo: Cy; Di=Ed: Sam"
+  expect families_in(["   Al = Bo\n(A)---+---", "     Samuel = Eve\n\n(A)\n |\nCy"])
+    == "Al=Bo: Cy; Samuel=Eve:"
+  expect families_in(["──────\nAlfred = Bo"]) == "Alfred=Bo:"
+}
