@@ -1,8 +1,6 @@
 # Notes
 
 ## Open questions
-- **Should a bar that just ends over a name be reported?** With no `+` or `|` there, it isn't, since
-  bars pass over spouses all the time. So a child can be left without parents, with at most a note.
 - **Is a mark's caption part of its line?** It is, so `(A) see sheet 2` that runs on under another
   couple's sign is reported as shared. Only the mark's own columns could count.
 - **Should a year that's still to come be a contradiction?** `b. 2980` isn't one by itself. And should
@@ -99,6 +97,8 @@
   crossing. That's reported, and what's cut off hangs from nobody.
 - A `+` with nothing above or below it is reported, and so is a level line that ends within a space
   of the side of a name.
+- A bar's end isn't loose if it turns up or down there. A name that the middle of a bar passes over
+  isn't reported, and nor is one under a border that joins nobody.
 - No line hangs from text that's typed across it: a later row of someone's label, or a name that
   begins in lower case or is only punctuation. What's below hangs from nobody, and is reported.
 - Text in lower case under two names, or directly under a sign and no name, is listed in the notes,

@@ -40,6 +40,14 @@ pub fn settle(drawing: Drawing) -> List<Line> {
     }
   }
 
+  // A bar may end over a name, so long as some line reaches that name.
+  reached = Set.of(drawing.lines.flat_map(line => line.children))
+  for _, edit line in descents {
+    for (end, label) in copy line.overhangs {
+      if not reached.has(label) { line.loose_ends.push(end) }
+    }
+  }
+
   descents.values().filter(line => not line.pieces.is_empty())
 }
 

@@ -92,10 +92,10 @@ pub fn Grid.place(self, id: Int) -> Place {
   Place { file: @rows[piece.row].file, line: @rows[piece.row].line, column: piece.start + 1 }
 }
 
+pub fn Grid.page(self, id: Int) -> Int { @rows[@pieces[id].row].page }
+
 // A key that sorts pieces from left to right, a page at a time.
-pub fn Grid.across_pages(self, id: Int) -> (Int, Int) {
-  (@rows[@pieces[id].row].page, @pieces[id].start)
-}
+pub fn Grid.across_pages(self, id: Int) -> (Int, Int) { (@page(id), @pieces[id].start) }
 
 // The pieces of a row that cover any of the columns `start..end`.
 pub fn Grid.within(self, row: Int, start: Int, end: Int) -> List<Int> {

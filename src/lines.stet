@@ -4,6 +4,7 @@ import ./grid { Arm, Grid, Stroke }
 import ./labels { Labels }
 import ./marks
 import ./marriages { Marriage }
+import ./stems
 
 // What a line hangs from: the equals sign of a marriage, or the label of one parent.
 pub type Source = marriage(Int) | label(Int)
@@ -15,6 +16,8 @@ pub data Line {
   children: List<Int> = [],    // labels
   loose_ends: List<Int> = [],  // strokes
   sideways: List<Int> = [],    // the labels whose names it runs into from the side
+  // Each end of a bar that's over a name, with that label. It's loose unless a mark leads there.
+  overhangs: List<(Int, Int)> = [],
   // The marriages whose dates it runs directly under. It may just be passing below them.
   dates_over: List<Int> = [],
   // Whether a part that's missing might have led up to a couple.
@@ -30,6 +33,7 @@ pub fn Line.absorb(edit self, other: Line) {
   @children.extend(other.children)
   @loose_ends.extend(other.loose_ends)
   @sideways.extend(other.sideways)
+  @overhangs.extend(other.overhangs)
   @dates_over.extend(other.dates_over)
   @is_cut = @is_cut or other.is_cut
   @is_unfinished = @is_unfinished or other.is_unfinished
@@ -225,6 +229,24 @@ fn Contacts.points_up(self) -> Bool {
   @is_loose() or (@stroke != :upright and @stroke.up == :reaches)
 }
 
+// The name that a level line just ends over, with at most one blank row between, if no stroke comes
+// down on that name.
+fn Tracer.name_under_end(self, contacts: Contacts) -> Int? {
+  id = contacts.id
+  if not is_level(contacts.stroke) or contacts.sides.size == 2 { return none }
+  if contacts.goes_up() or contacts.goes_down() { return none }
+  turns_down = [-1, 1].any(right => {
+    @near(id, 1, right) is some(lower) and @underscores_over(lower).has(id)
+  })
+
+  piece = try (@near(id, 1, 0) else @near(id, 2, 0))
+  index = try @labels.of_piece.get(piece)
+  label = @labels.all[index]
+  is_name = piece == label.pieces[0] or label.name_parts.any(part => part.0 == piece)
+  is_missed = is_name and not turns_down and not stems.hangs(@grid, label.pieces[0])
+  if is_missed and @grid.page(piece) == @grid.page(id) { index } else { none }
+}
+
 // The strokes that this one stops just short of: a `+` that a level line would reach with one more
 // dash, or whatever a loose end would come down on. Each comes with the stroke itself.
 fn Tracer.gaps_at(self, contacts: Contacts) -> List<Int> {
@@ -367,6 +389,8 @@ pub fn trace_lines(grid: Grid, labels: Labels, marriages: [Marriage]) -> Drawing
     if is_broken or contacts.is_loose() {
       line.loose_ends.push(id)
       if is_broken or not contacts.goes_up() { line.is_cut = true }
+    } else if tracer.name_under_end(contacts) is some(label) {
+      line.overhangs.push((id, label))
     }
 
     by_gaps.extend(tracer.gaps_at(contacts))
