@@ -1113,3 +1113,59 @@ test "a bar that just ends over a child is reported" with scenarios {
       == CommandResult { exit_code: 1, stdout: opening + expected }
   })
 }
+
+test "a colon isn't followed, and is no part of a name" with scenarios {
+  chart = """
+    John = Ann
+         |
+      +--+---+
+      |      :
+     Tom    Sam = Eve
+    """
+  expected = """
+    1. John  (a:1:1)
+       Year of birth unknown
+       Year of death unknown
+       Married Ann [2]
+         Child: Tom [3]
+
+    2. Ann  (a:1:8)
+       Year of birth unknown
+       Year of death unknown
+       Married John [1]
+         Child: Tom [3]
+
+    Family 1, generation 2
+
+    3. Tom  (a:5:2)
+       Child of John [1] and Ann [2]
+       Year of birth unknown
+       Year of death unknown
+
+    Family 2, generation 1
+
+    4. Sam  (a:5:9)
+       Year of birth unknown
+       Year of death unknown
+       Married Eve [5]
+
+    5. Eve  (a:5:15)
+       Year of birth unknown
+       Year of death unknown
+       Married Sam [4]
+
+    CONTRADICTIONS
+
+    None were found.
+
+    UNCLEAR PLACES
+
+    a:4:10: ":" isn't a name, or a line that can be followed.
+
+    """
+  with_tool(() => {
+    write_file("a", chart)
+    expect run_command("--this-year 2027 a")
+      == CommandResult { exit_code: 1, stdout: opening + expected }
+  })
+}
