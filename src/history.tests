@@ -425,3 +425,21 @@ test "which letter a mark has changes nothing else in the history" (seed: u32) {
   expect history_of(renamed).replace("({letter})", "(A)").replace("[{letter}]", "[A]")
     == history_of(text)
 }
+
+// Types a stroke that isn't known in place of one that is, and returns whether it had room to stand
+// apart from any words.
+fn Typist.mistype_stroke(edit self) -> Bool {
+  at = @rub_out() else return false
+  has_room = [-2, -1, 1, 2].all(right => @byte_at(at.moved(0, right)) is ' ' | '|' | '+' | '-')
+  @sheets[at.sheet][at.row][at.column] = ":/\\v"[@rng.below(4)]
+  has_room
+}
+
+test "a stroke that isn't known is reported, and makes no name and no wrong parents" (seed: u32) {
+  var typist = if each(true, false) { random_family(seed) } else { tangle(seed) }
+  if not typist.mistype_stroke() { return }
+  tree = typist.read_back()
+  expect tree.people.all(person => person.name is "John" | "Mary" and person.remarks.is_empty())
+  expect tree.findings.any(finding => finding.kind == :unclear)
+  typist.check_no_wrong_parents()
+}

@@ -77,3 +77,48 @@ test "a spouse who is only dates is reported, unless a name, a mark or a line sa
   expect not reading([each("John", "Al\n|"), row]).contains("unclear")
   expect not reading(["(A) {typed} = Ann", "\u{c}John (A)"]).contains("unclear")
 }
+
+const unknown_strokes: List<Text> = [
+  ":", "/", "\\", "v", "║", "╬", "╨", "/ \\", "v v", "\\v/", "::",
+]
+
+test "a stroke that isn't known is reported once, wherever a line would have met it" {
+  top = each(
+    "",
+    "\n       |",
+    "\n       +",
+    "\n1790-",
+    "\n    m. 1815",
+    "\n       |\n     1815",
+    "\n       +---",
+  )
+  (stroke, row) = (each(unknown_strokes), top.count("\n") + 2)
+  found = reading(["Alfred = Bo{top}", "       {stroke}", "      Sam = Eve"])
+  [people, first, second, report] =
+    found.split_text("; ").list() else panic("{found} has four parts")
+  expect people.replace(" 1790", "") == "Alfred, Bo, Sam, Eve" and not first.contains("Sam")
+  expect second == "Sam=Eve:" and report == "unclear a:{row}:8"
+}
+
+test "so is one under any part of a bar, or at its end, and the other children are kept" {
+  (bar, stroke) =
+    (each("+--+----+", "+--+-----", "+--+--------", "+--+----", "┌──┴────┐"), each(unknown_strokes))
+  expect reading(["Al = Bo", bar, "|       {stroke}", "Cy      Sam = Eve"])
+    == "Al, Bo, Cy, Sam, Eve; Al=Bo: Cy; Sam=Eve:; unclear a:3:9"
+  expect reading(["Al = Bo", "+--+--- {stroke}", "Cy      Sam = Eve"])
+    == "Al, Bo, Cy, Sam, Eve; Al=Bo: Cy; Sam=Eve:; unclear a:2:9"
+}
+
+test "a run of strokes that aren't known is reported where the line meets it" {
+  expect reading(["Al = Bo", "   |", "   :", "   :", "  Sam = Eve"])
+    == "Al, Bo, Sam, Eve; Al=Bo:; Sam=Eve:; unclear a:3:4"
+}
+
+test "one that no line meets is only noted, and other text keeps such characters" {
+  stroke = each(unknown_strokes)
+  expect reading([stroke, "Sam = Eve"]) == "Sam, Eve; Sam=Eve:; note a:1:1"
+  expect reading(["Sam = {stroke}"]).starts_with("Sam; Sam:; unclear a:1:5")
+  name = each("V", "Viv", "vv", "Ann / Nan", "Otto v Bismarck")
+  expect reading(["Al ╦ Bo", "   |", "   {name}", "   1800"])
+    == "Al, Bo, {name} 1800; Al=Bo: {name}"
+}
