@@ -5,7 +5,6 @@
   couple's sign is reported as shared. Only the mark's own columns could count.
 - **Should a year that's still to come be a contradiction?** `b. 2980` isn't one by itself. And should
   `d. ?` stop "may be living"? It doesn't, and it isn't printed.
-- **Are `:`, `/`, `\`, `v` and `║` strokes?** They're text, so at the end of a line they're a name.
 
 ## Rules that must always hold
 1. A child belongs to the couple whose line actually reaches it, however close another name is. If
@@ -99,6 +98,11 @@
   of the side of a name.
 - A bar's end isn't loose if it turns up or down there. A name that the middle of a bar passes over
   isn't reported, and nor is one under a border that joins nobody.
+- A line meets an unknown stroke such as `:` if they touch, even at a corner, or if the couple's line
+  could go on there under their dates or their marriage date. What's below hangs from nobody, and a
+  `|` line there is reported as such. An unknown stroke that nothing meets is only in the notes.
+- An unknown stroke takes in any `+`, `-` or `_` that's read as punctuation beside it, as in `-:-`.
+  `╤` and `╦` are equals signs.
 - No line hangs from text that's typed across it: a later row of someone's label, or a name that
   begins in lower case or is only punctuation. What's below hangs from nobody, and is reported.
 - Text in lower case under two names, or directly under a sign and no name, is listed in the notes,

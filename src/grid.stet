@@ -51,7 +51,17 @@ table typed_stroke(char: Char) -> Stroke? {
   else                             => none
 }
 
-pub type Shape = words(Text) | equals | stroke(Stroke)
+fn is_unknown_char(char: Char) -> Bool { char is ':' | '/' | '\\' | 'v' | '║'..='╬' }
+
+// Whether text is no name, but is drawn with characters that can't be followed. A short piece of
+// line that touches them is taken for punctuation, so it's in the text too, as in "+:".
+fn is_unknown_stroke(text: Str) -> Bool {
+  text.chars.all(char => is_unknown_char(char) or char is ' ' | '+' | '-' | '_')
+    and text.chars.any(is_unknown_char)
+    and not text.contains("vv")
+}
+
+pub type Shape = words(Text) | equals | stroke(Stroke) | unknown_stroke(Text)
 
 // A piece covers the columns `start..end` of its row. A stroke covers one.
 pub data Piece { row: Int, start: Int, end: Int, shape: Shape }
@@ -123,6 +133,12 @@ pub fn Grid.below(self, id: Int) -> List<Int> {
   @within(@pieces[id].row + 1, @pieces[id].start, @pieces[id].end)
 }
 
+// The pieces that touch one, even at a corner, and the piece itself.
+pub fn Grid.around(self, id: Int) -> List<Int> {
+  piece = @pieces[id]
+  [-1, 0, 1].flat_map(down => @within(piece.row + down, piece.start - 1, piece.end + 1))
+}
+
 // The next piece in the same row, however far away. `step` is -1 for left, and 1 for right.
 pub fn Grid.beside(self, id: Int, step: Int) -> Int? {
   if @pieces.get(id + step)?.row == @pieces[id].row { id + step } else { none }
@@ -143,6 +159,8 @@ pub fn Grid.columns_of(self, id: Int, part: Str) -> (Int, Int) {
 pub fn Grid.stroke(self, id: Int) -> Stroke? {
   if @pieces[id].shape is :stroke(stroke) { stroke } else { none }
 }
+
+pub fn Grid.is_unknown_stroke(self, id: Int) -> Bool { @pieces[id].shape is :unknown_stroke(_) }
 
 // The same grid, with each of these pieces of words added to the words before it, after one space.
 pub fn Grid.joined(self, ids: Set<Int>) -> Grid {
@@ -312,7 +330,8 @@ fn pieces_of(rows: [TypedRow], index: Int) -> List<Piece> {
         }
 
         text = row.text[row.offsets[start]..row.offsets[end]]
-        pieces.push(Piece { row: index, start, end, shape: :words(text) })
+        shape: Shape = if is_unknown_stroke(text) { :unknown_stroke(text) } else { :words(text) }
+        pieces.push(Piece { row: index, start, end, shape })
       }
     }
 

@@ -7,6 +7,7 @@ fn shapes(text: Str) -> Text {
       :words(words) => "[{words}]"
       :equals => "="
       :stroke(_) => "#"
+      :unknown_stroke(drawn) => "<{drawn}>"
     })
     .join("")
 }
@@ -22,6 +23,7 @@ test shapes {
   "Mary ____ = ---"             => "[Mary ____]=[---]"
   "___\n | "                    => "####"
   ".--.\n|  |"                  => "######"
+  "/ \\  v  ╔═╗  Viv  Al / Bo"  => "</ \\><v><╔>=<╗>[Viv][Al / Bo]"
   "Al\u{1b}[2J"                 => "[Al\u{fffd}[2J]"
 }
 

@@ -443,3 +443,9 @@ test "a stroke that isn't known is reported, and makes no name and no wrong pare
   expect tree.findings.any(finding => finding.kind == :unclear)
   typist.check_no_wrong_parents()
 }
+
+test "nor does one that's under the corner of a crowded line" {
+  var typist = tangle(10005)
+  expect typist.mistype_stroke()
+  typist.check_no_wrong_parents()
+}

@@ -7,6 +7,7 @@ import ./kinship
 import ./marks { Stub }
 import ./marriages { Marriage }
 import ./stems { Stems }
+import ./unknown_strokes
 
 pub data WrittenDate { date: dates.Date, place: Place }
 
@@ -382,6 +383,7 @@ pub fn gather(
   }
 
   findings.append(labels.nameless_spouses(grid, spouses))
+  findings.append(unknown_strokes.check(grid, stems, signs))
   labels.stems = stems
   labels
 }

@@ -5,6 +5,7 @@ import ./labels { Labels }
 import ./marks
 import ./marriages { Marriage }
 import ./stems
+import ./unknown_strokes
 
 // What a line hangs from: the equals sign of a marriage, or the label of one parent.
 pub type Source = marriage(Int) | label(Int)
@@ -22,7 +23,7 @@ pub data Line {
   dates_over: List<Int> = [],
   // Whether a part that's missing might have led up to a couple.
   is_cut: Bool = false,
-  // Whether it has a stub that couldn't be followed.
+  // Whether it has a stub or an unknown stroke that couldn't be followed.
   is_unfinished: Bool = false,
 }
 
@@ -66,7 +67,8 @@ type Tracer {
   grid: read Grid,
   labels: read Labels,
   marriages: [Marriage],
-  marriage_at: Map<Int, Int>,  // by the piece of its sign
+  marriage_at: Map<Int, Int>,       // by the piece of its sign
+  unknown_at: Map<Int, List<Int>>,  // by stroke, the unknown strokes that it meets
 }
 
 // The piece that covers the cell so many rows down and columns right of a stroke.
@@ -173,6 +175,10 @@ fn Tracer.names_beside(self, id: Int) -> List<Int> {
   })
 }
 
+fn Tracer.has_unknown(self, id: Int, down: Int) -> Bool {
+  @unknown_at.has(id) and @near(id, down, 0) is some(piece) and @grid.is_unknown_stroke(piece)
+}
+
 // All that one stroke touches.
 type Contacts {
   id: Int,
@@ -182,8 +188,10 @@ type Contacts {
   sides: List<Int>,
   source: Source?,
   child: Int?,
-  leads_to_date: Bool,  // whether it's an upright over its couple's marriage date
-  date_over: Int?,      // a marriage
+  leads_to_date: Bool,     // whether it's an upright over its couple's marriage date
+  date_over: Int?,         // a marriage
+  is_under_unknown: Bool,  // whether an unknown stroke is directly above it
+  is_over_unknown: Bool,
 }
 
 fn Tracer.contacts(self, id: Int) -> Contacts? {
@@ -198,6 +206,8 @@ fn Tracer.contacts(self, id: Int) -> Contacts? {
     child: @child_of(id, stroke),
     leads_to_date: @labels.stems.marriage_of_upright.has(id),
     date_over: @date_over(id, stroke),
+    is_under_unknown: @has_unknown(id, -1),
+    is_over_unknown: @has_unknown(id, 1),
   }
 
   if contacts.source is none and contacts.date_over is some(marriage) and contacts.points_up() {
@@ -207,8 +217,12 @@ fn Tracer.contacts(self, id: Int) -> Contacts? {
   contacts
 }
 
-fn Contacts.goes_up(self) -> Bool { @up is not none or @source is not none }
-fn Contacts.goes_down(self) -> Bool { @down is not none or @child is not none or @leads_to_date }
+// An unknown stroke isn't followed, but it counts here, or it would make a junction of a crossing.
+fn Contacts.goes_up(self) -> Bool { @up is not none or @source is not none or @is_under_unknown }
+
+fn Contacts.goes_down(self) -> Bool {
+  @down is not none or @child is not none or @leads_to_date or @is_over_unknown
+}
 
 // Whether the upright and the level parts of this cell could belong to two lines. That's so where
 // they cross without a `+`, and where a dash runs directly under an equals sign.
@@ -234,7 +248,7 @@ fn Contacts.points_up(self) -> Bool {
 fn Tracer.name_under_end(self, contacts: Contacts) -> Int? {
   id = contacts.id
   if not is_level(contacts.stroke) or contacts.sides.size == 2 { return none }
-  if contacts.goes_up() or contacts.goes_down() { return none }
+  if contacts.goes_up() or contacts.goes_down() or @unknown_at.has(id) { return none }
   turns_down = [-1, 1].any(right => {
     @near(id, 1, right) is some(lower) and @underscores_over(lower).has(id)
   })
@@ -276,6 +290,7 @@ fn Tracer.pointing_at(self, id: Int, at: (Int, Int), direction: (Int, Int)) -> I
   var distance = 1
   loop {
     other = try @near(id, at.0 + down * distance, at.1 + right * distance)
+    if @grid.is_unknown_stroke(other) { return other }
     facing = arm_of(try @grid.stroke(other), -down, -right)
     if facing != :accepts {
       return if facing == :closed { none } else { other }
@@ -337,7 +352,15 @@ fn Drawing.line_for(edit self, root: Int, edit line_of_root: Map<Int, Int>) -> I
 pub fn trace_lines(grid: Grid, labels: Labels, marriages: [Marriage]) -> Drawing {
   var marriage_at = Map<Int, Int>()
   for index, marriage in marriages { marriage_at[marriage.sign] = index }
-  tracer = Tracer { grid, labels, marriages, marriage_at }
+  var unknown_at = Map<Int, List<Int>>()
+  for id in 0..grid.pieces.size {
+    if not grid.is_unknown_stroke(id) { continue }
+    for stroke in unknown_strokes.strokes_meeting(grid, id) {
+      unknown_at.get_or_insert(stroke, []).push(id)
+    }
+  }
+
+  tracer = Tracer { grid, labels, marriages, marriage_at, unknown_at }
 
   var nodes = graph.UnionFind.new(), strokes = List<Contacts>()
   for id in 0..grid.pieces.size {
@@ -400,6 +423,21 @@ pub fn trace_lines(grid: Grid, labels: Labels, marriages: [Marriage]) -> Drawing
   for id in by_gaps {
     drawing.lines[line_of_root[nodes.find(level_node(id))]].is_cut = true
   }
+
+  // A line stops at an unknown stroke, which has been reported, and might have gone on from there.
+  for id, met in unknown_at {
+    // A `+` directly under another line's bar may have lost its way up in a crowded crossing.
+    leads_up = met.any(unknown => grid.pieces[unknown].row <= grid.pieces[id].row)
+      or (tracer.link(id, -1, 0) is none
+        and grid.above(id).any(upper => grid.stroke(upper) is not none))
+    for node in [upright_node(id), level_node(id)] {
+      edit line = drawing.lines[line_of_root[nodes.find(node)]]
+      line.is_unfinished = true
+      if leads_up { line.is_cut = true }
+    }
+  }
+
+  for edit line in drawing.lines { line.loose_ends.retain(id => not unknown_at.has(id)) }
 
   // The `+` where a bar hangs may just happen to be over a name that the bar reaches anyway.
   for (line, child) in junctions { drawing.lines[line].children.push_unique(child) }

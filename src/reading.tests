@@ -79,7 +79,7 @@ test "a spouse who is only dates is reported, unless a name, a mark or a line sa
 }
 
 const unknown_strokes: List<Text> = [
-  ":", "/", "\\", "v", "║", "╬", "╨", "/ \\", "v v", "\\v/", "::",
+  ":", "/", "\\", "v", "║", "╬", "╨", "/ \\", "v v", "\\v/", "::", "+:", "-:-",
 ]
 
 test "a stroke that isn't known is reported once, wherever a line would have met it" {

@@ -17,6 +17,8 @@ pub type Stems {
   // The bare marriage dates that an upright ends at. Each is a child after all, if what's under it
   // turns out to be someone else's line.
   pub readonly tentative: List<Int> = [],
+  // The unknown strokes that a stem ends at, where its upright should be.
+  pub readonly unknown_strokes: Set<Int> = Set(),
   people: Set<Int>,              // pieces that stand for someone, even if they're just a date
   dated_rows: Set<Int> = Set(),  // where a stem reaches a marriage date
   crossed: Set<Int> = Set(),     // the marriage dates that another line comes down on
@@ -73,7 +75,7 @@ pub fn Stems.marriage_over_mark(self, grid: Grid, couples: [Marriage], id: Int) 
   if marks.is_beside_line(grid, id) { straight } else { straight else @sole_marriage(date) }
 }
 
-fn Stems.reaches(self, date: Int) -> Bool { @marriages_of_date.get(date) is some([_, ..]) }
+pub fn Stems.reaches(self, date: Int) -> Bool { @marriages_of_date.get(date) is some([_, ..]) }
 
 fn under_sign(grid: Grid, marriage: Marriage, row: Int) -> List<Int> {
   grid.within(row, grid.pieces[marriage.sign].start, grid.pieces[marriage.sign].end)
@@ -88,10 +90,11 @@ fn comes_down(grid: Grid, id: Int) -> Bool { grid.stroke(id)?.down is some(:reac
 // Whether a line comes down on a piece.
 pub fn hangs(grid: Grid, id: Int) -> Bool { grid.above(id).any(upper => comes_down(grid, upper)) }
 
-// Whether a stroke or a lone mark is directly under a piece.
+// Whether a stroke, known or not, or a lone mark is directly under a piece.
 fn Stems.has_line_under(self, grid: Grid, id: Int) -> Bool {
   grid.below(id).any(lower => {
     if grid.stroke(lower) is some(stroke) { return stroke.up != :closed }
+    if grid.is_unknown_stroke(lower) { return true }
     mark = marks.lone_mark(grid, lower) else return false
     not @people.has(lower) and grid.within(grid.pieces[id].row, mark.start, mark.end).has(id)
   })
@@ -200,6 +203,8 @@ pub fn Stems.descend(edit self, grid: Grid, labels: Labels, couples: [Marriage],
 
       if is_upright(grid, id) {
         stem.uprights.push(id)
+      } else if grid.is_unknown_stroke(id) {
+        _ = @unknown_strokes.add(id)
       } else if marriage.remark == id
           or bare.has(id)
           or dates.is_marriage(grid.words(id) else continue) {
