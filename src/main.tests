@@ -1169,3 +1169,34 @@ test "a colon isn't followed, and is no part of a name" with scenarios {
       == CommandResult { exit_code: 1, stdout: opening + expected }
   })
 }
+
+test "someone who died in an unknown year isn't said to be living" with scenarios {
+  chart = """
+    Tom Webb   =   Ann Cole
+    b. 1950        1952-
+    d. ?
+    """
+  expected = """
+    1. Tom Webb  (a:1:1)
+       Born 1950
+       Died 1952 or later (inferred)
+         Not before 1952: the year of the birth of Ann Cole [2], written 1952 at a:2:16
+       Remark: d. ?
+       Married Ann Cole [2]
+
+    2. Ann Cole  (a:1:16)
+       Born 1952
+       May be living, or died 1952 or later (inferred)
+         Not before 1952: the year of the birth of Ann Cole [2], written 1952 at a:2:16
+       Married Tom Webb [1]
+
+    CONTRADICTIONS
+
+    None were found.
+
+    """
+  with_tool(() => {
+    write_file("a", chart)
+    expect run_command("--this-year 2027 a") == CommandResult { stdout: opening + expected }
+  })
+}
