@@ -449,3 +449,80 @@ test "nor does one that's under the corner of a crowded line" {
   expect typist.mistype_stroke()
   typist.check_no_wrong_parents()
 }
+
+// The lines of the first person's entry, without the places that move with the text.
+fn first_entry(chart: Str) -> List<Text> {
+  history_of(chart)
+    .split_text("\n\n")
+    .list()[3]
+    .lines()
+    .map(line => { line.cut_text("  (a:").0.cut_text(" at a:").0.text() })
+}
+
+// Each # is a death with no year.
+const death_places: List<Text> = [
+  "Thomas Webb\nb. 1950\n#",
+  "Thomas Webb\n#\nb. 1950",
+  "Thomas Webb\nb. 1950 #",
+  "Thomas Webb\nb. 1950, #",
+  "Thomas Webb\n(b. 1950; #)",
+  "Thomas Webb\nb. 1950  #",
+  "Thomas Webb\n#, b. 1950",
+  "Thomas Webb #\nb. 1950",
+  "Thomas Webb  #\nb. 1950",
+  "Thomas Webb b. 1950 #",
+  "Thomas Webb  b. 1950  #",
+]
+
+test "a death with no year is kept as a remark, and only changes the words for the death" {
+  death = each(
+    "d. ?",
+    "d.?",
+    "d. young",
+    "d.",
+    "died",
+    "died ?",
+    "Died young",
+    "DIED",
+    "d. at sea",
+    "d. 3 May",
+    "d.s.p.",
+    "† ?",
+  )
+  plain = first_entry("Thomas Webb\nb. 1950")
+  expect plain.has("   May be living, or died 1950 or later (inferred)")
+  expected =
+    plain.map(line => line.replace("May be living, or died", "Died")) + ["   Remark: {death}"]
+  for layout in death_places {
+    chart = layout.replace("#", death) + "\n\u{c}"
+    lines = first_entry(chart.replace("Thomas Webb", "Thomas Webb (A)") + "Thomas Webb (A)")
+    expect lines == expected
+  }
+}
+
+test "so is one in capitals, in a longer remark, parted from its word, or beside a mark" {
+  chart = each(
+    "TOM\nB. 1950\nD. ?",
+    "TOM\nB. 1950 D. ?",
+    "TOM (D. ?)\nB. 1950",
+    "Tom\nb. 1950\nfarmer, died young",
+    "Tom\nb. 1950\nd. young, bur. 1990",
+    "Tom\nb. 1950\nd.  ?",
+    "Tom (A)\nb. 1950\n\nTom (A)\n(d. young)",
+  )
+  expect first_entry(chart).has("   Died 1950 or later (inferred)")
+}
+
+test "nobody else is said to have died" {
+  chart = each(
+    "Tom\n1950-",
+    "Tom\n1950-?",
+    "Tom\nb. 1950\nstudied law",
+    "Tom\nb. 1950\npaid 6d. a week",
+    "Tom\nb. 1950\nsee D. Webb",
+    "Tom D. ?\nb. 1950",
+    "Tom d'Arcy\nb. 1950",
+    "D. van Dyke\nb. 1950",
+  )
+  expect first_entry(chart).has("   May be living, or died 1950 or later (inferred)")
+}

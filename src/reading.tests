@@ -31,6 +31,9 @@ const spaced_dates: List<Text> = [
   "_b._1790_died_1850",
   " d._1850",
   "_18O2-1850",
+  "_d._?",
+  "_b. 1790_died_young",
+  " d._young",
 ]
 
 // Leaves out the places of the findings, which move with the text.
@@ -70,7 +73,7 @@ test "only dates go with the name before them, and only from two spaces away" {
 }
 
 test "a spouse who is only dates is reported, unless a name, a mark or a line says who it is" {
-  typed = each("1790", "1790-1850", "(b. 1790)", "d. 1850 in Leeds", "?-?")
+  typed = each("1790", "1790-1850", "(b. 1790)", "d. 1850 in Leeds", "?-?", "d. ?", "d. young")
   row = each("{typed} = Ann", "{typed} (1) = Ann", "{typed}      = Ann\nd. 1860")
   expect reading([row]).ends_with("?=Ann:; unclear a:1:1")
   expect reading(["Ann = {typed} = Sue"]).ends_with("?=Sue:; unclear a:1:7")
@@ -121,4 +124,18 @@ test "one that no line meets is only noted, and other text keeps such characters
   name = each("V", "Viv", "vv", "Ann / Nan", "Otto v Bismarck")
   expect reading(["Al ╦ Bo", "   |", "   {name}", "   1800"])
     == "Al, Bo, {name} 1800; Al=Bo: {name}"
+}
+
+test "a death with no year isn't parted from its birth, or left behind by a marriage date" {
+  expect reading(["Alfred = Bo", "b. 1950 d. ?"]) == "Alfred, Bo; Alfred=Bo:; unclear a:2:1"
+  death = each("d. ?", "Died young")
+  expect reading(["Alfred Webb = Bo", "         m. 1975", death])
+    == "Alfred Webb <{death}>, Bo; Alfred Webb=Bo: <m. 1975>"
+}
+
+test "a death with no year can be a child, but no line hangs from one that's typed across it" {
+  upper = "Al = Bo\n   |\n d. young"
+  expect reading([upper]) == "Al, Bo, ? <d. young>; Al=Bo: ?"
+  expect reading([upper, "   |", "   Cy"])
+    .starts_with("Al, Bo, ? <d. young>, Cy; Al=Bo: ?; unclear")
 }
