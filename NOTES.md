@@ -1,10 +1,7 @@
 # Notes
 
 ## Open questions
-- **Is a mark's caption part of its line?** It is, so `(A) see sheet 2` that runs on under another
-  couple's sign is reported as shared. Only the mark's own columns could count.
-- **Should a year that's still to come be a contradiction?** `b. 2980` isn't one by itself. And should
-  `d. ?` stop "may be living"? It doesn't, and it isn't printed.
+None.
 
 ## Rules that must always hold
 1. A child belongs to the couple whose line actually reaches it, however close another name is. If
@@ -84,7 +81,13 @@
   from nothing else.
 - A rough date such as `c. 1800` helps to narrow other years, but isn't narrowed itself.
 - Spouses were alive at the same time. No age at marriage is supposed.
-- A latest year that isn't past yet isn't printed, and with no latest death a person "may be living".
+- A latest year that isn't past yet isn't printed, and with no latest death a person "may be living",
+  unless a death with no year was typed for them.
+- Such a death can be after a name, among dates or anywhere in a remark, so `wife died young` and
+  `d. of John` count. So do `† ?`, and `D. ?` unless it directly follows a name. `D. YOUNG` doesn't.
+  With nothing to infer from, the history still says "Year of death unknown".
+- A year that's still to come, as in `b. 2980`, isn't a contradiction by itself.
+- A mark's caption is part of its line, so one that runs on under another sign is reported as shared.
 - Relationships that no dates could satisfy, such as being one's own ancestor, are a contradiction.
   They stay in the history, but nothing is inferred through them.
 - Dates that are set aside can leave their neighbors clashing with each other, which is listed too.

@@ -397,6 +397,62 @@ pub fn mentions_event(text: Str) -> Bool {
     .any(after => has_date_first(text, after))
 }
 
+// Whether a token says that someone died. Without its full stop a letter needs more to go on, and
+// so does a capital, which after a name is an initial.
+fn says_died(text: Str, token: Token) -> Bool {
+  (before, after) = (text[..token.start], text[token.end..])
+  if event_of(token.word) != :death { return false }
+  if before.bytes.last() is not (none | some(' ' | '(' | '[' | ',' | ';' | '-')) { return false }
+  if token.word == "died" or text[token.start..].starts_with("d.") { return true }
+  next = after.trim_prefix(".").trim_start().cut(' ').0
+  is_apart = after.starts_with(".") or after.starts_with(" ")
+  is_initial = text[token.start] == 'D'
+    and before.bytes.last() is not (none | some('(' | '['))
+    and not mentions_year(before)
+  not is_initial and (next.starts_with("?") or (is_apart and is_prose(next) and token.word != "+"))
+}
+
+// `words` are a death with no year, and `rest` is the text without them.
+pub data UndatedDeath { words: Text, rest: Text }
+
+// Finds "d. ?" in "Tom b. 1950, d. ?", or "died young" in "died young, bur. 1960".
+pub fn find_undated_death(text: Str) -> UndatedDeath? {
+  tokens = tokens_of(text)
+  at = try tokens.find_where(token => says_died(text, token))
+  start = tokens[at].start
+  var end = text.size
+  if mentions_year(text[start..]) {
+    next = try tokens[at + 1..].first_where(token => {
+      (event_of(token.word) == :birth or other_events.has(token.word))
+        and (is_date_word(text[token.start..token.end]) or text[..token.start].ends_with("? "))
+    })
+
+    end = next.start
+    if mentions_year(text[start..end]) { return none }
+  }
+
+  rest = "{trim_joiners(text[..start])} {text[end..]}".trim().text()
+  if rest.is_empty() { return UndatedDeath { words: text, rest } }
+  var words = trim_joiners(text[start..end])
+  if not words.bytes.any(byte => byte is '(' | '[') { words = words.trim_chars(closers) }
+  UndatedDeath { words, rest }
+}
+
+// Drops the punctuation that leads on to more words.
+fn trim_joiners(text: Str) -> Str {
+  last =
+    text.bytes.find_last_where(byte => byte is not ' ' | ',' | ';' | '-' | '(' | '[') else return ""
+  text[..last + 1]
+}
+
+const closers = ascii_set(")]")
+
+// Whether the text is a death with no year, and perhaps other dates, with no name.
+pub fn is_undated_death(text: Str) -> Bool {
+  death = find_undated_death(text) else return false
+  death.rest.is_empty() or split_before_place(death.rest) is not none
+}
+
 // Whether the text is a marriage date, such as "m. 1825" or "(married 3 May 1825 at Leeds)". With a
 // second year it may hold someone's birth or death, so it isn't one.
 pub fn is_marriage(text: Str) -> Bool {

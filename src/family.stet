@@ -20,6 +20,11 @@ pub data Person {
   families: List<Int> = [],  // those that this person is a parent in
 }
 
+// Whether a death with no year was typed for someone, as in "d. ?" or "died young".
+pub fn Person.has_undated_death(self) -> Bool {
+  @remarks.any(remark => dates.find_undated_death(remark) is not none)
+}
+
 // A married couple, or a parent whose partner isn't on the charts.
 pub data Family {
   parents: List<Int>,

@@ -58,7 +58,8 @@ fn Writer.write_inferred(edit self, id: Int, event: Event) {
     (some(from), some(to)) => if from == to { "in {from}" } else { "between {from} and {to}" }
   }
 
-  may_be_living = event == :death and latest is none
+  person = @tree.people[timeline.person_of(id)]
+  may_be_living = event == :death and latest is none and not person.has_undated_death()
   @line(3, "{if may_be_living { "May be living, or died" } else { event.verb }} {range} (inferred)")
   if earliest is some(bound) { @write_source("Not before", bound) }
   if latest is some(bound) { @write_source("Not after", bound) }

@@ -83,14 +83,44 @@ fn Label.add_row(edit self, piece: Int, words: Str, place: Place, above: [Int]) 
   claim @pieces == old @pieces + [piece]
 
   if words.is_empty() { return @pieces.push(piece) }
-  is_under_remark =
+  has_remark_above =
     above.any(upper => @remark_pieces.has(upper)) and not dates.awaits_birth_year(@last_words)
   text = @rejoin(words)
+  is_under_remark = has_remark_above and text == words
   @pieces.push(piece)
+  death = dates.find_undated_death(text) else return @add_words(piece, text, place, is_under_remark)
+  if death.rest.is_empty() {
+    @add_remark(piece, text)
+  } else if @name_parts.is_empty()
+      or @is_continued_by(death.rest)
+      or dates.split_before_place(death.rest) is not none {
+    @add_words(piece, death.rest, place, is_under_remark)
+    @remarks.push(death.words)
+  } else {
+    return @add_words(piece, text, place, is_under_remark)  // It's part of a longer remark.
+  }
+
+  // The year may yet come in the next piece, unless it's said to be unknown.
+  @last_words = if death.words.has('?') { "" } else { death.words }
+}
+
+fn Label.could_be_continued_by(self, text: Str) -> Bool {
+  @dates.is_empty() and @remarks.is_empty() and dates.is_capitalized(text)
+}
+
+// Whether a text is the next row of the name.
+fn Label.is_continued_by(self, text: Str) -> Bool {
+  @could_be_continued_by(text) and not dates.mentions_year(text)
+}
+
+// Reads words as dates, as a row of the name or as a remark.
+fn Label.add_words(edit self, piece: Int, text: Str, place: Place, is_under_remark: Bool) {
+  claim @pieces == old @pieces
+
   @last_words = text
 
   // Under "emigrated", a bare date is when that happened, even if its year is in the next row.
-  if is_under_remark and text == words and (dates.is_bare(text) or dates.is_day_and_month(text)) {
+  if is_under_remark and (dates.is_bare(text) or dates.is_day_and_month(text)) {
     @add_remark(piece, text)
     @last_words = ""
     if dates.is_bare(text) { @doubt_dates(text, place) }
@@ -109,13 +139,11 @@ fn Label.add_row(edit self, piece: Int, words: Str, place: Place, above: [Int]) 
   }
 
   is_unread = dates.looks_like_dates(text)
-  is_name_open = @dates.is_empty() and @remarks.is_empty()
-  could_continue_name = is_name_open and dates.is_capitalized(text)
-  continues_name = could_continue_name and not dates.mentions_year(text)
+  could_continue_name = @could_be_continued_by(text)
   if is_unread {
     @add_remark(piece, text)
     @doubt_dates(text, place)
-  } else if (@name_parts.is_empty() or continues_name) and not dates.is_marriage(text) {
+  } else if (@name_parts.is_empty() or @is_continued_by(text)) and not dates.is_marriage(text) {
     var split = dates.split_after_name(text)
     if dates.has_doubtful_initial(text, split) { split = dates.Split { name: text } }
     @name = "{@name} {split.name}".trim()
@@ -184,7 +212,7 @@ fn Labels.above(self, grid: Grid, stems: Stems, id: Int, spouses: Set<Int>) -> L
   if past_dates != uppers
       and not spouses.has(id)
       and grid.words(id) is some(text)
-      and (is_dates(text) or starts_in_lower_case(text)) {
+      and (is_dates(text) or starts_in_lower_case(text) or dates.is_undated_death(text)) {
     uppers = past_dates
   }
 
@@ -206,7 +234,8 @@ fn Labels.above(self, grid: Grid, stems: Stems, id: Int, spouses: Set<Int>) -> L
 fn could_be_one_life(left: Str, right: Str) -> Bool {
   before = dates.parse(left) else return false
   before.last()?.event == :birth
-    and dates.parse("{left} {right}")?.get(before.size)?.event == :death
+    and (dates.parse("{left} {right}")?.get(before.size)?.event == :death
+      or dates.find_undated_death(right)?.rest == "")
 }
 
 // Neighbors' dates can run together, as in "b. 1802 b. 1805". Returns each part with its label and
@@ -266,7 +295,8 @@ fn Labels.nameless_spouses(self, grid: Grid, spouses: Set<Int>) -> List<Finding>
     label = @all[@of_piece[spouse]]
     if label.name_piece() is not none or not label.marks.is_empty() { return none }
     if stems.hangs(grid, label.pieces[0]) { return none }
-    _ = try dates.split_before_place(marriages.split_numbers(try grid.words(spouse)).name)
+    text = marriages.split_numbers(try grid.words(spouse)).name
+    if dates.split_before_place(text) is none and not dates.is_undated_death(text) { return none }
     message = "These dates have no name, so they were read as an unknown spouse."
     Finding { kind: :unclear, place: grid.place(label.pieces[0]), message }
   })

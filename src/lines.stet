@@ -143,9 +143,9 @@ fn Tracer.is_typed_across(self, label: Int, id: Int) -> Bool {
   var up = -1
   while @near(id, up - 1, 0) is some(piece) and @labels.of_piece.get(piece) == label { up -= 1 }
   upper = @near(id, up - 1, 0) else return false
-  @grid.stroke(upper)?.down == :reaches
-    and (@near(id, up, 0) != @labels.all[label].pieces[0]
-      or labels.is_remark(@labels.all[label].name))
+  (name, top) = (@labels.all[label].name[..], @labels.all[label].pieces[0])
+  words = if name.is_empty() { @grid.words(top) else "" } else { name }
+  @grid.stroke(upper)?.down == :reaches and (@near(id, up, 0) != top or labels.is_remark(words))
 }
 
 // A line reaches a child by coming down on the top of the child's label.

@@ -25,22 +25,22 @@ fn begins_with_name(text: Str) -> Bool {
 
 // "June (1802-1870)" and "? 1802" look like dates, but they begin with a name.
 fn is_only_dates(text: Str) -> Bool {
-  labels.is_dates(text) and not dates.is_month_then_life(text) and not is_unknown_name_first(text)
+  (labels.is_dates(text) or dates.is_undated_death(text))
+    and not dates.is_month_then_life(text)
+    and not is_unknown_name_first(text)
 }
 
 // The pieces of dates that follow a name, two spaces apart, as far as the first that `is_taken`.
 fn dates_after(grid: Grid, name: Int, is_taken: fn(Int) -> Bool) -> List<Int> {
-  var count = 0, id = name, begun = ""
-  while words_after(grid, id) is some(words) and not is_taken(id + 1) {
+  var count = 0, id = name, begun = dates.cut_at_date_word(grid.words(name) else "").1
+  while words_after(grid, id) is some(typed) and not is_taken(id + 1) {
     id += 1
-    text = begun + marriages.split_numbers(words).name
-    if is_only_dates(text) {
-      (count, begun) = (id - name, "")
-    } else if dates.lacks_year(text) {
-      begun = "{text} "
-    } else {
-      break
-    }
+    words = marriages.split_numbers(typed).name
+    goes_on = dates.lacks_year(begun) and (words == "?" or not begins_with_name(words))
+    text = if goes_on { "{begun} {words}" } else { words }
+    if is_only_dates(text) { count = id - name } else if not dates.lacks_year(text) { break }
+
+    begun = text
   }
 
   List.filled_by(count, at => name + 1 + at)
