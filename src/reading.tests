@@ -32,6 +32,9 @@ const spaced_dates: List<Text> = [
   " d._1850",
   "_18O2-1850",
   "_d._?",
+  "_bapt. 1790",
+  "_b. 1790_bur._1850",
+  " Buried_1850",
   "_b. 1790_died_young",
   " d._young",
 ]
