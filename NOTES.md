@@ -46,7 +46,7 @@ None.
   after a later row of a name, as in `Ashby 1798`, which looks just like `Emigrated 1850`.
 - Dates two spaces after a name are cited at the name's place, as they are with one space. That goes
   for any row of a name, so `Ashby  1798` as a second row is reported too. A heading isn't another
-  name for them to be under. `bur. 1870`, `June (1802-70)` and `? 1802` aren't joined to a name.
+  name for them to be under. `bur. 1870` counts as dates, but `June (1802-70)` and `? 1802` don't.
 - Dates that run together under two names are shared out, unless that would part a birth from the
   death after it. Then they're reported and not used.
 - A capital letter in brackets is always a mark, so `(B)`, `(C)`, `(D)` and `(M)` never stand for

@@ -397,6 +397,12 @@ pub fn mentions_event(text: Str) -> Bool {
     .any(after => has_date_first(text, after))
 }
 
+// Whether the text dates something other than a birth, a marriage or a death, as "bur. 1870" does.
+pub fn is_other_event(text: Str) -> Bool {
+  first = tokens_of(text).first() else return false
+  other_events.has(first.word) and first.word is not "m" | "married" and mentions_year(text)
+}
+
 // Whether a token says that someone died. Without its full stop a letter needs more to go on, and
 // so does a capital, which after a name is an initial.
 fn says_died(text: Str, token: Token) -> Bool {
