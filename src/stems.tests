@@ -386,3 +386,9 @@ test "a year under a remark can be a marriage date, and is the remark's past one
   expect reading(["Alfred = Bo", "left", "    m. 1815", "1850"])
     == "Alfred <left> <1850>, Bo; Alfred=Bo: <m. 1815>; unclear a:4:1"
 }
+
+test "on the couple's upright, a place that runs on under a spouse's name doesn't make a birth" {
+  date = " ".repeat(each(1..=10)) + each("3 May 1815 at Leeds", "(May 1815) at St Mary's, Leeds")
+  expect reading(["John Webb = Ann Cole", "          |", date, "          |", "         Tom"])
+    == "John Webb, Ann Cole, Tom; John Webb=Ann Cole: <{date.trim()}> Tom"
+}
