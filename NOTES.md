@@ -64,7 +64,8 @@ None.
 - The columns of a name, which a bare date may cover, take in all its rows, and leave out its number,
   mark and dates.
 - The place after a bare marriage date has `in`, `at` or a capitalized word in it, and no mark, second
-  year or word such as `d.`. Its columns count as the date's, for covering a sign or a spouse's name.
+  year or word such as `d.`. Its columns count as the date's, for covering a sign or a spouse's name,
+  except that under an upright only the date's own columns can cover a name.
 - A bare date isn't a marriage date if it's a spouse at another sign, as in `1816 = Ann`, or if the
   text directly above it, or before it in its row however far away, ends in a word such as `b.`, with
   at most a day and a month after that.

@@ -308,18 +308,22 @@ pub fn split_before_place(text: Str) -> Split? {
 // Whether the text is a single date that doesn't say what happened, such as "1815" or "(c. 1815)".
 pub fn is_bare(text: Str) -> Bool { read_date(text, tokens_of(text), :birth) is some([_]) }
 
-// Whether the text is a bare date, perhaps with a place after it, as in "3 May 1815 at Leeds".
-pub fn is_bare_with_any_place(text: Str) -> Bool {
-  if is_bare(text) { return true }
+// The bare date that a text is, leaving out any place after it, as in "3 May 1815 at Leeds".
+pub fn bare_before_place(text: Str) -> Str? {
+  if is_bare(text) { return text }
   tokens = tokens_of(text)
-  at = tokens.find_last_where(token => number_of(token, 4) is not none) else return false
+  at = try tokens.find_last_where(token => number_of(token, 4) is not none)
   rest = text[tokens[at].end..]
 
   // In "1802- Leeds" and "1802 - 70 Leeds" the dash is part of a life.
   is_life = tokens.get(at + 1) is some(dash)
     and dash.word == "-"
     and (dash.start == tokens[at].end or tokens.get(at + 2)?.word[0] is some('?' | '0'..='9'))
-  read_date(text, tokens[..at + 1], :birth) is not none and not is_life and is_place(rest)
+  if read_date(text, tokens[..at + 1], :birth) is none or is_life or not is_place(rest) {
+    return none
+  }
+
+  text[..tokens[at].end + rest.find_or_end(' ')]
 }
 
 // Whether words could say where something happened, and don't say what it was or whose.

@@ -35,15 +35,15 @@ pub data Labels {
 
 pub fn Label.name_piece(self) -> Int? { (try @name_parts.first()).0 }
 
-// Whether a piece covers every column of the name, or of whatever is typed in place of one.
-pub fn Label.is_covered_by(self, grid: Grid, id: Int) -> Bool {
+// Whether `start..end` has every column of the name, or of whatever is typed in place of one.
+pub fn Label.is_within(self, grid: Grid, start: Int, end: Int) -> Bool {
   columns = if @name_parts.is_empty() {
     @pieces.first_items(1).map(piece => (grid.pieces[piece].start, grid.pieces[piece].end))
   } else {
     @name_parts.map(((piece, words)) => grid.columns_of(piece, words))
   }
 
-  columns.all(((start, end)) => grid.pieces[id].start <= start and end <= grid.pieces[id].end)
+  columns.all(((first, last)) => start <= first and last <= end)
 }
 
 // Returns a piece's words, after any that the last piece ended with if they're one date, as "d."

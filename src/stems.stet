@@ -102,9 +102,12 @@ fn Stems.has_line_under(self, grid: Grid, id: Int) -> Bool {
 
 // Whether a bare date that a stem reaches is about one person, and isn't the couple's.
 fn Stems.is_personal(self, grid: Grid, labels: Labels, stem: Stem, sign: Int, date: Int) -> Bool {
-  piece = grid.pieces[date]
-  covers_name = grid.within(grid.pieces[sign].row, piece.start, piece.end).any(name => {
-    labels.of_piece.get(name) is some(label) and labels.all[label].is_covered_by(grid, date)
+  // Under an upright it's in no spouse's label, so it doesn't matter how far its place runs on.
+  typed = grid.words(date) else ""
+  covering = if hangs(grid, date) { dates.bare_before_place(typed) else typed } else { typed }
+  (start, end) = grid.columns_of(date, covering)
+  covers_name = grid.within(grid.pieces[sign].row, start, end).any(name => {
+    labels.of_piece.get(name) is some(label) and labels.all[label].is_within(grid, start, end)
   })
 
   is_second = stem.dates.any(upper => @marriages_of_date[upper].size == 1)
@@ -123,7 +126,7 @@ fn Stems.bare_dates(self, grid: Grid, labels: Labels, couples: [Marriage], row: 
   for stem in @open {
     marriage = couples[stem.marriage]
     for id in under_sign(grid, marriage, row) {
-      if not dates.is_bare_with_any_place(grid.words(id) else continue) { continue }
+      if dates.bare_before_place(grid.words(id) else continue) is none { continue }
       _ = bare.add(id)
       if @is_personal(grid, labels, stem, marriage.sign, id) { _ = personal.add(id) }
     }

@@ -388,7 +388,12 @@ test "a year under a remark can be a marriage date, and is the remark's past one
 }
 
 test "on the couple's upright, a place that runs on under a spouse's name doesn't make a birth" {
-  date = " ".repeat(each(1..=10)) + each("3 May 1815 at Leeds", "(May 1815) at St Mary's, Leeds")
-  expect reading(["John Webb = Ann Cole", "          |", date, "          |", "         Tom"])
-    == "John Webb, Ann Cole, Tom; John Webb=Ann Cole: <{date.trim()}> Tom"
+  (margin, date) = (each(1..=10), each("3 May 1815 at Leeds", "(May 1815) at St Mary's, Leeds"))
+  row = " ".repeat(margin) + date
+  found = reading(["John Webb = Ann Cole", "          |", row, "          |", "         Tom"])
+  if margin == 10 {
+    expect found.starts_with("John Webb, Ann Cole, ? 1815 ")  // The date itself covers her name.
+  } else {
+    expect found == "John Webb, Ann Cole, Tom; John Webb=Ann Cole: <{date}> Tom"
+  }
 }
