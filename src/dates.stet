@@ -444,7 +444,15 @@ pub fn find_undated_death(text: Str) -> UndatedDeath? {
   rest = "{trim_joiners(text[..start])} {text[end..]}".trim().text()
   if rest.is_empty() { return UndatedDeath { words: text, rest } }
   var words = trim_joiners(text[start..end])
-  if not words.bytes.any(byte => byte is '(' | '[') { words = words.trim_chars(closers) }
+  if not words.bytes.any(byte => byte is '(' | '[') {
+    is_bracketed = text.get(start - 1) is some('(' | '[') and words != words.trim_chars(closers)
+    words = if is_bracketed {
+      text[start - 1..start + words.size]
+    } else {
+      words.trim_chars(closers)
+    }
+  }
+
   UndatedDeath { words, rest }
 }
 

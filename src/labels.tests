@@ -51,6 +51,9 @@ test labels_in {
   "Alfred\n3rd May 1790"                => "Alfred birth 3rd May 1790"
   "John         Ann\n3 May 1790 = 1795" => "John birth 3 May 1790; Ann birth 1795"
   "Al b. 1802 in Leeds"                 => "Al birth 1802 <in Leeds>"
+  "Al (d. young)"                       => "Al <(d. young)>"
+  "Al (b. 1802, d. ?)"                  => "Al birth 1802 <d. ?>"
+  "Al (d. ?, b. 1802)"                  => "Al birth 1802 <d. ?>"
   "Chr. Webb\n1802"                     => "Chr. Webb birth 1802"
   "Al 18O2-1870"                        => "Al 18O2-1870; unclear a:1:1"
 }
