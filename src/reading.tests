@@ -142,3 +142,9 @@ test "a death with no year can be a child, but no line hangs from one that's typ
   expect reading([upper, "   |", "   Cy"])
     .starts_with("Al, Bo, ? <d. young>, Cy; Al=Bo: ?; unclear")
 }
+
+test "someone whom no line reaches is still a person if their only year is under a remark" {
+  expect reading(["Thomas", "emigrated", "1850"])
+    == "Thomas <emigrated> <1850>; unclear a:3:1; note a:1:1"
+  expect reading(["d. ?", "1850"]) == "; unclear a:1:1"
+}
