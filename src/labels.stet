@@ -35,6 +35,9 @@ pub data Labels {
 
 pub fn Label.name_piece(self) -> Int? { (try @name_parts.first()).0 }
 
+// Whether a bare date was kept as a remark, since it was under one.
+pub fn Label.has_unused_year(self) -> Bool { @remarks.any(dates.is_bare) }
+
 // Whether `start..end` has every column of the name, or of whatever is typed in place of one.
 pub fn Label.is_within(self, grid: Grid, start: Int, end: Int) -> Bool {
   columns = if @name_parts.is_empty() {
