@@ -427,6 +427,7 @@ pub data UndatedDeath { words: Text, rest: Text }
 
 // Finds "d. ?" in "Tom b. 1950, d. ?", or "died young" in "died young, bur. 1960".
 pub fn find_undated_death(text: Str) -> UndatedDeath? {
+  if not text.chars.any(char => char is 'd' | 'D' | '†' | '+') { return none }  // This is quicker.
   tokens = tokens_of(text)
   at = try tokens.find_where(token => says_died(text, token))
   start = tokens[at].start

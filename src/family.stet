@@ -672,8 +672,8 @@ fn Builder.check_people(edit self) {
   }
 }
 
-pub fn recover(scanned: Grid) -> Tree {
-  spec closed = spacing.close_up(scanned)
+pub fn recover(take scanned: Grid) -> Tree {
+  spec closed = spacing.close_up(old scanned)
   spec drawn = reading.read_charts(closed)
 
   // A child belongs to the one couple whose line reaches it. Otherwise it's nobody's, and the user

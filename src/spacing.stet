@@ -38,20 +38,23 @@ fn dates_after(grid: Grid, name: Int, is_taken: fn(Int) -> Bool) -> List<Int> {
     words = marriages.split_numbers(typed).name
     goes_on = dates.lacks_year(begun) and (words == "?" or not begins_with_name(words))
     text = if goes_on { "{begun} {words}" } else { words }
-    if is_only_dates(text) { count = id - name } else if not dates.lacks_year(text) { break }
+    is_open = dates.lacks_year(text)
+    if is_only_dates(text) { count = id - name } else if not is_open { break }
 
-    begun = text
+    // Only a date's first piece is carried on, which says what kind it is.
+    if not (goes_on and is_open) { begun = text }
   }
 
   List.filled_by(count, at => name + 1 + at)
 }
 
-fn could_have_dates(grid: Grid, id: Int) -> Bool {
-  if words_after(grid, id) is none { return false }
+// Whether a piece could be a name, and has something other than a mark two spaces after it.
+fn could_lead(grid: Grid, id: Int) -> Bool {
+  if marks.letter_at(words_after(grid, id) else return false) is not none { return false }
   text = marriages.split_numbers(grid.words(id) else return false).name
   (labels.could_be_name(grid, id) or is_unknown_name_first(text))
     and not dates.lacks_year(text)
-    and not dates_after(grid, id, _ => false).is_empty()
+    and not is_only_dates(text)
 }
 
 // A first reading of the charts, with every piece still apart.
@@ -81,7 +84,7 @@ fn Draft.dates_of(self, own: Int) -> List<Int> {
     text = @grid.words(piece) else ""
     is_in_name = piece == label.pieces[0] or label.name_parts.any(part => part.0 == piece)
     if not is_in_name and not begins_with_name(text) { break }
-    if could_have_dates(@grid, piece) {
+    if could_lead(@grid, piece) {
       found = dates_after(@grid, piece, id => @is_taken(id, own))
       if not found.is_empty() { return found }
     }
@@ -93,8 +96,12 @@ fn Draft.dates_of(self, own: Int) -> List<Int> {
 }
 
 // Only a reading shows what's a name or a marriage date, so one is drafted if any dates could move.
-pub fn close_up(grid: Grid) -> Grid {
-  if not (any id in 0..grid.pieces.size { could_have_dates(grid, id) }) { return grid }
+pub fn close_up(take grid: Grid) -> Grid {
+  could_move = any id in 0..grid.pieces.size {
+    could_lead(grid, id) and not dates_after(grid, id, _ => false).is_empty()
+  }
+
+  if not could_move { return grid }
   var unused = List<Finding>(), joined = Set<Int>()
   couples = marriages.find(grid, edit unused)
   draft = Draft {
@@ -103,6 +110,9 @@ pub fn close_up(grid: Grid) -> Grid {
     spouses: Set.of(couples.flat_map(couple => couple.partners.map(partner => partner.piece))),
   }
 
-  for label in 0..draft.labels.all.size { joined.extend(draft.dates_of(label)) }
+  for index, label in draft.labels.all {
+    if not joined.has(label.pieces[0]) { joined.extend(draft.dates_of(index)) }
+  }
+
   grid.joined(joined)
 }

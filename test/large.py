@@ -73,3 +73,13 @@ assert history.count("No dates could make") == 1
 
 history = run("long", ["Al = Bo\n   " + "+---" * 20000 + "\n   " + "Cy  " * 20000], 0, 20002)
 assert history.count("     Child: ") == 40000
+
+rows = ["Al  1790-1850 = Bo  b. 1795  d. ?", " " * 14 + "|", " " * 13 + "Cy  1816"]
+history = run("spaced-row", ["\n".join(row.ljust(36) * 10000 for row in rows)], 0, 30000)
+assert history.count("   Born 1790\n") == history.count("   Remark: d. ?\n") == 10000
+
+rows = ["Al = Bo", "   " + "+---------" * 15000, "   " + ":         " * 15000, "   " + "Cy = Di   " * 15000]
+history = run("colons", ["\n".join(rows)], 1, 30002)
+assert history.count("isn't a name, or a line") == 15000 and "Child of" not in history
+
+history = run("one-long-row", ["Al = Bo" + "  d.  young" * 10000], 0, 2)
