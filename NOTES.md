@@ -1,7 +1,16 @@
 # Notes
 
 ## Open questions
-None.
+The first three can give a wrong history with exit 0.
+- **Should more years under remarks be reported?** `emigrated` over `3 May 1850 at Leeds` is a birth,
+  since a date with a place that's clear of every sign is read as before. So is `1850` under a
+  capitalized `Emigrated` that's directly under the name, since that word continues the name.
+- **Should a `:` under a lone parent's name be reported?** No line meets it and no sign is over it,
+  so it's only a note, and the name below it has no parents.
+- **Is a bar's end loose if an upright comes down on it?** It isn't, so a married child directly under
+  that corner, with no `+`, has no parents and no report.
+- **Does a place count when a bare date covers a spouse's name?** It does, except under an upright.
+  There `3 May 1815 at Leeds` would otherwise take the children of `John Webb = Ann Cole`.
 
 ## Rules that must always hold
 1. A child belongs to the couple whose line actually reaches it, however close another name is. If
@@ -63,9 +72,10 @@ None.
   goes on under it.
 - The columns of a name, which a bare date may cover, take in all its rows, and leave out its number,
   mark and dates.
-- The place after a bare marriage date has `in`, `at` or a capitalized word in it, and no mark, second
-  year or word such as `d.`. Its columns count as the date's, for covering a sign or a spouse's name,
-  except that under an upright only the date's own columns can cover a name.
+- The place after a bare marriage date has `in`, `at` or a capitalized word in it, and no mark,
+  second year or word such as `d.`, so `1816 Tom` is such a date. Its columns count as the date's,
+  for covering a sign or a spouse's name, except that under an upright only the date's own columns
+  can cover a name.
 - A bare date isn't a marriage date if it's a spouse at another sign, as in `1816 = Ann`, or if the
   text directly above it, or before it in its row however far away, ends in a word such as `b.`, with
   at most a day and a month after that.
