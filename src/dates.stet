@@ -331,6 +331,7 @@ fn is_place(text: Str) -> Bool {
   words = text.split(' ').map(word => word.trim_chars(around_places))
   words.any(word => word is "in" | "at" or is_capitalized(word))
     and not words.any(is_date_word)
+    and find_undated_death(text.trim()) is none
     and marks.split(text).letters.is_empty()
 }
 
@@ -419,7 +420,8 @@ fn says_died(text: Str, token: Token) -> Bool {
   is_initial = text[token.start] == 'D'
     and before.bytes.last() is not (none | some('(' | '['))
     and not mentions_year(before)
-  not is_initial and (next.starts_with("?") or (is_apart and is_prose(next) and token.word != "+"))
+  is_worded = is_apart and is_prose(next) and not after.chars.any(unicode.is_upper)
+  not is_initial and (next.starts_with("?") or (is_worded and token.word != "+"))
 }
 
 // `words` are a death with no year, and `rest` is the text without them.

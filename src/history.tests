@@ -523,6 +523,7 @@ test "nobody else is said to have died" {
     "Tom D. ?\nb. 1950",
     "Tom d'Arcy\nb. 1950",
     "D. van Dyke\nb. 1950",
+    "D. ap Rhys\nb. 1950",
   )
   expect first_entry(chart).has("   May be living, or died 1950 or later (inferred)")
 }

@@ -372,6 +372,7 @@ test "only a place can follow a bare marriage date" {
     " - present",
     " farmer",
     " d. Leeds",
+    " D. ?",
     " (A)",
     " at Ely 1850",
   )
