@@ -1,16 +1,16 @@
 # Notes
 
 ## Open questions
-The first three can give a wrong history with exit 0.
-- **Should more years under remarks be reported?** `emigrated` over `3 May 1850 at Leeds` is a birth,
-  since a date with a place that's clear of every sign is read as before. So is `1850` under a
-  capitalized `Emigrated` that's directly under the name, since that word continues the name.
-- **Should a `:` under a lone parent's name be reported?** No line meets it and no sign is over it,
-  so it's only a note, and the name below it has no parents.
-- **Is a bar's end loose if an upright comes down on it?** It isn't, so a married child directly under
-  that corner, with no `+`, has no parents and no report.
-- **Does a place count when a bare date covers a spouse's name?** It does, except under an upright.
-  There `3 May 1815 at Leeds` would otherwise take the children of `John Webb = Ann Cole`.
+- **Is a marriage still "dated" once its date is set aside in a clash?** It is. Its year isn't used,
+  but in some year both spouses were alive and old enough, so one can still have died "12 years after
+  the birth of" the other.
+- **Is a birth "written" if it can't be read?** It isn't. With `b. 1701/2` and `bap. 1730`, the birth
+  is reported, and is inferred to be 1725 to 1730. A birth that clashes does count as written.
+- **Should more of a row be read when a baptism or a burial is added to it?** A row is read whole or
+  not at all, as with `d.`. So `b. 1700 bap. 1701/2`, `1790 bur. 1850` and `b. 1790 at Ely, bap. 1791`
+  lose their births. That can widen a range, with an unclear place listed and no contradiction.
+- **Whose is a burial in a longer remark?** It's the person's own in `farmer, buried at Ely`, and not in
+  `wife buried at Ely`. That goes by the comma, so `wife Ann, buried at Ely` is taken for their own.
 
 ## Rules that must always hold
 1. A child belongs to the couple whose line actually reaches it, however close another name is. If
@@ -18,7 +18,7 @@ The first three can give a wrong history with exit 0.
 2. Two people are never made one just because they share a name.
 3. The dates that my relatives wrote come out as they wrote them, even the wrong ones.
 4. If the written dates and the age limits are right, the true year is inside every inferred range.
-5. Every inferred range names the written dates that it came from.
+5. Each end of an inferred range names the written date that it came from, of whatever kind.
 6. If the dates can't all be right, I'm told which ones clash, and where they are on the charts.
 7. Everyone on the charts is in the history once, under one number.
 8. Typing a couple's marriage date in any of its places adds no person, changes nobody's parents,
@@ -26,9 +26,11 @@ The first three can give a wrong history with exit 0.
 9. A marriage date is never given to another couple.
 10. A bare date that's read as a marriage date gives the same people, parents and years as it would
     with `m.` before it.
-11. A date typed with `b.` or `d.` is never taken for a marriage date.
+11. A date typed with `b.`, `d.`, `bap.` or `bur.` is never taken for a marriage date.
 12. Dates two spaces after a name give the same people, parents and years as with one space, unless
     they're under another name, a line comes down on them, or they're a marriage date.
+13. A baptism, burial or marriage date is never printed or cited as a birth or a death.
+14. Adding one of those dates never widens a range, unless a contradiction is listed.
 
 ## Other rules
 - One pair of age limits covers mothers and fathers, and either may die the year before a birth.
@@ -43,27 +45,38 @@ The first three can give a wrong history with exit 0.
   word such as `d.`, `c.`, `m.` or `bur.` earlier in the same person's row or in their row above.
   Under `1802-` it's the death. If that word is just before it but under another name, the date is
   reported and not used.
-- A bare date is under a remark even with a couple's marriage date in the row between. A name or
-  dates with a place aren't a remark, and under `born at Ely` a year is still the birth.
+- A bare date, with a place or without, is under a remark even with a couple's marriage date in the
+  row between. A name, a baptism, a burial or other dates with a place aren't a remark, and under
+  `born at Ely` a year is still the birth.
 - In a name's row, `Died`, `Born`, `Abt` and the like begin the dates, though some are surnames too.
-  A date there is reported and not used if it follows `m.` or `bur.`, if other words part it from its
-  `b.` or `d.`, or if it's bare and follows words in lower case other than `of`, `van` and the like.
+  A date there is reported and not used if it follows `m.`, if other words part it from its
+  `b.` or `bur.`, or if it's bare and follows words in lower case other than `of`, `van` and the like.
 - `JOHN D. MAY 1870` is reported like `JOHN D. 1870`, since May could be a month. `JOHN D.` with
   `1870` in the row under it is a birth.
 - `May 1802-1870` in a name's place is someone called May. `May 1802` there is a date, with a note.
-- A birth or a death in a remark, as in `farmer, d. 1870`, is reported and not used. So are dates
-  after a later row of a name, as in `Ashby 1798`, which looks just like `Emigrated 1850`.
+- A birth, baptism, death or burial in a remark, as in `farmer, d. 1870`, is reported and not used. So
+  are dates after a later row of a name, as in `Ashby 1798`, which looks just like `Emigrated 1850`.
 - Dates two spaces after a name are cited at the name's place, as they are with one space. That goes
   for any row of a name, so `Ashby  1798` as a second row is reported too. A heading isn't another
   name for them to be under. `bur. 1870` counts as dates, but `June (1802-70)` and `? 1802` don't.
-- Dates that run together under two names are shared out, unless that would part a birth from the
-  death after it. Then they're reported and not used.
+- Dates that run together under two names are shared out, unless that would part two that could
+  be one life in order, such as a baptism and the burial after it. Then they're reported and not used.
 - A capital letter in brackets is always a mark, so `(B)`, `(C)`, `(D)` and `(M)` never stand for
   `b.`, `c.`, `d.` or `m.`.
 - A `+` before a date, with a space or without, marks a death unless a line or a sign meets it.
 - `1802-70` ends in the next year that ends in 70, and is printed whole.
 - "Before" and "after" include their own year. Days and months are printed, but not compared.
-- A marriage date, or any other dated remark, is printed but narrows nothing.
+- A dated remark, such as `div. 1820` or `m. 1815` under a name, is printed but narrows nothing.
+- A place belongs to the last date in its row. After a birth or a death, it's a remark.
+- A baptism or a burial can follow a life, as in `1790-1850, bur. 1851`. One that's directly before a
+  life, as in `bap.  1790-1850`, is reported.
+- A baptism or a burial with no year is a remark, even after a name or among dates. `Jean Bapt. Roux`
+  is a name.
+- A person has one baptism and one burial, and a couple has one marriage, so two dates for one can clash.
+- Where a birth or a death gives the same end of a range as another kind of date, it's the one cited.
+- A marriage date is only used if its place begins with `in`, `at`, `near` or a capitalized word, so
+  `m. 1815 or later at Ely` is reported. With one spouse missing, it's a marriage to "someone unknown".
+- The default `--min-marriage-age` is refused too if it's above `--max-lifespan`.
 - A couple's marriage date is printed as typed, on both spouses' "Married" lines.
 - Directly under a sign, any text with a year that begins `m.`, `m ` or `married` is a marriage date.
   Elsewhere the date has to follow that word directly, and be the only one.
@@ -91,9 +104,9 @@ The first three can give a wrong history with exit 0.
   another line comes down on the date. A bar that's clear of the sign is theirs only if it could hang
   from nothing else.
 - A rough date such as `c. 1800` helps to narrow other years, but isn't narrowed itself.
-- Spouses were alive at the same time. No age at marriage is supposed.
+- Spouses were alive at the same time. No age is supposed at a marriage with no date that was read.
 - A latest year that isn't past yet isn't printed, and with no latest death a person "may be living",
-  unless a death with no year was typed for them.
+  unless a death with no year, or any burial of their own, was typed for them.
 - Such a death can be after a name, among dates or anywhere in a remark, so `wife died young` and
   `d. of John` count. So do `† ?`, and `D. ?` unless it directly follows a name. `D. YOUNG` doesn't.
   With nothing to infer from, the history still says "Year of death unknown".
