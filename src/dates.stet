@@ -326,6 +326,13 @@ pub fn bare_before_place(text: Str) -> Str? {
   text[..tokens[at].end + rest.find_or_end(' ')]
 }
 
+// Whether the text is a bare date, with or without a place. "1851 Census" isn't one.
+pub fn is_bare_with_any_place(text: Str) -> Bool {
+  if split_before_place(text) is some(split) { return is_bare(text.trim_suffix(split.place)) }
+  date = bare_before_place(text) else return false
+  date.to_int() is none or not is_capitalized(text[date.size..].trim())
+}
+
 // Whether words could say where something happened, and don't say what it was or whose.
 fn is_place(text: Str) -> Bool {
   words = text.split(' ').map(word => word.trim_chars(around_places))
@@ -373,7 +380,7 @@ pub fn runs_on(before: Str, text: Str) -> Bool {
   word = before.cut(' ').0
   is_begun =
     lacks_year(before) or (is_date_word(word) and event_of(tokens_of(word)[0].word) != :birth)
-  is_begun and not mentions_year(before) and is_bare(text)
+  is_begun and not mentions_year(before) and is_bare_with_any_place(text)
 }
 
 // Whether the text begins with a number, or with a date such as "c. May 1870".

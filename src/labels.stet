@@ -21,6 +21,7 @@ pub data Label {
   remark_pieces: Set<Int> = Set(),  // the pieces that have a remark and nothing else
   last_words: Text = "",            // those of the last piece, with any date that it went on from
   marks: List<(Text, Int)> = [],    // each letter, with its piece
+  has_unused_year: Bool = false,    // whether a bare date was kept as a remark, being under one
   // These only matter if the label turns out to be a person.
   doubts: List<Finding> = [],
 }
@@ -34,9 +35,6 @@ pub data Labels {
 }
 
 pub fn Label.name_piece(self) -> Int? { (try @name_parts.first()).0 }
-
-// Whether a bare date was kept as a remark, since it was under one.
-pub fn Label.has_unused_year(self) -> Bool { @remarks.any(dates.is_bare) }
 
 // Whether `start..end` has every column of the name, or of whatever is typed in place of one.
 pub fn Label.is_within(self, grid: Grid, start: Int, end: Int) -> Bool {
@@ -123,10 +121,14 @@ fn Label.add_words(edit self, piece: Int, text: Str, place: Place, is_under_rema
   @last_words = text
 
   // Under "emigrated", a bare date is when that happened, even if its year is in the next row.
-  if is_under_remark and (dates.is_bare(text) or dates.is_day_and_month(text)) {
+  if is_under_remark and (dates.is_bare_with_any_place(text) or dates.is_day_and_month(text)) {
     @add_remark(piece, text)
     @last_words = ""
-    if dates.is_bare(text) { @doubt_dates(text, place) }
+    if dates.mentions_year(text) {
+      @has_unused_year = true
+      @doubt_dates(text, place)
+    }
+
     return
   }
 
@@ -289,7 +291,7 @@ fn Labels.is_cut_off(self, grid: Grid, id: Int, uppers: [Int]) -> Bool {
     and not uppers.has(label)
     and dates.is_date_word(word.cut(' ').0)
     and dates.lacks_year(word)
-    and dates.is_bare(grid.words(id) else "")
+    and dates.is_bare_with_any_place(grid.words(id) else "")
 }
 
 // Reports each spouse who has dates in place of a name, and whom no mark or line identifies.

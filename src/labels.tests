@@ -271,3 +271,17 @@ test "dates that say what they are, or aren't directly under a remark, are still
   begun = each("b.", "born", "b. Ely", "born at Ely", "farmer, b. at Ely", "born at Ely\n3 May")
   expect years_in("Thomas\nfarmer\n{begun}\n1790") == "birth exact 1790"
 }
+
+test "a bare date with a place is kept by the remark that it's under" {
+  date = each("1850", "(1850)", "c. 1850", "May 1850", "3 May 1850")
+  typed = date + each(" at Leeds", " in church", ", Leeds", " - near Leeds")
+  expect labels_in("Thomas\nemigrated\n{typed}") == "Thomas <emigrated> <{typed}>; unclear a:3:1"
+  expect years_in("Thomas\nborn at Ely\n3 May 1790 in church") == "birth exact 1790"
+}
+
+test "a marriage date with a place isn't a birth when it's parted from its word" {
+  (word, gap) = (each("m.", "Married"), each("  ", "\n"))
+  expect labels_in("Thomas Webb of Ely\n{word}{gap}3 May 1815 at Leeds")
+    == "Thomas Webb of Ely <{word} 3 May 1815 at Leeds>"
+  expect years_in("Al  Bo\nm.  3 May 1815 at Leeds") is none
+}

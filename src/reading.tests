@@ -148,3 +148,10 @@ test "someone whom no line reaches is still a person if their only year is under
     == "Thomas <emigrated> <1850>; unclear a:3:1; note a:1:1"
   expect reading(["d. ?", "1850"]) == "; unclear a:1:1"
 }
+
+test "so is someone whose year there has a place, but a heading isn't" {
+  date = each("1850 at Leeds", "3 May 1850 at Leeds")
+  expect reading(["Thomas", "emigrated", date])
+    == "Thomas <emigrated> <{date}>; unclear a:3:1; note a:1:1"
+  expect reading(["The Webbs", "taken from the", "1851 Census"]) == "; note a:1:1"
+}
