@@ -4,8 +4,8 @@ import ./dates { Span }
 // Event `to` is at least `gap` years after event `from`. A gap can be negative.
 pub data Rule { from: Int, to: Int, gap: Int }
 
-// An event's year is in this span.
-pub data Fact { event: Int, span: Span }
+// An event's year is in this span. If two facts give the same bound, a preferred one is named.
+pub data Fact { event: Int, span: Span, is_preferred: Bool = false }
 
 pub table Side | opposite: Side {
   earliest     | :latest
@@ -135,9 +135,15 @@ pub spec fn are_traced(bounds: [Bound?], side: Side, rules: [Rule]) -> Bool {
   }
 }
 
-// Returns whether the bound was tighter than the one that it had.
-fn tighten(edit known: Bound?, side: Side, bound: Bound) -> Bool {
-  if known is some(old_bound) and not side.is_tighter(bound.year, old_bound.year) { return false }
+// Returns whether the bound was tighter than the one that it had, or as tight and preferred to it.
+fn tighten(edit known: Bound?, side: Side, bound: Bound, facts: [Fact]) -> Bool {
+  if known is some(old_bound) and not side.is_tighter(bound.year, old_bound.year) {
+    wins_tie = bound.year == old_bound.year
+      and facts[bound.fact].is_preferred
+      and not facts[old_bound.fact].is_preferred
+    if not wins_tie { return false }
+  }
+
   known = bound
   true
 }
@@ -173,7 +179,8 @@ pub fn spread(side: Side, rules: [Rule], facts: [Fact], is_fixed: [Bool]) -> Lis
     invariant use_facts(bounds, side, facts[..index])
 
     year = side.of(fact.span) else continue
-    _ = tighten(edit bounds[fact.event], side, Bound { year, fact: index, offset: 0, rule: none })
+    bound = Bound { year, fact: index, offset: 0, rule: none }
+    _ = tighten(edit bounds[fact.event], side, bound, facts)
   }
 
   var waiting = Deque<Int>(), is_waiting = List.filled(bounds.size, true)
@@ -212,7 +219,7 @@ pub fn spread(side: Side, rules: [Rule], facts: [Fact], is_fixed: [Bool]) -> Lis
         rule: index,
       }
 
-      if tighten(edit bounds[step.to], side, bound) and not is_waiting[step.to] {
+      if tighten(edit bounds[step.to], side, bound, facts) and not is_waiting[step.to] {
         is_waiting[step.to] = true
         waiting.push_back(step.to)
       }

@@ -27,3 +27,13 @@ test "nothing spreads into a fixed event" {
   expect years(spread(:earliest, chain, [exactly(0, 1800)], [false, true, false]))
     == [1800, none, none]
 }
+
+test "of two facts that give the same bound, a preferred one is named, however far away it is" {
+  var facts = [exactly(1, 1810), Fact { ..exactly(0, 1800), is_preferred: true }]
+  if each(false, true) { facts.reverse() }
+  expect spread(:earliest, chain, facts, [false; 3])[2] is some(bound)
+    and facts[bound.fact].is_preferred
+    and bound.offset == 15
+  expect spread(:latest, chain, facts, [false; 3])[1] is some(tighter)
+    and not facts[tighter.fact].is_preferred
+}
