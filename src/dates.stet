@@ -4,15 +4,22 @@ import ./marks
 
 pub type Year = Int where 0 <= it <= 9999
 
+// In the order of a life.
 pub table Event | noun: Str | verb: Str {
   birth         | "birth"   | "Born"
+  baptism       | "baptism" | "Baptized"
   death         | "death"   | "Died"
+  burial        | "burial"  | "Buried"
 }
+
+pub fn Event.is_birth_or_death(self) -> Bool { self is :birth | :death }
 
 pub type Precision = exact | about | before | after
 
-// `typed` is the date as it was typed, without a "b." or a "d." in front of it.
-pub data Date { event: Event, typed: Text, year: Year, precision: Precision }
+// `typed` is the date as it was typed, without a "b." or a "d." in front of it. `location` is any
+// place that goes with it, as in " at Ely" or ", Ely". That of a birth or a death is a remark
+// instead.
+pub data Date { event: Event, typed: Text, year: Year, precision: Precision, location: Text = "" }
 
 // The date as it was typed, with its year if that was cut short, as in "1802-70".
 pub Date is Shown {
@@ -37,7 +44,9 @@ pub fn Date.span(self, margin: Year) -> Span {
 
 table event_of(word: Str) -> Event? {
   "b" or "born" or "*"        => :birth
+  "bap" or "bapt" or "baptised" or "baptized" or "christened" => :baptism
   "d" or "died" or "+" or "†" => :death
+  "bur" or "buried"           => :burial
   else                        => none
 }
 
@@ -48,11 +57,8 @@ table precision_of(word: Str) -> Precision? {
   else                     => none
 }
 
-// Events whose dates narrow nothing.
-const other_events: List<Text> = [
-  "m", "married", "div", "divorced", "bap", "bapt", "baptised", "baptized", "christened",
-  "bur", "buried",
-]
+// Events whose dates are only remarks in someone's label.
+const other_events: List<Text> = ["m", "married", "div", "divorced"]
 
 // Words that are in lower case in a name.
 const particles: List<Text> = [
@@ -91,12 +97,22 @@ fn tokens_of(text: Str) -> List<Token> {
     start = end
   }
 
+  // With a capital, "Chr." is short for a name.
+  for edit token in tokens {
+    if text[token.start..token.end] is "bp" | "chr" { token.word = "bap" }
+  }
+
   tokens.filter(token => not ends_day(text, token))
 }
 
 // Whether a token is the "rd" of "3rd".
 fn ends_day(text: Str, token: Token) -> Bool {
   token.word is "st" | "nd" | "rd" | "th" and text.get(token.start - 1) is some('0'..='9')
+}
+
+// A token ends at an accent, so it may be only the start of a name such as "Burén".
+fn runs_into_letter(text: Str, token: Token) -> Bool {
+  text[token.end..].first_chars(1).char_list().any(unicode.is_letter)
 }
 
 fn is_same_kind(a: Str, b: Str) -> Bool {
@@ -181,7 +197,12 @@ pub fn parse(text: Str) -> List<Date>? {
   first = try tokens.first()
   if event_of(first.word) is not none { return read_labeled(text, tokens) }
   dash = tokens.find_where(token => token.word == "-") else return read_date(text, tokens, :birth)
-  read_life(text, tokens[..dash], tokens[dash + 1..])
+  after = tokens[dash + 1..]
+
+  // A baptism or a burial can follow a life, as in "1802-70, bur. 1871".
+  end = after.find_where(token => event_of(token.word) is some(:baptism | :burial)) else after.size
+  life = try read_life(text, tokens[..dash], after[..end])
+  life + try read_labeled(text, after[end..])
 }
 
 // Whether the text has something in it that looks like a year.
@@ -195,10 +216,14 @@ fn starts_with_initial(text: Str, first: Token) -> Bool {
   first.word.size == 1 and is_capitalized(word) and is_capitalized(rest else "")
 }
 
-// Whether the text was probably meant as a birth or a death, as "18O2-1870" is.
+// Whether the text was probably meant as someone's dates, as "18O2-1870" is.
 pub fn looks_like_dates(text: Str) -> Bool {
   first = tokens_of(text).first() else return false
   if starts_with_initial(text, first) { return false }
+  if event_of(first.word) is some(:baptism | :burial) and runs_into_letter(text, first) {
+    return false
+  }
+
   is_marked = event_of(first.word) is not none or precision_of(first.word) is not none
   mentions_year(text) and (is_marked or first.word[0].is_digit() or first.word is "-" | "?")
 }
@@ -206,8 +231,8 @@ pub fn looks_like_dates(text: Str) -> Bool {
 // Dates, with any name that was typed before them and any place after them.
 pub data Split { name: Text = "", dates: List<Date> = [], place: Text = "" }
 
-// Enough for "born about 3 May 1802 - died about 9 June 1870". These keep a line of prose cheap.
-const max_date_words = 12
+// Enough for four dates as long as "born about 3 May 1802 -". These keep a line of prose cheap.
+const max_date_words = 24
 const max_name_words = 20
 
 pub fn is_capitalized(text: Str) -> Bool { text.first_chars(1).char_list().any(unicode.is_upper) }
@@ -299,11 +324,25 @@ pub fn split_before_place(text: Str) -> Split? {
     is_place = words[at] is "in" | "at" or is_capitalized(words[at])
     (front, place) = (words[..at].join(" "), words[at..].join(" "))
     if not is_place or mentions_year(place) or front.to_int() is not none { continue }
-    if parse(front) is some(dates) and not dates.is_empty() { return Split { dates, place } }
+    var dates = parse(front) else continue
+    edit last = dates.last() else continue
+    if not last.event.is_birth_or_death() { last.location = location_after(last, front, place) }
+    return Split { dates, place }
   }
 
   none
 }
+
+// The place that follows the last date of `front`, without any brackets that enclose that date. In
+// "bap. 1802 b. ? at Ely" it isn't that date's.
+fn location_after(date: Date, front: Str, place: Str) -> Text {
+  if not front.trim_chars(around_dates).ends_with(date.typed.trim_chars(around_dates)) { return "" }
+  is_enclosed = place.count(")") + place.count("]") > place.count("(") + place.count("[")
+  words = if is_enclosed { place.trim_suffix(")").trim_suffix("]") } else { place }
+  if front.ends_with(",") { ", {words}" } else { " {words}" }
+}
+
+const around_dates = ascii_set("()[].,; ")
 
 // Whether the text is a single date that doesn't say what happened, such as "1815" or "(c. 1815)".
 pub fn is_bare(text: Str) -> Bool { read_date(text, tokens_of(text), :birth) is some([_]) }
@@ -338,7 +377,7 @@ fn is_place(text: Str) -> Bool {
   words = text.split(' ').map(word => word.trim_chars(around_places))
   words.any(word => word is "in" | "at" or is_capitalized(word))
     and not words.any(is_date_word)
-    and find_undated_death(text.trim()) is none
+    and find_undated(text.trim()) is none
     and marks.split(text).letters.is_empty()
 }
 
@@ -352,7 +391,7 @@ pub fn lacks_year(text: Str) -> Bool {
     and tokens.all(token => is_date_token(token) or is_day_or_month(token))
 }
 
-// Whether the text ends in a birth or a death as far as its year.
+// Whether the text ends in one of a person's events, such as a burial, as far as its year.
 pub fn is_unfinished_event(text: Str) -> Bool {
   begun = if lacks_year(text) { text.text() } else { cut_at_date_word(text).1 }
   lacks_year(begun) and event_of(tokens_of(begun)[0].word) is not none
@@ -374,6 +413,14 @@ pub fn awaits_birth_year(text: Str) -> Bool {
 pub fn runs_on(before: Str, text: Str) -> Bool {
   whole = "{before} {text}"
   if lacks_year(before) and (lacks_year(whole) or split_before_place(whole) is not none) {
+    return true
+  }
+
+  // In "bap.  1790-1850" the first year may be the baptism's.
+  if lacks_year(before)
+      and event_of(tokens_of(before)[0].word) is some(:baptism | :burial)
+      and starts_with_date(text)
+      and mentions_year(text) {
     return true
   }
 
@@ -400,50 +447,121 @@ pub fn mentions_event(text: Str) -> Bool {
   if tokens.first()?.word is some("m" | "married")
       and tokens.first_where(token => number_of(token, 4) is not none) is some(year)
       and text[year.end..].cut(' ').1 is some(rest)
-      and split_before_place(rest)?.dates.is_empty() == false {
+      and split_before_place(rest)?.dates.any(date => date.event.is_birth_or_death()) == true {
     return true
   }
 
   tokens
-    .split_where(token => event_of(token.word) is not none)[1..]
+    .split_where(token => event_of(token.word) is some(:birth | :death))[1..]
     .any(after => has_date_first(text, after))
 }
 
-// Whether the text dates something other than a birth, a marriage or a death, as "bur. 1870" does.
+// Whether there's a year anywhere after a word such as "bap." or "buried".
+pub fn mentions_rite(text: Str) -> Bool {
+  word = tokens_of(text).first_where(token => {
+    event_of(token.word) is some(:baptism | :burial) and not runs_into_letter(text, token)
+  })
+
+  word is some(found) and mentions_year(text[found.end..])
+}
+
+// Whether the text dates something that's only ever a remark, as "div. 1820" does.
 pub fn is_other_event(text: Str) -> Bool {
   first = tokens_of(text).first() else return false
   other_events.has(first.word) and first.word is not "m" | "married" and mentions_year(text)
 }
 
-// Whether a token says that someone died. Without its full stop a letter needs more to go on, and
-// so does a capital, which after a name is an initial.
+// Whether a token is a word for a death. Without its full stop a letter needs more to go on, and so
+// does a capital, which after a name is an initial.
 fn says_died(text: Str, token: Token) -> Bool {
   (before, after) = (text[..token.start], text[token.end..])
-  if event_of(token.word) != :death { return false }
-  if before.bytes.last() is not (none | some(' ' | '(' | '[' | ',' | ';' | '-')) { return false }
   if token.word == "died" or text[token.start..].starts_with("d.") { return true }
   next = after.trim_prefix(".").trim_start().cut(' ').0
   is_apart = after.starts_with(".") or after.starts_with(" ")
-  is_initial = text[token.start] == 'D'
-    and before.bytes.last() is not (none | some('(' | '['))
-    and not mentions_year(before)
+  is_initial = text[token.start] == 'D' and could_follow_name(before)
   is_worded = is_apart and is_prose(next) and not after.chars.any(unicode.is_upper)
   not is_initial and (next.starts_with("?") or (is_worded and token.word != "+"))
 }
 
-// `words` are a death with no year, and `rest` is the text without them.
-pub data UndatedDeath { words: Text, rest: Text }
+fn could_follow_name(before: Str) -> Bool {
+  before.bytes.last() is not (none | some('(' | '[')) and not mentions_year(before)
+}
 
-// Finds "d. ?" in "Tom b. 1950, d. ?", or "died young" in "died young, bur. 1960".
-pub fn find_undated_death(text: Str) -> UndatedDeath? {
-  if not text.chars.any(char => char is 'd' | 'D' | '†' | '+') { return none }  // This is quicker.
+// Whether a token is a word for a baptism or a burial, and isn't in a name such as "Ann Bur" or
+// "Jean Bapt. Roux".
+fn says_rite(text: Str, token: Token) -> Bool {
+  (before, after) = (text[..token.start], text[token.end..])
+  if runs_into_letter(text, token) { return false }
+  if token.word is not "bap" | "bapt" | "bur" or not is_capitalized(text[token.start..]) {
+    return true
+  }
+
+  if token.word == "bur" { return after.starts_with(".") }
+  next = after.trim_prefix(".").trim_start().cut(' ').0
+  mentions_year(before)
+    or (not could_follow_name(before) and (next.starts_with("?") or is_prose(next)))
+}
+
+// Whether a token says that a baptism, a death or a burial happened.
+fn says(text: Str, token: Token, event: Event) -> Bool {
+  event_of(token.word) == event
+    and text[..token.start].bytes.last() is (none | some(' ' | '(' | '[' | ',' | ';' | '-'))
+    and if event == :death { says_died(text, token) } else { says_rite(text, token) }
+}
+
+// Whether the text has a burial, with a year or without, that's the person's own. It's someone
+// else's in "wife buried at Ely".
+pub fn has_own_burial(text: Str) -> Bool {
   tokens = tokens_of(text)
-  at = try tokens.find_where(token => says_died(text, token))
+  tokens.any(token => {
+    if not says(text, token, :burial) { return false }
+    before = text[..token.start].trim_end()
+    event_of(tokens[0].word) is not none
+      or before.bytes.last() is (none | some('(' | '[' | ',' | ';' | '-' | '?' | '0'..='9'))
+  })
+}
+
+// Whether the text has a death with no year, as "d. ?" and "wife died young" have.
+pub fn has_undated_death(text: Str) -> Bool { cut_undated(text, :death) is not none }
+
+// The words of an event with no year.
+pub data Mention { event: Event, words: Text }
+
+// `mentions` are in the order that they were typed, and `rest` is the text without them.
+pub data Undated { mentions: List<Mention>, rest: Text }
+
+// Finds "d. ?" in "Tom b. 1950, d. ?", or "buried at Ely" in "buried at Ely, d. 1960".
+pub fn find_undated(text: Str) -> Undated? {
+  var mentions = List<Mention>(), rest = text.text()
+  for event in [Event.death, :burial, :baptism] {
+    (words, left) = cut_undated(rest, event) else continue
+    mentions.push(Mention { event, words })
+    rest = left
+  }
+
+  if mentions.is_empty() { return none }
+  mentions.sort_by(mention => text.bytes.find_bytes(mention.words) else text.size)
+  Undated { mentions, rest }
+}
+
+// This is quicker than cutting the text into tokens.
+fn could_mention(text: Str, event: Event) -> Bool {
+  if event == :death { return text.chars.any(char => char is 'd' | 'D' | '†' | '+') }
+  any at in 1..text.size {
+    (text[at - 1].lower_ascii(), text[at].lower_ascii()) is ('b', 'a' | 'p' | 'u') | ('c', 'h')
+  }
+}
+
+// Returns the words of one event with no year, and the text without them.
+fn cut_undated(text: Str, event: Event) -> (Text, Text)? {
+  if not could_mention(text, event) { return none }
+  tokens = tokens_of(text)
+  at = try tokens.find_where(token => says(text, token, event))
   start = tokens[at].start
   var end = text.size
   if mentions_year(text[start..]) {
     next = try tokens[at + 1..].first_where(token => {
-      (event_of(token.word) == :birth or other_events.has(token.word))
+      ((event_of(token.word) else event) != event or other_events.has(token.word))
         and (is_date_word(text[token.start..token.end]) or text[..token.start].ends_with("? "))
     })
 
@@ -452,7 +570,7 @@ pub fn find_undated_death(text: Str) -> UndatedDeath? {
   }
 
   rest = "{trim_joiners(text[..start])} {text[end..]}".trim().text()
-  if rest.is_empty() { return UndatedDeath { words: text, rest } }
+  if rest.is_empty() { return (text, rest) }
   var words = trim_joiners(text[start..end])
   if not words.bytes.any(byte => byte is '(' | '[') {
     is_bracketed = text.get(start - 1) is some('(' | '[') and words != words.trim_chars(closers)
@@ -463,7 +581,7 @@ pub fn find_undated_death(text: Str) -> UndatedDeath? {
     }
   }
 
-  UndatedDeath { words, rest }
+  (words, rest)
 }
 
 // Drops the punctuation that leads on to more words.
@@ -475,10 +593,10 @@ fn trim_joiners(text: Str) -> Str {
 
 const closers = ascii_set(")]")
 
-// Whether the text is a death with no year, and perhaps other dates, with no name.
-pub fn is_undated_death(text: Str) -> Bool {
-  death = find_undated_death(text) else return false
-  death.rest.is_empty() or split_before_place(death.rest) is not none
+// Whether the text is an event with no year, and perhaps other dates, with no name.
+pub fn is_undated_event(text: Str) -> Bool {
+  undated = find_undated(text) else return false
+  undated.rest.is_empty() or split_before_place(undated.rest) is not none
 }
 
 // Whether the text is a marriage date, such as "m. 1825" or "(married 3 May 1825 at Leeds)". With a

@@ -144,3 +144,44 @@ test "a mark's letter and number are no part of a date" {
   expect parse(text) is none
   expect not (looks_like_dates(text) or is_bare(text) or is_marriage(text) or mentions_event(text))
 }
+
+const rites: List<(Text, Event)> = [
+  ("bap.", :baptism),
+  ("Bapt.", :baptism),
+  ("baptised", :baptism),
+  ("BAPTIZED", :baptism),
+  ("Christened", :baptism),
+  ("bp.", :baptism),
+  ("chr.", :baptism),
+  ("bur.", :burial),
+  ("Buried", :burial),
+]
+
+test "a baptism or a burial takes any wording, alone or among other dates" {
+  ((word, event), (wording, precision)) = (each(rites), each(wordings))
+  typed = wording.replace("#", "1820")
+  layout = each("#", "(#)", "b. 1789 #, d. 1860", "# - d. 1860", "1789-1860, #", "(1789-) #")
+  expect parse(layout.replace("#", "{word} {typed}"))?.filter(date => date.year == 1820)
+    == [Date { event, typed, year: 1820, precision }]
+}
+
+test "with a capital, Bp. and Chr. aren't baptisms" {
+  text = each("Bp.", "BP.", "Chr.", "CHR.") + " 1820"
+  expect parse(text) is none and not looks_like_dates(text)
+}
+
+fn locations(text: Str) -> Text {
+  (split_before_place(text)?.dates else []).map(date => "{date}{date.location}").join("|")
+}
+
+test locations {
+  "bap. 4 Jun 1788 at Ely"      => "4 Jun 1788 at Ely"
+  "bap. 1788, St Mary's, Ely"   => "1788, St Mary's, Ely"
+  "(bap. 1788 at Ely)"          => "1788 at Ely"
+  "[bur. 1850] Ely (Cambs)"     => "1850 Ely (Cambs)"
+  "bur. 1850 (?) at Ely"        => "1850 (?) at Ely"
+  "bap. 1788, bur. 1850 at Ely" => "1788|1850 at Ely"
+  "bap. 1788, d. 1850 at Ely"   => "1788|1850"
+  "bap. 1788, b. ? at Ely"      => "1788"
+  "b. 1 May 1788 bp. 2 May 1788 d. 3 May 1850 bur. 4 May 1850 Ely" => "1 May 1788|2 May 1788|3 May 1850|4 May 1850 Ely"
+}

@@ -1,7 +1,7 @@
 // Works out the people on the charts, their marriages, and whose child each one is.
 import graph
 import ./continuations
-import ./dates
+import ./dates { Event }
 import ./findings { Finding, Kind, Place }
 import ./grid { Grid }
 import ./kinship
@@ -20,9 +20,16 @@ pub data Person {
   families: List<Int> = [],  // those that this person is a parent in
 }
 
-// Whether a death with no year was typed for someone, as in "d. ?" or "died young".
-pub fn Person.has_undated_death(self) -> Bool {
-  @remarks.any(remark => dates.find_undated_death(remark) is not none)
+pub fn Person.has_date_of(self, event: Event) -> Bool {
+  @dates.any(written => written.date.event == event)
+}
+
+// Whether someone has a burial of their own, or a death with no year, as in "d. ?" or "died young".
+// Dates that couldn't be read may have been left in the name.
+pub fn Person.is_said_to_be_dead(self) -> Bool {
+  @has_date_of(:burial)
+    or @remarks.any(remark => dates.has_undated_death(remark) or dates.has_own_burial(remark))
+    or dates.has_own_burial(dates.cut_at_date_word(@name).1)
 }
 
 // A married couple, or a parent whose partner isn't on the charts.

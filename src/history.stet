@@ -59,20 +59,25 @@ fn Writer.write_inferred(edit self, id: Int, event: Event) {
   }
 
   person = @tree.people[timeline.person_of(id)]
-  may_be_living = event == :death and latest is none and not person.has_undated_death()
+  may_be_living = event == :death and latest is none and not person.is_said_to_be_dead()
   @line(3, "{if may_be_living { "May be living, or died" } else { event.verb }} {range} (inferred)")
   if earliest is some(bound) { @write_source("Not before", bound) }
   if latest is some(bound) { @write_source("Not after", bound) }
 }
 
-// Only a year that nobody wrote is inferred.
+// Only a birth or a death that nobody wrote is inferred.
 fn Writer.write_event(edit self, person: Int, event: Event) {
   id = timeline.event_id(person, event)
-  facts = @facts_of_event.get(id) else return @write_inferred(id, event)
+  facts = @facts_of_event.get(id) else {
+    if event.is_birth_or_death() { @write_inferred(id, event) }
+    return
+  }
+
   var lines = List<Text>()
   for fact in facts {
     warning = if @timeline.narrowed.is_disputed[fact] { " (see the contradictions)" } else { "" }
-    lines.push_unique("{event.verb} {@timeline.dates[fact].written.date}{warning}")
+    date = @timeline.dates[fact].written.date
+    lines.push_unique("{event.verb} {date}{date.location}{warning}")
   }
 
   for line in lines { @line(3, line) }
@@ -111,6 +116,11 @@ fn Writer.explain(self, link: Link) -> Text {
     :young_enough => "{to} must have been at most {years} when their child {from} was born."
     :parent_alive => "{to} can't have died more than a year before their child {from} was born."
     :spouse_alive => "{to} can't have died before their spouse {from} was born."
+    :born_before_baptism => "{from} can't have been baptized before being born."
+    :baptized_alive => "{from} can't have died before being baptized."
+    :baptized_young => "{from} must have been at most {years} when baptized."
+    :died_before_burial => "{from} can't have been buried before dying."
+    :buried_soon => "{from} can't have died more than a year before being buried."
   }
 }
 
@@ -163,6 +173,14 @@ pub fn write(tree: Tree, years: Timeline, this_year: Int) -> Text {
     "Inferred years suppose that parents were {limits.min_parent_age} to "
       + "{limits.max_parent_age} years old, and that nobody lived past {limits.max_lifespan}.",
   )
+  if years.dates.any(each => not each.written.date.event.is_birth_or_death()) {
+    writer.line(
+      0,
+      "They also suppose baptism by age {limits.max_baptism_age} unless a birth is written, burial "
+        + "by the year after death, and marriage at 12 or older.",
+    )
+  }
+
   if tree.people.is_empty() { writer.line(0, "\nNobody was found on the charts.") }
   var section = (0, 0)
   for entry in copy writer.numbering.entries {

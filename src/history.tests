@@ -190,7 +190,13 @@ fn random_family(seed: u32) -> Typist {
   typist
 }
 
-const limits = Limits { min_parent_age: 14, max_parent_age: 70, max_lifespan: 110, about: 5 }
+const limits = Limits {
+  min_parent_age: 14,
+  max_parent_age: 70,
+  max_lifespan: 110,
+  max_baptism_age: 5,
+  about: 5,
+}
 
 fn Typist.read_back(edit self) -> Tree {
   var sheets = @sheets.map(rows => {
@@ -474,8 +480,14 @@ const death_places: List<Text> = [
   "Thomas Webb  b. 1950  #",
 ]
 
-test "a death with no year is kept as a remark, and only changes the words for the death" {
+test "a death or a burial with no year is kept as a remark, and only changes the words for the death" {
   death = each(
+    "bur. ?",
+    "bur.",
+    "buried",
+    "Buried at Ely",
+    "BUR. AT ELY",
+    "bur. 3 May",
     "d. ?",
     "d.?",
     "d. young",
@@ -506,9 +518,26 @@ test "so is one in capitals, in a longer remark, parted from its word, or beside
     "TOM\nB. 1950 D. ?",
     "TOM (D. ?)\nB. 1950",
     "Tom\nb. 1950\nfarmer, died young",
-    "Tom\nb. 1950\nd. young, bur. 1990",
+    "Tom\nb. 1950\nd. young, div. 1990",
     "Tom\nb. 1950\nd.  ?",
     "Tom (A)\nb. 1950\n\nTom (A)\n(d. young)",
+  )
+  expect first_entry(chart).has("   Died 1950 or later (inferred)")
+}
+
+test "a burial after a death with no year is read" {
+  lines = first_entry("Tom\nb. 1950\nd. young, bur. 1990")
+  expect lines.has("   Died between 1989 and 1990 (inferred)") and lines.has("   Remark: d. young")
+}
+
+test "someone's own burial shows that they died, even if it isn't used" {
+  chart = each(
+    "Tom\nb. 1950\nbur. 1951/2",
+    "Tom bur. 1951/2\nb. 1950",
+    "Tom\nb. 1950\nfarmer, buried at Ely",
+    "Tom\nb. 1950\nfarmer (bur. 1990)",
+    "Tom\nb. 1950\nbap. 1950 at Ely bur. 1990",
+    "Tom\nbap. ?, b. 1950, bur. ?",
   )
   expect first_entry(chart).has("   Died 1950 or later (inferred)")
 }
@@ -524,6 +553,11 @@ test "nobody else is said to have died" {
     "Tom d'Arcy\nb. 1950",
     "D. van Dyke\nb. 1950",
     "D. ap Rhys\nb. 1950",
+    "Tom\nb. 1950\nwife buried at Ely",
+    "Tom\nb. 1950\nwife bur. 1990",
+    "Tom\nb. 1950\nof Bury, burgess",
+    "Tom Bur\nb. 1950",
+    "Tom\nb. 1950\nbap. ?",
   )
   expect first_entry(chart).has("   May be living, or died 1950 or later (inferred)")
 }

@@ -89,20 +89,21 @@ fn Label.add_row(edit self, piece: Int, words: Str, place: Place, above: [Int]) 
   text = @rejoin(words)
   is_under_remark = has_remark_above and text == words
   @pieces.push(piece)
-  death = dates.find_undated_death(text) else return @add_words(piece, text, place, is_under_remark)
-  if death.rest.is_empty() {
+  undated = dates.find_undated(text) else return @add_words(piece, text, place, is_under_remark)
+  if undated.rest.is_empty() {
     @add_remark(piece, text)
   } else if @name_parts.is_empty()
-      or @is_continued_by(death.rest)
-      or dates.split_before_place(death.rest) is not none {
-    @add_words(piece, death.rest, place, is_under_remark)
-    @remarks.push(death.words)
+      or @is_continued_by(undated.rest)
+      or dates.split_before_place(undated.rest) is not none {
+    @add_words(piece, undated.rest, place, is_under_remark)
+    @remarks.append(undated.mentions.map(mention => mention.words))
   } else {
     return @add_words(piece, text, place, is_under_remark)  // It's part of a longer remark.
   }
 
   // The year may yet come in the next piece, unless it's said to be unknown.
-  @last_words = if death.words.has('?') { "" } else { death.words }
+  last = @remarks[@remarks.size - 1]
+  @last_words = if last.has('?') { "" } else { last }
 }
 
 fn Label.could_be_continued_by(self, text: Str) -> Bool {
@@ -160,13 +161,17 @@ fn Label.add_words(edit self, piece: Int, text: Str, place: Place, is_under_rema
 
     // "Ashby 1798" may be a surname and a birth, but it looks just like "Emigrated 1850".
     ends_name = could_continue_name and not dates.split_after_name(text).dates.is_empty()
-    if ends_name or dates.mentions_event(text) { @doubt_dates(text, place) }
+    if ends_name or dates.mentions_event(text) or dates.mentions_rite(text) {
+      @doubt_dates(text, place)
+    }
   }
 }
 
 fn Label.add_dates(edit self, split: dates.Split, place: Place) {
   @dates.append(split.dates.map(date => WrittenDate { date, place }))
-  if not split.place.is_empty() { @remarks.push(split.place) }
+  if not split.place.is_empty() and split.dates.last()?.location == "" {
+    @remarks.push(split.place)
+  }
 }
 
 fn Label.doubt_dates(edit self, text: Str, place: Place) {
@@ -217,7 +222,7 @@ fn Labels.above(self, grid: Grid, stems: Stems, id: Int, spouses: Set<Int>) -> L
   if past_dates != uppers
       and not spouses.has(id)
       and grid.words(id) is some(text)
-      and (is_dates(text) or starts_in_lower_case(text) or dates.is_undated_death(text)) {
+      and (is_dates(text) or starts_in_lower_case(text) or dates.is_undated_event(text)) {
     uppers = past_dates
   }
 
@@ -235,12 +240,17 @@ fn Labels.above(self, grid: Grid, stems: Stems, id: Int, spouses: Set<Int>) -> L
   labels
 }
 
-// Whether one text ends in a birth, and the next reads as the death that goes with it.
+// Whether one text reads as going on to a later event of another's life, as a death after a birth.
 fn could_be_one_life(left: Str, right: Str) -> Bool {
   before = dates.parse(left) else return false
-  before.last()?.event == :birth
-    and (dates.parse("{left} {right}")?.get(before.size)?.event == :death
-      or dates.find_undated_death(right)?.rest == "")
+  last = before.last()?.event else return false
+  next = if dates.find_undated(right) is some(undated) and undated.rest.is_empty() {
+    undated.mentions[0].event
+  } else {
+    dates.parse("{left} {right}")?.get(before.size)?.event else return false
+  }
+
+  Int(next) > Int(last)
 }
 
 // Neighbors' dates can run together, as in "b. 1802 b. 1805". Returns each part with its label and
@@ -301,7 +311,7 @@ fn Labels.nameless_spouses(self, grid: Grid, spouses: Set<Int>) -> List<Finding>
     if label.name_piece() is not none or not label.marks.is_empty() { return none }
     if stems.hangs(grid, label.pieces[0]) { return none }
     text = marriages.split_numbers(try grid.words(spouse)).name
-    if dates.split_before_place(text) is none and not dates.is_undated_death(text) { return none }
+    if dates.split_before_place(text) is none and not dates.is_undated_event(text) { return none }
     message = "These dates have no name, so they were read as an unknown spouse."
     Finding { kind: :unclear, place: grid.place(label.pieces[0]), message }
   })

@@ -112,9 +112,10 @@ const openings: List<(Text, Text)> = [
   ("b. Aft.", "birth after 1870"),
   ("m.", ""),
   ("Married", ""),
-  ("bur.", ""),
-  ("Buried", ""),
-  ("Bapt.", ""),
+  ("bur.", "burial exact 1870"),
+  ("Buried", "burial exact 1870"),
+  ("Bapt.", "baptism exact 1870"),
+  ("bap. c.", "baptism about 1870"),
 ]
 
 test "a date after a name means what its word says, or it's reported" {
@@ -284,4 +285,37 @@ test "a marriage date with a place isn't a birth when it's parted from its word"
   expect labels_in("Thomas Webb of Ely\n{word}{gap}3 May 1815 at Leeds")
     == "Thomas Webb of Ely <{word} 3 May 1815 at Leeds>"
   expect years_in("Al  Bo\nm.  3 May 1815 at Leeds") is none
+}
+
+test "a baptism or a burial that can't be read is kept as a remark, and reported" {
+  typed = each("bap. 1701/2", "b. 1700 chr. 1701/2", "Buried at Ely 1750", "farmer, bur. Ely 1750")
+  expect labels_in("John\n{typed}") == "John <{typed}>; unclear a:2:1"
+  expect labels_in("John Webb\nbap.  1790-1850") == "John Webb <bap. 1790-1850>; unclear a:2:7"
+}
+
+test "a name that begins like a burial is a name" {
+  expect labels_in("Burén 1790") == "Burén birth 1790"
+  expect labels_in("John\nwent with Burén 1820") == "John <went with Burén 1820>"
+}
+
+test "nor is a life with a baptism or a burial shared out" {
+  life = each("b. 1800 bp. 1801", "bp. 1800 d. 1870", "bp. 1800 bur. 1870", "d. 1870 bur. 1870")
+  expect labels_in("Alfred = Beatrice\n{life}") == "Alfred; Beatrice; unclear a:2:1"
+  expect labels_in("Alfred  = Beatrice\nbap. 1800 bap. 1805")
+    == "Alfred baptism 1800; Beatrice baptism 1805"
+}
+
+test "a baptism or a burial with no year is a remark, and costs no other date" {
+  typed = each("bap. ?", "chr. at Ely", "Baptized", "bur. ?", "Buried at Ely")
+  row = each("Al\n{typed}\nd. 1850", "Al {typed}, d. 1850", "Al\nd. 1850, {typed}")
+  expect labels_in(row) == "Al death 1850 <{typed}>"
+  expect labels_in("Al\nbap. ?, b. 1790, d. ?") == "Al birth 1790 <bap. ?> <d. ?>"
+  name = each("Jean Bapt. Roux", "Bapt. Roux", "Jean Bapt.", "Chr. Webb", "Ann Bur")
+  expect labels_in("{name}\nb. 1790") == "{name} birth 1790"
+}
+
+test "the year of a baptism or a burial can be parted from a word that follows other dates" {
+  (word, noun) = each(("bap.", "baptism"), ("BAPT.", "baptism"), ("bur. 3 May", "burial"))
+  found = years_in("Jonathan Ashby of Leeds\nb. 1789, {word}{each("  ", "\n")}1790")
+  expect found == "birth exact 1789, {noun} exact 1790"
 }

@@ -1,32 +1,68 @@
 // What it means for a family's true years to be possible, and for a written date to be right. The
 // timeline's claims are in these terms, so nothing here may call the code that they judge.
-import ./dates { Date }
-import ./family { Family, Tree }
+import ./dates { Date, Event }
+import ./family { Family, Person, Tree }
 import ./timeline { Limits, PersonDate, Timeline }
 import ./bounds { Bound, Side }
 import ./narrowing
 
-// Everyone's true years: the first person's birth, then their death, then the next person's birth.
+// Everyone's true years: the first person's birth, baptism, death and burial, then the next
+// person's. Any year will do for an event that never happened.
 pub spec data Years { of: List<Int> }
 
-pub spec fn Years.has_birth(self, person: Int) -> Bool { 0 <= 2 * person < @of.size }
-pub spec fn Years.has_death(self, person: Int) -> Bool { 0 <= 2 * person + 1 < @of.size }
-pub spec fn Years.born(self, person: Int) -> Int { @of.get(2 * person) else 0 }
-pub spec fn Years.died(self, person: Int) -> Int { @of.get(2 * person + 1) else 0 }
+pub spec fn position(person: Int, event: Event) -> Int {
+  4 * person + match event {
+    :birth => 0
+    :baptism => 1
+    :death => 2
+    :burial => 3
+  }
+}
+
+pub spec fn Years.has(self, person: Int, event: Event) -> Bool {
+  0 <= position(person, event) < @of.size
+}
+
+pub spec fn Years.year(self, person: Int, event: Event) -> Int {
+  @of.get(position(person, event)) else 0
+}
+
+pub spec fn Years.born(self, person: Int) -> Int { @year(person, :birth) }
+pub spec fn Years.died(self, person: Int) -> Int { @year(person, :death) }
 
 pub spec fn Years.fit_life(self, person: Int, limits: Limits) -> Bool {
-  @has_death(person) and 0 <= @died(person) - @born(person) <= limits.max_lifespan
+  @has(person, :death) and 0 <= @died(person) - @born(person) <= limits.max_lifespan
+}
+
+pub spec fn is_written(event: Event, person: Person) -> Bool {
+  any written in person.dates { written.date.event == event }
+}
+
+pub spec fn Years.fit_baptism(self, index: Int, person: Person, limits: Limits) -> Bool {
+  baptized = @year(index, :baptism)
+  @born(index) <= baptized <= @died(index)
+    and (is_written(:birth, person) or baptized - @born(index) <= limits.max_baptism_age)
+}
+
+pub spec fn Years.fit_burial(self, person: Int) -> Bool {
+  @has(person, :burial) and 0 <= @year(person, :burial) - @died(person) <= 1
+}
+
+pub spec fn Years.fit_person(self, index: Int, person: Person, limits: Limits) -> Bool {
+  @fit_life(index, limits)
+    and (if is_written(:baptism, person) { @fit_baptism(index, person, limits) })
+    and (if is_written(:burial, person) { @fit_burial(index) })
 }
 
 pub spec fn Years.fit_birth(self, parent: Int, child: Int, limits: Limits) -> Bool {
-  @has_death(parent)
-    and @has_birth(child)
+  @has(parent, :death)
+    and @has(child, :birth)
     and limits.min_parent_age <= @born(child) - @born(parent) <= limits.max_parent_age
     and @died(parent) >= @born(child) - 1
 }
 
 pub spec fn Years.fit_spouse(self, person: Int, spouse: Int) -> Bool {
-  @has_birth(person) and @has_death(spouse) and @born(person) <= @died(spouse)
+  @has(person, :birth) and @has(spouse, :death) and @born(person) <= @died(spouse)
 }
 
 pub spec fn Years.fit_parent(self, family: Family, parent: Int, limits: Limits) -> Bool {
@@ -39,12 +75,12 @@ pub spec fn Years.fit_family(self, family: Family, limits: Limits) -> Bool {
 }
 
 pub spec fn Years.fit_lives(self, tree: Tree, limits: Limits) -> Bool {
-  every person in 0..tree.people.size { @fit_life(person, limits) }
+  every index, person in tree.people { @fit_person(index, person, limits) }
 }
 
-// Whether these years are possible for the people and the families, whatever dates were written.
+// Whether these years are possible for the people and the families, whatever years were written.
 pub spec fn Years.fit(self, tree: Tree, limits: Limits) -> Bool {
-  @of.size == 2 * tree.people.size
+  @of.size == 4 * tree.people.size
     and @fit_lives(tree, limits)
     and every family in tree.families { @fit_family(family, limits) }
 }
@@ -52,7 +88,7 @@ pub spec fn Years.fit(self, tree: Tree, limits: Limits) -> Bool {
 // Whether a written date is right.
 pub spec fn Years.bear_out(self, dated: PersonDate, limits: Limits) -> Bool {
   date = dated.written.date
-  year = if date.event == :birth { @born(dated.person) } else { @died(dated.person) }
+  year = @year(dated.person, date.event)
   match date.precision {
     :exact => year == date.year
     :about => date.year - limits.about <= year <= date.year + limits.about

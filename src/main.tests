@@ -225,6 +225,15 @@ const opening = """
 
   """
 
+// The opening of a history in which a baptism, a burial or a marriage date was read.
+fn longer_opening(baptism_age: Int = 5, marriage_age: Int = 12) -> Text {
+  opening.replace(
+    "110.\n",
+    "110.\nThey also suppose baptism by age {baptism_age} unless a birth is written, burial by the "
+      + "year after death, and marriage at {marriage_age} or older.\n",
+  )
+}
+
 test "a marriage date can go under the couple's dates" with scenarios {
   chart = """
     John Webb = Ann Cole
@@ -1198,5 +1207,166 @@ test "someone who died in an unknown year isn't said to be living" with scenario
   with_tool(() => {
     write_file("a", chart)
     expect run_command("--this-year 2027 a") == CommandResult { stdout: opening + expected }
+  })
+}
+
+test "baptisms and burials go wherever births and deaths can" with scenarios {
+  chart = """
+    Al Roe (bap. 1790, bur. 1850) = Eve
+                                  | b. 1789 chr. 1820, d. 1860
+                                  |
+                                 Bo  BAPT. c. 1822
+                                 Buried bef. 1880
+
+
+    Zed Hall
+    buried 1900
+    """
+  expected = """
+    1. Al Roe  (a:1:1)
+       Born between 1785 and 1790 (inferred)
+         Not before 1785: 5 years before the baptism of Al Roe [1], written 1790 at a:1:1
+         Not after 1790: the year of the baptism of Al Roe [1], written 1790 at a:1:1
+       Baptized 1790
+       Died between 1849 and 1850 (inferred)
+         Not before 1849: 1 year before the burial of Al Roe [1], written 1850 at a:1:1
+         Not after 1850: the year of the burial of Al Roe [1], written 1850 at a:1:1
+       Buried 1850
+       Married Eve [2]
+         Child: Bo [3]
+
+    2. Eve  (a:1:33)
+       Born 1789
+       Baptized 1820
+       Died 1860
+       Married Al Roe [1]
+         Child: Bo [3]
+
+    Family 1, generation 2
+
+    3. Bo  (a:4:30)
+       Child of Al Roe [1] and Eve [2]
+       Born between 1812 and 1827 (inferred)
+         Not before 1812: 5 years before the baptism of Bo [3], written c. 1822 at a:4:30 and taken as 1817
+         Not after 1827: the year of the baptism of Bo [3], written c. 1822 at a:4:30 and taken as 1827
+       Baptized c. 1822
+       Died between 1817 and 1880 (inferred)
+         Not before 1817: the year of the baptism of Bo [3], written c. 1822 at a:4:30 and taken as 1817
+         Not after 1880: the year of the burial of Bo [3], written bef. 1880 at a:5:30
+       Buried bef. 1880
+
+    Family 2, generation 1
+
+    4. Zed Hall  (a:8:1)
+       Born between 1789 and 1900 (inferred)
+         Not before 1789: 111 years before the burial of Zed Hall [4], written 1900 at a:9:1
+         Not after 1900: the year of the burial of Zed Hall [4], written 1900 at a:9:1
+       Died between 1899 and 1900 (inferred)
+         Not before 1899: 1 year before the burial of Zed Hall [4], written 1900 at a:9:1
+         Not after 1900: the year of the burial of Zed Hall [4], written 1900 at a:9:1
+       Buried 1900
+
+    CONTRADICTIONS
+
+    None were found.
+
+    NOTES
+
+    a:8:1: No line or equals sign reaches Zed Hall.
+
+    """
+  with_tool(() => {
+    write_file("a", chart)
+    expect run_command("--this-year 2027 a")
+      == CommandResult { stdout: longer_opening() + expected }
+  })
+}
+
+test "a burial can clash with a child's baptism" with scenarios {
+  chart = """
+    John Webb = Ann Cole
+    1790-1850 | b. 1795
+              | bur. 1820 at Ely
+              |
+             Tom
+             bap. 1830
+             d. 1880
+    """
+  expected = """
+    1. John Webb  (a:1:1)
+       Born 1790
+       Died 1850
+       Married Ann Cole [2]
+         Child: Tom [3]
+
+    2. Ann Cole  (a:1:13)
+       Born 1795
+       Died between 1808 and 1905 (inferred)
+         Not before 1808: 13 years after the birth of Ann Cole [2], written 1795 at a:2:13
+         Not after 1905: 110 years after the birth of Ann Cole [2], written 1795 at a:2:13
+       Buried 1820 at Ely (see the contradictions)
+       Married John Webb [1]
+         Child: Tom [3]
+
+    Family 1, generation 2
+
+    3. Tom  (a:5:10)
+       Child of John Webb [1] and Ann Cole [2]
+       Born between 1809 and 1851 (inferred)
+         Not before 1809: 14 years after the birth of Ann Cole [2], written 1795 at a:2:13
+         Not after 1851: 1 year after the death of John Webb [1], written 1850 at a:2:1
+       Baptized 1830 (see the contradictions)
+       Died 1880
+
+    CONTRADICTIONS
+
+    a:6:10: These two dates don't fit together:
+       - the baptism of Tom [3], written 1830 at a:6:10
+       - the burial of Ann Cole [2], written 1820 at a:3:13
+       Tom [3] must have been at most 5 when baptized.
+       Ann Cole [2] can't have died more than a year before their child Tom [3] was born.
+       Ann Cole [2] can't have been buried before dying.
+
+    """
+  with_tool(() => {
+    write_file("a", chart)
+    expect run_command("--this-year 2027 a")
+      == CommandResult { exit_code: 1, stdout: longer_opening() + expected }
+  })
+}
+
+test "nobody who was buried is said to be living" with scenarios {
+  chart = """
+    Tom Webb        =     Ann Cole
+    bap. 1950             b. 1952
+    bur. aft. 1990        buried at Ely
+    """
+  expected = """
+    1. Tom Webb  (a:1:1)
+       Born in 1950 (inferred)
+         Not before 1950: the year of the baptism of Tom Webb [1], written 1950 at a:2:1
+         Not after 1950: the year of the baptism of Tom Webb [1], written 1950 at a:2:1
+       Baptized 1950
+       Died 1989 or later (inferred)
+         Not before 1989: 1 year before the burial of Tom Webb [1], written aft. 1990 at a:3:1
+       Buried aft. 1990
+       Married Ann Cole [2]
+
+    2. Ann Cole  (a:1:23)
+       Born 1952
+       Died 1952 or later (inferred)
+         Not before 1952: the year of the birth of Ann Cole [2], written 1952 at a:2:23
+       Remark: buried at Ely
+       Married Tom Webb [1]
+
+    CONTRADICTIONS
+
+    None were found.
+
+    """
+  with_tool(() => {
+    write_file("a", chart)
+    expect run_command("--this-year 2027 --max-baptism-age 0 a")
+      == CommandResult { stdout: longer_opening(0) + expected }
   })
 }

@@ -6,7 +6,13 @@ import ./grid { Sheet }
 import ./history
 import ./timeline { Limits }
 
-const limits = Limits { min_parent_age: 16, max_parent_age: 30, max_lifespan: 60, about: 3 }
+const limits = Limits {
+  min_parent_age: 16,
+  max_parent_age: 30,
+  max_lifespan: 60,
+  max_baptism_age: 2,
+  about: 3,
+}
 
 // `years` has the true birth and death, and `typed` has each as it's written, if it is.
 type Relative { parents: List<Int>, years: [Int; 2], typed: List<Text?> }

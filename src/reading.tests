@@ -37,6 +37,8 @@ const spaced_dates: List<Text> = [
   " Buried_1850",
   "_b. 1790_died_young",
   " d._young",
+  "_1790-1850_bur. 1851",
+  "_chr._1790_buried at Ely",
 ]
 
 // Leaves out the places of the findings, which move with the text.

@@ -25,7 +25,7 @@ fn begins_with_name(text: Str) -> Bool {
 
 // "June (1802-1870)" and "? 1802" look like dates, but they begin with a name.
 fn is_only_dates(text: Str) -> Bool {
-  (labels.is_dates(text) or dates.is_undated_death(text) or dates.is_other_event(text))
+  (labels.is_dates(text) or dates.is_undated_event(text) or dates.is_other_event(text))
     and not dates.is_month_then_life(text)
     and not is_unknown_name_first(text)
 }

@@ -326,7 +326,7 @@ test "a birth, a death or a lifespan is never a marriage date" (seed: u32) {
 }
 
 test "a birth or a death that's parted from its word is still no marriage date" {
-  word = each("b.", "d.", "d. c.", "d. 3 May")
+  word = each("b.", "d.", "d. c.", "d. 3 May", "bap.", "chr.", "buried")
   date = each("{word.pad_start(8)}  1850", "{word.pad_start(11)}\n          1850")
   expect reading(["Alfred Webb =    Bo Cole", date])
     == "Alfred Webb 1850, Bo Cole; Alfred Webb=Bo Cole:"

@@ -1,8 +1,8 @@
-// Turns a family tree and the age limits into rules about its births and deaths.
+// Turns a family tree and the age limits into rules about the years of its events.
 import graph
 import ./bounds { Fact, Rule }
 import ./dates { Event, Year }
-import ./family { Family, Tree }
+import ./family { Family, Person, Tree }
 import ./lives { Years }
 import ./labels { WrittenDate }
 import ./narrowing { Narrowed }
@@ -10,20 +10,36 @@ import ./narrowing { Narrowed }
 pub type Age = Int where 1 <= it <= 9999
 
 // An age is one year minus another, whatever the months.
-pub data Limits { min_parent_age: Age, max_parent_age: Age, max_lifespan: Age, about: Year }
+pub data Limits {
+  min_parent_age: Age,
+  max_parent_age: Age,
+  max_lifespan: Age,
+  max_baptism_age: Year,
+  about: Year,
+}
 
-// Each person has two events.
-pub fn event_id(person: Int, event: Event) -> Int { 2 * person + Int(event) }
-pub fn person_of(id: Int) -> Int { id / 2 }
+// Each person has four events. A baptism or a burial that isn't written is linked to nothing.
+pub fn event_id(person: Int, event: Event) -> Int { 4 * person + Int(event) }
+pub fn person_of(id: Int) -> Int { id / 4 }
 
 // Why a rule holds, where `from` and `to` are the people whose events it links.
 pub type Reason =
-  | born_first    // `from` was born before dying
-  | lifespan      // `from` didn't live too long
-  | old_enough    // `from` was old enough to have `to`
-  | young_enough  // `to` was young enough to have `from`
-  | parent_alive  // `to` lived long enough to have `from`
-  | spouse_alive  // `to` lived long enough to marry `from`
+  | born_first           // `from` was born before dying
+  | lifespan             // `from` didn't live too long
+  | old_enough           // `from` was old enough to have `to`
+  | young_enough         // `to` was young enough to have `from`
+  | parent_alive         // `to` lived long enough to have `from`
+  | spouse_alive         // `to` lived long enough to marry `from`
+  | born_before_baptism  // `from` was born before being baptized
+  | baptized_alive       // `from` was baptized before dying
+  | baptized_young       // `from` wasn't baptized too long after being born
+  | died_before_burial   // `from` died before being buried
+  | buried_soon          // `from` wasn't buried too long after dying
+
+// Whether a reason comes from a relationship, and not from one person's own life.
+fn Reason.is_of_relatives(self) -> Bool {
+  self is :old_enough | :young_enough | :parent_alive | :spouse_alive
+}
 
 pub data Link { reason: Reason, rule: Rule }
 
@@ -35,6 +51,11 @@ fn link(reason: Reason, from: Int, to: Int, limits: Limits) -> Link {
     :young_enough => (:birth, :birth, -limits.max_parent_age)
     :parent_alive => (:birth, :death, -1)  // A father can die in the year before a birth.
     :spouse_alive => (:birth, :death, 0)
+    :born_before_baptism => (:birth, :baptism, 0)
+    :baptized_alive => (:baptism, :death, 0)
+    :baptized_young => (:baptism, :birth, -limits.max_baptism_age)
+    :died_before_burial => (:death, :burial, 0)
+    :buried_soon => (:burial, :death, -1)
   }
 
   Link { reason, rule: Rule { from: event_id(from, first), to: event_id(to, second), gap } }
@@ -44,10 +65,29 @@ spec fn keep(years: Years, links: [Link]) -> Bool {
   every each in links { bounds.keeps(years.of, each.rule) }
 }
 
-fn life_links(person: Int, limits: Limits) -> List<Link> {
-  claim every years: Years { keep(years, result) == years.fit_life(person, limits) }
+fn life_links(index: Int, person: Person, limits: Limits) -> List<Link> {
+  claim every years: Years {
+    keep(years, result) == years.fit_person(index, person, limits)
+  }
 
-  [link(:born_first, person, person, limits), link(:lifespan, person, person, limits)]
+  var links: List<Link> = [
+    link(:born_first, index, index, limits),
+    link(:lifespan, index, index, limits),
+  ]
+  if person.has_date_of(:baptism) {
+    links.push(link(:born_before_baptism, index, index, limits))
+    links.push(link(:baptized_alive, index, index, limits))
+
+    // Adults were baptized too, which a written birth can show.
+    if not person.has_date_of(:birth) { links.push(link(:baptized_young, index, index, limits)) }
+  }
+
+  if person.has_date_of(:burial) {
+    links.push(link(:died_before_burial, index, index, limits))
+    links.push(link(:buried_soon, index, index, limits))
+  }
+
+  links
 }
 
 fn child_links(parent: Int, child: Int, limits: Limits) -> List<Link> {
@@ -76,11 +116,11 @@ fn parent_links(family: Family, parent: Int, limits: Limits) -> List<Link> {
 fn links_in(tree: Tree, limits: Limits) -> List<Link> {
   // The links ask just what the family and the limits do: no more, and no less.
   claim every years: Years {
-    years.fit(tree, limits) == (years.of.size == 2 * tree.people.size and keep(years, result))
+    years.fit(tree, limits) == (years.of.size == 4 * tree.people.size and keep(years, result))
   }
 
   var links = List<Link>()
-  for person in 0..tree.people.size { links.append(life_links(person, limits)) }
+  for index, person in tree.people { links.append(life_links(index, person, limits)) }
 
   for index, family in tree.families {
     for at, parent in family.parents {
@@ -136,9 +176,7 @@ fn remove_circles(edit links: List<Link>, event_count: Int) -> List<List<Link>> 
   var circles = List<List<Link>>()
   while find_circle(event_count, links) is some(circle) {
     related = Set.of(circle.map(people_linked))
-    links.retain(
-      each => each.reason is :born_first | :lifespan or not related.has(people_linked(each))
-    )
+    links.retain(each => not each.reason.is_of_relatives() or not related.has(people_linked(each)))
     circles.push(circle)
   }
 
@@ -158,16 +196,17 @@ fn dates_in(tree: Tree) -> List<PersonDate> {
 
 fn fact_of(date: PersonDate, limits: Limits) -> Fact {
   claim every years: Years {
-    if years.has_death(date.person) {
+    if years.has(date.person, date.written.date.event) {
       bounds.agrees(years.of, result) == years.bear_out(date, limits)
     }
   }
 
-  claim result.event == 2 * date.person + if date.written.date.event == :birth { 0 } else { 1 }
+  claim result.event == lives.position(date.person, date.written.date.event)
 
   Fact {
     event: event_id(date.person, date.written.date.event),
     span: date.written.date.span(limits.about),
+    is_preferred: date.written.date.event.is_birth_or_death(),
   }
 }
 
@@ -196,7 +235,7 @@ pub fn work_out(tree: Tree, limits: Limits) -> Timeline {
     }
   }
 
-  event_count = 2 * tree.people.size
+  event_count = 4 * tree.people.size
   var links = links_in(tree, limits)
   circles = remove_circles(edit links, event_count)
   all = dates_in(tree)

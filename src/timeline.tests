@@ -19,6 +19,7 @@ fn small_limits(low: Step, more: Step, life: Step) -> Limits {
     min_parent_age: 1 + low,
     max_parent_age: 1 + low + more,
     max_lifespan: 4 + life,
+    max_baptism_age: more,
     about: 1,
   }
 }
@@ -64,8 +65,13 @@ fn random_tree(seed: u32, is_tangled: Bool) -> Tree {
   }
 
   for _ in 0..rng.below(size) {
-    (person, event) = (rng.below(size), Event.all[rng.below(2)])
-    year = born[person] + if event == :death { rng.below(8) } else { 0 }
+    (person, event) = (rng.below(size), Event.all[rng.below(4)])
+    year = born[person] + match event {
+      :birth => 0
+      :baptism => rng.below(3)
+      :death | :burial => rng.below(8)
+    }
+
     date = Date { event, typed: "", year, precision: Precision.all[rng.below(4)] }
     tree.people[person].dates.push(WrittenDate { date, place })
   }
@@ -73,16 +79,14 @@ fn random_tree(seed: u32, is_tangled: Bool) -> Tree {
   tree
 }
 
-// The most that each year can be after each other one. The births come first, then the deaths, and
-// last of all the year 0.
+// The most that each year can be after each other one. The births come first, then the baptisms,
+// and so on, and last of all the year 0.
 type Model { size: Int, most: List<List<Int?>> }
 
-fn Model.year(self, person: Int, event: Event) -> Int {
-  person + if event == :death { @size } else { 0 }
-}
+fn Model.year(self, person: Int, event: Event) -> Int { person + @size * Int(event) }
 
-fn Model.year_of_id(self, id: Int) -> Int { @year(id / 2, Event.all[id % 2]) }
-fn Model.zero(self) -> Int { 2 * @size }
+fn Model.year_of_id(self, id: Int) -> Int { @year(id / 4, Event.all[id % 4]) }
+fn Model.zero(self) -> Int { 4 * @size }
 
 fn Model.at_most(edit self, later: Int, earlier: Int, years: Int) {
   @most[later][earlier] = min(@most[later][earlier] else years, years)
@@ -91,23 +95,38 @@ fn Model.at_most(edit self, later: Int, earlier: Int, years: Int) {
 // What the family asks directly, without the relationships between the pairs in `parted`.
 fn model_of(tree: Tree, limits: Limits, parted: [(Int, Int)]) -> Model {
   size = tree.people.size
-  var model = Model { size, most: List.filled(2 * size + 1, List<Int?>.filled(2 * size + 1, none)) }
+  var model = Model { size, most: List.filled(4 * size + 1, List<Int?>.filled(4 * size + 1, none)) }
   for person in 0..size {
-    model.at_most(person, size + person, 0)
-    model.at_most(size + person, person, limits.max_lifespan)
+    [born, baptized, died, buried] = [Event.birth, :baptism, :death, :burial].map(
+      event => model.year(person, event)
+    ) else panic("there are four")
+    written = tree.people[person].dates.map(each => each.date.event)
+    model.at_most(born, died, 0)
+    model.at_most(died, born, limits.max_lifespan)
+    if written.has(:baptism) {
+      model.at_most(born, baptized, 0)
+      model.at_most(baptized, died, 0)
+      if not written.has(:birth) { model.at_most(baptized, born, limits.max_baptism_age) }
+    }
+
+    if written.has(:burial) {
+      model.at_most(died, buried, 0)
+      model.at_most(buried, died, 1)
+    }
   }
 
   for family in tree.families {
     for parent in family.parents {
+      died = model.year(parent, :death)
       for child in family.children {
         if parted.has((parent, child)) { continue }
         model.at_most(child, parent, limits.max_parent_age)
         model.at_most(parent, child, -limits.min_parent_age)
-        model.at_most(child, size + parent, 1)
+        model.at_most(child, died, 1)
       }
 
       for spouse in family.parents {
-        if not parted.has((parent, spouse)) { model.at_most(spouse, size + parent, 0) }
+        if not parted.has((parent, spouse)) { model.at_most(spouse, died, 0) }
       }
     }
   }
@@ -165,7 +184,7 @@ fn check_against_model(tree: Tree, limits: Limits) {
     start = circle[0].rule.from
     expect model_of(tree, limits, parted).follow(circle, start, start) > 0
     for each in circle {
-      (one, other) = (each.rule.from / 2, each.rule.to / 2)
+      (one, other) = (each.rule.from / 4, each.rule.to / 4)
       parted.extend([(one, other), (other, one)])
     }
   }
@@ -192,11 +211,23 @@ fn check_against_model(tree: Tree, limits: Limits) {
   }
 
   model = relatives.given(kept, limits) else panic("the undisputed dates can all hold")
+  plain = relatives.given(kept.filter(each => each.written.date.event is :birth | :death), limits)
+    else panic("so can some of them")
   for person in 0..model.size {
     for event in Event.all {
       (id, year) = (event_id(person, event), model.year(person, event))
       expect narrowed.latest[id]?.year == model.most[year][model.zero()]
       expect narrowed.earliest[id]?.year == model.most[model.zero()][year].map(most => -most)
+
+      // A birth or a death is cited just if those alone give the same end.
+      for (end, later, earlier) in [
+        (narrowed.latest[id], year, model.zero()),
+        (narrowed.earliest[id], model.zero(), year),
+      ] {
+        cited = found.dates[end?.fact else continue].written.date.event
+        expect (cited is :birth | :death)
+          == (plain.most[later][earlier] == model.most[later][earlier])
+      }
     }
   }
 }
