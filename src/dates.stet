@@ -4,12 +4,13 @@ import ./marks
 
 pub type Year = Int where 0 <= it <= 9999
 
-// In the order of a life.
-pub table Event | noun: Str | verb: Str {
-  birth         | "birth"   | "Born"
-  baptism       | "baptism" | "Baptized"
-  death         | "death"   | "Died"
-  burial        | "burial"  | "Buried"
+// One person's events are in the order of a life. A marriage is a couple's.
+pub table Event | noun: Str  | verb: Str {
+  birth         | "birth"    | "Born"
+  baptism       | "baptism"  | "Baptized"
+  death         | "death"    | "Died"
+  burial        | "burial"   | "Buried"
+  marriage      | "marriage" | "Married"
 }
 
 pub fn Event.is_birth_or_death(self) -> Bool { self is :birth | :death }
@@ -609,6 +610,23 @@ pub fn is_marriage(text: Str) -> Bool {
   is_lifespan =
     tokens.get(year + 1)?.word == "-" and tokens.get(year + 2)?.word[0].is_letter() != true
   not is_lifespan and read_date(text, tokens[1..year + 1], :birth) is not none
+}
+
+// Reads a couple's marriage date, bare or not, if it's one date with nothing after it but a place.
+pub fn read_marriage(text: Str) -> Date? {
+  tokens = tokens_of(text)
+  start = if (try tokens.first()).word is "m" | "married" { 1 } else { 0 }
+  year = try tokens.find_where(token => number_of(token, 4) is not none)
+  end = if tokens.get(year + 1)?.word == "?" { year + 2 } else { year + 1 }
+  [date] = try read_date(text, tokens[start..end], :marriage) else return none
+  if end == tokens.size { return date }
+
+  // The place has to begin at once, since "or later at Ely" would change what the date means.
+  has_dash = tokens[end].word == "-" and tokens[end].start > tokens[year].end
+  first = try tokens.get(if has_dash { end + 1 } else { end })
+  place = text[first.start..]
+  is_led_in = first.word is "in" | "at" | "near" or is_capitalized(place)
+  if is_led_in and is_place(place) and not mentions_year(place) { date } else { none }
 }
 
 const openers = ascii_set("([ ")

@@ -185,3 +185,19 @@ test locations {
   "bap. 1788, b. ? at Ely"      => "1788"
   "b. 1 May 1788 bp. 2 May 1788 d. 3 May 1850 bur. 4 May 1850 Ely" => "1 May 1788|2 May 1788|3 May 1850|4 May 1850 Ely"
 }
+
+test "a marriage date is read without its word, its brackets or its place" {
+  (word, (wording, precision)) = (each("", "m. ", "M.", "married "), each(wordings))
+  typed = wording.replace("#", "1815")
+  place = each("", " at Ely", " in church", ", St Mary's", " - near Ely", " (Ely)")
+  text = each("{word}{typed}{place}", "[{word}{typed}{place}]", "[{word}{typed}]{place}")
+  expect read_marriage(text) == Date { event: :marriage, typed, year: 1815, precision }
+}
+
+test "a marriage date with anything else in it isn't read" {
+  date =
+    each("1725 or 1726", "1725/6", "1725-6", "1725 - 26", "1725 or later", "1725 approx", "172")
+  expect read_marriage(each("m. ", "") + date + each("", " at Ely")) is none
+  expect read_marriage(each("", "m.", "m. ?", "m. Easter 1725", "m. 1725 at Ely, div. 1730"))
+    is none
+}

@@ -5,7 +5,7 @@ import ./dates { Event }
 import ./findings { Finding, Kind, Place }
 import ./grid { Grid }
 import ./kinship
-import ./labels { Label, WrittenDate }
+import ./labels { Label, WrittenDate, unread_dates }
 import ./lines { Line, Source }
 import ./marriages { Marriage }
 import ./reading { Reading }
@@ -32,12 +32,15 @@ pub fn Person.is_said_to_be_dead(self) -> Bool {
     or dates.has_own_burial(dates.cut_at_date_word(@name).1)
 }
 
+// A couple's marriage date as it was typed, with what it says if it could be read.
+pub data MarriageDate { text: Text, written: WrittenDate? }
+
 // A married couple, or a parent whose partner isn't on the charts.
 pub data Family {
   parents: List<Int>,
   is_marriage: Bool,
   place: Place,
-  remarks: List<Text> = [],
+  dates: List<MarriageDate> = [],
   children: List<Int> = [],
   ordinal: Ordinal? = none,
 }
@@ -339,8 +342,14 @@ fn Builder.add_marriages(edit self) {
       _rest.has(done) or kinship.is_given(done, @tree, @grid, @chart)
     }
 
-    if reaching is [only] and @grid.words(piece) is some(date) and not dates.mentions_event(date) {
-      @tree.families[@tree.family_of_source[:marriage(only)]].remarks.push_unique(date)
+    if reaching is [only] and @grid.words(piece) is some(text) and not dates.mentions_event(text) {
+      place = @grid.place(piece)
+      written = dates.read_marriage(text).map(date => WrittenDate { date, place })
+      if written is none { @tree.findings.push(unread_dates(text, place)) }
+      @tree.families[@tree.family_of_source[:marriage(only)]].dates.push(MarriageDate {
+        text,
+        written,
+      })
     }
   }
 }

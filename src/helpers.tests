@@ -14,7 +14,7 @@ pub fn reading(rows: [Str]) -> Text {
   families = tree.families.map(couple => {
     parents = couple.parents.map(parent => tree.people[parent].name).join("=")
     children = couple.children.map(child => tree.people[child].name)
-    ([parents + ":"] + couple.remarks.map(remark => "<{remark}>") + children).join(" ")
+    ([parents + ":"] + couple.dates.map(date => "<{date.text}>") + children).join(" ")
   })
 
   found = tree.findings.map(finding => "{finding.kind.name} {finding.place}")

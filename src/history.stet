@@ -88,8 +88,11 @@ fn Writer.write_family(edit self, person: Int, index: Int) {
   spouse = family.parents.first_where(parent => parent != person)
   name = if spouse is some(other) { @cite(other) } else { "someone unknown" }
   ordinal = if family.number_for(person) is some(number) { "({number}) " } else { "" }
-  words: List<Text> = [if family.is_marriage { "Married {ordinal}{name}" } else { "With {name}" }]
-  @line(3, (words + family.remarks).join(", "))
+  var words: List<Text> = [
+    if family.is_marriage { "Married {ordinal}{name}" } else { "With {name}" },
+  ]
+  for date in family.dates { words.push_unique(date.text) }
+  @line(3, words.join(", "))
   for child in family.children { @line(5, "Child: {@cite(child)}") }
 }
 
@@ -101,7 +104,7 @@ fn Writer.write_person(edit self, index: Int) {
     @line(3, "Child of {@tree.families[family].parents.map(parent => @cite(parent)).join(" and ")}")
   }
 
-  for event in Event.all { @write_event(index, event) }
+  for event in [Event.birth, :baptism, :death, :burial] { @write_event(index, event) }
   for remark in person.remarks { @line(3, "Remark: {remark}") }
   for family in person.families { @write_family(index, family) }
 }

@@ -222,7 +222,7 @@ fn Typist.check_read_back(edit self) {
 
   for couple in tree.families {
     years = couple.parents.map(parent => Int(tree.people[parent].dates[0].date.year)).sorted()
-    expect couple.remarks.join("; ") == (@marriage_dates.get(years) else "")
+    expect couple.dates.map(date => date.text).join("; ") == (@marriage_dates.get(years) else "")
   }
 
   // These years contradict each other all over, and every one still comes out as it was written.

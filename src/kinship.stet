@@ -288,12 +288,13 @@ pub spec fn is_date_of(
 }
 
 // Each marriage date is as it was typed under that couple's own sign, and has no birth or death in
-// it.
+// it. Its year is the one that was read in that text.
 pub spec fn marriage_dates_are_own(tree: Tree, grid: Grid, chart: Reading) -> Bool {
   every index, family in tree.families {
-    every text in family.remarks {
-      is_date_of(text, index, tree.family_of_source, grid, chart)
-        and (if dates.mentions_event(text) returns has_event { not has_event })
+    every date in family.dates {
+      is_date_of(date.text, index, tree.family_of_source, grid, chart)
+        and (if dates.mentions_event(date.text) returns has_event { not has_event })
+        and (if dates.read_marriage(date.text) returns found { date.written?.date == found })
     }
   }
 }
@@ -307,7 +308,7 @@ pub spec fn is_given(date: Int, tree: Tree, grid: Grid, chart: Reading) -> Bool 
       has_event
         or (tree.family_of_source.get(:marriage(only)) is some(index)
           and tree.families.get(index) is some(family)
-          and family.remarks.has(text))
+          and any given in family.dates { given.text == text })
     }
   }
 }

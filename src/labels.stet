@@ -174,10 +174,12 @@ fn Label.add_dates(edit self, split: dates.Split, place: Place) {
   }
 }
 
-fn Label.doubt_dates(edit self, text: Str, place: Place) {
+pub fn unread_dates(text: Str, place: Place) -> Finding {
   message = "The dates in \"{text}\" couldn't be read, so they weren't used."
-  @doubts.push(Finding { kind: :unclear, place, message })
+  Finding { kind: :unclear, place, message }
 }
+
+fn Label.doubt_dates(edit self, text: Str, place: Place) { @doubts.push(unread_dates(text, place)) }
 
 // Whether a piece could be someone's name, as opposed to dates.
 pub fn could_be_name(grid: Grid, id: Int) -> Bool {

@@ -15,7 +15,7 @@ pub spec fn position(person: Int, event: Event) -> Int {
     :birth => 0
     :baptism => 1
     :death => 2
-    :burial => 3
+    :burial | :marriage => 3
   }
 }
 

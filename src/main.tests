@@ -1370,3 +1370,60 @@ test "nobody who was buried is said to be living" with scenarios {
       == CommandResult { stdout: longer_opening(0) + expected }
   })
 }
+
+test "a baptism or a marriage date that can't be read is printed as typed, and reported"
+    with scenarios {
+  chart = """
+    John Webb     =     Ann Cole
+           m. 1725 or 1726
+    bap. 1701/2   |     1705-1760
+                  |
+                 Tom
+                 1730-1790
+                 emigrated
+                 3 May 1750 at Leeds
+    """
+  expected = """
+    1. John Webb  (a:1:1)
+       Born between 1660 and 1716 (inferred)
+         Not before 1660: 70 years before the birth of Tom [3], written 1730 at a:6:14
+         Not after 1716: 14 years before the birth of Tom [3], written 1730 at a:6:14
+       Died between 1729 and 1826 (inferred)
+         Not before 1729: 1 year before the birth of Tom [3], written 1730 at a:6:14
+         Not after 1826: 96 years after the birth of Tom [3], written 1730 at a:6:14
+       Remark: bap. 1701/2
+       Married Ann Cole [2], m. 1725 or 1726
+         Child: Tom [3]
+
+    2. Ann Cole  (a:1:21)
+       Born 1705
+       Died 1760
+       Married John Webb [1], m. 1725 or 1726
+         Child: Tom [3]
+
+    Family 1, generation 2
+
+    3. Tom  (a:5:14)
+       Child of John Webb [1] and Ann Cole [2]
+       Born 1730
+       Died 1790
+       Remark: emigrated
+       Remark: 3 May 1750 at Leeds
+
+    CONTRADICTIONS
+
+    None were found.
+
+    UNCLEAR PLACES
+
+    a:2:8: The dates in "m. 1725 or 1726" couldn't be read, so they weren't used.
+    a:3:1: The dates in "bap. 1701/2" couldn't be read, so they weren't used.
+    a:8:14: The dates in "3 May 1750 at Leeds" couldn't be read, so they weren't used.
+
+    """
+  with_tool(() => {
+    write_file("a", chart)
+    expect run_command("--this-year 2027 a")
+      == CommandResult { exit_code: 1, stdout: opening + expected }
+  })
+}

@@ -38,9 +38,15 @@ test "a name under a marriage date keeps its own dates and line" {
     == "Alfred, Bo, Cyril 1816, Di; Alfred=Bo: <m. 1815>; Cyril: Di"
 }
 
-test "directly under the sign, a marriage date can be worded loosely" {
-  date = each("m. at Ely, Easter 1815", "Married on 3 May 1815", "m. 1815 div. 1820")
-  expect reading(["Al = Bo", date, "   |", "   Cy"]) == "Al, Bo, Cy; Al=Bo: <{date}> Cy"
+test "directly under the sign, a marriage date can be worded loosely, and is then reported" {
+  date = each(
+    "m. at Ely, Easter 1815",
+    "Married on 3 May 1815",
+    "m. 1815 div. 1820",
+    "m. 1815 bur. 1850",
+  )
+  expect reading(["Al = Bo", date, "   |", "   Cy"])
+    == "Al, Bo, Cy; Al=Bo: <{date}> Cy; unclear a:2:1"
 }
 
 test "a marriage date that runs into a birth or a death is reported, and the line goes on" {
@@ -322,7 +328,7 @@ test "a birth, a death or a lifespan is never a marriage date" (seed: u32) {
   date = each("b. 1815", "d.1815", "(b. c. 1815)", "died 1815", "*1815", "1815-", "1815-50")
   before = if date.starts_with("1815") { "" } else { each("", "m. 1812 ", "Married, ", "M. Webb ") }
   tree = family.recover(scan([Sheet { file: "a", text: jumble(seed, before + date).join("\n") }]))
-  expect not tree.families.any(couple => couple.remarks.any(remark => remark.contains("1815")))
+  expect not tree.families.any(couple => couple.dates.any(given => given.text.contains("1815")))
 }
 
 test "a birth or a death that's parted from its word is still no marriage date" {

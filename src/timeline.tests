@@ -33,6 +33,7 @@ fn tree_of(births: [Birth], typed: [Typed]) -> Tree {
   }
 
   for each in typed.first_items(5) {
+    if each.event == :marriage { continue }  // That's no one person's date.
     date = Date {
       event: each.event,
       typed: "",
@@ -69,7 +70,7 @@ fn random_tree(seed: u32, is_tangled: Bool) -> Tree {
     year = born[person] + match event {
       :birth => 0
       :baptism => rng.below(3)
-      :death | :burial => rng.below(8)
+      :death | :burial | :marriage => rng.below(8)
     }
 
     date = Date { event, typed: "", year, precision: Precision.all[rng.below(4)] }
@@ -214,7 +215,7 @@ fn check_against_model(tree: Tree, limits: Limits) {
   plain = relatives.given(kept.filter(each => each.written.date.event is :birth | :death), limits)
     else panic("so can some of them")
   for person in 0..model.size {
-    for event in Event.all {
+    for event in Event.all[..4] {
       (id, year) = (event_id(person, event), model.year(person, event))
       expect narrowed.latest[id]?.year == model.most[year][model.zero()]
       expect narrowed.earliest[id]?.year == model.most[model.zero()][year].map(most => -most)
