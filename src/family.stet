@@ -48,6 +48,10 @@ pub data Family {
 // Says that a marriage was this person's first, second and so on.
 pub data Ordinal { person: Int, number: Int }
 
+pub fn Family.spouse_of(self, person: Int) -> Int? {
+  @parents.first_where(parent => parent != person)
+}
+
 pub fn Family.number_for(self, person: Int) -> Int? {
   if @ordinal?.person == person { @ordinal?.number } else { none }
 }

@@ -5,7 +5,9 @@ import ./family { Tree }
 import ./findings { Finding, Kind }
 import ./narrowing { Clash }
 import ./numbering { Numbering }
-import ./timeline { Link, PersonDate, Timeline }
+import ./timeline { Link, OwnedDate, Timeline }
+
+const clash_warning = " (see the contradictions)"
 
 type Writer {
   tree: read Tree,
@@ -23,9 +25,23 @@ fn Writer.cite(self, person: Int) -> Text {
   "{@tree.people[person].name} [{@numbering.numbers[person]}]"
 }
 
+fn Writer.cite_spouse(self, person: Int, family: Int) -> Text {
+  if @tree.families[family].spouse_of(person) is some(spouse) {
+    @cite(spouse)
+  } else {
+    "someone unknown"
+  }
+}
+
+fn Writer.cite_couple(self, family: Int) -> Text {
+  first = @tree.families[family].parents[0]
+  "{@cite(first)} and {@cite_spouse(first, family)}"
+}
+
 fn Writer.cite_date(self, fact: Int) -> Text {
-  PersonDate { person, written } = @timeline.dates[fact]
-  "the {written.date.event.noun} of {@cite(person)}, written {written.date} at {written.place}"
+  OwnedDate { owner, written } = @timeline.dates[fact]
+  whose = if written.date.event == :marriage { @cite_couple(owner) } else { @cite(owner) }
+  "the {written.date.event.noun} of {whose}, written {written.date} at {written.place}"
 }
 
 fn Writer.write_source(edit self, heading: Str, bound: Bound) {
@@ -58,7 +74,7 @@ fn Writer.write_inferred(edit self, id: Int, event: Event) {
     (some(from), some(to)) => if from == to { "in {from}" } else { "between {from} and {to}" }
   }
 
-  person = @tree.people[timeline.person_of(id)]
+  person = @tree.people[timeline.owner_of(id)]
   may_be_living = event == :death and latest is none and not person.is_said_to_be_dead()
   @line(3, "{if may_be_living { "May be living, or died" } else { event.verb }} {range} (inferred)")
   if earliest is some(bound) { @write_source("Not before", bound) }
@@ -75,7 +91,7 @@ fn Writer.write_event(edit self, person: Int, event: Event) {
 
   var lines = List<Text>()
   for fact in facts {
-    warning = if @timeline.narrowed.is_disputed[fact] { " (see the contradictions)" } else { "" }
+    warning = if @timeline.narrowed.is_disputed[fact] { clash_warning } else { "" }
     date = @timeline.dates[fact].written.date
     lines.push_unique("{event.verb} {date}{date.location}{warning}")
   }
@@ -85,13 +101,24 @@ fn Writer.write_event(edit self, person: Int, event: Event) {
 
 fn Writer.write_family(edit self, person: Int, index: Int) {
   family = @tree.families[index]
-  spouse = family.parents.first_where(parent => parent != person)
-  name = if spouse is some(other) { @cite(other) } else { "someone unknown" }
+  name = @cite_spouse(person, index)
   ordinal = if family.number_for(person) is some(number) { "({number}) " } else { "" }
   var words: List<Text> = [
     if family.is_marriage { "Married {ordinal}{name}" } else { "With {name}" },
   ]
-  for date in family.dates { words.push_unique(date.text) }
+  disputed = (@facts_of_event.get(timeline.event_id(index, :marriage)) else [])
+    .filter(fact => @timeline.narrowed.is_disputed[fact])
+    .map(fact => @timeline.dates[fact].written)
+  for date in family.dates {
+    warning = if date.written is some(written) and disputed.has(written) {
+      clash_warning
+    } else {
+      ""
+    }
+
+    words.push_unique("{date.text}{warning}")
+  }
+
   @line(3, words.join(", "))
   for child in family.children { @line(5, "Child: {@cite(child)}") }
 }
@@ -110,7 +137,9 @@ fn Writer.write_person(edit self, index: Int) {
 }
 
 fn Writer.explain(self, link: Link) -> Text {
-  (from, to) = (@cite(timeline.person_of(link.rule.from)), @cite(timeline.person_of(link.rule.to)))
+  (one, other) = (timeline.owner_of(link.rule.from), timeline.owner_of(link.rule.to))
+  from = if link.reason == :married_alive { @cite_spouse(other, one) } else { @cite(one) }
+  to = if link.reason == :old_enough_to_marry { @cite_spouse(one, other) } else { @cite(other) }
   years = link.rule.gap.abs()
   match link.reason {
     :born_first => "{from} can't have died before being born."
@@ -124,6 +153,8 @@ fn Writer.explain(self, link: Link) -> Text {
     :baptized_young => "{from} must have been at most {years} when baptized."
     :died_before_burial => "{from} can't have been buried before dying."
     :buried_soon => "{from} can't have died more than a year before being buried."
+    :old_enough_to_marry => "{from} must have been at least {years} when marrying {to}."
+    :married_alive => "{to} can't have died before marrying {from}."
   }
 }
 
@@ -138,7 +169,15 @@ fn Writer.clash_finding(self, clash: Clash) -> Finding {
 }
 
 fn Writer.circle_finding(self, circle: [Link]) -> Finding {
-  places = circle.map(link => @tree.people[timeline.person_of(link.rule.from)].places[0])
+  places = circle.map(link => {
+    owner = timeline.owner_of(link.rule.from)
+    if link.reason == :married_alive {
+      @tree.families[owner].place
+    } else {
+      @tree.people[owner].places[0]
+    }
+  })
+
   var details = List<Text>()
   for at, link in circle { details.push("{places[at]}: {@explain(link)}") }
   Finding {
@@ -165,7 +204,7 @@ fn Writer.write_findings(edit self, kind: Kind, all: [Finding]) {
 pub fn write(tree: Tree, years: Timeline, this_year: Int) -> Text {
   var writer = Writer { tree, timeline: years, this_year, numbering: numbering.number_people(tree) }
   for fact, each in years.dates {
-    id = timeline.event_id(each.person, each.written.date.event)
+    id = timeline.event_id(each.owner, each.written.date.event)
     writer.facts_of_event.get_or_insert(id, []).push(fact)
   }
 
@@ -180,7 +219,7 @@ pub fn write(tree: Tree, years: Timeline, this_year: Int) -> Text {
     writer.line(
       0,
       "They also suppose baptism by age {limits.max_baptism_age} unless a birth is written, burial "
-        + "by the year after death, and marriage at 12 or older.",
+        + "by the year after death, and marriage at {limits.min_marriage_age} or older.",
     )
   }
 

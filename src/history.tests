@@ -195,6 +195,7 @@ const limits = Limits {
   max_parent_age: 70,
   max_lifespan: 110,
   max_baptism_age: 5,
+  min_marriage_age: 12,
   about: 5,
 }
 

@@ -2,29 +2,34 @@
 // timeline's claims are in these terms, so nothing here may call the code that they judge.
 import ./dates { Date, Event }
 import ./family { Family, Person, Tree }
-import ./timeline { Limits, PersonDate, Timeline }
+import ./labels { WrittenDate }
+import ./timeline { Limits, OwnedDate, Timeline }
 import ./bounds { Bound, Side }
 import ./narrowing
 
-// Everyone's true years: the first person's birth, baptism, death and burial, then the next
-// person's. Any year will do for an event that never happened.
+// All the true years: the first person's birth, baptism, death and burial, the first family's
+// marriage, and then the next of each. Any year will do for an event that never happened.
 pub spec data Years { of: List<Int> }
 
-pub spec fn position(person: Int, event: Event) -> Int {
-  4 * person + match event {
+pub spec fn year_count(tree: Tree) -> Int { 5 * max(tree.people.size, tree.families.size) }
+
+// `owner` is a person, or for a marriage, a family.
+pub spec fn position(owner: Int, event: Event) -> Int {
+  5 * owner + match event {
     :birth => 0
     :baptism => 1
     :death => 2
-    :burial | :marriage => 3
+    :burial => 3
+    :marriage => 4
   }
 }
 
-pub spec fn Years.has(self, person: Int, event: Event) -> Bool {
-  0 <= position(person, event) < @of.size
+pub spec fn Years.has(self, owner: Int, event: Event) -> Bool {
+  0 <= position(owner, event) < @of.size
 }
 
-pub spec fn Years.year(self, person: Int, event: Event) -> Int {
-  @of.get(position(person, event)) else 0
+pub spec fn Years.year(self, owner: Int, event: Event) -> Int {
+  @of.get(position(owner, event)) else 0
 }
 
 pub spec fn Years.born(self, person: Int) -> Int { @year(person, :birth) }
@@ -70,8 +75,21 @@ pub spec fn Years.fit_parent(self, family: Family, parent: Int, limits: Limits) 
     and every spouse in family.parents { spouse == parent or @fit_spouse(parent, spouse) }
 }
 
-pub spec fn Years.fit_family(self, family: Family, limits: Limits) -> Bool {
-  every parent in family.parents { @fit_parent(family, parent, limits) }
+// An undated marriage asks nothing more of the spouses.
+pub spec fn Years.fit_marriage(self, index: Int, family: Family, limits: Limits) -> Bool {
+  if any date in family.dates { date.written is not none } {
+    every spouse in family.parents {
+      @has(index, :marriage)
+        and @has(spouse, :birth)
+        and @has(spouse, :death)
+        and @born(spouse) + limits.min_marriage_age <= @year(index, :marriage) <= @died(spouse)
+    }
+  }
+}
+
+pub spec fn Years.fit_family(self, index: Int, family: Family, limits: Limits) -> Bool {
+  (every parent in family.parents { @fit_parent(family, parent, limits) })
+    and @fit_marriage(index, family, limits)
 }
 
 pub spec fn Years.fit_lives(self, tree: Tree, limits: Limits) -> Bool {
@@ -80,15 +98,15 @@ pub spec fn Years.fit_lives(self, tree: Tree, limits: Limits) -> Bool {
 
 // Whether these years are possible for the people and the families, whatever years were written.
 pub spec fn Years.fit(self, tree: Tree, limits: Limits) -> Bool {
-  @of.size == 4 * tree.people.size
+  @of.size == year_count(tree)
     and @fit_lives(tree, limits)
-    and every family in tree.families { @fit_family(family, limits) }
+    and every index, family in tree.families { @fit_family(index, family, limits) }
 }
 
 // Whether a written date is right.
-pub spec fn Years.bear_out(self, dated: PersonDate, limits: Limits) -> Bool {
+pub spec fn Years.bear_out(self, dated: OwnedDate, limits: Limits) -> Bool {
   date = dated.written.date
-  year = @year(dated.person, date.event)
+  year = @year(dated.owner, date.event)
   match date.precision {
     :exact => year == date.year
     :about => date.year - limits.about <= year <= date.year + limits.about
@@ -97,14 +115,38 @@ pub spec fn Years.bear_out(self, dated: PersonDate, limits: Limits) -> Bool {
   }
 }
 
-// Whether the list has all the dates that were written for anyone, and no others.
-pub spec fn are_dates_of(dates: [PersonDate], tree: Tree) -> Bool {
-  (every each in dates {
-    tree.people.get(each.person) is some(owner) and owner.dates.has(each.written)
-  })
-    and every person, owner in tree.people {
-      every written in owner.dates {
-        any each in dates { each.person == person and each.written == written }
+// Whether couples have only marriage dates, and people have none.
+pub spec fn has_dates_in_place(tree: Tree) -> Bool {
+  (every person in tree.people { not is_written(:marriage, person) })
+    and every family in tree.families {
+      every date in family.dates {
+        if date.written is some(written) { written.date.event == :marriage }
+      }
+    }
+}
+
+pub spec fn is_in_tree(dated: OwnedDate, tree: Tree) -> Bool {
+  if dated.written.date.event == :marriage {
+    tree.families.get(dated.owner) is some(family)
+      and any date in family.dates { date.written == dated.written }
+  } else {
+    tree.people.get(dated.owner) is some(person) and person.dates.has(dated.written)
+  }
+}
+
+pub spec fn lists(dates: [OwnedDate], owner: Int, written: WrittenDate) -> Bool {
+  any each in dates { each.owner == owner and each.written == written }
+}
+
+// Whether the list has all the dates that were read for any person or couple, and no others.
+pub spec fn are_dates_of(dates: [OwnedDate], tree: Tree) -> Bool {
+  (every each in dates { is_in_tree(each, tree) })
+    and (every index, person in tree.people {
+      every written in person.dates { lists(dates, index, written) }
+    })
+    and every index, family in tree.families {
+      every date in family.dates {
+        if date.written is some(written) { lists(dates, index, written) }
       }
     }
 }

@@ -12,17 +12,19 @@ import ./timeline { Age, Limits }
 
 // Reads typed drop line charts, and writes a numbered family history with any contradictions.
 data Options {
-  charts: List<cli.File>,     // the sheets, in any order; without any, standard input is read
-  min_parent_age: Age = 14,   // the youngest that a parent can be at a birth
-  max_parent_age: Age = 70,   // the oldest that a parent can be at a birth
-  max_lifespan: Age = 110,    // the longest that anyone lives
-  max_baptism_age: Year = 5,  // the oldest at baptism, for anyone with no birth written
-  about: Year = 5,            // how many years a date such as "c. 1800" can be off
-  this_year: Year?,           // for telling who may be living; by default, the clock's
-  tab_width: TabWidth = 8,    // the columns from one tab stop to the next
+  charts: List<cli.File>,      // the sheets, in any order; without any, standard input is read
+  min_parent_age: Age = 14,    // the youngest that a parent can be at a birth
+  max_parent_age: Age = 70,    // the oldest that a parent can be at a birth
+  max_lifespan: Age = 110,     // the longest that anyone lives
+  max_baptism_age: Year = 5,   // the oldest at baptism, for anyone with no birth written
+  min_marriage_age: Age = 12,  // the youngest that a spouse can be at a dated marriage
+  about: Year = 5,             // how many years a date such as "c. 1800" can be off
+  this_year: Year?,            // for telling who may be living; by default, the clock's
+  tab_width: TabWidth = 8,     // the columns from one tab stop to the next
 }
   where min_parent_age <= max_parent_age and min_parent_age <= max_lifespan,
-    "--min-parent-age is above --max-parent-age or --max-lifespan"
+    "--min-parent-age is above --max-parent-age or --max-lifespan",
+    min_marriage_age <= max_lifespan, "--min-marriage-age is above --max-lifespan"
 
 Options is cli.Cli { charts as "CHART" }
 
@@ -56,6 +58,7 @@ fn main() -> u8 {
     max_parent_age: options.max_parent_age,
     max_lifespan: options.max_lifespan,
     max_baptism_age: options.max_baptism_age,
+    min_marriage_age: options.min_marriage_age,
     about: options.about,
   })
 

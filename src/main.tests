@@ -272,7 +272,7 @@ test "a marriage date can go under the couple's dates" with scenarios {
     """
   with_tool(() => {
     write_file("a", chart)
-    expect run_command("a") == CommandResult { stdout: opening + expected }
+    expect run_command("a") == CommandResult { stdout: longer_opening() + expected }
   })
 }
 
@@ -314,7 +314,7 @@ test "a marriage date can go between the names and their dates" with scenarios {
     """
   with_tool(() => {
     write_file("a", chart)
-    expect run_command("a") == CommandResult { stdout: opening + expected }
+    expect run_command("a") == CommandResult { stdout: longer_opening() + expected }
   })
 }
 
@@ -355,7 +355,7 @@ test "a marriage date needs no upright, and an initial M is a name" with scenari
     """
   with_tool(() => {
     write_file("a", chart)
-    expect run_command("a") == CommandResult { stdout: opening + expected }
+    expect run_command("a") == CommandResult { stdout: longer_opening() + expected }
   })
 }
 
@@ -417,7 +417,7 @@ test "each of two marriages has its own date and children" with scenarios {
     """
   with_tool(() => {
     write_file("a", chart)
-    expect run_command("a") == CommandResult { stdout: opening + expected }
+    expect run_command("a") == CommandResult { stdout: longer_opening() + expected }
   })
 }
 
@@ -456,7 +456,7 @@ test "a mark can go under a marriage date" with scenarios {
   with_tool(() => {
     write_file("a", chart)
     write_file("b", "(A)\n |\nThomas\n1816-1880\n")
-    expect run_command("a b") == CommandResult { stdout: opening + expected }
+    expect run_command("a b") == CommandResult { stdout: longer_opening() + expected }
   })
 }
 
@@ -485,7 +485,7 @@ test "an upright can end at a marriage date" with scenarios {
     """
   with_tool(() => {
     write_file("a", chart)
-    expect run_command("a") == CommandResult { stdout: opening + expected }
+    expect run_command("a") == CommandResult { stdout: longer_opening() + expected }
   })
 }
 
@@ -528,7 +528,7 @@ test "the dates under a marriage date can contradict others" with scenarios {
     """
   with_tool(() => {
     write_file("a", chart)
-    expect run_command("a") == CommandResult { exit_code: 1, stdout: opening + expected }
+    expect run_command("a") == CommandResult { exit_code: 1, stdout: longer_opening() + expected }
   })
 }
 
@@ -541,14 +541,22 @@ test "a year under the sign is the couple's marriage date" with scenarios {
     """
   expected = """
     1. John Webb  (a:1:1)
-       Year of birth unknown
-       Year of death unknown
+       Born between 1705 and 1803 (inferred)
+         Not before 1705: 110 years before the marriage of John Webb [1] and Ann Cole [2], written 1815 at a:2:11
+         Not after 1803: 12 years before the marriage of John Webb [1] and Ann Cole [2], written 1815 at a:2:11
+       Died between 1815 and 1913 (inferred)
+         Not before 1815: the year of the marriage of John Webb [1] and Ann Cole [2], written 1815 at a:2:11
+         Not after 1913: 98 years after the marriage of John Webb [1] and Ann Cole [2], written 1815 at a:2:11
        Married Ann Cole [2], 1815
          Child: Tom [3]
 
     2. Ann Cole  (a:1:17)
-       Year of birth unknown
-       Year of death unknown
+       Born between 1705 and 1803 (inferred)
+         Not before 1705: 110 years before the marriage of John Webb [1] and Ann Cole [2], written 1815 at a:2:11
+         Not after 1803: 12 years before the marriage of John Webb [1] and Ann Cole [2], written 1815 at a:2:11
+       Died between 1815 and 1913 (inferred)
+         Not before 1815: the year of the marriage of John Webb [1] and Ann Cole [2], written 1815 at a:2:11
+         Not after 1913: 98 years after the marriage of John Webb [1] and Ann Cole [2], written 1815 at a:2:11
        Married John Webb [1], 1815
          Child: Tom [3]
 
@@ -556,8 +564,12 @@ test "a year under the sign is the couple's marriage date" with scenarios {
 
     3. Tom  (a:4:12)
        Child of John Webb [1] and Ann Cole [2]
-       Year of birth unknown
-       Year of death unknown
+       Born between 1719 and 1873 (inferred)
+         Not before 1719: 96 years before the marriage of John Webb [1] and Ann Cole [2], written 1815 at a:2:11
+         Not after 1873: 58 years after the marriage of John Webb [1] and Ann Cole [2], written 1815 at a:2:11
+       Died between 1719 and 1983 (inferred)
+         Not before 1719: 96 years before the marriage of John Webb [1] and Ann Cole [2], written 1815 at a:2:11
+         Not after 1983: 168 years after the marriage of John Webb [1] and Ann Cole [2], written 1815 at a:2:11
 
     CONTRADICTIONS
 
@@ -566,7 +578,8 @@ test "a year under the sign is the couple's marriage date" with scenarios {
     """
   with_tool(() => {
     write_file("a", chart)
-    expect run_command("--this-year 2027 a") == CommandResult { stdout: opening + expected }
+    expect run_command("--this-year 2027 a")
+      == CommandResult { stdout: longer_opening() + expected }
   })
 }
 
@@ -613,7 +626,8 @@ test "a year under the sign isn't the birth of a spouse that it overlaps" with s
     """
   with_tool(() => {
     write_file("a", chart)
-    expect run_command("--this-year 2027 a") == CommandResult { stdout: opening + expected }
+    expect run_command("--this-year 2027 a")
+      == CommandResult { stdout: longer_opening() + expected }
   })
 }
 
@@ -653,7 +667,8 @@ test "a bare date can go under the couple's dates" with scenarios {
     """
   with_tool(() => {
     write_file("a", chart)
-    expect run_command("--this-year 2027 a") == CommandResult { stdout: opening + expected }
+    expect run_command("--this-year 2027 a")
+      == CommandResult { stdout: longer_opening() + expected }
   })
 }
 
@@ -693,7 +708,8 @@ test "a bare date can go between the names and their dates" with scenarios {
     """
   with_tool(() => {
     write_file("a", chart)
-    expect run_command("--this-year 2027 a") == CommandResult { stdout: opening + expected }
+    expect run_command("--this-year 2027 a")
+      == CommandResult { stdout: longer_opening() + expected }
   })
 }
 
@@ -755,7 +771,8 @@ test "a bare date can have a mark or a bar under it" with scenarios {
   with_tool(() => {
     write_file("a", chart)
     write_file("b", "(A)\n |\nMary\n1813-1880\n")
-    expect run_command("--this-year 2027 a b") == CommandResult { stdout: opening + expected }
+    expect run_command("--this-year 2027 a b")
+      == CommandResult { stdout: longer_opening() + expected }
   })
 }
 
@@ -964,7 +981,8 @@ test "a bare marriage date can have a place" with scenarios {
     """
   with_tool(() => {
     write_file("a", chart)
-    expect run_command("--this-year 2027 a") == CommandResult { stdout: opening + expected }
+    expect run_command("--this-year 2027 a")
+      == CommandResult { stdout: longer_opening() + expected }
   })
 }
 
@@ -1425,5 +1443,316 @@ test "a baptism or a marriage date that can't be read is printed as typed, and r
     write_file("a", chart)
     expect run_command("--this-year 2027 a")
       == CommandResult { exit_code: 1, stdout: opening + expected }
+  })
+}
+
+test "a chart from parish registers gets years of birth and death" with scenarios {
+  chart = """
+    William Webb             =     Sarah Pugh
+    bap. 4 Jun 1788 at Ely   |     bap. 1792
+    bur. 1860             m. 1812  bur. 1821
+                             |
+                       +-----+-----+
+                       |           |
+                     Henry        Mary
+                     bap. 1813
+    """
+  expected = """
+    1. William Webb  (a:1:1)
+       Born between 1783 and 1788 (inferred)
+         Not before 1783: 5 years before the baptism of William Webb [1], written 4 Jun 1788 at a:2:1
+         Not after 1788: the year of the baptism of William Webb [1], written 4 Jun 1788 at a:2:1
+       Baptized 4 Jun 1788 at Ely
+       Died between 1859 and 1860 (inferred)
+         Not before 1859: 1 year before the burial of William Webb [1], written 1860 at a:3:1
+         Not after 1860: the year of the burial of William Webb [1], written 1860 at a:3:1
+       Buried 1860
+       Married Sarah Pugh [2], m. 1812
+         Child: Henry [3]
+         Child: Mary [4]
+
+    2. Sarah Pugh  (a:1:32)
+       Born between 1787 and 1792 (inferred)
+         Not before 1787: 5 years before the baptism of Sarah Pugh [2], written 1792 at a:2:32
+         Not after 1792: the year of the baptism of Sarah Pugh [2], written 1792 at a:2:32
+       Baptized 1792
+       Died between 1820 and 1821 (inferred)
+         Not before 1820: 1 year before the burial of Sarah Pugh [2], written 1821 at a:3:32
+         Not after 1821: the year of the burial of Sarah Pugh [2], written 1821 at a:3:32
+       Buried 1821
+       Married William Webb [1], m. 1812
+         Child: Henry [3]
+         Child: Mary [4]
+
+    Family 1, generation 2
+
+    3. Henry  (a:7:18)
+       Child of William Webb [1] and Sarah Pugh [2]
+       Born between 1808 and 1813 (inferred)
+         Not before 1808: 5 years before the baptism of Henry [3], written 1813 at a:8:18
+         Not after 1813: the year of the baptism of Henry [3], written 1813 at a:8:18
+       Baptized 1813
+       Died between 1813 and 1923 (inferred)
+         Not before 1813: the year of the baptism of Henry [3], written 1813 at a:8:18
+         Not after 1923: 110 years after the baptism of Henry [3], written 1813 at a:8:18
+
+    4. Mary  (a:7:31)
+       Child of William Webb [1] and Sarah Pugh [2]
+       Born between 1801 and 1822 (inferred)
+         Not before 1801: 9 years after the baptism of Sarah Pugh [2], written 1792 at a:2:32
+         Not after 1822: 1 year after the burial of Sarah Pugh [2], written 1821 at a:3:32
+       Died between 1801 and 1932 (inferred)
+         Not before 1801: 9 years after the baptism of Sarah Pugh [2], written 1792 at a:2:32
+         Not after 1932: 111 years after the burial of Sarah Pugh [2], written 1821 at a:3:32
+
+    CONTRADICTIONS
+
+    None were found.
+
+    """
+  with_tool(() => {
+    write_file("a", chart)
+    expect run_command("--this-year 2027 a")
+      == CommandResult { stdout: longer_opening() + expected }
+  })
+}
+
+test "a rough marriage date narrows both spouses' years" with scenarios {
+  chart = """
+    John Webb = Ann Cole
+              |
+      (m. c. 1815 at Ely)
+              |
+             Tom
+             1812-1880
+    """
+  expected = """
+    1. John Webb  (a:1:1)
+       Born between 1742 and 1796 (inferred)
+         Not before 1742: 70 years before the birth of Tom [3], written 1812 at a:6:10
+         Not after 1796: 21 years before the marriage of John Webb [1] and Ann Cole [2], written c. 1815 at a:3:3 and taken as 1817
+       Died between 1813 and 1906 (inferred)
+         Not before 1813: the year of the marriage of John Webb [1] and Ann Cole [2], written c. 1815 at a:3:3 and taken as 1813
+         Not after 1906: 89 years after the marriage of John Webb [1] and Ann Cole [2], written c. 1815 at a:3:3 and taken as 1817
+       Married Ann Cole [2], (m. c. 1815 at Ely)
+         Child: Tom [3]
+
+    2. Ann Cole  (a:1:13)
+       Born between 1742 and 1796 (inferred)
+         Not before 1742: 70 years before the birth of Tom [3], written 1812 at a:6:10
+         Not after 1796: 21 years before the marriage of John Webb [1] and Ann Cole [2], written c. 1815 at a:3:3 and taken as 1817
+       Died between 1813 and 1906 (inferred)
+         Not before 1813: the year of the marriage of John Webb [1] and Ann Cole [2], written c. 1815 at a:3:3 and taken as 1813
+         Not after 1906: 89 years after the marriage of John Webb [1] and Ann Cole [2], written c. 1815 at a:3:3 and taken as 1817
+       Married John Webb [1], (m. c. 1815 at Ely)
+         Child: Tom [3]
+
+    Family 1, generation 2
+
+    3. Tom  (a:5:10)
+       Child of John Webb [1] and Ann Cole [2]
+       Born 1812
+       Died 1880
+
+    CONTRADICTIONS
+
+    None were found.
+
+    """
+  with_tool(() => {
+    write_file("a", chart)
+    expect run_command("--this-year 2027 --about 2 --min-marriage-age 21 a")
+      == CommandResult { stdout: longer_opening(marriage_age: 21) + expected }
+  })
+}
+
+test "baptisms, burials and marriages can clash with births and deaths" with scenarios {
+  chart = """
+    John Webb = Ann Cole
+    1790-1810 | 1791-1860
+           m. 1815
+
+
+    Tom Price = Eve Hall
+    1780-1850 | 1806-1870
+           m. 1817
+
+
+    Cy Pugh     =     Di Lee
+    1792-1850         1800-1855
+    bap. 1791         bap. 1856
+    bur. 1852
+    """
+  expected = """
+    1. John Webb  (a:1:1)
+       Born 1790
+       Died 1810 (see the contradictions)
+       Married Ann Cole [2], m. 1815 (see the contradictions)
+
+    2. Ann Cole  (a:1:13)
+       Born 1791
+       Died 1860
+       Married John Webb [1], m. 1815 (see the contradictions)
+
+    Family 2, generation 1
+
+    3. Tom Price  (a:6:1)
+       Born 1780
+       Died 1850
+       Married Eve Hall [4], m. 1817 (see the contradictions)
+
+    4. Eve Hall  (a:6:13)
+       Born 1806 (see the contradictions)
+       Died 1870
+       Married Tom Price [3], m. 1817 (see the contradictions)
+
+    Family 3, generation 1
+
+    5. Cy Pugh  (a:11:1)
+       Born 1792 (see the contradictions)
+       Baptized 1791 (see the contradictions)
+       Died 1850 (see the contradictions)
+       Buried 1852 (see the contradictions)
+       Married Di Lee [6]
+
+    6. Di Lee  (a:11:19)
+       Born 1800
+       Baptized 1856 (see the contradictions)
+       Died 1855 (see the contradictions)
+       Married Cy Pugh [5]
+
+    CONTRADICTIONS
+
+    a:3:8: These two dates don't fit together:
+       - the marriage of John Webb [1] and Ann Cole [2], written 1815 at a:3:8
+       - the death of John Webb [1], written 1810 at a:2:1
+       John Webb [1] can't have died before marrying Ann Cole [2].
+    a:7:13: These two dates don't fit together:
+       - the birth of Eve Hall [4], written 1806 at a:7:13
+       - the marriage of Tom Price [3] and Eve Hall [4], written 1817 at a:8:8
+       Eve Hall [4] must have been at least 12 when marrying Tom Price [3].
+    a:12:1: These two dates don't fit together:
+       - the birth of Cy Pugh [5], written 1792 at a:12:1
+       - the baptism of Cy Pugh [5], written 1791 at a:13:1
+       Cy Pugh [5] can't have been baptized before being born.
+    a:13:19: These two dates don't fit together:
+       - the baptism of Di Lee [6], written 1856 at a:13:19
+       - the death of Di Lee [6], written 1855 at a:12:19
+       Di Lee [6] can't have died before being baptized.
+    a:14:1: These two dates don't fit together:
+       - the burial of Cy Pugh [5], written 1852 at a:14:1
+       - the death of Cy Pugh [5], written 1850 at a:12:1
+       Cy Pugh [5] can't have died more than a year before being buried.
+
+    """
+  with_tool(() => {
+    write_file("a", chart)
+    expect run_command("--this-year 2027 a")
+      == CommandResult { exit_code: 1, stdout: longer_opening() + expected }
+  })
+}
+
+test "they narrow years across sheets, and an earlier spouse may still be alive" with scenarios {
+  chart = """
+    Sarah Pugh (A)   =   William Webb
+                         1788-1860
+    """
+  other = """
+    Sarah Pugh (A)   =   Tom Hall
+    bap. 1792     m. 1862
+    bur. 1870
+    """
+  expected = """
+    1. Sarah Pugh  (a:1:1, b:1:1)
+       Born between 1787 and 1792 (inferred)
+         Not before 1787: 5 years before the baptism of Sarah Pugh [1], written 1792 at b:2:1
+         Not after 1792: the year of the baptism of Sarah Pugh [1], written 1792 at b:2:1
+       Baptized 1792
+       Died between 1869 and 1870 (inferred)
+         Not before 1869: 1 year before the burial of Sarah Pugh [1], written 1870 at b:3:1
+         Not after 1870: the year of the burial of Sarah Pugh [1], written 1870 at b:3:1
+       Buried 1870
+       Married William Webb [2]
+       Married Tom Hall [3], m. 1862
+
+    2. William Webb  (a:1:22)
+       Born 1788
+       Died 1860
+       Married Sarah Pugh [1]
+
+    3. Tom Hall  (b:1:22)
+       Born between 1752 and 1850 (inferred)
+         Not before 1752: 110 years before the marriage of Sarah Pugh [1] and Tom Hall [3], written 1862 at b:2:15
+         Not after 1850: 12 years before the marriage of Sarah Pugh [1] and Tom Hall [3], written 1862 at b:2:15
+       Died between 1862 and 1960 (inferred)
+         Not before 1862: the year of the marriage of Sarah Pugh [1] and Tom Hall [3], written 1862 at b:2:15
+         Not after 1960: 98 years after the marriage of Sarah Pugh [1] and Tom Hall [3], written 1862 at b:2:15
+       Married Sarah Pugh [1], m. 1862
+
+    CONTRADICTIONS
+
+    None were found.
+
+    """
+  with_tool(() => {
+    write_file("a", chart)
+    write_file("b", other)
+    expect run_command("--this-year 2027 a b")
+      == CommandResult { stdout: longer_opening() + expected }
+  })
+}
+
+test "the ages at baptism and at marriage have their ranges" with scenarios {
+  with_tool(() => {
+    refused = run_command(
+      each(
+        "--max-baptism-age -1",
+        "--max-baptism-age 10000",
+        "--min-marriage-age 0",
+        "--min-marriage-age 111",
+        "--min-marriage-age 10000 --max-lifespan 9999",
+        "--max-lifespan 11 --min-parent-age 5",
+      ) + " in"
+    )
+    expect refused.exit_code == 2 and refused.stdout == ""
+    allowed = each("--max-baptism-age 9999", "--min-marriage-age 1", "--min-marriage-age 110")
+    expect run_command("{allowed} in").exit_code == 0
+  })
+}
+
+test "two dates for one baptism, burial or marriage can clash" with scenarios {
+  (chart, lines) = each(
+    ("Al\nbap. 1800\nchr. 1801", "Baptized 1800 #\n   Baptized 1801 #\n"),
+    ("Al (A)\nbur. 1800\n\nAl (A)\nbur. 1801 at Ely", "Buried 1800 #\n   Buried 1801 at Ely #\n"),
+    ("Al = Bo\nm. 1815\nm. 1816\nm. c. 1815", "Married Bo [2], m. 1815 #, m. 1816 #, m. c. 1815\n"),
+    ("Al (A) = Bo (B)\n     1815\n\nBo (B) = Al (A)\n    m. 1816", "Al [1], 1815 #, m. 1816 #\n"),
+  )
+  with_tool(() => {
+    run = run_command("", input: chart)
+    expect run.exit_code == 1 and run.stdout.count("don't fit together") == 1
+    expect run.stdout.contains(lines.replace("#", "(see the contradictions)"))
+  })
+}
+
+test "odd marriages are explained too" with scenarios {
+  (options, chart, words) = each(
+    (
+      "",
+      "Al    =\n-1810 |\n   m. 1815",
+      "the marriage of Al [1] and someone unknown, written 1815",
+    ),
+    (
+      "--max-lifespan 20",
+      "Al (A)\n|\nBo = Al (A)\nm. 1815",
+      "stdin:3:4: Al [1] can't have died before marrying Bo [2].",
+    ),
+    (
+      "",
+      "Al    =    Bo\n   m. 1815\n           b. 1803",
+      "Not before 1815: 12 years after the birth of Bo [2]",
+    ),
+  )
+  with_tool(() => {
+    expect run_command(options, input: chart).stdout.contains(words)
   })
 }

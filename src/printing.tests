@@ -11,6 +11,7 @@ const limits = Limits {
   max_parent_age: 30,
   max_lifespan: 60,
   max_baptism_age: 2,
+  min_marriage_age: 14,
   about: 3,
 }
 

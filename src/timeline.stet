@@ -15,14 +15,16 @@ pub data Limits {
   max_parent_age: Age,
   max_lifespan: Age,
   max_baptism_age: Year,
+  min_marriage_age: Age,
   about: Year,
 }
 
-// Each person has four events. A baptism or a burial that isn't written is linked to nothing.
-pub fn event_id(person: Int, event: Event) -> Int { 4 * person + Int(event) }
-pub fn person_of(id: Int) -> Int { id / 4 }
+// An event's owner is a person, or for a marriage, a family. A baptism, a burial or a marriage that
+// has no date is linked to nothing.
+pub fn event_id(owner: Int, event: Event) -> Int { 5 * owner + Int(event) }
+pub fn owner_of(id: Int) -> Int { id / 5 }
 
-// Why a rule holds, where `from` and `to` are the people whose events it links.
+// Why a rule holds, where `from` and `to` are the owners of the events that it links.
 pub type Reason =
   | born_first           // `from` was born before dying
   | lifespan             // `from` didn't live too long
@@ -35,10 +37,13 @@ pub type Reason =
   | baptized_young       // `from` wasn't baptized too long after being born
   | died_before_burial   // `from` died before being buried
   | buried_soon          // `from` wasn't buried too long after dying
+  | old_enough_to_marry  // `from` was old enough at the marriage of family `to`
+  | married_alive        // `to` was alive at the marriage of family `from`
 
 // Whether a reason comes from a relationship, and not from one person's own life.
 fn Reason.is_of_relatives(self) -> Bool {
-  self is :old_enough | :young_enough | :parent_alive | :spouse_alive
+  self is :old_enough | :young_enough | :parent_alive | :spouse_alive | :old_enough_to_marry
+    | :married_alive
 }
 
 pub data Link { reason: Reason, rule: Rule }
@@ -56,6 +61,8 @@ fn link(reason: Reason, from: Int, to: Int, limits: Limits) -> Link {
     :baptized_young => (:baptism, :birth, -limits.max_baptism_age)
     :died_before_burial => (:death, :burial, 0)
     :buried_soon => (:burial, :death, -1)
+    :old_enough_to_marry => (:birth, :marriage, limits.min_marriage_age)
+    :married_alive => (:marriage, :death, 0)
   }
 
   Link { reason, rule: Rule { from: event_id(from, first), to: event_id(to, second), gap } }
@@ -113,10 +120,20 @@ fn parent_links(family: Family, parent: Int, limits: Limits) -> List<Link> {
       .map(spouse => link(:spouse_alive, parent, spouse, limits))
 }
 
+fn marriage_links(index: Int, family: Family, limits: Limits) -> List<Link> {
+  claim every years: Years {
+    keep(years, result) == years.fit_marriage(index, family, limits)
+  }
+
+  if family.dates.all(date => date.written is none) { return [] }
+  family.parents.map(spouse => link(:old_enough_to_marry, spouse, index, limits))
+    + family.parents.map(spouse => link(:married_alive, index, spouse, limits))
+}
+
 fn links_in(tree: Tree, limits: Limits) -> List<Link> {
   // The links ask just what the family and the limits do: no more, and no less.
   claim every years: Years {
-    years.fit(tree, limits) == (years.of.size == 4 * tree.people.size and keep(years, result))
+    years.fit(tree, limits) == (years.of.size == lives.year_count(tree) and keep(years, result))
   }
 
   var links = List<Link>()
@@ -127,12 +144,14 @@ fn links_in(tree: Tree, limits: Limits) -> List<Link> {
       invariant every years: Years {
         keep(years, links)
           == (years.fit_lives(tree, limits)
-            and (every done in 0..index { years.fit_family(tree.families[done], limits) })
+            and (every done in 0..index { years.fit_family(done, tree.families[done], limits) })
             and every done in 0..at { years.fit_parent(family, family.parents[done], limits) })
       }
 
       links.append(parent_links(family, parent, limits))
     }
+
+    links.append(marriage_links(index, family, limits))
   }
 
   links
@@ -151,67 +170,92 @@ fn find_circle(event_count: Int, links: [Link]) -> List<Link>? {
   none
 }
 
-fn people_linked(link: Link) -> (Int, Int) {
-  (one, other) = (person_of(link.rule.from), person_of(link.rule.to))
+// A link to or from a marriage is between its spouses.
+fn people_linked(link: Link, tree: Tree) -> (Int, Int) {
+  (from, to) = (owner_of(link.rule.from), owner_of(link.rule.to))
+  (one, other) = match link.reason {
+    :old_enough_to_marry => (from, tree.families[to].spouse_of(from) else from)
+    :married_alive => (to, tree.families[from].spouse_of(to) else to)
+    else => (from, to)
+  }
+
   (min(one, other), max(one, other))
 }
 
-pub data PersonDate { person: Int, written: WrittenDate }
+pub data OwnedDate { owner: Int, written: WrittenDate }
 
 // The rules and facts that `narrowed` refers to are `links` and `dates`. Each of the `circles` is
 // impossible whatever the dates, and its relationships aren't in `links`.
 pub data Timeline {
   limits: Limits,
-  dates: List<PersonDate>,
+  dates: List<OwnedDate>,
   links: List<Link>,
   circles: List<List<Link>>,
   narrowed: Narrowed,
 }
 
 // Takes the relationships of each circle out of the links, and returns the circles.
-fn remove_circles(edit links: List<Link>, event_count: Int) -> List<List<Link>> {
+fn remove_circles(edit links: List<Link>, event_count: Int, tree: Tree) -> List<List<Link>> {
   claim every each in links { (old links).has(each) }
   claim if result.is_empty() { links == old links }
 
   var circles = List<List<Link>>()
   while find_circle(event_count, links) is some(circle) {
-    related = Set.of(circle.map(people_linked))
-    links.retain(each => not each.reason.is_of_relatives() or not related.has(people_linked(each)))
+    related = Set.of(circle.map(each => people_linked(each, tree)))
+    links.retain(
+      each => not each.reason.is_of_relatives() or not related.has(people_linked(each, tree))
+    )
     circles.push(circle)
   }
 
   circles
 }
 
-fn dates_in(tree: Tree) -> List<PersonDate> {
+fn dates_in(tree: Tree) -> List<OwnedDate> {
+  proved require lives.has_dates_in_place(tree)
   claim lives.are_dates_of(result, tree)
 
-  var all = List<PersonDate>()
+  var all = List<OwnedDate>()
   for index, person in tree.people {
-    all.append(person.dates.map(written => PersonDate { person: index, written }))
+    all.append(person.dates.map(written => OwnedDate { owner: index, written }))
+  }
+
+  for index, family in tree.families {
+    all.append(family.dates.filter_map(date => OwnedDate {
+      owner: index,
+      written: try date.written,
+    }))
   }
 
   all
 }
 
-fn fact_of(date: PersonDate, limits: Limits) -> Fact {
+fn fact_of(date: OwnedDate, limits: Limits) -> Fact {
   claim every years: Years {
-    if years.has(date.person, date.written.date.event) {
+    if years.has(date.owner, date.written.date.event) {
       bounds.agrees(years.of, result) == years.bear_out(date, limits)
     }
   }
 
-  claim result.event == lives.position(date.person, date.written.date.event)
+  claim result.event == lives.position(date.owner, date.written.date.event)
 
   Fact {
-    event: event_id(date.person, date.written.date.event),
+    event: event_id(date.owner, date.written.date.event),
     span: date.written.date.span(limits.about),
     is_preferred: date.written.date.event.is_birth_or_death(),
   }
 }
 
 pub fn work_out(tree: Tree, limits: Limits) -> Timeline {
-  // The dates that are used and cited are just those that were written, each for its own person.
+  require every person in tree.people { not person.has_date_of(:marriage) }
+  require every family in tree.families {
+    every date in family.dates {
+      if date.written is some(written) { written.date.event == :marriage }
+    }
+  }
+
+  // The dates that are used and cited are just those that were written, each for its own person or
+  // couple.
   claim lives.are_dates_of(result.dates, tree) and result.limits == limits
 
   // Each end of a range names a date. If that date and the limits are right, so is that end.
@@ -235,9 +279,9 @@ pub fn work_out(tree: Tree, limits: Limits) -> Timeline {
     }
   }
 
-  event_count = 4 * tree.people.size
+  event_count = 5 * max(tree.people.size, tree.families.size)
   var links = links_in(tree, limits)
-  circles = remove_circles(edit links, event_count)
+  circles = remove_circles(edit links, event_count, tree)
   all = dates_in(tree)
   facts = all.map(each => fact_of(each, limits))
   rules = links.map(each => each.rule)

@@ -1,7 +1,7 @@
 // Compares the timeline with a slow model, on generated families.
 import random
 import ./dates { Date, Precision }
-import ./family { Family, Person }
+import ./family { Family, MarriageDate, Person }
 import ./findings { Place }
 
 type Who = Int where 0 <= it <= 4
@@ -20,8 +20,17 @@ fn small_limits(low: Step, more: Step, life: Step) -> Limits {
     max_parent_age: 1 + low + more,
     max_lifespan: 4 + life,
     max_baptism_age: more,
+    min_marriage_age: 1 + (low + life) % 4,
     about: 1,
   }
+}
+
+// A marriage date goes to the first family that the person is a parent in, if there is one.
+fn Tree.add_date(edit self, person: Int, date: Date) {
+  written = WrittenDate { date, place }
+  if date.event != :marriage { return @people[person].dates.push(written) }
+  edit family = @families.first_where(each => each.parents.has(person)) else return
+  family.dates.push(MarriageDate { text: "", written })
 }
 
 fn tree_of(births: [Birth], typed: [Typed]) -> Tree {
@@ -33,7 +42,6 @@ fn tree_of(births: [Birth], typed: [Typed]) -> Tree {
   }
 
   for each in typed.first_items(5) {
-    if each.event == :marriage { continue }  // That's no one person's date.
     date = Date {
       event: each.event,
       typed: "",
@@ -41,7 +49,7 @@ fn tree_of(births: [Birth], typed: [Typed]) -> Tree {
       precision: each.precision,
     }
 
-    tree.people[each.person].dates.push(WrittenDate { date, place })
+    tree.add_date(each.person, date)
   }
 
   tree
@@ -66,7 +74,7 @@ fn random_tree(seed: u32, is_tangled: Bool) -> Tree {
   }
 
   for _ in 0..rng.below(size) {
-    (person, event) = (rng.below(size), Event.all[rng.below(4)])
+    (person, event) = (rng.below(size), Event.all[rng.below(5)])
     year = born[person] + match event {
       :birth => 0
       :baptism => rng.below(3)
@@ -74,7 +82,7 @@ fn random_tree(seed: u32, is_tangled: Bool) -> Tree {
     }
 
     date = Date { event, typed: "", year, precision: Precision.all[rng.below(4)] }
-    tree.people[person].dates.push(WrittenDate { date, place })
+    tree.add_date(person, date)
   }
 
   tree
@@ -86,18 +94,22 @@ type Model { size: Int, most: List<List<Int?>> }
 
 fn Model.year(self, person: Int, event: Event) -> Int { person + @size * Int(event) }
 
-fn Model.year_of_id(self, id: Int) -> Int { @year(id / 4, Event.all[id % 4]) }
-fn Model.zero(self) -> Int { 4 * @size }
+fn Model.year_of_id(self, id: Int) -> Int { @year(id / 5, Event.all[id % 5]) }
+fn Model.zero(self) -> Int { 5 * @size }
 
 fn Model.at_most(edit self, later: Int, earlier: Int, years: Int) {
   @most[later][earlier] = min(@most[later][earlier] else years, years)
 }
 
+fn couple(family: Family) -> (Int, Int) {
+  (family.parents[0], family.parents[family.parents.size - 1])
+}
+
 // What the family asks directly, without the relationships between the pairs in `parted`.
 fn model_of(tree: Tree, limits: Limits, parted: [(Int, Int)]) -> Model {
-  size = tree.people.size
-  var model = Model { size, most: List.filled(4 * size + 1, List<Int?>.filled(4 * size + 1, none)) }
-  for person in 0..size {
+  size = max(tree.people.size, tree.families.size)
+  var model = Model { size, most: List.filled(5 * size + 1, List<Int?>.filled(5 * size + 1, none)) }
+  for person in 0..tree.people.size {
     [born, baptized, died, buried] = [Event.birth, :baptism, :death, :burial].map(
       event => model.year(person, event)
     ) else panic("there are four")
@@ -116,9 +128,15 @@ fn model_of(tree: Tree, limits: Limits, parted: [(Int, Int)]) -> Model {
     }
   }
 
-  for family in tree.families {
+  for index, family in tree.families {
+    is_dated = not family.dates.is_empty() and not parted.has(couple(family))
     for parent in family.parents {
       died = model.year(parent, :death)
+      if is_dated {
+        model.at_most(parent, model.year(index, :marriage), -limits.min_marriage_age)
+        model.at_most(model.year(index, :marriage), died, 0)
+      }
+
       for child in family.children {
         if parted.has((parent, child)) { continue }
         model.at_most(child, parent, limits.max_parent_age)
@@ -136,11 +154,11 @@ fn model_of(tree: Tree, limits: Limits, parted: [(Int, Int)]) -> Model {
 }
 
 // Adds the dates, and all that follows. It returns none if they can't all hold.
-fn Model.given(self, written: [PersonDate], limits: Limits) -> Model? {
+fn Model.given(self, written: [OwnedDate], limits: Limits) -> Model? {
   var model = copy self
   for each in written {
     date = each.written.date
-    year = @year(each.person, date.event)
+    year = @year(each.owner, date.event)
     margin = if date.precision == :about { limits.about } else { 0 }
     if date.precision != :after { model.at_most(year, @zero(), date.year + margin) }
     if date.precision != :before { model.at_most(@zero(), year, margin - date.year) }
@@ -185,7 +203,13 @@ fn check_against_model(tree: Tree, limits: Limits) {
     start = circle[0].rule.from
     expect model_of(tree, limits, parted).follow(circle, start, start) > 0
     for each in circle {
-      (one, other) = (each.rule.from / 4, each.rule.to / 4)
+      (one, other) = if [each.rule.from, each.rule.to].first_where(id => id % 5 == 4)
+          is some(marriage) {
+        couple(tree.families[marriage / 5])
+      } else {
+        (each.rule.from / 5, each.rule.to / 5)
+      }
+
       parted.extend([(one, other), (other, one)])
     }
   }
@@ -199,14 +223,14 @@ fn check_against_model(tree: Tree, limits: Limits) {
   for clash in narrowed.clashes {
     pair = [found.dates[clash.first], found.dates[clash.second]]
     expect relatives.given(pair, limits) is none
-    events = pair.map(each => event_id(each.person, each.written.date.event))
+    events = pair.map(each => event_id(each.owner, each.written.date.event))
     years = relatives.follow(clash.rules.map(index => found.links[index]), events[0], events[1])
     spans = pair.map(each => each.written.date.span(limits.about))
     expect (spans[0].earliest, spans[1].latest) is (some(low), some(high)) and low + years > high
   }
 
   // The ranges are as narrow as the other dates allow.
-  var kept = List<PersonDate>()
+  var kept = List<OwnedDate>()
   for index, date in found.dates {
     if not narrowed.is_disputed[index] { kept.push(date) }
   }
@@ -215,7 +239,7 @@ fn check_against_model(tree: Tree, limits: Limits) {
   plain = relatives.given(kept.filter(each => each.written.date.event is :birth | :death), limits)
     else panic("so can some of them")
   for person in 0..model.size {
-    for event in Event.all[..4] {
+    for event in Event.all {
       (id, year) = (event_id(person, event), model.year(person, event))
       expect narrowed.latest[id]?.year == model.most[year][model.zero()]
       expect narrowed.earliest[id]?.year == model.most[model.zero()][year].map(most => -most)
