@@ -15,8 +15,9 @@ const limits = Limits {
   about: 3,
 }
 
-// `years` has the true birth and death, and `typed` has each as it's written, if it is.
-type Relative { parents: List<Int>, years: [Int; 2], typed: List<Text?> }
+// `years` has the true birth, baptism, death and burial, and `typed` has each as it's written, if
+// it is. After those it has the date of the marriage, for the first spouse of a couple.
+type Relative { parents: List<Int>, years: [Int; 4], typed: List<Text?>, spouse: Int? = none }
 
 // `mistake` is the one date that's wrong, as a relative and an event.
 type Clan {
@@ -26,8 +27,10 @@ type Clan {
   mistake: (Int, Int)? = none,
 }
 
-const nouns: List<Text> = ["birth", "death"]
-const verbs: List<Text> = ["Born", "Died"]
+const nouns: List<Text> = ["birth", "baptism", "death", "burial", "marriage"]
+const verbs: List<Text> = ["Born", "Baptized", "Died", "Buried"]
+const labels: List<Text> = ["b.", "bap.", "d.", "bur."]
+const marriage = 4
 
 fn Clan.wording(edit self, year: Int) -> Text? {
   match @rng.below(10) {
@@ -47,21 +50,29 @@ fn Clan.within(edit self, low: Int, high: Int) -> Int {
 }
 
 fn Clan.add(edit self, parents: [Int], born: Int, alive_in: Int, has_mistake: Bool) -> Int {
-  years = [born, @within(max(born, alive_in), born + limits.max_lifespan)]
+  died = @within(max(born, alive_in), born + limits.max_lifespan)
+  var years = [born, @within(born, min(died, born + 2)), died, died + @rng.below(2)]
   var typed = years.map(year => @wording(year))
   if has_mistake and @mistake is none and @rng.chance(0.2) {
-    (event, other) = if @rng.chance(0.5) { (0, 1) } else { (1, 0) }
+    (event, other) = if @rng.chance(0.5) { (0, 2) } else { (2, 0) }
     (typed[event], typed[other]) = ("{years[event] + 100}", "{years[other]}")
     @mistake = (@relatives.size, event)
   }
 
+  // With a birth written, the baptism can be at any age.
+  if typed[0] is not none {
+    years[1] = @within(born, died)
+    typed[1] = @wording(years[1])
+  }
+
+  typed.push(none)
   @relatives.push(Relative { parents, years, typed })
   @relatives.size - 1
 }
 
 fn Clan.dates_of(self, person: Int) -> Text {
   typed = @relatives[person].typed
-  [(typed[0], "b."), (typed[1], "d.")].filter_map(((date, word)) => "{word} {try date}").join(" ")
+  [0, 1, 2, 3].filter_map(event => "{labels[event]} {try typed[event]}").join(" ")
 }
 
 // Adds someone and their descendants. Each marriage has a sheet, where a mark repeats the person.
@@ -69,25 +80,29 @@ fn Clan.add_line(edit self, parents: [Int], born: Int, depth: Int, has_mistake: 
   spouse_born = born + @rng.between(-5, 5)
   (first, last) = (max(born, spouse_born) + 16, min(born, spouse_born) + 30)
   births = List.filled_by(if depth > 0 { @rng.below(3) } else { 0 }, _ => @within(first, last))
-  alive_in = (births.max() else born) - 1
+  married = @within(first - 2, last + 10)
+  alive_in = if births.max() is some(year) { max(year - 1, married) } else { born }
   person = @add(parents, born, alive_in, has_mistake)
   if births.is_empty() { return person }
 
   spouse = @add([], spouse_born, alive_in, has_mistake)
+  date = @wording(married)
+  (@relatives[person].spouse, @relatives[person].typed[marriage]) = (spouse, date)
   own_dates = if parents.is_empty() { @dates_of(person) } else { "" }
   mark = if parents.is_empty() { "" } else { " (A{person})" }
   var rows: List<Text> = [
-    "{"Kin{person}{mark}".pad_end(40)}= Kin{spouse}",
-    "{own_dates.pad_end(40)}| {@dates_of(spouse)}",
-    "+".pad_end(40, '-') + "+",
+    "{"Kin{person}{mark}".pad_end(80)}= Kin{spouse}",
+    "{own_dates.pad_end(80)}| {@dates_of(spouse)}",
+    " ".repeat(80) + (date.map(typed => "m. {typed}") else "|"),
+    "+".pad_end(80, '-') + "+",
     "",
     "",
   ]
   for year in births {
     child = @add_line([person, spouse], year, depth - 1, has_mistake)
     has_sheet = @relatives.any(relative => relative.parents.has(child))
-    rows[3] += "Kin{child}{if has_sheet { " (A{child})" } else { "" }}".pad_end(40)
-    rows[4] += @dates_of(child).pad_end(40)
+    rows[4] += "Kin{child}{if has_sheet { " (A{child})" } else { "" }}".pad_end(80)
+    rows[5] += @dates_of(child).pad_end(80)
   }
 
   @sheets.push(Sheet { file: "{@sheets.size}", text: rows.join("\n") })
@@ -111,11 +126,16 @@ fn number_in(text: Str) -> Int {
 // and the event.
 fn Clan.check_citation(self, words: Str, numbers: Map<Int, Int>) -> (Int, Int) {
   person = number_in(after(words, " of Kin"))
-  event = if words.contains("the birth of Kin") { 0 } else { 1 }
+  event =
+    nouns.find_where(noun => words.contains("the {noun} of Kin")) else panic("{words} has an event")
   typed = @relatives[person].typed[event] else panic("{words} cites a date that was written")
-  place = after(words, "the {nouns[event]} of Kin{person} [{numbers[person]}], written {typed} at ")
-    .cut(' ').0
-  expect @text_at(place) == @dates_of(person)
+  var whose = "Kin{person} [{numbers[person]}]"
+  if event == marriage and @relatives[person].spouse is some(spouse) {
+    whose += " and Kin{spouse} [{numbers[spouse]}]"
+  }
+
+  place = after(words, "the {nouns[event]} of {whose}, written {typed} at ").cut(' ').0
+  expect @text_at(place) == if event == marriage { "m. {typed}" } else { @dates_of(person) }
   (person, event)
 }
 
@@ -161,7 +181,8 @@ fn Clan.check_entry(self, entry: Str, numbers: Map<Int, Int>) {
   }
 
   var rest = lines[1..].filter(line => not line.contains("Child") and not line.contains("Married"))
-  for event, typed in relative.typed {
+  for event, typed in relative.typed[..marriage] {
+    if typed is none and nouns[event] is "baptism" | "burial" { continue }
     size = 1 + (rest[1..].find_where(line => not line.starts_with("     ")) else rest.size - 1)
     if typed is some(date) {
       expect size == 1

@@ -295,3 +295,30 @@ test "a circle of ancestors is found once, and the rest is still narrowed" {
   expect found.narrowed.earliest[event_id(0, :birth)] is none
   expect found.narrowed.earliest[event_id(2, :birth)]?.year == 1802
 }
+
+test "adding a baptism, a burial or a marriage date widens no range, unless there's a contradiction" (
+  seed: u32,
+  person: Who,
+  offset: Offset,
+  precision: Precision,
+  low: Step,
+  more: Step,
+  life: Step,
+) {
+  var tree = random_tree(seed, false)
+  limits = small_limits(low, more, life)
+  before = work_out(tree, limits).narrowed
+  event = each(Event.baptism, :burial, :marriage)
+  tree.add_date(person, Date { event, typed: "", year: 1800 + offset, precision })
+  found = work_out(tree, limits)
+  if not found.circles.is_empty() or not found.narrowed.clashes.is_empty() { return }
+  for id in 0..before.earliest.size {
+    if before.earliest[id] is some(old_end) {
+      expect found.narrowed.earliest[id] is some(end) and end.year >= old_end.year
+    }
+
+    if before.latest[id] is some(old_end) {
+      expect found.narrowed.latest[id] is some(end) and end.year <= old_end.year
+    }
+  }
+}
