@@ -409,6 +409,15 @@ pub fn awaits_birth_year(text: Str) -> Bool {
   event_of(word.word) == :birth and not mentions_year(text)
 }
 
+// Whether the text goes on after its last year to begin a date that isn't a birth, as "b. 1790, m."
+// does.
+pub fn awaits_another_year(text: Str) -> Bool {
+  words = text.split(' ').list()
+  year = words.find_last_where(mentions_year) else return false
+  begun = cut_at_date_word(words[year + 1..].join(" ")).1
+  not begun.is_empty() and not awaits_birth_year(begun)
+}
+
 // Whether a text may be the rest of a date that was begun in the piece before it. A bare date may
 // also follow a place, as in "d. at Ely", unless it would be a birth anyway.
 pub fn runs_on(before: Str, text: Str) -> Bool {

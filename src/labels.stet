@@ -86,8 +86,9 @@ fn Label.add_row(edit self, piece: Int, words: Str, place: Place, above: [Int]) 
   if words.is_empty() { return @pieces.push(piece) }
   has_remark_above =
     above.any(upper => @remark_pieces.has(upper)) and not dates.awaits_birth_year(@last_words)
+  is_awaited = dates.awaits_another_year(@last_words)
   text = @rejoin(words)
-  is_under_remark = has_remark_above and text == words
+  is_under_remark = (has_remark_above or is_awaited) and text == words
   @pieces.push(piece)
   undated = dates.find_undated(text) else return @add_words(piece, text, place, is_under_remark)
   if undated.rest.is_empty() {

@@ -1,4 +1,6 @@
 // Tests of how whole charts are read, where that's the work of several modules.
+import ./family
+import ./grid
 import ./helpers { reading }
 
 // Each # is a name and its dates, in a field of 40 columns.
@@ -156,4 +158,33 @@ test "so is someone whose year there has a place, but a heading isn't" {
   expect reading(["Thomas", "emigrated", date])
     == "Thomas <emigrated> <{date}>; unclear a:3:1; note a:1:1"
   expect reading(["The Webbs", "taken from the", "1851 Census"]) == "; note a:1:1"
+}
+
+// Each # is a date with its word.
+const date_places: List<Text> = [
+  "Jonathan Webb of Ely #",
+  "Jonathan Webb of Ely b. 1790, #",
+  "Jonathan Webb of Ely (#)",
+  "Jonathan Webb of Ely and of Leeds\n#",
+  "Jonathan Webb of Ely and of Leeds\nfarmer\n#",
+  "Jonathan Webb of Ely and of Leeds\nfarmer, #",
+  "Jonathan Webb of Ely and of Leeds\nb. 1790, #",
+  "Jonathan Webb of Ely and of Leeds\n1790-1850 #",
+  "Jonathan Webb of Ely and of Leeds\nbap. 1790 at Ely, #",
+  "Jonathan Webb of Ely and of Leeds\n#, d. 1850",
+]
+
+test "a baptism, a burial or a marriage date is never read as a birth or a death" {
+  word =
+    each("bap.", "Bapt.", "chr.", "Christened", "bur.", "BURIED", "bur. at Ely", "m.", "Married")
+  date = each("1820", "c. 1820", "3 May 1820 at Ely", "1820/1")
+  for layout in date_places {
+    for gap in [" ", "  ", "\n"] {
+      text = layout.replace("#", word + gap + date)
+      tree = family.recover(grid.scan([grid.Sheet { file: "a", text: "Al\n|\n" + text }]))
+      for written in tree.people.flat_map(person => person.dates) {
+        expect written.date.year != 1820 or not written.date.event.is_birth_or_death()
+      }
+    }
+  }
 }
