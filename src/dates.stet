@@ -528,6 +528,8 @@ pub fn has_own_burial(text: Str) -> Bool {
     before = text[..token.start].trim_end()
     event_of(tokens[0].word) is not none
       or before.bytes.last() is (none | some('(' | '[' | ',' | ';' | '-' | '?' | '0'..='9'))
+      or before == "was"
+      or before.ends_with(" and")
   })
 }
 

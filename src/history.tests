@@ -536,6 +536,8 @@ test "someone's own burial shows that they died, even if it isn't used" {
     "Tom\nb. 1950\nbur. 1951/2",
     "Tom bur. 1951/2\nb. 1950",
     "Tom\nb. 1950\nfarmer, buried at Ely",
+    "Tom\nb. 1950\ndrowned and buried at sea",
+    "Tom\nb. 1950\nwas buried at Ely",
     "Tom\nb. 1950\nfarmer (bur. 1990)",
     "Tom\nb. 1950\nbap. 1950 at Ely bur. 1990",
     "Tom\nbap. ?, b. 1950, bur. ?",
@@ -556,6 +558,7 @@ test "nobody else is said to have died" {
     "D. ap Rhys\nb. 1950",
     "Tom\nb. 1950\nwife buried at Ely",
     "Tom\nb. 1950\nwife bur. 1990",
+    "Tom\nb. 1950\nwife was buried at Ely",
     "Tom\nb. 1950\nof Bury, burgess",
     "Tom Bur\nb. 1950",
     "Tom\nb. 1950\nbap. ?",
