@@ -1,6 +1,7 @@
 #!/usr/bin/env python3
 """Runs the built program on charts far larger than anyone would type."""
 import os
+import re
 import subprocess
 import time
 
@@ -44,17 +45,21 @@ assert history.count("   Child of ") == 16382 and "Family 2," not in history
 history = run("mistyped", pedigree(lambda n: true_year(n) + 100 * (n % 50 == 7)), 1, 32766)
 assert "don't fit together" in history
 
-dated = [page.replace("Mary\n", "Mary\n  m. 1815\n") for page in pedigree(true_year)]
+pages = list(enumerate(pedigree(true_year)))
+dated = [page.replace("Mary\n", f"Mary\n  m. {true_year(n) + 25}\n") for n, page in pages]
 history = run("dated", dated, 0, 32766)
-assert history.count(", m. 1815\n") == 32766 and history.count("   Child of ") == 16382
+assert len(re.findall(r", m\. \d{4}\n", history)) == 32766 and history.count("   Child of ") == 16382
+
+history = run("misdated", [page.replace("Mary\n", "Mary\n  m. 1815\n") for _, page in pages], 1, 32766)
+assert history.count(", m. 1815") == 32766 and "when marrying" in history
 
 rows = ["Al   = Bo", "1790 | 1795", "  m. 1815", "     |", "     Cy"]
 history = run("dated-row", ["\n".join(row.ljust(14) * 10000 for row in rows)], 0, 30000)
 assert history.count(", m. 1815\n     Child: Cy") == 20000
 
-bare = [page.replace("m. 1815", "   1815") for page in dated]
+bare = [page.replace("m. ", "   ") for page in dated]
 history = run("bare", bare, 0, 32766)
-assert history.count(", 1815\n") == 32766 and history.count("   Child of ") == 16382
+assert len(re.findall(r"\], \d{4}\n", history)) == 32766 and history.count("   Child of ") == 16382
 
 # Under the second year is the first couple's line, so that year is a child with no name.
 rows = ["Al = Bo Cole = Cy", "  1815       |", "   |        1816", "   +-------------+", " " * 17 + "Di"]
@@ -83,3 +88,8 @@ history = run("colons", ["\n".join(rows)], 1, 30002)
 assert history.count("isn't a name, or a line") == 15000 and "Child of" not in history
 
 history = run("one-long-row", ["Al = Bo" + "  d.  young" * 10000], 0, 2)
+history = run("burials-in-a-row", ["Al = Bo" + "  bap.  ?  bur.  1850" * 10000], 0, 2)
+
+rows = ["Al  bap. 1790 = Bo  chr. 1795", "bur. 1850  m. 1815  buried at Ely", " " * 14 + "|", " " * 13 + "Cy  bp. 1816"]
+history = run("register-row", ["\n".join(row.ljust(36) * 10000 for row in rows)], 0, 30000)
+assert history.count("   Born between 1811 and 1816 ") == history.count("   Buried 1850\n") == 10000
