@@ -45,6 +45,13 @@ assert history.count("   Child of ") == 16382 and "Family 2," not in history
 history = run("mistyped", pedigree(lambda n: true_year(n) + 100 * (n % 50 == 7)), 1, 32766)
 assert "don't fit together" in history
 
+baptized = [
+    page.replace("Mary\n", "Mary\nbp.  |\n" if "+" in page else "Mary\nbp.\n")
+    for page in pedigree(lambda n: true_year(n) + 100 * (n % 50 == 7))
+]
+history = run("mistyped-baptisms", baptized, 1, 32766)
+assert history.count("   Baptized ") == 16383 and "when baptized" in history
+
 pages = list(enumerate(pedigree(true_year)))
 dated = [page.replace("Mary\n", f"Mary\n  m. {true_year(n) + 25}\n") for n, page in pages]
 history = run("dated", dated, 0, 32766)
