@@ -9,8 +9,9 @@
 - **Should more of a row be read when a baptism or a burial is added to it?** A row is read whole or
   not at all, as with `d.`. So `b. 1700 bap. 1701/2`, `1790 bur. 1850` and `b. 1790 at Ely, bap. 1791`
   lose their births. That can widen a range, with an unclear place listed and no contradiction.
-- **Whose is a burial in a longer remark?** It's the person's own in `farmer, buried at Ely`, and not in
-  `wife buried at Ely`. That goes by the comma, so `wife Ann, buried at Ely` is taken for their own.
+- **Whose is a burial in a longer remark?** It's the person's own in `farmer, buried at Ely`, and
+  not in `wife buried at Ely`. That goes by a comma, a bracket or `and` just before it, so `wife
+  Ann, buried at Ely` is taken for their own.
 
 ## Rules that must always hold
 1. A child belongs to the couple whose line actually reaches it, however close another name is. If
@@ -43,7 +44,8 @@
   in this way.
 - A bare date that isn't a marriage date is a birth, unless it's under a remark or goes on from a
   word such as `d.`, `c.`, `m.` or `bur.` earlier in the same person's row or in their row above.
-  Under `1802-` it's the death. If that word is just before it but under another name, the date is
+  Under `1802-` it's the death. After a row that ends in an unfinished date, as `b. 1790, m.` does,
+  it's reported. If that word is just before it but under another name, the date is
   reported and not used.
 - A bare date, with a place or without, is under a remark even with a couple's marriage date in the
   row between. A name, a baptism, a burial or other dates with a place aren't a remark, and under
@@ -72,10 +74,12 @@
   life, as in `bap.  1790-1850`, is reported.
 - A baptism or a burial with no year is a remark, even after a name or among dates. `Jean Bapt. Roux`
   is a name.
-- A person has one baptism and one burial, and a couple has one marriage, so two dates for one can clash.
+- A person has one baptism and one burial, and a couple has one marriage, so two dates for one can
+  clash.
 - Where a birth or a death gives the same end of a range as another kind of date, it's the one cited.
 - A marriage date is only used if its place begins with `in`, `at`, `near` or a capitalized word, so
-  `m. 1815 or later at Ely` is reported. With one spouse missing, it's a marriage to "someone unknown".
+  `m. 1815 or later at Ely` is reported. With one spouse missing, it's a marriage to "someone
+  unknown".
 - The default `--min-marriage-age` is refused too if it's above `--max-lifespan`.
 - A couple's marriage date is printed as typed, on both spouses' "Married" lines.
 - Directly under a sign, any text with a year that begins `m.`, `m ` or `married` is a marriage date.
@@ -114,6 +118,8 @@
 - A mark's caption is part of its line, so one that runs on under another sign is reported as shared.
 - Relationships that no dates could satisfy, such as being one's own ancestor, are a contradiction.
   They stay in the history, but nothing is inferred through them.
+- A mistyped baptism or burial can clash with relatives several generations away, if no births are
+  written between them.
 - Dates that are set aside can leave their neighbors clashing with each other, which is listed too.
 - A line from under one name gives the children that parent alone, even if the person is married.
 - A bar that hangs from nothing belongs to the line that it crosses, if it crosses just one, has no
