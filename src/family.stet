@@ -327,8 +327,11 @@ fn Builder.add_source(edit self, source: Source) {
   claim if kinship.is_childless(old @tree) { kinship.is_childless(@tree) }
 
   if @tree.family_of_source.has(source) { return }
+  spec had_own_dates = @has_own_dates()
   family = @family_of(source)
+  prove if had_own_dates { @has_own_dates() }
   @tree.family_of_source[source] = family
+  prove if had_own_dates { @has_own_dates() }
 }
 
 fn Builder.add_marriages(edit self) {
