@@ -1,17 +1,16 @@
 # Notes
 
 ## Open questions
-- **Is a marriage still "dated" once its date is set aside in a clash?** It is. Its year isn't used,
-  but in some year both spouses were alive and old enough, so one can still have died "12 years after
-  the birth of" the other.
-- **Is a birth "written" if it can't be read?** It isn't. With `b. 1701/2` and `bap. 1730`, the birth
-  is reported, and is inferred to be 1725 to 1730. A birth that clashes does count as written.
-- **Should more of a row be read when a baptism or a burial is added to it?** A row is read whole or
-  not at all, as with `d.`. So `b. 1700 bap. 1701/2`, `1790 bur. 1850` and `b. 1790 at Ely, bap. 1791`
-  lose their births. That can widen a range, with an unclear place listed and no contradiction.
-- **Whose is a burial in a longer remark?** It's the person's own in `farmer, buried at Ely`, and
-  not in `wife buried at Ely`. That goes by a comma, a bracket or `and` just before it, so `wife
-  Ann, buried at Ely` is taken for their own.
+- **Does an age on a rough date count from the written year?** It counts from the true year, so that
+  rule 4 holds. `d. c. 1870 aged 68` gives a birth from 1796 to 1807, and `d. bef. 1870 aged 68` one
+  in 1802 or earlier. Such an age can also carry another date's year from the birth to the death, or
+  back. The range or the contradiction then names that date too, which no case gives words for.
+- **What if an age fits no dates at all?** That's so past `--max-lifespan`, for a parent or a spouse
+  who died too young to be one, and for two ages that disagree. It's listed under "No dates could make
+  all of these true". The age is set aside with its year, and the relationships are still used.
+- **Does an age at a burial count from the burial's year?** It does, as the ticket says. Someone who
+  died in December just before a birthday, and was buried in January, was born a year before that range.
+- **Is `aged 68 years` an age?** It isn't, and nor are `(aged 68)`, `age 68` and `aet 68`.
 
 ## Rules that must always hold
 1. A child belongs to the couple whose line actually reaches it, however close another name is. If
@@ -31,11 +30,20 @@
 12. Dates two spaces after a name give the same people, parents and years as with one space, unless
     they're under another name, a line comes down on them, or they're a marriage date.
 13. A baptism, burial or marriage date is never printed or cited as a birth or a death.
-14. Adding one of those dates never widens a range, unless a contradiction is listed.
+14. Adding one of those dates never widens a range, unless a contradiction is listed or its row is
+    then reported.
+15. An age comes out as it was typed, even a wrong one.
+16. Adding an age to the date of a death or a burial changes nobody's name or parents, so long as the
+    text stays clear of other names and lines.
 
 ## Other rules
 - One pair of age limits covers mothers and fathers, and either may die the year before a birth.
-- Both dates of a contradiction are printed as written, and nothing is inferred from either.
+- Both dates of a contradiction are printed as written, and nothing is inferred from either, or from
+  an age that's part of one.
+- `aged` or `aet.` and a whole number, directly after the date of a death or a burial, is part of that
+  date. The birth was that many years before it, or one more.
+- A birth counts as written, so that no age is supposed at baptism, even if it clashes or is reported
+  as unreadable.
 - In `John = (1) Mary = (2) Ann`, Ann married John, and the history notes that reading. Without the
   numbers, she married Mary.
 - If a line runs from Tom to a stub, and on from its partner to another Tom, they're one man only if
