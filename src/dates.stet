@@ -403,6 +403,12 @@ pub fn is_day_and_month(text: Str) -> Bool {
   lacks_year(text) and tokens_of(text)[0].word[0].is_digit()
 }
 
+// Whether the text ends in a date that isn't a birth, as far as its year, as "John d." does.
+pub fn is_unfinished_other_event(text: Str) -> Bool {
+  (is_unfinished_event(text) or other_events.has(cut_at_date_word(text).1.trim_suffix(".")))
+    and not awaits_birth_year(text)
+}
+
 // Whether the text has "b." or "born" and no year, as "born at Ely" has.
 pub fn awaits_birth_year(text: Str) -> Bool {
   word = tokens_of(cut_at_date_word(text).1).first() else return false
@@ -523,14 +529,70 @@ fn says(text: Str, token: Token, event: Event) -> Bool {
 // else's in "wife buried at Ely".
 pub fn has_own_burial(text: Str) -> Bool {
   tokens = tokens_of(text)
-  tokens.any(token => {
-    if not says(text, token, :burial) { return false }
-    before = text[..token.start].trim_end()
-    event_of(tokens[0].word) is not none
-      or before.bytes.last() is (none | some('(' | '[' | ',' | ';' | '-' | '?' | '0'..='9'))
-      or before == "was"
-      or before.ends_with(" and")
-  })
+  tokens.any(token => says(text, token, :burial) and is_own_event(text, tokens, token))
+}
+
+fn is_own_event(text: Str, tokens: [Token], word: Token) -> Bool {
+  before = text[..word.start].trim_end()
+  event_of(tokens[0].word) is not none
+    or before.bytes.last() is (none | some('(' | '[' | ',' | ';' | '-' | '?' | '0'..='9'))
+    or before == "was"
+    or before.ends_with(" and")
+}
+
+fn could_begin_date(token: Token) -> Bool {
+  token.word[0].is_digit() or is_day_or_month(token) or precision_of(token.word) is not none
+}
+
+// Whether a token says what the date after it is of. It doesn't in "B. Webb" or "d'Arcy".
+fn labels_date(text: Str, token: Token, next: Token) -> Bool {
+  if event_of(token.word) is none and not other_events.has(token.word) { return false }
+  if not token.word[0].is_letter() { return true }
+  is_initial = token.word.size == 1 and is_capitalized(text[token.start..])
+  if is_initial and not could_begin_date(next) { return false }
+  next.word != "'" and not runs_into_letter(text, token)
+}
+
+// Whether there are enough digits for a year, even a mistyped one such as "17O1".
+fn could_have_year(tokens: [Token]) -> Bool {
+  tokens.sum(token => token.word.bytes.count(byte => byte.is_digit())) >= 3
+}
+
+// Whether a text that couldn't be read has the person's birth in it, as "b. 1701/2" and "18O2-1870"
+// have. `is_bare_birth` says whether a date by itself would be a birth where the text is.
+pub fn mentions_birth(text: Str, is_bare_birth: Bool) -> Bool {
+  tokens = tokens_of(text)
+  var end = tokens.size
+  for at in reverse 0..tokens.size - 1 {
+    word = tokens[at]
+    if not labels_date(text, word, tokens[at + 1]) { continue }
+    if event_of(word.word) == :birth and could_have_year(tokens[at + 1..end]) {
+      if is_own_event(text, tokens, word) or not has_prose(text[..word.start]) { return true }
+    }
+
+    end = at
+  }
+
+  has_unlabeled_birth(text, tokens[..end], is_bare_birth)
+}
+
+fn has_prose(text: Str) -> Bool { text.split(' ').any(is_prose) }
+
+// Whether a life or a bare birth comes first in the tokens, or directly after a name.
+fn has_unlabeled_birth(text: Str, tokens: [Token], is_bare_birth: Bool) -> Bool {
+  number = tokens.find_where(token => token.word[0].is_digit()) else return false
+  if tokens[..number].last_where(token => not could_begin_date(token)) is some(before) {
+    if before.word == "-" or has_prose(text[..before.end]) { return false }
+  }
+
+  date = tokens[number..]
+  if not could_have_year(date) { return false }
+  if date.any(token => token.word == "-") { return true }
+
+  // In "1851 Census" the year is whatever the next word says.
+  year = date.find_where(token => number_of(token, 4) is not none) else return is_bare_birth
+  next = date.get(year + 1)?.word else return is_bare_birth
+  is_bare_birth and (next is "in" | "at" | "near" | "or" | "approx" or not next[0].is_letter())
 }
 
 // Whether the text has a death with no year, as "d. ?" and "wife died young" have.

@@ -15,6 +15,7 @@ pub data Person {
   name: Text = "?",
   places: List<Place> = [],
   dates: List<WrittenDate> = [],
+  has_unread_birth: Bool = false,
   remarks: List<Text> = [],
   parents: Int? = none,      // a family
   families: List<Int> = [],  // those that this person is a parent in
@@ -264,6 +265,7 @@ fn Builder.add_appearance(edit self, index: Int, first: Int) {
   if not label.name.is_empty() and label.name.size >= person.name.size { person.name = label.name }
   person.places.push(place)
   person.dates.extend(label.dates)
+  if label.has_unread_birth { person.has_unread_birth = true }
   for remark in label.remarks { person.remarks.push_unique(remark) }
   @tree.findings.extend(label.doubts)
 }

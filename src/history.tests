@@ -565,3 +565,60 @@ test "nobody else is said to have died" {
   )
   expect first_entry(chart).has("   May be living, or died 1950 or later (inferred)")
 }
+
+// The earliest birth of someone who has these rows, and on another sheet a baptism in 1730.
+fn earliest_birth(rows: Str) -> Text {
+  chart = rows.replace("#", "Jonathan B. d'Arcy-Webb (A)")
+  history = history_of("{chart}\n\u{c}Jonathan (A)\nbap. 1730")
+  expect history.contains("couldn't be read")
+  history.cut_text("Born between ").1?.cut(' ').0 else ""
+}
+
+test "any birth that's reported as unreadable counts as written" {
+  birth = each(
+    "b. 1701/2",
+    "Born 1701 or 1702",
+    "(*1701/2)",
+    "B. 1701/2",
+    "b. 17O1 d. 1760",
+    "d. 1760, b. 1701/2",
+    "b. 1701 at Ely, d. 1760",
+    "b. 1701 d. 1760/1",
+    "1701/2",
+    "c. May 1701/2",
+    "1701 or 1702",
+    "1701/2-1760",
+    "17O1-1760",
+    "1701 bur. 1760",
+  )
+  expect earliest_birth(each("#\n", "# ") + birth) == "1620"
+  rows = each(
+    "#\nb.\n1701/2",
+    "#\nb.  1701/2",
+    "#\nfarmer, b. 1701",
+    "#\nfarmer\n1701/2-1760",
+    "#\nAshby b. 1701",
+    "#\nAshby (1701-1760)",
+  )
+  expect earliest_birth(rows) == "1620"
+}
+
+test "no other date that's reported does" {
+  date =
+    each("d. 1760/1", "-1760/1", "? - c. 1760/1", "bap. 1730/1", "b. ?, d. 1760/1", "D. 1760/1")
+  expect earliest_birth(each("#\n", "# ") + date) == "1725"
+  rows = each(
+    "# m. 1750",
+    "# D. 1760",
+    "# killed at Sedan 1760",
+    "# d.\n1760/1",
+    "#\nm.  1750/1",
+    "#\nbur.  1760/1",
+    "#\n1751 Census",
+    "#\nEmigrated 1750",
+    "#\nemigrated\n1750",
+    "#\nemigrated\n1750/1",
+    "#\nwife b. 1701",
+  )
+  expect earliest_birth(rows) == "1725"
+}

@@ -22,6 +22,7 @@ pub data Label {
   last_words: Text = "",            // those of the last piece, with any date that it went on from
   marks: List<(Text, Int)> = [],    // each letter, with its piece
   has_unused_year: Bool = false,    // whether a bare date was kept as a remark, being under one
+  has_unread_birth: Bool = false,   // whether a birth was reported as unreadable
   // These only matter if the label turns out to be a person.
   doubts: List<Finding> = [],
 }
@@ -128,7 +129,7 @@ fn Label.add_words(edit self, piece: Int, text: Str, place: Place, is_under_rema
     @last_words = ""
     if dates.mentions_year(text) {
       @has_unused_year = true
-      @doubt_dates(text, place)
+      @doubt_dates(text, place, is_bare_birth: false)
     }
 
     return
@@ -148,22 +149,23 @@ fn Label.add_words(edit self, piece: Int, text: Str, place: Place, is_under_rema
   is_unread = dates.looks_like_dates(text)
   could_continue_name = @could_be_continued_by(text)
   if is_unread {
+    is_awaited = @remarks.last() is some(last) and dates.is_unfinished_other_event(last)
     @add_remark(piece, text)
-    @doubt_dates(text, place)
+    @doubt_dates(text, place, is_bare_birth: not is_under_remark and not is_awaited)
   } else if (@name_parts.is_empty() or @is_continued_by(text)) and not dates.is_marriage(text) {
     var split = dates.split_after_name(text)
     if dates.has_doubtful_initial(text, split) { split = dates.Split { name: text } }
     @name = "{@name} {split.name}".trim()
     @name_parts.push((piece, split.name))
     @add_dates(split, place)
-    if dates.mentions_year(split.name) { @doubt_dates(text, place) }
+    if dates.mentions_year(split.name) { @doubt_dates(text, place, is_bare_birth: true) }
   } else {
     @add_remark(piece, text)
 
     // "Ashby 1798" may be a surname and a birth, but it looks just like "Emigrated 1850".
     ends_name = could_continue_name and not dates.split_after_name(text).dates.is_empty()
     if ends_name or dates.mentions_event(text) or dates.mentions_rite(text) {
-      @doubt_dates(text, place)
+      @doubt_dates(text, place, is_bare_birth: false)
     }
   }
 }
@@ -180,7 +182,10 @@ pub fn unread_dates(text: Str, place: Place) -> Finding {
   Finding { kind: :unclear, place, message }
 }
 
-fn Label.doubt_dates(edit self, text: Str, place: Place) { @doubts.push(unread_dates(text, place)) }
+fn Label.doubt_dates(edit self, text: Str, place: Place, is_bare_birth: Bool) {
+  @doubts.push(unread_dates(text, place))
+  if dates.mentions_birth(text, is_bare_birth) { @has_unread_birth = true }
+}
 
 // Whether a piece could be someone's name, as opposed to dates.
 pub fn could_be_name(grid: Grid, id: Int) -> Bool {

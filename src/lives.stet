@@ -46,7 +46,9 @@ pub spec fn is_written(event: Event, person: Person) -> Bool {
 pub spec fn Years.fit_baptism(self, index: Int, person: Person, limits: Limits) -> Bool {
   baptized = @year(index, :baptism)
   @born(index) <= baptized <= @died(index)
-    and (is_written(:birth, person) or baptized - @born(index) <= limits.max_baptism_age)
+    and (is_written(:birth, person)
+      or person.has_unread_birth
+      or baptized - @born(index) <= limits.max_baptism_age)
 }
 
 pub spec fn Years.fit_burial(self, person: Int) -> Bool {

@@ -1756,3 +1756,42 @@ test "odd marriages are explained too" with scenarios {
     expect run_command(options, input: chart).stdout.contains(words)
   })
 }
+
+test "a birth that can't be read still lifts the age limit for baptism" with scenarios {
+  chart = """
+    John Webb = Ann Cole
+    b. 1701/2   1705-1760
+    bap. 1730
+    """
+  expected = """
+    1. John Webb  (a:1:1)
+       Born between 1620 and 1730 (inferred)
+         Not before 1620: 110 years before the baptism of John Webb [1], written 1730 at a:3:1
+         Not after 1730: the year of the baptism of John Webb [1], written 1730 at a:3:1
+       Baptized 1730
+       Died between 1730 and 1840 (inferred)
+         Not before 1730: the year of the baptism of John Webb [1], written 1730 at a:3:1
+         Not after 1840: 110 years after the baptism of John Webb [1], written 1730 at a:3:1
+       Remark: b. 1701/2
+       Married Ann Cole [2]
+
+    2. Ann Cole  (a:1:13)
+       Born 1705
+       Died 1760
+       Married John Webb [1]
+
+    CONTRADICTIONS
+
+    None were found.
+
+    UNCLEAR PLACES
+
+    a:2:1: The dates in "b. 1701/2" couldn't be read, so they weren't used.
+
+    """
+  with_tool(() => {
+    write_file("a", chart)
+    expect run_command("--this-year 2027 a")
+      == CommandResult { exit_code: 1, stdout: longer_opening() + expected }
+  })
+}

@@ -85,8 +85,10 @@ fn life_links(index: Int, person: Person, limits: Limits) -> List<Link> {
     links.push(link(:born_before_baptism, index, index, limits))
     links.push(link(:baptized_alive, index, index, limits))
 
-    // Adults were baptized too, which a written birth can show.
-    if not person.has_date_of(:birth) { links.push(link(:baptized_young, index, index, limits)) }
+    // Adults were baptized too, which a written birth can show, even if it couldn't be read.
+    if not person.has_date_of(:birth) and not person.has_unread_birth {
+      links.push(link(:baptized_young, index, index, limits))
+    }
   }
 
   if person.has_date_of(:burial) {

@@ -85,6 +85,7 @@ fn random_tree(seed: u32, is_tangled: Bool) -> Tree {
     tree.add_date(person, date)
   }
 
+  for edit person in tree.people { person.has_unread_birth = rng.chance(0.2) }
   tree
 }
 
@@ -119,7 +120,8 @@ fn model_of(tree: Tree, limits: Limits, parted: [(Int, Int)]) -> Model {
     if written.has(:baptism) {
       model.at_most(born, baptized, 0)
       model.at_most(baptized, died, 0)
-      if not written.has(:birth) { model.at_most(baptized, born, limits.max_baptism_age) }
+      has_birth = written.has(:birth) or tree.people[person].has_unread_birth
+      if not has_birth { model.at_most(baptized, born, limits.max_baptism_age) }
     }
 
     if written.has(:burial) {
