@@ -17,10 +17,20 @@ pub fn Event.is_birth_or_death(self) -> Bool { self is :birth | :death }
 
 pub type Precision = exact | about | before | after
 
-// `typed` is the date as it was typed, without a "b." or a "d." in front of it. `location` is any
-// place that goes with it, as in " at Ely" or ", Ely". That of a birth or a death is a remark
-// instead.
-pub data Date { event: Event, typed: Text, year: Year, precision: Precision, location: Text = "" }
+// Even a wrong age is read, so long as one year more fits in 32 bits, as the timeline needs.
+pub type YearsOld = Int where 0 <= it < (1 << 31) - 1
+
+// `typed` is the date as it was typed, with any age but without a "b." or a "d." in front of it.
+// `location` is any place that goes with it, as in " at Ely" or ", Ely". That of a birth or a death
+// is a remark instead. Only a death or a burial has an `age`.
+pub data Date {
+  event: Event,
+  typed: Text,
+  year: Year,
+  precision: Precision,
+  location: Text = "",
+  age: YearsOld? = none,
+}
 
 // The date as it was typed, with its year if that was cut short, as in "1802-70".
 pub Date is Shown {
@@ -64,6 +74,13 @@ const other_events: List<Text> = ["m", "married", "div", "divorced"]
 // Words that are in lower case in a name.
 const particles: List<Text> = [
   "of", "the", "née", "nee", "van", "von", "der", "den", "de", "del", "di", "da", "du", "la", "le",
+]
+
+// After "AGED 3", these change what the number means, and don't begin a place.
+const age_qualifiers: List<Text> = [
+  "years", "year", "yrs", "yr", "y", "months", "month", "mths", "mth", "mnths", "mos", "mo", "m",
+  "weeks", "week", "wks", "wk", "w", "days", "day", "dys", "d", "hours", "hour", "hrs", "hr", "h",
+  "minutes", "minute", "mins", "min", "or", "and", "to", "about", "approx", "approximately",
 ]
 
 const months: List<Text> = [
@@ -164,6 +181,30 @@ fn read_date(text: Str, tokens: [Token], event: Event) -> List<Date>? {
   [Date { event, typed: as_typed(text, tokens), year, precision }]
 }
 
+// The number in "aged 68" or "aet. 68", but not in "aged (68)" or "aet. 68th".
+fn age_in(text: Str, word: Token, number: Token) -> YearsOld? {
+  if word.word is not "aged" | "aet" or runs_into_letter(text, number) { return none }
+  if text[word.start..number.start].lower_ascii() is not "aged " | "aet." | "aet. " { return none }
+  YearsOld.of(try number.word.parse_digits(10))
+}
+
+// Reads dates by `read_dates`, and gives any age that the tokens end with to the last of them.
+fn read_with_age(
+  text: Str,
+  tokens: [Token],
+  read_dates: fn([Token]) -> List<Date>?,
+) -> List<Date>? {
+  [.., before, word, number] = tokens else return read_dates(tokens)
+  age = age_in(text, word, number) else return read_dates(tokens)
+  var dates = try read_dates(tokens[..tokens.size - 2])
+  edit last = try dates.last()
+  gap = text[before.end..word.start].replace(")", "").replace("]", "")
+  if last.event is not :death | :burial or gap.trim() is not "" | "," { return none }
+  last.typed += "{gap}{text[word.start..number.end]}"
+  last.age = age
+  dates
+}
+
 // Reads dates that each follow a word for their event, as in "b. 1802 d. 1870".
 fn read_labeled(text: Str, tokens: [Token]) -> List<Date>? {
   var dates = List<Date>(), rest = tokens
@@ -172,7 +213,8 @@ fn read_labeled(text: Str, tokens: [Token]) -> List<Date>? {
     var date = rest[1..size + 1]
     if date.last()?.word == "-" and size + 1 < rest.size { date = date[..size - 1] }
     if date.is_empty() { return none }
-    dates.append(try read_date(text, date, try event_of(label.word)))
+    event = try event_of(label.word)
+    dates.append(try read_with_age(text, date, part => read_date(text, part, event)))
     rest = rest[size + 1..]
   }
 
@@ -202,7 +244,7 @@ pub fn parse(text: Str) -> List<Date>? {
 
   // A baptism or a burial can follow a life, as in "1802-70, bur. 1871".
   end = after.find_where(token => event_of(token.word) is some(:baptism | :burial)) else after.size
-  life = try read_life(text, tokens[..dash], after[..end])
+  life = try read_with_age(text, after[..end], right => read_life(text, tokens[..dash], right))
   life + try read_labeled(text, after[end..])
 }
 
@@ -232,8 +274,10 @@ pub fn looks_like_dates(text: Str) -> Bool {
 // Dates, with any name that was typed before them and any place after them.
 pub data Split { name: Text = "", dates: List<Date> = [], place: Text = "" }
 
-// Enough for four dates as long as "born about 3 May 1802 -". These keep a line of prose cheap.
+// Enough for four dates as long as "born about 3 May 1802 -", and two ages. These keep a line of
+// prose cheap.
 const max_date_words = 24
+const max_ages = 2
 const max_name_words = 20
 
 pub fn is_capitalized(text: Str) -> Bool { text.first_chars(1).char_list().any(unicode.is_upper) }
@@ -321,23 +365,45 @@ fn ends_name(word: Str) -> Bool {
 pub fn split_before_place(text: Str) -> Split? {
   if parse(text) is some(dates) { return Split { dates } }
   words = text.split(' ').list()
-  for at in 1..min(words.size, max_date_words + 1) {
+  ages = min(words.count(starts_with_age_word), max_ages)
+  var without_age: Split? = none
+  for at in 1..min(words.size, max_date_words + 2 * ages + 1) {
     is_place = words[at] is "in" | "at" or is_capitalized(words[at])
     (front, place) = (words[..at].join(" "), words[at..].join(" "))
     if not is_place or mentions_year(place) or front.to_int() is not none { continue }
     var dates = parse(front) else continue
     edit last = dates.last() else continue
+    if last.age is not none and qualifies_age(place) { break }
     if not last.event.is_birth_or_death() { last.location = location_after(last, front, place) }
-    return Split { dates, place }
+    if not starts_with_age_word(place) { return Split { dates, place } }
+
+    // In capitals an age looks like a place. It's only kept as one if it can't be read.
+    without_age = Split { dates, place }
   }
 
-  none
+  without_age
+}
+
+fn starts_with_age_word(text: Str) -> Bool {
+  text.first_bytes(4).equals_no_case_ascii("aged")
+    or text.first_bytes(4).equals_no_case_ascii("aet.")
+}
+
+// Whether the text begins with a word such as "months".
+fn qualifies_age(text: Str) -> Bool {
+  age_qualifiers.has(text.cut(' ').0.trim_chars(around_dates).lower_ascii())
+}
+
+// Whether the text is one date with an age, and perhaps a place.
+pub fn is_aged_date(text: Str) -> Bool {
+  split_before_place(text)?.dates is some([date]) and date.age is not none
 }
 
 // The place that follows the last date of `front`, without any brackets that enclose that date. In
 // "bap. 1802 b. ? at Ely" it isn't that date's.
 fn location_after(date: Date, front: Str, place: Str) -> Text {
-  if not front.trim_chars(around_dates).ends_with(date.typed.trim_chars(around_dates)) { return "" }
+  ending = if date.age is some(age) { "{age}" } else { date.typed.trim_chars(around_dates).text() }
+  if not front.trim_chars(around_dates).ends_with(ending) { return "" }
   is_enclosed = place.count(")") + place.count("]") > place.count("(") + place.count("[")
   words = if is_enclosed { place.trim_suffix(")").trim_suffix("]") } else { place }
   if front.ends_with(",") { ", {words}" } else { " {words}" }

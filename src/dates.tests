@@ -201,3 +201,58 @@ test "a marriage date with anything else in it isn't read" {
   expect read_marriage(each("", "m.", "m. ?", "m. Easter 1725", "m. 1725 at Ely, div. 1730"))
     is none
 }
+
+test "an age is part of a death or a burial, in any wording" {
+  ((wording, precision), (word, age)) =
+    (each(wordings), each(("aged 68", 68), ("AGED 0", 0), ("aet. 101", 101), ("Aet.1870", 1870)))
+  typed = wording.replace("#", "1870") + each(" ", ", ") + word
+  (layout, event) = each(
+    ("d. #", Event.death),
+    ("(†#)", :death),
+    ("1802-#", :death),
+    ("1802-#, bur. 1871", :death),
+    ("b. 1802 - d. # - bur. 1871", :death),
+    ("Buried #", :burial),
+    ("1802-69, bur. #", :burial),
+  )
+  expect parse(layout.replace("#", typed))?.filter(date => date.year == 1870)
+    == [Date { event, typed, year: 1870, precision, age }]
+}
+
+// Each date with its place and its age, and then what's left over.
+fn ages(text: Str) -> Text {
+  split = split_before_place(text) else return "none"
+  found =
+    split.dates.map(date => "{date}{date.location}" + (date.age.map(age => " = {age}") else ""))
+  (found + [split.place]).join("|")
+}
+
+test ages {
+  "1802-70 aged 68"                    => "1802|1802-70 aged 68 (that is, 1870) = 68|"
+  "(1802-1870), aged 68"               => "1802|1870, aged 68 = 68|"
+  "d. 1870 aged 068."                  => "1870 aged 068 = 68|"
+  "d. 1870 aged 68, bur. 1871 aet. 69" => "1870 aged 68 = 68|1871 aet. 69 = 69|"
+  "d. 1870 aged 101 at Ely"            => "1870 aged 101 = 101|at Ely"
+  "D. 1870 AGED 68 AT ELY"             => "1870 AGED 68 = 68|AT ELY"
+  "(bur. 1870) Aged 68, Ely"           => "1870 Aged 68, Ely = 68|Ely"
+  "D. 1831 AGED 3 MONTHS"              => "1831|AGED 3 MONTHS"
+  "D. 1870 AGED 68 OR 69"              => "1870|AGED 68 OR 69"
+  "D. 1870 AGED ABOUT 68 AT ELY"       => "1870|AGED ABOUT 68 AT ELY"
+  "B. 1802 AGED 68 AT ELY"             => "1802|AGED 68 AT ELY"
+  "d. 1870 at Ely aged 68"             => "1870|at Ely aged 68"
+  "BUR. 1870 ELY AGED 68"              => "1870 ELY AGED 68|ELY AGED 68"
+}
+
+test "no other age is read" {
+  age = each("3 months", "3 Mos.", "68 years", "about 68", "68?", "68th", "1.5", "1½", "-3", "68-9")
+  expect ages("d. 1870 aged {age}" + each("", " at Ely")) == "none"
+  expect ages("d. 1870" + each(" (aged 68)", " age 68", " aet 68", " aged (68)", " aged")) == "none"
+  date = each("", "d.", "d. ?", "1802", "1802-", "1802-?", "-", "b. 1802", "bap. 1802", "m. 1825")
+  expect ages("{date} aged 68") == "none"
+}
+
+test "ages leave room for a place after the longest dates" {
+  text = ["born", "baptized", "died", "buried"].map(word => "{word} about 3 May 1802").join(" - ")
+  aged = text.replace(" - buried", " aged 0 - buried") + " aged 0"
+  expect split_before_place(each(text, aged) + " at Ely")?.place == "at Ely"
+}

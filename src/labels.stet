@@ -56,7 +56,7 @@ fn Label.rejoin(edit self, words: Str) -> Text {
   last = @pieces.last() else return words
   before = replace(edit @last_words, "")
   is_open_life = before.ends_with("-") and dates.parse(before) is some([_])
-  if is_open_life and dates.is_bare(words) { return "-{words}" }
+  if is_open_life and (dates.is_bare(words) or dates.is_aged_date("-{words}")) { return "-{words}" }
   is_remark_open = @remarks.last() == before
   if not is_remark_open and @name_parts.last()?.1 != before { return words }
 
@@ -304,12 +304,13 @@ fn Labels.is_cut_off(self, grid: Grid, id: Int, uppers: [Int]) -> Bool {
   left = grid.beside(id, -1) else return false
   label = @of_piece.get(left) else return false
   word = grid.words(left) else return false
+  text = grid.words(id) else ""
   is_near = grid.pieces[id].start - grid.pieces[left].end <= 2 or @all[label].pieces.size == 1
   is_near
     and not uppers.has(label)
     and dates.is_date_word(word.cut(' ').0)
     and dates.lacks_year(word)
-    and dates.is_bare_with_any_place(grid.words(id) else "")
+    and (dates.is_bare_with_any_place(text) or dates.is_aged_date("{word} {text}"))
 }
 
 // Reports each spouse who has dates in place of a name, and whom no mark or line identifies.

@@ -1795,3 +1795,96 @@ test "a birth that can't be read still lifts the age limit for baptism" with sce
       == CommandResult { exit_code: 1, stdout: longer_opening() + expected }
   })
 }
+
+test "an age is printed with its date, and can agree with a written birth" with scenarios {
+  chart = """
+    John Webb         = Ann Cole
+    1802-1870 aged 68 | b. 1805 d. 1860 aged 54
+                      |
+                     Tom
+                     1830-1851
+                     bur. 1851 aged 21 at Ely
+    """
+  expected = """
+    1. John Webb  (a:1:1)
+       Born 1802
+       Died 1870 aged 68
+       Married Ann Cole [2]
+         Child: Tom [3]
+
+    2. Ann Cole  (a:1:21)
+       Born 1805
+       Died 1860 aged 54
+       Married John Webb [1]
+         Child: Tom [3]
+
+    Family 1, generation 2
+
+    3. Tom  (a:4:18)
+       Child of John Webb [1] and Ann Cole [2]
+       Born 1830
+       Died 1851
+       Buried 1851 aged 21 at Ely
+
+    CONTRADICTIONS
+
+    None were found.
+
+    """
+  with_tool(() => {
+    write_file("a", chart)
+    expect run_command("--this-year 2027 a")
+      == CommandResult { stdout: longer_opening() + expected }
+  })
+}
+
+test "an age in months, or in a row of its own, isn't read" with scenarios {
+  chart = """
+    John Webb = Ann Cole
+    d. 1875   | 1805-1860
+    aged 68   |
+             Tom
+             b. 1830
+             d. 1831 aged 3 months
+    """
+  expected = """
+    1. John Webb  (a:1:1)
+       Born between 1765 and 1816 (inferred)
+         Not before 1765: 110 years before the death of John Webb [1], written 1875 at a:2:1
+         Not after 1816: 14 years before the birth of Tom [3], written 1830 at a:5:10
+       Died 1875
+       Remark: aged 68
+       Married Ann Cole [2]
+         Child: Tom [3]
+
+    2. Ann Cole  (a:1:13)
+       Born 1805
+       Died 1860
+       Married John Webb [1]
+         Child: Tom [3]
+
+    Family 1, generation 2
+
+    3. Tom  (a:4:10)
+       Child of John Webb [1] and Ann Cole [2]
+       Born 1830
+       Died between 1830 and 1940 (inferred)
+         Not before 1830: the year of the birth of Tom [3], written 1830 at a:5:10
+         Not after 1940: 110 years after the birth of Tom [3], written 1830 at a:5:10
+       Remark: d. 1831 aged 3 months
+
+    CONTRADICTIONS
+
+    None were found.
+
+    UNCLEAR PLACES
+
+    a:6:10: The dates in "d. 1831 aged 3 months" couldn't be read, so they weren't used.
+
+    """
+  with_tool(() => {
+    write_file("a", chart)
+    expect run_command("--this-year 2027 a")
+      == CommandResult { exit_code: 1, stdout: opening + expected }
+  })
+}

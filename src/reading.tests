@@ -188,3 +188,67 @@ test "a baptism, a burial or a marriage date is never read as a birth or a death
     }
   }
 }
+
+// Each @ is where an age can go.
+const aged_dates: List<Text> = [
+  " d. 1850@",
+  "  d. 1850@ at Ely",
+  "  d.  1850@",
+  " DIED 3 MAY 1850@",
+  " 1790-1850@",
+  "  1790-50@ in Leeds",
+  " (1790-1850@)",
+  " (1790-1850)@",
+  " + c. 1850@",
+  " d. 1850 (?)@, buried at Ely",
+  " d. ?, bur. 1850@",
+  "  d. 1850@  bur. 1851",
+]
+
+fn ages_in(chart: Str) -> List<Int> {
+  tree = family.recover(grid.scan([grid.Sheet { file: "a", text: chart }]))
+  tree.people.flat_map(person => person.dates).filter_map(written => Int(try written.date.age))
+}
+
+fn check_only_age_is_added(chart_with: fn(Str) -> Text, age: Str, years: Int) {
+  (plain, aged) = (reading_anywhere(chart_with("")), reading_anywhere(chart_with(age)))
+
+  // Dates after a "?" or a later row of a name are kept as a remark, and reported.
+  if plain.contains("unclear") {
+    expect aged.contains(age) and aged.replace(age, "") == plain
+  } else {
+    expect aged == plain and ages_in(chart_with(age)) == [years]
+  }
+}
+
+const ages: List<(Text, Int)> = [(" aged 60", 60), (", AGED 5", 5), (" aet. 101", 101)]
+
+test "an age in a name's row changes nobody's name, parents, years or remarks" {
+  (layout, name, (age, years)) = (each(name_places), each("Jo", "?"), each(ages))
+  wide = layout.replace(" ".repeat(40), " ".repeat(50)).replace("+---", "+" + "-".repeat(13))
+  for typed in aged_dates {
+    check_only_age_is_added(
+      words => wide.replace("#", (name + typed.replace("@", words)).pad_end(50)),
+      age,
+      years,
+    )
+  }
+}
+
+test "nor does one under a name, even if its year is parted from its word" {
+  parted: List<Text> = ["d.\n1850@", "1790-\n1850@", "Buried 3 May\n1850@ at Ely", "D. 1850@ ELY"]
+  (typed, (age, years)) = (each(aged_dates + parted), each(ages))
+  check_only_age_is_added(words => {
+    rows = typed.trim().replace("@", words).lines().map(row => row.pad_end(50) + "|")
+    "Jonathan Webb of Ludlow and of Leeds".pad_end(50)
+      + "= Ann\n{rows.join("\n")}\n"
+      + " ".repeat(50)
+      + "Cy"
+  }, age, years)
+}
+
+test "a year with an age is reported if its word is under another name" {
+  expect reading(["Al = Bo", "d.  1870{each("", " aged 68")}"])
+    == "Al <d.>, Bo; Al=Bo:; unclear a:2:5"
+  expect reading(["Bo = Al", "     d.  1870 aged 68"]) == "Bo, Al <d.>; Bo=Al:; unclear a:2:10"
+}
