@@ -1,11 +1,13 @@
 // Spreads what's known of some events' years to the others. It knows nothing about families.
 import ./dates { Span }
 
-// Event `to` is at least `gap` years after event `from`. A gap can be negative.
-pub data Rule { from: Int, to: Int, gap: Int }
+// Event `to` is at least `gap` years after event `from`. A gap can be negative. A rule that's
+// `part_of` a fact only holds if that fact is right.
+pub data Rule { from: Int, to: Int, gap: Int, part_of: Int? = none }
 
-// An event's year is in this span. If two facts give the same bound, a preferred one is named.
-pub data Fact { event: Int, span: Span, is_preferred: Bool = false }
+// An event's year is in this span. If two facts give the same bound, a preferred one is named. But
+// one that `has_rules` is named at its own event, so that its rules needn't bring in another fact.
+pub data Fact { event: Int, span: Span, is_preferred: Bool = false, has_rules: Bool = false }
 
 pub table Side | opposite: Side {
   earliest     | :latest
@@ -32,8 +34,16 @@ pub fn Side.step(self, rule: Rule) -> Step {
   }
 }
 
-// `year` is `offset` years after the same side of `fact`. `rule` is the last that led here.
-pub data Bound { year: Int, fact: Int, offset: Int, rule: Int? }
+// `year` is `offset` years after the same side of `fact`. `rule` is the last that led here, and
+// `others` has any other facts whose rules were on the way.
+pub data Bound { year: Int, fact: Int, offset: Int, rule: Int?, others: List<Int> = [] }
+
+// The other facts that this bound rests on, once it's passed along a rule.
+pub fn Bound.others_after(self, rule: Rule) -> List<Int> {
+  var others = copy @others
+  if rule.part_of is some(other) and other != @fact { others.push_unique(other) }
+  others
+}
 
 // `years` has a year for each event.
 pub spec fn keeps(years: [Int], rule: Rule) -> Bool {
@@ -52,6 +62,29 @@ pub spec fn agrees(years: [Int], fact: Fact) -> Bool {
     and (if fact.span.latest is some(year) { years[fact.event] <= year })
 }
 
+// Whether the years keep the rules that are no fact's.
+pub spec fn are_possible(years: [Int], rules: [Rule]) -> Bool {
+  every rule in rules { rule.part_of is not none or keeps(years, rule) }
+}
+
+// Whether a fact is right, with its rules.
+pub spec fn is_right(years: [Int], fact: Int, rules: [Rule], facts: [Fact]) -> Bool {
+  0 <= fact < facts.size
+    and agrees(years, facts[fact])
+    and every rule in rules { rule.part_of != fact or keeps(years, rule) }
+}
+
+pub spec fn are_right(years: [Int], named: [Int], rules: [Rule], facts: [Fact]) -> Bool {
+  every fact in named { is_right(years, fact, rules, facts) }
+}
+
+// Whether each of these facts has a rule.
+pub spec fn have_rules(named: [Int], rules: [Rule]) -> Bool {
+  every fact in named {
+    any rule in rules { rule.part_of == fact }
+  }
+}
+
 // Whether a bound names a fact, and is its stated number of years from it.
 pub spec fn is_cited(bound: Bound, side: Side, facts: [Fact]) -> Bool {
   0 <= bound.fact < facts.size
@@ -63,9 +96,18 @@ pub spec fn is_within(year: Int, bound: Bound, side: Side) -> Bool {
   if side == :earliest { year >= bound.year } else { year <= bound.year }
 }
 
-// Whether the one fact that a bound names is enough to make it true of these years.
-pub spec fn follows(years: [Int], event: Int, bound: Bound, side: Side, facts: [Fact]) -> Bool {
-  if 0 <= event < years.size and 0 <= bound.fact < facts.size and agrees(years, facts[bound.fact]) {
+// Whether the facts that a bound names are enough to make it true of these years.
+pub spec fn follows(
+  years: [Int],
+  event: Int,
+  bound: Bound,
+  side: Side,
+  rules: [Rule],
+  facts: [Fact],
+) -> Bool {
+  if 0 <= event < years.size
+      and is_right(years, bound.fact, rules, facts)
+      and are_right(years, bound.others, rules, facts) {
     is_within(years[event], bound, side)
   }
 }
@@ -73,8 +115,8 @@ pub spec fn follows(years: [Int], event: Int, bound: Bound, side: Side, facts: [
 pub spec fn are_sound(bounds: [Bound?], side: Side, rules: [Rule], facts: [Fact]) -> Bool {
   every event, found in bounds {
     if found is some(bound) {
-      is_cited(bound, side, facts) and every years: [Int] {
-        if obeys(years, rules) { follows(years, event, bound, side, facts) }
+      is_cited(bound, side, facts) and have_rules(bound.others, rules) and every years: [Int] {
+        if are_possible(years, rules) { follows(years, event, bound, side, rules, facts) }
       }
     }
   }
@@ -135,12 +177,16 @@ pub spec fn are_traced(bounds: [Bound?], side: Side, rules: [Rule]) -> Bool {
   }
 }
 
+// Of two bounds with the same year, the higher is kept.
+fn rank(bound: Bound, facts: [Fact]) -> Int {
+  fact = facts[bound.fact]
+  if fact.has_rules and bound.rule is none { 2 } else if fact.is_preferred { 1 } else { 0 }
+}
+
 // Returns whether the bound was tighter than the one that it had, or as tight and preferred to it.
-fn tighten(edit known: Bound?, side: Side, bound: Bound, facts: [Fact]) -> Bool {
+fn tighten(edit known: Bound?, side: Side, take bound: Bound, facts: [Fact]) -> Bool {
   if known is some(old_bound) and not side.is_tighter(bound.year, old_bound.year) {
-    wins_tie = bound.year == old_bound.year
-      and facts[bound.fact].is_preferred
-      and not facts[old_bound.fact].is_preferred
+    wins_tie = bound.year == old_bound.year and rank(bound, facts) > rank(old_bound, facts)
     if not wins_tie { return false }
   }
 
@@ -153,8 +199,8 @@ fn tighten(edit known: Bound?, side: Side, bound: Bound, facts: [Fact]) -> Bool 
 pub fn spread(side: Side, rules: [Rule], facts: [Fact], is_fixed: [Bool]) -> List<Bound?> {
   claim result.size == is_fixed.size
 
-  // Each bound names a fact. Whatever the true years are, if they obey the rules and that one fact
-  // is right, they're within the bound.
+  // Each bound names a fact. Whatever the true years are, if they're possible and the facts that it
+  // names are right, they're within the bound.
   claim are_sound(result, side, rules, facts)
 
   // No bound is left out, or left looser than it could be.
@@ -217,6 +263,7 @@ pub fn spread(side: Side, rules: [Rule], facts: [Fact], is_fixed: [Bool]) -> Lis
         fact: from.fact,
         offset: from.offset + step.years,
         rule: index,
+        others: from.others_after(rules[index]),
       }
 
       if tighten(edit bounds[step.to], side, bound, facts) and not is_waiting[step.to] {

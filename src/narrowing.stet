@@ -1,10 +1,17 @@
 // Finds the facts that contradict each other, and narrows every event's year from the rest.
-import ./bounds { Bound, Fact, Rule, Side, agrees, are_sound, are_traced, obeys }
+import ./bounds {
+  Bound, Fact, Rule, Side, agrees, are_possible, are_right, are_sound, are_traced, is_right, obeys,
+}
 import ./dates { Span }
 
 // Following `rules` from the earliest year of fact `first` leads past the latest year of fact
-// `second`. With no rules, they're facts about the same event.
-pub data Clash { first: Int, second: Int, rules: List<Int> }
+// `second`. With no rules, they're facts about the same event. `others` has any other facts that
+// those rules are part of.
+pub data Clash { first: Int, second: Int, rules: List<Int>, others: List<Int> = [] }
+
+pub spec fn Clash.has(self, fact: Int) -> Bool {
+  @first == fact or @second == fact or @others.has(fact)
+}
 
 // The bounds are by event, and `is_disputed` is by fact.
 pub data Narrowed {
@@ -25,18 +32,20 @@ fn trail(side: Side, rules: [Rule], found: [Bound?], event: Int) -> List<Int> {
   passed
 }
 
-fn clash_of(side: Side, source: Int, target: Int, backward_rules: [Int]) -> Clash {
+fn clash_of(side: Side, source: Int, target: Int, backward_rules: [Int], passed: [Int]) -> Clash {
+  others = passed.filter(fact => fact != target)
   match side {
-    :earliest => Clash { first: source, second: target, rules: backward_rules.reversed() }
-    :latest => Clash { first: target, second: source, rules: backward_rules }
+    :earliest => Clash { first: source, second: target, rules: backward_rules.reversed(), others }
+    :latest => Clash { first: target, second: source, rules: backward_rules, others }
   }
 }
 
-// Whether a clash is of two facts that can't both be right, whatever the true years are.
+// Whether a clash is of facts that can't all be right, whatever the true years are.
 pub spec fn is_real(clash: Clash, rules: [Rule], facts: [Fact]) -> Bool {
   0 <= clash.first < facts.size and 0 <= clash.second < facts.size and every years: [Int] {
-    if obeys(years, rules) {
-      not (agrees(years, facts[clash.first]) and agrees(years, facts[clash.second]))
+    if are_possible(years, rules) and are_right(years, clash.others, rules, facts) {
+      not (is_right(years, clash.first, rules, facts)
+        and is_right(years, clash.second, rules, facts))
     }
   }
 }
@@ -91,7 +100,7 @@ fn overruns(side: Side, rules: [Rule], facts: [Fact], found: [Bound?]) -> List<C
     bound = found[event] else continue
     for (fact, year) in event_limits {
       if bound.rule is none and side.is_tighter(bound.year, year) {
-        clashes.push(clash_of(side, bound.fact, fact, []))
+        clashes.push(clash_of(side, bound.fact, fact, [], bound.others))
       }
     }
   }
@@ -115,9 +124,8 @@ fn overruns(side: Side, rules: [Rule], facts: [Fact], found: [Bound?]) -> List<C
       }
 
       if side.is_tighter(bound.year + step.years, year) {
-        clashes.push(
-          clash_of(side, bound.fact, fact, [index] + trail(side, rules, found, step.from))
-        )
+        passed = [index] + trail(side, rules, found, step.from)
+        clashes.push(clash_of(side, bound.fact, fact, passed, bound.others_after(rule)))
       }
     }
   }
@@ -138,13 +146,17 @@ fn local_overruns(side: Side, event_count: Int, rules: [Rule], facts: [Fact]) ->
   overruns(side, rules, facts, bounds.spread(side, rules, facts, is_fixed))
 }
 
-// Keeps the shortest clash of each pair of facts.
+// Keeps the shortest clash of each pair of facts. One that takes more facts waits until none takes
+// fewer, since setting those aside may settle it.
 fn one_for_each_pair(all: [Clash]) -> List<Clash> {
   claim every clash in result { all.has(clash) }
 
   var clashes = List<Clash>(), pairs = Set<(Int, Int)>()
+  fewest = all.map(clash => clash.others.size).min()
   for clash in all.sorted_by(each => each.rules.size) {
-    if pairs.add((clash.first, clash.second)) { clashes.push(clash) }
+    if clash.others.size == fewest and pairs.add((clash.first, clash.second)) {
+      clashes.push(clash)
+    }
   }
 
   clashes
@@ -161,16 +173,38 @@ fn trusted(facts: [Fact], is_disputed: [Bool]) -> List<Fact> {
   })
 }
 
-spec fn are_marked(clashes: [Clash], is_disputed: [Bool]) -> Bool {
-  every clash in clashes {
-    is_disputed.get(clash.first) == true and is_disputed.get(clash.second) == true
+// So does each of its rules.
+fn trusted_rules(rules: [Rule], is_disputed: [Bool]) -> List<Rule> {
+  rules.map(rule => {
+    if rule.part_of is some(fact) and is_disputed[fact] {
+      Rule { from: 0, to: 0, gap: 0 }
+    } else {
+      rule
+    }
+  })
+}
+
+spec fn rests_on_undisputed(found: [Bound?], is_disputed: [Bool]) -> Bool {
+  every known in found {
+    if known is some(bound) {
+      is_disputed.get(bound.fact) == false
+        and every other in bound.others { is_disputed.get(other) == false }
+    }
   }
 }
 
-pub spec fn are_explained(is_disputed: [Bool], clashes: [Clash]) -> Bool {
+spec fn are_marked(clashes: [Clash], is_disputed: [Bool]) -> Bool {
+  every clash in clashes {
+    is_disputed.get(clash.first) == true
+      and is_disputed.get(clash.second) == true
+      and every other in clash.others { is_disputed.get(other) == true }
+  }
+}
+
+pub spec fn are_explained(is_disputed: [Bool], clashes: [Clash], set_aside: Set<Int>) -> Bool {
   every fact, disputed in is_disputed {
-    if disputed {
-      any clash in clashes { clash.first == fact or clash.second == fact }
+    if disputed and not set_aside.has(fact) {
+      any clash in clashes { clash.has(fact) }
     }
   }
 }
@@ -189,8 +223,8 @@ pub spec fn years_at_end(found: [Bound?], side: Side, possible: [Int]) -> [Int] 
   })
 }
 
-// Whether, if any years obey the rules, the ends of the ranges do too and agree with every fact
-// that isn't disputed.
+// Whether, if any years obey the rules, the ends of the ranges keep every rule and agree with every
+// fact that isn't disputed.
 pub spec fn are_reached(
   found: [Bound?],
   side: Side,
@@ -200,9 +234,13 @@ pub spec fn are_reached(
 ) -> Bool {
   every possible: [Int] {
     if possible.size == found.size and obeys(possible, rules) {
-      obeys(years_at_end(found, side, possible), rules) and every index, fact in facts {
-        is_disputed.get(index) == true or is_met(years_at_end(found, side, possible), fact)
-      }
+      (every rule in rules {
+        (rule.part_of is some(fact) and is_disputed.get(fact) == true)
+          or bounds.keeps(years_at_end(found, side, possible), rule)
+      })
+        and every index, fact in facts {
+          is_disputed.get(index) == true or is_met(years_at_end(found, side, possible), fact)
+        }
     }
   }
 }
@@ -231,53 +269,55 @@ proof fn ends_are_reached(
 
 // Nobody can tell which of two clashing facts is wrong, so both are set aside. That can uncover
 // more clashes, between the facts on either side of them. The rules mustn't contradict each other.
-pub fn narrow(event_count: Int, rules: [Rule], facts: [Fact]) -> Narrowed {
-  // Each bound names a fact, and holds whenever that fact and the rules do.
+// The facts in `set_aside` are disputed from the start.
+pub fn narrow(
+  event_count: Int,
+  rules: [Rule],
+  facts: [Fact],
+  set_aside: Set<Int> = Set(),
+) -> Narrowed {
+  // Each bound names facts, and holds whenever those facts and the rules that are no fact's do.
   claim are_sound(result.earliest, :earliest, rules, facts)
   claim are_sound(result.latest, :latest, rules, facts)
 
-  // Both facts of a clash are disputed, and no bound comes from a disputed fact.
+  // All the facts of a clash are disputed, and no bound comes from a disputed fact.
   claim are_marked(result.clashes, result.is_disputed)
+  claim every fact, disputed in result.is_disputed { disputed or not set_aside.has(fact) }
+  claim rests_on_undisputed(result.earliest, result.is_disputed)
+  claim rests_on_undisputed(result.latest, result.is_disputed)
 
-  claim every found in result.earliest {
-    if found is some(bound) { not result.is_disputed[bound.fact] }
-  }
-
-  claim every found in result.latest {
-    if found is some(bound) { not result.is_disputed[bound.fact] }
-  }
-
-  // Each clash is real, and a fact is only disputed if it's in one.
+  // Each clash is real, and a fact is only disputed if it's in one or was set aside.
   claim are_real(result.clashes, rules, facts)
   claim result.is_disputed.size == facts.size
-  claim are_explained(result.is_disputed, result.clashes)
+  claim are_explained(result.is_disputed, result.clashes, set_aside)
 
   // No clash is missed, and no range could be narrower.
   claim result.earliest.size == event_count and result.latest.size == event_count
   claim are_reached(result.earliest, :earliest, rules, facts, result.is_disputed)
   claim are_reached(result.latest, :latest, rules, facts, result.is_disputed)
 
-  var clashes = List<Clash>(), is_disputed = List.filled(facts.size, false)
+  var clashes = List<Clash>(), is_disputed = List.filled_by(facts.size, fact => set_aside.has(fact))
   loop {
     invariant are_real(clashes, rules, facts)
-    invariant are_explained(is_disputed, clashes)
+    invariant are_explained(is_disputed, clashes, set_aside)
     invariant are_marked(clashes, is_disputed)
 
     remaining = trusted(facts, is_disputed)
-    var found = local_overruns(:earliest, event_count, rules, remaining)
-      + local_overruns(:latest, event_count, rules, remaining)
+    kept = trusted_rules(rules, is_disputed)
+    var found = local_overruns(:earliest, event_count, kept, remaining)
+      + local_overruns(:latest, event_count, kept, remaining)
     if found.is_empty() {
       is_fixed = List.filled(event_count, false)
-      earliest = bounds.spread(:earliest, rules, remaining, is_fixed)
-      latest = bounds.spread(:latest, rules, remaining, is_fixed)
-      found = overruns(:earliest, rules, remaining, earliest)
-        + overruns(:latest, rules, remaining, latest)
+      earliest = bounds.spread(:earliest, kept, remaining, is_fixed)
+      latest = bounds.spread(:latest, kept, remaining, is_fixed)
+      found =
+        overruns(:earliest, kept, remaining, earliest) + overruns(:latest, kept, remaining, latest)
       if found.is_empty() {
         // Nothing could tighten these bounds, and they overrun nothing, so they're years that fit.
-        proof ends_are_reached(earliest, :earliest, rules, remaining, is_fixed)
+        proof ends_are_reached(earliest, :earliest, kept, remaining, is_fixed)
 
         // So are these.
-        proof ends_are_reached(latest, :latest, rules, remaining, is_fixed)
+        proof ends_are_reached(latest, :latest, kept, remaining, is_fixed)
         return Narrowed { earliest, latest, clashes, is_disputed }
       }
     }
@@ -285,6 +325,7 @@ pub fn narrow(event_count: Int, rules: [Rule], facts: [Fact]) -> Narrowed {
     for clash in one_for_each_pair(found) {
       is_disputed[clash.first] = true
       is_disputed[clash.second] = true
+      for other in clash.others { is_disputed[other] = true }
       clashes.push(clash)
     }
   }
