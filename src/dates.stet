@@ -17,8 +17,9 @@ pub fn Event.is_birth_or_death(self) -> Bool { self is :birth | :death }
 
 pub type Precision = exact | about | before | after
 
-// Even a wrong age is read, so long as one year more fits in 32 bits, as the timeline needs.
-pub type YearsOld = Int where 0 <= it < (1 << 31) - 1
+// No limits allow this age, even at a burial, so it stands for every greater one too.
+const impossible_age = 10_001
+pub type YearsOld = Int where 0 <= it <= impossible_age
 
 // `typed` is the date as it was typed, with any age but without a "b." or a "d." in front of it.
 // `location` is any place that goes with it, as in " at Ely" or ", Ely". That of a birth or a death
@@ -37,6 +38,11 @@ pub Date is Shown {
   fn text(self) -> Text {
     if @typed.contains("{@year}") { @typed } else { "{@typed} (that is, {@year})" }
   }
+}
+
+// The number that a date with an age ends in.
+pub fn Date.age_as_typed(self) -> Str {
+  @typed[(@typed.bytes.find_last_where(byte => not byte.is_digit()) else -1) + 1..]
 }
 
 // The years that a date allows, including both ends. A missing end is open.
@@ -185,7 +191,8 @@ fn read_date(text: Str, tokens: [Token], event: Event) -> List<Date>? {
 fn age_in(text: Str, word: Token, number: Token) -> YearsOld? {
   if word.word is not "aged" | "aet" or runs_into_letter(text, number) { return none }
   if text[word.start..number.start].lower_ascii() is not "aged " | "aet." | "aet. " { return none }
-  YearsOld.of(try number.word.parse_digits(10))
+  if not number.word[0].is_digit() { return none }
+  YearsOld.of(number.word.parse_digits(10) else impossible_age) else impossible_age
 }
 
 // Reads dates by `read_dates`, and gives any age that the tokens end with to the last of them.
@@ -402,7 +409,7 @@ pub fn is_aged_date(text: Str) -> Bool {
 // The place that follows the last date of `front`, without any brackets that enclose that date. In
 // "bap. 1802 b. ? at Ely" it isn't that date's.
 fn location_after(date: Date, front: Str, place: Str) -> Text {
-  ending = if date.age is some(age) { "{age}" } else { date.typed.trim_chars(around_dates).text() }
+  ending = if date.age is none { date.typed.trim_chars(around_dates) } else { date.age_as_typed() }
   if not front.trim_chars(around_dates).ends_with(ending) { return "" }
   is_enclosed = place.count(")") + place.count("]") > place.count("(") + place.count("[")
   words = if is_enclosed { place.trim_suffix(")").trim_suffix("]") } else { place }

@@ -59,7 +59,8 @@ fn Writer.write_source(edit self, heading: Str, bound: Bound) {
     " and taken as {start}"
   }
 
-  @line(5, "{heading} {bound.year}: {distance} {@cite_date(bound.fact)}{taken}")
+  ages = bound.others.map(fact => ", using the age at {@cite_date(fact)}").join("")
+  @line(5, "{heading} {bound.year}: {distance} {@cite_date(bound.fact)}{taken}{ages}")
 }
 
 // A latest year that's still to come says nothing, so it's left out.
@@ -155,23 +156,35 @@ fn Writer.explain(self, link: Link) -> Text {
     :buried_soon => "{from} can't have died more than a year before being buried."
     :old_enough_to_marry => "{from} must have been at least {years} when marrying {to}."
     :married_alive => "{to} can't have died before marrying {from}."
+    :reached_age(_, _) | :within_age(_, _) => {
+      fact = link.rule.part_of else panic("an age is part of a date")
+      "{from} is said to have died aged {@timeline.dates[fact].written.date.age_as_typed()}."
+    }
+  }
+}
+
+fn Writer.dates_finding(self, facts: [Int], links: [Link]) -> Finding {
+  Finding {
+    kind: :contradiction,
+    place: @timeline.dates[facts[0]].written.place,
+    message: "These {if facts.size == 2 { "two dates" } else { "dates" }} don't fit together:",
+    details: facts.map(fact => "- {@cite_date(fact)}") + links.map(link => @explain(link)),
   }
 }
 
 fn Writer.clash_finding(self, clash: Clash) -> Finding {
-  reasons = clash.rules.map(rule => @explain(@timeline.links[rule]))
-  Finding {
-    kind: :contradiction,
-    place: @timeline.dates[clash.first].written.place,
-    message: "These two dates don't fit together:",
-    details: [clash.first, clash.second].map(fact => "- {@cite_date(fact)}") + reasons,
-  }
+  links = clash.rules.map(rule => @timeline.links[rule])
+  @dates_finding([clash.first, clash.second] + clash.others, links)
 }
 
 fn Writer.circle_finding(self, circle: [Link]) -> Finding {
+  aged = timeline.aged_dates(circle).keys()
+  if aged.size > 1 { return @dates_finding(aged, circle) }
   places = circle.map(link => {
     owner = timeline.owner_of(link.rule.from)
-    if link.reason == :married_alive {
+    if link.rule.part_of is some(fact) {
+      @timeline.dates[fact].written.place
+    } else if link.reason == :married_alive {
       @tree.families[owner].place
     } else {
       @tree.people[owner].places[0]

@@ -105,8 +105,30 @@ pub spec fn Years.fit(self, tree: Tree, limits: Limits) -> Bool {
     and every index, family in tree.families { @fit_family(index, family, limits) }
 }
 
-// Whether a written date is right.
+// Someone who died in 1870 aged 68 was born in 1802 or 1801.
+pub spec fn Years.fit_age(self, dated: OwnedDate) -> Bool {
+  if dated.written.date.age is some(age) {
+    born_by = @year(dated.owner, dated.written.date.event) - age
+    @born(dated.owner) == born_by or @born(dated.owner) == born_by - 1
+  }
+}
+
+pub spec fn Years.fit_ages(self, dates: [OwnedDate]) -> Bool {
+  every dated in dates { @fit_age(dated) }
+}
+
+// Whether a written date is right, with any age that's part of it.
 pub spec fn Years.bear_out(self, dated: OwnedDate, limits: Limits) -> Bool {
+  @fit_year(dated, limits) and @fit_age(dated)
+}
+
+pub spec fn Years.bear_out_all(self, facts: [Int], timeline: Timeline, limits: Limits) -> Bool {
+  every fact in facts {
+    timeline.dates.get(fact) is some(dated) and @bear_out(dated, limits)
+  }
+}
+
+pub spec fn Years.fit_year(self, dated: OwnedDate, limits: Limits) -> Bool {
   date = dated.written.date
   year = @year(dated.owner, date.event)
   match date.precision {
@@ -157,32 +179,41 @@ spec fn ends(timeline: Timeline, side: Side) -> [Bound?] {
   if side == :earliest { timeline.narrowed.earliest } else { timeline.narrowed.latest }
 }
 
-// Whether each end of each range names a date, and holds of these years if that date does.
+// Whether each end of each range names a date, and holds of these years if that date does, and
+// any others that it names.
 pub spec fn Years.are_inside_ranges(self, timeline: Timeline, limits: Limits) -> Bool {
   every side: Side {
     every event, found in ends(timeline, side) {
       if found is some(bound) {
         timeline.dates.get(bound.fact) is some(date)
           and @of.get(event) is some(year)
-          and if @bear_out(date, limits) { bounds.is_within(year, bound, side) }
+          and (every other in bound.others { 0 <= other < timeline.dates.size })
+          and if @bear_out(date, limits) and @bear_out_all(bound.others, timeline, limits) {
+            bounds.is_within(year, bound, side)
+          }
       }
     }
   }
 }
 
-// Whether each end of each range is its stated number of years from a date that's in no clash. A
-// rough date is taken at its own earliest or latest.
+// Whether each end of each range is its stated number of years from a date, and names only
+// dates that are in no contradiction. A rough date is taken at its own earliest or latest.
 pub spec fn are_ranges_cited(timeline: Timeline, limits: Limits) -> Bool {
   every side: Side {
     every found in ends(timeline, side) {
       if found is some(bound) {
         timeline.dates.get(bound.fact) is some(dated)
           and bound.year == taken_as(dated.written.date, side, limits) + bound.offset
-          and every clash in timeline.narrowed.clashes {
-            clash.first != bound.fact and clash.second != bound.fact
-          }
+          and not is_contradicted(bound.fact, timeline)
+          and every other in bound.others { not is_contradicted(other, timeline) }
       }
     }
+  }
+}
+
+spec fn is_contradicted(fact: Int, timeline: Timeline) -> Bool {
+  (any clash in timeline.narrowed.clashes { clash.has(fact) }) or any circle in timeline.circles {
+    any link in circle { link.rule.part_of == fact }
   }
 }
 
@@ -195,7 +226,9 @@ pub spec fn Years.deny_each_clash(self, timeline: Timeline, limits: Limits) -> B
   every clash in timeline.narrowed.clashes {
     timeline.dates.get(clash.first) is some(one)
       and timeline.dates.get(clash.second) is some(other)
-      and not (@bear_out(one, limits) and @bear_out(other, limits))
+      and not (@bear_out(one, limits)
+        and @bear_out(other, limits)
+        and @bear_out_all(clash.others, timeline, limits))
   }
 }
 
@@ -207,7 +240,6 @@ pub spec fn Years.moved_to_end(self, timeline: Timeline, side: Side) -> Years {
 // Whether these years are possible, and bear out every date that isn't in a clash.
 pub spec fn Years.fit_undisputed(self, tree: Tree, timeline: Timeline, limits: Limits) -> Bool {
   @fit(tree, limits) and every fact, date in timeline.dates {
-    @bear_out(date, limits)
-      or any clash in timeline.narrowed.clashes { clash.first == fact or clash.second == fact }
+    @bear_out(date, limits) or any clash in timeline.narrowed.clashes { clash.has(fact) }
   }
 }

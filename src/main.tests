@@ -1888,3 +1888,305 @@ test "an age in months, or in a row of its own, isn't read" with scenarios {
       == CommandResult { exit_code: 1, stdout: opening + expected }
   })
 }
+
+test "an age at death narrows a birth, and the relatives' years" with scenarios {
+  chart = """
+    John Webb       = Ann Cole
+    d. 1870 aged 68 |
+                    |
+                   Tom
+    """
+  expected = """
+    1. John Webb  (a:1:1)
+       Born between 1801 and 1802 (inferred)
+         Not before 1801: 69 years before the death of John Webb [1], written 1870 aged 68 at a:2:1
+         Not after 1802: 68 years before the death of John Webb [1], written 1870 aged 68 at a:2:1
+       Died 1870 aged 68
+       Married Ann Cole [2]
+         Child: Tom [3]
+
+    2. Ann Cole  (a:1:19)
+       Born between 1745 and 1857 (inferred)
+         Not before 1745: 125 years before the death of John Webb [1], written 1870 aged 68 at a:2:1
+         Not after 1857: 13 years before the death of John Webb [1], written 1870 aged 68 at a:2:1
+       Died between 1814 and 1967 (inferred)
+         Not before 1814: 56 years before the death of John Webb [1], written 1870 aged 68 at a:2:1
+         Not after 1967: 97 years after the death of John Webb [1], written 1870 aged 68 at a:2:1
+       Married John Webb [1]
+         Child: Tom [3]
+
+    Family 1, generation 2
+
+    3. Tom  (a:4:16)
+       Child of John Webb [1] and Ann Cole [2]
+       Born between 1815 and 1871 (inferred)
+         Not before 1815: 55 years before the death of John Webb [1], written 1870 aged 68 at a:2:1
+         Not after 1871: 1 year after the death of John Webb [1], written 1870 aged 68 at a:2:1
+       Died between 1815 and 1981 (inferred)
+         Not before 1815: 55 years before the death of John Webb [1], written 1870 aged 68 at a:2:1
+         Not after 1981: 111 years after the death of John Webb [1], written 1870 aged 68 at a:2:1
+
+    CONTRADICTIONS
+
+    None were found.
+
+    """
+  with_tool(() => {
+    write_file("a", chart)
+    expect run_command("--this-year 2027 a") == CommandResult { stdout: opening + expected }
+  })
+}
+
+test "an age can follow a comma, be in capitals or be 0" with scenarios {
+  chart = """
+    Ann Cole d. 3 May 1860, aet. 55 at Ely = JOHN WEBB
+                                           | D. 1870 AGED 68
+                                           |
+                                          Tom
+                                          d. 1830 aged 0
+    """
+  expected = """
+    1. Ann Cole  (a:1:1)
+       Born between 1804 and 1805 (inferred)
+         Not before 1804: 56 years before the death of Ann Cole [1], written 3 May 1860, aet. 55 at a:1:1
+         Not after 1805: 55 years before the death of Ann Cole [1], written 3 May 1860, aet. 55 at a:1:1
+       Died 3 May 1860, aet. 55
+       Remark: at Ely
+       Married JOHN WEBB [2]
+         Child: Tom [3]
+
+    2. JOHN WEBB  (a:1:42)
+       Born between 1801 and 1802 (inferred)
+         Not before 1801: 69 years before the death of JOHN WEBB [2], written 1870 AGED 68 at a:2:42
+         Not after 1802: 68 years before the death of JOHN WEBB [2], written 1870 AGED 68 at a:2:42
+       Died 1870 AGED 68
+       Married Ann Cole [1]
+         Child: Tom [3]
+
+    Family 1, generation 2
+
+    3. Tom  (a:4:39)
+       Child of Ann Cole [1] and JOHN WEBB [2]
+       Born between 1829 and 1830 (inferred)
+         Not before 1829: 1 year before the death of Tom [3], written 1830 aged 0 at a:5:39
+         Not after 1830: the year of the death of Tom [3], written 1830 aged 0 at a:5:39
+       Died 1830 aged 0
+
+    CONTRADICTIONS
+
+    None were found.
+
+    """
+  with_tool(() => {
+    write_file("a", chart)
+    expect run_command("--this-year 2027 a") == CommandResult { stdout: opening + expected }
+  })
+}
+
+test "an age and a baptism narrow a birth together" with scenarios {
+  chart = """
+    John Webb       = Ann Cole
+    bap. 1802         bap. 1805
+    d. 1870 aged 68   d. 1860 aged 54
+    """
+  expected = """
+    1. John Webb  (a:1:1)
+       Born between 1801 and 1802 (inferred)
+         Not before 1801: 69 years before the death of John Webb [1], written 1870 aged 68 at a:3:1
+         Not after 1802: 68 years before the death of John Webb [1], written 1870 aged 68 at a:3:1
+       Baptized 1802
+       Died 1870 aged 68
+       Married Ann Cole [2]
+
+    2. Ann Cole  (a:1:19)
+       Born in 1805 (inferred)
+         Not before 1805: 55 years before the death of Ann Cole [2], written 1860 aged 54 at a:3:19
+         Not after 1805: the year of the baptism of Ann Cole [2], written 1805 at a:2:19
+       Baptized 1805
+       Died 1860 aged 54
+       Married John Webb [1]
+
+    CONTRADICTIONS
+
+    None were found.
+
+    """
+  with_tool(() => {
+    write_file("a", chart)
+    expect run_command("--this-year 2027 a")
+      == CommandResult { stdout: longer_opening() + expected }
+  })
+}
+
+test "an age can clash with a written birth" with scenarios {
+  chart = """
+    John Webb       = Ann Cole
+    b. 1800           b. 1800
+    d. 1870 aged 68   d. 1860 aged 61
+    """
+  expected = """
+    1. John Webb  (a:1:1)
+       Born 1800 (see the contradictions)
+       Died 1870 aged 68 (see the contradictions)
+       Married Ann Cole [2]
+
+    2. Ann Cole  (a:1:19)
+       Born 1800 (see the contradictions)
+       Died 1860 aged 61 (see the contradictions)
+       Married John Webb [1]
+
+    CONTRADICTIONS
+
+    a:2:19: These two dates don't fit together:
+       - the birth of Ann Cole [2], written 1800 at a:2:19
+       - the death of Ann Cole [2], written 1860 aged 61 at a:3:19
+       Ann Cole [2] is said to have died aged 61.
+    a:3:1: These two dates don't fit together:
+       - the death of John Webb [1], written 1870 aged 68 at a:3:1
+       - the birth of John Webb [1], written 1800 at a:2:1
+       John Webb [1] is said to have died aged 68.
+
+    """
+  with_tool(() => {
+    write_file("a", chart)
+    expect run_command("--this-year 2027 a")
+      == CommandResult { exit_code: 1, stdout: opening + expected }
+  })
+}
+
+test "an age can clash with a child's birth" with scenarios {
+  chart = """
+    John Webb       = Ann Cole
+    d. 1870 aged 68 |
+                    |
+                   Tom
+                   b. 1814
+    """
+  expected = """
+    1. John Webb  (a:1:1)
+       Year of birth unknown
+       Died 1870 aged 68 (see the contradictions)
+       Married Ann Cole [2]
+         Child: Tom [3]
+
+    2. Ann Cole  (a:1:19)
+       Year of birth unknown
+       Year of death unknown
+       Married John Webb [1]
+         Child: Tom [3]
+
+    Family 1, generation 2
+
+    3. Tom  (a:4:16)
+       Child of John Webb [1] and Ann Cole [2]
+       Born 1814 (see the contradictions)
+       Year of death unknown
+
+    CONTRADICTIONS
+
+    a:2:1: These two dates don't fit together:
+       - the death of John Webb [1], written 1870 aged 68 at a:2:1
+       - the birth of Tom [3], written 1814 at a:5:16
+       John Webb [1] is said to have died aged 68.
+       John Webb [1] must have been at least 14 when their child Tom [3] was born.
+
+    """
+  with_tool(() => {
+    write_file("a", chart)
+    expect run_command("--this-year 2027 a")
+      == CommandResult { exit_code: 1, stdout: opening + expected }
+  })
+}
+
+test "an age counts from the true year of a rough date, or from a burial" with scenarios {
+  (rows, line) = each(
+    ("d. c. 1870 aged 68", "Born between 1796 and 1807 (inferred)"),
+    ("d. bef. 1870 aged 68", "Born 1802 or earlier (inferred)"),
+    ("d. aft. 1870 aged 68", "Born 1801 or later (inferred)"),
+    ("d. 1870 aged 110", "Born in 1760 (inferred)"),
+    (
+      "d. 1870\nbur. 1870 aged 68",
+      "1801: 69 years before the burial of Al [1], written 1870 aged 68 at stdin:3:1",
+    ),
+    (
+      "b. 1802\nbur. 1870 aged 68",
+      "1869: 1 year before the burial of Al [1], written 1870 aged 68 at stdin:3:1",
+    ),
+    (
+      "b. 1802\nbur. c. 1870 aged 68",
+      "1871: 69 years after the birth of Al [1], written 1802 at stdin:2:1, using the age at the "
+        + "burial of Al [1], written c. 1870 aged 68 at stdin:3:1",
+    ),
+  )
+  with_tool(() => {
+    run = run_command("--this-year 2027", input: "Al\n{rows}")
+    expect run.exit_code == 0 and run.stdout.contains(" {line}\n")
+  })
+}
+
+test "nothing is inferred from an age whose date is in a contradiction" with scenarios {
+  with_tool(() => {
+    run = run_command("", input: "Al              = Bo\nb. 1800           b. 1810\nd. 1870 aged 20")
+    expect run.exit_code == 1 and run.stdout.count("don't fit together") == 1
+    expect run.stdout.contains("Born 1810\n   Died between 1810 and 1920 (inferred)")
+
+    // Were Al to have died at 20, he'd have been born within 21 years of Tom.
+    other = run_command("", input: "Al\nd. 1870 aged 20\nbur. 1880\n|\nTom\nb. 1865")
+    expect other.stdout.contains("Born between 1795 and 1851 (inferred)")
+  })
+}
+
+test "an age that no years could fit is a contradiction, and is printed as typed" with scenarios {
+  age = each("111", "1870", "2147483648", "9".repeat(30))
+  with_tool(() => {
+    run = run_command("", input: "Al\nd. 1870 aged {age}")
+    expect run.exit_code == 1
+    expect run.stdout.contains("unknown\n   Died 1870 aged {age} (see the contradictions)\n")
+    expect run.stdout.contains(
+      "stdin:2:1: No dates could make all of these true:\n"
+        + "   stdin:2:1: Al [1] is said to have died aged {age}.\n"
+        + "   stdin:1:1: Al [1] can't have lived more than 110 years.\n"
+    )
+  })
+}
+
+test "a parent who died as a child is still a parent" with scenarios {
+  with_tool(() => {
+    run = run_command("", input: "Al\nd. 1870 aged 8\n|\nTom\nb. 1850")
+    expect run.exit_code == 1
+      and run.stdout.contains("stdin:2:1: Al [1] is said to have died aged 8.")
+    expect run.stdout.contains("Born between 1780 and 1836 (inferred)")
+  })
+}
+
+test "every date that an age's contradiction needs is listed" with scenarios {
+  (chart, lines) = each(
+    (
+      "Al\nd. 1870 aged 68\nbur. 1870 aged 50",
+      """
+        stdin:2:1: These two dates don't fit together:
+           - the death of Al [1], written 1870 aged 68 at stdin:2:1
+           - the burial of Al [1], written 1870 aged 50 at stdin:3:1
+           Al [1] is said to have died aged 68.
+           Al [1] can't have been buried before dying.
+           Al [1] is said to have died aged 50.
+        """,
+    ),
+    (
+      "Al\nb. 1800\nd. bef. 1870 aged 30\n|\nTom\nb. 1850",
+      """
+        stdin:6:1: These dates don't fit together:
+           - the birth of Tom [2], written 1850 at stdin:6:1
+           - the birth of Al [1], written 1800 at stdin:2:1
+           - the death of Al [1], written bef. 1870 aged 30 at stdin:3:1
+           Al [1] can't have died more than a year before their child Tom [2] was born.
+           Al [1] is said to have died aged 30.
+        """,
+    ),
+  )
+  with_tool(() => {
+    run = run_command("", input: chart)
+    expect run.exit_code == 1 and run.stdout.contains(lines)
+    expect run.stdout.count("(see the contradictions)") == lines.count("   - ")
+  })
+}

@@ -1,7 +1,7 @@
 // Turns a family tree and the age limits into rules about the years of its events.
 import graph
 import ./bounds { Fact, Rule }
-import ./dates { Event, Year }
+import ./dates { Event, Year, YearsOld }
 import ./family { Family, Person, Tree }
 import ./lives { Years }
 import ./labels { WrittenDate }
@@ -26,19 +26,21 @@ pub fn owner_of(id: Int) -> Int { id / 5 }
 
 // Why a rule holds, where `from` and `to` are the owners of the events that it links.
 pub type Reason =
-  | born_first           // `from` was born before dying
-  | lifespan             // `from` didn't live too long
-  | old_enough           // `from` was old enough to have `to`
-  | young_enough         // `to` was young enough to have `from`
-  | parent_alive         // `to` lived long enough to have `from`
-  | spouse_alive         // `to` lived long enough to marry `from`
-  | born_before_baptism  // `from` was born before being baptized
-  | baptized_alive       // `from` was baptized before dying
-  | baptized_young       // `from` wasn't baptized too long after being born
-  | died_before_burial   // `from` died before being buried
-  | buried_soon          // `from` wasn't buried too long after dying
-  | old_enough_to_marry  // `from` was old enough at the marriage of family `to`
-  | married_alive        // `to` was alive at the marriage of family `from`
+  | born_first                    // `from` was born before dying
+  | lifespan                      // `from` didn't live too long
+  | old_enough                    // `from` was old enough to have `to`
+  | young_enough                  // `to` was young enough to have `from`
+  | parent_alive                  // `to` lived long enough to have `from`
+  | spouse_alive                  // `to` lived long enough to marry `from`
+  | born_before_baptism           // `from` was born before being baptized
+  | baptized_alive                // `from` was baptized before dying
+  | baptized_young                // `from` wasn't baptized too long after being born
+  | died_before_burial            // `from` died before being buried
+  | buried_soon                   // `from` wasn't buried too long after dying
+  | old_enough_to_marry           // `from` was old enough at the marriage of family `to`
+  | married_alive                 // `to` was alive at the marriage of family `from`
+  | reached_age(Event, YearsOld)  // `from` was at least this old at their death or burial
+  | within_age(Event, YearsOld)   // and no older, though their birthday may have been still to come
 
 // Whether a reason comes from a relationship, and not from one person's own life.
 fn Reason.is_of_relatives(self) -> Bool {
@@ -63,6 +65,8 @@ fn link(reason: Reason, from: Int, to: Int, limits: Limits) -> Link {
     :buried_soon => (:burial, :death, -1)
     :old_enough_to_marry => (:birth, :marriage, limits.min_marriage_age)
     :married_alive => (:marriage, :death, 0)
+    :reached_age(event, age) => (:birth, event, age)
+    :within_age(event, age) => (event, :birth, -age - 1)
   }
 
   Link { reason, rule: Rule { from: event_id(from, first), to: event_id(to, second), gap } }
@@ -159,6 +163,22 @@ fn links_in(tree: Tree, limits: Limits) -> List<Link> {
   links
 }
 
+// Each age is part of its date.
+fn age_links(dates: [OwnedDate], limits: Limits) -> List<Link> {
+  var links = List<Link>()
+  for fact, OwnedDate { owner, written } in dates {
+    (event, some(age)) = (written.date.event, written.date.age) else continue
+    for reason in [Reason.reached_age(event, age), :within_age(event, age)] {
+      links.push(Link {
+        reason,
+        rule: Rule { ..link(reason, owner, owner, limits).rule, part_of: fact },
+      })
+    }
+  }
+
+  links
+}
+
 // Finds links that lead from an event back to a later year for itself, as they do when someone is
 // drawn as their own ancestor.
 fn find_circle(event_count: Int, links: [Link]) -> List<Link>? {
@@ -187,7 +207,7 @@ fn people_linked(link: Link, tree: Tree) -> (Int, Int) {
 pub data OwnedDate { owner: Int, written: WrittenDate }
 
 // The rules and facts that `narrowed` refers to are `links` and `dates`. Each of the `circles` is
-// impossible whatever the dates, and its relationships aren't in `links`.
+// impossible whatever the dates, and its ages, or else its relationships, aren't in `links`.
 pub data Timeline {
   limits: Limits,
   dates: List<OwnedDate>,
@@ -196,17 +216,27 @@ pub data Timeline {
   narrowed: Narrowed,
 }
 
-// Takes the relationships of each circle out of the links, and returns the circles.
+// The dates whose ages are among these links.
+pub fn aged_dates(links: [Link]) -> Set<Int> { Set.of(links.filter_map(each => each.rule.part_of)) }
+
+// Takes the ages of each circle out of the links, or its relationships if it has no age, and
+// returns the circles.
 fn remove_circles(edit links: List<Link>, event_count: Int, tree: Tree) -> List<List<Link>> {
   claim every each in links { (old links).has(each) }
   claim if result.is_empty() { links == old links }
 
   var circles = List<List<Link>>()
   while find_circle(event_count, links) is some(circle) {
-    related = Set.of(circle.map(each => people_linked(each, tree)))
-    links.retain(
-      each => not each.reason.is_of_relatives() or not related.has(people_linked(each, tree))
-    )
+    aged = aged_dates(circle)
+    if aged.is_empty() {
+      related = Set.of(circle.map(each => people_linked(each, tree)))
+      links.retain(
+        each => not each.reason.is_of_relatives() or not related.has(people_linked(each, tree))
+      )
+    } else {
+      links.retain(each => not (each.rule.part_of is some(fact) and aged.has(fact)))
+    }
+
     circles.push(circle)
   }
 
@@ -235,7 +265,7 @@ fn dates_in(tree: Tree) -> List<OwnedDate> {
 fn fact_of(date: OwnedDate, limits: Limits) -> Fact {
   claim every years: Years {
     if years.has(date.owner, date.written.date.event) {
-      bounds.agrees(years.of, result) == years.bear_out(date, limits)
+      bounds.agrees(years.of, result) == years.fit_year(date, limits)
     }
   }
 
@@ -245,6 +275,7 @@ fn fact_of(date: OwnedDate, limits: Limits) -> Fact {
     event: event_id(date.owner, date.written.date.event),
     span: date.written.date.span(limits.about),
     is_preferred: date.written.date.event.is_birth_or_death(),
+    has_rules: date.written.date.age is not none,
   }
 }
 
@@ -260,34 +291,37 @@ pub fn work_out(tree: Tree, limits: Limits) -> Timeline {
   // couple.
   claim lives.are_dates_of(result.dates, tree) and result.limits == limits
 
-  // Each end of a range names a date. If that date and the limits are right, so is that end.
+  // Each end of a range names a date, and any others whose ages it uses. If those dates and the
+  // limits are right, so is that end.
   claim lives.are_ranges_cited(result, limits)
   claim every of: [Int] {
     if Years { of }.fit(tree, limits) { Years { of }.are_inside_ranges(result, limits) }
   }
 
-  // Two dates that are said to clash can't both be right.
+  // Dates that are said to clash can't all be right.
   claim every of: [Int] {
     if Years { of }.fit(tree, limits) { Years { of }.deny_each_clash(result, limits) }
   }
 
-  // No contradiction is missed, and no range could be narrower. If the relationships are possible,
-  // the earliest years of the ranges fit the family and every date that's in no clash, and so do
-  // the latest.
+  // No contradiction is missed, and no range could be narrower. If the relationships and the ages
+  // are possible, the earliest years of the ranges fit the family and every date that's in no
+  // clash, and so do the latest.
   claim every of: [Int] {
-    if result.circles.is_empty() and Years { of }.fit(tree, limits) {
+    if result.circles.is_empty()
+        and Years { of }.fit(tree, limits)
+        and Years { of }.fit_ages(result.dates) {
       Years { of }.moved_to_end(result, :earliest).fit_undisputed(tree, result, limits)
         and Years { of }.moved_to_end(result, :latest).fit_undisputed(tree, result, limits)
     }
   }
 
   event_count = 5 * max(tree.people.size, tree.families.size)
-  var links = links_in(tree, limits)
-  circles = remove_circles(edit links, event_count, tree)
   all = dates_in(tree)
+  var links = links_in(tree, limits) + age_links(all, limits)
+  circles = remove_circles(edit links, event_count, tree)
   facts = all.map(each => fact_of(each, limits))
   rules = links.map(each => each.rule)
-  narrowed = narrowing.narrow(event_count, rules, facts)
+  narrowed = narrowing.narrow(event_count, rules, facts, aged_dates(circles.join([])))
   prove every years: Years { keep(years, links) == bounds.obeys(years.of, rules) }
 
   Timeline { limits, dates: all, links, circles, narrowed }
