@@ -65,6 +65,12 @@ fn Clan.add(edit self, parents: [Int], born: Int, alive_in: Int, has_mistake: Bo
     typed[1] = @wording(years[1])
   }
 
+  // An age is a year less before that year's birthday.
+  for event in [2, 3] {
+    age = max(years[event] - born - @rng.below(2), 0)
+    if @rng.chance(0.3) and edit typed[event] is some(date) { date += " aged {age}" }
+  }
+
   typed.push(none)
   @relatives.push(Relative { parents, years, typed })
   @relatives.size - 1
@@ -91,18 +97,18 @@ fn Clan.add_line(edit self, parents: [Int], born: Int, depth: Int, has_mistake: 
   own_dates = if parents.is_empty() { @dates_of(person) } else { "" }
   mark = if parents.is_empty() { "" } else { " (A{person})" }
   var rows: List<Text> = [
-    "{"Kin{person}{mark}".pad_end(80)}= Kin{spouse}",
-    "{own_dates.pad_end(80)}| {@dates_of(spouse)}",
-    " ".repeat(80) + (date.map(typed => "m. {typed}") else "|"),
-    "+".pad_end(80, '-') + "+",
+    "{"Kin{person}{mark}".pad_end(100)}= Kin{spouse}",
+    "{own_dates.pad_end(100)}| {@dates_of(spouse)}",
+    " ".repeat(100) + (date.map(typed => "m. {typed}") else "|"),
+    "+".pad_end(100, '-') + "+",
     "",
     "",
   ]
   for year in births {
     child = @add_line([person, spouse], year, depth - 1, has_mistake)
     has_sheet = @relatives.any(relative => relative.parents.has(child))
-    rows[4] += "Kin{child}{if has_sheet { " (A{child})" } else { "" }}".pad_end(80)
-    rows[5] += @dates_of(child).pad_end(80)
+    rows[4] += "Kin{child}{if has_sheet { " (A{child})" } else { "" }}".pad_end(100)
+    rows[5] += @dates_of(child).pad_end(100)
   }
 
   @sheets.push(Sheet { file: "{@sheets.size}", text: rows.join("\n") })
@@ -145,7 +151,12 @@ fn Clan.check_range(self, lines: [Str], true_year: Int, numbers: Map<Int, Int>) 
   for line in lines[1..] {
     (end, year) = (if line.starts_with("     Not before") { 0 } else { 1 }, number_in(line))
     ends[end] = year
-    reason = after(line, ": ")
+    reasons = after(line, ": ").split_text(", using the age at ").list()
+    for other in reasons[1..] {
+      expect other.contains(" aged ") and @mistake != @check_citation(other, numbers)
+    }
+
+    reason = reasons[0]
     (person, event) = @check_citation(reason, numbers)
     expect @mistake != (person, event)
     expect if end == 0 { year <= true_year } else { true_year <= year }
@@ -224,9 +235,13 @@ test "the printed history is true to the family, and to what was written" (
     return
   }
 
-  cited = findings.lines()
-    .filter(line => line.starts_with("   - "))
-    .map(line => clan.check_citation(line, numbers))
-  expect cited.size == 2 * findings.count("don't fit together") and not cited.is_empty()
-  for pair in cited.chunks(2) { expect pair.has(mistake) }
+  clashes = findings.split_text(": These ").list()[1..]
+  expect not clashes.is_empty() and not findings.contains("No dates could")
+  for clash in clashes {
+    lines = clash.lines().filter(line => line.starts_with("   - "))
+    expect (lines.size == 2) == clash.starts_with("two dates don't fit together")
+      and lines.size >= 2
+    expect lines[2..].all(line => line.contains(" aged "))
+    expect lines.map(line => clan.check_citation(line, numbers)).has(mistake)
+  }
 }

@@ -6,10 +6,11 @@ import ./findings { Place }
 
 type Who = Int where 0 <= it <= 4
 type Offset = Int where 0 <= it <= 12
+type Lived = Int where 0 <= it <= 8
 type Step = Int where 0 <= it <= 3
 
 data Birth { child: Who, parent: Who, spouse: Who? }
-data Typed { person: Who, event: Event, offset: Offset, precision: Precision }
+data Typed { person: Who, event: Event, offset: Offset, precision: Precision, age: Lived? = none }
 
 const place = Place { file: "a", line: 1, column: 1 }
 
@@ -47,6 +48,7 @@ fn tree_of(births: [Birth], typed: [Typed]) -> Tree {
       typed: "",
       year: 1800 + each.offset,
       precision: each.precision,
+      age: if each.event is :death | :burial { each.age.map(age => YearsOld(age)) } else { none },
     }
 
     tree.add_date(each.person, date)
@@ -81,7 +83,11 @@ fn random_tree(seed: u32, is_tangled: Bool) -> Tree {
       :death | :burial | :marriage => rng.below(8)
     }
 
-    date = Date { event, typed: "", year, precision: Precision.all[rng.below(4)] }
+    var date = Date { event, typed: "", year, precision: Precision.all[rng.below(4)] }
+    if event is :death | :burial and rng.chance(0.5) {
+      date.age = max(year - born[person] - rng.below(2), 0)
+    }
+
     tree.add_date(person, date)
   }
 
@@ -155,6 +161,20 @@ fn model_of(tree: Tree, limits: Limits, parted: [(Int, Int)]) -> Model {
   model
 }
 
+// The birth was in the date's year minus the age, or in the year before.
+fn Model.add_age(edit self, dated: OwnedDate) {
+  age = dated.written.date.age else return
+  (born, year) = (@year(dated.owner, :birth), @year(dated.owner, dated.written.date.event))
+  @at_most(born, year, -age)
+  @at_most(year, born, age + 1)
+}
+
+fn Model.with_ages(self, written: [OwnedDate]) -> Model {
+  var model = copy self
+  for each in written { model.add_age(each) }
+  model
+}
+
 // Adds the dates, and all that follows. It returns none if they can't all hold.
 fn Model.given(self, written: [OwnedDate], limits: Limits) -> Model? {
   var model = copy self
@@ -164,6 +184,7 @@ fn Model.given(self, written: [OwnedDate], limits: Limits) -> Model? {
     margin = if date.precision == :about { limits.about } else { 0 }
     if date.precision != :after { model.at_most(year, @zero(), date.year + margin) }
     if date.precision != :before { model.at_most(@zero(), year, margin - date.year) }
+    model.add_age(each)
   }
 
   for via in 0..=@zero() {
@@ -195,15 +216,23 @@ fn Model.follow(self, links: [Link], from: Int, to: Int) -> Int {
   links.sum(each => each.rule.gap)
 }
 
+fn is_aged_burial(dated: OwnedDate) -> Bool {
+  dated.written.date.event == :burial and dated.written.date.age is not none
+}
+
 fn check_against_model(tree: Tree, limits: Limits) {
   found = work_out(tree, limits)
   narrowed = found.narrowed
 
   // Each circle is impossible even without the earlier ones, and what's left is possible.
-  var parted = List<(Int, Int)>()
+  var parted = List<(Int, Int)>(), set_aside = Set<Int>()
   for circle in found.circles {
     start = circle[0].rule.from
-    expect model_of(tree, limits, parted).follow(circle, start, start) > 0
+    aged = circle.filter_map(each => each.rule.part_of)
+    asked = model_of(tree, limits, parted).with_ages(aged.map(fact => found.dates[fact]))
+    expect asked.follow(circle, start, start) > 0 and not aged.any(fact => set_aside.has(fact))
+    set_aside.extend(aged)
+    if not aged.is_empty() { continue }
     for each in circle {
       (one, other) = if [each.rule.from, each.rule.to].first_where(id => id % 5 == 4)
           is some(marriage) {
@@ -217,16 +246,22 @@ fn check_against_model(tree: Tree, limits: Limits) {
   }
 
   relatives = model_of(tree, limits, parted)
-  expect relatives.given([], limits) is not none
+  left = List
+    .filled_by(found.dates.size, fact => fact)
+    .filter(fact => not set_aside.has(fact))
+    .map(fact => found.dates[fact])
+  expect relatives.with_ages(left).given([], limits) is not none
 
-  // There's a clash just when the dates are impossible, and each pair is impossible by itself, for
-  // the reasons that are given.
-  expect narrowed.clashes.is_empty() == (relatives.given(found.dates, limits) is not none)
+  // There's a clash just when the dates are impossible, and each is impossible by itself, for the
+  // reasons that are given.
+  expect narrowed.clashes.is_empty() == (relatives.given(left, limits) is not none)
   for clash in narrowed.clashes {
     pair = [found.dates[clash.first], found.dates[clash.second]]
-    expect relatives.given(pair, limits) is none
+    named = pair + clash.others.map(fact => found.dates[fact])
+    expect relatives.given(named, limits) is none
     events = pair.map(each => event_id(each.owner, each.written.date.event))
-    years = relatives.follow(clash.rules.map(index => found.links[index]), events[0], events[1])
+    years = relatives.with_ages(named)
+      .follow(clash.rules.map(index => found.links[index]), events[0], events[1])
     spans = pair.map(each => each.written.date.span(limits.about))
     expect (spans[0].earliest, spans[1].latest) is (some(low), some(high)) and low + years > high
   }
@@ -246,12 +281,19 @@ fn check_against_model(tree: Tree, limits: Limits) {
       expect narrowed.latest[id]?.year == model.most[year][model.zero()]
       expect narrowed.earliest[id]?.year == model.most[model.zero()][year].map(most => -most)
 
-      // A birth or a death is cited just if those alone give the same end.
+      // A birth or a death is cited just if those alone give the same end. But a burial with an age
+      // keeps its own year, and its age can carry theirs.
       for (end, later, earlier) in [
         (narrowed.latest[id], year, model.zero()),
         (narrowed.earliest[id], model.zero(), year),
       ] {
-        cited = found.dates[end?.fact else continue].written.date.event
+        bound = end else continue
+        cited = found.dates[bound.fact].written.date.event
+        others = bound.others.map(fact => found.dates[fact].written.date.event)
+        if others.has(:burial) or (bound.rule is none and is_aged_burial(found.dates[bound.fact])) {
+          continue
+        }
+
         expect (cited is :birth | :death)
           == (plain.most[later][earlier] == model.most[later][earlier])
       }
