@@ -391,7 +391,7 @@ pub fn split_before_place(text: Str) -> Split? {
   without_age
 }
 
-fn starts_with_age_word(text: Str) -> Bool {
+pub fn starts_with_age_word(text: Str) -> Bool {
   text.first_bytes(4).equals_no_case_ascii("aged")
     or text.first_bytes(4).equals_no_case_ascii("aet.")
 }

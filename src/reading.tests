@@ -252,3 +252,20 @@ test "a year with an age is reported if its word is under another name" {
     == "Al <d.>, Bo; Al=Bo:; unclear a:2:5"
   expect reading(["Bo = Al", "     d.  1870 aged 68"]) == "Bo, Al <d.>; Bo=Al:; unclear a:2:10"
 }
+
+test "an age that's two spaces from its date, or from its word, is read as with one" {
+  (age, years) = each(("  aged 60", 60), (",  AGED 5", 5), (" aet.  5", 5), ("  Aet.  101", 101))
+  typed = each(aged_dates + ["\nd.\n1850@", "\n1790-\n1850@", "\nbur. 1850@ at Ely"])
+  check_only_age_is_added(words => {
+    rows = "Jonathan Webb of Ludlow{typed.replace("@", words)}".lines().map(row => row.pad_end(70))
+    "{rows[0]}= Ann\n{rows[1..].join("\n")}"
+  }, age, years)
+}
+
+test "but not if it's under another name, a line comes down on it, or it's no such age" {
+  expect reading(["Alfred = Beatrice", "d. 1850  aged 60"])
+    == "Alfred 1850, Beatrice <aged 60>; Alfred=Beatrice:"
+  expect ages_in("Al = Bo\n+--+--------+\nCy d. 1850  AGED 60") == []
+  (date, age) = each(("b. 1850", "aged 60"), ("d. 1850", "aged 3 months"), ("d. 1850", "aged"))
+  expect reading(["Jonathan Webb of Ludlow = Bo", "{date}  {age}"]).contains("1850 <{age}>")
+}

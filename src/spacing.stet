@@ -1,4 +1,5 @@
-// Joins dates to the name that's two spaces before them, so that they're read as with one space.
+// Joins dates to the name that's two spaces before them, and an age to its date, so that they're
+// read as with one space.
 import ./dates
 import ./findings { Finding }
 import ./grid { Grid }
@@ -57,6 +58,39 @@ fn could_lead(grid: Grid, id: Int) -> Bool {
     and not is_only_dates(text)
 }
 
+fn count_ages(typed: Str) -> Int {
+  words = marriages.split_numbers(marks.split(typed).rest).name
+  text = dates.find_undated(words)?.rest else words
+  split = dates.split_before_place(text) else dates.split_after_name(text)
+  split.dates.count(date => date.age is not none)
+}
+
+// The pieces, two spaces apart, that give an age to the date in the piece before them.
+fn age_after(grid: Grid, id: Int) -> List<Int> {
+  (some(own), some(next)) = (grid.words(id), words_after(grid, id)) else return []
+  last_word = own.cut_last(' ').1 else ""
+  if not dates.starts_with_age_word(next) and not dates.starts_with_age_word(last_word) {
+    return []
+  }
+
+  // The date may have been begun in the piece before, or in the row above.
+  var before = grid.above(id)
+  if grid.beside(id, -1) is some(left) { before.push(left) }
+  begun = before
+    .filter_map(piece => grid.words(piece))
+    .filter(words => dates.is_unfinished_event(words) or words.ends_with("-"))
+  dated = ([""] + begun).map(words => "{words} {own}".trim().text())
+  var age = ""
+  for count in 1..=2 {
+    age += " {words_after(grid, id + count - 1) else break}"
+    if dated.any(date => count_ages(date + age) > count_ages(date)) {
+      return List.filled_by(count, at => id + 1 + at)
+    }
+  }
+
+  []
+}
+
 // A first reading of the charts, with every piece still apart.
 type Draft { grid: read Grid, labels: Labels, spouses: Set<Int> }
 
@@ -95,24 +129,47 @@ fn Draft.dates_of(self, own: Int) -> List<Int> {
   []
 }
 
+fn Draft.new(grid: Grid) -> Draft {
+  var unused = List<Finding>()
+  couples = marriages.find(grid, edit unused)
+  Draft {
+    grid,
+    labels: labels.gather(grid, couples, edit unused),
+    spouses: Set.of(couples.flat_map(couple => couple.partners.map(partner => partner.piece))),
+  }
+}
+
 // Only a reading shows what's a name or a marriage date, so one is drafted if any dates could move.
-pub fn close_up(take grid: Grid) -> Grid {
+fn close_up_dates(take grid: Grid) -> Grid {
   could_move = any id in 0..grid.pieces.size {
     could_lead(grid, id) and not dates_after(grid, id, _ => false).is_empty()
   }
 
   if not could_move { return grid }
-  var unused = List<Finding>(), joined = Set<Int>()
-  couples = marriages.find(grid, edit unused)
-  draft = Draft {
-    grid,
-    labels: labels.gather(grid, couples, edit unused),
-    spouses: Set.of(couples.flat_map(couple => couple.partners.map(partner => partner.piece))),
-  }
-
+  draft = Draft.new(grid)
+  var joined = Set<Int>()
   for index, label in draft.labels.all {
     if not joined.has(label.pieces[0]) { joined.extend(draft.dates_of(index)) }
   }
 
   grid.joined(joined)
 }
+
+fn close_up_ages(take grid: Grid) -> Grid {
+  var ages = List<List<Int>>()
+  for id in 0..grid.pieces.size {
+    age = age_after(grid, id)
+    if not age.is_empty() { ages.push(age) }
+  }
+
+  if ages.is_empty() { return grid }
+  draft = Draft.new(grid)
+  ages.retain(age => {
+    own = draft.labels.of_piece.get(age[0] - 1) else -1
+    not age.any(id => draft.is_taken(id, own))
+  })
+
+  grid.joined(Set.of(ages.join([])))
+}
+
+pub fn close_up(take grid: Grid) -> Grid { close_up_dates(close_up_ages(grid)) }
