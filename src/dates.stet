@@ -82,11 +82,15 @@ const particles: List<Text> = [
   "of", "the", "née", "nee", "van", "von", "der", "den", "de", "del", "di", "da", "du", "la", "le",
 ]
 
-// After "AGED 3", these change what the number means, and don't begin a place.
+const short_times: List<Text> = [
+  "months", "month", "mths", "mth", "mnths", "mos", "mo", "weeks", "week", "wks", "wk", "days",
+  "day", "dys", "hours", "hour", "hrs", "hr", "minutes", "minute", "mins",
+]
+
+// After "AGED 3", these too say what the number means, and don't begin a place.
 const age_qualifiers: List<Text> = [
-  "years", "year", "yrs", "yr", "y", "months", "month", "mths", "mth", "mnths", "mos", "mo", "m",
-  "weeks", "week", "wks", "wk", "w", "days", "day", "dys", "d", "hours", "hour", "hrs", "hr", "h",
-  "minutes", "minute", "mins", "min", "or", "and", "to", "about", "approx", "approximately",
+  "years", "year", "yrs", "yr", "y", "m", "w", "d", "h", "or", "and", "to", "about", "approx",
+  "approximately",
 ]
 
 const months: List<Text> = [
@@ -396,9 +400,17 @@ pub fn starts_with_age_word(text: Str) -> Bool {
     or text.first_bytes(4).equals_no_case_ascii("aet.")
 }
 
-// Whether the text begins with a word such as "months".
+fn first_word(text: Str) -> Text { text.cut(' ').0.trim_chars(around_dates).lower_ascii() }
+
 fn qualifies_age(text: Str) -> Bool {
-  age_qualifiers.has(text.cut(' ').0.trim_chars(around_dates).lower_ascii())
+  short_times.has(first_word(text)) or age_qualifiers.has(first_word(text))
+}
+
+// Whether the text is the end of an age that isn't in years, as "months" and "days, at Ely" are.
+pub fn ends_short_age(text: Str) -> Bool {
+  rest = text.cut(' ').1 else ""
+  short_times.has(first_word(text))
+    and (rest.is_empty() or first_word(rest) == "old" or is_place(rest) or rest[0].is_digit())
 }
 
 // Whether the text is one date with an age, and perhaps a place.

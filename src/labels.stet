@@ -80,11 +80,24 @@ fn Label.add_remark(edit self, piece: Int, text: Str) {
   _ = @remark_pieces.add(piece)
 }
 
+// Takes back the last piece's dates if they end in an age, as when "aged 3" is over "months".
+fn Label.unread_age(edit self) {
+  claim @pieces == old @pieces
+
+  last = copy (@dates.last() else return)
+  if last.date.age is none or not @last_words.ends_with(last.date.age_as_typed()) { return }
+  text = @last_words.trim_prefix(@name_parts.last()?.1 else "").trim_prefix(",").trim().text()
+  @dates.retain(written => written.place != last.place)
+  @remarks.push(text)
+  @doubt_dates(text, last.place, is_bare_birth: true)
+}
+
 // `above` has the pieces that the words are under.
 fn Label.add_row(edit self, piece: Int, words: Str, place: Place, above: [Int]) {
   claim @pieces == old @pieces + [piece]
 
   if words.is_empty() { return @pieces.push(piece) }
+  if dates.ends_short_age(words) { @unread_age() }
   has_remark_above =
     above.any(upper => @remark_pieces.has(upper)) and not dates.awaits_birth_year(@last_words)
   is_awaited = dates.awaits_another_year(@last_words)

@@ -319,3 +319,12 @@ test "the year of a baptism or a burial can be parted from a word that follows o
   found = years_in("Jonathan Ashby of Leeds\nb. 1789, {word}{each("  ", "\n")}1790")
   expect found == "birth exact 1789, {noun} exact 1790"
 }
+
+test "an age isn't in years if the next piece says so" {
+  unit = each("months", "Weeks.", "days, at Ely", "mos. 2 days", "months old")
+  (date, gap) = (each("d. 1831 aged 3", "1830-31, aet. 3"), each("\n", "  "))
+  expect labels_in("Thomas Webb of Ludlow\n{date}{gap}{unit}")
+    == "Thomas Webb of Ludlow <{date}> <{unit}>; unclear a:2:1"
+  expect labels_in("Tom, {date}\n{unit}") == "Tom <{date}> <{unit}>; unclear a:1:1"
+  expect labels_in("Tom\nd. 1870 aged 68\nday labourer") == "Tom death 1870 aged 68 <day labourer>"
+}
