@@ -100,3 +100,24 @@ history = run("burials-in-a-row", ["Al = Bo" + "  bap.  ?  bur.  1850" * 10000],
 rows = ["Al  bap. 1790 = Bo  chr. 1795", "bur. 1850  m. 1815  buried at Ely", " " * 14 + "|", " " * 13 + "Cy  bp. 1816"]
 history = run("register-row", ["\n".join(row.ljust(36) * 10000 for row in rows)], 0, 30000)
 assert history.count("   Born between 1811 and 1816 ") == history.count("   Buried 1850\n") == 10000
+
+rows = ["Al  d. 1870  aged 68 = Bo  bur. c. 1860, aet. 55", " " * 21 + "|", " " * 20 + "Cy  1830-31 aged 0"]
+history = run("aged-row", ["\n".join(row.ljust(52) * 10000 for row in rows)], 0, 30000)
+assert history.count("   Born between 1801 and 1802 ") == history.count("   Died 1870 aged 68\n") == 10000
+
+history = run("ages-in-a-row", ["Al = Bo" + "  d. 1870  aged 68" * 10000], 0, 2)
+
+
+def with_ages(age_of):
+    """The pedigree, with each Mary's death and age."""
+    return [page.replace("Mary", f"Mary d. {true_year(n) + 60} aged {age_of(n)}") for n, page in pages]
+
+
+history = run("aged", with_ages(lambda n: 60), 0, 32766)
+assert history.count(" aged 60\n") == 16383
+
+history = run("misaged", with_ages(lambda n: 20 if n % 50 == 7 else 60), 1, 32766)
+assert "is said to have died aged 20" in history
+
+history = run("impossible-ages", with_ages(lambda n: (6, 160)[n % 100 // 50] if n % 50 == 7 else 60), 1, 32766)
+assert history.count("can't have lived more than") == history.count("aged 160 (see the") == 164
