@@ -528,7 +528,9 @@ pub fn runs_on(before: Str, text: Str) -> Bool {
   word = before.cut(' ').0
   is_begun =
     lacks_year(before) or (is_date_word(word) and event_of(tokens_of(word)[0].word) != :birth)
-  is_begun and not mentions_year(before) and is_bare_with_any_place(text)
+  if not is_begun or mentions_year(before) { return false }
+  is_bare_with_any_place(text)
+    or (starts_with_date(text) and is_aged_date(find_undated(whole)?.rest else whole))
 }
 
 // Whether the text begins with a number, or with a date such as "c. May 1870".

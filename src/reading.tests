@@ -236,7 +236,13 @@ test "an age in a name's row changes nobody's name, parents, years or remarks" {
 }
 
 test "nor does one under a name, even if its year is parted from its word" {
-  parted: List<Text> = ["d.\n1850@", "1790-\n1850@", "Buried 3 May\n1850@ at Ely", "D. 1850@ ELY"]
+  parted: List<Text> = [
+    "d.\n1850@",
+    "1790-\n1850@",
+    "Buried 3 May\n1850@ at Ely",
+    "D. 1850@ ELY",
+    "buried at Ely, d.\n1850@",
+  ]
   (typed, (age, years)) = (each(aged_dates + parted), each(ages))
   check_only_age_is_added(words => {
     rows = typed.trim().replace("@", words).lines().map(row => row.pad_end(50) + "|")
