@@ -184,6 +184,28 @@ fn trusted_rules(rules: [Rule], is_disputed: [Bool]) -> List<Rule> {
   })
 }
 
+// Whatever is true of the rules and the facts is true of those that are trusted.
+spec fn asks_no_more(kept: [Rule], remaining: [Fact], rules: [Rule], facts: [Fact]) -> Bool {
+  remaining.size == facts.size and every years: [Int] {
+    if years.size > 0 and are_possible(years, rules) {
+      are_possible(years, kept) and every fact: Int {
+        if is_right(years, fact, rules, facts) { is_right(years, fact, kept, remaining) }
+      }
+    }
+  }
+}
+
+proof fn stay_real(
+  clashes: [Clash],
+  kept: [Rule],
+  remaining: [Fact],
+  rules: [Rule],
+  facts: [Fact],
+) {
+  require asks_no_more(kept, remaining, rules, facts) and are_real(clashes, kept, remaining)
+  claim are_real(clashes, rules, facts)
+}
+
 spec fn rests_on_undisputed(found: [Bound?], is_disputed: [Bool]) -> Bool {
   every known in found {
     if known is some(bound) {
@@ -223,6 +245,12 @@ pub spec fn years_at_end(found: [Bound?], side: Side, possible: [Int]) -> [Int] 
   })
 }
 
+pub spec fn keeps_undisputed(years: [Int], rules: [Rule], is_disputed: [Bool]) -> Bool {
+  every rule in rules {
+    (rule.part_of is some(fact) and is_disputed.get(fact) == true) or bounds.keeps(years, rule)
+  }
+}
+
 // Whether, if any years obey the rules, the ends of the ranges keep every rule and agree with every
 // fact that isn't disputed.
 pub spec fn are_reached(
@@ -234,10 +262,7 @@ pub spec fn are_reached(
 ) -> Bool {
   every possible: [Int] {
     if possible.size == found.size and obeys(possible, rules) {
-      (every rule in rules {
-        (rule.part_of is some(fact) and is_disputed.get(fact) == true)
-          or bounds.keeps(years_at_end(found, side, possible), rule)
-      })
+      keeps_undisputed(years_at_end(found, side, possible), rules, is_disputed)
         and every index, fact in facts {
           is_disputed.get(index) == true or is_met(years_at_end(found, side, possible), fact)
         }
@@ -304,6 +329,7 @@ pub fn narrow(
 
     remaining = trusted(facts, is_disputed)
     kept = trusted_rules(rules, is_disputed)
+    prove asks_no_more(kept, remaining, rules, facts)
     var found = local_overruns(:earliest, event_count, kept, remaining)
       + local_overruns(:latest, event_count, kept, remaining)
     if found.is_empty() {
@@ -322,6 +348,7 @@ pub fn narrow(
       }
     }
 
+    proof stay_real(found, kept, remaining, rules, facts)
     for clash in one_for_each_pair(found) {
       is_disputed[clash.first] = true
       is_disputed[clash.second] = true

@@ -142,6 +142,8 @@ fn links_in(tree: Tree, limits: Limits) -> List<Link> {
     years.fit(tree, limits) == (years.of.size == lives.year_count(tree) and keep(years, result))
   }
 
+  claim every each in result { each.rule.part_of is none }
+
   var links = List<Link>()
   for index, person in tree.people { links.append(life_links(index, person, limits)) }
 
@@ -163,17 +165,54 @@ fn links_in(tree: Tree, limits: Limits) -> List<Link> {
   links
 }
 
-// Each age is part of its date.
-fn age_links(dates: [OwnedDate], limits: Limits) -> List<Link> {
-  var links = List<Link>()
-  for fact, OwnedDate { owner, written } in dates {
-    (event, some(age)) = (written.date.event, written.date.age) else continue
-    for reason in [Reason.reached_age(event, age), :within_age(event, age)] {
-      links.push(Link {
-        reason,
-        rule: Rule { ..link(reason, owner, owner, limits).rule, part_of: fact },
-      })
+// The links that are part of one date, whose position is `fact`.
+fn age_links(fact: Int, dated: OwnedDate, limits: Limits) -> List<Link> {
+  claim every each in result { each.rule.part_of == fact }
+  claim every years: Years {
+    if years.has(dated.owner, :marriage) { keep(years, result) == years.fit_age(dated) }
+  }
+
+  OwnedDate { owner, written } = dated
+  (event, some(age)) = (written.date.event, written.date.age) else return []
+  var low = link(:reached_age(event, age), owner, owner, limits)
+  var high = link(:within_age(event, age), owner, owner, limits)
+  (low.rule.part_of, high.rule.part_of) = (fact, fact)
+  [low, high]
+}
+
+// Whether the years keep the links that are part of one date.
+spec fn keep_own(years: Years, links: [Link], fact: Int) -> Bool {
+  every each in links {
+    each.rule.part_of != fact or bounds.keeps(years.of, each.rule)
+  }
+}
+
+fn links_of_ages(dates: [OwnedDate], limits: Limits) -> List<Link> {
+  claim every each in result { each.rule.part_of is some(fact) and 0 <= fact < dates.size }
+  claim every years: Years {
+    every fact, dated in dates {
+      if years.has(dated.owner, :marriage) { keep_own(years, result, fact) == years.fit_age(dated) }
     }
+  }
+
+  claim every years: Years {
+    if every dated in dates { years.has(dated.owner, :marriage) and years.fit_age(dated) } {
+      keep(years, result)
+    }
+  }
+
+  var links = List<Link>()
+  for fact, dated in dates {
+    invariant every each in links { each.rule.part_of is some(done) and 0 <= done < fact }
+    invariant every years: Years {
+      every done in 0..fact {
+        if years.has(dates[done].owner, :marriage) {
+          keep_own(years, links, done) == years.fit_age(dates[done])
+        }
+      }
+    }
+
+    links.append(age_links(fact, dated, limits))
   }
 
   links
@@ -218,6 +257,20 @@ pub data Timeline {
 
 // The dates whose ages are among these links.
 pub fn aged_dates(links: [Link]) -> Set<Int> { Set.of(links.filter_map(each => each.rule.part_of)) }
+
+fn dates_in_circles(circles: [List<Link>]) -> Set<Int> {
+  claim every circle in circles {
+    every each in circle {
+      if each.rule.part_of is some(fact) { result.has(fact) }
+    }
+  }
+
+  claim if circles.is_empty() { result.is_empty() }
+
+  var facts = Set<Int>()
+  for circle in circles { facts.add_all(aged_dates(circle)) }
+  facts
+}
 
 // Takes the ages of each circle out of the links, or its relationships if it has no age, and
 // returns the circles.
@@ -317,12 +370,35 @@ pub fn work_out(tree: Tree, limits: Limits) -> Timeline {
 
   event_count = 5 * max(tree.people.size, tree.families.size)
   all = dates_in(tree)
-  var links = links_in(tree, limits) + age_links(all, limits)
+  (related, aged) = (links_in(tree, limits), links_of_ages(all, limits))
+  var links = related + aged
   circles = remove_circles(edit links, event_count, tree)
   facts = all.map(each => fact_of(each, limits))
   rules = links.map(each => each.rule)
-  narrowed = narrowing.narrow(event_count, rules, facts, aged_dates(circles.join([])))
+  narrowed = narrowing.narrow(event_count, rules, facts, dates_in_circles(circles))
   prove every years: Years { keep(years, links) == bounds.obeys(years.of, rules) }
+  prove every years: Years {
+    if years.fit(tree, limits) {
+      bounds.are_possible(years.of, rules) and every fact, dated in all {
+        if years.bear_out(dated, limits) { bounds.is_right(years.of, fact, rules, facts) }
+      }
+    }
+  }
+
+  prove every years: Years {
+    if circles.is_empty() and years.fit(tree, limits) and years.fit_ages(all) {
+      bounds.obeys(years.of, rules)
+    }
+  }
+
+  prove every years: Years {
+    if circles.is_empty()
+        and years.of.size == event_count
+        and narrowing.keeps_undisputed(years.of, rules, narrowed.is_disputed) {
+      years.fit(tree, limits)
+        and every fact, dated in all { narrowed.is_disputed[fact] or years.fit_age(dated) }
+    }
+  }
 
   Timeline { limits, dates: all, links, circles, narrowed }
 }
