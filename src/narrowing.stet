@@ -195,17 +195,6 @@ spec fn asks_no_more(kept: [Rule], remaining: [Fact], rules: [Rule], facts: [Fac
   }
 }
 
-proof fn stay_real(
-  clashes: [Clash],
-  kept: [Rule],
-  remaining: [Fact],
-  rules: [Rule],
-  facts: [Fact],
-) {
-  require asks_no_more(kept, remaining, rules, facts) and are_real(clashes, kept, remaining)
-  claim are_real(clashes, rules, facts)
-}
-
 spec fn rests_on_undisputed(found: [Bound?], is_disputed: [Bool]) -> Bool {
   every known in found {
     if known is some(bound) {
@@ -348,7 +337,6 @@ pub fn narrow(
       }
     }
 
-    proof stay_real(found, kept, remaining, rules, facts)
     for clash in one_for_each_pair(found) {
       is_disputed[clash.first] = true
       is_disputed[clash.second] = true

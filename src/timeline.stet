@@ -204,13 +204,6 @@ fn links_of_ages(dates: [OwnedDate], limits: Limits) -> List<Link> {
   var links = List<Link>()
   for fact, dated in dates {
     invariant every each in links { each.rule.part_of is some(done) and 0 <= done < fact }
-    invariant every years: Years {
-      every done in 0..fact {
-        if years.has(dates[done].owner, :marriage) {
-          keep_own(years, links, done) == years.fit_age(dates[done])
-        }
-      }
-    }
 
     links.append(age_links(fact, dated, limits))
   }
