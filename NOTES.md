@@ -4,10 +4,11 @@
 - **Does an age on a rough date count from the written year?** It counts from the true year, so that
   rule 4 holds. `d. c. 1870 aged 68` gives a birth from 1796 to 1807, and `d. bef. 1870 aged 68` one
   in 1802 or earlier. Such an age can also carry another date's year from the birth to the death, or
-  back. The range or the contradiction then names that date too, which no case gives words for.
-- **What if an age fits no dates at all?** That's so past `--max-lifespan`, for a parent or a spouse
-  who died too young to be one, and for two ages that disagree. It's listed under "No dates could make
-  all of these true". The age is set aside with its year, and the relationships are still used.
+  back. No case has words for that, so the range adds "using the age at" and the aged date, and a
+  contradiction lists all its dates under "These dates don't fit together".
+- **What if an age fits no dates at all?** That's so past `--max-lifespan`, or for someone who died
+  too young for their child or their dated marriage. It's listed under "No dates could make all of
+  these true". The age is set aside with its year, and the relationships are still used.
 - **Does an age at a burial count from the burial's year?** It does, as the ticket says. Someone who
   died in December just before a birthday, and was buried in January, was born a year before that range.
 - **Is `aged 68 years` an age?** It isn't, and nor are `(aged 68)`, `age 68` and `aet 68`.
@@ -40,10 +41,14 @@
 - One pair of age limits covers mothers and fathers, and either may die the year before a birth.
 - Both dates of a contradiction are printed as written, and nothing is inferred from either, or from
   an age that's part of one.
-- `aged` or `aet.` and a whole number, directly after the date of a death or a burial, is part of that
-  date. The birth was that many years before it, or one more.
-- A birth counts as written, so that no age is supposed at baptism, even if it clashes or is reported
-  as unreadable.
+- An age can follow its date's closing bracket, or be two spaces from its date unless it's then under
+  another name or a line comes down on it. One whose date is left unread in a name is left there too.
+- `aged 3` with `months`, `weeks` or the like in the next row isn't an age in years, and its row is
+  reported. After an age, such a word never begins a place.
+- An age at a burial is worded "is said to have died aged" too. Two ages that disagree are a clash.
+- A birth counts as written, so that no age is supposed at baptism, even if it clashes or is in a row
+  that's reported as unreadable. A reported year that may be something else doesn't count, as in
+  `Emigrated 1850`, `1851 Census`, `JOHN D. 1870` and `wife b. 1701`.
 - In `John = (1) Mary = (2) Ann`, Ann married John, and the history notes that reading. Without the
   numbers, she married Mary.
 - If a line runs from Tom to a stub, and on from its partner to another Tom, they're one man only if
@@ -126,8 +131,8 @@
 - A mark's caption is part of its line, so one that runs on under another sign is reported as shared.
 - Relationships that no dates could satisfy, such as being one's own ancestor, are a contradiction.
   They stay in the history, but nothing is inferred through them.
-- A mistyped baptism or burial can clash with relatives several generations away, if no births are
-  written between them.
+- A mistyped baptism, burial or age can clash with relatives several generations away, if no births
+  are written between them.
 - Dates that are set aside can leave their neighbors clashing with each other, which is listed too.
 - A line from under one name gives the children that parent alone, even if the person is married.
 - A bar that hangs from nothing belongs to the line that it crosses, if it crosses just one, has no
