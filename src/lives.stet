@@ -175,6 +175,10 @@ pub spec fn are_dates_of(dates: [OwnedDate], tree: Tree) -> Bool {
     }
 }
 
+pub spec fn has_age(fact: Int, dates: [OwnedDate]) -> Bool {
+  dates.get(fact) is some(dated) and dated.written.date.age is not none
+}
+
 spec fn ends(timeline: Timeline, side: Side) -> [Bound?] {
   if side == :earliest { timeline.narrowed.earliest } else { timeline.narrowed.latest }
 }
@@ -187,7 +191,7 @@ pub spec fn Years.are_inside_ranges(self, timeline: Timeline, limits: Limits) ->
       if found is some(bound) {
         timeline.dates.get(bound.fact) is some(date)
           and @of.get(event) is some(year)
-          and (every other in bound.others { 0 <= other < timeline.dates.size })
+          and (every other in bound.others { has_age(other, timeline.dates) })
           and if @bear_out(date, limits) and @bear_out_all(bound.others, timeline, limits) {
             bounds.is_within(year, bound, side)
           }
@@ -226,6 +230,7 @@ pub spec fn Years.deny_each_clash(self, timeline: Timeline, limits: Limits) -> B
   every clash in timeline.narrowed.clashes {
     timeline.dates.get(clash.first) is some(one)
       and timeline.dates.get(clash.second) is some(other)
+      and (every third in clash.others { has_age(third, timeline.dates) })
       and not (@bear_out(one, limits)
         and @bear_out(other, limits)
         and @bear_out_all(clash.others, timeline, limits))

@@ -42,12 +42,15 @@ fn clash_of(side: Side, source: Int, target: Int, backward_rules: [Int], passed:
 
 // Whether a clash is of facts that can't all be right, whatever the true years are.
 pub spec fn is_real(clash: Clash, rules: [Rule], facts: [Fact]) -> Bool {
-  0 <= clash.first < facts.size and 0 <= clash.second < facts.size and every years: [Int] {
-    if are_possible(years, rules) and are_right(years, clash.others, rules, facts) {
-      not (is_right(years, clash.first, rules, facts)
-        and is_right(years, clash.second, rules, facts))
+  0 <= clash.first < facts.size
+    and 0 <= clash.second < facts.size
+    and bounds.have_rules(clash.others, rules)
+    and every years: [Int] {
+      if are_possible(years, rules) and are_right(years, clash.others, rules, facts) {
+        not (is_right(years, clash.first, rules, facts)
+          and is_right(years, clash.second, rules, facts))
+      }
     }
-  }
 }
 
 spec fn are_real(clashes: [Clash], rules: [Rule], facts: [Fact]) -> Bool {

@@ -167,7 +167,10 @@ fn links_in(tree: Tree, limits: Limits) -> List<Link> {
 
 // The links that are part of one date, whose position is `fact`.
 fn age_links(fact: Int, dated: OwnedDate, limits: Limits) -> List<Link> {
-  claim every each in result { each.rule.part_of == fact }
+  claim every each in result {
+    each.rule.part_of == fact and dated.written.date.age is not none
+  }
+
   claim every years: Years {
     if years.has(dated.owner, :marriage) { keep(years, result) == years.fit_age(dated) }
   }
@@ -188,7 +191,10 @@ spec fn keep_own(years: Years, links: [Link], fact: Int) -> Bool {
 }
 
 fn links_of_ages(dates: [OwnedDate], limits: Limits) -> List<Link> {
-  claim every each in result { each.rule.part_of is some(fact) and 0 <= fact < dates.size }
+  claim every each in result {
+    each.rule.part_of is some(fact) and lives.has_age(fact, dates)
+  }
+
   claim every years: Years {
     every fact, dated in dates {
       if years.has(dated.owner, :marriage) { keep_own(years, result, fact) == years.fit_age(dated) }
@@ -203,7 +209,9 @@ fn links_of_ages(dates: [OwnedDate], limits: Limits) -> List<Link> {
 
   var links = List<Link>()
   for fact, dated in dates {
-    invariant every each in links { each.rule.part_of is some(done) and 0 <= done < fact }
+    invariant every each in links {
+      each.rule.part_of is some(done) and done < fact and lives.has_age(done, dates)
+    }
 
     links.append(age_links(fact, dated, limits))
   }
