@@ -2190,3 +2190,105 @@ test "every date that an age's contradiction needs is listed" with scenarios {
     expect run.stdout.count("(see the contradictions)") == lines.count("   - ")
   })
 }
+
+test "a spouse who is typed under a child doesn't marry the next child along" with scenarios {
+  chart = """
+         John = Ann
+              |
+     +--------+-+-----------+
+     |          |           |
+    Sue        Tom         Eve
+    b. 1820    = Mary      = Hal
+               |
+              Bob
+    """
+  expected = """
+    1. John  (a:1:6)
+       Born between 1750 and 1806 (inferred)
+         Not before 1750: 70 years before the birth of Sue [3], written 1820 at a:6:1
+         Not after 1806: 14 years before the birth of Sue [3], written 1820 at a:6:1
+       Died between 1819 and 1916 (inferred)
+         Not before 1819: 1 year before the birth of Sue [3], written 1820 at a:6:1
+         Not after 1916: 96 years after the birth of Sue [3], written 1820 at a:6:1
+       Married Ann [2]
+         Child: Sue [3]
+         Child: Tom [4]
+         Child: Eve [5]
+
+    2. Ann  (a:1:13)
+       Born between 1750 and 1806 (inferred)
+         Not before 1750: 70 years before the birth of Sue [3], written 1820 at a:6:1
+         Not after 1806: 14 years before the birth of Sue [3], written 1820 at a:6:1
+       Died between 1819 and 1916 (inferred)
+         Not before 1819: 1 year before the birth of Sue [3], written 1820 at a:6:1
+         Not after 1916: 96 years after the birth of Sue [3], written 1820 at a:6:1
+       Married John [1]
+         Child: Sue [3]
+         Child: Tom [4]
+         Child: Eve [5]
+
+    Family 1, generation 2
+
+    3. Sue  (a:5:1)
+       Child of John [1] and Ann [2]
+       Born 1820
+       Died between 1820 and 1930 (inferred)
+         Not before 1820: the year of the birth of Sue [3], written 1820 at a:6:1
+         Not after 1930: 110 years after the birth of Sue [3], written 1820 at a:6:1
+
+    4. Tom  (a:5:12)
+       Child of John [1] and Ann [2]
+       Born between 1764 and 1876 (inferred)
+         Not before 1764: 56 years before the birth of Sue [3], written 1820 at a:6:1
+         Not after 1876: 56 years after the birth of Sue [3], written 1820 at a:6:1
+       Died between 1764 and 1986 (inferred)
+         Not before 1764: 56 years before the birth of Sue [3], written 1820 at a:6:1
+         Not after 1986: 166 years after the birth of Sue [3], written 1820 at a:6:1
+
+    5. Eve  (a:5:24)
+       Child of John [1] and Ann [2]
+       Born between 1764 and 1876 (inferred)
+         Not before 1764: 56 years before the birth of Sue [3], written 1820 at a:6:1
+         Not after 1876: 56 years after the birth of Sue [3], written 1820 at a:6:1
+       Died between 1764 and 1986 (inferred)
+         Not before 1764: 56 years before the birth of Sue [3], written 1820 at a:6:1
+         Not after 1986: 166 years after the birth of Sue [3], written 1820 at a:6:1
+
+    Family 2, generation 1
+
+    6. Mary  (a:6:14)
+       Year of birth unknown
+       Year of death unknown
+       Married someone unknown
+         Child: Bob [7]
+
+    Family 2, generation 2
+
+    7. Bob  (a:8:11)
+       Child of Mary [6]
+       Year of birth unknown
+       Year of death unknown
+
+    Family 3, generation 1
+
+    8. Hal  (a:6:26)
+       Year of birth unknown
+       Year of death unknown
+       Married someone unknown
+
+    CONTRADICTIONS
+
+    None were found.
+
+    UNCLEAR PLACES
+
+    a:6:12: This equals sign has a name on only one side. Type ? for an unknown spouse.
+    a:6:24: This equals sign has a name on only one side. Type ? for an unknown spouse.
+
+    """
+  with_tool(() => {
+    write_file("a", chart)
+    expect run_command("--this-year 2027 a")
+      == CommandResult { exit_code: 1, stdout: opening + expected }
+  })
+}
