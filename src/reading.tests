@@ -1,4 +1,5 @@
 // Tests of how whole charts are read, where that's the work of several modules.
+import random
 import ./family
 import ./grid
 import ./helpers { reading }
@@ -274,4 +275,48 @@ test "but not if it's under another name, a line comes down on it, or it's no su
   expect ages_in("Al = Bo\n+--+--------+\nCy d. 1850  AGED 60") == []
   (date, age) = each(("b. 1850", "aged 60"), ("d. 1850", "aged 3 months"), ("d. 1850", "aged"))
   expect reading(["Jonathan Webb of Ludlow = Bo", "{date}  {age}"]).contains("1850 <{age}>")
+}
+
+// Types columns of rows side by side, two spaces apart where they're closest.
+fn side_by_side(columns: [List<Text>]) -> List<Text> {
+  var rows = List.filled(columns.map(column => column.size).max() else 0, "".text()), width = 0
+  for column in columns {
+    for at, text in column { rows[at] = rows[at].pad_end(width) + text }
+    width = (rows.map(row => row.size).max() else 0) + 2
+  }
+
+  rows
+}
+
+// The ways to show that text is a person. Each # is their name.
+const person_tops: List<Text> = ["|\n#", "\n# (A@)", "\n# = Jo", "\n#\nb. 1820", "|\n#\n(A@)"]
+
+const rows_under_names: List<Text> = ["d. 1880", "1820-1880", "a farmer", "m. 1845", "see sheet 2"]
+
+test "spouses who are typed under people marry nobody from another column" (seed: u32) {
+  var rng = random.new(seed), columns = List<List<Text>>(), wives = 0
+  for at in 0..3 {
+    top = person_tops[rng.below(person_tops.size)].replace("#", "Thomas").replace("@", "{at}")
+    var column = top.lines().map(row => row.text())
+    for _ in 0..rng.below(3) {
+      column.push(rows_under_names[rng.below(rows_under_names.size)])
+    }
+
+    (form, count) = (["= Di", "= (1) Di", "Di =", "== Di"][rng.below(4)], rng.below(3))
+    for _ in 0..count {
+      column.push(form)
+      if rng.chance(0.3) { column.push("m. 1850") }
+    }
+
+    wives += count
+    columns.push(column)
+  }
+
+  tree =
+    family.recover(grid.scan([grid.Sheet { file: "a", text: side_by_side(columns).join("\n") }]))
+  couples =
+    tree.families.map(each => each.parents.map(parent => tree.people[parent].name).join("="))
+  expect couples.all(couple => couple is "Di" | "Thomas=Jo")
+  expect couples.count(couple => couple == "Di") == wives
+  expect tree.findings.count(finding => finding.message.contains("only one side")) == wives
 }
