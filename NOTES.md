@@ -36,6 +36,7 @@
 15. An age comes out as it was typed, even a wrong one.
 16. Adding an age to the date of a death or a burial changes nobody's name or parents, so long as the
     text stays clear of other names and lines.
+17. A spouse typed under one child never marries another whose text is two spaces clear of the sign.
 
 ## Other rules
 - One pair of age limits covers mothers and fathers, and either may die the year before a birth.
@@ -159,8 +160,11 @@
   longer is printed.
 - A capitalized line under a name, before any dates, continues the name. Other text is a remark.
 - Text that's joined to nothing is listed in the notes, and is only a person if it has dates under it.
+- For how far a sign reaches, the text over it is a person if it's a spouse, a line meets it, or it's a
+  name with a mark, or with dates under it. Otherwise it's a title. A sign that's under such a
+  person's sign, with at most a marriage date or a caption between, is under that person too.
 - An equals sign with a name on one side only is a marriage to someone unknown, and is reported. A
   sign with no name, or one person on both sides, is reported too. Three or more in a row may
-  decorate a title, and need no names.
+  decorate a title, and need no names, unless they're under a person and would join someone.
 - Children are listed from left to right, a sheet at a time in the order that the sheets were given.
 - A file that isn't UTF-8 stops the run, and control characters are printed as �.

@@ -225,7 +225,7 @@ fn Builder.add_people(edit self) {
       @add_appearance(index, firsts[index])
     } else if label.name_piece() is none and (not label.dates.is_empty() or label.has_unused_year) {
       @report(:unclear, place, "These dates aren't under a name, so they weren't used.")
-    } else if label.dates.any(written => written.place.line > place.line) or label.has_unused_year {
+    } else if label.has_dates_under(place) {
       @add_appearance(index, firsts[index])
       @report(:note, place, "No line or equals sign reaches {label.name}.")
     } else {

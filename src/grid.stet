@@ -144,6 +144,11 @@ pub fn Grid.beside(self, id: Int, step: Int) -> Int? {
   if @pieces.get(id + step)?.row == @pieces[id].row { id + step } else { none }
 }
 
+// The columns between two pieces of one row.
+pub fn Grid.gap(self, one: Int, other: Int) -> Int {
+  @pieces[max(one, other)].start - @pieces[min(one, other)].end
+}
+
 pub fn Grid.words(self, id: Int) -> Str? {
   if @pieces[id].shape is :words(text) { text } else { none }
 }

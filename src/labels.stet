@@ -37,6 +37,11 @@ pub data Labels {
 
 pub fn Label.name_piece(self) -> Int? { (try @name_parts.first()).0 }
 
+// Whether there's a date in a lower row than `place`, even one that's kept as a remark.
+pub fn Label.has_dates_under(self, place: Place) -> Bool {
+  @dates.any(written => written.place.line > place.line) or @has_unused_year
+}
+
 // Whether `start..end` has every column of the name, or of whatever is typed in place of one.
 pub fn Label.is_within(self, grid: Grid, start: Int, end: Int) -> Bool {
   columns = if @name_parts.is_empty() {

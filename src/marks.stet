@@ -61,7 +61,7 @@ pub data Stub { letter: Text, position: Position }
 pub fn stroke_beside(grid: Grid, id: Int, step: Int) -> Int? {
   next = try grid.beside(id, step)
   stroke = try grid.stroke(next)
-  gap = grid.pieces[max(id, next)].start - grid.pieces[min(id, next)].end
+  gap = grid.gap(id, next)
   arm = if step > 0 { stroke.left } else { stroke.right }
   if (arm == :reaches and gap <= 1) or (arm == :turns and gap == 0) { next } else { none }
 }

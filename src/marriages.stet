@@ -92,11 +92,30 @@ fn Chain.fan_out(edit self, step: Int) -> Int? {
   @marriages[nearest + step].sign
 }
 
-pub fn find(grid: Grid, edit findings: List<Finding>) -> List<Marriage> {
+pub fn Partner.is_close_to(self, sign: Int, grid: Grid) -> Bool { grid.gap(@piece, sign) < 2 }
+
+fn lacks_name(grid: Grid, marriage: Marriage) -> Finding {
+  message = if marriage.partners.is_empty() {
+    "This equals sign has no name beside it. Type both spouses in its row."
+  } else {
+    "This equals sign has a name on only one side. Type ? for an unknown spouse."
+  }
+
+  Finding { kind: :unclear, place: grid.place(marriage.sign), message }
+}
+
+// The signs in `confined` only join those who are close to them.
+pub fn find(
+  grid: Grid,
+  edit findings: List<Finding>,
+  confined: Set<Int> = Set(),
+) -> List<Marriage> {
   var chains = List<Chain>(), marriages = List<Marriage>()
   for sign, piece in grid.pieces {
     if piece.shape is not :equals { continue }
-    partners = [-1, 1].filter_map(step => partner_beside(grid, sign, step))
+    partners = [-1, 1]
+      .filter_map(step => partner_beside(grid, sign, step))
+      .filter(partner => not confined.has(sign) or partner.is_close_to(sign, grid))
     marriage = Marriage { sign, partners, remark: remark_under(grid, sign) }
     if partners is [left, _] {
       if chains.last()?.marriages.last()?.partners[1].piece != left.piece {
@@ -104,15 +123,9 @@ pub fn find(grid: Grid, edit findings: List<Finding>) -> List<Marriage> {
       }
 
       chains[chains.size - 1].marriages.push(marriage)
-    } else if piece.end - piece.start < 3 {  // A longer one decorates a title.
+    } else if piece.end - piece.start < 3 or confined.has(sign) {  // A longer one decorates a title.
+      findings.push(lacks_name(grid, marriage))
       if not partners.is_empty() { marriages.push(marriage) }
-      message = if partners.is_empty() {
-        "This equals sign has no name beside it. Type both spouses in its row."
-      } else {
-        "This equals sign has a name on only one side. Type ? for an unknown spouse."
-      }
-
-      findings.push(Finding { kind: :unclear, place: grid.place(sign), message })
     }
   }
 
@@ -121,6 +134,14 @@ pub fn find(grid: Grid, edit findings: List<Finding>) -> List<Marriage> {
       sign = chain.fan_out(step) else continue
       message = "The numbered spouses in this row were all read as marrying the unnumbered person."
       findings.push(Finding { kind: :note, place: grid.place(sign), message })
+    }
+
+    // Numbers don't carry a confined sign any further.
+    for edit marriage in chain.marriages {
+      sign = marriage.sign
+      if not confined.has(sign) { continue }
+      marriage.partners.retain(partner => partner.is_close_to(sign, grid))
+      if marriage.partners.size < 2 { findings.push(lacks_name(grid, marriage)) }
     }
 
     marriages.extend(chain.marriages)

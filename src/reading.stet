@@ -1,5 +1,6 @@
 // Reads all that's drawn on the charts, before anything on them is taken to be a person.
 import ./continuations
+import ./couples { Couples }
 import ./descents
 import ./findings { Finding }
 import ./grid { Grid }
@@ -29,16 +30,15 @@ pub fn read_charts(grid: Grid) -> Reading {
   var children = Set<Int>()
   loop {
     var findings = List<Finding>()
-    couples = marriages.find(grid, edit findings)
-    names = labels.gather(grid, couples, edit findings, children)
-    drawing = lines.trace_lines(grid, names, couples)
-    continued = continuations.join(grid, names, couples, drawing, edit findings)
+    Couples { marriages: found, labels: names } = take couples.find(grid, edit findings, children)
+    drawing = lines.trace_lines(grid, names, found)
+    continued = continuations.join(grid, names, found, drawing, edit findings)
     whole_lines = descents.settle(continued.drawing)
     dead_ends = descents.dead_ends(grid, names.stems, whole_lines)
     if dead_ends.is_empty() {
       return Reading {
         labels: names,
-        marriages: couples,
+        marriages: found,
         descents: whole_lines,
         same_people: continued.same_people,
         findings,

@@ -320,3 +320,18 @@ test "spouses who are typed under people marry nobody from another column" (seed
   expect couples.count(couple => couple == "Di") == wives
   expect tree.findings.count(finding => finding.message.contains("only one side")) == wives
 }
+
+test "a sign under a person reaches one space, and any other sign as far as it has to" {
+  expect reading(["|", "Thomas", "Al = Bo"]).contains("Al=Bo:")
+  expect reading(["|", "Thomas", "Al  = Bo"]).contains("; Bo:; unclear a:3:5")
+  expect reading(["Sue      Thomas = Jo", "b. 1820  (1) = Di"]).starts_with("Sue 1820, ")
+  expect reading(["Tom =      Bob = Sue"]) == "Tom, Bob, Sue; Tom=Bob:; Bob=Sue:"
+  title = each("The Webbs of Ludlow", "Webbs 1750-1900", "see sheet 2")
+  expect reading([title, "John   =   Ann"]).starts_with("John, Ann; John=Ann:")
+}
+
+test "a sign under a person is reported if it's long, or if numbers would carry it further" {
+  expect reading(["Sue      Tom = Jo", "b. 1820  === Di"]).contains("; Di:; unclear a:2:10")
+  expect reading(["             Tom = Jo", "Sue = (1) Al = (2) Di"])
+    .ends_with("; Sue=Al:; Di:; note a:2:14; unclear a:2:14")
+}

@@ -1,5 +1,6 @@
 // Joins dates to the name that's two spaces before them, and an age to its date, so that they're
 // read as with one space.
+import ./couples
 import ./dates
 import ./findings { Finding }
 import ./grid { Grid }
@@ -131,12 +132,9 @@ fn Draft.dates_of(self, own: Int) -> List<Int> {
 
 fn Draft.new(grid: Grid) -> Draft {
   var unused = List<Finding>()
-  couples = marriages.find(grid, edit unused)
-  Draft {
-    grid,
-    labels: labels.gather(grid, couples, edit unused),
-    spouses: Set.of(couples.flat_map(couple => couple.partners.map(partner => partner.piece))),
-  }
+  found = couples.find(grid, edit unused)
+  spouses = found.marriages.flat_map(couple => couple.partners.map(partner => partner.piece))
+  Draft { grid, labels: found.labels, spouses: Set.of(spouses) }
 }
 
 // Only a reading shows what's a name or a marriage date, so one is drafted if any dates could move.
