@@ -2292,3 +2292,233 @@ test "a spouse who is typed under a child doesn't marry the next child along" wi
       == CommandResult { exit_code: 1, stdout: opening + expected }
   })
 }
+
+test "numbered spouses married the same person, even if the last has another spouse"
+    with scenarios {
+  chart = """
+    John = (1) Mary = (2) Ann = Bob
+         |          |         |
+        Al         Bo        Cy
+    """
+  expected = """
+    1. John  (a:1:1)
+       Year of birth unknown
+       Year of death unknown
+       Married (1) Mary [2]
+         Child: Al [5]
+       Married (2) Ann [3]
+         Child: Bo [6]
+
+    2. Mary  (a:1:8)
+       Year of birth unknown
+       Year of death unknown
+       Married John [1]
+         Child: Al [5]
+
+    3. Ann  (a:1:19)
+       Year of birth unknown
+       Year of death unknown
+       Married John [1]
+         Child: Bo [6]
+       Married Bob [4]
+         Child: Cy [7]
+
+    4. Bob  (a:1:29)
+       Year of birth unknown
+       Year of death unknown
+       Married Ann [3]
+         Child: Cy [7]
+
+    Family 1, generation 2
+
+    5. Al  (a:3:5)
+       Child of John [1] and Mary [2]
+       Year of birth unknown
+       Year of death unknown
+
+    6. Bo  (a:3:16)
+       Child of John [1] and Ann [3]
+       Year of birth unknown
+       Year of death unknown
+
+    7. Cy  (a:3:26)
+       Child of Ann [3] and Bob [4]
+       Year of birth unknown
+       Year of death unknown
+
+    CONTRADICTIONS
+
+    None were found.
+
+    NOTES
+
+    a:1:17: The numbered spouses in this row were all read as marrying the unnumbered person.
+
+    """
+  with_tool(() => {
+    write_file("a", chart)
+    expect run_command("--this-year 2027 a") == CommandResult { stdout: opening + expected }
+  })
+}
+
+test "no sign reaches past someone who is numbered on both sides" with scenarios {
+  chart = """
+    Mary = (1) John (2) = (2) Ann
+         |              |
+        Al             Bo
+    """
+  expected = """
+    1. John  (a:1:8)
+       Year of birth unknown
+       Year of death unknown
+       Married (1) Mary [2]
+         Child: Al [4]
+       Married Ann [3]
+         Child: Bo [5]
+
+    2. Mary  (a:1:1)
+       Year of birth unknown
+       Year of death unknown
+       Married John [1]
+         Child: Al [4]
+
+    3. Ann  (a:1:23)
+       Year of birth unknown
+       Year of death unknown
+       Married John [1]
+         Child: Bo [5]
+
+    Family 1, generation 2
+
+    4. Al  (a:3:5)
+       Child of Mary [2] and John [1]
+       Year of birth unknown
+       Year of death unknown
+
+    5. Bo  (a:3:20)
+       Child of John [1] and Ann [3]
+       Year of birth unknown
+       Year of death unknown
+
+    CONTRADICTIONS
+
+    None were found.
+
+    """
+  with_tool(() => {
+    write_file("a", chart)
+    expect run_command("--this-year 2027 a") == CommandResult { stdout: opening + expected }
+  })
+}
+
+test "a marriage number can go before the spouse's dates" with scenarios {
+  chart = """
+    John = Mary (1) 1802-1830 = Ann (2) 1810-1880
+                              |
+                             Tom
+    """
+  expected = """
+    1. John  (a:1:1)
+       Born between 1754 and 1830 (inferred)
+         Not before 1754: 56 years before the birth of Ann [3], written 1810 at a:1:29
+         Not after 1830: the year of the death of Mary [2], written 1830 at a:1:8
+       Died between 1823 and 1940 (inferred)
+         Not before 1823: 13 years after the birth of Ann [3], written 1810 at a:1:29
+         Not after 1940: 110 years after the death of Mary [2], written 1830 at a:1:8
+       Married (1) Mary [2]
+       Married (2) Ann [3]
+         Child: Tom [4]
+
+    2. Mary  (a:1:8)
+       Born 1802
+       Died 1830
+       Married John [1]
+
+    3. Ann  (a:1:29)
+       Born 1810
+       Died 1880
+       Married John [1]
+         Child: Tom [4]
+
+    Family 1, generation 2
+
+    4. Tom  (a:3:26)
+       Child of John [1] and Ann [3]
+       Born between 1824 and 1880 (inferred)
+         Not before 1824: 14 years after the birth of Ann [3], written 1810 at a:1:29
+         Not after 1880: 70 years after the birth of Ann [3], written 1810 at a:1:29
+       Died between 1824 and 1990 (inferred)
+         Not before 1824: 14 years after the birth of Ann [3], written 1810 at a:1:29
+         Not after 1990: 180 years after the birth of Ann [3], written 1810 at a:1:29
+
+    CONTRADICTIONS
+
+    None were found.
+
+    NOTES
+
+    a:1:27: The numbered spouses in this row were all read as marrying the unnumbered person.
+
+    """
+  with_tool(() => {
+    write_file("a", chart)
+    expect run_command("--this-year 2027 a") == CommandResult { stdout: opening + expected }
+  })
+}
+
+test "a marriage number over a spouse is reported, and isn't used" with scenarios {
+  chart = """
+    (2)          (1)
+    Ann = John = Mary
+        |      |
+       Bo     Al
+    """
+  expected = """
+    1. John  (a:2:7)
+       Year of birth unknown
+       Year of death unknown
+       Married Ann [2]
+         Child: Bo [4]
+       Married Mary [3]
+         Child: Al [5]
+
+    2. Ann  (a:2:1)
+       Year of birth unknown
+       Year of death unknown
+       Married John [1]
+         Child: Bo [4]
+
+    3. Mary  (a:2:14)
+       Year of birth unknown
+       Year of death unknown
+       Married John [1]
+         Child: Al [5]
+
+    Family 1, generation 2
+
+    4. Bo  (a:4:4)
+       Child of Ann [2] and John [1]
+       Year of birth unknown
+       Year of death unknown
+
+    5. Al  (a:4:11)
+       Child of John [1] and Mary [3]
+       Year of birth unknown
+       Year of death unknown
+
+    CONTRADICTIONS
+
+    None were found.
+
+    UNCLEAR PLACES
+
+    a:1:1: "(2)" is over or under a marriage, so it wasn't used. Type it beside the spouse's name.
+    a:1:14: "(1)" is over or under a marriage, so it wasn't used. Type it beside the spouse's name.
+
+    """
+  with_tool(() => {
+    write_file("a", chart)
+    expect run_command("--this-year 2027 a")
+      == CommandResult { exit_code: 1, stdout: opening + expected }
+  })
+}
