@@ -335,3 +335,86 @@ test "a sign under a person is reported if it's long, or if numbers would carry 
   expect reading(["             Tom = Jo", "Sue = (1) Al = (2) Di"])
     .ends_with("; Sue=Al:; Di:; note a:2:14; unclear a:2:14")
 }
+
+// Joins the people with signs, and hangs a child from each. Returns each child's parents, and then
+// each unclear place.
+fn parents_along(people: [Text], above: Str = "", below: Str = "") -> List<Text> {
+  row = people.join(" = ")
+  under_signs = row.bytes.map(byte => if byte == '=' { u8('|') } else { u8(' ') }).utf8_lossy()
+  text = [above.text(), row, below.text(), under_signs, under_signs.replace("|", "?")]
+    .filter(line => not line.is_empty())
+    .join("\n")
+  tree = family.recover(grid.scan([grid.Sheet { file: "a", text }]))
+  tree.people.filter_map(child => {
+    tree.families[try child.parents].parents
+      .map(parent => tree.people[parent].name)
+      .sorted()
+      .join("=")
+  })
+    + tree.findings
+      .filter(each => each.message.contains("over or under"))
+      .map(each => "{each.place}")
+}
+
+// Each @ is a name, and each # its number.
+const numbered_names: List<Text> = [
+  "(#) @",
+  "@ (#)",
+  "@  (#)",
+  "(#) @ 1802-1830",
+  "@ 1802-1830 (#)",
+  "@ (#) 1802-1830",
+  "@ (#)  1802-1830",
+  "@  (#) 1802-1830",
+  "@  (#)  1802-1830",
+  "@ (#), b. 3 May 1802",
+  "@ (#) (1802-30)",
+  "@ (#) d. young",
+  "@ (#) (B#)",
+  "@  (#) (B#)",
+  "@ (B#) (#)",
+  "(B#) (#) @",
+  "@ (#) (B#) 1802-1830",
+]
+
+test "spouses whose numbers count up all married one person, however the row goes on" (seed: u32) {
+  var rng = random.new(seed), number = 0
+  var people: List<Text> = ["John"], expected = List<Text>()
+  wives = ["Ann", "Di", "Eve", "Fay"].first_items(rng.between(2, 4))
+  for wife in wives {
+    number += rng.between(1, 2)
+    form = numbered_names[rng.below(numbered_names.size)]
+    people.push(form.replace("@", wife).replace("#", "{number}"))
+    expected.push("{wife}=John")
+  }
+
+  // With a number that's new, Zak would be one more of John's.
+  if rng.chance(0.7) {
+    people.push(["Zak", "({number}) Zak", "Zak ({number})"][rng.below(3)])
+    expected.push("{wives[wives.size - 1]}=Zak")
+  }
+
+  expect parents_along(people) == expected
+  expect parents_along(people.reversed()) == expected.reversed()
+}
+
+test "someone who is numbered on both sides married both their neighbors" {
+  (left, right) = (each("Ann", "Ann (1)", "Ann (2)"), each("Di", "(1) Di", "(2) Di", "(3) Di"))
+  john = each("(1) John (2)", "(2) John (1)", "(1)  John  (2)", "(1) John (2) 1800-1870")
+  expect parents_along([left, john, right]) == ["Ann=John", "Di=John"]
+}
+
+test "a number over or under any part of a marriage is reported, and changes nobody's parents" {
+  (column, is_over) = (each(0..22), each(true, false))
+  number = " ".repeat(column) + "(2)"
+  people: List<Text> = ["John", "Mary", "Ann"]
+  found = if is_over {
+    parents_along(people, above: number)
+  } else {
+    parents_along(people, below: number)
+  }
+
+  expect found[..2] == ["John=Mary", "Ann=Mary"]
+  expect found[2..].join("")
+    == if column < 17 { "a:{if is_over { 1 } else { 2 }}:{column + 1}" } else { "" }
+}
