@@ -51,7 +51,8 @@
   that's reported as unreadable. A reported year that may be something else doesn't count, as in
   `Emigrated 1850`, `1851 Census`, `JOHN D. 1870` and `wife b. 1701`.
 - In `John = (1) Mary = (2) Ann`, Ann married John, and the history notes that reading. Without the
-  numbers, she married Mary.
+  numbers, she married Mary. Numbers that count up may skip one, and those that end a row may be in
+  any order if they're all different. The last spouse's number isn't used again for their next sign.
 - If a line runs from Tom to a stub, and on from its partner to another Tom, they're one man only if
   both have the same birth year written. Otherwise the second is his son, with a note if either year
   is missing. A mark typed beside both names settles it. People with no name, or `?`, are never one

@@ -3,8 +3,11 @@ import ./dates
 import ./findings { Finding }
 import ./grid { Grid }
 
+// Whether a name has a number on the side that faces the sign.
+pub type Placing = facing | behind
+
 // `number` is the 2 in "= (2) Ann".
-pub data Partner { piece: Int, number: Int? }
+pub data Partner { piece: Int, number: Int?, placing: Placing }
 
 // `remark` is a marriage date directly under the sign, where it can be worded loosely, as in
 // "m. at Leeds, Easter 1825".
@@ -51,7 +54,8 @@ fn partner_beside(grid: Grid, sign: Int, step: Int) -> Partner? {
     (numbered.trailing, numbered.leading)
   }
 
-  Partner { piece, number: apart else near else far }
+  if (apart else near) is some(number) { return Partner { piece, number, placing: :facing } }
+  Partner { piece, number: far, placing: :behind }
 }
 
 fn remark_under(grid: Grid, sign: Int) -> Int? {
@@ -64,32 +68,76 @@ fn remark_under(grid: Grid, sign: Int) -> Int? {
 // Marriages in a row, where each shares a name with the next, as in "Mary = John = Ann".
 type Chain { marriages: List<Marriage> }
 
-// The number on the name between two marriages, or at an end of the chain.
-fn Chain.number(self, name: Int) -> Int? {
-  on_left = if name > 0 { @marriages[name - 1].partners[1].number } else { none }
-  on_left else @marriages.get(name)?.partners[0].number
+// A name's part in the marriage on one side of it. The names of a chain count from 0.
+fn Chain.partner(self, name: Int, step: Int) -> Partner? {
+  if step > 0 { @marriages.get(name)?.partners[0] } else { @marriages.get(name - 1)?.partners[1] }
 }
 
-// In "John = (1) Mary = (2) Ann", the numbered names that end the chain all married John, the name
-// before them. `step` says which end to look at. Returns the first sign that this moves.
-fn Chain.fan_out(edit self, step: Int) -> Int? {
-  var hub = if step > 0 { @marriages.size } else { 0 }, numbers = List<Int>()
-  while @number(hub) is some(number) {
-    hub -= step
-    if numbers.has(number) or not 0 <= hub <= @marriages.size { return none }
+// A name's number. If it has two, it's the one on the side that `step` gives.
+fn Chain.number(self, name: Int, step: Int) -> Int? {
+  @partner(name, step)?.number else @partner(name, -step)?.number
+}
+
+fn Chain.is_numbered_on_both_sides(self, name: Int) -> Bool {
+  [-1, 1].all(step => @partner(name, step)?.placing == :facing)
+}
+
+// In "John = (1) Mary = (2) Ann", both married John, the `hub`. `numbers` has those of his spouses,
+// on the side that `step` gives.
+type Fan { hub: Int, step: Int, numbers: List<Int> }
+
+// The numbers have to count up, unless they end the chain and are all different.
+fn Chain.fan(self, hub: Int, step: Int) -> Fan? {
+  if @number(hub, step) is not none { return none }
+  var numbers = List<Int>(), last = hub
+  while not @is_numbered_on_both_sides(last) and @number(last + step, -step) is some(number) {
     numbers.push(number)
+    last += step
   }
 
-  if numbers.size < 2 { return none }
-  (nearest, side) = if step > 0 { (hub, 0) } else { (hub - 1, 1) }
-  piece = @marriages[nearest].partners[side].piece
-  for distance, number in numbers.reversed() {
-    edit partners = @marriages[nearest + distance * step].partners
-    partners[side] = Partner { piece, number: none }
-    partners[1 - side].number = number
+  if @partner(last, step) is not none or Set.of(numbers).size < numbers.size {
+    var count = 1
+    while count < numbers.size and numbers[count] > numbers[count - 1] { count += 1 }
+    numbers.truncate(count)
   }
 
-  @marriages[nearest + step].sign
+  if numbers.size < 2 { none } else { Fan { hub, step, numbers } }
+}
+
+// The position in the chain of the marriage that has so many names between it and the hub.
+fn Fan.marriage(self, passed: Int) -> Int {
+  if @step > 0 { @hub + passed } else { @hub - 1 - passed }
+}
+
+// Which of that marriage's partners is on the hub's side.
+fn Fan.inner(self) -> Int {
+  if @step > 0 { 0 } else { 1 }
+}
+
+// Marries the spouses of each fan to its hub. Returns the first sign that each fan moves.
+fn Chain.fan_out(edit self) -> List<Int> {
+  var fans = List<Fan>()
+  for step in [1, -1] {
+    for hub in 0..=@marriages.size { fans.push(@fan(hub, step) else continue) }
+  }
+
+  // The last spouse's number is the hub's, and says nothing of their next marriage.
+  for fan in fans {
+    if @is_numbered_on_both_sides(fan.hub + fan.step * fan.numbers.size) { continue }
+    edit next = @marriages.get(fan.marriage(fan.numbers.size)) else continue
+    next.partners[fan.inner()].number = none
+  }
+
+  for fan in fans {
+    hub = copy @marriages[fan.marriage(0)].partners[fan.inner()]
+    for passed, number in fan.numbers {
+      edit partners = @marriages[fan.marriage(passed)].partners
+      partners[fan.inner()] = hub
+      partners[1 - fan.inner()].number = number
+    }
+  }
+
+  fans.map(fan => @marriages[fan.marriage(1)].sign)
 }
 
 pub fn Partner.is_close_to(self, sign: Int, grid: Grid) -> Bool { grid.gap(@piece, sign) < 2 }
@@ -130,8 +178,7 @@ pub fn find(
   }
 
   for edit chain in chains {
-    for step in [1, -1] {
-      sign = chain.fan_out(step) else continue
+    for sign in chain.fan_out() {
       message = "The numbered spouses in this row were all read as marrying the unnumbered person."
       findings.push(Finding { kind: :note, place: grid.place(sign), message })
     }

@@ -28,6 +28,13 @@ test couples {
   "John = (1) Mary = (2) Ann"           => "John+Mary#1, John+Ann#2, note a:1:17"
   "Ann (2) = Mary (1) = John"           => "Ann#2+John, Mary#1+John, note a:1:9"
   "Sue (1) = John = (2) Mary = (3) Ann" => "Sue#1+John, John+Mary#2, John+Ann#3, note a:1:27"
+  "Al = (1) Bo = (2) Di = (1) Ed"       => "Al+Bo#1, Al+Di#2, Di+Ed#1, note a:1:13"
+  "Al = Bo (1) = Di (2) = Ed"           => "Al+Bo#1, Al+Di#2, Di+Ed, note a:1:13"
+  "Al = (1) Bo = (2) Di (1) = (3) Ed"   => "Al+Bo#1, Al+Di#2, Di#1+Ed#3, note a:1:13"
+  "Al = (2) Bo = (3) Di = (1) Ed"       => "Al+Bo#2, Al+Di#3, Al+Ed#1, note a:1:13"
+  "Al = (2) Bo = (1) Di = (1) Ed"       => "Al+Bo#2, Bo#2+Di#1, Di#1+Ed#1"
+  "Al = (1) Bo = (2) Di = (1) Ed = Jo"  => "Al+Bo#1, Al+Di#2, Di#2+Jo, Ed#1+Jo, note a:1:13, note a:1:22"
+  "Bob (2) = (1) Ann (2) = John"        => "Bob#2+Ann#1, Ann#2+John"
   "John = Mary\n  m. 1825"              => "John+Mary m. 1825"
   "John = | Mary"                       => "John, unclear a:1:6"
   "=== The Ashbys ===\n=========="      => ""
