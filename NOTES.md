@@ -157,6 +157,8 @@
   and the couple's line goes on through it. A person directly under a sign is reported.
 - A marriage number counts for the spouse across the sign, unless only the nearer one married more
   than once. Numbers on both sides of one sign aren't used.
+- A number that's two spaces after a spouse is theirs, even if it's over or under another row. In
+  `Mary = John  (2) = Ann`, it's only for the marriage to Ann. `(B) (1) Mary` counts like `(1) Mary`.
 - Names that share a mark have to agree, ignoring case: one may be the other's first words, and the
   longer is printed.
 - A capitalized line under a name, before any dates, continues the name. Other text is a remark.

@@ -384,6 +384,9 @@ fn Builder.ordinal(self, marriage: Marriage) -> Ordinal? {
   people = @spouse_labels(marriage).map(label => @tree.person_of_label[label])
   (near, far) = if left.number is none { (people[1], people[0]) } else { (people[0], people[1]) }
   is_own = @tree.people[near].families.size > 1 and @tree.people[far].families.size == 1
+
+  // In "Mary = John  (2) = Ann", only Ann was John's second wife.
+  if is_own and right.placing == :at_next_sign { return none }
   Ordinal { person: if is_own { near } else { far }, number }
 }
 

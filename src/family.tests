@@ -122,6 +122,9 @@ test wives_in {
   "Ann (2) = John = Mary"           => "Mary 0, Ann 2"
   "John = (2) Ann = (1) Mary"       => "Mary 1, Ann 2, note"
   "Ann (1) = John = (2) Mary = Bob" => "Ann 1, Mary 2"
+  "Ann = John  (2) = Mary"          => "Ann 0, Mary 2"
+  "Ann = John = Mary  (1) = Bob"    => "Mary 1, Ann 0"
+  "John = Ann   (2)"                => "Ann 0"
   "John (2) = (1) Ann"              => "Ann 0"
   "Ann (1) = John = (1) Mary"       => "Ann 1, Mary 1, contradiction"
 }

@@ -2,9 +2,14 @@
 import ./dates
 import ./findings { Finding }
 import ./grid { Grid }
+import ./labels
+import ./marks
 
-// Whether a name has a number on the side that faces the sign.
-pub type Placing = facing | behind
+// Where a name's number is, as seen from a sign.
+pub type Placing =
+  | facing        // on the sign's side of the name
+  | behind        // on the other side, if there's one at all
+  | at_next_sign  // by itself, between the name and another sign
 
 // `number` is the 2 in "= (2) Ann".
 pub data Partner { piece: Int, number: Int?, placing: Placing }
@@ -32,13 +37,48 @@ pub fn split_numbers(text: Str) -> Numbered {
     }
   }
 
-  numbered
+  numbered.split_inner() else numbered
+}
+
+// Takes the number out of "Mary (1) 1802-1830", "Mary (1) (B)" or "(B) (1) Mary".
+fn Numbered.split_inner(self) -> Numbered? {
+  if not @name.has('(') { return none }
+  for number in 1..=9 {
+    (left, some(right)) = @name.cut_text("({number})") else continue
+    (before, after) = (left.trim(), right.trim_prefix(",").trim())
+    name = "{before} {after}"
+    is_name = not dates.mentions_year(before) and dates.cut_at_date_word(before).1.is_empty()
+    if marks.letter_at(after) is not none or (is_name and could_be_dates(after)) {
+      return Numbered { leading: @leading, name, trailing: number }
+    }
+
+    if marks.letter_at(before)?.size == before.size - 2 {
+      return Numbered { leading: number, name, trailing: none }
+    }
+  }
+
+  none
+}
+
+// Their year may be missing, or be in the next row.
+fn could_be_dates(text: Str) -> Bool {
+  labels.is_dates(text) or dates.is_undated_event(text) or dates.lacks_year(text)
 }
 
 // The number in a piece that has nothing else in it.
 pub fn lone_number(grid: Grid, id: Int) -> Int? {
   numbered = split_numbers("{try grid.words(id)} ")
   if numbered.name.is_empty() { numbered.leading } else { none }
+}
+
+pub fn is_bracketed_number(grid: Grid, id: Int) -> Bool {
+  grid.words(id)?.get(0) == '(' and lone_number(grid, id) is not none
+}
+
+// The piece that's a bracketed number, two spaces after a name.
+pub fn number_after(grid: Grid, name: Int) -> Int? {
+  next = try grid.beside(name, 1)
+  if grid.gap(name, next) == 2 and is_bracketed_number(grid, next) { next } else { none }
 }
 
 // The name on one side of a sign. `step` is -1 for left, and 1 for right.
@@ -55,6 +95,12 @@ fn partner_beside(grid: Grid, sign: Int, step: Int) -> Partner? {
   }
 
   if (apart else near) is some(number) { return Partner { piece, number, placing: :facing } }
+  if step > 0 and numbered.trailing is none and number_after(grid, piece) is some(after) {
+    is_at_sign = grid.beside(after, 1) is some(next) and grid.pieces[next].shape is :equals
+    placing: Placing = if is_at_sign { :at_next_sign } else { :behind }
+    return Partner { piece, number: lone_number(grid, after), placing }
+  }
+
   Partner { piece, number: far, placing: :behind }
 }
 

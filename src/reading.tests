@@ -418,3 +418,15 @@ test "a number over or under any part of a marriage is reported, and changes nob
   expect found[2..].join("")
     == if column < 17 { "a:{if is_over { 1 } else { 2 }}:{column + 1}" } else { "" }
 }
+
+test "a number before a spouse's dates or mark is no part of their name or their dates" {
+  after = each(" 1802-1830", ", b. 1802 in Leeds", " (1802-30)", " d. young", " d.  1830", " (B)")
+  (layout, gap) = (each("Al = #", "# = Al"), each(" ", "  "))
+  row = layout.replace("#", "Di{gap}(2){after}")
+  expect reading_anywhere(row) == reading_anywhere(layout.replace("#", "Di{after}"))
+  tree = family.recover(grid.scan([grid.Sheet { file: "a", text: row }]))
+  expect tree.families[0].ordinal?.number == 2
+  expect tree.people.all(
+    person => person.dates.all(written => not written.date.typed.contains("(2)"))
+  )
+}

@@ -32,12 +32,27 @@ fn is_only_dates(text: Str) -> Bool {
     and not is_unknown_name_first(text)
 }
 
+// Whether a piece is a bracketed marriage number, perhaps with marks after it.
+fn is_number(grid: Grid, id: Int) -> Bool {
+  typed = grid.words(id) else return false
+  numbered = marriages.split_numbers(typed)
+  typed.starts_with("(")
+    and numbered.leading is not none
+    and marks.split(numbered.name).rest.is_empty()
+}
+
 // The pieces of dates that follow a name, two spaces apart, as far as the first that `is_taken`.
+// A marriage number can come first, and is joined if it has dates or a mark after it.
 fn dates_after(grid: Grid, name: Int, is_taken: fn(Int) -> Bool) -> List<Int> {
   var count = 0, id = name, begun = dates.cut_at_date_word(grid.words(name) else "").1
   while words_after(grid, id) is some(typed) and not is_taken(id + 1) {
     id += 1
     words = marriages.split_numbers(typed).name
+    if id == name + 1 and is_number(grid, id) {
+      if not words.is_empty() { count = 1 }
+      continue
+    }
+
     goes_on = dates.lacks_year(begun) and (words == "?" or not begins_with_name(words))
     text = if goes_on { "{begun} {words}" } else { words }
     is_open = dates.lacks_year(text)
@@ -121,7 +136,8 @@ fn Draft.dates_of(self, own: Int) -> List<Int> {
     if not is_in_name and not begins_with_name(text) { break }
     if could_lead(@grid, piece) {
       found = dates_after(@grid, piece, id => @is_taken(id, own))
-      if not found.is_empty() { return found }
+      is_spouse = @spouses.has(piece) or found.any(id => @spouses.has(id))
+      if found is [first, ..] and (is_spouse or not is_number(@grid, first)) { return found }
     }
 
     if not is_in_name or dates.mentions_year(text) { break }
