@@ -159,6 +159,7 @@
   than once. Numbers on both sides of one sign aren't used.
 - A number that's two spaces after a spouse is theirs, even if it's over or under another row. In
   `Mary = John  (2) = Ann`, it's only for the marriage to Ann. `(B) (1) Mary` counts like `(1) Mary`.
+- Any other bracketed number is reported if it's over or under any row of a spouse's label.
 - Names that share a mark have to agree, ignoring case: one may be the other's first words, and the
   longer is printed.
 - A capitalized line under a name, before any dates, continues the name. Other text is a remark.

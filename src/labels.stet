@@ -344,6 +344,28 @@ fn Labels.nameless_spouses(self, grid: Grid, spouses: Set<Int>) -> List<Finding>
   })
 }
 
+// Reports each bracketed number that's over or under a sign or a spouse, and isn't one in its row.
+fn Labels.stray_numbers(self, grid: Grid, spouses: Set<Int>, signs: Set<Int>) -> List<Finding> {
+  married = Set.of(spouses.map(spouse => @of_piece[spouse]))
+  var found = List<Finding>()
+  for id, piece in grid.pieces {
+    :words(typed) = piece.shape else continue
+    if not marriages.is_bracketed_number(grid, id) or spouses.has(id) { continue }
+    if marriages.is_counted(grid, id, spouses) { continue }
+    is_by_marriage = (grid.above(id) + grid.below(id)).any(near => {
+      signs.has(near) or (@of_piece.get(near) is some(label) and married.has(label))
+    })
+
+    if is_by_marriage {
+      message = "\"{typed}\" is over or under a marriage, so it wasn't used. Type it beside the "
+        + "spouse's name."
+      found.push(Finding { kind: :unclear, place: grid.place(id), message })
+    }
+  }
+
+  found
+}
+
 // Whether the labels have only pieces before `end`, and no marriage date that isn't a spouse too.
 spec fn are_personal(
   all: [Label],
@@ -455,6 +477,7 @@ pub fn gather(
   }
 
   findings.append(labels.nameless_spouses(grid, spouses))
+  findings.append(labels.stray_numbers(grid, spouses, signs))
   findings.append(unknown_strokes.check(grid, stems, signs))
   labels.stems = stems
   labels

@@ -76,9 +76,18 @@ pub fn is_bracketed_number(grid: Grid, id: Int) -> Bool {
 }
 
 // The piece that's a bracketed number, two spaces after a name.
-pub fn number_after(grid: Grid, name: Int) -> Int? {
+fn number_after(grid: Grid, name: Int) -> Int? {
   next = try grid.beside(name, 1)
   if grid.gap(name, next) == 2 and is_bracketed_number(grid, next) { next } else { none }
+}
+
+// Whether a number that's by itself goes with a spouse in its row.
+pub fn is_counted(grid: Grid, number: Int, spouses: Set<Int>) -> Bool {
+  [-1, 1].any(step => {
+    name = grid.beside(number, step) else return false
+    is_at_sign = grid.beside(number, -step) is some(sign) and grid.pieces[sign].shape is :equals
+    spouses.has(name) and (is_at_sign or number_after(grid, name) == number)
+  })
 }
 
 // The name on one side of a sign. `step` is -1 for left, and 1 for right.

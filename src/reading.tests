@@ -406,12 +406,12 @@ test "someone who is numbered on both sides married both their neighbors" {
 
 test "a number over or under any part of a marriage is reported, and changes nobody's parents" {
   (column, is_over) = (each(0..22), each(true, false))
-  number = " ".repeat(column) + "(2)"
   people: List<Text> = ["John", "Mary", "Ann"]
+  uprights = "     |      |".pad_end(25)
   found = if is_over {
-    parents_along(people, above: number)
+    parents_along(people, above: " ".repeat(column) + "(2)")
   } else {
-    parents_along(people, below: number)
+    parents_along(people, below: "{uprights[..column]}(2){uprights[column + 3..]}")
   }
 
   expect found[..2] == ["John=Mary", "Ann=Mary"]
@@ -429,4 +429,11 @@ test "a number before a spouse's dates or mark is no part of their name or their
   expect tree.people.all(
     person => person.dates.all(written => not written.date.typed.contains("(2)"))
   )
+}
+
+test "a number under a spouse's dates is reported too, but not one that counts in its own row" {
+  expect reading(["Al = Bo", "     1800", "     (2)"]) == "Al, Bo 1800; Al=Bo:; unclear a:3:6"
+  row = each("Al = Bo  (2)", "Al =  (2)  Bo", "Al  (2)  = Bo")
+  expect not reading([row, "Jonathan Webb = Di"]).contains("unclear")
+  expect reading(["The Webbs", "=========", "   (2)"]) == "; note a:1:1"
 }
