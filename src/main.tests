@@ -2522,3 +2522,85 @@ test "a marriage number over a spouse is reported, and isn't used" with scenario
       == CommandResult { exit_code: 1, stdout: opening + expected }
   })
 }
+
+test "a caption isn't a child, and a child in small letters is reported" with scenarios {
+  chart = """
+    Mary = John = Ann
+         |      |
+     no issue  (A) cont. overleaf
+    """
+  other = """
+    (A) from sheet one
+     |
+    Tom = Sue
+        |
+       (B) SEE SHEET B
+
+    (B) Children of Tom and Sue
+     |
+    Eve
+    """
+  expected = """
+    1. John  (a:1:8)
+       Year of birth unknown
+       Year of death unknown
+       Married Mary [2]
+         Child: no issue [4]
+       Married Ann [3]
+         Child: Tom [5]
+
+    2. Mary  (a:1:1)
+       Year of birth unknown
+       Year of death unknown
+       Married John [1]
+         Child: no issue [4]
+
+    3. Ann  (a:1:15)
+       Year of birth unknown
+       Year of death unknown
+       Married John [1]
+         Child: Tom [5]
+
+    Family 1, generation 2
+
+    4. no issue  (a:3:2)
+       Child of Mary [2] and John [1]
+       Year of birth unknown
+       Year of death unknown
+
+    5. Tom  (b:3:1)
+       Child of John [1] and Ann [3]
+       Year of birth unknown
+       Year of death unknown
+       Married Sue [6]
+         Child: Eve [7]
+
+    6. Sue  (b:3:7)
+       Year of birth unknown
+       Year of death unknown
+       Married Tom [5]
+         Child: Eve [7]
+
+    Family 1, generation 3
+
+    7. Eve  (b:9:1)
+       Child of Tom [5] and Sue [6]
+       Year of birth unknown
+       Year of death unknown
+
+    CONTRADICTIONS
+
+    None were found.
+
+    UNCLEAR PLACES
+
+    a:3:2: "no issue" begins with a small letter, so it may not be a name. It was read as a child.
+
+    """
+  with_tool(() => {
+    write_file("a", chart)
+    write_file("b", other)
+    expect run_command("--this-year 2027 a b")
+      == CommandResult { exit_code: 1, stdout: opening + expected }
+  })
+}
