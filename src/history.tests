@@ -622,3 +622,59 @@ test "no other date that's reported does" {
   )
   expect earliest_birth(rows) == "1725"
 }
+
+const caption_starts: List<Text> = [
+  "see", "See", "SEE", "from", "From", "cont.", "Cont", "continued", "CONTINUED.", "children of",
+  "Children Of",
+]
+
+const caption_ends: List<Text> = [
+  "", "sheet one", "sheet B", "sheet b", "p. 123", "overleaf", "Al & Bo", "Al, d. young", "3 May",
+]
+
+fn any_caption(edit rng: random.Rng) -> Text {
+  start = caption_starts[rng.below(caption_starts.size)]
+  "{start} {caption_ends[rng.below(caption_ends.size)]}".trim()
+}
+
+test "a random family is read back with any caption on each mark that ends a row" (seed: u32) {
+  var typist = random_family(seed), rng = random.new(seed)
+  for edit rows in typist.sheets {
+    for at in 0..rows.size {
+      text = " {any_caption(edit rng)}"
+      is_clear = [at - 1, at + 1].all(near => (rows.get(near)?.size else 0) <= rows[at].size + 1)
+      if rows[at].last() == ')' and is_clear { rows[at].extend(text) }
+    }
+  }
+
+  typist.check_read_back()
+  expect typist.read_back().people.all(person => person.name is "John" | "Mary")
+}
+
+// Each # is a caption.
+const captioned_scraps: List<Text> = ["(A) #  ", "# (A)  ", "Al (A) #  ", "# (B) Bo", "(B) #\n"]
+
+fn names_and_parents(text: Str) -> List<Text> {
+  tree = family.recover(grid.scan([Sheet { file: "a", text }]))
+  tree.people.map(
+    person => "{person.name}, of {person.parents.map(at => tree.families[at].parents) else []}"
+  )
+}
+
+test "in a jumble, rewording a caption in the same columns changes no name and no parents" (
+  seed: u32,
+) {
+  var rng = random.new(seed), text = "Alfred = Bo\n"
+  for _ in 0..rng.below(30) {
+    text += if rng.chance(0.2) {
+      "  " + captioned_scraps[rng.below(captioned_scraps.size)]
+    } else {
+      scraps[rng.below(scraps.size)] + " ".repeat(rng.below(4))
+    }
+  }
+
+  caption = any_caption(edit rng)
+  known = "see".pad_end(caption.size, '.')
+  expect names_and_parents(text.replace("#", caption))
+    == names_and_parents(text.replace("#", known))
+}

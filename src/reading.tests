@@ -437,3 +437,28 @@ test "a number under a spouse's dates is reported too, but not one that counts i
   expect not reading([row, "Jonathan Webb = Di"]).contains("unclear")
   expect reading(["The Webbs", "=========", "   (2)"]) == "; note a:1:1"
 }
+
+test "a child whose name begins with a small letter is kept and reported, however the line comes" {
+  (name, is_name) = each(
+    ("no issue", false),
+    ("daughter", false),
+    ("(twins)", false),
+    ("élève", false),
+    ("see sheet B", false),
+    ("van Dyke", true),
+    ("de la Mare", true),
+    ("d'Arcy", true),
+    ("Daughter", true),
+    ("?", true),
+  )
+  chart = each(
+    "Al = Bo\n   |\n   #",
+    "Al\n |\n # = Cy",
+    "Al = Bo\n+--+--+\nCy    #\n      b. 1820",
+    "Al = Bo\n  (A)\n\n(A)\n |\n # (B)\n\n# (B) = Cy",
+  )
+  if name.starts_with("see") and chart.contains("(B)") { return }  // There it's a caption.
+  tree = family.recover(grid.scan([grid.Sheet { file: "a", text: chart.replace("#", name) }]))
+  expect tree.people.count(person => person.name == name and person.parents is not none) == 1
+  expect tree.findings.count(finding => finding.kind == :unclear) == if is_name { 0 } else { 1 }
+}
