@@ -37,6 +37,8 @@
 16. Adding an age to the date of a death or a burial changes nobody's name or parents, so long as the
     text stays clear of other names and lines.
 17. A spouse typed under one child never marries another whose text is two spaces clear of the sign.
+18. Rewording a mark's caption, within the forms that README.md gives, changes nobody's name or
+    parents, so long as the text stays clear of other names, dates, signs and lines.
 
 ## Other rules
 - One pair of age limits covers mothers and fathers, and either may die the year before a birth.
@@ -131,6 +133,8 @@
   With nothing to infer from, the history still says "Year of death unknown".
 - A year that's still to come, as in `b. 2980`, isn't a contradiction by itself.
 - A mark's caption is part of its line, so one that runs on under another sign is reported as shared.
+- In a caption, a year is four digits, so `from p. 123` has none. A caption may be in brackets. The
+  words on each side of a mark are judged by themselves, so `from sheet one (A) Tom` is Tom.
 - Relationships that no dates could satisfy, such as being one's own ancestor, are a contradiction.
   They stay in the history, but nothing is inferred through them.
 - A mistyped baptism, burial or age can clash with relatives several generations away, if no births

@@ -651,8 +651,8 @@ test "a random family is read back with any caption on each mark that ends a row
   expect typist.read_back().people.all(person => person.name is "John" | "Mary")
 }
 
-// Each # is a caption.
-const captioned_scraps: List<Text> = ["(A) #  ", "# (A)  ", "Al (A) #  ", "# (B) Bo", "(B) #\n"]
+// Each # is a caption. Dates two spaces after one are read as with one, and then it has a year.
+const captioned_scraps: List<Text> = ["(A) #   ", "# (A)  ", "Al (A) #   ", "# (B) Bo", "(B) #\n"]
 
 fn names_and_parents(text: Str) -> List<Text> {
   tree = family.recover(grid.scan([Sheet { file: "a", text }]))
@@ -667,7 +667,7 @@ test "in a jumble, rewording a caption in the same columns changes no name and n
   var rng = random.new(seed), text = "Alfred = Bo\n"
   for _ in 0..rng.below(30) {
     text += if rng.chance(0.2) {
-      "  " + captioned_scraps[rng.below(captioned_scraps.size)]
+      "   " + captioned_scraps[rng.below(captioned_scraps.size)]
     } else {
       scraps[rng.below(scraps.size)] + " ".repeat(rng.below(4))
     }

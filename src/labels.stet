@@ -229,8 +229,10 @@ pub fn is_dates(text: Str) -> Bool {
   dates.looks_like_dates(text) or (text != "?" and dates.split_before_place(text) is not none)
 }
 
+// A caption is read alike in capitals.
 fn starts_in_lower_case(text: Str) -> Bool {
   text.trim_prefix("(").first_chars(1).char_list().any(unicode.is_lower)
+    or marks.starts_with_caption(text)
 }
 
 // Whether words begin in lower case, or are only punctuation that couldn't stand for a name.

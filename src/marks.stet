@@ -17,6 +17,14 @@ pub fn is_caption(text: Str) -> Bool {
     and words.all(word => caption_words.has(word) or (word.size <= 3 and word.to_u64() is not none))
 }
 
+// Beside a mark, it's enough that the text begins as a caption does, and has no year.
+fn is_caption_beside_mark(text: Str) -> Bool {
+  words = text.replace(".", " ").words().map(word => word.trim_chars(punctuation).lower_ascii())
+  is_begun = words is ["see" | "from" | "cont" | "continued", ..] | ["children", "of", ..]
+  has_year = text.bytes.split_where(byte => not byte.is_digit()).any(digits => digits.size == 4)
+  (is_begun and not has_year) or is_caption(text)
+}
+
 const punctuation = ascii_set(".,:()[]")
 
 // The letter of a mark that the text begins with.
@@ -47,8 +55,19 @@ pub fn split(text: Str) -> Marked {
   parts.push(text[start..].trim())
   Marked {
     letters,
-    rest: parts.filter(part => not part.is_empty() and not is_caption(part)).join(" "),
+    rest: parts.filter(part => not part.is_empty() and not is_caption_beside_mark(part)).join(" "),
   }
+}
+
+// Whether the text begins with a mark's caption, as "See sheet 2 (A)" does.
+pub fn starts_with_caption(text: Str) -> Bool {
+  for at, byte in text.bytes {
+    if byte is '(' | '[' and letter_at(text[at..]) is not none {
+      return is_caption_beside_mark(text[..at].trim())
+    }
+  }
+
+  false
 }
 
 // Which end of its line a stub is at.

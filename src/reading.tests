@@ -462,3 +462,10 @@ test "a child whose name begins with a small letter is kept and reported, howeve
   expect tree.people.count(person => person.name == name and person.parents is not none) == 1
   expect tree.findings.count(finding => finding.kind == :unclear) == if is_name { 0 } else { 1 }
 }
+
+test "neither a caption's capitals nor its last word changes how its neighbors are read" {
+  expect reading(["Alfred = Bo", "   {each("See", "SEE")} (A) Cy", "   |"])
+    == reading(["Alfred = Bo", "   see (A) Cy", "   |"])
+  expect reading(["Al = Bo           Alfred = Di", "  (A) see sheet {each("B", "b")}     1815"])
+    .contains("Alfred=Di: <1815>")
+}

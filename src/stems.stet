@@ -116,7 +116,7 @@ fn Stems.is_personal(self, grid: Grid, labels: Labels, stem: Stem, sign: Int, da
   // A date can be parted from its word by two spaces, as in "b.  3 May 1790", or be under it.
   var before = grid.above(date)
   if grid.beside(date, -1) is some(left) { before.push(left) }
-  has_word = before.any(id => dates.is_unfinished_event(grid.words(id) else ""))
+  has_word = before.any(id => dates.is_unfinished_event(marks.split(grid.words(id) else "").rest))
   covers_name or is_second or is_child or has_word or @people.has(date)
 }
 
