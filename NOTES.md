@@ -167,6 +167,8 @@
 - Names that share a mark have to agree, ignoring case: one may be the other's first words, and the
   longer is printed.
 - A capitalized line under a name, before any dates, continues the name. Other text is a remark.
+- A child whose name begins with a small letter is reported even in brackets, as `(twins)`. It isn't if
+  the first word has a capital, as `d'Arcy` has, or is one like `van`, which takes in `of` and `the`.
 - Text that's joined to nothing is listed in the notes, and is only a person if it has dates under it.
 - For how far a sign reaches, the text over it is a person if it's a spouse, a line meets it, or it's a
   name with a mark, or with dates under it. Otherwise it's a title. A sign that's under such a

@@ -367,6 +367,12 @@ fn is_prose(word: Str) -> Bool {
     and not particles.has(word.trim_chars(openers))
 }
 
+// Whether a name begins with a small letter, as "no issue" does, other than in "van" and the like.
+pub fn starts_like_prose(name: Str) -> Bool {
+  word = name.trim_chars(openers).cut(' ').0
+  word.first_chars(1).char_list().any(unicode.is_lower) and is_prose(word)
+}
+
 fn ends_name(word: Str) -> Bool {
   word == "?" or (word.char_list().any(unicode.is_upper) and not word.bytes.any(b => b.is_digit()))
 }

@@ -661,6 +661,15 @@ fn Builder.check_families(edit self) {
     }
   }
 
+  for child in Set.of(@chart.descents.flat_map(line => line.children)) {
+    label = @chart.labels.all[child]
+    if not dates.starts_like_prose(label.name) { continue }
+    message =
+      "\"{label.name}\" begins with a small letter, so it may not be a name. It was read as "
+        + "a child."
+    @report(:unclear, @label_place(label), message)
+  }
+
   for family in copy @tree.families {
     parents = family.parents.map(parent => @tree.people[parent])
     if parents is [one, other] and one.parents is not none and one.parents == other.parents {

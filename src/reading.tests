@@ -131,7 +131,7 @@ test "one that no line meets is only noted, and other text keeps such characters
   expect reading(["Sam = {stroke}"]).starts_with("Sam; Sam:; unclear a:1:5")
   name = each("V", "Viv", "vv", "Ann / Nan", "Otto v Bismarck")
   expect reading(["Al ╦ Bo", "   |", "   {name}", "   1800"])
-    == "Al, Bo, {name} 1800; Al=Bo: {name}"
+    == "Al, Bo, {name} 1800; Al=Bo: {name}" + if name == "vv" { "; unclear a:3:4" } else { "" }
 }
 
 test "a death with no year isn't parted from its birth, or left behind by a marriage date" {
