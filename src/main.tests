@@ -2604,3 +2604,72 @@ test "a caption isn't a child, and a child in small letters is reported" with sc
       == CommandResult { exit_code: 1, stdout: opening + expected }
   })
 }
+
+test "a mark under a lone parent's name doesn't merge him with his son" with scenarios {
+  chart = """
+    John = Ann
+         |
+        Tom
+        (A)
+    """
+  other = """
+    Tom
+    (A)
+     |
+    Tom
+    b. 1850
+    """
+  expected = """
+    1. John  (a:1:1)
+       Born between 1710 and 1822 (inferred)
+         Not before 1710: 140 years before the birth of Tom [4], written 1850 at b:5:1
+         Not after 1822: 28 years before the birth of Tom [4], written 1850 at b:5:1
+       Died between 1779 and 1932 (inferred)
+         Not before 1779: 71 years before the birth of Tom [4], written 1850 at b:5:1
+         Not after 1932: 82 years after the birth of Tom [4], written 1850 at b:5:1
+       Married Ann [2]
+         Child: Tom [3]
+
+    2. Ann  (a:1:8)
+       Born between 1710 and 1822 (inferred)
+         Not before 1710: 140 years before the birth of Tom [4], written 1850 at b:5:1
+         Not after 1822: 28 years before the birth of Tom [4], written 1850 at b:5:1
+       Died between 1779 and 1932 (inferred)
+         Not before 1779: 71 years before the birth of Tom [4], written 1850 at b:5:1
+         Not after 1932: 82 years after the birth of Tom [4], written 1850 at b:5:1
+       Married John [1]
+         Child: Tom [3]
+
+    Family 1, generation 2
+
+    3. Tom  (a:3:5, b:1:1)
+       Child of John [1] and Ann [2]
+       Born between 1780 and 1836 (inferred)
+         Not before 1780: 70 years before the birth of Tom [4], written 1850 at b:5:1
+         Not after 1836: 14 years before the birth of Tom [4], written 1850 at b:5:1
+       Died between 1849 and 1946 (inferred)
+         Not before 1849: 1 year before the birth of Tom [4], written 1850 at b:5:1
+         Not after 1946: 96 years after the birth of Tom [4], written 1850 at b:5:1
+       With someone unknown
+         Child: Tom [4]
+
+    Family 1, generation 3
+
+    4. Tom  (b:4:1)
+       Child of Tom [3]
+       Born 1850
+       Died between 1850 and 1960 (inferred)
+         Not before 1850: the year of the birth of Tom [4], written 1850 at b:5:1
+         Not after 1960: 110 years after the birth of Tom [4], written 1850 at b:5:1
+
+    CONTRADICTIONS
+
+    None were found.
+
+    """
+  with_tool(() => {
+    write_file("a", chart)
+    write_file("b", other)
+    expect run_command("--this-year 2027 a b") == CommandResult { stdout: opening + expected }
+  })
+}
