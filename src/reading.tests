@@ -469,3 +469,36 @@ test "neither a caption's capitals nor its last word changes how its neighbors a
   expect reading(["Al = Bo           Alfred = Di", "  (A) see sheet {each("B", "b")}     1815"])
     .contains("Alfred=Di: <1815>")
 }
+
+test "a person's mark gives the same family under their label as beside their name" {
+  (name, rows) = (each("Tom", "TOM Webb"), each("", "\nb. 1820", "\n1820-90\nfarmer"))
+  (mark, child) = (each("(A)", "[A] from sheet one"), each("Tom", "Sue"))
+  line = each(
+    " |\n{child}",
+    " |\n{child}\nb. 1850",
+    " |\n +----+\n{child}  Di",
+    " |\n(B)\n\n(B)\n |\n{child}",
+  )
+  other = each(
+    "Al = Bo\n   |\n  Tom\n  (A)",
+    "Al = Bo\n   |\n  Tom (A)",
+    "(A)\nTom = Jo",
+    "Tom\n(A)\n |\nEd",
+  )
+  expect reading_anywhere("{other}\n\u{c}{name}{rows}\n{mark}\n{line}")
+    == reading_anywhere("{other}\n\u{c}{name} (A){rows}\n{line}")
+}
+
+test "a bar can hang from such a mark, and its caption can run on under a neighbor" {
+  expect reading(["Tom (A) = Jo", "", "Tom", "(A)", " +----+", "Tom   Di"])
+    .starts_with("Tom, Jo, Tom, Di; Tom=Jo:; Tom: Tom Di;")
+  expect reading(["Tom (A)", "", "Tom   Al = Bo", "(A) from sheet one", " |", "Di"])
+    .starts_with("Tom, Al, Bo, Di; Al=Bo:; Tom: Di")
+}
+
+test "with any other partner, the words over a mark are a title" {
+  upper = each("Al = Bo\n   |\n  (A)", "Al = Bo\n   |\n  Sue (A)")
+  title = each("Tom", "The Webbs")
+  expect reading([upper, "\u{c}{title}", "(A)", " |", "Sue"])
+    .starts_with("Al, Bo, Sue; Al=Bo: Sue; note")
+}
