@@ -166,6 +166,8 @@
 - Any other bracketed number is reported if it's over or under any row of a spouse's label.
 - Names that share a mark have to agree, ignoring case: one may be the other's first words, and the
   longer is printed.
+- A mark with a line under it can be a person's under their remarks too, and if its partner is typed
+  in the same way. The mark's own columns have to be under the label, and not just its caption.
 - A capitalized line under a name, before any dates, continues the name. Other text is a remark.
 - A child whose name begins with a small letter is reported even in brackets, as `(twins)`. It isn't if
   the first word has a capital, as `d'Arcy` has, or is one like `van`, which takes in `of` and `the`.

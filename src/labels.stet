@@ -1,5 +1,6 @@
 // Gathers the words on a chart into labels: a name, with the dates and remarks that are under it.
 import unicode
+import ./continuations
 import ./dates
 import ./findings { Finding, Place }
 import ./grid { Grid }
@@ -368,6 +369,42 @@ fn Labels.stray_numbers(self, grid: Grid, spouses: Set<Int>, signs: Set<Int>) ->
   found
 }
 
+// The label that the mark at the top of a line is directly under, leaving out any caption.
+fn Labels.over_stub(self, grid: Grid, id: Int) -> Int? {
+  if @stubs[id].position != :top { return none }
+  mark = try marks.lone_mark(grid, id)
+  uppers = grid.within(grid.pieces[id].row - 1, mark.start, mark.end)
+  if uppers.filter_map(upper => @of_piece.get(upper)) is [only] { only } else { none }
+}
+
+// A mark between a label and a line is that label's if its partner is on a name that agrees. With
+// any other partner, the label could be a title.
+fn Labels.adopt_stubs(edit self, grid: Grid) {
+  claim @all.size == old @all.size
+  claim every at, label in @all { label.pieces == (old @all)[at].pieces }
+
+  // By letter, each piece that it's typed in, with the label that it's on or under.
+  var uses = Map<Text, List<(Int, Int?)>>()
+  for id, stub in @stubs {
+    uses.get_or_insert(stub.letter, []).push((id, @over_stub(grid, id)))
+  }
+
+  for index, label in @all {
+    for (letter, id) in label.marks { uses.get_or_insert(letter, []).push((id, index)) }
+  }
+
+  for letter, found in uses {
+    [(first, some(one)), (second, some(other))] = found else continue
+    names = [one, other].map(label => @all[label].name)
+    if names.has("") or not continuations.names_agree(names[0], names[1]) { continue }
+    for (id, label) in [(first, one), (second, other)] {
+      edit stub = @stubs.get(id) else continue
+      stub.owner = label
+      @all[label].marks.push((letter, id))
+    }
+  }
+}
+
 // Whether the labels have only pieces before `end`, and no marriage date that isn't a spouse too.
 spec fn are_personal(
   all: [Label],
@@ -478,6 +515,7 @@ pub fn gather(
     labels.of_piece[id] = label
   }
 
+  labels.adopt_stubs(grid)
   findings.append(labels.nameless_spouses(grid, spouses))
   findings.append(labels.stray_numbers(grid, spouses, signs))
   findings.append(unknown_strokes.check(grid, stems, signs))

@@ -442,10 +442,15 @@ pub fn trace_lines(grid: Grid, labels: Labels, marriages: [Marriage]) -> Drawing
   // The `+` where a bar hangs may just happen to be over a name that the bar reaches anyway.
   for (line, child) in junctions { drawing.lines[line].children.push_unique(child) }
 
-  for id, _ in labels.stubs {
+  for id, stub in labels.stubs {
     index = drawing.line_for(nodes.find(level_node(id)), edit line_of_root)
     edit line = drawing.lines[index]
     line.pieces.push(id)
+    if stub.owner is some(label) {
+      line.sources.push(:label(label))
+      continue
+    }
+
     line.stubs.push(id)
     for upper in grid.above(id) {
       if marriage_at.get(upper) is some(marriage) { line.sources.push(:marriage(marriage)) }

@@ -73,8 +73,9 @@ pub fn starts_with_caption(text: Str) -> Bool {
 // Which end of its line a stub is at.
 pub type Position = top | side | bottom
 
-// A mark that stands by itself, at the end of a line.
-pub data Stub { letter: Text, position: Position }
+// A mark that stands by itself, at the end of a line. If it has an `owner`, it's a mark of that
+// label, and only links the line to it.
+pub data Stub { letter: Text, position: Position, owner: Int? = none }
 
 // The stroke that runs into a piece from one side, with at most one space between them.
 pub fn stroke_beside(grid: Grid, id: Int, step: Int) -> Int? {

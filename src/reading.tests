@@ -492,8 +492,8 @@ test "a person's mark gives the same family under their label as beside their na
 test "a bar can hang from such a mark, and its caption can run on under a neighbor" {
   expect reading(["Tom (A) = Jo", "", "Tom", "(A)", " +----+", "Tom   Di"])
     .starts_with("Tom, Jo, Tom, Di; Tom=Jo:; Tom: Tom Di;")
-  expect reading(["Tom (A)", "", "Tom   Al = Bo", "(A) from sheet one", " |", "Di"])
-    .starts_with("Tom, Al, Bo, Di; Al=Bo:; Tom: Di")
+  expect reading(["Tom (A)", "", "Tom   Alfred Webb = Bo", "(A) from sheet one", " |", "Di"])
+    .starts_with("Tom, Alfred Webb, Bo, Di; Alfred Webb=Bo:; Tom: Di")
 }
 
 test "with any other partner, the words over a mark are a title" {
