@@ -2673,3 +2673,39 @@ test "a mark under a lone parent's name doesn't merge him with his son" with sce
     expect run_command("--this-year 2027 a b") == CommandResult { stdout: opening + expected }
   })
 }
+
+test "an age at a burial counts from the year of the death" with scenarios {
+  chart = """
+    John Webb               = Ann Cole
+    b. 31 Dec 1800            bur. 1870 aged 68
+    d. 30 Dec 1869
+    bur. 2 Jan 1870 aged 68
+    """
+  expected = """
+    1. John Webb  (a:1:1)
+       Born 31 Dec 1800
+       Died 30 Dec 1869
+       Buried 2 Jan 1870 aged 68
+       Married Ann Cole [2]
+
+    2. Ann Cole  (a:1:27)
+       Born between 1800 and 1802 (inferred)
+         Not before 1800: 70 years before the burial of Ann Cole [2], written 1870 aged 68 at a:2:27
+         Not after 1802: 68 years before the burial of Ann Cole [2], written 1870 aged 68 at a:2:27
+       Died between 1869 and 1870 (inferred)
+         Not before 1869: 1 year before the burial of Ann Cole [2], written 1870 aged 68 at a:2:27
+         Not after 1870: the year of the burial of Ann Cole [2], written 1870 aged 68 at a:2:27
+       Buried 1870 aged 68
+       Married John Webb [1]
+
+    CONTRADICTIONS
+
+    None were found.
+
+    """
+  with_tool(() => {
+    write_file("a", chart)
+    expect run_command("--this-year 2027 a")
+      == CommandResult { stdout: longer_opening() + expected }
+  })
+}
