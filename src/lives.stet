@@ -105,10 +105,10 @@ pub spec fn Years.fit(self, tree: Tree, limits: Limits) -> Bool {
     and every index, family in tree.families { @fit_family(index, family, limits) }
 }
 
-// Someone who died in 1870 aged 68 was born in 1802 or 1801.
+// Someone who died in 1870 aged 68 was born in 1802 or 1801, whenever they were buried.
 pub spec fn Years.fit_age(self, dated: OwnedDate) -> Bool {
   if dated.written.date.age is some(age) {
-    born_by = @year(dated.owner, dated.written.date.event) - age
+    born_by = @died(dated.owner) - age
     @born(dated.owner) == born_by or @born(dated.owner) == born_by - 1
   }
 }

@@ -65,9 +65,9 @@ fn Clan.add(edit self, parents: [Int], born: Int, alive_in: Int, has_mistake: Bo
     typed[1] = @wording(years[1])
   }
 
-  // An age is a year less before that year's birthday.
+  // An age is the one at death, even at a burial. It's a year less before that year's birthday.
   for event in [2, 3] {
-    age = max(years[event] - born - @rng.below(2), 0)
+    age = max(died - born - @rng.below(2), 0)
     if @rng.chance(0.3) and edit typed[event] is some(date) { date += " aged {age}" }
   }
 

@@ -161,12 +161,12 @@ fn model_of(tree: Tree, limits: Limits, parted: [(Int, Int)]) -> Model {
   model
 }
 
-// The birth was in the date's year minus the age, or in the year before.
+// The birth was in the death's year minus the age, or in the year before.
 fn Model.add_age(edit self, dated: OwnedDate) {
   age = dated.written.date.age else return
-  (born, year) = (@year(dated.owner, :birth), @year(dated.owner, dated.written.date.event))
-  @at_most(born, year, -age)
-  @at_most(year, born, age + 1)
+  (born, died) = (@year(dated.owner, :birth), @year(dated.owner, :death))
+  @at_most(born, died, -age)
+  @at_most(died, born, age + 1)
 }
 
 fn Model.with_ages(self, written: [OwnedDate]) -> Model {
