@@ -9,8 +9,6 @@
 - **What if an age fits no dates at all?** That's so past `--max-lifespan`, or for someone who died
   too young for their child or their dated marriage. It's listed under "No dates could make all of
   these true". The age is set aside with its year, and the relationships are still used.
-- **Does an age at a burial count from the burial's year?** It does, as the ticket says. Someone who
-  died in December just before a birthday, and was buried in January, was born a year before that range.
 - **Is `aged 68 years` an age?** It isn't, and nor are `(aged 68)`, `age 68` and `aet 68`.
 
 ## Rules that must always hold
@@ -35,10 +33,12 @@
     then reported.
 15. An age comes out as it was typed, even a wrong one.
 16. Adding an age to the date of a death or a burial changes nobody's name or parents, so long as the
-    text stays clear of other names and lines.
+    text stays clear of other names and lines. It may change a name whose date was reported as
+    unreadable.
 17. A spouse typed under one child never marries another whose text is two spaces clear of the sign.
 18. Rewording a mark's caption, within the forms that README.md gives, changes nobody's name or
     parents, so long as the text stays clear of other names, dates, signs and lines.
+19. A right age at a burial never causes a contradiction, or puts a true year outside its range.
 
 ## Other rules
 - One pair of age limits covers mothers and fathers, and either may die the year before a birth.
@@ -49,6 +49,7 @@
 - `aged 3` with `months`, `weeks` or the like in the next row isn't an age in years, and its row is
   reported. After an age, such a word never begins a place.
 - An age at a burial is worded "is said to have died aged" too. Two ages that disagree are a clash.
+  If the death is written too, a range or a clash can name it along with the burial.
 - A birth counts as written, so that no age is supposed at baptism, even if it clashes or is in a row
   that's reported as unreadable. A reported year that may be something else doesn't count, as in
   `Emigrated 1850`, `1851 Census`, `JOHN D. 1870` and `wife b. 1701`.

@@ -17,7 +17,7 @@ pub fn Event.is_birth_or_death(self) -> Bool { self is :birth | :death }
 
 pub type Precision = exact | about | before | after
 
-// No limits allow this age, even at a burial, so it stands for every greater one too.
+// No limits allow this age, so it stands for every greater one too.
 const impossible_age = 10_001
 pub type YearsOld = Int where 0 <= it <= impossible_age
 

@@ -156,7 +156,7 @@ fn Writer.explain(self, link: Link) -> Text {
     :buried_soon => "{from} can't have died more than a year before being buried."
     :old_enough_to_marry => "{from} must have been at least {years} when marrying {to}."
     :married_alive => "{to} can't have died before marrying {from}."
-    :reached_age(_, _) | :within_age(_, _) => {
+    :reached_age(_) | :within_age(_) => {
       fact = link.rule.part_of else panic("an age is part of a date")
       "{from} is said to have died aged {@timeline.dates[fact].written.date.age_as_typed()}."
     }

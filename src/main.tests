@@ -2098,7 +2098,8 @@ test "an age can clash with a child's birth" with scenarios {
   })
 }
 
-test "an age counts from the true year of a rough date, or from a burial" with scenarios {
+test "an age counts from the true year of a rough date, or of the death before a burial"
+    with scenarios {
   (rows, line) = each(
     ("d. c. 1870 aged 68", "Born between 1796 and 1807 (inferred)"),
     ("d. bef. 1870 aged 68", "Born 1802 or earlier (inferred)"),
@@ -2106,11 +2107,14 @@ test "an age counts from the true year of a rough date, or from a burial" with s
     ("d. 1870 aged 110", "Born in 1760 (inferred)"),
     (
       "d. 1870\nbur. 1870 aged 68",
-      "1801: 69 years before the burial of Al [1], written 1870 aged 68 at stdin:3:1",
+      "1801: 69 years before the death of Al [1], written 1870 at stdin:2:1, using the age at the "
+        + "burial of Al [1], written 1870 aged 68 at stdin:3:1",
     ),
+    ("d. 1869\nbur. 1870 aged 68", "Born between 1800 and 1801 (inferred)"),
     (
       "b. 1802\nbur. 1870 aged 68",
-      "1869: 1 year before the burial of Al [1], written 1870 aged 68 at stdin:3:1",
+      "1870: 68 years after the birth of Al [1], written 1802 at stdin:2:1, using the age at the "
+        + "burial of Al [1], written 1870 aged 68 at stdin:3:1",
     ),
     (
       "b. 1802\nbur. c. 1870 aged 68",
@@ -2168,7 +2172,6 @@ test "every date that an age's contradiction needs is listed" with scenarios {
            - the death of Al [1], written 1870 aged 68 at stdin:2:1
            - the burial of Al [1], written 1870 aged 50 at stdin:3:1
            Al [1] is said to have died aged 68.
-           Al [1] can't have been buried before dying.
            Al [1] is said to have died aged 50.
         """,
     ),

@@ -26,21 +26,21 @@ pub fn owner_of(id: Int) -> Int { id / 5 }
 
 // Why a rule holds, where `from` and `to` are the owners of the events that it links.
 pub type Reason =
-  | born_first                    // `from` was born before dying
-  | lifespan                      // `from` didn't live too long
-  | old_enough                    // `from` was old enough to have `to`
-  | young_enough                  // `to` was young enough to have `from`
-  | parent_alive                  // `to` lived long enough to have `from`
-  | spouse_alive                  // `to` lived long enough to marry `from`
-  | born_before_baptism           // `from` was born before being baptized
-  | baptized_alive                // `from` was baptized before dying
-  | baptized_young                // `from` wasn't baptized too long after being born
-  | died_before_burial            // `from` died before being buried
-  | buried_soon                   // `from` wasn't buried too long after dying
-  | old_enough_to_marry           // `from` was old enough at the marriage of family `to`
-  | married_alive                 // `to` was alive at the marriage of family `from`
-  | reached_age(Event, YearsOld)  // `from` was at least this old at their death or burial
-  | within_age(Event, YearsOld)   // and no older, though their birthday may have been still to come
+  | born_first             // `from` was born before dying
+  | lifespan               // `from` didn't live too long
+  | old_enough             // `from` was old enough to have `to`
+  | young_enough           // `to` was young enough to have `from`
+  | parent_alive           // `to` lived long enough to have `from`
+  | spouse_alive           // `to` lived long enough to marry `from`
+  | born_before_baptism    // `from` was born before being baptized
+  | baptized_alive         // `from` was baptized before dying
+  | baptized_young         // `from` wasn't baptized too long after being born
+  | died_before_burial     // `from` died before being buried
+  | buried_soon            // `from` wasn't buried too long after dying
+  | old_enough_to_marry    // `from` was old enough at the marriage of family `to`
+  | married_alive          // `to` was alive at the marriage of family `from`
+  | reached_age(YearsOld)  // `from` was at least this old when they died
+  | within_age(YearsOld)   // and no older, though their birthday may have been still to come
 
 // Whether a reason comes from a relationship, and not from one person's own life.
 fn Reason.is_of_relatives(self) -> Bool {
@@ -65,8 +65,8 @@ fn link(reason: Reason, from: Int, to: Int, limits: Limits) -> Link {
     :buried_soon => (:burial, :death, -1)
     :old_enough_to_marry => (:birth, :marriage, limits.min_marriage_age)
     :married_alive => (:marriage, :death, 0)
-    :reached_age(event, age) => (:birth, event, age)
-    :within_age(event, age) => (event, :birth, -age - 1)
+    :reached_age(age) => (:birth, :death, age)
+    :within_age(age) => (:death, :birth, -age - 1)
   }
 
   Link { reason, rule: Rule { from: event_id(from, first), to: event_id(to, second), gap } }
@@ -176,9 +176,9 @@ fn age_links(fact: Int, dated: OwnedDate, limits: Limits) -> List<Link> {
   }
 
   OwnedDate { owner, written } = dated
-  (event, some(age)) = (written.date.event, written.date.age) else return []
-  var low = link(:reached_age(event, age), owner, owner, limits)
-  var high = link(:within_age(event, age), owner, owner, limits)
+  age = written.date.age else return []
+  var low = link(:reached_age(age), owner, owner, limits)
+  var high = link(:within_age(age), owner, owner, limits)
   (low.rule.part_of, high.rule.part_of) = (fact, fact)
   [low, high]
 }
