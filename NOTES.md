@@ -174,8 +174,8 @@
   the first word has a capital, as `d'Arcy` has, or is one like `van`, which takes in `of` and `the`.
 - Text that's joined to nothing is listed in the notes, and is only a person if it has dates under it.
 - For how far a sign reaches, the text over it is a person if it's a spouse, a line meets it, or it's a
-  name with a mark, or with dates under it. Otherwise it's a title. A sign that's under such a
-  person's sign, with at most a marriage date or a caption between, is under that person too.
+  name with a mark, or with dates under it. Otherwise it's a title. A sign is still under a person
+  past words that are nobody's, a marriage date, and an earlier spouse's sign and dates.
 - An equals sign with a name on one side only is a marriage to someone unknown, and is reported. A
   sign with no name, or one person on both sides, is reported too. Three or more in a row may
   decorate a title, and need no names, unless they're under a person and would join someone.

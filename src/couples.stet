@@ -20,23 +20,39 @@ fn is_person(label: Label, row: Int, grid: Grid, spouses: Set<Int>) -> Bool {
   is_joined or not label.marks.is_empty() or label.has_dates_under(grid.place(name))
 }
 
-// The signs that are under a person's label. So is the next sign down, in a list of spouses, even
-// past words that are in no label, such as a marriage date.
-fn signs_under_people(grid: Grid, names: Labels, found: [Marriage]) -> Set<Int> {
+// The signs that are under a person's label, and join someone who isn't close. In a list of spouses
+// the next sign down counts too, even past the last spouse's dates, or words that are nobody's.
+fn overreaching(grid: Grid, names: Labels, found: [Marriage]) -> List<Int> {
   spouses = Set.of(found.flat_map(marriage => marriage.partners.map(partner => partner.piece)))
-  var signs = Set<Int>()
-  for sign, piece in grid.pieces {
-    if piece.shape is not :equals { continue }
-    for row in reverse 0..piece.row {
-      uppers = grid.within(row, piece.start, piece.end)
+  var signs = Set<Int>(), listed = Set<Int>(), too_far = List<Int>()
+  for marriage in found {
+    sign = grid.pieces[marriage.sign]
+    for row in reverse 0..sign.row {
+      uppers = grid.within(row, sign.start, sign.end)
       owners = uppers.filter_map(upper => names.of_piece.get(upper))
-      has_person = owners.any(label => is_person(names.all[label], piece.row, grid, spouses))
-      if has_person or uppers.any(upper => signs.has(upper)) { _ = signs.add(sign) }
-      if not owners.is_empty() or uppers.all(upper => grid.words(upper) is none) { break }
+      nearby =
+        grid.within(row, sign.start - 2, sign.end + 2).filter_map(id => names.of_piece.get(id))
+      if owners.any(label => is_person(names.all[label], sign.row, grid, spouses))
+          or uppers.any(upper => signs.has(upper))
+          or (uppers.is_empty() and nearby.any(label => listed.has(label))) {
+        _ = signs.add(marriage.sign)
+        break
+      }
+
+      if uppers.all(upper => grid.words(upper) is none) { break }
+    }
+
+    if not signs.has(marriage.sign) { continue }
+    for partner in marriage.partners {
+      if partner.is_close_to(marriage.sign, grid) {
+        _ = listed.add(names.of_piece[partner.piece])
+      } else {
+        too_far.push(marriage.sign)
+      }
     }
   }
 
-  signs
+  too_far
 }
 
 // A sign under a person is for that person's spouse, so it mustn't reach into the next column. Only
@@ -51,17 +67,12 @@ pub fn find(grid: Grid, edit findings: List<Finding>, children: Set<Int> = Set()
     var doubts = List<Finding>()
     found = marriages.find(grid, edit doubts, confined)
     names = labels.gather(grid, found, edit doubts, children)
-    under_people = signs_under_people(grid, names, found)
-    overreaching = found.filter(marriage => {
-      under_people.has(marriage.sign)
-        and not marriage.partners.all(partner => partner.is_close_to(marriage.sign, grid))
-    })
-
-    if overreaching.is_empty() {
+    signs = overreaching(grid, names, found)
+    if signs.is_empty() {
       findings.append(doubts)
       return Couples { marriages: found, labels: names }
     }
 
-    confined.extend(overreaching.map(marriage => marriage.sign))
+    confined.extend(signs)
   }
 }

@@ -305,6 +305,7 @@ test "spouses who are typed under people marry nobody from another column" (seed
     (form, count) = (["= Di", "= (1) Di", "Di =", "== Di"][rng.below(4)], rng.below(3))
     for _ in 0..count {
       column.push(form)
+      if form.starts_with("= ") and rng.chance(0.3) { column.push("  b. 1825") }
       if rng.chance(0.3) { column.push("m. 1850") }
     }
 
@@ -328,6 +329,16 @@ test "a sign under a person reaches one space, and any other sign as far as it h
   expect reading(["Tom =      Bob = Sue"]) == "Tom, Bob, Sue; Tom=Bob:; Bob=Sue:"
   title = each("The Webbs of Ludlow", "Webbs 1750-1900", "see sheet 2")
   expect reading([title, "John   =   Ann"]).starts_with("John, Ann; John=Ann:")
+}
+
+test "a sign is still under a person past a caption, or an earlier spouse's dates" {
+  rows = each(["see sheet 2", "d. 1880"], ["= Eve", "  b. 1825"])
+  expect reading([
+    "Al = Bo   Thomas = Jo",
+    "          {rows[0]}",
+    "          {rows[1]}",
+    "Sue       = Di",
+  ]).contains("; Di:; ")
 }
 
 test "a sign under a person is reported if it's long, or if numbers would carry it further" {
