@@ -477,6 +477,9 @@ test "a child whose name begins with a small letter is kept and reported, howeve
 test "neither a caption's capitals nor its last word changes how its neighbors are read" {
   expect reading(["Alfred = Bo", "   {each("See", "SEE")} (A) Cy", "   |"])
     == reading(["Alfred = Bo", "   see (A) Cy", "   |"])
+  expect reading(["Al = Bo", "     See (A)  1830-"]) == reading(["Al = Bo", "     see (A)  1830-"])
+  expect reading(["Al (A) see p. 123", "Bo  d. 1820"])
+    == reading(["Al (A) see p. two", "Bo  d. 1820"])
   expect reading(["Al = Bo           Alfred = Di", "  (A) see sheet {each("B", "b")}     1815"])
     .contains("Alfred=Di: <1815>")
 }

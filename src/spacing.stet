@@ -22,7 +22,10 @@ fn is_unknown_name_first(text: Str) -> Bool {
 
 // A later row of a name is kept as a remark if it has dates in it, as "Ashby b. 1798" has.
 fn begins_with_name(text: Str) -> Bool {
-  is_unknown_name_first(text) or (dates.is_capitalized(text) and not labels.is_dates(text))
+  is_unknown_name_first(text)
+    or (dates.is_capitalized(text)
+      and not labels.is_dates(text)
+      and not marks.starts_with_caption(text))
 }
 
 // "June (1802-1870)" and "? 1802" look like dates, but they begin with a name.
@@ -140,7 +143,7 @@ fn Draft.dates_of(self, own: Int) -> List<Int> {
       if found is [first, ..] and (is_spouse or not is_number(@grid, first)) { return found }
     }
 
-    if not is_in_name or dates.mentions_year(text) { break }
+    if not is_in_name or dates.mentions_year(marks.split(text).rest) { break }
   }
 
   []
