@@ -121,3 +121,17 @@ assert "is said to have died aged 20" in history
 
 history = run("impossible-ages", with_ages(lambda n: (6, 160)[n % 100 // 50] if n % 50 == 7 else 60), 1, 32766)
 assert history.count("can't have lived more than") == history.count("aged 160 (see the") == 164
+
+rows = ["|        |", "Sue      Tom", "b. 1820  = Mary", "d. 1880  = Ann"]
+history = run("spouses-under", ["\n".join(row.ljust(18) * 7500 for row in rows)], 1, 30000)
+assert history.count("   Married someone unknown\n") == history.count("only one side") == 15000
+
+history = run("spouses-in-a-column", ["Al = Tom\n" + "     = Di     Jo\n" * 30000], 1, 30002)
+assert history.count("only one side") == 30000
+
+history = run("numbered-row", [" = ".join(["John = Mary (1) 1802 = Ann  (2)"] * 10000)], 0, 30000)
+assert history.count("   Married (2) Ann ") == history.count("   Born 1802\n") == 10000
+
+generations = [f"Al\n(A{n}) from sheet B\n |\nAl\n(A{n + 1})\n" for n in range(1, 30000)]
+history = run("marks-under", ["Al (A1)"] + generations + ["Al (A30000)"], 0, 30000)
+assert "generation 30000" in history
