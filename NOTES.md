@@ -10,6 +10,12 @@
   too young for their child or their dated marriage. It's listed under "No dates could make all of
   these true". The age is set aside with its year, and the relationships are still used.
 - **Is `aged 68 years` an age?** It isn't, and nor are `(aged 68)`, `age 68` and `aet 68`.
+- **Should a caption's width matter?** It does, as it always has: a caption is part of its mark. So a
+  longer wording can change parents if it runs on under a sign or a line, or over a sign, and rule 18
+  is limited to match. Dates two spaces after a caption give it a year, by rule 12.
+- **Is `Mary = John (2) = Ann` a contradiction?** It's listed as two marriages numbered (2), as before.
+  With two spaces before the number it's only for the marriage to Ann, also as before, so there the
+  two spacings don't quite count the same.
 
 ## Rules that must always hold
 1. A child belongs to the couple whose line actually reaches it, however close another name is. If
@@ -162,8 +168,8 @@
   and the couple's line goes on through it. A person directly under a sign is reported.
 - A marriage number counts for the spouse across the sign, unless only the nearer one married more
   than once. Numbers on both sides of one sign aren't used.
-- A number that's two spaces after a spouse is theirs, even if it's over or under another row. In
-  `Mary = John  (2) = Ann`, it's only for the marriage to Ann. `(B) (1) Mary` counts like `(1) Mary`.
+- A number that's two spaces after a spouse is theirs, even if it's over or under another row.
+  `(B) (1) Mary` counts like `(1) Mary`.
 - Any other bracketed number is reported if it's over or under any row of a spouse's label.
 - Names that share a mark have to agree, ignoring case: one may be the other's first words, and the
   longer is printed.
