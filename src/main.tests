@@ -12,6 +12,16 @@ fn with_tool(scene: fn()) {
   scenarios.run(main, autostart: false, files: [("in", remarried)], scene)
 }
 
+// Runs the command on the sheets, which it calls a and b, and compares all that it prints.
+fn expect_history(sheets: [Str], history: Str, exit_code: Int = 0, options: Str = "") {
+  files = ["a", "b"].first_items(sheets.size)
+  with_tool(() => {
+    for at, file in files { write_file(file, sheets[at]) }
+    expect run_command("--this-year 2027 {options} {files.join(" ")}")
+      == CommandResult { exit_code, stdout: history }
+  })
+}
+
 test "it writes a numbered history" with scenarios {
   expected = """
     FAMILY HISTORY
@@ -173,6 +183,16 @@ test "open ranges, and people who may be living, are worded as such" with scenar
   })
 }
 
+test "this year is the clock's, unless an option gives it" with scenarios {
+  (options, wording) = each(
+    ("", "   Died between 1916 and 2026 (inferred)"),
+    ("--this-year 2026", "   May be living, or died 1916 or later (inferred)"),
+  )
+  with_tool(() => {
+    expect run_command(options, input: "Al\n1916").stdout.contains(wording)
+  })
+}
+
 test "contradictory dates are listed with their places, left as written, and not built on"
     with scenarios {
   expected = """
@@ -270,10 +290,7 @@ test "a marriage date can go under the couple's dates" with scenarios {
     None were found.
 
     """
-  with_tool(() => {
-    write_file("a", chart)
-    expect run_command("a") == CommandResult { stdout: longer_opening() + expected }
-  })
+  expect_history([chart], longer_opening() + expected)
 }
 
 test "a marriage date can go between the names and their dates" with scenarios {
@@ -312,10 +329,7 @@ test "a marriage date can go between the names and their dates" with scenarios {
     None were found.
 
     """
-  with_tool(() => {
-    write_file("a", chart)
-    expect run_command("a") == CommandResult { stdout: longer_opening() + expected }
-  })
+  expect_history([chart], longer_opening() + expected)
 }
 
 test "a marriage date needs no upright, and an initial M is a name" with scenarios {
@@ -353,10 +367,7 @@ test "a marriage date needs no upright, and an initial M is a name" with scenari
     None were found.
 
     """
-  with_tool(() => {
-    write_file("a", chart)
-    expect run_command("a") == CommandResult { stdout: longer_opening() + expected }
-  })
+  expect_history([chart], longer_opening() + expected)
 }
 
 test "each of two marriages has its own date and children" with scenarios {
@@ -415,10 +426,7 @@ test "each of two marriages has its own date and children" with scenarios {
     None were found.
 
     """
-  with_tool(() => {
-    write_file("a", chart)
-    expect run_command("a") == CommandResult { stdout: longer_opening() + expected }
-  })
+  expect_history([chart], longer_opening() + expected)
 }
 
 test "a mark can go under a marriage date" with scenarios {
@@ -453,11 +461,7 @@ test "a mark can go under a marriage date" with scenarios {
     None were found.
 
     """
-  with_tool(() => {
-    write_file("a", chart)
-    write_file("b", "(A)\n |\nThomas\n1816-1880\n")
-    expect run_command("a b") == CommandResult { stdout: longer_opening() + expected }
-  })
+  expect_history([chart, "(A)\n |\nThomas\n1816-1880\n"], longer_opening() + expected)
 }
 
 test "an upright can end at a marriage date" with scenarios {
@@ -483,10 +487,7 @@ test "an upright can end at a marriage date" with scenarios {
     None were found.
 
     """
-  with_tool(() => {
-    write_file("a", chart)
-    expect run_command("a") == CommandResult { stdout: longer_opening() + expected }
-  })
+  expect_history([chart], longer_opening() + expected)
 }
 
 test "the dates under a marriage date can contradict others" with scenarios {
@@ -526,10 +527,7 @@ test "the dates under a marriage date can contradict others" with scenarios {
        Ann Cole [2] can't have died more than a year before their child Thomas [3] was born.
 
     """
-  with_tool(() => {
-    write_file("a", chart)
-    expect run_command("a") == CommandResult { exit_code: 1, stdout: longer_opening() + expected }
-  })
+  expect_history([chart], longer_opening() + expected, exit_code: 1)
 }
 
 test "a year under the sign is the couple's marriage date" with scenarios {
@@ -576,11 +574,7 @@ test "a year under the sign is the couple's marriage date" with scenarios {
     None were found.
 
     """
-  with_tool(() => {
-    write_file("a", chart)
-    expect run_command("--this-year 2027 a")
-      == CommandResult { stdout: longer_opening() + expected }
-  })
+  expect_history([chart], longer_opening() + expected)
 }
 
 test "a year under the sign isn't the birth of a spouse that it overlaps" with scenarios {
@@ -624,11 +618,7 @@ test "a year under the sign isn't the birth of a spouse that it overlaps" with s
     None were found.
 
     """
-  with_tool(() => {
-    write_file("a", chart)
-    expect run_command("--this-year 2027 a")
-      == CommandResult { stdout: longer_opening() + expected }
-  })
+  expect_history([chart], longer_opening() + expected)
 }
 
 test "a bare date can go under the couple's dates" with scenarios {
@@ -665,11 +655,7 @@ test "a bare date can go under the couple's dates" with scenarios {
     None were found.
 
     """
-  with_tool(() => {
-    write_file("a", chart)
-    expect run_command("--this-year 2027 a")
-      == CommandResult { stdout: longer_opening() + expected }
-  })
+  expect_history([chart], longer_opening() + expected)
 }
 
 test "a bare date can go between the names and their dates" with scenarios {
@@ -706,11 +692,7 @@ test "a bare date can go between the names and their dates" with scenarios {
     None were found.
 
     """
-  with_tool(() => {
-    write_file("a", chart)
-    expect run_command("--this-year 2027 a")
-      == CommandResult { stdout: longer_opening() + expected }
-  })
+  expect_history([chart], longer_opening() + expected)
 }
 
 test "a bare date can have a mark or a bar under it" with scenarios {
@@ -768,12 +750,7 @@ test "a bare date can have a mark or a bar under it" with scenarios {
     None were found.
 
     """
-  with_tool(() => {
-    write_file("a", chart)
-    write_file("b", "(A)\n |\nMary\n1813-1880\n")
-    expect run_command("--this-year 2027 a b")
-      == CommandResult { stdout: longer_opening() + expected }
-  })
+  expect_history([chart, "(A)\n |\nMary\n1813-1880\n"], longer_opening() + expected)
 }
 
 test "a year that covers a spouse's whole name is their birth" with scenarios {
@@ -815,10 +792,7 @@ test "a year that covers a spouse's whole name is their birth" with scenarios {
     None were found.
 
     """
-  with_tool(() => {
-    write_file("a", chart)
-    expect run_command("--this-year 2027 a") == CommandResult { stdout: opening + expected }
-  })
+  expect_history([chart], opening + expected)
 }
 
 test "a year that an upright ends at is a child with no name" with scenarios {
@@ -855,10 +829,7 @@ test "a year that an upright ends at is a child with no name" with scenarios {
     None were found.
 
     """
-  with_tool(() => {
-    write_file("a", chart)
-    expect run_command("--this-year 2027 a") == CommandResult { stdout: opening + expected }
-  })
+  expect_history([chart], opening + expected)
 }
 
 test "dates can be two spaces after a name" with scenarios {
@@ -892,10 +863,7 @@ test "dates can be two spaces after a name" with scenarios {
     None were found.
 
     """
-  with_tool(() => {
-    write_file("a", chart)
-    expect run_command("--this-year 2027 a") == CommandResult { stdout: opening + expected }
-  })
+  expect_history([chart], opening + expected)
 }
 
 test "a spouse who is only dates is reported" with scenarios {
@@ -938,11 +906,7 @@ test "a spouse who is only dates is reported" with scenarios {
     a:1:1: "John Webb" isn't joined to anything, so it wasn't read as a person.
 
     """
-  with_tool(() => {
-    write_file("a", chart)
-    expect run_command("--this-year 2027 a")
-      == CommandResult { exit_code: 1, stdout: opening + expected }
-  })
+  expect_history([chart], opening + expected, exit_code: 1)
 }
 
 test "a bare marriage date can have a place" with scenarios {
@@ -979,11 +943,7 @@ test "a bare marriage date can have a place" with scenarios {
     None were found.
 
     """
-  with_tool(() => {
-    write_file("a", chart)
-    expect run_command("--this-year 2027 a")
-      == CommandResult { stdout: longer_opening() + expected }
-  })
+  expect_history([chart], longer_opening() + expected)
 }
 
 test "a year after a name that ends in D. isn't guessed at" with scenarios {
@@ -1026,11 +986,7 @@ test "a year after a name that ends in D. isn't guessed at" with scenarios {
     a:1:1: The dates in "JOHN WEBB D. 1870" couldn't be read, so they weren't used.
 
     """
-  with_tool(() => {
-    write_file("a", chart)
-    expect run_command("--this-year 2027 a")
-      == CommandResult { exit_code: 1, stdout: opening + expected }
-  })
+  expect_history([chart], opening + expected, exit_code: 1)
 }
 
 test "a year under a remark isn't a birth" with scenarios {
@@ -1078,11 +1034,7 @@ test "a year under a remark isn't a birth" with scenarios {
     a:6:9: The dates in "1850" couldn't be read, so they weren't used.
 
     """
-  with_tool(() => {
-    write_file("a", chart)
-    expect run_command("--this-year 2027 a")
-      == CommandResult { exit_code: 1, stdout: opening + expected }
-  })
+  expect_history([chart], opening + expected, exit_code: 1)
 }
 
 test "a bar that just ends over a child is reported" with scenarios {
@@ -1134,11 +1086,7 @@ test "a bar that just ends over a child is reported" with scenarios {
     a:3:19: This line stops without reaching a name or another line.
 
     """
-  with_tool(() => {
-    write_file("a", chart)
-    expect run_command("--this-year 2027 a")
-      == CommandResult { exit_code: 1, stdout: opening + expected }
-  })
+  expect_history([chart], opening + expected, exit_code: 1)
 }
 
 test "a colon isn't followed, and is no part of a name" with scenarios {
@@ -1190,11 +1138,7 @@ test "a colon isn't followed, and is no part of a name" with scenarios {
     a:4:10: ":" isn't a name, or a line that can be followed.
 
     """
-  with_tool(() => {
-    write_file("a", chart)
-    expect run_command("--this-year 2027 a")
-      == CommandResult { exit_code: 1, stdout: opening + expected }
-  })
+  expect_history([chart], opening + expected, exit_code: 1)
 }
 
 test "someone who died in an unknown year isn't said to be living" with scenarios {
@@ -1222,10 +1166,7 @@ test "someone who died in an unknown year isn't said to be living" with scenario
     None were found.
 
     """
-  with_tool(() => {
-    write_file("a", chart)
-    expect run_command("--this-year 2027 a") == CommandResult { stdout: opening + expected }
-  })
+  expect_history([chart], opening + expected)
 }
 
 test "baptisms and burials go wherever births and deaths can" with scenarios {
@@ -1293,11 +1234,7 @@ test "baptisms and burials go wherever births and deaths can" with scenarios {
     a:8:1: No line or equals sign reaches Zed Hall.
 
     """
-  with_tool(() => {
-    write_file("a", chart)
-    expect run_command("--this-year 2027 a")
-      == CommandResult { stdout: longer_opening() + expected }
-  })
+  expect_history([chart], longer_opening() + expected)
 }
 
 test "a burial can clash with a child's baptism" with scenarios {
@@ -1346,11 +1283,7 @@ test "a burial can clash with a child's baptism" with scenarios {
        Ann Cole [2] can't have been buried before dying.
 
     """
-  with_tool(() => {
-    write_file("a", chart)
-    expect run_command("--this-year 2027 a")
-      == CommandResult { exit_code: 1, stdout: longer_opening() + expected }
-  })
+  expect_history([chart], longer_opening() + expected, exit_code: 1)
 }
 
 test "nobody who was buried is said to be living" with scenarios {
@@ -1382,11 +1315,7 @@ test "nobody who was buried is said to be living" with scenarios {
     None were found.
 
     """
-  with_tool(() => {
-    write_file("a", chart)
-    expect run_command("--this-year 2027 --max-baptism-age 0 a")
-      == CommandResult { stdout: longer_opening(0) + expected }
-  })
+  expect_history([chart], longer_opening(0) + expected, options: "--max-baptism-age 0")
 }
 
 test "a baptism or a marriage date that can't be read is printed as typed, and reported"
@@ -1439,11 +1368,7 @@ test "a baptism or a marriage date that can't be read is printed as typed, and r
     a:8:14: The dates in "3 May 1750 at Leeds" couldn't be read, so they weren't used.
 
     """
-  with_tool(() => {
-    write_file("a", chart)
-    expect run_command("--this-year 2027 a")
-      == CommandResult { exit_code: 1, stdout: opening + expected }
-  })
+  expect_history([chart], opening + expected, exit_code: 1)
 }
 
 test "a chart from parish registers gets years of birth and death" with scenarios {
@@ -1510,11 +1435,7 @@ test "a chart from parish registers gets years of birth and death" with scenario
     None were found.
 
     """
-  with_tool(() => {
-    write_file("a", chart)
-    expect run_command("--this-year 2027 a")
-      == CommandResult { stdout: longer_opening() + expected }
-  })
+  expect_history([chart], longer_opening() + expected)
 }
 
 test "a rough marriage date narrows both spouses' years" with scenarios {
@@ -1559,11 +1480,11 @@ test "a rough marriage date narrows both spouses' years" with scenarios {
     None were found.
 
     """
-  with_tool(() => {
-    write_file("a", chart)
-    expect run_command("--this-year 2027 --about 2 --min-marriage-age 21 a")
-      == CommandResult { stdout: longer_opening(marriage_age: 21) + expected }
-  })
+  expect_history(
+    [chart],
+    longer_opening(marriage_age: 21) + expected,
+    options: "--about 2 --min-marriage-age 21",
+  )
 }
 
 test "baptisms, burials and marriages can clash with births and deaths" with scenarios {
@@ -1645,11 +1566,7 @@ test "baptisms, burials and marriages can clash with births and deaths" with sce
        Cy Pugh [5] can't have died more than a year before being buried.
 
     """
-  with_tool(() => {
-    write_file("a", chart)
-    expect run_command("--this-year 2027 a")
-      == CommandResult { exit_code: 1, stdout: longer_opening() + expected }
-  })
+  expect_history([chart], longer_opening() + expected, exit_code: 1)
 }
 
 test "they narrow years across sheets, and an earlier spouse may still be alive" with scenarios {
@@ -1694,12 +1611,7 @@ test "they narrow years across sheets, and an earlier spouse may still be alive"
     None were found.
 
     """
-  with_tool(() => {
-    write_file("a", chart)
-    write_file("b", other)
-    expect run_command("--this-year 2027 a b")
-      == CommandResult { stdout: longer_opening() + expected }
-  })
+  expect_history([chart, other], longer_opening() + expected)
 }
 
 test "the ages at baptism and at marriage have their ranges" with scenarios {
@@ -1789,11 +1701,7 @@ test "a birth that can't be read still lifts the age limit for baptism" with sce
     a:2:1: The dates in "b. 1701/2" couldn't be read, so they weren't used.
 
     """
-  with_tool(() => {
-    write_file("a", chart)
-    expect run_command("--this-year 2027 a")
-      == CommandResult { exit_code: 1, stdout: longer_opening() + expected }
-  })
+  expect_history([chart], longer_opening() + expected, exit_code: 1)
 }
 
 test "an age is printed with its date, and can agree with a written birth" with scenarios {
@@ -1831,11 +1739,7 @@ test "an age is printed with its date, and can agree with a written birth" with 
     None were found.
 
     """
-  with_tool(() => {
-    write_file("a", chart)
-    expect run_command("--this-year 2027 a")
-      == CommandResult { stdout: longer_opening() + expected }
-  })
+  expect_history([chart], longer_opening() + expected)
 }
 
 test "an age in months, or in a row of its own, isn't read" with scenarios {
@@ -1882,11 +1786,7 @@ test "an age in months, or in a row of its own, isn't read" with scenarios {
     a:6:10: The dates in "d. 1831 aged 3 months" couldn't be read, so they weren't used.
 
     """
-  with_tool(() => {
-    write_file("a", chart)
-    expect run_command("--this-year 2027 a")
-      == CommandResult { exit_code: 1, stdout: opening + expected }
-  })
+  expect_history([chart], opening + expected, exit_code: 1)
 }
 
 test "an age at death narrows a birth, and the relatives' years" with scenarios {
@@ -1931,10 +1831,7 @@ test "an age at death narrows a birth, and the relatives' years" with scenarios 
     None were found.
 
     """
-  with_tool(() => {
-    write_file("a", chart)
-    expect run_command("--this-year 2027 a") == CommandResult { stdout: opening + expected }
-  })
+  expect_history([chart], opening + expected)
 }
 
 test "an age can follow a comma, be in capitals or be 0" with scenarios {
@@ -1977,10 +1874,7 @@ test "an age can follow a comma, be in capitals or be 0" with scenarios {
     None were found.
 
     """
-  with_tool(() => {
-    write_file("a", chart)
-    expect run_command("--this-year 2027 a") == CommandResult { stdout: opening + expected }
-  })
+  expect_history([chart], opening + expected)
 }
 
 test "an age and a baptism narrow a birth together" with scenarios {
@@ -2011,11 +1905,7 @@ test "an age and a baptism narrow a birth together" with scenarios {
     None were found.
 
     """
-  with_tool(() => {
-    write_file("a", chart)
-    expect run_command("--this-year 2027 a")
-      == CommandResult { stdout: longer_opening() + expected }
-  })
+  expect_history([chart], longer_opening() + expected)
 }
 
 test "an age can clash with a written birth" with scenarios {
@@ -2047,11 +1937,7 @@ test "an age can clash with a written birth" with scenarios {
        John Webb [1] is said to have died aged 68.
 
     """
-  with_tool(() => {
-    write_file("a", chart)
-    expect run_command("--this-year 2027 a")
-      == CommandResult { exit_code: 1, stdout: opening + expected }
-  })
+  expect_history([chart], opening + expected, exit_code: 1)
 }
 
 test "an age can clash with a child's birth" with scenarios {
@@ -2091,11 +1977,7 @@ test "an age can clash with a child's birth" with scenarios {
        John Webb [1] must have been at least 14 when their child Tom [3] was born.
 
     """
-  with_tool(() => {
-    write_file("a", chart)
-    expect run_command("--this-year 2027 a")
-      == CommandResult { exit_code: 1, stdout: opening + expected }
-  })
+  expect_history([chart], opening + expected, exit_code: 1)
 }
 
 test "an age counts from the true year of a rough date, or of the death before a burial"
@@ -2289,11 +2171,7 @@ test "a spouse who is typed under a child doesn't marry the next child along" wi
     a:6:24: This equals sign has a name on only one side. Type ? for an unknown spouse.
 
     """
-  with_tool(() => {
-    write_file("a", chart)
-    expect run_command("--this-year 2027 a")
-      == CommandResult { exit_code: 1, stdout: opening + expected }
-  })
+  expect_history([chart], opening + expected, exit_code: 1)
 }
 
 test "numbered spouses married the same person, even if the last has another spouse"
@@ -2358,10 +2236,7 @@ test "numbered spouses married the same person, even if the last has another spo
     a:1:17: The numbered spouses in this row were all read as marrying the unnumbered person.
 
     """
-  with_tool(() => {
-    write_file("a", chart)
-    expect run_command("--this-year 2027 a") == CommandResult { stdout: opening + expected }
-  })
+  expect_history([chart], opening + expected)
 }
 
 test "no sign reaches past someone who is numbered on both sides" with scenarios {
@@ -2408,10 +2283,7 @@ test "no sign reaches past someone who is numbered on both sides" with scenarios
     None were found.
 
     """
-  with_tool(() => {
-    write_file("a", chart)
-    expect run_command("--this-year 2027 a") == CommandResult { stdout: opening + expected }
-  })
+  expect_history([chart], opening + expected)
 }
 
 test "a marriage number can go before the spouse's dates" with scenarios {
@@ -2463,10 +2335,7 @@ test "a marriage number can go before the spouse's dates" with scenarios {
     a:1:27: The numbered spouses in this row were all read as marrying the unnumbered person.
 
     """
-  with_tool(() => {
-    write_file("a", chart)
-    expect run_command("--this-year 2027 a") == CommandResult { stdout: opening + expected }
-  })
+  expect_history([chart], opening + expected)
 }
 
 test "a marriage number over a spouse is reported, and isn't used" with scenarios {
@@ -2519,11 +2388,7 @@ test "a marriage number over a spouse is reported, and isn't used" with scenario
     a:1:14: "(1)" is over or under a marriage, so it wasn't used. Type it beside the spouse's name.
 
     """
-  with_tool(() => {
-    write_file("a", chart)
-    expect run_command("--this-year 2027 a")
-      == CommandResult { exit_code: 1, stdout: opening + expected }
-  })
+  expect_history([chart], opening + expected, exit_code: 1)
 }
 
 test "a caption isn't a child, and a child in small letters is reported" with scenarios {
@@ -2600,12 +2465,7 @@ test "a caption isn't a child, and a child in small letters is reported" with sc
     a:3:2: "no issue" begins with a small letter, so it may not be a name. It was read as a child.
 
     """
-  with_tool(() => {
-    write_file("a", chart)
-    write_file("b", other)
-    expect run_command("--this-year 2027 a b")
-      == CommandResult { exit_code: 1, stdout: opening + expected }
-  })
+  expect_history([chart, other], opening + expected, exit_code: 1)
 }
 
 test "a mark under a lone parent's name doesn't merge him with his son" with scenarios {
@@ -2670,11 +2530,7 @@ test "a mark under a lone parent's name doesn't merge him with his son" with sce
     None were found.
 
     """
-  with_tool(() => {
-    write_file("a", chart)
-    write_file("b", other)
-    expect run_command("--this-year 2027 a b") == CommandResult { stdout: opening + expected }
-  })
+  expect_history([chart, other], opening + expected)
 }
 
 test "an age at a burial counts from the year of the death" with scenarios {
@@ -2706,9 +2562,5 @@ test "an age at a burial counts from the year of the death" with scenarios {
     None were found.
 
     """
-  with_tool(() => {
-    write_file("a", chart)
-    expect run_command("--this-year 2027 a")
-      == CommandResult { stdout: longer_opening() + expected }
-  })
+  expect_history([chart], longer_opening() + expected)
 }
