@@ -2564,3 +2564,316 @@ test "an age at a burial counts from the year of the death" with scenarios {
     """
   expect_history([chart], longer_opening() + expected)
 }
+
+test "lines in box characters can cross, and each wife keeps her own child" with scenarios {
+  chart = """
+    Mary (1) = John = (2) Ann
+             │      │
+             └──────┼─────┐
+                    │     │
+                   Ben   Tom
+    """
+  expected = """
+    1. John  (a:1:12)
+       Year of birth unknown
+       Year of death unknown
+       Married (1) Mary [2]
+         Child: Tom [4]
+       Married (2) Ann [3]
+         Child: Ben [5]
+
+    2. Mary  (a:1:1)
+       Year of birth unknown
+       Year of death unknown
+       Married John [1]
+         Child: Tom [4]
+
+    3. Ann  (a:1:19)
+       Year of birth unknown
+       Year of death unknown
+       Married John [1]
+         Child: Ben [5]
+
+    Family 1, generation 2
+
+    4. Tom  (a:5:22)
+       Child of Mary [2] and John [1]
+       Year of birth unknown
+       Year of death unknown
+
+    5. Ben  (a:5:16)
+       Child of John [1] and Ann [3]
+       Year of birth unknown
+       Year of death unknown
+
+    CONTRADICTIONS
+
+    None were found.
+
+    """
+  expect_history([chart], opening + expected)
+}
+
+test "standard input can hold several sheets, and the limits are stated" with scenarios {
+  expected = """
+    FAMILY HISTORY
+
+    Inferred years suppose that parents were 20 to 45 years old, and that nobody lived past 90.
+
+    Family 1, generation 1
+
+    1. Abe  (stdin:1:1)
+       Born between 1785 and 1810 (inferred)
+         Not before 1785: 45 years before the birth of Cy [3], written 1830 at stdin:7:1
+         Not after 1810: 20 years before the birth of Cy [3], written 1830 at stdin:7:1
+       Died between 1829 and 1900 (inferred)
+         Not before 1829: 1 year before the birth of Cy [3], written 1830 at stdin:7:1
+         Not after 1900: 70 years after the birth of Cy [3], written 1830 at stdin:7:1
+       Married Bo [2]
+         Child: Cy [3]
+
+    2. Bo  (stdin:1:7)
+       Born between 1785 and 1810 (inferred)
+         Not before 1785: 45 years before the birth of Cy [3], written 1830 at stdin:7:1
+         Not after 1810: 20 years before the birth of Cy [3], written 1830 at stdin:7:1
+       Died between 1829 and 1900 (inferred)
+         Not before 1829: 1 year before the birth of Cy [3], written 1830 at stdin:7:1
+         Not after 1900: 70 years after the birth of Cy [3], written 1830 at stdin:7:1
+       Married Abe [1]
+         Child: Cy [3]
+
+    Family 1, generation 2
+
+    3. Cy  (stdin:6:1)
+       Child of Abe [1] and Bo [2]
+       Born 1830
+       Died 1890
+
+    CONTRADICTIONS
+
+    None were found.
+
+    """
+  options = "--tab-width 4 --min-parent-age 20 --max-parent-age 45 --max-lifespan 90"
+  charts = "Abe = Bo\n\t|\n   (A)\n\u{c}(A)\n |\nCy\n1830-1890\n"
+  with_tool(() => {
+    expect run_command("--this-year 2027 {options}", input: charts)
+      == CommandResult { stdout: expected }
+  })
+}
+
+test "a line that two couples share, and a mark with no partner, are unclear places"
+    with scenarios {
+  chart = """
+    Al = Bo  Cy = Di
+       +---+----+
+           Ed
+
+    Gus = Flo
+        |
+       (A)
+    """
+  expected = """
+    1. Al  (a:1:1)
+       Year of birth unknown
+       Year of death unknown
+       Married Bo [2]
+
+    2. Bo  (a:1:6)
+       Year of birth unknown
+       Year of death unknown
+       Married Al [1]
+
+    Family 2, generation 1
+
+    3. Cy  (a:1:10)
+       Year of birth unknown
+       Year of death unknown
+       Married Di [4]
+
+    4. Di  (a:1:15)
+       Year of birth unknown
+       Year of death unknown
+       Married Cy [3]
+
+    Family 3, generation 1
+
+    5. Ed  (a:3:8)
+       Year of birth unknown
+       Year of death unknown
+
+    Family 4, generation 1
+
+    6. Gus  (a:5:1)
+       Year of birth unknown
+       Year of death unknown
+       Married Flo [7]
+
+    7. Flo  (a:5:7)
+       Year of birth unknown
+       Year of death unknown
+       Married Gus [6]
+
+    CONTRADICTIONS
+
+    None were found.
+
+    UNCLEAR PLACES
+
+    a:2:4: This line hangs from more than one couple, so its children weren't given to any:
+       Al and Bo, at a:1:4
+       Cy and Di, at a:1:13
+    a:7:4: Mark (A) isn't continued anywhere. Is a sheet missing?
+
+    """
+  expect_history([chart], opening + expected, exit_code: 1)
+}
+
+test "a mark leads to the same man if both have his birth, and otherwise to his son"
+    with scenarios {
+  chart = """
+    Tom          Sam
+    1800-1870     |
+     |           (B)
+    (A)
+    """
+  other = """
+    (A)          (B)
+     |            |
+    Tom          Sam
+    1800
+    """
+  expected = """
+    1. Tom  (a:1:1, b:3:1)
+       Born 1800
+       Died 1870
+
+    Family 2, generation 1
+
+    2. Sam  (a:1:14)
+       Year of birth unknown
+       Year of death unknown
+       With someone unknown
+         Child: Sam [3]
+
+    Family 2, generation 2
+
+    3. Sam  (b:3:14)
+       Child of Sam [2]
+       Year of birth unknown
+       Year of death unknown
+
+    CONTRADICTIONS
+
+    None were found.
+
+    NOTES
+
+    a:3:14: Mark (B) was read as leading from Sam to a child of the same name. If they're one person, type the mark beside both names in place of the line.
+       The mark is also at b:1:14
+
+    """
+  expect_history([chart, other], opening + expected)
+}
+
+test "an age past the longest life is set aside, and the child still narrows the birth"
+    with scenarios {
+  chart = """
+    Al
+    d. 1870 aged 111
+    |
+    Tom
+    1850-1900
+    """
+  expected = """
+    1. Al  (a:1:1)
+       Born between 1780 and 1836 (inferred)
+         Not before 1780: 70 years before the birth of Tom [2], written 1850 at a:5:1
+         Not after 1836: 14 years before the birth of Tom [2], written 1850 at a:5:1
+       Died 1870 aged 111 (see the contradictions)
+       With someone unknown
+         Child: Tom [2]
+
+    Family 1, generation 2
+
+    2. Tom  (a:4:1)
+       Child of Al [1]
+       Born 1850
+       Died 1900
+
+    CONTRADICTIONS
+
+    a:2:1: No dates could make all of these true:
+       a:2:1: Al [1] is said to have died aged 111.
+       a:1:1: Al [1] can't have lived more than 110 years.
+
+    """
+  expect_history([chart], opening + expected, exit_code: 1)
+}
+
+test "an age can be on a rough death, or on a burial beside a written death" with scenarios {
+  chart = """
+    John Webb          = Ann Cole
+    d. c. 1870 aged 68   d. 1860
+                         bur. 1860 aged 54
+    """
+  expected = """
+    1. John Webb  (a:1:1)
+       Born between 1796 and 1807 (inferred)
+         Not before 1796: 69 years before the death of John Webb [1], written c. 1870 aged 68 at a:2:1 and taken as 1865
+         Not after 1807: 68 years before the death of John Webb [1], written c. 1870 aged 68 at a:2:1 and taken as 1875
+       Died c. 1870 aged 68
+       Married Ann Cole [2]
+
+    2. Ann Cole  (a:1:22)
+       Born between 1805 and 1806 (inferred)
+         Not before 1805: 55 years before the death of Ann Cole [2], written 1860 at a:2:22, using the age at the burial of Ann Cole [2], written 1860 aged 54 at a:3:22
+         Not after 1806: 54 years before the death of Ann Cole [2], written 1860 at a:2:22, using the age at the burial of Ann Cole [2], written 1860 aged 54 at a:3:22
+       Died 1860
+       Buried 1860 aged 54
+       Married John Webb [1]
+
+    CONTRADICTIONS
+
+    None were found.
+
+    """
+  expect_history([chart], longer_opening() + expected)
+}
+
+test "a number two spaces after a man with two wives is only for the next" with scenarios {
+  chart = """
+    Mary = John  (2) = Ann
+    """
+  expected = """
+    1. John  (a:1:8)
+       Year of birth unknown
+       Year of death unknown
+       Married Mary [2]
+       Married (2) Ann [3]
+
+    2. Mary  (a:1:1)
+       Year of birth unknown
+       Year of death unknown
+       Married John [1]
+
+    3. Ann  (a:1:20)
+       Year of birth unknown
+       Year of death unknown
+       Married John [1]
+
+    CONTRADICTIONS
+
+    None were found.
+
+    """
+  expect_history([chart], opening + expected)
+}
+
+test "a lowest age for parents that's above the highest is refused by name" with scenarios {
+  with_tool(() => {
+    refused = run_command("--this-year 2027 --min-parent-age 71", input: "Al = Bo\n")
+    expect refused.exit_code == 2 and refused.stdout == ""
+    expect refused.stderr.contains("--min-parent-age")
+  })
+}
