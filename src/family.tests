@@ -1,7 +1,8 @@
-import ./grid { Sheet, scan }
+import ./grid { Sheet }
+import ./helpers { tree_of_sheets }
 
 fn tree_of(texts: [Str]) -> Tree {
-  recover(scan(List.filled_by(texts.size, at => Sheet { file: "{at + 1}", text: texts[at] })))
+  tree_of_sheets(List.filled_by(texts.size, at => Sheet { file: "{at + 1}", text: texts[at] }))
 }
 
 // Shows each family with its children, and then the kind and place of each finding.

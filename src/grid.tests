@@ -1,8 +1,8 @@
-fn scanned(text: Str) -> Grid { scan([Sheet { file: "a", text }]) }
+import ./helpers { grid_of }
 
 // Shows words in brackets, and each stroke as a #.
 fn shapes(text: Str) -> Text {
-  scanned(text).pieces
+  grid_of(text).pieces
     .map(piece => match piece.shape {
       :words(words) => "[{words}]"
       :equals => "="
@@ -28,7 +28,7 @@ test shapes {
 }
 
 fn places(text: Str) -> Text {
-  grid = scanned(text)
+  grid = grid_of(text)
   List.filled_by(grid.pieces.size, id => "{grid.place(id)}").join(" ")
 }
 
@@ -41,17 +41,17 @@ test places {
 }
 
 test "pieces are found by their columns" {
-  grid = scanned("John = Mary\n   | |")
+  grid = grid_of("John = Mary\n   | |")
   expect grid.below(0) == [3] and grid.below(1) == [4] and grid.below(2) == []
   expect grid.above(4) == [1] and grid.above(0) == []
   expect grid.beside(1, 1) == 2 and grid.beside(2, 1) is none and grid.beside(0, -1) is none
 }
 
 test "nothing touches across a page break or between files" {
-  expect scanned("|\u{c}|").below(0) == []
+  expect grid_of("|\u{c}|").below(0) == []
   expect scan([Sheet { file: "a", text: "|" }, Sheet { file: "b", text: "|" }]).below(0) == []
 }
 
 test "any text can be scanned" (text: Text) {
-  expect scanned(text).pieces.all(piece => piece.start < piece.end)
+  expect grid_of(text).pieces.all(piece => piece.start < piece.end)
 }

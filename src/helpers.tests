@@ -1,11 +1,34 @@
 // What the tests of several modules share.
-import ./family
-import ./grid { Sheet, scan }
+import ./family { Tree }
+import ./grid { Grid, Sheet }
+import ./history
+import ./timeline { Limits }
+
+pub fn grid_of(text: Str) -> Grid { grid.scan([Sheet { file: "a", text }]) }
+
+pub fn tree_of_sheets(sheets: [Sheet]) -> Tree { family.recover(grid.scan(sheets)) }
+
+pub fn tree_of(text: Str) -> Tree { tree_of_sheets([Sheet { file: "a", text }]) }
+
+const default_limits = Limits {
+  min_parent_age: 14,
+  max_parent_age: 70,
+  max_lifespan: 110,
+  max_baptism_age: 5,
+  min_marriage_age: 12,
+  about: 5,
+}
+
+pub fn printed(tree: Tree, limits: Limits = default_limits) -> Text {
+  history.write(tree, timeline.work_out(tree, limits), 2027)
+}
+
+pub fn history_of(text: Str) -> Text { printed(tree_of(text)) }
 
 // Shows the people with their years and remarks, then the families with their marriage dates and
 // children, and then the findings.
 pub fn reading(rows: [Str]) -> Text {
-  tree = family.recover(scan([Sheet { file: "a", text: rows.join("\n") }]))
+  tree = tree_of(rows.join("\n"))
   people = tree.people.map(person => {
     years = person.dates.map(written => "{written.date.year}")
     ([person.name] + years + person.remarks.map(remark => "<{remark}>")).join(" ")

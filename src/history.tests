@@ -1,7 +1,7 @@
 // Draws random families as charts, and checks what's read back from them.
 import random
 import ./grid { Sheet }
-import ./timeline { Limits }
+import ./helpers { history_of, printed, tree_of, tree_of_sheets }
 
 // Everyone is called John or Mary, and is told apart by the year under the name. `parents` has the
 // years of each person's parents, and `signs` and `marriage_dates` go by a couple's years.
@@ -190,22 +190,13 @@ fn random_family(seed: u32) -> Typist {
   typist
 }
 
-const limits = Limits {
-  min_parent_age: 14,
-  max_parent_age: 70,
-  max_lifespan: 110,
-  max_baptism_age: 5,
-  min_marriage_age: 12,
-  about: 5,
-}
-
 fn Typist.read_back(edit self) -> Tree {
   var sheets = @sheets.map(rows => {
     Sheet { file: "a", text: rows.map(row => row.utf8_lossy()).join("\n") }
   })
 
   @rng.shuffle(edit sheets)
-  family.recover(grid.scan(sheets))
+  tree_of_sheets(sheets)
 }
 
 fn parents_years(tree: Tree, person: family.Person) -> List<Int> {
@@ -227,7 +218,7 @@ fn Typist.check_read_back(edit self) {
   }
 
   // These years contradict each other all over, and every one still comes out as it was written.
-  history = write(tree, timeline.work_out(tree, limits), 2027)
+  history = printed(tree)
   for year, _ in @parents { expect history.count("   Born {year}") == 1 }
 }
 
@@ -405,8 +396,8 @@ const scraps: List<Text> = [
 test "any jumble of a chart's parts gives a history" (seed: u32) {
   var rng = random.new(seed), text = ""
   for _ in 0..rng.below(120) { text += scraps[rng.below(scraps.size)] }
-  tree = family.recover(grid.scan([Sheet { file: "a", text }]))
-  history = write(tree, timeline.work_out(tree, limits), 2027)
+  tree = tree_of(text)
+  history = printed(tree)
   expect history.count("  (a:") >= tree.people.size
 }
 
@@ -414,11 +405,6 @@ const marked_scraps: List<Text> = [
   "(A)", "[A]", "(A) 1800", "(A) Al 1800", "(A) May 1815", "Bo (A)", "1800 (A)", "m. (A) 1815",
   "(A) ?", "1832", "Al = Bo", "  |", "\n",
 ]
-
-fn history_of(text: Str) -> Text {
-  tree = family.recover(grid.scan([Sheet { file: "a", text }]))
-  write(tree, timeline.work_out(tree, limits), 2027)
-}
 
 test "which letter a mark has changes nothing else in the history" (seed: u32) {
   var rng = random.new(seed), text = "Alfred = Bo\n"
@@ -655,7 +641,7 @@ test "a random family is read back with any caption on each mark that ends a row
 const captioned_scraps: List<Text> = ["(A) #   ", "# (A)  ", "Al (A) #   ", "# (B) Bo", "(B) #\n"]
 
 fn names_and_parents(text: Str) -> List<Text> {
-  tree = family.recover(grid.scan([Sheet { file: "a", text }]))
+  tree = tree_of(text)
   tree.people.map(
     person => "{person.name}, of {person.parents.map(at => tree.families[at].parents) else []}"
   )

@@ -1,7 +1,7 @@
-import ./grid { Sheet, scan }
+import ./helpers { grid_of }
 
 fn labels_in(text: Str) -> Text {
-  chart = scan([Sheet { file: "a", text }])
+  chart = grid_of(text)
   var found = List<Finding>()
   couples = marriages.find(chart, edit found)
   labels = gather(chart, couples, edit found).all
@@ -87,7 +87,7 @@ test "a marriage or a death after a name isn't read as a birth" {
 
 // The years in a text's one label, or none if it's reported that they couldn't be read.
 fn years_in(text: Str) -> Text? {
-  chart = scan([Sheet { file: "a", text }])
+  chart = grid_of(text)
   var found = List<Finding>()
   labels = gather(chart, marriages.find(chart, edit found), edit found).all
   years = labels

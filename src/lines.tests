@@ -1,9 +1,9 @@
 import ./findings { Finding }
-import ./grid { Sheet, scan }
+import ./helpers { grid_of }
 
 // Shows each line as its sources and its children, with the places of its loose ends.
 fn lines_in(text: Str) -> Text {
-  chart = scan([Sheet { file: "a", text }])
+  chart = grid_of(text)
   var found = List<Finding>()
   couples = marriages.find(chart, edit found)
   names = labels.gather(chart, couples, edit found)

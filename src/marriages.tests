@@ -1,7 +1,7 @@
-import ./grid { Sheet, scan }
+import ./helpers { grid_of }
 
 fn couples(text: Str) -> Text {
-  chart = scan([Sheet { file: "a", text }])
+  chart = grid_of(text)
   var found = List<Finding>()
   shown = find(chart, edit found).map(marriage => {
     names = marriage.partners.map(partner => {

@@ -1,9 +1,8 @@
 // Types families whose true years are known, and checks the printed history against the truth and
 // against the sheets. It uses nothing of the program's but the text that's printed.
 import random
-import ./family
 import ./grid { Sheet }
-import ./history
+import ./helpers
 import ./timeline { Limits }
 
 const limits = Limits {
@@ -215,8 +214,7 @@ test "the printed history is true to the family, and to what was written" (
   var clan = Clan { rng: random.new(seed) }
   _ = clan.add_line([], 1700, 3, has_mistake)
   if clan.sheets.is_empty() { return }
-  tree = family.recover(grid.scan(clan.sheets))
-  printed = history.write(tree, timeline.work_out(tree, limits), 2027)
+  printed = helpers.printed(helpers.tree_of_sheets(clan.sheets), limits)
   (people, some(findings)) =
     printed.cut_text("\nCONTRADICTIONS\n\n") else panic("there's a list of contradictions")
 

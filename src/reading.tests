@@ -1,8 +1,6 @@
 // Tests of how whole charts are read, where that's the work of several modules.
 import random
-import ./family
-import ./grid
-import ./helpers { reading }
+import ./helpers { reading, tree_of }
 
 // Each # is a name and its dates, in a field of 40 columns.
 const name_places: List<Text> = [
@@ -182,7 +180,7 @@ test "a baptism, a burial or a marriage date is never read as a birth or a death
   for layout in date_places {
     for gap in [" ", "  ", "\n"] {
       text = layout.replace("#", word + gap + date)
-      tree = family.recover(grid.scan([grid.Sheet { file: "a", text: "Al\n|\n" + text }]))
+      tree = tree_of("Al\n|\n" + text)
       for written in tree.people.flat_map(person => person.dates) {
         expect written.date.year != 1820 or not written.date.event.is_birth_or_death()
       }
@@ -207,7 +205,7 @@ const aged_dates: List<Text> = [
 ]
 
 fn ages_in(chart: Str) -> List<Int> {
-  tree = family.recover(grid.scan([grid.Sheet { file: "a", text: chart }]))
+  tree = tree_of(chart)
   tree.people.flat_map(person => person.dates).filter_map(written => Int(try written.date.age))
 }
 
@@ -313,8 +311,7 @@ test "spouses who are typed under people marry nobody from another column" (seed
     columns.push(column)
   }
 
-  tree =
-    family.recover(grid.scan([grid.Sheet { file: "a", text: side_by_side(columns).join("\n") }]))
+  tree = tree_of(side_by_side(columns).join("\n"))
   couples =
     tree.families.map(each => each.parents.map(parent => tree.people[parent].name).join("="))
   expect couples.all(couple => couple is "Di" | "Thomas=Jo")
@@ -355,7 +352,7 @@ fn parents_along(people: [Text], above: Str = "", below: Str = "") -> List<Text>
   text = [above.text(), row, below.text(), under_signs, under_signs.replace("|", "?")]
     .filter(line => not line.is_empty())
     .join("\n")
-  tree = family.recover(grid.scan([grid.Sheet { file: "a", text }]))
+  tree = tree_of(text)
   tree.people.filter_map(child => {
     tree.families[try child.parents].parents
       .map(parent => tree.people[parent].name)
@@ -435,7 +432,7 @@ test "a number before a spouse's dates or mark is no part of their name or their
   (layout, gap) = (each("Al = #", "# = Al"), each(" ", "  "))
   row = layout.replace("#", "Di{gap}(2){after}")
   expect reading_anywhere(row) == reading_anywhere(layout.replace("#", "Di{after}"))
-  tree = family.recover(grid.scan([grid.Sheet { file: "a", text: row }]))
+  tree = tree_of(row)
   expect tree.families[0].ordinal?.number == 2
   expect tree.people.all(
     person => person.dates.all(written => not written.date.typed.contains("(2)"))
@@ -469,7 +466,7 @@ test "a child whose name begins with a small letter is kept and reported, howeve
     "Al = Bo\n  (A)\n\n(A)\n |\n # (B)\n\n# (B) = Cy",
   )
   if name.starts_with("see") and chart.contains("(B)") { return }  // There it's a caption.
-  tree = family.recover(grid.scan([grid.Sheet { file: "a", text: chart.replace("#", name) }]))
+  tree = tree_of(chart.replace("#", name))
   expect tree.people.count(person => person.name == name and person.parents is not none) == 1
   expect tree.findings.count(finding => finding.kind == :unclear) == if is_name { 0 } else { 1 }
 }

@@ -1,7 +1,5 @@
 import random
-import ./family
-import ./grid { Sheet, scan }
-import ./helpers { reading }
+import ./helpers { reading, tree_of }
 
 test "a marriage date is the couple's past their upright, dates and remarks" {
   expect reading(["Al   = Bo", each("1790 |", "1790"), "  m. 1815", "     |", "     Cy"])
@@ -327,7 +325,7 @@ test "a bare date that's a marriage date reads as it would with its word" (seed:
 test "a birth, a death or a lifespan is never a marriage date" (seed: u32) {
   date = each("b. 1815", "d.1815", "(b. c. 1815)", "died 1815", "*1815", "1815-", "1815-50")
   before = if date.starts_with("1815") { "" } else { each("", "m. 1812 ", "Married, ", "M. Webb ") }
-  tree = family.recover(scan([Sheet { file: "a", text: jumble(seed, before + date).join("\n") }]))
+  tree = tree_of(jumble(seed, before + date).join("\n"))
   expect not tree.families.any(couple => couple.dates.any(given => given.text.contains("1815")))
 }
 
