@@ -24,7 +24,7 @@ test summary {
   "1870-1802"           => "birth exact 1870 '1870', death exact 1802 '1802'"
 }
 
-test "anything else isn't guessed at" {
+test "text that isn't plainly dates isn't parsed" {
   text = each(
     "",
     "-",
@@ -57,7 +57,7 @@ test "a date allows the years that its wording does" {
   ]
 }
 
-test "any text can be tried" (text: Text) {
+test "any text can be parsed, and each date that's found has a year" (text: Text) {
   for date in parse(each(text, "{text}1802")) else [] { expect mentions_year(date.typed) }
 }
 
@@ -243,7 +243,7 @@ test ages {
   "BUR. 1870 ELY AGED 68"              => "1870 ELY AGED 68|ELY AGED 68"
 }
 
-test "no other age is read" {
+test "an age isn't read unless it's whole years, directly after a death or a burial" {
   age = each("3 months", "3 Mos.", "68 years", "about 68", "68?", "68th", "1.5", "1½", "-3", "68-9")
   expect ages("d. 1870 aged {age}" + each("", " at Ely")) == "none"
   expect ages("d. 1870" + each(" (aged 68)", " age 68", " aet 68", " aged (68)", " aged")) == "none"

@@ -319,7 +319,7 @@ test "text that's typed across a line, and isn't a name, takes none of its child
     or (tom.parents is none and tree.findings.any(finding => finding.kind == :unclear))
 }
 
-test "nor does any row of a neighbor's label, wherever the line runs through it" {
+test "a neighbor's label that's typed across a line takes none of its children" {
   (text, margin) = (each("b. 1802 in Leeds", "1802 - c. 1870", "farmer at Leeds"), each(6..14))
   (couple, upright) = ("Cy = Di", "|".pad_start(margin + 1))
   tree = tree_of([

@@ -233,7 +233,10 @@ test "marriage dates go to their own couples, and change nothing else" (seed: u3
   typist.check_read_back()
 }
 
-test "so do bare dates, alone or among worded ones" (seed: u32, is_mixed: Bool) {
+test "bare marriage dates go to their own couples, alone or among worded ones" (
+  seed: u32,
+  is_mixed: Bool,
+) {
   var typist = random_family(seed)
   typist.add_marriage_dates(if is_mixed { bare_dates + worded_dates } else { bare_dates })
   typist.check_read_back()
@@ -437,7 +440,7 @@ test "a stroke that isn't known is reported, and makes no name and no wrong pare
   typist.check_no_wrong_parents()
 }
 
-test "nor does one that's under the corner of a crowded line" {
+test "an unknown stroke under the corner of a crowded line makes no wrong parents" {
   var typist = tangle(10005)
   expect typist.mistype_stroke()
   typist.check_no_wrong_parents()
@@ -499,7 +502,7 @@ test "a death or a burial with no year is kept as a remark, and only changes the
   }
 }
 
-test "so is one in capitals, in a longer remark, parted from its word, or beside a mark" {
+test "a death with no year counts in capitals, in a longer remark, in two pieces or on a mark" {
   chart = each(
     "TOM\nB. 1950\nD. ?",
     "TOM\nB. 1950 D. ?",
@@ -531,7 +534,7 @@ test "someone's own burial shows that they died, even if it isn't used" {
   expect first_entry(chart).has("   Died 1950 or later (inferred)")
 }
 
-test "nobody else is said to have died" {
+test "an open life, an initial D or someone else's burial doesn't show a death" {
   chart = each(
     "Tom\n1950-",
     "Tom\n1950-?",
@@ -589,7 +592,7 @@ test "any birth that's reported as unreadable counts as written" {
   expect earliest_birth(rows) == "1620"
 }
 
-test "no other date that's reported does" {
+test "an unreadable date that isn't a birth doesn't count as a written birth" {
   date =
     each("d. 1760/1", "-1760/1", "? - c. 1760/1", "bap. 1730/1", "b. ?, d. 1760/1", "D. 1760/1")
   expect earliest_birth(each("#\n", "# ") + date) == "1725"

@@ -186,7 +186,7 @@ test "a birth or a death is used or reported, whatever is typed before it" {
   }
 }
 
-test "other dated remarks aren't questioned" {
+test "a dated remark with no birth or death in it isn't reported" {
   remark = each("emigrated 1850", "mayor 1840-1845", "census 1851, 1861", "m. 1815 div. 1820")
   expect labels_in("John\n{remark}") == "John <{remark}>"
   expect labels_in("John\n1798\nMayor 1840-45") == "John birth 1798 <Mayor 1840-45>"
@@ -298,7 +298,7 @@ test "a name that begins like a burial is a name" {
   expect labels_in("John\nwent with Burén 1820") == "John <went with Burén 1820>"
 }
 
-test "nor is a life with a baptism or a burial shared out" {
+test "a life with a baptism or a burial isn't shared out between two names" {
   life = each("b. 1800 bp. 1801", "bp. 1800 d. 1870", "bp. 1800 bur. 1870", "d. 1870 bur. 1870")
   expect labels_in("Alfred = Beatrice\n{life}") == "Alfred; Beatrice; unclear a:2:1"
   expect labels_in("Alfred  = Beatrice\nbap. 1800 bap. 1805")

@@ -22,7 +22,7 @@ fn expect_history(sheets: [Str], history: Str, exit_code: Int = 0, options: Str 
   })
 }
 
-test "it writes a numbered history" with scenarios {
+test "the command writes a numbered history" with scenarios {
   expected = """
     FAMILY HISTORY
 
@@ -1569,7 +1569,8 @@ test "baptisms, burials and marriages can clash with births and deaths" with sce
   expect_history([chart], longer_opening() + expected, exit_code: 1)
 }
 
-test "they narrow years across sheets, and an earlier spouse may still be alive" with scenarios {
+test "register dates narrow years across sheets, and an earlier spouse may still be alive"
+    with scenarios {
   chart = """
     Sarah Pugh (A)   =   William Webb
                          1788-1860
@@ -1646,7 +1647,7 @@ test "two dates for one baptism, burial or marriage can clash" with scenarios {
   })
 }
 
-test "odd marriages are explained too" with scenarios {
+test "a marriage to someone unknown, to a parent or at the lowest age is explained" with scenarios {
   (options, chart, words) = each(
     (
       "",

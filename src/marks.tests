@@ -20,4 +20,4 @@ test shown {
   "(A"                    => "|(A"
 }
 
-test "any text can be split" (text: Text) { expect split(text).rest.size <= text.size }
+test "marks can be split from any text" (text: Text) { expect split(text).rest.size <= text.size }

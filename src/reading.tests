@@ -109,7 +109,7 @@ test "a stroke that isn't known is reported once, wherever a line would have met
   expect second == "Sam=Eve:" and report == "unclear a:{row}:8"
 }
 
-test "so is one under any part of a bar, or at its end, and the other children are kept" {
+test "an unknown stroke under a bar or at its end is reported, and the other children are kept" {
   (bar, stroke) =
     (each("+--+----+", "+--+-----", "+--+--------", "+--+----", "┌──┴────┐"), each(unknown_strokes))
   expect reading(["Al = Bo", bar, "|       {stroke}", "Cy      Sam = Eve"])
@@ -123,7 +123,7 @@ test "a run of strokes that aren't known is reported where the line meets it" {
     == "Al, Bo, Sam, Eve; Al=Bo:; Sam=Eve:; unclear a:3:4"
 }
 
-test "one that no line meets is only noted, and other text keeps such characters" {
+test "an unknown stroke that no line meets is only noted, and a name keeps such characters" {
   stroke = each(unknown_strokes)
   expect reading([stroke, "Sam = Eve"]) == "Sam, Eve; Sam=Eve:; note a:1:1"
   expect reading(["Sam = {stroke}"]).starts_with("Sam; Sam:; unclear a:1:5")
@@ -152,7 +152,7 @@ test "someone whom no line reaches is still a person if their only year is under
   expect reading(["d. ?", "1850"]) == "; unclear a:1:1"
 }
 
-test "so is someone whose year there has a place, but a heading isn't" {
+test "a year with a place under a remark shows a person, but a heading's year doesn't" {
   date = each("1850 at Leeds", "3 May 1850 at Leeds")
   expect reading(["Thomas", "emigrated", date])
     == "Thomas <emigrated> <{date}>; unclear a:3:1; note a:1:1"
@@ -234,7 +234,7 @@ test "an age in a name's row changes nobody's name, parents, years or remarks" {
   }
 }
 
-test "nor does one under a name, even if its year is parted from its word" {
+test "an age under a name changes nothing else, even if its year is parted from its word" {
   parted: List<Text> = [
     "d.\n1850@",
     "1790-\n1850@",
@@ -267,7 +267,7 @@ test "an age that's two spaces from its date, or from its word, is read as with 
   }, age, years)
 }
 
-test "but not if it's under another name, a line comes down on it, or it's no such age" {
+test "an age two spaces away isn't joined if it's under another name or a line, or isn't an age" {
   expect reading(["Alfred = Beatrice", "d. 1850  aged 60"])
     == "Alfred 1850, Beatrice <aged 60>; Alfred=Beatrice:"
   expect ages_in("Al = Bo\n+--+--------+\nCy d. 1850  AGED 60") == []
@@ -439,7 +439,7 @@ test "a number before a spouse's dates or mark is no part of their name or their
   )
 }
 
-test "a number under a spouse's dates is reported too, but not one that counts in its own row" {
+test "a number under a spouse's dates is reported, unless it counts in its own row" {
   expect reading(["Al = Bo", "     1800", "     (2)"]) == "Al, Bo 1800; Al=Bo:; unclear a:3:6"
   row = each("Al = Bo  (2)", "Al =  (2)  Bo", "Al  (2)  = Bo")
   expect not reading([row, "Jonathan Webb = Di"]).contains("unclear")
@@ -500,14 +500,14 @@ test "a person's mark gives the same family under their label as beside their na
     == reading_anywhere("{other}\n\u{c}{name} (A){rows}\n{line}")
 }
 
-test "a bar can hang from such a mark, and its caption can run on under a neighbor" {
+test "a bar can hang from a mark under a name, whose caption can run on under a neighbor" {
   expect reading(["Tom (A) = Jo", "", "Tom", "(A)", " +----+", "Tom   Di"])
     .starts_with("Tom, Jo, Tom, Di; Tom=Jo:; Tom: Tom Di;")
   expect reading(["Tom (A)", "", "Tom   Alfred Webb = Bo", "(A) from sheet one", " |", "Di"])
     .starts_with("Tom, Alfred Webb, Bo, Di; Alfred Webb=Bo:; Tom: Di")
 }
 
-test "with any other partner, the words over a mark are a title" {
+test "the words over a mark are a title if its partner isn't on a name that agrees" {
   upper = each("Al = Bo\n   |\n  (A)", "Al = Bo\n   |\n  Sue (A)")
   title = each("Tom", "The Webbs")
   expect reading([upper, "\u{c}{title}", "(A)", " |", "Sue"])

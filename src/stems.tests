@@ -191,7 +191,7 @@ test "another couple's line that passes under a child with no name doesn't go on
     == "Al, Bo Cole, Cyril, ? 1816, Di; Al=Bo Cole: Di; Bo Cole=Cyril: ?"
 }
 
-test "nor does one that comes from another sheet, or passes under one of several children" {
+test "a line from another sheet that passes under a child with no name doesn't go on from it" {
   expect reading([
     "     Alfred = Bo",
     "            |-----+",
