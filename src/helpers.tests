@@ -43,3 +43,8 @@ pub fn reading(rows: [Str]) -> Text {
   found = tree.findings.map(finding => "{finding.kind.name} {finding.place}")
   ([people.join(", ")] + families + found).join("; ")
 }
+
+// Leaves out the places of the findings, which move with the text.
+pub fn reading_anywhere(chart: Str) -> Text {
+  reading([chart]).split_text("; ").map(part => part.cut_text(" a:").0.text()).join("; ")
+}

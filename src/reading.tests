@@ -1,6 +1,6 @@
 // Tests of how whole charts are read, where that's the work of several modules.
 import random
-import ./helpers { reading, tree_of }
+import ./helpers { reading, reading_anywhere, tree_of }
 
 // Each # is a name and its dates, in a field of 40 columns.
 const name_places: List<Text> = [
@@ -41,11 +41,6 @@ const spaced_dates: List<Text> = [
   "_1790-1850_bur. 1851",
   "_chr._1790_buried at Ely",
 ]
-
-// Leaves out the places of the findings, which move with the text.
-fn reading_anywhere(chart: Str) -> Text {
-  reading([chart]).split_text("; ").map(part => part.cut_text(" a:").0.text()).join("; ")
-}
 
 test "dates two spaces after a name are read as they are with one" {
   (layout, name) = (each(name_places), each("John", "John Webb", "JOHN D.", "Jo (B)", "?"))
