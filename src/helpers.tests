@@ -48,3 +48,18 @@ pub fn reading(rows: [Str]) -> Text {
 pub fn reading_anywhere(chart: Str) -> Text {
   reading([chart]).split_text("; ").map(part => part.cut_text(" a:").0.text()).join("; ")
 }
+
+// Each # is a name and its dates, in a field of 40 columns.
+pub const name_places: List<Text> = [
+  "#= Ann",
+  "Ann = #",
+  "Ann (1) = #= (2) Sue",
+  "Al = (1) #= (2) Sue",
+  "#= Ann\n                                        |\n                                        Cy",
+  "Al = Bo\n   |\n   #\n   farmer\n    |\n    Cy",
+  "Al = Bo\n   +---------------------------------------+\n   #Di",
+  "The Webbs of Ludlow, and all who were married to them\n#= Ann",
+  "Sir\n#= Ann",
+  "Sir Jonathan Henry\n#= Ann",
+  "     (A)\n#= Ann\n\u{c}(A) = Sue",
+]

@@ -1,21 +1,6 @@
 // Tests of how whole charts are read, where that's the work of several modules.
 import random
-import ./helpers { reading, reading_anywhere, tree_of }
-
-// Each # is a name and its dates, in a field of 40 columns.
-const name_places: List<Text> = [
-  "#= Ann",
-  "Ann = #",
-  "Ann (1) = #= (2) Sue",
-  "Al = (1) #= (2) Sue",
-  "#= Ann\n                                        |\n                                        Cy",
-  "Al = Bo\n   |\n   #\n   farmer\n    |\n    Cy",
-  "Al = Bo\n   +---------------------------------------+\n   #Di",
-  "The Webbs of Ludlow, and all who were married to them\n#= Ann",
-  "Sir\n#= Ann",
-  "Sir Jonathan Henry\n#= Ann",
-  "     (A)\n#= Ann\n\u{c}(A) = Sue",
-]
+import ./helpers { name_places, reading, reading_anywhere, tree_of }
 
 // Each _ is a gap of one or two spaces.
 const spaced_dates: List<Text> = [
@@ -181,93 +166,6 @@ test "a baptism, a burial or a marriage date is never read as a birth or a death
       }
     }
   }
-}
-
-// Each @ is where an age can go.
-const aged_dates: List<Text> = [
-  " d. 1850@",
-  "  d. 1850@ at Ely",
-  "  d.  1850@",
-  " DIED 3 MAY 1850@",
-  " 1790-1850@",
-  "  1790-50@ in Leeds",
-  " (1790-1850@)",
-  " (1790-1850)@",
-  " + c. 1850@",
-  " d. 1850 (?)@, buried at Ely",
-  " d. ?, bur. 1850@",
-  "  d. 1850@  bur. 1851",
-]
-
-fn ages_in(chart: Str) -> List<Int> {
-  tree = tree_of(chart)
-  tree.people.flat_map(person => person.dates).filter_map(written => Int(try written.date.age))
-}
-
-fn check_only_age_is_added(chart_with: fn(Str) -> Text, age: Str, years: Int) {
-  (plain, aged) = (reading_anywhere(chart_with("")), reading_anywhere(chart_with(age)))
-
-  // Dates after a "?" or a later row of a name are kept as a remark, and reported.
-  if plain.contains("unclear") {
-    expect aged.contains(age) and aged.replace(age, "") == plain
-  } else {
-    expect aged == plain and ages_in(chart_with(age)) == [years]
-  }
-}
-
-const ages: List<(Text, Int)> = [(" aged 60", 60), (", AGED 5", 5), (" aet. 101", 101)]
-
-test "an age in a name's row changes nobody's name, parents, years or remarks" {
-  (layout, name, (age, years)) = (each(name_places), each("Jo", "?"), each(ages))
-  wide = layout.replace(" ".repeat(40), " ".repeat(50)).replace("+---", "+" + "-".repeat(13))
-  for typed in aged_dates {
-    check_only_age_is_added(
-      words => wide.replace("#", (name + typed.replace("@", words)).pad_end(50)),
-      age,
-      years,
-    )
-  }
-}
-
-test "an age under a name changes nothing else, even if its year is parted from its word" {
-  parted: List<Text> = [
-    "d.\n1850@",
-    "1790-\n1850@",
-    "Buried 3 May\n1850@ at Ely",
-    "D. 1850@ ELY",
-    "buried at Ely, d.\n1850@",
-  ]
-  (typed, (age, years)) = (each(aged_dates + parted), each(ages))
-  check_only_age_is_added(words => {
-    rows = typed.trim().replace("@", words).lines().map(row => row.pad_end(50) + "|")
-    "Jonathan Webb of Ludlow and of Leeds".pad_end(50)
-      + "= Ann\n{rows.join("\n")}\n"
-      + " ".repeat(50)
-      + "Cy"
-  }, age, years)
-}
-
-test "a year with an age is reported if its word is under another name" {
-  expect reading(["Al = Bo", "d.  1870{each("", " aged 68")}"])
-    == "Al <d.>, Bo; Al=Bo:; unclear a:2:5"
-  expect reading(["Bo = Al", "     d.  1870 aged 68"]) == "Bo, Al <d.>; Bo=Al:; unclear a:2:10"
-}
-
-test "an age that's two spaces from its date, or from its word, is read as with one" {
-  (age, years) = each(("  aged 60", 60), (",  AGED 5", 5), (" aet.  5", 5), ("  Aet.  101", 101))
-  typed = each(aged_dates + ["\nd.\n1850@", "\n1790-\n1850@", "\nbur. 1850@ at Ely"])
-  check_only_age_is_added(words => {
-    rows = "Jonathan Webb of Ludlow{typed.replace("@", words)}".lines().map(row => row.pad_end(70))
-    "{rows[0]}= Ann\n{rows[1..].join("\n")}"
-  }, age, years)
-}
-
-test "an age two spaces away isn't joined if it's under another name or a line, or isn't an age" {
-  expect reading(["Alfred = Beatrice", "d. 1850  aged 60"])
-    == "Alfred 1850, Beatrice <aged 60>; Alfred=Beatrice:"
-  expect ages_in("Al = Bo\n+--+--------+\nCy d. 1850  AGED 60") == []
-  (date, age) = each(("b. 1850", "aged 60"), ("d. 1850", "aged 3 months"), ("d. 1850", "aged"))
-  expect reading(["Jonathan Webb of Ludlow = Bo", "{date}  {age}"]).contains("1850 <{age}>")
 }
 
 // Types columns of rows side by side, two spaces apart where they're closest.
