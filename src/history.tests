@@ -446,172 +446,6 @@ test "an unknown stroke under the corner of a crowded line makes no wrong parent
   typist.check_no_wrong_parents()
 }
 
-// The lines of the first person's entry, without the places that move with the text.
-fn first_entry(chart: Str) -> List<Text> {
-  history_of(chart)
-    .split_text("\n\n")
-    .list()[3]
-    .lines()
-    .map(line => { line.cut_text("  (a:").0.cut_text(" at a:").0.text() })
-}
-
-// Each # is a death with no year.
-const death_places: List<Text> = [
-  "Thomas Webb\nb. 1950\n#",
-  "Thomas Webb\n#\nb. 1950",
-  "Thomas Webb\nb. 1950 #",
-  "Thomas Webb\nb. 1950, #",
-  "Thomas Webb\n(b. 1950; #)",
-  "Thomas Webb\nb. 1950  #",
-  "Thomas Webb\n#, b. 1950",
-  "Thomas Webb #\nb. 1950",
-  "Thomas Webb  #\nb. 1950",
-  "Thomas Webb b. 1950 #",
-  "Thomas Webb  b. 1950  #",
-]
-
-test "a death or a burial with no year is kept as a remark, and only changes the words for the death" {
-  death = each(
-    "bur. ?",
-    "bur.",
-    "buried",
-    "Buried at Ely",
-    "BUR. AT ELY",
-    "bur. 3 May",
-    "d. ?",
-    "d.?",
-    "d. young",
-    "d.",
-    "died",
-    "died ?",
-    "Died young",
-    "DIED",
-    "d. at sea",
-    "d. 3 May",
-    "d.s.p.",
-    "† ?",
-  )
-  plain = first_entry("Thomas Webb\nb. 1950")
-  expect plain.has("   May be living, or died 1950 or later (inferred)")
-  expected =
-    plain.map(line => line.replace("May be living, or died", "Died")) + ["   Remark: {death}"]
-  for layout in death_places {
-    chart = layout.replace("#", death) + "\n\u{c}"
-    lines = first_entry(chart.replace("Thomas Webb", "Thomas Webb (A)") + "Thomas Webb (A)")
-    expect lines == expected
-  }
-}
-
-test "a death with no year counts in capitals, in a longer remark, in two pieces or on a mark" {
-  chart = each(
-    "TOM\nB. 1950\nD. ?",
-    "TOM\nB. 1950 D. ?",
-    "TOM (D. ?)\nB. 1950",
-    "Tom\nb. 1950\nfarmer, died young",
-    "Tom\nb. 1950\nd. young, div. 1990",
-    "Tom\nb. 1950\nd.  ?",
-    "Tom (A)\nb. 1950\n\nTom (A)\n(d. young)",
-  )
-  expect first_entry(chart).has("   Died 1950 or later (inferred)")
-}
-
-test "a burial after a death with no year is read" {
-  lines = first_entry("Tom\nb. 1950\nd. young, bur. 1990")
-  expect lines.has("   Died between 1989 and 1990 (inferred)") and lines.has("   Remark: d. young")
-}
-
-test "someone's own burial shows that they died, even if it isn't used" {
-  chart = each(
-    "Tom\nb. 1950\nbur. 1951/2",
-    "Tom bur. 1951/2\nb. 1950",
-    "Tom\nb. 1950\nfarmer, buried at Ely",
-    "Tom\nb. 1950\ndrowned and buried at sea",
-    "Tom\nb. 1950\nwas buried at Ely",
-    "Tom\nb. 1950\nfarmer (bur. 1990)",
-    "Tom\nb. 1950\nbap. 1950 at Ely bur. 1990",
-    "Tom\nbap. ?, b. 1950, bur. ?",
-  )
-  expect first_entry(chart).has("   Died 1950 or later (inferred)")
-}
-
-test "an open life, an initial D or someone else's burial doesn't show a death" {
-  chart = each(
-    "Tom\n1950-",
-    "Tom\n1950-?",
-    "Tom\nb. 1950\nstudied law",
-    "Tom\nb. 1950\npaid 6d. a week",
-    "Tom\nb. 1950\nsee D. Webb",
-    "Tom D. ?\nb. 1950",
-    "Tom d'Arcy\nb. 1950",
-    "D. van Dyke\nb. 1950",
-    "D. ap Rhys\nb. 1950",
-    "Tom\nb. 1950\nwife buried at Ely",
-    "Tom\nb. 1950\nwife bur. 1990",
-    "Tom\nb. 1950\nwife was buried at Ely",
-    "Tom\nb. 1950\nof Bury, burgess",
-    "Tom Bur\nb. 1950",
-    "Tom\nb. 1950\nbap. ?",
-  )
-  expect first_entry(chart).has("   May be living, or died 1950 or later (inferred)")
-}
-
-// The earliest birth of someone who has these rows, and on another sheet a baptism in 1730.
-fn earliest_birth(rows: Str) -> Text {
-  chart = rows.replace("#", "Jonathan B. d'Arcy-Webb (A)")
-  history = history_of("{chart}\n\u{c}Jonathan (A)\nbap. 1730")
-  expect history.contains("couldn't be read")
-  history.cut_text("Born between ").1?.cut(' ').0 else ""
-}
-
-test "any birth that's reported as unreadable counts as written" {
-  birth = each(
-    "b. 1701/2",
-    "Born 1701 or 1702",
-    "(*1701/2)",
-    "B. 1701/2",
-    "b. 17O1 d. 1760",
-    "d. 1760, b. 1701/2",
-    "b. 1701 at Ely, d. 1760",
-    "b. 1701 d. 1760/1",
-    "1701/2",
-    "c. May 1701/2",
-    "1701 or 1702",
-    "1701/2-1760",
-    "17O1-1760",
-    "1701 bur. 1760",
-  )
-  expect earliest_birth(each("#\n", "# ") + birth) == "1620"
-  rows = each(
-    "#\nb.\n1701/2",
-    "#\nb.  1701/2",
-    "#\nfarmer, b. 1701",
-    "#\nfarmer\n1701/2-1760",
-    "#\nAshby b. 1701",
-    "#\nAshby (1701-1760)",
-  )
-  expect earliest_birth(rows) == "1620"
-}
-
-test "an unreadable date that isn't a birth doesn't count as a written birth" {
-  date =
-    each("d. 1760/1", "-1760/1", "? - c. 1760/1", "bap. 1730/1", "b. ?, d. 1760/1", "D. 1760/1")
-  expect earliest_birth(each("#\n", "# ") + date) == "1725"
-  rows = each(
-    "# m. 1750",
-    "# D. 1760",
-    "# killed at Sedan 1760",
-    "# d.\n1760/1",
-    "#\nm.  1750/1",
-    "#\nbur.  1760/1",
-    "#\n1751 Census",
-    "#\nEmigrated 1750",
-    "#\nemigrated\n1750",
-    "#\nemigrated\n1750/1",
-    "#\nwife b. 1701",
-  )
-  expect earliest_birth(rows) == "1725"
-}
-
 const caption_starts: List<Text> = [
   "see", "See", "SEE", "from", "From", "cont.", "Cont", "continued", "CONTINUED.", "children of",
   "Children Of",

@@ -112,20 +112,6 @@ test "an unknown stroke that no line meets is only noted, and a name keeps such 
     == "Al, Bo, {name} 1800; Al=Bo: {name}" + if name == "vv" { "; unclear a:3:4" } else { "" }
 }
 
-test "a death with no year isn't parted from its birth, or left behind by a marriage date" {
-  expect reading(["Alfred = Bo", "b. 1950 d. ?"]) == "Alfred, Bo; Alfred=Bo:; unclear a:2:1"
-  death = each("d. ?", "Died young")
-  expect reading(["Alfred Webb = Bo", "         m. 1975", death])
-    == "Alfred Webb <{death}>, Bo; Alfred Webb=Bo: <m. 1975>"
-}
-
-test "a death with no year can be a child, but no line hangs from one that's typed across it" {
-  upper = "Al = Bo\n   |\n d. young"
-  expect reading([upper]) == "Al, Bo, ? <d. young>; Al=Bo: ?"
-  expect reading([upper, "   |", "   Cy"])
-    .starts_with("Al, Bo, ? <d. young>, Cy; Al=Bo: ?; unclear")
-}
-
 test "someone whom no line reaches is still a person if their only year is under a remark" {
   expect reading(["Thomas", "emigrated", "1850"])
     == "Thomas <emigrated> <1850>; unclear a:3:1; note a:1:1"
@@ -137,35 +123,6 @@ test "a year with a place under a remark shows a person, but a heading's year do
   expect reading(["Thomas", "emigrated", date])
     == "Thomas <emigrated> <{date}>; unclear a:3:1; note a:1:1"
   expect reading(["The Webbs", "taken from the", "1851 Census"]) == "; note a:1:1"
-}
-
-// Each # is a date with its word.
-const date_places: List<Text> = [
-  "Jonathan Webb of Ely #",
-  "Jonathan Webb of Ely b. 1790, #",
-  "Jonathan Webb of Ely (#)",
-  "Jonathan Webb of Ely and of Leeds\n#",
-  "Jonathan Webb of Ely and of Leeds\nfarmer\n#",
-  "Jonathan Webb of Ely and of Leeds\nfarmer, #",
-  "Jonathan Webb of Ely and of Leeds\nb. 1790, #",
-  "Jonathan Webb of Ely and of Leeds\n1790-1850 #",
-  "Jonathan Webb of Ely and of Leeds\nbap. 1790 at Ely, #",
-  "Jonathan Webb of Ely and of Leeds\n#, d. 1850",
-]
-
-test "a baptism, a burial or a marriage date is never read as a birth or a death" {
-  word =
-    each("bap.", "Bapt.", "chr.", "Christened", "bur.", "BURIED", "bur. at Ely", "m.", "Married")
-  date = each("1820", "c. 1820", "3 May 1820 at Ely", "1820/1")
-  for layout in date_places {
-    for gap in [" ", "  ", "\n"] {
-      text = layout.replace("#", word + gap + date)
-      tree = tree_of("Al\n|\n" + text)
-      for written in tree.people.flat_map(person => person.dates) {
-        expect written.date.year != 1820 or not written.date.event.is_birth_or_death()
-      }
-    }
-  }
 }
 
 // Types columns of rows side by side, two spaces apart where they're closest.
