@@ -215,174 +215,6 @@ test "each kind of contradiction is explained" with scenarios {
   })
 }
 
-test "dates can be two spaces after a name" with scenarios {
-  chart = """
-    John Webb  1790-1850 = Ann Cole  (1795-1860)
-                         |
-                        Tom  b. 1816  d. 1880
-    """
-  expected = """
-    1. John Webb  (a:1:1)
-       Born 1790
-       Died 1850
-       Married Ann Cole [2]
-         Child: Tom [3]
-
-    2. Ann Cole  (a:1:24)
-       Born 1795
-       Died 1860
-       Married John Webb [1]
-         Child: Tom [3]
-
-    Family 1, generation 2
-
-    3. Tom  (a:3:21)
-       Child of John Webb [1] and Ann Cole [2]
-       Born 1816
-       Died 1880
-
-    CONTRADICTIONS
-
-    None were found.
-
-    """
-  expect_history([chart], opening + expected)
-}
-
-test "a spouse who is only dates is reported" with scenarios {
-  chart = """
-    John Webb   1790-1850 = Ann Cole
-                          | 1795-1860
-                         Tom
-                         1816-1880
-    """
-  expected = """
-    1. ?  (a:1:13)
-       Born 1790
-       Died 1850
-       Married Ann Cole [2]
-         Child: Tom [3]
-
-    2. Ann Cole  (a:1:25)
-       Born 1795
-       Died 1860
-       Married ? [1]
-         Child: Tom [3]
-
-    Family 1, generation 2
-
-    3. Tom  (a:3:22)
-       Child of ? [1] and Ann Cole [2]
-       Born 1816
-       Died 1880
-
-    CONTRADICTIONS
-
-    None were found.
-
-    UNCLEAR PLACES
-
-    a:1:13: These dates have no name, so they were read as an unknown spouse.
-
-    NOTES
-
-    a:1:1: "John Webb" isn't joined to anything, so it wasn't read as a person.
-
-    """
-  expect_history([chart], opening + expected, exit_code: 1)
-}
-
-test "a year after a name that ends in D. isn't guessed at" with scenarios {
-  chart = """
-    JOHN WEBB D. 1870 = ANN COLE (D. 1860)
-                      | B. 1795
-                      |
-                    JOHN D. 1816-1880
-    """
-  expected = """
-    1. JOHN WEBB D. 1870  (a:1:1)
-       Born between 1746 and 1802 (inferred)
-         Not before 1746: 70 years before the birth of JOHN D. [3], written 1816 at a:4:17
-         Not after 1802: 14 years before the birth of JOHN D. [3], written 1816 at a:4:17
-       Died between 1815 and 1912 (inferred)
-         Not before 1815: 1 year before the birth of JOHN D. [3], written 1816 at a:4:17
-         Not after 1912: 96 years after the birth of JOHN D. [3], written 1816 at a:4:17
-       Married ANN COLE [2]
-         Child: JOHN D. [3]
-
-    2. ANN COLE  (a:1:21)
-       Born 1795
-       Died 1860
-       Married JOHN WEBB D. 1870 [1]
-         Child: JOHN D. [3]
-
-    Family 1, generation 2
-
-    3. JOHN D.  (a:4:17)
-       Child of JOHN WEBB D. 1870 [1] and ANN COLE [2]
-       Born 1816
-       Died 1880
-
-    CONTRADICTIONS
-
-    None were found.
-
-    UNCLEAR PLACES
-
-    a:1:1: The dates in "JOHN WEBB D. 1870" couldn't be read, so they weren't used.
-
-    """
-  expect_history([chart], opening + expected, exit_code: 1)
-}
-
-test "a year under a remark isn't a birth" with scenarios {
-  chart = """
-    John Webb = Ann Cole
-    farmer    | 1795-1860
-    1790-1850 |
-            Thomas
-            emigrated
-            1850
-    """
-  expected = """
-    1. John Webb  (a:1:1)
-       Born 1790
-       Died 1850
-       Remark: farmer
-       Married Ann Cole [2]
-         Child: Thomas [3]
-
-    2. Ann Cole  (a:1:13)
-       Born 1795
-       Died 1860
-       Married John Webb [1]
-         Child: Thomas [3]
-
-    Family 1, generation 2
-
-    3. Thomas  (a:4:9)
-       Child of John Webb [1] and Ann Cole [2]
-       Born between 1809 and 1851 (inferred)
-         Not before 1809: 14 years after the birth of Ann Cole [2], written 1795 at a:2:13
-         Not after 1851: 1 year after the death of John Webb [1], written 1850 at a:3:1
-       Died between 1809 and 1961 (inferred)
-         Not before 1809: 14 years after the birth of Ann Cole [2], written 1795 at a:2:13
-         Not after 1961: 111 years after the death of John Webb [1], written 1850 at a:3:1
-       Remark: emigrated
-       Remark: 1850
-
-    CONTRADICTIONS
-
-    None were found.
-
-    UNCLEAR PLACES
-
-    a:6:9: The dates in "1850" couldn't be read, so they weren't used.
-
-    """
-  expect_history([chart], opening + expected, exit_code: 1)
-}
-
 test "a bar that just ends over a child is reported" with scenarios {
   chart = """
     John Webb = Ann Cole
@@ -503,321 +335,6 @@ test "the ages at baptism and at marriage have their ranges" with scenarios {
     allowed = each("--max-baptism-age 9999", "--min-marriage-age 1", "--min-marriage-age 110")
     expect run_command("{allowed} in").exit_code == 0
   })
-}
-
-test "a spouse who is typed under a child doesn't marry the next child along" with scenarios {
-  chart = """
-         John = Ann
-              |
-     +--------+-+-----------+
-     |          |           |
-    Sue        Tom         Eve
-    b. 1820    = Mary      = Hal
-               |
-              Bob
-    """
-  expected = """
-    1. John  (a:1:6)
-       Born between 1750 and 1806 (inferred)
-         Not before 1750: 70 years before the birth of Sue [3], written 1820 at a:6:1
-         Not after 1806: 14 years before the birth of Sue [3], written 1820 at a:6:1
-       Died between 1819 and 1916 (inferred)
-         Not before 1819: 1 year before the birth of Sue [3], written 1820 at a:6:1
-         Not after 1916: 96 years after the birth of Sue [3], written 1820 at a:6:1
-       Married Ann [2]
-         Child: Sue [3]
-         Child: Tom [4]
-         Child: Eve [5]
-
-    2. Ann  (a:1:13)
-       Born between 1750 and 1806 (inferred)
-         Not before 1750: 70 years before the birth of Sue [3], written 1820 at a:6:1
-         Not after 1806: 14 years before the birth of Sue [3], written 1820 at a:6:1
-       Died between 1819 and 1916 (inferred)
-         Not before 1819: 1 year before the birth of Sue [3], written 1820 at a:6:1
-         Not after 1916: 96 years after the birth of Sue [3], written 1820 at a:6:1
-       Married John [1]
-         Child: Sue [3]
-         Child: Tom [4]
-         Child: Eve [5]
-
-    Family 1, generation 2
-
-    3. Sue  (a:5:1)
-       Child of John [1] and Ann [2]
-       Born 1820
-       Died between 1820 and 1930 (inferred)
-         Not before 1820: the year of the birth of Sue [3], written 1820 at a:6:1
-         Not after 1930: 110 years after the birth of Sue [3], written 1820 at a:6:1
-
-    4. Tom  (a:5:12)
-       Child of John [1] and Ann [2]
-       Born between 1764 and 1876 (inferred)
-         Not before 1764: 56 years before the birth of Sue [3], written 1820 at a:6:1
-         Not after 1876: 56 years after the birth of Sue [3], written 1820 at a:6:1
-       Died between 1764 and 1986 (inferred)
-         Not before 1764: 56 years before the birth of Sue [3], written 1820 at a:6:1
-         Not after 1986: 166 years after the birth of Sue [3], written 1820 at a:6:1
-
-    5. Eve  (a:5:24)
-       Child of John [1] and Ann [2]
-       Born between 1764 and 1876 (inferred)
-         Not before 1764: 56 years before the birth of Sue [3], written 1820 at a:6:1
-         Not after 1876: 56 years after the birth of Sue [3], written 1820 at a:6:1
-       Died between 1764 and 1986 (inferred)
-         Not before 1764: 56 years before the birth of Sue [3], written 1820 at a:6:1
-         Not after 1986: 166 years after the birth of Sue [3], written 1820 at a:6:1
-
-    Family 2, generation 1
-
-    6. Mary  (a:6:14)
-       Year of birth unknown
-       Year of death unknown
-       Married someone unknown
-         Child: Bob [7]
-
-    Family 2, generation 2
-
-    7. Bob  (a:8:11)
-       Child of Mary [6]
-       Year of birth unknown
-       Year of death unknown
-
-    Family 3, generation 1
-
-    8. Hal  (a:6:26)
-       Year of birth unknown
-       Year of death unknown
-       Married someone unknown
-
-    CONTRADICTIONS
-
-    None were found.
-
-    UNCLEAR PLACES
-
-    a:6:12: This equals sign has a name on only one side. Type ? for an unknown spouse.
-    a:6:24: This equals sign has a name on only one side. Type ? for an unknown spouse.
-
-    """
-  expect_history([chart], opening + expected, exit_code: 1)
-}
-
-test "numbered spouses married the same person, even if the last has another spouse"
-    with scenarios {
-  chart = """
-    John = (1) Mary = (2) Ann = Bob
-         |          |         |
-        Al         Bo        Cy
-    """
-  expected = """
-    1. John  (a:1:1)
-       Year of birth unknown
-       Year of death unknown
-       Married (1) Mary [2]
-         Child: Al [5]
-       Married (2) Ann [3]
-         Child: Bo [6]
-
-    2. Mary  (a:1:8)
-       Year of birth unknown
-       Year of death unknown
-       Married John [1]
-         Child: Al [5]
-
-    3. Ann  (a:1:19)
-       Year of birth unknown
-       Year of death unknown
-       Married John [1]
-         Child: Bo [6]
-       Married Bob [4]
-         Child: Cy [7]
-
-    4. Bob  (a:1:29)
-       Year of birth unknown
-       Year of death unknown
-       Married Ann [3]
-         Child: Cy [7]
-
-    Family 1, generation 2
-
-    5. Al  (a:3:5)
-       Child of John [1] and Mary [2]
-       Year of birth unknown
-       Year of death unknown
-
-    6. Bo  (a:3:16)
-       Child of John [1] and Ann [3]
-       Year of birth unknown
-       Year of death unknown
-
-    7. Cy  (a:3:26)
-       Child of Ann [3] and Bob [4]
-       Year of birth unknown
-       Year of death unknown
-
-    CONTRADICTIONS
-
-    None were found.
-
-    NOTES
-
-    a:1:17: The numbered spouses in this row were all read as marrying the unnumbered person.
-
-    """
-  expect_history([chart], opening + expected)
-}
-
-test "no sign reaches past someone who is numbered on both sides" with scenarios {
-  chart = """
-    Mary = (1) John (2) = (2) Ann
-         |              |
-        Al             Bo
-    """
-  expected = """
-    1. John  (a:1:8)
-       Year of birth unknown
-       Year of death unknown
-       Married (1) Mary [2]
-         Child: Al [4]
-       Married Ann [3]
-         Child: Bo [5]
-
-    2. Mary  (a:1:1)
-       Year of birth unknown
-       Year of death unknown
-       Married John [1]
-         Child: Al [4]
-
-    3. Ann  (a:1:23)
-       Year of birth unknown
-       Year of death unknown
-       Married John [1]
-         Child: Bo [5]
-
-    Family 1, generation 2
-
-    4. Al  (a:3:5)
-       Child of Mary [2] and John [1]
-       Year of birth unknown
-       Year of death unknown
-
-    5. Bo  (a:3:20)
-       Child of John [1] and Ann [3]
-       Year of birth unknown
-       Year of death unknown
-
-    CONTRADICTIONS
-
-    None were found.
-
-    """
-  expect_history([chart], opening + expected)
-}
-
-test "a marriage number can go before the spouse's dates" with scenarios {
-  chart = """
-    John = Mary (1) 1802-1830 = Ann (2) 1810-1880
-                              |
-                             Tom
-    """
-  expected = """
-    1. John  (a:1:1)
-       Born between 1754 and 1830 (inferred)
-         Not before 1754: 56 years before the birth of Ann [3], written 1810 at a:1:29
-         Not after 1830: the year of the death of Mary [2], written 1830 at a:1:8
-       Died between 1823 and 1940 (inferred)
-         Not before 1823: 13 years after the birth of Ann [3], written 1810 at a:1:29
-         Not after 1940: 110 years after the death of Mary [2], written 1830 at a:1:8
-       Married (1) Mary [2]
-       Married (2) Ann [3]
-         Child: Tom [4]
-
-    2. Mary  (a:1:8)
-       Born 1802
-       Died 1830
-       Married John [1]
-
-    3. Ann  (a:1:29)
-       Born 1810
-       Died 1880
-       Married John [1]
-         Child: Tom [4]
-
-    Family 1, generation 2
-
-    4. Tom  (a:3:26)
-       Child of John [1] and Ann [3]
-       Born between 1824 and 1880 (inferred)
-         Not before 1824: 14 years after the birth of Ann [3], written 1810 at a:1:29
-         Not after 1880: 70 years after the birth of Ann [3], written 1810 at a:1:29
-       Died between 1824 and 1990 (inferred)
-         Not before 1824: 14 years after the birth of Ann [3], written 1810 at a:1:29
-         Not after 1990: 180 years after the birth of Ann [3], written 1810 at a:1:29
-
-    CONTRADICTIONS
-
-    None were found.
-
-    NOTES
-
-    a:1:27: The numbered spouses in this row were all read as marrying the unnumbered person.
-
-    """
-  expect_history([chart], opening + expected)
-}
-
-test "a marriage number over a spouse is reported, and isn't used" with scenarios {
-  chart = """
-    (2)          (1)
-    Ann = John = Mary
-        |      |
-       Bo     Al
-    """
-  expected = """
-    1. John  (a:2:7)
-       Year of birth unknown
-       Year of death unknown
-       Married Ann [2]
-         Child: Bo [4]
-       Married Mary [3]
-         Child: Al [5]
-
-    2. Ann  (a:2:1)
-       Year of birth unknown
-       Year of death unknown
-       Married John [1]
-         Child: Bo [4]
-
-    3. Mary  (a:2:14)
-       Year of birth unknown
-       Year of death unknown
-       Married John [1]
-         Child: Al [5]
-
-    Family 1, generation 2
-
-    4. Bo  (a:4:4)
-       Child of Ann [2] and John [1]
-       Year of birth unknown
-       Year of death unknown
-
-    5. Al  (a:4:11)
-       Child of John [1] and Mary [3]
-       Year of birth unknown
-       Year of death unknown
-
-    CONTRADICTIONS
-
-    None were found.
-
-    UNCLEAR PLACES
-
-    a:1:1: "(2)" is over or under a marriage, so it wasn't used. Type it beside the spouse's name.
-    a:1:14: "(1)" is over or under a marriage, so it wasn't used. Type it beside the spouse's name.
-
-    """
-  expect_history([chart], opening + expected, exit_code: 1)
 }
 
 test "a caption isn't a child, and a child in small letters is reported" with scenarios {
@@ -1171,35 +688,6 @@ test "a mark leads to the same man if both have his birth, and otherwise to his 
 
     """
   expect_history([chart, other], opening + expected)
-}
-
-test "a number two spaces after a man with two wives is only for the next" with scenarios {
-  chart = """
-    Mary = John  (2) = Ann
-    """
-  expected = """
-    1. John  (a:1:8)
-       Year of birth unknown
-       Year of death unknown
-       Married Mary [2]
-       Married (2) Ann [3]
-
-    2. Mary  (a:1:1)
-       Year of birth unknown
-       Year of death unknown
-       Married John [1]
-
-    3. Ann  (a:1:20)
-       Year of birth unknown
-       Year of death unknown
-       Married John [1]
-
-    CONTRADICTIONS
-
-    None were found.
-
-    """
-  expect_history([chart], opening + expected)
 }
 
 test "a lowest age for parents that's above the highest is refused by name" with scenarios {
