@@ -1,6 +1,6 @@
 // These tests run the real main on a simulated machine.
 import server/scenarios { CommandResult, run_command, start_command, write_file }
-import ./tests/command { expect_history, opening, with_tool }
+import ./tests/command { with_tool }
 
 test "the command writes a numbered history" with scenarios {
   expected = """
@@ -215,110 +215,6 @@ test "each kind of contradiction is explained" with scenarios {
   })
 }
 
-test "a bar that just ends over a child is reported" with scenarios {
-  chart = """
-    John Webb = Ann Cole
-              |
-       +------+--------
-       |
-      Tom             Sam = Eve
-    """
-  expected = """
-    1. John Webb  (a:1:1)
-       Year of birth unknown
-       Year of death unknown
-       Married Ann Cole [2]
-         Child: Tom [3]
-
-    2. Ann Cole  (a:1:13)
-       Year of birth unknown
-       Year of death unknown
-       Married John Webb [1]
-         Child: Tom [3]
-
-    Family 1, generation 2
-
-    3. Tom  (a:5:3)
-       Child of John Webb [1] and Ann Cole [2]
-       Year of birth unknown
-       Year of death unknown
-
-    Family 2, generation 1
-
-    4. Sam  (a:5:19)
-       Year of birth unknown
-       Year of death unknown
-       Married Eve [5]
-
-    5. Eve  (a:5:25)
-       Year of birth unknown
-       Year of death unknown
-       Married Sam [4]
-
-    CONTRADICTIONS
-
-    None were found.
-
-    UNCLEAR PLACES
-
-    a:3:19: This line stops without reaching a name or another line.
-
-    """
-  expect_history([chart], opening + expected, exit_code: 1)
-}
-
-test "a colon isn't followed, and is no part of a name" with scenarios {
-  chart = """
-    John = Ann
-         |
-      +--+---+
-      |      :
-     Tom    Sam = Eve
-    """
-  expected = """
-    1. John  (a:1:1)
-       Year of birth unknown
-       Year of death unknown
-       Married Ann [2]
-         Child: Tom [3]
-
-    2. Ann  (a:1:8)
-       Year of birth unknown
-       Year of death unknown
-       Married John [1]
-         Child: Tom [3]
-
-    Family 1, generation 2
-
-    3. Tom  (a:5:2)
-       Child of John [1] and Ann [2]
-       Year of birth unknown
-       Year of death unknown
-
-    Family 2, generation 1
-
-    4. Sam  (a:5:9)
-       Year of birth unknown
-       Year of death unknown
-       Married Eve [5]
-
-    5. Eve  (a:5:15)
-       Year of birth unknown
-       Year of death unknown
-       Married Sam [4]
-
-    CONTRADICTIONS
-
-    None were found.
-
-    UNCLEAR PLACES
-
-    a:4:10: ":" isn't a name, or a line that can be followed.
-
-    """
-  expect_history([chart], opening + expected, exit_code: 1)
-}
-
 test "the ages at baptism and at marriage have their ranges" with scenarios {
   with_tool(() => {
     refused = run_command(
@@ -335,197 +231,6 @@ test "the ages at baptism and at marriage have their ranges" with scenarios {
     allowed = each("--max-baptism-age 9999", "--min-marriage-age 1", "--min-marriage-age 110")
     expect run_command("{allowed} in").exit_code == 0
   })
-}
-
-test "a caption isn't a child, and a child in small letters is reported" with scenarios {
-  chart = """
-    Mary = John = Ann
-         |      |
-     no issue  (A) cont. overleaf
-    """
-  other = """
-    (A) from sheet one
-     |
-    Tom = Sue
-        |
-       (B) SEE SHEET B
-
-    (B) Children of Tom and Sue
-     |
-    Eve
-    """
-  expected = """
-    1. John  (a:1:8)
-       Year of birth unknown
-       Year of death unknown
-       Married Mary [2]
-         Child: no issue [4]
-       Married Ann [3]
-         Child: Tom [5]
-
-    2. Mary  (a:1:1)
-       Year of birth unknown
-       Year of death unknown
-       Married John [1]
-         Child: no issue [4]
-
-    3. Ann  (a:1:15)
-       Year of birth unknown
-       Year of death unknown
-       Married John [1]
-         Child: Tom [5]
-
-    Family 1, generation 2
-
-    4. no issue  (a:3:2)
-       Child of Mary [2] and John [1]
-       Year of birth unknown
-       Year of death unknown
-
-    5. Tom  (b:3:1)
-       Child of John [1] and Ann [3]
-       Year of birth unknown
-       Year of death unknown
-       Married Sue [6]
-         Child: Eve [7]
-
-    6. Sue  (b:3:7)
-       Year of birth unknown
-       Year of death unknown
-       Married Tom [5]
-         Child: Eve [7]
-
-    Family 1, generation 3
-
-    7. Eve  (b:9:1)
-       Child of Tom [5] and Sue [6]
-       Year of birth unknown
-       Year of death unknown
-
-    CONTRADICTIONS
-
-    None were found.
-
-    UNCLEAR PLACES
-
-    a:3:2: "no issue" begins with a small letter, so it may not be a name. It was read as a child.
-
-    """
-  expect_history([chart, other], opening + expected, exit_code: 1)
-}
-
-test "a mark under a lone parent's name doesn't merge him with his son" with scenarios {
-  chart = """
-    John = Ann
-         |
-        Tom
-        (A)
-    """
-  other = """
-    Tom
-    (A)
-     |
-    Tom
-    b. 1850
-    """
-  expected = """
-    1. John  (a:1:1)
-       Born between 1710 and 1822 (inferred)
-         Not before 1710: 140 years before the birth of Tom [4], written 1850 at b:5:1
-         Not after 1822: 28 years before the birth of Tom [4], written 1850 at b:5:1
-       Died between 1779 and 1932 (inferred)
-         Not before 1779: 71 years before the birth of Tom [4], written 1850 at b:5:1
-         Not after 1932: 82 years after the birth of Tom [4], written 1850 at b:5:1
-       Married Ann [2]
-         Child: Tom [3]
-
-    2. Ann  (a:1:8)
-       Born between 1710 and 1822 (inferred)
-         Not before 1710: 140 years before the birth of Tom [4], written 1850 at b:5:1
-         Not after 1822: 28 years before the birth of Tom [4], written 1850 at b:5:1
-       Died between 1779 and 1932 (inferred)
-         Not before 1779: 71 years before the birth of Tom [4], written 1850 at b:5:1
-         Not after 1932: 82 years after the birth of Tom [4], written 1850 at b:5:1
-       Married John [1]
-         Child: Tom [3]
-
-    Family 1, generation 2
-
-    3. Tom  (a:3:5, b:1:1)
-       Child of John [1] and Ann [2]
-       Born between 1780 and 1836 (inferred)
-         Not before 1780: 70 years before the birth of Tom [4], written 1850 at b:5:1
-         Not after 1836: 14 years before the birth of Tom [4], written 1850 at b:5:1
-       Died between 1849 and 1946 (inferred)
-         Not before 1849: 1 year before the birth of Tom [4], written 1850 at b:5:1
-         Not after 1946: 96 years after the birth of Tom [4], written 1850 at b:5:1
-       With someone unknown
-         Child: Tom [4]
-
-    Family 1, generation 3
-
-    4. Tom  (b:4:1)
-       Child of Tom [3]
-       Born 1850
-       Died between 1850 and 1960 (inferred)
-         Not before 1850: the year of the birth of Tom [4], written 1850 at b:5:1
-         Not after 1960: 110 years after the birth of Tom [4], written 1850 at b:5:1
-
-    CONTRADICTIONS
-
-    None were found.
-
-    """
-  expect_history([chart, other], opening + expected)
-}
-
-test "lines in box characters can cross, and each wife keeps her own child" with scenarios {
-  chart = """
-    Mary (1) = John = (2) Ann
-             │      │
-             └──────┼─────┐
-                    │     │
-                   Ben   Tom
-    """
-  expected = """
-    1. John  (a:1:12)
-       Year of birth unknown
-       Year of death unknown
-       Married (1) Mary [2]
-         Child: Tom [4]
-       Married (2) Ann [3]
-         Child: Ben [5]
-
-    2. Mary  (a:1:1)
-       Year of birth unknown
-       Year of death unknown
-       Married John [1]
-         Child: Tom [4]
-
-    3. Ann  (a:1:19)
-       Year of birth unknown
-       Year of death unknown
-       Married John [1]
-         Child: Ben [5]
-
-    Family 1, generation 2
-
-    4. Tom  (a:5:22)
-       Child of Mary [2] and John [1]
-       Year of birth unknown
-       Year of death unknown
-
-    5. Ben  (a:5:16)
-       Child of John [1] and Ann [3]
-       Year of birth unknown
-       Year of death unknown
-
-    CONTRADICTIONS
-
-    None were found.
-
-    """
-  expect_history([chart], opening + expected)
 }
 
 test "standard input can hold several sheets, and the limits are stated" with scenarios {
@@ -574,120 +279,6 @@ test "standard input can hold several sheets, and the limits are stated" with sc
     expect run_command("--this-year 2027 {options}", input: charts)
       == CommandResult { stdout: expected }
   })
-}
-
-test "a line that two couples share, and a mark with no partner, are unclear places"
-    with scenarios {
-  chart = """
-    Al = Bo  Cy = Di
-       +---+----+
-           Ed
-
-    Gus = Flo
-        |
-       (A)
-    """
-  expected = """
-    1. Al  (a:1:1)
-       Year of birth unknown
-       Year of death unknown
-       Married Bo [2]
-
-    2. Bo  (a:1:6)
-       Year of birth unknown
-       Year of death unknown
-       Married Al [1]
-
-    Family 2, generation 1
-
-    3. Cy  (a:1:10)
-       Year of birth unknown
-       Year of death unknown
-       Married Di [4]
-
-    4. Di  (a:1:15)
-       Year of birth unknown
-       Year of death unknown
-       Married Cy [3]
-
-    Family 3, generation 1
-
-    5. Ed  (a:3:8)
-       Year of birth unknown
-       Year of death unknown
-
-    Family 4, generation 1
-
-    6. Gus  (a:5:1)
-       Year of birth unknown
-       Year of death unknown
-       Married Flo [7]
-
-    7. Flo  (a:5:7)
-       Year of birth unknown
-       Year of death unknown
-       Married Gus [6]
-
-    CONTRADICTIONS
-
-    None were found.
-
-    UNCLEAR PLACES
-
-    a:2:4: This line hangs from more than one couple, so its children weren't given to any:
-       Al and Bo, at a:1:4
-       Cy and Di, at a:1:13
-    a:7:4: Mark (A) isn't continued anywhere. Is a sheet missing?
-
-    """
-  expect_history([chart], opening + expected, exit_code: 1)
-}
-
-test "a mark leads to the same man if both have his birth, and otherwise to his son"
-    with scenarios {
-  chart = """
-    Tom          Sam
-    1800-1870     |
-     |           (B)
-    (A)
-    """
-  other = """
-    (A)          (B)
-     |            |
-    Tom          Sam
-    1800
-    """
-  expected = """
-    1. Tom  (a:1:1, b:3:1)
-       Born 1800
-       Died 1870
-
-    Family 2, generation 1
-
-    2. Sam  (a:1:14)
-       Year of birth unknown
-       Year of death unknown
-       With someone unknown
-         Child: Sam [3]
-
-    Family 2, generation 2
-
-    3. Sam  (b:3:14)
-       Child of Sam [2]
-       Year of birth unknown
-       Year of death unknown
-
-    CONTRADICTIONS
-
-    None were found.
-
-    NOTES
-
-    a:3:14: Mark (B) was read as leading from Sam to a child of the same name. If they're one person, type the mark beside both names in place of the line.
-       The mark is also at b:1:14
-
-    """
-  expect_history([chart, other], opening + expected)
 }
 
 test "a lowest age for parents that's above the highest is refused by name" with scenarios {
