@@ -1,4 +1,5 @@
 // What the tests of several modules share.
+import random
 import ./family { Tree }
 import ./grid { Grid, Sheet }
 import ./history
@@ -63,3 +64,17 @@ pub const name_places: List<Text> = [
   "Sir Jonathan Henry\n#= Ann",
   "     (A)\n#= Ann\n\u{c}(A) = Sue",
 ]
+
+const caption_starts: List<Text> = [
+  "see", "See", "SEE", "from", "From", "cont.", "Cont", "continued", "CONTINUED.", "children of",
+  "Children Of",
+]
+
+const caption_ends: List<Text> = [
+  "", "sheet one", "sheet B", "sheet b", "p. 123", "overleaf", "Al & Bo", "Al, d. young", "3 May",
+]
+
+pub fn any_caption(edit rng: random.Rng) -> Text {
+  start = caption_starts[rng.below(caption_starts.size)]
+  "{start} {caption_ends[rng.below(caption_ends.size)]}".trim()
+}

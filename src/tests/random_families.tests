@@ -1,7 +1,8 @@
 // Draws random families as charts, and checks what's read back from them.
 import random
-import ./grid { Sheet }
-import ./helpers { history_of, printed, tree_of, tree_of_sheets }
+import ../family { Tree }
+import ../grid { Sheet }
+import ../helpers { any_caption, printed, tree_of_sheets }
 
 // Everyone is called John or Mary, and is told apart by the year under the name. `parents` has the
 // years of each person's parents, and `signs` and `marriage_dates` go by a couple's years.
@@ -364,64 +365,6 @@ test "a gap in crowded lines is reported if it changes anyone's parents" (seed: 
     )
 }
 
-const scraps: List<Text> = [
-  "Al",
-  "Bo",
-  "?",
-  "=",
-  " = ",
-  "(1)",
-  "(2)",
-  "(A)",
-  "(B)",
-  "|",
-  "|",
-  "+",
-  "---",
-  "__",
-  "┼",
-  "1800",
-  "1830-",
-  "d. 1820",
-  "m. 1825",
-  "see",
-  " ",
-  " ",
-  "  ",
-  "\t",
-  "山",
-  "\n",
-  "\n",
-  "\n",
-  "\u{c}",
-]
-
-test "any jumble of a chart's parts gives a history" (seed: u32) {
-  var rng = random.new(seed), text = ""
-  for _ in 0..rng.below(120) { text += scraps[rng.below(scraps.size)] }
-  tree = tree_of(text)
-  history = printed(tree)
-  expect history.count("  (a:") >= tree.people.size
-}
-
-const marked_scraps: List<Text> = [
-  "(A)", "[A]", "(A) 1800", "(A) Al 1800", "(A) May 1815", "Bo (A)", "1800 (A)", "m. (A) 1815",
-  "(A) ?", "1832", "Al = Bo", "  |", "\n",
-]
-
-test "which letter a mark has changes nothing else in the history" (seed: u32) {
-  var rng = random.new(seed), text = "Alfred = Bo\n"
-  for _ in 0..rng.below(30) {
-    from = if rng.chance(0.5) { scraps } else { marked_scraps }
-    text += from[rng.below(from.size)].replace("(B)", "(Z)") + " ".repeat(rng.below(4))
-  }
-
-  letter = each("B", "C", "D", "M")
-  renamed = text.replace("(A)", "({letter})").replace("[A]", "[{letter}]")
-  expect history_of(renamed).replace("({letter})", "(A)").replace("[{letter}]", "[A]")
-    == history_of(text)
-}
-
 // Types a stroke that isn't known in place of one that is, and returns whether it had room to stand
 // apart from any words.
 fn Typist.mistype_stroke(edit self) -> Bool {
@@ -446,20 +389,6 @@ test "an unknown stroke under the corner of a crowded line makes no wrong parent
   typist.check_no_wrong_parents()
 }
 
-const caption_starts: List<Text> = [
-  "see", "See", "SEE", "from", "From", "cont.", "Cont", "continued", "CONTINUED.", "children of",
-  "Children Of",
-]
-
-const caption_ends: List<Text> = [
-  "", "sheet one", "sheet B", "sheet b", "p. 123", "overleaf", "Al & Bo", "Al, d. young", "3 May",
-]
-
-fn any_caption(edit rng: random.Rng) -> Text {
-  start = caption_starts[rng.below(caption_starts.size)]
-  "{start} {caption_ends[rng.below(caption_ends.size)]}".trim()
-}
-
 test "a random family is read back with any caption on each mark that ends a row" (seed: u32) {
   var typist = random_family(seed), rng = random.new(seed)
   for edit rows in typist.sheets {
@@ -472,32 +401,4 @@ test "a random family is read back with any caption on each mark that ends a row
 
   typist.check_read_back()
   expect typist.read_back().people.all(person => person.name is "John" | "Mary")
-}
-
-// Each # is a caption. Dates two spaces after one are read as with one, and then it has a year.
-const captioned_scraps: List<Text> = ["(A) #   ", "# (A)  ", "Al (A) #   ", "# (B) Bo", "(B) #\n"]
-
-fn names_and_parents(text: Str) -> List<Text> {
-  tree = tree_of(text)
-  tree.people.map(
-    person => "{person.name}, of {person.parents.map(at => tree.families[at].parents) else []}"
-  )
-}
-
-test "in a jumble, rewording a caption in the same columns changes no name and no parents" (
-  seed: u32,
-) {
-  var rng = random.new(seed), text = "Alfred = Bo\n"
-  for _ in 0..rng.below(30) {
-    text += if rng.chance(0.2) {
-      "   " + captioned_scraps[rng.below(captioned_scraps.size)]
-    } else {
-      scraps[rng.below(scraps.size)] + " ".repeat(rng.below(4))
-    }
-  }
-
-  caption = any_caption(edit rng)
-  known = "see".pad_end(caption.size, '.')
-  expect names_and_parents(text.replace("#", caption))
-    == names_and_parents(text.replace("#", known))
 }

@@ -1,9 +1,9 @@
 // Types families whose true years are known, and checks the printed history against the truth and
 // against the sheets. It uses nothing of the program's but the text that's printed.
 import random
-import ./grid { Sheet }
-import ./helpers
-import ./timeline { Limits }
+import ../grid { Sheet }
+import ../helpers
+import ../timeline { Limits }
 
 const limits = Limits {
   min_parent_age: 16,
