@@ -41,3 +41,11 @@ pub fn longer_opening(baptism_age: Int = 5, marriage_age: Int = 12) -> Text {
       + "year after death, and marriage at {marriage_age} or older.\n",
   )
 }
+
+pub const undated_mother = """
+  Al        = Bo
+  1800-1870 |
+       +----+----+
+       Cy        Di
+       1830      c. 1845
+  """
