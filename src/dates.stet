@@ -74,8 +74,21 @@ table precision_of(word: Str) -> Precision? {
   else                     => none
 }
 
-// Events whose dates are only remarks in someone's label.
-const other_events: List<Text> = ["m", "married", "div", "divorced"]
+// In one person's label, the date of a couple's event is only a remark.
+type CoupleEvent = marriage | divorce
+
+const marriage_words: List<Text> = ["m", "married"]
+const divorce_words: List<Text> = ["div", "divorced"]
+
+fn couple_event_of(word: Str) -> CoupleEvent? {
+  if marriage_words.has(word) {
+    :marriage
+  } else if divorce_words.has(word) {
+    :divorce
+  } else {
+    none
+  }
+}
 
 // Words that are in lower case in a name.
 const particles: List<Text> = [
@@ -100,6 +113,8 @@ const months: List<Text> = [
 
 // A run of letters, a run of digits or one symbol, in lower case, with its bytes in the text.
 type Token { word: Text, start: Int, end: Int }
+
+fn Token.is_marriage_word(self) -> Bool { couple_event_of(@word) == :marriage }
 
 // Every mark is the same word, so that (B) isn't read as "b.", nor (M) as "m.", nor (A100) as a
 // year.
@@ -356,7 +371,7 @@ pub fn cut_at_date_word(text: Str) -> (Text, Text) {
 fn is_date_token(token: Token) -> Bool {
   event_of(token.word) is not none
     or precision_of(token.word) is not none
-    or other_events.has(token.word)
+    or couple_event_of(token.word) is not none
 }
 
 // Whether a word is in lower case, and isn't one that names have.
@@ -484,7 +499,7 @@ pub fn lacks_year(text: Str) -> Bool {
 }
 
 // Whether the text ends in one of a person's events, such as a burial, as far as its year.
-pub fn is_unfinished_event(text: Str) -> Bool {
+pub fn ends_in_unfinished_event(text: Str) -> Bool {
   begun = if lacks_year(text) { text.text() } else { cut_at_date_word(text).1 }
   lacks_year(begun) and event_of(tokens_of(begun)[0].word) is not none
 }
@@ -495,8 +510,9 @@ pub fn is_day_and_month(text: Str) -> Bool {
 }
 
 // Whether the text ends in a date that isn't a birth, as far as its year, as "John d." does.
-pub fn is_unfinished_other_event(text: Str) -> Bool {
-  (is_unfinished_event(text) or other_events.has(cut_at_date_word(text).1.trim_suffix(".")))
+pub fn ends_in_unfinished_non_birth(text: Str) -> Bool {
+  (ends_in_unfinished_event(text)
+      or couple_event_of(cut_at_date_word(text).1.trim_suffix(".")) is not none)
     and not awaits_birth_year(text)
 }
 
@@ -508,7 +524,7 @@ pub fn awaits_birth_year(text: Str) -> Bool {
 
 // Whether the text goes on after its last year to begin a date that isn't a birth, as "b. 1790, m."
 // does.
-pub fn awaits_another_year(text: Str) -> Bool {
+pub fn begins_non_birth_after_year(text: Str) -> Bool {
   words = text.split(' ').list()
   year = words.find_last_where(mentions_year) else return false
   begun = cut_at_date_word(words[year + 1..].join(" ")).1
@@ -551,9 +567,9 @@ fn has_date_first(text: Str, tokens: [Token]) -> Bool {
 
 // Whether there's a date anywhere in the text that follows a word such as "b." or "died", or that
 // runs on from a marriage date, as in "m. 1815 1795-1860".
-pub fn mentions_event(text: Str) -> Bool {
+pub fn mentions_birth_or_death(text: Str) -> Bool {
   tokens = tokens_of(text)
-  if tokens.first()?.word is some("m" | "married")
+  if tokens.first()?.is_marriage_word() == true
       and tokens.first_where(token => number_of(token, 4) is not none) is some(year)
       and text[year.end..].cut(' ').1 is some(rest)
       and split_before_place(rest)?.dates.any(date => date.event.is_birth_or_death()) == true {
@@ -574,10 +590,10 @@ pub fn mentions_rite(text: Str) -> Bool {
   word is some(found) and mentions_year(text[found.end..])
 }
 
-// Whether the text dates something that's only ever a remark, as "div. 1820" does.
-pub fn is_other_event(text: Str) -> Bool {
+// Whether the text dates a divorce, as "div. 1820" does. That's only ever a remark.
+pub fn is_divorce(text: Str) -> Bool {
   first = tokens_of(text).first() else return false
-  other_events.has(first.word) and first.word is not "m" | "married" and mentions_year(text)
+  couple_event_of(first.word) == :divorce and mentions_year(text)
 }
 
 // Whether a token is a word for a death. Without its full stop a letter needs more to go on, and so
@@ -639,7 +655,7 @@ fn could_begin_date(token: Token) -> Bool {
 
 // Whether a token says what the date after it is of. It doesn't in "B. Webb" or "d'Arcy".
 fn labels_date(text: Str, token: Token, next: Token) -> Bool {
-  if event_of(token.word) is none and not other_events.has(token.word) { return false }
+  if event_of(token.word) is none and couple_event_of(token.word) is none { return false }
   if not token.word[0].is_letter() { return true }
   is_initial = token.word.size == 1 and is_capitalized(text[token.start..])
   if is_initial and not could_begin_date(next) { return false }
@@ -728,7 +744,7 @@ fn cut_undated(text: Str, event: Event) -> (Text, Text)? {
   var end = text.size
   if mentions_year(text[start..]) {
     next = try tokens[at + 1..].first_where(token => {
-      ((event_of(token.word) else event) != event or other_events.has(token.word))
+      ((event_of(token.word) else event) != event or couple_event_of(token.word) is not none)
         and (is_date_word(text[token.start..token.end]) or text[..token.start].ends_with("? "))
     })
 
@@ -771,17 +787,27 @@ pub fn is_undated_event(text: Str) -> Bool {
 pub fn is_marriage(text: Str) -> Bool {
   if text.trim_chars(openers).get(0) is not some('m' | 'M') { return false }
   tokens = tokens_of(text)
-  if tokens[0].word is not "m" | "married" or starts_with_initial(text, tokens[0]) { return false }
+  if not tokens[0].is_marriage_word() or starts_with_initial(text, tokens[0]) { return false }
   year = tokens.find_last_where(token => number_of(token, 4) is not none) else return false
   is_lifespan =
     tokens.get(year + 1)?.word == "-" and tokens.get(year + 2)?.word[0].is_letter() != true
   not is_lifespan and read_date(text, tokens[1..year + 1], :birth) is not none
 }
 
+// Whether the text has a year and begins with a word for a marriage, however it goes on, as "m. at
+// Leeds, Easter 1825" does. A word of one letter has to end at a full stop or a space.
+pub fn is_loose_marriage(text: Str) -> Bool {
+  lower = text.lower_ascii().trim_prefix("(").text()
+  mentions_year(lower) and marriage_words.any(word => {
+    rest = lower.strip_prefix(word) else return false
+    word.size > 1 or rest.get(0) is some('.' | ' ')
+  })
+}
+
 // Reads a couple's marriage date, bare or not, if it's one date with nothing after it but a place.
 pub fn read_marriage(text: Str) -> Date? {
   tokens = tokens_of(text)
-  start = if (try tokens.first()).word is "m" | "married" { 1 } else { 0 }
+  start = if (try tokens.first()).is_marriage_word() { 1 } else { 0 }
   year = try tokens.find_where(token => number_of(token, 4) is not none)
   end = if tokens.get(year + 1)?.word == "?" { year + 2 } else { year + 1 }
   [date] = try read_date(text, tokens[start..end], :marriage) else return none

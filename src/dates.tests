@@ -133,8 +133,12 @@ test "lifespans and other text aren't bare dates" {
 }
 
 test "a birth or a death is found among other words, but an initial isn't one" {
-  expect mentions_event(each("b. 1795", "m. 1815 d.1860", "m. 1815 (died 3rd May 1860 at Ely)"))
-  expect not mentions_event(each("", "m. 1815 div. 1820", "m. by D. Webb 1815", "m. 1815 d. young"))
+  expect mentions_birth_or_death(
+    each("b. 1795", "m. 1815 d.1860", "m. 1815 (died 3rd May 1860 at Ely)")
+  )
+  expect not mentions_birth_or_death(
+    each("", "m. 1815 div. 1820", "m. by D. Webb 1815", "m. 1815 d. young")
+  )
 }
 
 test "a mark's letter and number are no part of a date" {
@@ -142,7 +146,10 @@ test "a mark's letter and number are no part of a date" {
   expect not (lacks_year(mark) or mentions_year(mark))
   text = each(mark, "{mark} 1815", "{mark} Tom 1815")
   expect parse(text) is none
-  expect not (looks_like_dates(text) or is_bare(text) or is_marriage(text) or mentions_event(text))
+  expect not (looks_like_dates(text)
+    or is_bare(text)
+    or is_marriage(text)
+    or mentions_birth_or_death(text))
 }
 
 const rites: List<(Text, Event)> = [

@@ -351,7 +351,9 @@ fn Builder.add_marriages(edit self) {
       _rest.has(done) or kinship.is_given(done, @tree, @grid, @chart)
     }
 
-    if reaching is [only] and @grid.words(piece) is some(text) and not dates.mentions_event(text) {
+    if reaching is [only]
+        and @grid.words(piece) is some(text)
+        and not dates.mentions_birth_or_death(text) {
       place = @grid.place(piece)
       written = dates.read_marriage(text).map(date => WrittenDate { date, place })
       if written is none { @tree.findings.push(unread_dates(text, place)) }

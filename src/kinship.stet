@@ -293,7 +293,7 @@ pub spec fn marriage_dates_are_own(tree: Tree, grid: Grid, chart: Reading) -> Bo
   every index, family in tree.families {
     every date in family.dates {
       is_date_of(date.text, index, tree.family_of_source, grid, chart)
-        and (if dates.mentions_event(date.text) returns has_event { not has_event })
+        and (if dates.mentions_birth_or_death(date.text) returns has_event { not has_event })
         and (if dates.read_marriage(date.text) returns found { date.written?.date == found })
     }
   }
@@ -304,7 +304,7 @@ pub spec fn marriage_dates_are_own(tree: Tree, grid: Grid, chart: Reading) -> Bo
 pub spec fn is_given(date: Int, tree: Tree, grid: Grid, chart: Reading) -> Bool {
   if chart.labels.stems.marriages_of_date.get(date) is some([only])
       and grid.pieces.get(date)?.shape is some(:words(text)) {
-    if dates.mentions_event(text) returns has_event {
+    if dates.mentions_birth_or_death(text) returns has_event {
       has_event
         or (tree.family_of_source.get(:marriage(only)) is some(index)
           and tree.families.get(index) is some(family)

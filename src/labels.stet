@@ -106,7 +106,7 @@ fn Label.add_row(edit self, piece: Int, words: Str, place: Place, above: [Int]) 
   if dates.ends_short_age(words) { @unread_age() }
   has_remark_above =
     above.any(upper => @remark_pieces.has(upper)) and not dates.awaits_birth_year(@last_words)
-  is_awaited = dates.awaits_another_year(@last_words)
+  is_awaited = dates.begins_non_birth_after_year(@last_words)
   text = @rejoin(words)
   is_under_remark = (has_remark_above or is_awaited) and text == words
   @pieces.push(piece)
@@ -168,7 +168,7 @@ fn Label.add_words(edit self, piece: Int, text: Str, place: Place, is_under_rema
   is_unread = dates.looks_like_dates(text)
   could_continue_name = @could_be_continued_by(text)
   if is_unread {
-    is_awaited = @remarks.last() is some(last) and dates.is_unfinished_other_event(last)
+    is_awaited = @remarks.last() is some(last) and dates.ends_in_unfinished_non_birth(last)
     @add_remark(piece, text)
     @doubt_dates(text, place, is_bare_birth: not is_under_remark and not is_awaited)
   } else if (@name_parts.is_empty() or @is_continued_by(text)) and not dates.is_marriage(text) {
@@ -183,7 +183,7 @@ fn Label.add_words(edit self, piece: Int, text: Str, place: Place, is_under_rema
 
     // "Ashby 1798" may be a surname and a birth, but it looks just like "Emigrated 1850".
     ends_name = could_continue_name and not dates.split_after_name(text).dates.is_empty()
-    if ends_name or dates.mentions_event(text) or dates.mentions_rite(text) {
+    if ends_name or dates.mentions_birth_or_death(text) or dates.mentions_rite(text) {
       @doubt_dates(text, place, is_bare_birth: false)
     }
   }
@@ -448,7 +448,7 @@ pub fn gather(
     if not is_spouse and stems.marriages_of_date.get(id) is some(reaching) {
       if reaching.size > 1 {
         findings.push(unused(grid, id, typed, "more than one equals sign"))
-      } else if dates.mentions_event(typed) {
+      } else if dates.mentions_birth_or_death(typed) {
         findings.push(unused(grid, id, typed, "an equals sign but has a birth or a death in it"))
       }
 

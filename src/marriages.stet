@@ -14,9 +14,9 @@ pub type Placing =
 // `number` is the 2 in "= (2) Ann".
 pub data Partner { piece: Int, number: Int?, placing: Placing }
 
-// `remark` is a marriage date directly under the sign, where it can be worded loosely, as in
-// "m. at Leeds, Easter 1825".
-pub data Marriage { sign: Int, partners: List<Partner>, remark: Int? }
+// `date_under_sign` is the piece of a marriage date that's directly under the sign, where it can be
+// worded loosely.
+pub data Marriage { sign: Int, partners: List<Partner>, date_under_sign: Int? }
 
 pub data Numbered { leading: Int?, name: Text, trailing: Int? }
 
@@ -113,11 +113,8 @@ fn partner_beside(grid: Grid, sign: Int, step: Int) -> Partner? {
   Partner { piece, number: far, placing: :behind }
 }
 
-fn remark_under(grid: Grid, sign: Int) -> Int? {
-  grid.below(sign).first_where(id => {
-    text = (grid.words(id) else return false).lower_ascii().trim_prefix("(").text()
-    dates.mentions_year(text) and ["m.", "m ", "married"].any(word => text.starts_with(word))
-  })
+fn date_under(grid: Grid, sign: Int) -> Int? {
+  grid.below(sign).first_where(id => grid.words(id) is some(text) and dates.is_loose_marriage(text))
 }
 
 // Marriages in a row, where each shares a name with the next, as in "Mary = John = Ann".
@@ -219,7 +216,7 @@ pub fn find(
     partners = [-1, 1]
       .filter_map(step => partner_beside(grid, sign, step))
       .filter(partner => not confined.has(sign) or partner.is_close_to(sign, grid))
-    marriage = Marriage { sign, partners, remark: remark_under(grid, sign) }
+    marriage = Marriage { sign, partners, date_under_sign: date_under(grid, sign) }
     if partners is [left, _] {
       if chains.last()?.marriages.last()?.partners[1].piece != left.piece {
         chains.push(Chain { marriages: [] })

@@ -9,7 +9,8 @@ fn couples(text: Str) -> Text {
       if partner.number is some(number) { "{name}#{number}" } else { name }
     })
 
-    names.join("+") + if marriage.remark is some(id) { " {chart.words(id) else ""}" } else { "" }
+    names.join("+")
+      + if marriage.date_under_sign is some(id) { " {chart.words(id) else ""}" } else { "" }
   })
 
   (shown + found.map(finding => "{finding.kind.name} {finding.place}")).join(", ")

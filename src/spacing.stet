@@ -30,7 +30,7 @@ fn begins_with_name(text: Str) -> Bool {
 
 // "June (1802-1870)" and "? 1802" look like dates, but they begin with a name.
 fn is_only_dates(text: Str) -> Bool {
-  (labels.is_dates(text) or dates.is_undated_event(text) or dates.is_other_event(text))
+  (labels.is_dates(text) or dates.is_undated_event(text) or dates.is_divorce(text))
     and not dates.is_month_then_life(text)
     and not is_unknown_name_first(text)
 }
@@ -97,7 +97,7 @@ fn age_after(grid: Grid, id: Int) -> List<Int> {
   if grid.beside(id, -1) is some(left) { before.push(left) }
   begun = before
     .filter_map(piece => grid.words(piece))
-    .filter(words => dates.is_unfinished_event(words) or words.ends_with("-"))
+    .filter(words => dates.ends_in_unfinished_event(words) or words.ends_with("-"))
   dated = ([""] + begun).map(words => "{words} {own}".trim().text())
   var age = ""
   for count in 1..=2 {

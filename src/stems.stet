@@ -116,7 +116,8 @@ fn Stems.is_personal(self, grid: Grid, labels: Labels, stem: Stem, sign: Int, da
   // A date can be parted from its word by two spaces, as in "b.  3 May 1790", or be under it.
   var before = grid.above(date)
   if grid.beside(date, -1) is some(left) { before.push(left) }
-  has_word = before.any(id => dates.is_unfinished_event(marks.split(grid.words(id) else "").rest))
+  has_word =
+    before.any(id => dates.ends_in_unfinished_event(marks.split(grid.words(id) else "").rest))
   covers_name or is_second or is_child or has_word or @people.has(date)
 }
 
@@ -208,7 +209,7 @@ pub fn Stems.descend(edit self, grid: Grid, labels: Labels, couples: [Marriage],
         stem.uprights.push(id)
       } else if grid.is_unknown_stroke(id) {
         _ = @unknown_strokes.add(id)
-      } else if marriage.remark == id
+      } else if marriage.date_under_sign == id
           or bare.has(id)
           or dates.is_marriage(grid.words(id) else continue) {
         @marriages_of_date.get_or_insert(id, []).push(stem.marriage)
