@@ -4,14 +4,13 @@ import ./grid { Grid }
 import ./kinship
 import ./labels { Label, Labels }
 import ./marriages { Marriage }
-import ./stems
 
 pub data Couples { marriages: List<Marriage>, labels: Labels }
 
 // Whether a label over a row is someone's, and isn't a title, as far as can be told before lines
 // are followed. A sign in that row can't show it, since its reach is what's in question.
 fn is_person(label: Label, row: Int, grid: Grid, spouses: Set<Int>) -> Bool {
-  is_joined = stems.hangs(grid, label.pieces[0]) or label.pieces.any(piece => {
+  is_joined = grid.hangs(label.pieces[0]) or label.pieces.any(piece => {
     (spouses.has(piece) and grid.pieces[piece].row < row)
       or grid.below(piece).any(lower => grid.stroke(lower)?.up == :reaches)
   })

@@ -26,6 +26,13 @@ pub table Stroke | up: Arm  | down: Arm | left: Arm | right: Arm {
   tee_left       | :reaches | :reaches  | :reaches  | :closed
 }
 
+// Whether a line can come down from this stroke, onto whatever is under it.
+pub fn Stroke.comes_down(self) -> Bool { @down is :reaches | :turns }
+
+// Whether it certainly does. A `+` comes down only by turning, and may just be part of a bar that
+// passes over the text.
+pub fn Stroke.points_down(self) -> Bool { @down == :reaches }
+
 // Characters that are never anything but part of a line.
 table drawn_stroke(char: Char) -> Stroke? {
   '|' or '¦' or '│' or '↓' => :upright
@@ -165,7 +172,27 @@ pub fn Grid.stroke(self, id: Int) -> Stroke? {
   if @pieces[id].shape is :stroke(stroke) { stroke } else { none }
 }
 
+pub fn Grid.is_sign(self, id: Int) -> Bool { @pieces[id].shape is :equals }
+
 pub fn Grid.is_unknown_stroke(self, id: Int) -> Bool { @pieces[id].shape is :unknown_stroke(_) }
+
+// Whether a line comes down on a piece.
+pub fn Grid.hangs(self, id: Int) -> Bool {
+  @above(id).any(upper => @stroke(upper)?.comes_down() == true)
+}
+
+// The stroke that runs into a piece from one side, with at most one space between them.
+pub fn Grid.stroke_beside(self, id: Int, step: Int) -> Int? {
+  next = try @beside(id, step)
+  stroke = try @stroke(next)
+  gap = @gap(id, next)
+  arm = if step > 0 { stroke.left } else { stroke.right }
+  if (arm == :reaches and gap <= 1) or (arm == :turns and gap == 0) { next } else { none }
+}
+
+pub fn Grid.is_beside_line(self, id: Int) -> Bool {
+  [-1, 1].any(step => @stroke_beside(id, step) is not none)
+}
 
 // The same grid, with each of these pieces of words added to the words before it, after one space.
 pub fn Grid.joined(self, ids: Set<Int>) -> Grid {

@@ -218,7 +218,7 @@ fn is_marriage_date(grid: Grid, stems: Stems, id: Int) -> Bool {
 // Text that lies over an equals sign or over several names is a heading, and not part of a name.
 pub fn is_heading(grid: Grid, stems: Stems, id: Int) -> Bool {
   below = grid.below(id)
-  below.any(lower => grid.pieces[lower].shape is :equals)
+  below.any(lower => grid.is_sign(lower))
     or below.count(lower => {
       could_be_name(grid, lower)
         and not is_marriage_date(grid, stems, lower)
@@ -256,7 +256,9 @@ fn Labels.above(self, grid: Grid, stems: Stems, id: Int, spouses: Set<Int>) -> L
   }
 
   if could_be_name(grid, id) {
-    if uppers.any(upper => grid.stroke(upper)?.down == :reaches) { return [] }
+    // Under both a label and a line, a name is a new child. A `+` isn't enough to show that, since
+    // it could be the corner of a bar that a long name's next row runs on under.
+    if uppers.any(upper => grid.stroke(upper)?.points_down() == true) { return [] }
     uppers.retain(upper => not is_heading(grid, stems, upper))
   }
 
@@ -339,7 +341,7 @@ fn Labels.nameless_spouses(self, grid: Grid, spouses: Set<Int>) -> List<Finding>
   spouses.filter_map(spouse => {
     label = @all[@of_piece[spouse]]
     if label.name_piece() is not none or not label.marks.is_empty() { return none }
-    if stems.hangs(grid, label.pieces[0]) { return none }
+    if grid.hangs(label.pieces[0]) { return none }
     text = marriages.split_numbers(try grid.words(spouse)).name
     if dates.split_before_place(text) is none and not dates.is_undated_event(text) { return none }
     message = "These dates have no name, so they were read as an unknown spouse."

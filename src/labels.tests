@@ -37,6 +37,7 @@ test labels_in {
   "Al\n\n1800"                          => "Al;  birth 1800"
   "Al\n  1800"                          => "Al;  birth 1800"
   "Al  |\n Robert"                      => "Al; Robert"
+  "Al  +--\n Robert"                    => "Al Robert"
   "Al\nemigrated 1850"                  => "Al <emigrated 1850>"
   "Alfred = Bo\nb. 1800 b. 1805"        => "Alfred birth 1800; Bo birth 1805"
   "Alfred  =  Bo\n1800 - 70 1805-"      => "Alfred birth 1800 death 1800-70; Bo birth 1805"

@@ -2,9 +2,7 @@
 import graph
 import ./grid { Arm, Grid, Stroke }
 import ./labels { Labels }
-import ./marks
 import ./marriages { Marriage }
-import ./stems
 import ./unknown_strokes
 
 // What a line hangs from: the equals sign of a marriage, or the label of one parent.
@@ -81,7 +79,7 @@ fn Tracer.near(self, id: Int, down: Int, right: Int) -> Int? {
 fn Tracer.link(self, id: Int, down: Int, right: Int) -> Int? {
   from = try @grid.stroke(id)
   if right != 0 and @grid.beside(id, right) is some(next) and @labels.stubs.has(next) {
-    return if marks.stroke_beside(@grid, next, -right) == id { next } else { none }
+    return if @grid.stroke_beside(next, -right) == id { next } else { none }
   }
 
   next = try @near(id, down, right)
@@ -145,12 +143,13 @@ fn Tracer.is_typed_across(self, label: Int, id: Int) -> Bool {
   upper = @near(id, up - 1, 0) else return false
   (name, top) = (@labels.all[label].name[..], @labels.all[label].pieces[0])
   words = if name.is_empty() { @grid.words(top) else "" } else { name }
-  @grid.stroke(upper)?.down == :reaches and (@near(id, up, 0) != top or labels.is_remark(words))
+  @grid.stroke(upper)?.points_down() == true
+    and (@near(id, up, 0) != top or labels.is_remark(words))
 }
 
 // A line reaches a child by coming down on the top of the child's label.
 fn Tracer.child_of(self, id: Int, stroke: Stroke) -> Int? {
-  if stroke.down is :closed | :accepts { return none }
+  if not stroke.comes_down() { return none }
   piece = try @near(id, 1, 0)
   label = try @labels.of_piece.get(piece)
   if @labels.all[label].pieces[0] == piece { label } else { none }
@@ -171,7 +170,7 @@ fn Tracer.names_beside(self, id: Int) -> List<Int> {
     piece = try @grid.beside(id, step)
     label = try @labels.of_piece.get(piece)
     is_name = @labels.all[label].name_piece() == piece
-    if is_name and marks.stroke_beside(@grid, piece, -step) == id { label } else { none }
+    if is_name and @grid.stroke_beside(piece, -step) == id { label } else { none }
   })
 }
 
@@ -257,7 +256,7 @@ fn Tracer.name_under_end(self, contacts: Contacts) -> Int? {
   index = try @labels.of_piece.get(piece)
   label = @labels.all[index]
   is_name = piece == label.pieces[0] or label.name_parts.any(part => part.0 == piece)
-  is_missed = is_name and not turns_down and not stems.hangs(@grid, label.pieces[0])
+  is_missed = is_name and not turns_down and not @grid.hangs(label.pieces[0])
   if is_missed and @grid.page(piece) == @grid.page(id) { index } else { none }
 }
 

@@ -77,19 +77,6 @@ pub type Position = top | side | bottom
 // label, and only links the line to it.
 pub data Stub { letter: Text, position: Position, owner: Int? = none }
 
-// The stroke that runs into a piece from one side, with at most one space between them.
-pub fn stroke_beside(grid: Grid, id: Int, step: Int) -> Int? {
-  next = try grid.beside(id, step)
-  stroke = try grid.stroke(next)
-  gap = grid.gap(id, next)
-  arm = if step > 0 { stroke.left } else { stroke.right }
-  if (arm == :reaches and gap <= 1) or (arm == :turns and gap == 0) { next } else { none }
-}
-
-pub fn is_beside_line(grid: Grid, id: Int) -> Bool {
-  [-1, 1].any(step => stroke_beside(grid, id, step) is not none)
-}
-
 // `start..end` are the columns of the mark without its caption.
 pub data LoneMark { letter: Text, start: Int, end: Int }
 
@@ -113,16 +100,13 @@ pub fn find_stubs(grid: Grid, spouses: Set<Int>) -> Map<Int, Stub> {
     if spouses.has(id) { continue }
 
     (above, below) = (grid.above(id), grid.below(id))
-    hangs = above.any(upper => {
-      grid.pieces[upper].shape is :equals or grid.stroke(upper)?.down is some(:reaches | :turns)
-    })
-
+    hangs = grid.hangs(id) or above.any(upper => grid.is_sign(upper))
     leads_down = below.any(lower => grid.stroke(lower)?.up is some(:reaches | :turns))
     is_by_words =
       (above + below).any(near => grid.words(near) is some(text) and not is_caption(text))
     if hangs {
       stubs[id] = Stub { letter, position: :bottom }
-    } else if is_beside_line(grid, id) {
+    } else if grid.is_beside_line(id) {
       stubs[id] = Stub { letter, position: :side }
     } else if leads_down or not is_by_words {
       stubs[id] = Stub { letter, position: :top }

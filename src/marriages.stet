@@ -85,7 +85,7 @@ fn number_after(grid: Grid, name: Int) -> Int? {
 pub fn is_counted(grid: Grid, number: Int, spouses: Set<Int>) -> Bool {
   [-1, 1].any(step => {
     name = grid.beside(number, step) else return false
-    is_at_sign = grid.beside(number, -step) is some(sign) and grid.pieces[sign].shape is :equals
+    is_at_sign = grid.beside(number, -step) is some(sign) and grid.is_sign(sign)
     spouses.has(name) and (is_at_sign or number_after(grid, name) == number)
   })
 }
@@ -105,7 +105,7 @@ fn partner_beside(grid: Grid, sign: Int, step: Int) -> Partner? {
 
   if (apart else near) is some(number) { return Partner { piece, number, placing: :facing } }
   if step > 0 and numbered.trailing is none and number_after(grid, piece) is some(after) {
-    is_at_sign = grid.beside(after, 1) is some(next) and grid.pieces[next].shape is :equals
+    is_at_sign = grid.beside(after, 1) is some(next) and grid.is_sign(next)
     placing: Placing = if is_at_sign { :at_next_sign } else { :behind }
     return Partner { piece, number: lone_number(grid, after), placing }
   }

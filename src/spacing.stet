@@ -7,7 +7,6 @@ import ./grid { Grid }
 import ./labels { Labels }
 import ./marks
 import ./marriages
-import ./stems
 
 // The words that are exactly two spaces after a piece.
 fn words_after(grid: Grid, id: Int) -> Str? {
@@ -122,12 +121,12 @@ fn Draft.is_under_another(self, id: Int, own: Int) -> Bool {
     top = @labels.all[label].pieces[0]
     is_nobody =
       labels.is_heading(@grid, @labels.stems, upper) or marks.lone_mark(@grid, upper) is not none
-    label != own and (@spouses.has(top) or stems.hangs(@grid, top) or not is_nobody)
+    label != own and (@spouses.has(top) or @grid.hangs(top) or not is_nobody)
   })
 }
 
 fn Draft.is_taken(self, id: Int, own: Int) -> Bool {
-  @is_under_another(id, own) or stems.hangs(@grid, id) or @labels.stems.marriages_of_date.has(id)
+  @is_under_another(id, own) or @grid.hangs(id) or @labels.stems.marriages_of_date.has(id)
 }
 
 // The dates that follow a label's name. Any dates end a name, so the rows below them are remarks.

@@ -72,7 +72,7 @@ pub fn Stems.marriage_over_mark(self, grid: Grid, couples: [Marriage], id: Int) 
   mark = try marks.lone_mark(grid, id)
   [date] = grid.within(row, mark.start, mark.end) else return none
   straight = @marriage_through(grid, couples, date, mark.start, mark.end)
-  if marks.is_beside_line(grid, id) { straight } else { straight else @sole_marriage(date) }
+  if grid.is_beside_line(id) { straight } else { straight else @sole_marriage(date) }
 }
 
 pub fn Stems.reaches(self, date: Int) -> Bool { @marriages_of_date.get(date) is some([_, ..]) }
@@ -84,11 +84,6 @@ fn under_sign(grid: Grid, marriage: Marriage, row: Int) -> List<Int> {
 fn is_upright(grid: Grid, id: Int) -> Bool {
   grid.stroke(id) is some(stroke) and stroke.up == :reaches and stroke.down == :reaches
 }
-
-fn comes_down(grid: Grid, id: Int) -> Bool { grid.stroke(id)?.down is some(:reaches | :turns) }
-
-// Whether a line comes down on a piece.
-pub fn hangs(grid: Grid, id: Int) -> Bool { grid.above(id).any(upper => comes_down(grid, upper)) }
 
 // Whether a stroke, known or not, or a lone mark is directly under a piece.
 fn Stems.has_line_under(self, grid: Grid, id: Int) -> Bool {
@@ -104,14 +99,14 @@ fn Stems.has_line_under(self, grid: Grid, id: Int) -> Bool {
 fn Stems.is_personal(self, grid: Grid, labels: Labels, stem: Stem, sign: Int, date: Int) -> Bool {
   // Under an upright it's in no spouse's label, so it doesn't matter how far its place runs on.
   typed = grid.words(date) else ""
-  covering = if hangs(grid, date) { dates.bare_before_place(typed) else typed } else { typed }
+  covering = if grid.hangs(date) { dates.bare_before_place(typed) else typed } else { typed }
   (start, end) = grid.columns_of(date, covering)
   covers_name = grid.within(grid.pieces[sign].row, start, end).any(name => {
     labels.of_piece.get(name) is some(label) and labels.all[label].is_within(grid, start, end)
   })
 
   is_second = stem.dates.any(upper => @marriages_of_date[upper].size == 1)
-  is_child = hangs(grid, date) and not @has_line_under(grid, date)
+  is_child = grid.hangs(date) and not @has_line_under(grid, date)
 
   // A date can be parted from its word by two spaces, as in "b.  3 May 1790", or be under it.
   var before = grid.above(date)
@@ -191,7 +186,7 @@ pub fn Stems.descend(edit self, grid: Grid, labels: Labels, couples: [Marriage],
   }
 
   bare = @bare_dates(grid, labels, couples, row)
-  @tentative.extend(bare.filter(date => hangs(grid, date)).keys())
+  @tentative.extend(bare.filter(date => grid.hangs(date)).keys())
   for edit stem in @open {
     invariant kinship.are_under_signs(@marriages_of_date, grid, couples)
     invariant every date, _ in @marriages_of_date {
@@ -218,7 +213,7 @@ pub fn Stems.descend(edit self, grid: Grid, labels: Labels, couples: [Marriage],
         for upright in stem.uprights { @marriage_of_upright[upright] = stem.marriage }
         stem.uprights.clear()
         is_crossed = grid.above(id).any(upper => {
-          comes_down(grid, upper) and not @marriage_of_upright.has(upper)
+          grid.stroke(upper)?.comes_down() == true and not @marriage_of_upright.has(upper)
         })
 
         if is_crossed { _ = @crossed.add(id) }

@@ -1,13 +1,12 @@
 // Strokes such as ":" and "/ \" aren't followed. This finds the lines that meet them.
 import ./findings { Finding }
 import ./grid { Grid }
-import ./marks
 import ./stems { Stems }
 
 // The strokes that touch an unknown one, or run into it from the side.
 pub fn strokes_meeting(grid: Grid, id: Int) -> List<Int> {
   grid.around(id).filter(near => grid.stroke(near) is not none)
-    + [-1, 1].filter_map(step => marks.stroke_beside(grid, id, step))
+    + [-1, 1].filter_map(step => grid.stroke_beside(id, step))
 }
 
 // Whether a couple's line could begin at a piece, or go on there from their marriage date.
