@@ -6,11 +6,11 @@ import ./grid { Grid }
 import ./kinship
 import ./labels { Label, Labels }
 import ./lines { Drawing, Line, Source }
-import ./marks { Position }
 import ./marriages { Marriage }
+import ./stubs
 
 // What a mark is on: someone's label, the end of a line, or nothing that it could continue.
-type Anchor = label(Int) | stub(line: Int, position: Position) | nothing
+type Anchor = label(Int) | stub(line: Int, position: stubs.Position) | nothing
 
 // One place where a letter is typed.
 type End { piece: Int, anchor: Anchor }

@@ -1,6 +1,6 @@
 // Reads the dates that are typed under a name, such as "1802-1870" or "b. c. 1802".
 import unicode
-import ./marks
+import ./text/marks
 
 pub type Year = Int where 0 <= it <= 9999
 

@@ -5,10 +5,11 @@ import ./dates
 import ./findings { Finding, Place }
 import ./grid { Grid }
 import ./kinship
-import ./marks { Stub }
+import ./text/marks
 import ./marriages { Marriage }
 import ./stems { Stems }
 import ./unknown_strokes
+import ./stubs
 
 pub data WrittenDate { date: dates.Date, place: Place }
 
@@ -32,7 +33,7 @@ pub data Label {
 pub data Labels {
   all: List<Label> = [],
   of_piece: Map<Int, Int> = Map(),
-  stubs: Map<Int, Stub>,
+  stubs: Map<Int, stubs.Stub>,
   stems: Stems = Stems.new(Set()),
 }
 
@@ -374,7 +375,7 @@ fn Labels.stray_numbers(self, grid: Grid, spouses: Set<Int>, signs: Set<Int>) ->
 // The label that the mark at the top of a line is directly under, leaving out any caption.
 fn Labels.over_stub(self, grid: Grid, id: Int) -> Int? {
   if @stubs[id].position != :top { return none }
-  mark = try marks.lone_mark(grid, id)
+  mark = try stubs.lone_mark(grid, id)
   uppers = grid.within(grid.pieces[id].row - 1, mark.start, mark.end)
   if uppers.filter_map(upper => @of_piece.get(upper)) is [only] { only } else { none }
 }
@@ -435,7 +436,7 @@ pub fn gather(
   spouses = Set.of(couples.flat_map(marriage => marriage.partners.map(partner => partner.piece)))
   prove every piece in spouses { kinship.is_spouse(piece, couples) }
   signs = Set.of(couples.map(marriage => marriage.sign))
-  var labels = Labels { stubs: marks.find_stubs(grid, spouses) }
+  var labels = Labels { stubs: stubs.find(grid, spouses) }
   var stems = Stems.new(spouses.union(children))
   for id, piece in grid.pieces {
     invariant stems.is_sound(grid, couples)
@@ -459,8 +460,8 @@ pub fn gather(
 
     if not is_spouse
         and stems.marriage_over_mark(grid, couples, id) is not none
-        and marks.lone_mark(grid, id) is some(mark) {
-      labels.stubs[id] = Stub { letter: mark.letter, position: :bottom }
+        and stubs.lone_mark(grid, id) is some(mark) {
+      labels.stubs[id] = stubs.Stub { letter: mark.letter, position: :bottom }
     }
 
     // One word by itself may be a name, such as See or To.

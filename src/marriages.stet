@@ -3,7 +3,7 @@ import ./dates
 import ./findings { Finding }
 import ./grid { Grid }
 import ./labels
-import ./marks
+import ./text/marks
 
 // Where a name's number is, as seen from a sign.
 pub type Placing =

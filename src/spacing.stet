@@ -5,8 +5,9 @@ import ./dates
 import ./findings { Finding }
 import ./grid { Grid }
 import ./labels { Labels }
-import ./marks
+import ./text/marks
 import ./marriages
+import ./stubs
 
 // The words that are exactly two spaces after a piece.
 fn words_after(grid: Grid, id: Int) -> Str? {
@@ -120,7 +121,7 @@ fn Draft.is_under_another(self, id: Int, own: Int) -> Bool {
     label = @labels.of_piece.get(upper) else return false
     top = @labels.all[label].pieces[0]
     is_nobody =
-      labels.is_heading(@grid, @labels.stems, upper) or marks.lone_mark(@grid, upper) is not none
+      labels.is_heading(@grid, @labels.stems, upper) or stubs.lone_mark(@grid, upper) is not none
     label != own and (@spouses.has(top) or @grid.hangs(top) or not is_nobody)
   })
 }

@@ -3,8 +3,9 @@ import ./dates
 import ./grid { Grid }
 import ./kinship
 import ./labels { Labels }
-import ./marks
+import ./text/marks
 import ./marriages { Marriage }
+import ./stubs
 
 // The rows under a marriage's sign, as far as each holds the couple's upright or their own words.
 type Stem { marriage: Int, uprights: List<Int> = [], dates: List<Int> = [] }
@@ -69,7 +70,7 @@ pub fn Stems.marriage_through(
 pub fn Stems.marriage_over_mark(self, grid: Grid, couples: [Marriage], id: Int) -> Int? {
   row = grid.pieces[id].row - 1
   if not @dated_rows.has(row) { return none }
-  mark = try marks.lone_mark(grid, id)
+  mark = try stubs.lone_mark(grid, id)
   [date] = grid.within(row, mark.start, mark.end) else return none
   straight = @marriage_through(grid, couples, date, mark.start, mark.end)
   if grid.is_beside_line(id) { straight } else { straight else @sole_marriage(date) }
@@ -90,7 +91,7 @@ fn Stems.has_line_under(self, grid: Grid, id: Int) -> Bool {
   grid.below(id).any(lower => {
     if grid.stroke(lower) is some(stroke) { return stroke.up != :closed }
     if grid.is_unknown_stroke(lower) { return true }
-    mark = marks.lone_mark(grid, lower) else return false
+    mark = stubs.lone_mark(grid, lower) else return false
     not @people.has(lower) and grid.within(grid.pieces[id].row, mark.start, mark.end).has(id)
   })
 }
