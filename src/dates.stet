@@ -1,6 +1,12 @@
 // Reads the dates that are typed under a name, such as "1802-1870" or "b. c. 1802".
 import unicode
 import ./text/marks
+import ./text/prose { has_prose, is_capitalized, is_prose, openers }
+import ./text/tokens {
+  Token, couple_event_of, cut_at_date_word, event_of, is_date_token, is_date_word, is_day_or_month,
+  marriage_words, mentions_year, months, number_of, precision_of, runs_into_letter,
+  starts_with_initial, tokens_of,
+}
 
 pub type Year = Int where 0 <= it <= 9999
 
@@ -19,6 +25,7 @@ pub type Precision = exact | about | before | after
 
 // No limits allow this age, so it stands for every greater one too.
 const impossible_age = 10_001
+
 pub type YearsOld = Int where 0 <= it <= impossible_age
 
 // `typed` is the date as it was typed, with any age but without a "b." or a "d." in front of it.
@@ -59,42 +66,6 @@ pub fn Date.span(self, margin: Year) -> Span {
   }
 }
 
-table event_of(word: Str) -> Event? {
-  "b" or "born" or "*"        => :birth
-  "bap" or "bapt" or "baptised" or "baptized" or "christened" => :baptism
-  "d" or "died" or "+" or "†" => :death
-  "bur" or "buried"           => :burial
-  else                        => none
-}
-
-table precision_of(word: Str) -> Precision? {
-  "c" or "ca" or "circa" or "abt" or "about" or "~" => :about
-  "bef" or "before" or "<" => :before
-  "aft" or "after" or ">"  => :after
-  else                     => none
-}
-
-// In one person's label, the date of a couple's event is only a remark.
-type CoupleEvent = marriage | divorce
-
-const marriage_words: List<Text> = ["m", "married"]
-const divorce_words: List<Text> = ["div", "divorced"]
-
-fn couple_event_of(word: Str) -> CoupleEvent? {
-  if marriage_words.has(word) {
-    :marriage
-  } else if divorce_words.has(word) {
-    :divorce
-  } else {
-    none
-  }
-}
-
-// Words that are in lower case in a name.
-const particles: List<Text> = [
-  "of", "the", "née", "nee", "van", "von", "der", "den", "de", "del", "di", "da", "du", "la", "le",
-]
-
 const short_times: List<Text> = [
   "months", "month", "mths", "mth", "mnths", "mos", "mo", "weeks", "week", "wks", "wk", "days",
   "day", "dys", "hours", "hour", "hrs", "hr", "minutes", "minute", "mins",
@@ -105,75 +76,6 @@ const age_qualifiers: List<Text> = [
   "years", "year", "yrs", "yr", "y", "m", "w", "d", "h", "or", "and", "to", "about", "approx",
   "approximately",
 ]
-
-const months: List<Text> = [
-  "january", "february", "march", "april", "may", "june", "july", "august", "september", "october",
-  "november", "december",
-]
-
-// A run of letters, a run of digits or one symbol, in lower case, with its bytes in the text.
-type Token { word: Text, start: Int, end: Int }
-
-fn Token.is_marriage_word(self) -> Bool { couple_event_of(@word) == :marriage }
-
-// Every mark is the same word, so that (B) isn't read as "b.", nor (M) as "m.", nor (A100) as a
-// year.
-fn tokens_of(text: Str) -> List<Token> {
-  var tokens = List<Token>(), start = 0, mark_end = 0
-  for char in text.chars {
-    end = start + char.utf8_size()
-    word = if char is '–' | '—' { "-" } else { "{char.lower_ascii()}" }
-    if char is '(' | '[' and marks.letter_at(text[start..]) is some(letter) {
-      mark_end = end + letter.size + 1
-      tokens.push(Token { word: "mark", start, end: mark_end })
-    } else if start < mark_end {
-      // The rest of the mark is in its token already.
-    } else if edit tokens.last() is some(last)
-        and last.end == start
-        and is_same_kind(last.word, word) {
-      last.word += word
-      last.end = end
-    } else if char is not ' ' | '.' | ',' | ';' | '(' | ')' | '[' | ']' {
-      tokens.push(Token { word, start, end })
-    }
-
-    start = end
-  }
-
-  // With a capital, "Chr." is short for a name.
-  for edit token in tokens {
-    if text[token.start..token.end] is "bp" | "chr" { token.word = "bap" }
-  }
-
-  tokens.filter(token => not ends_day(text, token))
-}
-
-// Whether a token is the "rd" of "3rd".
-fn ends_day(text: Str, token: Token) -> Bool {
-  token.word is "st" | "nd" | "rd" | "th" and text.get(token.start - 1) is some('0'..='9')
-}
-
-// A token ends at an accent, so it may be only the start of a name such as "Burén".
-fn runs_into_letter(text: Str, token: Token) -> Bool {
-  text[token.end..].first_chars(1).char_list().any(unicode.is_letter)
-}
-
-fn is_same_kind(a: Str, b: Str) -> Bool {
-  (a[0].is_digit() and b[0].is_digit()) or (a[0].is_letter() and b[0].is_letter())
-}
-
-fn number_of(token: Token, digits: Int) -> Year? {
-  if token.word.size != digits { return none }
-  Year.of(try token.word.parse_digits(10))
-}
-
-fn is_day_or_month(token: Token) -> Bool {
-  if token.word.parse_digits(10) is some(number) {
-    return token.word.size <= 2 and 1 <= number <= 31
-  }
-
-  token.word == "/" or (token.word.size >= 3 and months.any(month => month.starts_with(token.word)))
-}
 
 // The text from the first token to the last, with the other half of any bracket in it, as in
 // "1802 (?)".
@@ -274,17 +176,6 @@ pub fn parse(text: Str) -> List<Date>? {
   life + try read_labeled(text, after[end..])
 }
 
-// Whether the text has something in it that looks like a year.
-pub fn mentions_year(text: Str) -> Bool {
-  tokens_of(text).any(token => token.word.size >= 3 and token.word[0].is_digit())
-}
-
-// In "D. Ashby 1798" and "M. May 1798" the letter is an initial.
-fn starts_with_initial(text: Str, first: Token) -> Bool {
-  (word, rest) = text.cut(' ')
-  first.word.size == 1 and is_capitalized(word) and is_capitalized(rest else "")
-}
-
 // Whether the text was probably meant as someone's dates, as "18O2-1870" is.
 pub fn looks_like_dates(text: Str) -> Bool {
   first = tokens_of(text).first() else return false
@@ -303,10 +194,10 @@ pub data Split { name: Text = "", dates: List<Date> = [], place: Text = "" }
 // Enough for four dates as long as "born about 3 May 1802 -", and two ages. These keep a line of
 // prose cheap.
 const max_date_words = 24
-const max_ages = 2
-const max_name_words = 20
 
-pub fn is_capitalized(text: Str) -> Bool { text.first_chars(1).char_list().any(unicode.is_upper) }
+const max_ages = 2
+
+const max_name_words = 20
 
 // Splits a line such as "John Ashby (1798-1870)". The dates have to follow a capitalized word or a
 // question mark. A name has no word in it that says what a date is, so "Mary m. May 1825" has no
@@ -352,40 +243,6 @@ pub fn is_month_then_life(text: Str) -> Bool {
     and is_day_or_month(month)
     and split_after_name(text).name == word.trim_suffix(",")
     and not is_bare(rest)
-}
-
-// Whether a word says what a date is, as "d.", "Died", "abt" and "bur." do. "D." may be an initial.
-pub fn is_date_word(word: Str) -> Bool {
-  [token] = tokens_of(word.cut('.').0) else return false
-  is_initial = token.word.size == 1 and is_capitalized(word[token.start..])
-  is_date_token(token) and not is_initial
-}
-
-// Cuts "John d. 3 May" into "John" and "d. 3 May".
-pub fn cut_at_date_word(text: Str) -> (Text, Text) {
-  words = text.split(' ').list()
-  at = words.find_where(is_date_word) else words.size
-  (words[..at].join(" ").trim_suffix(","), words[at..].join(" "))
-}
-
-fn is_date_token(token: Token) -> Bool {
-  event_of(token.word) is not none
-    or precision_of(token.word) is not none
-    or couple_event_of(token.word) is not none
-}
-
-// Whether a word is in lower case, and isn't one that names have.
-fn is_prose(word: Str) -> Bool {
-  chars = word.char_list()
-  chars.any(unicode.is_lower)
-    and not chars.any(unicode.is_upper)
-    and not particles.has(word.trim_chars(openers))
-}
-
-// Whether a name begins with a small letter, as "no issue" does, other than in "van" and the like.
-pub fn starts_like_prose(name: Str) -> Bool {
-  word = name.trim_chars(openers).cut(' ').0
-  word.first_chars(1).char_list().any(unicode.is_lower) and is_prose(word)
 }
 
 fn ends_name(word: Str) -> Bool {
@@ -685,8 +542,6 @@ pub fn mentions_birth(text: Str, is_bare_birth: Bool) -> Bool {
   has_unlabeled_birth(text, tokens[..end], is_bare_birth)
 }
 
-fn has_prose(text: Str) -> Bool { text.split(' ').any(is_prose) }
-
 // Whether a life or a bare birth comes first in the tokens, or directly after a name.
 fn has_unlabeled_birth(text: Str, tokens: [Token], is_bare_birth: Bool) -> Bool {
   number = tokens.find_where(token => token.word[0].is_digit()) else return false
@@ -820,5 +675,3 @@ pub fn read_marriage(text: Str) -> Date? {
   is_led_in = first.word is "in" | "at" | "near" or is_capitalized(place)
   if is_led_in and is_place(place) and not mentions_year(place) { date } else { none }
 }
-
-const openers = ascii_set("([ ")

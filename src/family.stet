@@ -10,6 +10,8 @@ import ./lines { Line, Source }
 import ./marriages { Marriage }
 import ./reading { Reading }
 import ./spacing
+import ./text/prose
+import ./text/tokens
 
 pub data Person {
   name: Text = "?",
@@ -30,7 +32,7 @@ pub fn Person.has_date_of(self, event: Event) -> Bool {
 pub fn Person.is_said_to_be_dead(self) -> Bool {
   @has_date_of(:burial)
     or @remarks.any(remark => dates.has_undated_death(remark) or dates.has_own_burial(remark))
-    or dates.has_own_burial(dates.cut_at_date_word(@name).1)
+    or dates.has_own_burial(tokens.cut_at_date_word(@name).1)
 }
 
 // A couple's marriage date as it was typed, with what it says if it could be read.
@@ -665,7 +667,7 @@ fn Builder.check_families(edit self) {
 
   for child in Set.of(@chart.descents.flat_map(line => line.children)) {
     label = @chart.labels.all[child]
-    if not dates.starts_like_prose(label.name) { continue }
+    if not prose.starts_like_prose(label.name) { continue }
     message =
       "\"{label.name}\" begins with a small letter, so it may not be a name. It was read as "
         + "a child."

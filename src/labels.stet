@@ -5,11 +5,13 @@ import ./dates
 import ./findings { Finding, Place }
 import ./grid { Grid }
 import ./kinship
-import ./text/marks
 import ./marriages { Marriage }
 import ./stems { Stems }
-import ./unknown_strokes
 import ./stubs
+import ./unknown_strokes
+import ./text/marks
+import ./text/prose
+import ./text/tokens
 
 pub data WrittenDate { date: dates.Date, place: Place }
 
@@ -69,7 +71,7 @@ fn Label.rejoin(edit self, words: Str) -> Text {
 
   // An initial can be all of a name's first row, but not of a later one.
   is_whole = dates.lacks_year(before) and (is_remark_open or @name_parts.size > 1)
-  (kept, begun) = if is_whole { ("".text(), before) } else { dates.cut_at_date_word(before) }
+  (kept, begun) = if is_whole { ("".text(), before) } else { tokens.cut_at_date_word(before) }
   if not dates.runs_on(begun, words) { return words }
   if is_remark_open {
     _ = @remarks.pop()
@@ -129,12 +131,12 @@ fn Label.add_row(edit self, piece: Int, words: Str, place: Place, above: [Int]) 
 }
 
 fn Label.could_be_continued_by(self, text: Str) -> Bool {
-  @dates.is_empty() and @remarks.is_empty() and dates.is_capitalized(text)
+  @dates.is_empty() and @remarks.is_empty() and prose.is_capitalized(text)
 }
 
 // Whether a text is the next row of the name.
 fn Label.is_continued_by(self, text: Str) -> Bool {
-  @could_be_continued_by(text) and not dates.mentions_year(text)
+  @could_be_continued_by(text) and not tokens.mentions_year(text)
 }
 
 // Reads words as dates, as a row of the name or as a remark.
@@ -147,7 +149,7 @@ fn Label.add_words(edit self, piece: Int, text: Str, place: Place, is_under_rema
   if is_under_remark and (dates.is_bare_with_any_place(text) or dates.is_day_and_month(text)) {
     @add_remark(piece, text)
     @last_words = ""
-    if dates.mentions_year(text) {
+    if tokens.mentions_year(text) {
       @has_unused_year = true
       @doubt_dates(text, place, is_bare_birth: false)
     }
@@ -178,7 +180,7 @@ fn Label.add_words(edit self, piece: Int, text: Str, place: Place, is_under_rema
     @name = "{@name} {split.name}".trim()
     @name_parts.push((piece, split.name))
     @add_dates(split, place)
-    if dates.mentions_year(split.name) { @doubt_dates(text, place, is_bare_birth: true) }
+    if tokens.mentions_year(split.name) { @doubt_dates(text, place, is_bare_birth: true) }
   } else {
     @add_remark(piece, text)
 
@@ -332,7 +334,7 @@ fn Labels.is_cut_off(self, grid: Grid, id: Int, uppers: [Int]) -> Bool {
   is_near = grid.pieces[id].start - grid.pieces[left].end <= 2 or @all[label].pieces.size == 1
   is_near
     and not uppers.has(label)
-    and dates.is_date_word(word.cut(' ').0)
+    and tokens.is_date_word(word.cut(' ').0)
     and dates.lacks_year(word)
     and (dates.is_bare_with_any_place(text) or dates.is_aged_date("{word} {text}"))
 }
@@ -465,7 +467,7 @@ pub fn gather(
     }
 
     // One word by itself may be a name, such as See or To.
-    is_caption = marks.is_caption(typed) and (typed.has(' ') or not dates.is_capitalized(typed))
+    is_caption = marks.is_caption(typed) and (typed.has(' ') or not prose.is_capitalized(typed))
     if labels.stubs.has(id) or (is_caption and not is_spouse) { continue }
     uppers = labels.above(grid, stems, id, spouses)
     if uppers.size != 1 and dates.is_marriage(typed) {

@@ -4,6 +4,7 @@ import ./findings { Finding }
 import ./grid { Grid }
 import ./labels
 import ./text/marks
+import ./text/tokens
 
 // Where a name's number is, as seen from a sign.
 pub type Placing =
@@ -47,7 +48,7 @@ fn Numbered.split_inner(self) -> Numbered? {
     (left, some(right)) = @name.cut_text("({number})") else continue
     (before, after) = (left.trim(), right.trim_prefix(",").trim())
     name = "{before} {after}"
-    is_name = not dates.mentions_year(before) and dates.cut_at_date_word(before).1.is_empty()
+    is_name = not tokens.mentions_year(before) and tokens.cut_at_date_word(before).1.is_empty()
     if marks.letter_at(after) is not none or (is_name and could_be_dates(after)) {
       return Numbered { leading: @leading, name, trailing: number }
     }

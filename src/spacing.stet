@@ -5,9 +5,11 @@ import ./dates
 import ./findings { Finding }
 import ./grid { Grid }
 import ./labels { Labels }
-import ./text/marks
 import ./marriages
 import ./stubs
+import ./text/marks
+import ./text/prose
+import ./text/tokens
 
 // The words that are exactly two spaces after a piece.
 fn words_after(grid: Grid, id: Int) -> Str? {
@@ -23,7 +25,7 @@ fn is_unknown_name_first(text: Str) -> Bool {
 // A later row of a name is kept as a remark if it has dates in it, as "Ashby b. 1798" has.
 fn begins_with_name(text: Str) -> Bool {
   is_unknown_name_first(text)
-    or (dates.is_capitalized(text)
+    or (prose.is_capitalized(text)
       and not labels.is_dates(text)
       and not marks.starts_with_caption(text))
 }
@@ -47,7 +49,7 @@ fn is_number(grid: Grid, id: Int) -> Bool {
 // The pieces of dates that follow a name, two spaces apart, as far as the first that `is_taken`.
 // A marriage number can come first, and is joined if it has dates or a mark after it.
 fn dates_after(grid: Grid, name: Int, is_taken: fn(Int) -> Bool) -> List<Int> {
-  var count = 0, id = name, begun = dates.cut_at_date_word(grid.words(name) else "").1
+  var count = 0, id = name, begun = tokens.cut_at_date_word(grid.words(name) else "").1
   while words_after(grid, id) is some(typed) and not is_taken(id + 1) {
     id += 1
     words = marriages.split_numbers(typed).name
@@ -143,7 +145,7 @@ fn Draft.dates_of(self, own: Int) -> List<Int> {
       if found is [first, ..] and (is_spouse or not is_number(@grid, first)) { return found }
     }
 
-    if not is_in_name or dates.mentions_year(marks.split(text).rest) { break }
+    if not is_in_name or tokens.mentions_year(marks.split(text).rest) { break }
   }
 
   []
