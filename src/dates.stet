@@ -7,6 +7,7 @@ import ./text/tokens {
   marriage_words, mentions_year, months, number_of, precision_of, runs_into_letter,
   starts_with_initial, tokens_of,
 }
+import ./text/parser
 
 pub type Year = Int where 0 <= it <= 9999
 
@@ -24,7 +25,7 @@ pub fn Event.is_birth_or_death(self) -> Bool { self is :birth | :death }
 pub type Precision = exact | about | before | after
 
 // No limits allow this age, so it stands for every greater one too.
-const impossible_age = 10_001
+pub const impossible_age = 10_001
 
 pub type YearsOld = Int where 0 <= it <= impossible_age
 
@@ -66,116 +67,6 @@ pub fn Date.span(self, margin: Year) -> Span {
   }
 }
 
-const short_times: List<Text> = [
-  "months", "month", "mths", "mth", "mnths", "mos", "mo", "weeks", "week", "wks", "wk", "days",
-  "day", "dys", "hours", "hour", "hrs", "hr", "minutes", "minute", "mins",
-]
-
-// After "AGED 3", these too say what the number means, and don't begin a place.
-const age_qualifiers: List<Text> = [
-  "years", "year", "yrs", "yr", "y", "m", "w", "d", "h", "or", "and", "to", "about", "approx",
-  "approximately",
-]
-
-// The text from the first token to the last, with the other half of any bracket in it, as in
-// "1802 (?)".
-fn as_typed(text: Str, tokens: [Token]) -> Str {
-  var start = tokens[0].start, end = tokens[tokens.size - 1].end, open = 0
-  for byte in text[start..end].bytes {
-    if byte is '(' | '[' { open += 1 }
-    if byte is not ')' | ']' { continue }
-    if open > 0 { open -= 1 } else if text.get(start - 1) is some('(' | '[') { start -= 1 }
-  }
-
-  if open > 0 and text.get(end) is some(')' | ']') { end += 1 }
-  text[start..end]
-}
-
-// Reads one date, such as "abt 3 May 1802". There are no dates in "?" or in nothing at all.
-fn read_date(text: Str, tokens: [Token], event: Event) -> List<Date>? {
-  if tokens.all(token => token.word == "?") { return [] }
-  var rest = tokens, precision = Precision.exact
-  if precision_of(rest[0].word) is some(written) {
-    precision = written
-    rest = rest[1..]
-  } else if rest[rest.size - 1].word == "?" {
-    precision = :about
-    rest = rest[..rest.size - 1]
-  }
-
-  year = try number_of(try rest.last(), 4)
-  if not rest[..rest.size - 1].all(is_day_or_month) { return none }
-  [Date { event, typed: as_typed(text, tokens), year, precision }]
-}
-
-// The number in "aged 68" or "aet. 68", but not in "aged (68)" or "aet. 68th".
-fn age_in(text: Str, word: Token, number: Token) -> YearsOld? {
-  if word.word is not "aged" | "aet" or runs_into_letter(text, number) { return none }
-  if text[word.start..number.start].lower_ascii() is not "aged " | "aet." | "aet. " { return none }
-  if not number.word[0].is_digit() { return none }
-  YearsOld.of(number.word.parse_digits(10) else impossible_age) else impossible_age
-}
-
-// Reads dates by `read_dates`, and gives any age that the tokens end with to the last of them.
-fn read_with_age(
-  text: Str,
-  tokens: [Token],
-  read_dates: fn([Token]) -> List<Date>?,
-) -> List<Date>? {
-  [.., before, word, number] = tokens else return read_dates(tokens)
-  age = age_in(text, word, number) else return read_dates(tokens)
-  var dates = try read_dates(tokens[..tokens.size - 2])
-  edit last = try dates.last()
-  gap = text[before.end..word.start].replace(")", "").replace("]", "")
-  if last.event is not :death | :burial or gap.trim() is not "" | "," { return none }
-  last.typed += "{gap}{text[word.start..number.end]}"
-  last.age = age
-  dates
-}
-
-// Reads dates that each follow a word for their event, as in "b. 1802 d. 1870".
-fn read_labeled(text: Str, tokens: [Token]) -> List<Date>? {
-  var dates = List<Date>(), rest = tokens
-  while rest.first() is some(label) {
-    size = rest[1..].find_where(token => event_of(token.word) is not none) else rest.size - 1
-    var date = rest[1..size + 1]
-    if date.last()?.word == "-" and size + 1 < rest.size { date = date[..size - 1] }
-    if date.is_empty() { return none }
-    event = try event_of(label.word)
-    dates.append(try read_with_age(text, date, part => read_date(text, part, event)))
-    rest = rest[size + 1..]
-  }
-
-  dates
-}
-
-// Reads the two sides of a dash. In "1802-70" the death is in the next year that ends in 70.
-fn read_life(text: Str, left: [Token], right: [Token]) -> List<Date>? {
-  if left.is_empty() and right.is_empty() { return none }
-  births = try read_date(text, left, :birth)
-  if births is [birth] and right is [short] and number_of(short, 2) is some(ending) {
-    year = try Year.of(birth.year + (ending - birth.year).floor_mod(100))
-    return births
-      + [Date { event: :death, typed: "{birth.typed}-{short.word}", year, precision: :exact }]
-  }
-
-  births + try read_date(text, right, :death)
-}
-
-// Returns none unless the whole text is dates. A year by itself is a birth.
-pub fn parse(text: Str) -> List<Date>? {
-  tokens = tokens_of(text)
-  first = try tokens.first()
-  if event_of(first.word) is not none { return read_labeled(text, tokens) }
-  dash = tokens.find_where(token => token.word == "-") else return read_date(text, tokens, :birth)
-  after = tokens[dash + 1..]
-
-  // A baptism or a burial can follow a life, as in "1802-70, bur. 1871".
-  end = after.find_where(token => event_of(token.word) is some(:baptism | :burial)) else after.size
-  life = try read_with_age(text, after[..end], right => read_life(text, tokens[..dash], right))
-  life + try read_labeled(text, after[end..])
-}
-
 // Whether the text was probably meant as someone's dates, as "18O2-1870" is.
 pub fn looks_like_dates(text: Str) -> Bool {
   first = tokens_of(text).first() else return false
@@ -188,49 +79,40 @@ pub fn looks_like_dates(text: Str) -> Bool {
   mentions_year(text) and (is_marked or first.word[0].is_digit() or first.word is "-" | "?")
 }
 
-// Dates, with any name that was typed before them and any place after them.
-pub data Split { name: Text = "", dates: List<Date> = [], place: Text = "" }
-
-// Enough for four dates as long as "born about 3 May 1802 -", and two ages. These keep a line of
-// prose cheap.
-const max_date_words = 24
-
-const max_ages = 2
-
 const max_name_words = 20
 
 // Splits a line such as "John Ashby (1798-1870)". The dates have to follow a capitalized word or a
 // question mark. A name has no word in it that says what a date is, so "Mary m. May 1825" has no
 // dates. A capital letter is taken for an initial, which `has_doubtful_initial` may question.
-pub fn split_after_name(text: Str) -> Split {
+pub fn split_after_name(text: Str) -> parser.Split {
   words = text.split(' ').list()
-  year = words.find_where(mentions_year) else return Split { name: text }
+  year = words.find_where(mentions_year) else return parser.Split { name: text }
   for at in 1..=min(year, max_name_words) {
     if is_date_word(words[at - 1]) { break }
     is_in_name = is_capitalized(words[at]) and not is_date_word(words[at])
     if is_in_name or not ends_name(words[at - 1]) { continue }
     rest = words[at..].join(" ")
-    split = split_before_place(rest) else continue
+    split = parser.split_before_place(rest) else continue
 
     // A place needs its "in" or "at" here, or it could be the next name along.
     if split.dates.is_empty() or is_capitalized(split.place) { continue }
 
     // In "John killed at Sedan 1870" the date is whatever those words say.
-    if is_bare(rest.trim_suffix(split.place)) and words[..at].any(is_prose) { break }
-    return Split { ..split, name: words[..at].join(" ").trim_suffix(",") }
+    if parser.is_bare(rest.trim_suffix(split.place)) and words[..at].any(is_prose) { break }
+    return parser.Split { ..split, name: words[..at].join(" ").trim_suffix(",") }
   }
 
-  Split { name: text }
+  parser.Split { name: text }
 }
 
 // Whether a bare date directly follows a letter in the name that could stand for "c.", "d." or
 // "m.", as in "JOHN D. 1870" and "JOHN D. MAY 1870". `split` is the text's `split_after_name`.
-pub fn has_doubtful_initial(text: Str, split: Split) -> Bool {
+pub fn has_doubtful_initial(text: Str, split: parser.Split) -> Bool {
   if split.dates.is_empty() { return false }
   words = text.trim_suffix(split.place).split(' ').list()
   any at in 1..=split.name.count(" ") {
     words[at].trim_suffix(",").trim_suffix(".") is "C" | "D" | "M"
-      and is_bare(words[at + 1..].join(" "))
+      and parser.is_bare(words[at + 1..].join(" "))
   }
 }
 
@@ -242,78 +124,26 @@ pub fn is_month_then_life(text: Str) -> Bool {
     and tokens_of(word) is [month]
     and is_day_or_month(month)
     and split_after_name(text).name == word.trim_suffix(",")
-    and not is_bare(rest)
+    and not parser.is_bare(rest)
 }
 
 fn ends_name(word: Str) -> Bool {
   word == "?" or (word.char_list().any(unicode.is_upper) and not word.bytes.any(b => b.is_digit()))
 }
 
-// Splits a line such as "b. 1802 in Leeds". Nothing else may follow the dates, since a word such as
-// "approx" would change what they mean. And "1851 Census" isn't a birth.
-pub fn split_before_place(text: Str) -> Split? {
-  if parse(text) is some(dates) { return Split { dates } }
-  words = text.split(' ').list()
-  ages = min(words.count(starts_with_age_word), max_ages)
-  var without_age: Split? = none
-  for at in 1..min(words.size, max_date_words + 2 * ages + 1) {
-    is_place = words[at] is "in" | "at" or is_capitalized(words[at])
-    (front, place) = (words[..at].join(" "), words[at..].join(" "))
-    if not is_place or mentions_year(place) or front.to_int() is not none { continue }
-    var dates = parse(front) else continue
-    edit last = dates.last() else continue
-    if last.age is not none and qualifies_age(place) { break }
-    if not last.event.is_birth_or_death() { last.location = location_after(last, front, place) }
-    if not starts_with_age_word(place) { return Split { dates, place } }
-
-    // In capitals an age looks like a place. It's only kept as one if it can't be read.
-    without_age = Split { dates, place }
-  }
-
-  without_age
-}
-
-pub fn starts_with_age_word(text: Str) -> Bool {
-  text.first_bytes(4).equals_no_case_ascii("aged")
-    or text.first_bytes(4).equals_no_case_ascii("aet.")
-}
-
-fn first_word(text: Str) -> Text { text.cut(' ').0.trim_chars(around_dates).lower_ascii() }
-
-fn qualifies_age(text: Str) -> Bool {
-  short_times.has(first_word(text)) or age_qualifiers.has(first_word(text))
-}
-
 // Whether the text is the end of an age that isn't in years, as "months" and "days, at Ely" are.
 pub fn ends_short_age(text: Str) -> Bool {
   rest = text.cut(' ').1 else ""
-  short_times.has(first_word(text))
-    and (rest.is_empty() or first_word(rest) == "old" or is_place(rest) or rest[0].is_digit())
+  parser.short_times.has(parser.first_word(text))
+    and (rest.is_empty()
+      or parser.first_word(rest) == "old"
+      or is_place(rest)
+      or rest[0].is_digit())
 }
-
-// Whether the text is one date with an age, and perhaps a place.
-pub fn is_aged_date(text: Str) -> Bool {
-  split_before_place(text)?.dates is some([date]) and date.age is not none
-}
-
-// The place that follows the last date of `front`, without any brackets that enclose that date. In
-// "bap. 1802 b. ? at Ely" it isn't that date's.
-fn location_after(date: Date, front: Str, place: Str) -> Text {
-  ending = if date.age is none { date.typed.trim_chars(around_dates) } else { date.age_as_typed() }
-  if not front.trim_chars(around_dates).ends_with(ending) { return "" }
-  is_enclosed = place.count(")") + place.count("]") > place.count("(") + place.count("[")
-  words = if is_enclosed { place.trim_suffix(")").trim_suffix("]") } else { place }
-  if front.ends_with(",") { ", {words}" } else { " {words}" }
-}
-
-const around_dates = ascii_set("()[].,; ")
-
-// Whether the text is a single date that doesn't say what happened, such as "1815" or "(c. 1815)".
-pub fn is_bare(text: Str) -> Bool { read_date(text, tokens_of(text), :birth) is some([_]) }
 
 // The bare date that a text is, leaving out any place after it, as in "3 May 1815 at Leeds".
 pub fn bare_before_place(text: Str) -> Str? {
-  if is_bare(text) { return text }
+  if parser.is_bare(text) { return text }
   tokens = tokens_of(text)
   at = try tokens.find_last_where(token => number_of(token, 4) is not none)
   rest = text[tokens[at].end..]
@@ -322,7 +152,7 @@ pub fn bare_before_place(text: Str) -> Str? {
   is_life = tokens.get(at + 1) is some(dash)
     and dash.word == "-"
     and (dash.start == tokens[at].end or tokens.get(at + 2)?.word[0] is some('?' | '0'..='9'))
-  if read_date(text, tokens[..at + 1], :birth) is none or is_life or not is_place(rest) {
+  if parser.read_date(text, tokens[..at + 1], :birth) is none or is_life or not is_place(rest) {
     return none
   }
 
@@ -331,7 +161,10 @@ pub fn bare_before_place(text: Str) -> Str? {
 
 // Whether the text is a bare date, with or without a place. "1851 Census" isn't one.
 pub fn is_bare_with_any_place(text: Str) -> Bool {
-  if split_before_place(text) is some(split) { return is_bare(text.trim_suffix(split.place)) }
+  if parser.split_before_place(text) is some(split) {
+    return parser.is_bare(text.trim_suffix(split.place))
+  }
+
   date = bare_before_place(text) else return false
   date.to_int() is none or not is_capitalized(text[date.size..].trim())
 }
@@ -392,14 +225,14 @@ pub fn begins_non_birth_after_year(text: Str) -> Bool {
 // also follow a place, as in "d. at Ely", unless it would be a birth anyway.
 pub fn runs_on(before: Str, text: Str) -> Bool {
   whole = "{before} {text}"
-  if lacks_year(before) and (lacks_year(whole) or split_before_place(whole) is not none) {
+  if lacks_year(before) and (lacks_year(whole) or parser.split_before_place(whole) is not none) {
     return true
   }
 
   // In "bap.  1790-1850" the first year may be the baptism's.
   if lacks_year(before)
       and event_of(tokens_of(before)[0].word) is some(:baptism | :burial)
-      and starts_with_date(text)
+      and parser.starts_with_date(text)
       and mentions_year(text) {
     return true
   }
@@ -409,17 +242,7 @@ pub fn runs_on(before: Str, text: Str) -> Bool {
     lacks_year(before) or (is_date_word(word) and event_of(tokens_of(word)[0].word) != :birth)
   if not is_begun or mentions_year(before) { return false }
   is_bare_with_any_place(text)
-    or (starts_with_date(text) and is_aged_date(find_undated(whole)?.rest else whole))
-}
-
-// Whether the text begins with a number, or with a date such as "c. May 1870".
-pub fn starts_with_date(text: Str) -> Bool {
-  text.get(0) is some('0'..='9') or has_date_first(text, tokens_of(text))
-}
-
-fn has_date_first(text: Str, tokens: [Token]) -> Bool {
-  year = tokens.find_where(token => number_of(token, 4) is not none) else return false
-  read_date(text, tokens[..year + 1], :birth) is not none
+    or (parser.starts_with_date(text) and parser.is_aged_date(find_undated(whole)?.rest else whole))
 }
 
 // Whether there's a date anywhere in the text that follows a word such as "b." or "died", or that
@@ -429,13 +252,14 @@ pub fn mentions_birth_or_death(text: Str) -> Bool {
   if tokens.first()?.is_marriage_word() == true
       and tokens.first_where(token => number_of(token, 4) is not none) is some(year)
       and text[year.end..].cut(' ').1 is some(rest)
-      and split_before_place(rest)?.dates.any(date => date.event.is_birth_or_death()) == true {
+      and parser.split_before_place(rest)?.dates.any(date => date.event.is_birth_or_death())
+        == true {
     return true
   }
 
   tokens
     .split_where(token => event_of(token.word) is some(:birth | :death))[1..]
-    .any(after => has_date_first(text, after))
+    .any(after => parser.has_date_first(text, after))
 }
 
 // Whether there's a year anywhere after a word such as "bap." or "buried".
@@ -634,7 +458,7 @@ const closers = ascii_set(")]")
 // Whether the text is an event with no year, and perhaps other dates, with no name.
 pub fn is_undated_event(text: Str) -> Bool {
   undated = find_undated(text) else return false
-  undated.rest.is_empty() or split_before_place(undated.rest) is not none
+  undated.rest.is_empty() or parser.split_before_place(undated.rest) is not none
 }
 
 // Whether the text is a marriage date, such as "m. 1825" or "(married 3 May 1825 at Leeds)". With a
@@ -646,7 +470,7 @@ pub fn is_marriage(text: Str) -> Bool {
   year = tokens.find_last_where(token => number_of(token, 4) is not none) else return false
   is_lifespan =
     tokens.get(year + 1)?.word == "-" and tokens.get(year + 2)?.word[0].is_letter() != true
-  not is_lifespan and read_date(text, tokens[1..year + 1], :birth) is not none
+  not is_lifespan and parser.read_date(text, tokens[1..year + 1], :birth) is not none
 }
 
 // Whether the text has a year and begins with a word for a marriage, however it goes on, as "m. at
@@ -665,7 +489,7 @@ pub fn read_marriage(text: Str) -> Date? {
   start = if (try tokens.first()).is_marriage_word() { 1 } else { 0 }
   year = try tokens.find_where(token => number_of(token, 4) is not none)
   end = if tokens.get(year + 1)?.word == "?" { year + 2 } else { year + 1 }
-  [date] = try read_date(text, tokens[start..end], :marriage) else return none
+  [date] = try parser.read_date(text, tokens[start..end], :marriage) else return none
   if end == tokens.size { return date }
 
   // The place has to begin at once, since "or later at Ely" would change what the date means.

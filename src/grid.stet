@@ -1,7 +1,7 @@
 // Cuts typed sheets into pieces: stretches of words, equals signs, and the strokes of lines.
 import unicode
-import ./dates
 import ./findings { Place }
+import ./text/parser
 
 pub data Sheet { file: Text, text: Text }
 pub type TabWidth = Int where 1 <= it <= 100
@@ -287,7 +287,7 @@ fn is_death_cross(rows: [TypedRow], index: Int, column: Int) -> Bool {
       char = rows.get(near)?.at(column) else ' '
       not is_equals(char) and not could_join_dashes(char)
     })
-    and dates.starts_with_date(row.text[row.offsets[column + 1]..].trim_start().cut_text("  ").0)
+    and parser.starts_with_date(row.text[row.offsets[column + 1]..].trim_start().cut_text("  ").0)
 }
 
 // Whether the punctuation in `start..end` is part of a line. It isn't in "Mary-Ann", in

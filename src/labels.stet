@@ -10,6 +10,7 @@ import ./stems { Stems }
 import ./stubs
 import ./unknown_strokes
 import ./text/marks
+import ./text/parser
 import ./text/prose
 import ./text/tokens
 
@@ -64,8 +65,11 @@ fn Label.rejoin(edit self, words: Str) -> Text {
 
   last = @pieces.last() else return words
   before = replace(edit @last_words, "")
-  is_open_life = before.ends_with("-") and dates.parse(before) is some([_])
-  if is_open_life and (dates.is_bare(words) or dates.is_aged_date("-{words}")) { return "-{words}" }
+  is_open_life = before.ends_with("-") and parser.parse(before) is some([_])
+  if is_open_life and (parser.is_bare(words) or parser.is_aged_date("-{words}")) {
+    return "-{words}"
+  }
+
   is_remark_open = @remarks.last() == before
   if not is_remark_open and @name_parts.last()?.1 != before { return words }
 
@@ -118,7 +122,7 @@ fn Label.add_row(edit self, piece: Int, words: Str, place: Place, above: [Int]) 
     @add_remark(piece, text)
   } else if @name_parts.is_empty()
       or @is_continued_by(undated.rest)
-      or dates.split_before_place(undated.rest) is not none {
+      or parser.split_before_place(undated.rest) is not none {
     @add_words(piece, undated.rest, place, is_under_remark)
     @remarks.append(undated.mentions.map(mention => mention.words))
   } else {
@@ -159,7 +163,7 @@ fn Label.add_words(edit self, piece: Int, text: Str, place: Place, is_under_rema
 
   is_unknown_name = @name_parts.is_empty() and text == "?"
   is_month_name = @pieces.size == 1 and dates.is_month_then_life(text)
-  if not is_unknown_name and not is_month_name and dates.split_before_place(text) is some(split) {
+  if not is_unknown_name and not is_month_name and parser.split_before_place(text) is some(split) {
     if @pieces.size == 1 and not dates.split_after_name(text).dates.is_empty() {
       message = "\"{text}\" was read as a date. If it begins with a name, type b. before the year."
       @doubts.push(Finding { kind: :note, place, message })
@@ -176,7 +180,7 @@ fn Label.add_words(edit self, piece: Int, text: Str, place: Place, is_under_rema
     @doubt_dates(text, place, is_bare_birth: not is_under_remark and not is_awaited)
   } else if (@name_parts.is_empty() or @is_continued_by(text)) and not dates.is_marriage(text) {
     var split = dates.split_after_name(text)
-    if dates.has_doubtful_initial(text, split) { split = dates.Split { name: text } }
+    if dates.has_doubtful_initial(text, split) { split = parser.Split { name: text } }
     @name = "{@name} {split.name}".trim()
     @name_parts.push((piece, split.name))
     @add_dates(split, place)
@@ -192,7 +196,7 @@ fn Label.add_words(edit self, piece: Int, text: Str, place: Place, is_under_rema
   }
 }
 
-fn Label.add_dates(edit self, split: dates.Split, place: Place) {
+fn Label.add_dates(edit self, split: parser.Split, place: Place) {
   @dates.append(split.dates.map(date => WrittenDate { date, place }))
   if not split.place.is_empty() and split.dates.last()?.location == "" {
     @remarks.push(split.place)
@@ -230,7 +234,7 @@ pub fn is_heading(grid: Grid, stems: Stems, id: Int) -> Bool {
 }
 
 pub fn is_dates(text: Str) -> Bool {
-  dates.looks_like_dates(text) or (text != "?" and dates.split_before_place(text) is not none)
+  dates.looks_like_dates(text) or (text != "?" and parser.split_before_place(text) is not none)
 }
 
 // A caption is read alike in capitals.
@@ -276,12 +280,12 @@ fn Labels.above(self, grid: Grid, stems: Stems, id: Int, spouses: Set<Int>) -> L
 
 // Whether one text reads as going on to a later event of another's life, as a death after a birth.
 fn could_be_one_life(left: Str, right: Str) -> Bool {
-  before = dates.parse(left) else return false
+  before = parser.parse(left) else return false
   last = before.last()?.event else return false
   next = if dates.find_undated(right) is some(undated) and undated.rest.is_empty() {
     undated.mentions[0].event
   } else {
-    dates.parse("{left} {right}")?.get(before.size)?.event else return false
+    parser.parse("{left} {right}")?.get(before.size)?.event else return false
   }
 
   Int(next) > Int(last)
@@ -313,7 +317,9 @@ fn Labels.share_dates(self, grid: Grid, stems: Stems, id: Int) -> List<(Int, Tex
   }
 
   splits_life = any at in 1..parts.size { could_be_one_life(parts[at - 1].1, parts[at].1) }
-  if pending.is_empty() and parts.all(part => dates.parse(part.1) is not none) and not splits_life {
+  if pending.is_empty()
+      and parts.all(part => parser.parse(part.1) is not none)
+      and not splits_life {
     parts
   } else {
     none
@@ -336,7 +342,7 @@ fn Labels.is_cut_off(self, grid: Grid, id: Int, uppers: [Int]) -> Bool {
     and not uppers.has(label)
     and tokens.is_date_word(word.cut(' ').0)
     and dates.lacks_year(word)
-    and (dates.is_bare_with_any_place(text) or dates.is_aged_date("{word} {text}"))
+    and (dates.is_bare_with_any_place(text) or parser.is_aged_date("{word} {text}"))
 }
 
 // Reports each spouse who has dates in place of a name, and whom no mark or line identifies.
@@ -346,7 +352,7 @@ fn Labels.nameless_spouses(self, grid: Grid, spouses: Set<Int>) -> List<Finding>
     if label.name_piece() is not none or not label.marks.is_empty() { return none }
     if grid.hangs(label.pieces[0]) { return none }
     text = marriages.split_numbers(try grid.words(spouse)).name
-    if dates.split_before_place(text) is none and not dates.is_undated_event(text) { return none }
+    if parser.split_before_place(text) is none and not dates.is_undated_event(text) { return none }
     message = "These dates have no name, so they were read as an unknown spouse."
     Finding { kind: :unclear, place: grid.place(label.pieces[0]), message }
   })

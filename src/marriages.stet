@@ -4,6 +4,7 @@ import ./findings { Finding }
 import ./grid { Grid }
 import ./labels
 import ./text/marks
+import ./text/parser
 import ./text/tokens
 
 // Where a name's number is, as seen from a sign.
@@ -26,7 +27,7 @@ pub data Numbered { leading: Int?, name: Text, trailing: Int? }
 pub fn split_numbers(text: Str) -> Numbered {
   var numbered = Numbered { leading: none, name: text, trailing: none }
   for number in 1..=9 {
-    if text.starts_with("{number} ") and dates.split_before_place(text) is not none { continue }
+    if text.starts_with("{number} ") and parser.split_before_place(text) is not none { continue }
     if (text.strip_prefix("({number})") else text.strip_prefix("{number} ")) is some(rest) {
       numbered = Numbered { leading: number, name: rest.trim(), trailing: none }
     }

@@ -8,6 +8,7 @@ import ./labels { Labels }
 import ./marriages
 import ./stubs
 import ./text/marks
+import ./text/parser
 import ./text/prose
 import ./text/tokens
 
@@ -19,7 +20,7 @@ fn words_after(grid: Grid, id: Int) -> Str? {
 
 // In "? - 1870" the question mark is a birth, and not a name.
 fn is_unknown_name_first(text: Str) -> Bool {
-  text == "?" or (text.starts_with("? ") and dates.split_before_place(text) is none)
+  text == "?" or (text.starts_with("? ") and parser.split_before_place(text) is none)
 }
 
 // A later row of a name is kept as a remark if it has dates in it, as "Ashby b. 1798" has.
@@ -82,7 +83,7 @@ fn could_lead(grid: Grid, id: Int) -> Bool {
 fn count_ages(typed: Str) -> Int {
   words = marriages.split_numbers(marks.split(typed).rest).name
   text = dates.find_undated(words)?.rest else words
-  split = dates.split_before_place(text) else dates.split_after_name(text)
+  split = parser.split_before_place(text) else dates.split_after_name(text)
   split.dates.count(date => date.age is not none)
 }
 
@@ -90,7 +91,7 @@ fn count_ages(typed: Str) -> Int {
 fn age_after(grid: Grid, id: Int) -> List<Int> {
   (some(own), some(next)) = (grid.words(id), words_after(grid, id)) else return []
   last_word = own.cut_last(' ').1 else ""
-  if not dates.starts_with_age_word(next) and not dates.starts_with_age_word(last_word) {
+  if not parser.starts_with_age_word(next) and not parser.starts_with_age_word(last_word) {
     return []
   }
 
