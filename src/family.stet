@@ -10,8 +10,11 @@ import ./lines { Line, Source }
 import ./marriages { Marriage }
 import ./reading { Reading }
 import ./spacing
+import ./text/guesses
+import ./text/marriage_dates
 import ./text/prose
 import ./text/tokens
+import ./text/undated_events
 
 pub data Person {
   name: Text = "?",
@@ -31,8 +34,10 @@ pub fn Person.has_date_of(self, event: Event) -> Bool {
 // Dates that couldn't be read may have been left in the name.
 pub fn Person.is_said_to_be_dead(self) -> Bool {
   @has_date_of(:burial)
-    or @remarks.any(remark => dates.has_undated_death(remark) or dates.has_own_burial(remark))
-    or dates.has_own_burial(tokens.cut_at_date_word(@name).1)
+    or @remarks.any(
+      remark => undated_events.has_undated_death(remark) or undated_events.has_own_burial(remark)
+    )
+    or undated_events.has_own_burial(tokens.cut_at_date_word(@name).1)
 }
 
 // A couple's marriage date as it was typed, with what it says if it could be read.
@@ -355,9 +360,9 @@ fn Builder.add_marriages(edit self) {
 
     if reaching is [only]
         and @grid.words(piece) is some(text)
-        and not dates.mentions_birth_or_death(text) {
+        and not guesses.mentions_birth_or_death(text) {
       place = @grid.place(piece)
-      written = dates.read_marriage(text).map(date => WrittenDate { date, place })
+      written = marriage_dates.read_marriage(text).map(date => WrittenDate { date, place })
       if written is none { @tree.findings.push(unread_dates(text, place)) }
       @tree.families[@tree.family_of_source[:marriage(only)]].dates.push(MarriageDate {
         text,

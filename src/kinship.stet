@@ -1,6 +1,5 @@
 // What it means for a tree to be true to the charts. The claims of `family.recover` are in these
 // terms, so nothing here may call the code that they judge.
-import ./dates
 import ./family { Family, Person, Tree }
 import ./findings { Finding }
 import ./grid { Grid }
@@ -8,6 +7,8 @@ import ./labels { Label, Labels }
 import ./lines { Line, Source }
 import ./marriages { Marriage }
 import ./reading { Reading }
+import ./text/guesses
+import ./text/marriage_dates
 
 pub spec fn reaches(line: Line, person: Int, person_of_label: Map<Int, Int>) -> Bool {
   any label in line.children { person_of_label.get(label) == person }
@@ -293,8 +294,10 @@ pub spec fn marriage_dates_are_own(tree: Tree, grid: Grid, chart: Reading) -> Bo
   every index, family in tree.families {
     every date in family.dates {
       is_date_of(date.text, index, tree.family_of_source, grid, chart)
-        and (if dates.mentions_birth_or_death(date.text) returns has_event { not has_event })
-        and (if dates.read_marriage(date.text) returns found { date.written?.date == found })
+        and (if guesses.mentions_birth_or_death(date.text) returns has_event { not has_event })
+        and (if marriage_dates.read_marriage(date.text) returns found {
+          date.written?.date == found
+        })
     }
   }
 }
@@ -304,7 +307,7 @@ pub spec fn marriage_dates_are_own(tree: Tree, grid: Grid, chart: Reading) -> Bo
 pub spec fn is_given(date: Int, tree: Tree, grid: Grid, chart: Reading) -> Bool {
   if chart.labels.stems.marriages_of_date.get(date) is some([only])
       and grid.pieces.get(date)?.shape is some(:words(text)) {
-    if dates.mentions_birth_or_death(text) returns has_event {
+    if guesses.mentions_birth_or_death(text) returns has_event {
       has_event
         or (tree.family_of_source.get(:marriage(only)) is some(index)
           and tree.families.get(index) is some(family)

@@ -9,10 +9,16 @@ import ./marriages { Marriage }
 import ./stems { Stems }
 import ./stubs
 import ./unknown_strokes
+import ./text/guesses
+import ./text/locations
 import ./text/marks
+import ./text/marriage_dates
+import ./text/names
 import ./text/parser
 import ./text/prose
 import ./text/tokens
+import ./text/undated_events
+import ./text/unfinished_dates
 
 pub data WrittenDate { date: dates.Date, place: Place }
 
@@ -74,9 +80,9 @@ fn Label.rejoin(edit self, words: Str) -> Text {
   if not is_remark_open and @name_parts.last()?.1 != before { return words }
 
   // An initial can be all of a name's first row, but not of a later one.
-  is_whole = dates.lacks_year(before) and (is_remark_open or @name_parts.size > 1)
+  is_whole = unfinished_dates.lacks_year(before) and (is_remark_open or @name_parts.size > 1)
   (kept, begun) = if is_whole { ("".text(), before) } else { tokens.cut_at_date_word(before) }
-  if not dates.runs_on(begun, words) { return words }
+  if not unfinished_dates.runs_on(begun, words) { return words }
   if is_remark_open {
     _ = @remarks.pop()
     if kept.is_empty() { _ = @remark_pieces.swap_remove(last) } else { @remarks.push(kept) }
@@ -110,14 +116,14 @@ fn Label.add_row(edit self, piece: Int, words: Str, place: Place, above: [Int]) 
   claim @pieces == old @pieces + [piece]
 
   if words.is_empty() { return @pieces.push(piece) }
-  if dates.ends_short_age(words) { @unread_age() }
-  has_remark_above =
-    above.any(upper => @remark_pieces.has(upper)) and not dates.awaits_birth_year(@last_words)
-  is_awaited = dates.begins_non_birth_after_year(@last_words)
+  if unfinished_dates.ends_short_age(words) { @unread_age() }
+  has_remark_above = above.any(upper => @remark_pieces.has(upper))
+    and not unfinished_dates.awaits_birth_year(@last_words)
+  is_awaited = unfinished_dates.begins_non_birth_after_year(@last_words)
   text = @rejoin(words)
   is_under_remark = (has_remark_above or is_awaited) and text == words
   @pieces.push(piece)
-  undated = dates.find_undated(text) else return @add_words(piece, text, place, is_under_remark)
+  undated = undated_events.find(text) else return @add_words(piece, text, place, is_under_remark)
   if undated.rest.is_empty() {
     @add_remark(piece, text)
   } else if @name_parts.is_empty()
@@ -150,7 +156,8 @@ fn Label.add_words(edit self, piece: Int, text: Str, place: Place, is_under_rema
   @last_words = text
 
   // Under "emigrated", a bare date is when that happened, even if its year is in the next row.
-  if is_under_remark and (dates.is_bare_with_any_place(text) or dates.is_day_and_month(text)) {
+  if is_under_remark
+      and (locations.is_bare_with_any_place(text) or unfinished_dates.is_day_and_month(text)) {
     @add_remark(piece, text)
     @last_words = ""
     if tokens.mentions_year(text) {
@@ -162,9 +169,9 @@ fn Label.add_words(edit self, piece: Int, text: Str, place: Place, is_under_rema
   }
 
   is_unknown_name = @name_parts.is_empty() and text == "?"
-  is_month_name = @pieces.size == 1 and dates.is_month_then_life(text)
+  is_month_name = @pieces.size == 1 and names.is_month_then_life(text)
   if not is_unknown_name and not is_month_name and parser.split_before_place(text) is some(split) {
-    if @pieces.size == 1 and not dates.split_after_name(text).dates.is_empty() {
+    if @pieces.size == 1 and not names.split_after_name(text).dates.is_empty() {
       message = "\"{text}\" was read as a date. If it begins with a name, type b. before the year."
       @doubts.push(Finding { kind: :note, place, message })
     }
@@ -172,15 +179,17 @@ fn Label.add_words(edit self, piece: Int, text: Str, place: Place, is_under_rema
     return @add_dates(split, place)
   }
 
-  is_unread = dates.looks_like_dates(text)
+  is_unread = guesses.looks_like_dates(text)
   could_continue_name = @could_be_continued_by(text)
   if is_unread {
-    is_awaited = @remarks.last() is some(last) and dates.ends_in_unfinished_non_birth(last)
+    is_awaited =
+      @remarks.last() is some(last) and unfinished_dates.ends_in_unfinished_non_birth(last)
     @add_remark(piece, text)
     @doubt_dates(text, place, is_bare_birth: not is_under_remark and not is_awaited)
-  } else if (@name_parts.is_empty() or @is_continued_by(text)) and not dates.is_marriage(text) {
-    var split = dates.split_after_name(text)
-    if dates.has_doubtful_initial(text, split) { split = parser.Split { name: text } }
+  } else if (@name_parts.is_empty() or @is_continued_by(text))
+      and not marriage_dates.is_marriage(text) {
+    var split = names.split_after_name(text)
+    if names.has_doubtful_initial(text, split) { split = parser.Split { name: text } }
     @name = "{@name} {split.name}".trim()
     @name_parts.push((piece, split.name))
     @add_dates(split, place)
@@ -189,8 +198,8 @@ fn Label.add_words(edit self, piece: Int, text: Str, place: Place, is_under_rema
     @add_remark(piece, text)
 
     // "Ashby 1798" may be a surname and a birth, but it looks just like "Emigrated 1850".
-    ends_name = could_continue_name and not dates.split_after_name(text).dates.is_empty()
-    if ends_name or dates.mentions_birth_or_death(text) or dates.mentions_rite(text) {
+    ends_name = could_continue_name and not names.split_after_name(text).dates.is_empty()
+    if ends_name or guesses.mentions_birth_or_death(text) or guesses.mentions_rite(text) {
       @doubt_dates(text, place, is_bare_birth: false)
     }
   }
@@ -210,16 +219,17 @@ pub fn unread_dates(text: Str, place: Place) -> Finding {
 
 fn Label.doubt_dates(edit self, text: Str, place: Place, is_bare_birth: Bool) {
   @doubts.push(unread_dates(text, place))
-  if dates.mentions_birth(text, is_bare_birth) { @has_unread_birth = true }
+  if guesses.mentions_birth(text, is_bare_birth) { @has_unread_birth = true }
 }
 
 // Whether a piece could be someone's name, as opposed to dates.
 pub fn could_be_name(grid: Grid, id: Int) -> Bool {
-  grid.words(id) is some(text) and not dates.looks_like_dates(marriages.split_numbers(text).name)
+  grid.words(id) is some(text) and not guesses.looks_like_dates(marriages.split_numbers(text).name)
 }
 
 fn is_marriage_date(grid: Grid, stems: Stems, id: Int) -> Bool {
-  stems.marriages_of_date.has(id) or (grid.words(id) is some(text) and dates.is_marriage(text))
+  stems.marriages_of_date.has(id)
+    or (grid.words(id) is some(text) and marriage_dates.is_marriage(text))
 }
 
 // Text that lies over an equals sign or over several names is a heading, and not part of a name.
@@ -229,12 +239,12 @@ pub fn is_heading(grid: Grid, stems: Stems, id: Int) -> Bool {
     or below.count(lower => {
       could_be_name(grid, lower)
         and not is_marriage_date(grid, stems, lower)
-        and not dates.lacks_year(grid.words(lower) else "")
+        and not unfinished_dates.lacks_year(grid.words(lower) else "")
     }) > 1
 }
 
 pub fn is_dates(text: Str) -> Bool {
-  dates.looks_like_dates(text) or (text != "?" and parser.split_before_place(text) is not none)
+  guesses.looks_like_dates(text) or (text != "?" and parser.split_before_place(text) is not none)
 }
 
 // A caption is read alike in capitals.
@@ -258,7 +268,7 @@ fn Labels.above(self, grid: Grid, stems: Stems, id: Int, spouses: Set<Int>) -> L
   if past_dates != uppers
       and not spouses.has(id)
       and grid.words(id) is some(text)
-      and (is_dates(text) or starts_in_lower_case(text) or dates.is_undated_event(text)) {
+      and (is_dates(text) or starts_in_lower_case(text) or undated_events.is_undated_event(text)) {
     uppers = past_dates
   }
 
@@ -282,7 +292,7 @@ fn Labels.above(self, grid: Grid, stems: Stems, id: Int, spouses: Set<Int>) -> L
 fn could_be_one_life(left: Str, right: Str) -> Bool {
   before = parser.parse(left) else return false
   last = before.last()?.event else return false
-  next = if dates.find_undated(right) is some(undated) and undated.rest.is_empty() {
+  next = if undated_events.find(right) is some(undated) and undated.rest.is_empty() {
     undated.mentions[0].event
   } else {
     parser.parse("{left} {right}")?.get(before.size)?.event else return false
@@ -341,8 +351,8 @@ fn Labels.is_cut_off(self, grid: Grid, id: Int, uppers: [Int]) -> Bool {
   is_near
     and not uppers.has(label)
     and tokens.is_date_word(word.cut(' ').0)
-    and dates.lacks_year(word)
-    and (dates.is_bare_with_any_place(text) or parser.is_aged_date("{word} {text}"))
+    and unfinished_dates.lacks_year(word)
+    and (locations.is_bare_with_any_place(text) or parser.is_aged_date("{word} {text}"))
 }
 
 // Reports each spouse who has dates in place of a name, and whom no mark or line identifies.
@@ -352,7 +362,10 @@ fn Labels.nameless_spouses(self, grid: Grid, spouses: Set<Int>) -> List<Finding>
     if label.name_piece() is not none or not label.marks.is_empty() { return none }
     if grid.hangs(label.pieces[0]) { return none }
     text = marriages.split_numbers(try grid.words(spouse)).name
-    if parser.split_before_place(text) is none and not dates.is_undated_event(text) { return none }
+    if parser.split_before_place(text) is none and not undated_events.is_undated_event(text) {
+      return none
+    }
+
     message = "These dates have no name, so they were read as an unknown spouse."
     Finding { kind: :unclear, place: grid.place(label.pieces[0]), message }
   })
@@ -459,7 +472,7 @@ pub fn gather(
     if not is_spouse and stems.marriages_of_date.get(id) is some(reaching) {
       if reaching.size > 1 {
         findings.push(unused(grid, id, typed, "more than one equals sign"))
-      } else if dates.mentions_birth_or_death(typed) {
+      } else if guesses.mentions_birth_or_death(typed) {
         findings.push(unused(grid, id, typed, "an equals sign but has a birth or a death in it"))
       }
 
@@ -476,7 +489,7 @@ pub fn gather(
     is_caption = marks.is_caption(typed) and (typed.has(' ') or not prose.is_capitalized(typed))
     if labels.stubs.has(id) or (is_caption and not is_spouse) { continue }
     uppers = labels.above(grid, stems, id, spouses)
-    if uppers.size != 1 and dates.is_marriage(typed) {
+    if uppers.size != 1 and marriage_dates.is_marriage(typed) {
       stems.add_stray(id)
       findings.push(unused(grid, id, typed, "neither a couple's equals sign nor one name"))
       continue

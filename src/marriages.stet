@@ -1,11 +1,13 @@
 // Finds the names that each equals sign joins.
-import ./dates
 import ./findings { Finding }
 import ./grid { Grid }
 import ./labels
 import ./text/marks
+import ./text/marriage_dates
 import ./text/parser
 import ./text/tokens
+import ./text/undated_events
+import ./text/unfinished_dates
 
 // Where a name's number is, as seen from a sign.
 pub type Placing =
@@ -64,7 +66,9 @@ fn Numbered.split_inner(self) -> Numbered? {
 
 // Their year may be missing, or be in the next row.
 fn could_be_dates(text: Str) -> Bool {
-  labels.is_dates(text) or dates.is_undated_event(text) or dates.lacks_year(text)
+  labels.is_dates(text)
+    or undated_events.is_undated_event(text)
+    or unfinished_dates.lacks_year(text)
 }
 
 // The number in a piece that has nothing else in it.
@@ -98,7 +102,7 @@ fn partner_beside(grid: Grid, sign: Int, step: Int) -> Partner? {
   apart = lone_number(grid, piece)
   if apart is not none { piece = try grid.beside(piece, step) }
   numbered = split_numbers(try grid.words(piece))
-  if dates.is_marriage(numbered.name) { return none }
+  if marriage_dates.is_marriage(numbered.name) { return none }
   (near, far) = if step > 0 {
     (numbered.leading, numbered.trailing)
   } else {
@@ -116,7 +120,8 @@ fn partner_beside(grid: Grid, sign: Int, step: Int) -> Partner? {
 }
 
 fn date_under(grid: Grid, sign: Int) -> Int? {
-  grid.below(sign).first_where(id => grid.words(id) is some(text) and dates.is_loose_marriage(text))
+  grid.below(sign)
+    .first_where(id => grid.words(id) is some(text) and marriage_dates.is_loose_marriage(text))
 }
 
 // Marriages in a row, where each shares a name with the next, as in "Mary = John = Ann".

@@ -1,16 +1,19 @@
 // Joins dates to the name that's two spaces before them, and an age to its date, so that they're
 // read as with one space.
 import ./couples
-import ./dates
 import ./findings { Finding }
 import ./grid { Grid }
 import ./labels { Labels }
 import ./marriages
 import ./stubs
+import ./text/guesses
 import ./text/marks
+import ./text/names
 import ./text/parser
 import ./text/prose
 import ./text/tokens
+import ./text/undated_events
+import ./text/unfinished_dates
 
 // The words that are exactly two spaces after a piece.
 fn words_after(grid: Grid, id: Int) -> Str? {
@@ -33,8 +36,8 @@ fn begins_with_name(text: Str) -> Bool {
 
 // "June (1802-1870)" and "? 1802" look like dates, but they begin with a name.
 fn is_only_dates(text: Str) -> Bool {
-  (labels.is_dates(text) or dates.is_undated_event(text) or dates.is_divorce(text))
-    and not dates.is_month_then_life(text)
+  (labels.is_dates(text) or undated_events.is_undated_event(text) or guesses.is_divorce(text))
+    and not names.is_month_then_life(text)
     and not is_unknown_name_first(text)
 }
 
@@ -59,9 +62,9 @@ fn dates_after(grid: Grid, name: Int, is_taken: fn(Int) -> Bool) -> List<Int> {
       continue
     }
 
-    goes_on = dates.lacks_year(begun) and (words == "?" or not begins_with_name(words))
+    goes_on = unfinished_dates.lacks_year(begun) and (words == "?" or not begins_with_name(words))
     text = if goes_on { "{begun} {words}" } else { words }
-    is_open = dates.lacks_year(text)
+    is_open = unfinished_dates.lacks_year(text)
     if is_only_dates(text) { count = id - name } else if not is_open { break }
 
     // Only a date's first piece is carried on, which says what kind it is.
@@ -76,14 +79,14 @@ fn could_lead(grid: Grid, id: Int) -> Bool {
   if marks.letter_at(words_after(grid, id) else return false) is not none { return false }
   text = marriages.split_numbers(grid.words(id) else return false).name
   (labels.could_be_name(grid, id) or is_unknown_name_first(text))
-    and not dates.lacks_year(text)
+    and not unfinished_dates.lacks_year(text)
     and not is_only_dates(text)
 }
 
 fn count_ages(typed: Str) -> Int {
   words = marriages.split_numbers(marks.split(typed).rest).name
-  text = dates.find_undated(words)?.rest else words
-  split = parser.split_before_place(text) else dates.split_after_name(text)
+  text = undated_events.find(words)?.rest else words
+  split = parser.split_before_place(text) else names.split_after_name(text)
   split.dates.count(date => date.age is not none)
 }
 
@@ -100,7 +103,7 @@ fn age_after(grid: Grid, id: Int) -> List<Int> {
   if grid.beside(id, -1) is some(left) { before.push(left) }
   begun = before
     .filter_map(piece => grid.words(piece))
-    .filter(words => dates.ends_in_unfinished_event(words) or words.ends_with("-"))
+    .filter(words => unfinished_dates.ends_in_unfinished_event(words) or words.ends_with("-"))
   dated = ([""] + begun).map(words => "{words} {own}".trim().text())
   var age = ""
   for count in 1..=2 {

@@ -1,11 +1,13 @@
 // Follows the columns under each equals sign, to find whose each marriage date is.
-import ./dates
 import ./grid { Grid }
 import ./kinship
 import ./labels { Labels }
-import ./text/marks
 import ./marriages { Marriage }
 import ./stubs
+import ./text/locations
+import ./text/marks
+import ./text/marriage_dates
+import ./text/unfinished_dates
 
 // The rows under a marriage's sign, as far as each holds the couple's upright or their own words.
 type Stem { marriage: Int, uprights: List<Int> = [], dates: List<Int> = [] }
@@ -100,7 +102,7 @@ fn Stems.has_line_under(self, grid: Grid, id: Int) -> Bool {
 fn Stems.is_personal(self, grid: Grid, labels: Labels, stem: Stem, sign: Int, date: Int) -> Bool {
   // Under an upright it's in no spouse's label, so it doesn't matter how far its place runs on.
   typed = grid.words(date) else ""
-  covering = if grid.hangs(date) { dates.bare_before_place(typed) else typed } else { typed }
+  covering = if grid.hangs(date) { locations.bare_before_place(typed) else typed } else { typed }
   (start, end) = grid.columns_of(date, covering)
   covers_name = grid.within(grid.pieces[sign].row, start, end).any(name => {
     labels.of_piece.get(name) is some(label) and labels.all[label].is_within(grid, start, end)
@@ -112,8 +114,9 @@ fn Stems.is_personal(self, grid: Grid, labels: Labels, stem: Stem, sign: Int, da
   // A date can be parted from its word by two spaces, as in "b.  3 May 1790", or be under it.
   var before = grid.above(date)
   if grid.beside(date, -1) is some(left) { before.push(left) }
-  has_word =
-    before.any(id => dates.ends_in_unfinished_event(marks.split(grid.words(id) else "").rest))
+  has_word = before.any(
+    id => unfinished_dates.ends_in_unfinished_event(marks.split(grid.words(id) else "").rest)
+  )
   covers_name or is_second or is_child or has_word or @people.has(date)
 }
 
@@ -123,7 +126,7 @@ fn Stems.bare_dates(self, grid: Grid, labels: Labels, couples: [Marriage], row: 
   for stem in @open {
     marriage = couples[stem.marriage]
     for id in under_sign(grid, marriage, row) {
-      if dates.bare_before_place(grid.words(id) else continue) is none { continue }
+      if locations.bare_before_place(grid.words(id) else continue) is none { continue }
       _ = bare.add(id)
       if @is_personal(grid, labels, stem, marriage.sign, id) { _ = personal.add(id) }
     }
@@ -207,7 +210,7 @@ pub fn Stems.descend(edit self, grid: Grid, labels: Labels, couples: [Marriage],
         _ = @unknown_strokes.add(id)
       } else if marriage.date_under_sign == id
           or bare.has(id)
-          or dates.is_marriage(grid.words(id) else continue) {
+          or marriage_dates.is_marriage(grid.words(id) else continue) {
         @marriages_of_date.get_or_insert(id, []).push(stem.marriage)
         stem.dates.push(id)
         _ = @dated_rows.add(row)

@@ -3,8 +3,8 @@
 import ../dates { Date, Event, Precision, Year, YearsOld, impossible_age }
 import ./prose { is_capitalized }
 import ./tokens {
-  Token, event_of, is_day_or_month, mentions_year, months, number_of, precision_of,
-  runs_into_letter, tokens_of,
+  Token, event_of, is_day_or_month, mentions_year, number_of, precision_of, runs_into_letter,
+  tokens_of,
 }
 
 // Returns none unless the whole text is dates. A year by itself is a birth.
@@ -112,7 +112,6 @@ pub data Split { name: Text = "", dates: List<Date> = [], place: Text = "" }
 // Enough for four dates as long as "born about 3 May 1802 -", and two ages. These keep a line of
 // prose cheap.
 const max_date_words = 24
-
 const max_ages = 2
 
 // Splits a line such as "b. 1802 in Leeds". Nothing else may follow the dates, since a word such as
@@ -151,7 +150,7 @@ fn location_after(date: Date, front: Str, place: Str) -> Text {
 
 const around_dates = ascii_set("()[].,; ")
 
-pub const short_times: List<Text> = [
+const short_times: List<Text> = [
   "months", "month", "mths", "mth", "mnths", "mos", "mo", "weeks", "week", "wks", "wk", "days",
   "day", "dys", "hours", "hour", "hrs", "hr", "minutes", "minute", "mins",
 ]
@@ -169,8 +168,11 @@ pub fn starts_with_age_word(text: Str) -> Bool {
 
 pub fn first_word(text: Str) -> Text { text.cut(' ').0.trim_chars(around_dates).lower_ascii() }
 
+// Whether the text begins with a time that's shorter than a year, such as "months".
+pub fn starts_with_short_time(text: Str) -> Bool { short_times.has(first_word(text)) }
+
 fn qualifies_age(text: Str) -> Bool {
-  short_times.has(first_word(text)) or age_qualifiers.has(first_word(text))
+  starts_with_short_time(text) or age_qualifiers.has(first_word(text))
 }
 
 // Whether the text is a single date that doesn't say what happened, such as "1815" or "(c. 1815)".
@@ -186,6 +188,7 @@ pub fn starts_with_date(text: Str) -> Bool {
   text.get(0) is some('0'..='9') or has_date_first(text, tokens_of(text))
 }
 
+// Whether the tokens are one date as far as their first year, whatever follows it.
 pub fn has_date_first(text: Str, tokens: [Token]) -> Bool {
   year = tokens.find_where(token => number_of(token, 4) is not none) else return false
   read_date(text, tokens[..year + 1], :birth) is not none

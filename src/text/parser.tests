@@ -1,3 +1,5 @@
+import ./tokens { mentions_year }
+
 fn summary(text: Str) -> Text {
   dates = parse(text) else return "not dates"
   dates.map(date => "{date.event.name} {date.precision.name} {date.year} '{date.typed}'").join(", ")

@@ -39,7 +39,7 @@ pub fn couple_event_of(word: Str) -> CoupleEvent? {
   }
 }
 
-pub const months: List<Text> = [
+const months: List<Text> = [
   "january", "february", "march", "april", "may", "june", "july", "august", "september", "october",
   "november", "december",
 ]
@@ -90,6 +90,7 @@ pub fn runs_into_letter(text: Str, token: Token) -> Bool {
   text[token.end..].first_chars(1).char_list().any(unicode.is_letter)
 }
 
+// The number in a token that has just so many digits.
 pub fn number_of(token: Token, digits: Int) -> Year? {
   if token.word.size != digits { return none }
   Year.of(try token.word.parse_digits(10))
@@ -105,6 +106,7 @@ pub fn is_day_or_month(token: Token) -> Bool {
 
 pub fn Token.is_marriage_word(self) -> Bool { couple_event_of(@word) == :marriage }
 
+// Whether a token is a word for an event, or for how exact a date is.
 pub fn is_date_token(token: Token) -> Bool {
   event_of(token.word) is not none
     or precision_of(token.word) is not none
