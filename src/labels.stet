@@ -9,6 +9,7 @@ import ./marriages { Marriage }
 import ./stems { Stems }
 import ./stubs
 import ./unknown_strokes
+import ./text/captions
 import ./text/guesses
 import ./text/locations
 import ./text/marks
@@ -243,22 +244,6 @@ pub fn is_heading(grid: Grid, stems: Stems, id: Int) -> Bool {
     }) > 1
 }
 
-pub fn is_dates(text: Str) -> Bool {
-  guesses.looks_like_dates(text) or (text != "?" and parser.split_before_place(text) is not none)
-}
-
-// A caption is read alike in capitals.
-fn starts_in_lower_case(text: Str) -> Bool {
-  text.trim_prefix("(").first_chars(1).char_list().any(unicode.is_lower)
-    or marks.starts_with_caption(text)
-}
-
-// Whether words begin in lower case, or are only punctuation that couldn't stand for a name.
-pub fn is_remark(text: Str) -> Bool {
-  is_punctuation = text.bytes.all(byte => byte is ' ' | ':' | '/' | '\\' | '(' | ')' | '^')
-  not text.is_empty() and (starts_in_lower_case(text) or is_punctuation) and not is_dates(text)
-}
-
 // The labels directly above a piece that it may be part of. Dates and remarks look past a couple's
 // marriage date, but a name doesn't.
 fn Labels.above(self, grid: Grid, stems: Stems, id: Int, spouses: Set<Int>) -> List<Int> {
@@ -268,7 +253,9 @@ fn Labels.above(self, grid: Grid, stems: Stems, id: Int, spouses: Set<Int>) -> L
   if past_dates != uppers
       and not spouses.has(id)
       and grid.words(id) is some(text)
-      and (is_dates(text) or starts_in_lower_case(text) or undated_events.is_undated_event(text)) {
+      and (guesses.is_dates(text)
+        or guesses.starts_like_remark(text)
+        or undated_events.is_undated_event(text)) {
     uppers = past_dates
   }
 
@@ -485,9 +472,10 @@ pub fn gather(
       labels.stubs[id] = stubs.Stub { letter: mark.letter, position: :bottom }
     }
 
-    // One word by itself may be a name, such as See or To.
-    is_caption = marks.is_caption(typed) and (typed.has(' ') or not prose.is_capitalized(typed))
-    if labels.stubs.has(id) or (is_caption and not is_spouse) { continue }
+    if labels.stubs.has(id) or (not is_spouse and captions.is_caption(typed, :anywhere)) {
+      continue
+    }
+
     uppers = labels.above(grid, stems, id, spouses)
     if uppers.size != 1 and marriage_dates.is_marriage(typed) {
       stems.add_stray(id)
@@ -517,7 +505,7 @@ pub fn gather(
 
     is_under_sign = grid.above(id).any(upper => signs.has(upper))
     is_nobodys = uppers.size > 1 or (uppers.is_empty() and is_under_sign)
-    if is_nobodys and not is_spouse and is_remark(typed) {
+    if is_nobodys and not is_spouse and guesses.is_remark(typed) {
       under = if uppers.is_empty() { "an equals sign and no name" } else { "more than one name" }
       findings.push(Finding { ..unused(grid, id, typed, under), kind: :note })
       continue

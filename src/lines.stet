@@ -4,6 +4,7 @@ import ./grid { Arm, Grid, Stroke }
 import ./labels { Labels }
 import ./marriages { Marriage }
 import ./unknown_strokes
+import ./text/guesses
 
 // What a line hangs from: the equals sign of a marriage, or the label of one parent.
 pub type Source = marriage(Int) | label(Int)
@@ -144,7 +145,7 @@ fn Tracer.is_typed_across(self, label: Int, id: Int) -> Bool {
   (name, top) = (@labels.all[label].name[..], @labels.all[label].pieces[0])
   words = if name.is_empty() { @grid.words(top) else "" } else { name }
   @grid.stroke(upper)?.points_down() == true
-    and (@near(id, up, 0) != top or labels.is_remark(words))
+    and (@near(id, up, 0) != top or guesses.is_remark(words))
 }
 
 // A line reaches a child by coming down on the top of the child's label.

@@ -1,7 +1,7 @@
 // Finds the names that each equals sign joins.
 import ./findings { Finding }
 import ./grid { Grid }
-import ./labels
+import ./text/guesses
 import ./text/marks
 import ./text/marriage_dates
 import ./text/parser
@@ -66,7 +66,7 @@ fn Numbered.split_inner(self) -> Numbered? {
 
 // Their year may be missing, or be in the next row.
 fn could_be_dates(text: Str) -> Bool {
-  labels.is_dates(text)
+  guesses.is_dates(text)
     or undated_events.is_undated_event(text)
     or unfinished_dates.lacks_year(text)
 }

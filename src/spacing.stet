@@ -30,13 +30,13 @@ fn is_unknown_name_first(text: Str) -> Bool {
 fn begins_with_name(text: Str) -> Bool {
   is_unknown_name_first(text)
     or (prose.is_capitalized(text)
-      and not labels.is_dates(text)
+      and not guesses.is_dates(text)
       and not marks.starts_with_caption(text))
 }
 
 // "June (1802-1870)" and "? 1802" look like dates, but they begin with a name.
 fn is_only_dates(text: Str) -> Bool {
-  (labels.is_dates(text) or undated_events.is_undated_event(text) or guesses.is_divorce(text))
+  (guesses.is_dates(text) or undated_events.is_undated_event(text) or guesses.is_divorce(text))
     and not names.is_month_then_life(text)
     and not is_unknown_name_first(text)
 }

@@ -1,6 +1,7 @@
 // Finds the marks that stand by themselves, at the ends of lines.
 import unicode
 import ./grid { Grid }
+import ./text/captions
 import ./text/marks
 
 // Which end of its line a stub is at.
@@ -35,8 +36,9 @@ pub fn find(grid: Grid, spouses: Set<Int>) -> Map<Int, Stub> {
     (above, below) = (grid.above(id), grid.below(id))
     hangs = grid.hangs(id) or above.any(upper => grid.is_sign(upper))
     leads_down = below.any(lower => grid.stroke(lower)?.up is some(:reaches | :turns))
-    is_by_words =
-      (above + below).any(near => grid.words(near) is some(text) and not marks.is_caption(text))
+    is_by_words = (above + below).any(
+      near => grid.words(near) is some(text) and not captions.is_caption(text, :near_mark)
+    )
     if hangs {
       stubs[id] = Stub { letter, position: :bottom }
     } else if grid.is_beside_line(id) {

@@ -1,4 +1,6 @@
-// Guesses what a text that may not parse was meant to be, so that it can be reported.
+// Guesses what a text was meant to be, whether or not it can be parsed.
+import unicode
+import ./marks
 import ./parser
 import ./prose { has_prose, is_capitalized }
 import ./tokens {
@@ -104,4 +106,22 @@ fn has_unlabeled_birth(text: Str, tokens: [Token], is_bare_birth: Bool) -> Bool 
   year = date.find_where(token => number_of(token, 4) is not none) else return is_bare_birth
   next = date.get(year + 1)?.word else return is_bare_birth
   is_bare_birth and (next is "in" | "at" | "near" | "or" | "approx" or not next[0].is_letter())
+}
+
+// Whether the text is dates, or was probably meant to be. A question mark by itself is a name.
+pub fn is_dates(text: Str) -> Bool {
+  looks_like_dates(text) or (text != "?" and parser.split_before_place(text) is not none)
+}
+
+// Whether the text begins in lower case, or with a mark's caption, even in capitals. A name does
+// neither.
+pub fn starts_like_remark(text: Str) -> Bool {
+  text.trim_prefix("(").first_chars(1).char_list().any(unicode.is_lower)
+    or marks.starts_with_caption(text)
+}
+
+// Whether words begin like a remark, or are only punctuation that couldn't stand for a name.
+pub fn is_remark(text: Str) -> Bool {
+  is_punctuation = text.bytes.all(byte => byte is ' ' | ':' | '/' | '\\' | '(' | ')' | '^')
+  not text.is_empty() and (starts_like_remark(text) or is_punctuation) and not is_dates(text)
 }
