@@ -14,6 +14,7 @@ import ./text/guesses
 import ./text/locations
 import ./text/marks
 import ./text/marriage_dates
+import ./text/marriage_numbers
 import ./text/names
 import ./text/parser
 import ./text/prose
@@ -225,7 +226,7 @@ fn Label.doubt_dates(edit self, text: Str, place: Place, is_bare_birth: Bool) {
 
 // Whether a piece could be someone's name, as opposed to dates.
 pub fn could_be_name(grid: Grid, id: Int) -> Bool {
-  grid.words(id) is some(text) and not guesses.looks_like_dates(marriages.split_numbers(text).name)
+  grid.words(id) is some(text) and not guesses.looks_like_dates(marriage_numbers.split(text).name)
 }
 
 fn is_marriage_date(grid: Grid, stems: Stems, id: Int) -> Bool {
@@ -348,7 +349,7 @@ fn Labels.nameless_spouses(self, grid: Grid, spouses: Set<Int>) -> List<Finding>
     label = @all[@of_piece[spouse]]
     if label.name_piece() is not none or not label.marks.is_empty() { return none }
     if grid.hangs(label.pieces[0]) { return none }
-    text = marriages.split_numbers(try grid.words(spouse)).name
+    text = marriage_numbers.split(try grid.words(spouse)).name
     if parser.split_before_place(text) is none and not undated_events.is_undated_event(text) {
       return none
     }
@@ -364,7 +365,7 @@ fn Labels.stray_numbers(self, grid: Grid, spouses: Set<Int>, signs: Set<Int>) ->
   var found = List<Finding>()
   for id, piece in grid.pieces {
     :words(typed) = piece.shape else continue
-    if not marriages.is_bracketed_number(grid, id) or spouses.has(id) { continue }
+    if marriages.lone_number(grid, id)?.form != :bracketed or spouses.has(id) { continue }
     if marriages.is_counted(grid, id, spouses) { continue }
     is_by_marriage = (grid.above(id) + grid.below(id)).any(near => {
       signs.has(near) or (@of_piece.get(near) is some(label) and married.has(label))
@@ -521,7 +522,7 @@ pub fn gather(
     }
 
     marked = marks.split(typed)
-    text = if is_spouse { marriages.split_numbers(marked.rest).name } else { marked.rest }
+    text = if is_spouse { marriage_numbers.split(marked.rest).name } else { marked.rest }
     labels.all[label].marks.append(marked.letters.map(letter => (letter, id)))
     labels.all[label].add_row(id, text, grid.place(id), above)
     labels.of_piece[id] = label

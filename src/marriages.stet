@@ -1,13 +1,8 @@
 // Finds the names that each equals sign joins.
 import ./findings { Finding }
 import ./grid { Grid }
-import ./text/guesses
-import ./text/marks
 import ./text/marriage_dates
-import ./text/parser
-import ./text/tokens
-import ./text/undated_events
-import ./text/unfinished_dates
+import ./text/marriage_numbers
 
 // Where a name's number is, as seen from a sign.
 pub type Placing =
@@ -22,69 +17,20 @@ pub data Partner { piece: Int, number: Int?, placing: Placing }
 // worded loosely.
 pub data Marriage { sign: Int, partners: List<Partner>, date_under_sign: Int? }
 
-pub data Numbered { leading: Int?, name: Text, trailing: Int? }
-
-// Takes the marriage numbers off a text such as "(1) Mary", "Mary (1)" or, from "=1 Mary", "1
-// Mary". In "3 May 1790" the number is a day.
-pub fn split_numbers(text: Str) -> Numbered {
-  var numbered = Numbered { leading: none, name: text, trailing: none }
-  for number in 1..=9 {
-    if text.starts_with("{number} ") and parser.split_before_place(text) is not none { continue }
-    if (text.strip_prefix("({number})") else text.strip_prefix("{number} ")) is some(rest) {
-      numbered = Numbered { leading: number, name: rest.trim(), trailing: none }
-    }
-  }
-
-  for number in 1..=9 {
-    if numbered.name.strip_suffix("({number})") is some(rest) {
-      return Numbered { leading: numbered.leading, name: rest.trim(), trailing: number }
-    }
-  }
-
-  numbered.split_inner() else numbered
-}
-
-// Takes the number out of "Mary (1) 1802-1830", "Mary (1) (B)" or "(B) (1) Mary".
-fn Numbered.split_inner(self) -> Numbered? {
-  if not @name.has('(') { return none }
-  for number in 1..=9 {
-    (left, some(right)) = @name.cut_text("({number})") else continue
-    (before, after) = (left.trim(), right.trim_prefix(",").trim())
-    name = "{before} {after}"
-    is_name = not tokens.mentions_year(before) and tokens.cut_at_date_word(before).1.is_empty()
-    if marks.letter_at(after) is not none or (is_name and could_be_dates(after)) {
-      return Numbered { leading: @leading, name, trailing: number }
-    }
-
-    if marks.letter_at(before)?.size == before.size - 2 {
-      return Numbered { leading: number, name, trailing: none }
-    }
-  }
-
-  none
-}
-
-// Their year may be missing, or be in the next row.
-fn could_be_dates(text: Str) -> Bool {
-  guesses.is_dates(text)
-    or undated_events.is_undated_event(text)
-    or unfinished_dates.lacks_year(text)
-}
-
 // The number in a piece that has nothing else in it.
-pub fn lone_number(grid: Grid, id: Int) -> Int? {
-  numbered = split_numbers("{try grid.words(id)} ")
-  if numbered.name.is_empty() { numbered.leading } else { none }
-}
-
-pub fn is_bracketed_number(grid: Grid, id: Int) -> Bool {
-  grid.words(id)?.get(0) == '(' and lone_number(grid, id) is not none
+pub fn lone_number(grid: Grid, id: Int) -> marriage_numbers.Lone? {
+  lone = try marriage_numbers.lone(try grid.words(id))
+  if lone.form == :before_marks { none } else { lone }
 }
 
 // The piece that's a bracketed number, two spaces after a name.
 fn number_after(grid: Grid, name: Int) -> Int? {
   next = try grid.beside(name, 1)
-  if grid.gap(name, next) == 2 and is_bracketed_number(grid, next) { next } else { none }
+  if grid.gap(name, next) == 2 and lone_number(grid, next)?.form == :bracketed {
+    next
+  } else {
+    none
+  }
 }
 
 // Whether a number that's by itself goes with a spouse in its row.
@@ -99,9 +45,9 @@ pub fn is_counted(grid: Grid, number: Int, spouses: Set<Int>) -> Bool {
 // The name on one side of a sign. `step` is -1 for left, and 1 for right.
 fn partner_beside(grid: Grid, sign: Int, step: Int) -> Partner? {
   var piece = try grid.beside(sign, step)
-  apart = lone_number(grid, piece)
+  apart = lone_number(grid, piece)?.number
   if apart is not none { piece = try grid.beside(piece, step) }
-  numbered = split_numbers(try grid.words(piece))
+  numbered = marriage_numbers.split(try grid.words(piece))
   if marriage_dates.is_marriage(numbered.name) { return none }
   (near, far) = if step > 0 {
     (numbered.leading, numbered.trailing)
@@ -113,7 +59,7 @@ fn partner_beside(grid: Grid, sign: Int, step: Int) -> Partner? {
   if step > 0 and numbered.trailing is none and number_after(grid, piece) is some(after) {
     is_at_sign = grid.beside(after, 1) is some(next) and grid.is_sign(next)
     placing: Placing = if is_at_sign { :at_next_sign } else { :behind }
-    return Partner { piece, number: lone_number(grid, after), placing }
+    return Partner { piece, number: lone_number(grid, after)?.number, placing }
   }
 
   Partner { piece, number: far, placing: :behind }

@@ -5,7 +5,7 @@ fn couples(text: Str) -> Text {
   var found = List<Finding>()
   shown = find(chart, edit found).map(marriage => {
     names = marriage.partners.map(partner => {
-      name = split_numbers(chart.words(partner.piece) else "").name
+      name = marriage_numbers.split(chart.words(partner.piece) else "").name
       if partner.number is some(number) { "{name}#{number}" } else { name }
     })
 

@@ -4,10 +4,10 @@ import ./couples
 import ./findings { Finding }
 import ./grid { Grid }
 import ./labels { Labels }
-import ./marriages
 import ./stubs
 import ./text/guesses
 import ./text/marks
+import ./text/marriage_numbers
 import ./text/names
 import ./text/parser
 import ./text/prose
@@ -43,11 +43,7 @@ fn is_only_dates(text: Str) -> Bool {
 
 // Whether a piece is a bracketed marriage number, perhaps with marks after it.
 fn is_number(grid: Grid, id: Int) -> Bool {
-  typed = grid.words(id) else return false
-  numbered = marriages.split_numbers(typed)
-  typed.starts_with("(")
-    and numbered.leading is not none
-    and marks.split(numbered.name).rest.is_empty()
+  marriage_numbers.lone(grid.words(id) else return false)?.form is some(:bracketed | :before_marks)
 }
 
 // The pieces of dates that follow a name, two spaces apart, as far as the first that `is_taken`.
@@ -56,7 +52,7 @@ fn dates_after(grid: Grid, name: Int, is_taken: fn(Int) -> Bool) -> List<Int> {
   var count = 0, id = name, begun = tokens.cut_at_date_word(grid.words(name) else "").1
   while words_after(grid, id) is some(typed) and not is_taken(id + 1) {
     id += 1
-    words = marriages.split_numbers(typed).name
+    words = marriage_numbers.split(typed).name
     if id == name + 1 and is_number(grid, id) {
       if not words.is_empty() { count = 1 }
       continue
@@ -77,14 +73,14 @@ fn dates_after(grid: Grid, name: Int, is_taken: fn(Int) -> Bool) -> List<Int> {
 // Whether a piece could be a name, and has something other than a mark two spaces after it.
 fn could_lead(grid: Grid, id: Int) -> Bool {
   if marks.letter_at(words_after(grid, id) else return false) is not none { return false }
-  text = marriages.split_numbers(grid.words(id) else return false).name
+  text = marriage_numbers.split(grid.words(id) else return false).name
   (labels.could_be_name(grid, id) or is_unknown_name_first(text))
     and not unfinished_dates.lacks_year(text)
     and not is_only_dates(text)
 }
 
 fn count_ages(typed: Str) -> Int {
-  words = marriages.split_numbers(marks.split(typed).rest).name
+  words = marriage_numbers.split(marks.split(typed).rest).name
   text = undated_events.find(words)?.rest else words
   split = parser.split_before_place(text) else names.split_after_name(text)
   split.dates.count(date => date.age is not none)
