@@ -6,7 +6,7 @@ import ./grid { Grid }
 import ./kinship
 import ./labels { Label, Labels }
 import ./lines { Drawing, Line, Source }
-import ./marriages { Marriage }
+import ./marriages { Marriages }
 import ./stubs
 
 // What a mark is on: someone's label, the end of a line, or nothing that it could continue.
@@ -35,7 +35,7 @@ fn birth_year(label: Label) -> Int? {
 type Joiner {
   grid: read Grid,
   labels: read Labels,
-  marriages: [Marriage],
+  marriages: read Marriages,
   lines: List<Line>,
   joined: graph.UnionFind = graph.UnionFind.new(),
   same_people: List<(Int, Int)> = [],
@@ -68,11 +68,11 @@ spec fn Joiner.is_as_drawn(self) -> Bool {
 }
 
 spec fn Joiner.is_marked(self, label: Int, letter: Str) -> Bool {
-  kinship.is_marked(label, letter, @drawn, @labels, @marriages)
+  kinship.is_marked(label, letter, @drawn, @labels, @marriages.all)
 }
 
 spec fn Joiner.is_sound(self) -> Bool {
-  @is_as_drawn() and kinship.share_marks(@same_people, @drawn, @labels, @marriages)
+  @is_as_drawn() and kinship.share_marks(@same_people, @drawn, @labels, @marriages.all)
 }
 
 fn Joiner.report(edit self, kind: Kind, ends: [End], message: Str) {
@@ -126,8 +126,7 @@ fn Joiner.parents_at(self, end: End) -> List<Int> {
   line = @lines[index]
   if line.stubs.size > 1 or not line.children.is_empty() { return [] }
   line.sources.flat_map(source => match source {
-    :marriage(marriage) =>
-      @marriages[marriage].partners.map(partner => @labels.of_piece[partner.piece])
+    :marriage(marriage) => @marriages.all[marriage].spouse_labels(@labels.of_piece)
     :label(label) => List.filled(1, label)
   })
 }
@@ -212,12 +211,11 @@ fn Joiner.ends(self) -> Map<Text, List<End>> {
     }
   }
 
-  spouses = Set.of(@marriages.flat_map(marriage => marriage.partners.map(partner => partner.piece)))
   for index, label in @labels.all {
     invariant every found in all { @is_end_of(found.1, found.0) }
 
     for (letter, piece) in label.marks {
-      is_adrift = label.name_piece() is none and not spouses.has(piece)
+      is_adrift = label.name_piece() is none and not @marriages.spouses.has(piece)
       all.push((letter, End { piece, anchor: if is_adrift { :nothing } else { :label(index) } }))
     }
   }
@@ -247,11 +245,11 @@ fn height(end: End) -> Int {
 pub fn join(
   grid: Grid,
   labels: Labels,
-  marriages: [Marriage],
+  marriages: Marriages,
   drawing: Drawing,
   edit findings: List<Finding>,
 ) -> Continued {
-  claim kinship.share_marks(result.same_people, drawing.lines, labels, marriages)
+  claim kinship.share_marks(result.same_people, drawing.lines, labels, marriages.all)
 
   var joiner = Joiner {
     grid,

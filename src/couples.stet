@@ -3,9 +3,9 @@ import ./findings { Finding }
 import ./grid { Grid }
 import ./kinship
 import ./labels { Label, Labels }
-import ./marriages { Marriage }
+import ./marriages { Marriages }
 
-pub data Couples { marriages: List<Marriage>, labels: Labels }
+pub data Couples { marriages: Marriages, labels: Labels }
 
 // Whether a label over a row is someone's, and isn't a title, as far as can be told before lines
 // are followed. A sign in that row can't show it, since its reach is what's in question.
@@ -21,17 +21,16 @@ fn is_person(label: Label, row: Int, grid: Grid, spouses: Set<Int>) -> Bool {
 
 // The signs that are under a person's label, and join someone who isn't close. In a list of spouses
 // the next sign down counts too, even past the last spouse's dates, or words that are nobody's.
-fn overreaching(grid: Grid, names: Labels, found: [Marriage]) -> List<Int> {
-  spouses = Set.of(found.flat_map(marriage => marriage.partners.map(partner => partner.piece)))
+fn overreaching(grid: Grid, names: Labels, found: Marriages) -> List<Int> {
   var signs = Set<Int>(), listed = Set<Int>(), too_far = List<Int>()
-  for marriage in found {
+  for marriage in found.all {
     sign = grid.pieces[marriage.sign]
     for row in reverse 0..sign.row {
       uppers = grid.within(row, sign.start, sign.end)
       owners = uppers.filter_map(upper => names.of_piece.get(upper))
       nearby =
         grid.within(row, sign.start - 2, sign.end + 2).filter_map(id => names.of_piece.get(id))
-      if owners.any(label => is_person(names.all[label], sign.row, grid, spouses))
+      if owners.any(label => is_person(names.all[label], sign.row, grid, found.spouses))
           or uppers.any(upper => signs.has(upper))
           or (uppers.is_empty() and nearby.any(label => listed.has(label))) {
         _ = signs.add(marriage.sign)
@@ -58,8 +57,8 @@ fn overreaching(grid: Grid, names: Labels, found: [Marriage]) -> List<Int> {
 // the labels show which signs those are, so if one reached too far, the charts are read again.
 // `children` has the bare dates that are known to be children with no name.
 pub fn find(grid: Grid, edit findings: List<Finding>, children: Set<Int> = Set()) -> Couples {
-  claim kinship.are_under_signs(result.labels.stems.marriages_of_date, grid, result.marriages)
-  claim kinship.dates_are_nobody(result.labels, result.marriages)
+  claim kinship.are_under_signs(result.labels.stems.marriages_of_date, grid, result.marriages.all)
+  claim kinship.dates_are_nobody(result.labels, result.marriages.all)
 
   var confined = Set<Int>()
   loop {

@@ -130,8 +130,8 @@ fn Builder.label_place(self, label: Label) -> Place {
   @grid.place(label.name_piece() else label.pieces[0])
 }
 
-fn Builder.spouse_labels(self, marriage: Marriage) -> List<Int> {
-  marriage.partners.map(partner => @chart.labels.of_piece[partner.piece])
+fn Builder.people_married(self, marriage: Marriage) -> List<Int> {
+  marriage.spouse_labels(@chart.labels.of_piece).map(label => @tree.person_of_label[label])
 }
 
 // The labels that an equals sign, a line or a mark joins to another.
@@ -142,10 +142,7 @@ fn connected_labels(chart: Reading) -> Set<Int> {
 
   claim every pair in chart.same_people { result.has(pair.0) and result.has(pair.1) }
 
-  spouses = chart.marriages.flat_map(
-    marriage => marriage.partners.map(partner => chart.labels.of_piece[partner.piece])
-  )
-
+  spouses = chart.marriages.flat_map(marriage => marriage.spouse_labels(chart.labels.of_piece))
   var connected = Set.of(spouses)
   for (one, other) in chart.same_people { connected.extend([one, other]) }
   for index, line in chart.descents {
@@ -288,8 +285,10 @@ fn Builder.family_of(edit self, source: Source) -> Int {
   claim if kinship.parents_agree(old @tree) { kinship.parents_agree(@tree) }
 
   (labels, place) = match source {
-    :marriage(index) =>
-      (@spouse_labels(@chart.marriages[index]), @grid.place(@chart.marriages[index].sign))
+    :marriage(index) => {
+      marriage = @chart.marriages[index]
+      (marriage.spouse_labels(@chart.labels.of_piece), @grid.place(marriage.sign))
+    }
     :label(index) => (List.filled(1, index), @label_place(@chart.labels.all[index]))
   }
 
@@ -390,7 +389,7 @@ fn Builder.ordinal(self, marriage: Marriage) -> Ordinal? {
   [left, right] = marriage.partners else return none
   if left.number is not none and right.number is not none { return none }
   number = try (left.number else right.number)
-  people = @spouse_labels(marriage).map(label => @tree.person_of_label[label])
+  people = @people_married(marriage)
   (near, far) = if left.number is none { (people[1], people[0]) } else { (people[0], people[1]) }
   is_own = @tree.people[near].families.size > 1 and @tree.people[far].families.size == 1
 
@@ -663,7 +662,7 @@ fn Builder.check_families(edit self) {
   claim if kinship.has_trouble(old @tree.findings) { kinship.has_trouble(@tree.findings) }
 
   for marriage in @chart.marriages {
-    people = @spouse_labels(marriage).map(label => @tree.person_of_label[label])
+    people = @people_married(marriage)
     if people is [one, other] and one == other {
       message = "Marks make one person of the names on both sides of this equals sign."
       @report(:unclear, @grid.place(marriage.sign), message)

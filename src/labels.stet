@@ -5,7 +5,7 @@ import ./dates
 import ./findings { Finding, Place }
 import ./grid { Grid }
 import ./kinship
-import ./marriages { Marriage }
+import ./marriages { Marriages }
 import ./stems { Stems }
 import ./stubs
 import ./unknown_strokes
@@ -360,13 +360,14 @@ fn Labels.nameless_spouses(self, grid: Grid, spouses: Set<Int>) -> List<Finding>
 }
 
 // Reports each bracketed number that's over or under a sign or a spouse, and isn't one in its row.
-fn Labels.stray_numbers(self, grid: Grid, spouses: Set<Int>, signs: Set<Int>) -> List<Finding> {
+fn Labels.stray_numbers(self, grid: Grid, found_marriages: Marriages) -> List<Finding> {
+  (spouses, signs) = (found_marriages.spouses, found_marriages.signs)
   married = Set.of(spouses.map(spouse => @of_piece[spouse]))
   var found = List<Finding>()
   for id, piece in grid.pieces {
     :words(typed) = piece.shape else continue
     if marriages.lone_number(grid, id)?.form != :bracketed or spouses.has(id) { continue }
-    if marriages.is_counted(grid, id, spouses) { continue }
+    if found_marriages.lone_numbers.has(id) { continue }
     is_by_marriage = (grid.above(id) + grid.below(id)).any(near => {
       signs.has(near) or (@of_piece.get(near) is some(label) and married.has(label))
     })
@@ -435,16 +436,14 @@ spec fn are_personal(
 // `children` has the bare dates that are known to be children with no name.
 pub fn gather(
   grid: Grid,
-  couples: [Marriage],
+  found: Marriages,
   edit findings: List<Finding>,
   children: Set<Int> = Set(),
 ) -> Labels {
-  claim kinship.are_under_signs(result.stems.marriages_of_date, grid, couples)
-  claim kinship.dates_are_nobody(result, couples)
+  claim kinship.are_under_signs(result.stems.marriages_of_date, grid, found.all)
+  claim kinship.dates_are_nobody(result, found.all)
 
-  spouses = Set.of(couples.flat_map(marriage => marriage.partners.map(partner => partner.piece)))
-  prove every piece in spouses { kinship.is_spouse(piece, couples) }
-  signs = Set.of(couples.map(marriage => marriage.sign))
+  (couples, spouses, signs) = (found.all, found.spouses, found.signs)
   var labels = Labels { stubs: stubs.find(grid, spouses) }
   var stems = Stems.new(spouses.union(children))
   for id, piece in grid.pieces {
@@ -530,7 +529,7 @@ pub fn gather(
 
   labels.adopt_stubs(grid)
   findings.append(labels.nameless_spouses(grid, spouses))
-  findings.append(labels.stray_numbers(grid, spouses, signs))
+  findings.append(labels.stray_numbers(grid, found))
   findings.append(unknown_strokes.check(grid, stems, signs))
   labels.stems = stems
   labels

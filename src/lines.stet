@@ -115,7 +115,7 @@ fn Tracer.marriage_over(self, id: Int) -> Int? {
   column = @grid.pieces[id].start
   marriage = try (@marriage_at.get(top)
     else @labels.stems.marriage_through(@grid, @marriages, top, column, column + 1))
-  spouses = @marriages[marriage].partners.map(partner => @labels.of_piece[partner.piece])
+  spouses = @marriages[marriage].spouse_labels(@labels.of_piece)
   if passed.all(label => spouses.has(label)) { marriage } else { none }
 }
 

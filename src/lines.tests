@@ -7,9 +7,10 @@ fn lines_in(text: Str) -> Text {
   var found = List<Finding>()
   couples = marriages.find(chart, edit found)
   names = labels.gather(chart, couples, edit found)
-  shown = trace_lines(chart, names, couples).lines.map(line => {
+  shown = trace_lines(chart, names, couples.all).lines.map(line => {
     sources = line.sources.map(source => match source {
-      :marriage(index) => couples[index].partners.map(p => chart.words(p.piece) else "").join("=")
+      :marriage(index) =>
+        couples.all[index].partners.map(p => chart.words(p.piece) else "").join("=")
       :label(index) => names.all[index].name
     })
 

@@ -1,6 +1,7 @@
 // Finds the names that each equals sign joins.
 import ./findings { Finding }
 import ./grid { Grid }
+import ./kinship
 import ./text/marriage_dates
 import ./text/marriage_numbers
 
@@ -10,12 +11,39 @@ pub type Placing =
   | behind        // on the other side, if there's one at all
   | at_next_sign  // by itself, between the name and another sign
 
-// `number` is the 2 in "= (2) Ann".
-pub data Partner { piece: Int, number: Int?, placing: Placing }
+// `number` is the 2 in "= (2) Ann". `lone_numbers` has the pieces beside the name that are only a
+// number, whether or not `number` came from one.
+pub data Partner { piece: Int, number: Int?, placing: Placing, lone_numbers: List<Int> }
 
 // `date_under_sign` is the piece of a marriage date that's directly under the sign, where it can be
 // worded loosely.
 pub data Marriage { sign: Int, partners: List<Partner>, date_under_sign: Int? }
+
+// The labels of the spouses, from left to right.
+pub fn Marriage.spouse_labels(self, label_of_piece: Map<Int, Int>) -> List<Int> {
+  @partners.map(partner => label_of_piece[partner.piece])
+}
+
+// All the marriages on the charts, in the order of their signs, and the pieces that they take up.
+pub type Marriages {
+  pub readonly all: List<Marriage>,
+  pub readonly signs: Set<Int>,
+  pub readonly spouses: Set<Int>,
+  pub readonly lone_numbers: Set<Int>,  // those that go with a spouse in their row
+}
+  claim every piece in @spouses { kinship.is_spouse(piece, @all) }
+
+// `beside_signs` has all the names that were found beside a sign, even if it didn't join them.
+fn Marriages.new(take all: List<Marriage>, beside_signs: [Partner]) -> Marriages {
+  signs = Set.of(all.map(marriage => marriage.sign))
+  spouses = Set.of(all.flat_map(marriage => marriage.partners.map(partner => partner.piece)))
+  var lone_numbers = Set<Int>()
+  for partner in beside_signs {
+    if spouses.has(partner.piece) { lone_numbers.extend(partner.lone_numbers) }
+  }
+
+  Marriages { all, signs, spouses, lone_numbers }
+}
 
 // The number in a piece that has nothing else in it.
 pub fn lone_number(grid: Grid, id: Int) -> marriage_numbers.Lone? {
@@ -33,36 +61,35 @@ fn number_after(grid: Grid, name: Int) -> Int? {
   }
 }
 
-// Whether a number that's by itself goes with a spouse in its row.
-pub fn is_counted(grid: Grid, number: Int, spouses: Set<Int>) -> Bool {
-  [-1, 1].any(step => {
-    name = grid.beside(number, step) else return false
-    is_at_sign = grid.beside(number, -step) is some(sign) and grid.is_sign(sign)
-    spouses.has(name) and (is_at_sign or number_after(grid, name) == number)
-  })
-}
-
 // The name on one side of a sign. `step` is -1 for left, and 1 for right.
 fn partner_beside(grid: Grid, sign: Int, step: Int) -> Partner? {
-  var piece = try grid.beside(sign, step)
-  apart = lone_number(grid, piece)?.number
-  if apart is not none { piece = try grid.beside(piece, step) }
+  nearest = try grid.beside(sign, step)
+  between = lone_number(grid, nearest)?.number
+  piece = if between is none { nearest } else { try grid.beside(nearest, step) }
   numbered = marriage_numbers.split(try grid.words(piece))
   if marriage_dates.is_marriage(numbered.name) { return none }
+
+  after = number_after(grid, piece)
+  var lone_numbers = List<Int>()
+  if between is not none { lone_numbers.push(nearest) }
+  if after is some(id) { lone_numbers.push(id) }
+
   (near, far) = if step > 0 {
     (numbered.leading, numbered.trailing)
   } else {
     (numbered.trailing, numbered.leading)
   }
 
-  if (apart else near) is some(number) { return Partner { piece, number, placing: :facing } }
-  if step > 0 and numbered.trailing is none and number_after(grid, piece) is some(after) {
-    is_at_sign = grid.beside(after, 1) is some(next) and grid.is_sign(next)
-    placing: Placing = if is_at_sign { :at_next_sign } else { :behind }
-    return Partner { piece, number: lone_number(grid, after)?.number, placing }
+  (number, placing): (Int?, Placing) = if (between else near) is some(facing) {
+    (facing, :facing)
+  } else if step > 0 and far is none and after is some(id) {
+    is_at_sign = grid.beside(id, 1) is some(next) and grid.is_sign(next)
+    (lone_number(grid, id)?.number, if is_at_sign { :at_next_sign } else { :behind })
+  } else {
+    (far, :behind)
   }
 
-  Partner { piece, number: far, placing: :behind }
+  Partner { piece, number, placing, lone_numbers }
 }
 
 fn date_under(grid: Grid, sign: Int) -> Int? {
@@ -158,17 +185,13 @@ fn lacks_name(grid: Grid, marriage: Marriage) -> Finding {
 }
 
 // The signs in `confined` only join those who are close to them.
-pub fn find(
-  grid: Grid,
-  edit findings: List<Finding>,
-  confined: Set<Int> = Set(),
-) -> List<Marriage> {
-  var chains = List<Chain>(), marriages = List<Marriage>()
+pub fn find(grid: Grid, edit findings: List<Finding>, confined: Set<Int> = Set()) -> Marriages {
+  var chains = List<Chain>(), marriages = List<Marriage>(), beside_signs = List<Partner>()
   for sign, piece in grid.pieces {
     if piece.shape is not :equals { continue }
-    partners = [-1, 1]
-      .filter_map(step => partner_beside(grid, sign, step))
-      .filter(partner => not confined.has(sign) or partner.is_close_to(sign, grid))
+    var partners = [-1, 1].filter_map(step => partner_beside(grid, sign, step))
+    beside_signs.extend(partners)
+    if confined.has(sign) { partners.retain(partner => partner.is_close_to(sign, grid)) }
     marriage = Marriage { sign, partners, date_under_sign: date_under(grid, sign) }
     if partners is [left, _] {
       if chains.last()?.marriages.last()?.partners[1].piece != left.piece {
@@ -199,5 +222,5 @@ pub fn find(
     marriages.extend(chain.marriages)
   }
 
-  marriages.sorted_by(marriage => marriage.sign)
+  Marriages.new(marriages.sorted_by(marriage => marriage.sign), beside_signs)
 }

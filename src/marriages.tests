@@ -3,7 +3,7 @@ import ./helpers { grid_of }
 fn couples(text: Str) -> Text {
   chart = grid_of(text)
   var found = List<Finding>()
-  shown = find(chart, edit found).map(marriage => {
+  shown = find(chart, edit found).all.map(marriage => {
     names = marriage.partners.map(partner => {
       name = marriage_numbers.split(chart.words(partner.piece) else "").name
       if partner.number is some(number) { "{name}#{number}" } else { name }

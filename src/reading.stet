@@ -31,14 +31,14 @@ pub fn read_charts(grid: Grid) -> Reading {
   loop {
     var findings = List<Finding>()
     Couples { marriages: found, labels: names } = take couples.find(grid, edit findings, children)
-    drawing = lines.trace_lines(grid, names, found)
+    drawing = lines.trace_lines(grid, names, found.all)
     continued = continuations.join(grid, names, found, drawing, edit findings)
     whole_lines = descents.settle(continued.drawing)
     dead_ends = descents.dead_ends(grid, names.stems, whole_lines)
     if dead_ends.is_empty() {
       return Reading {
         labels: names,
-        marriages: found,
+        marriages: found.all,
         descents: whole_lines,
         same_people: continued.same_people,
         findings,

@@ -154,8 +154,7 @@ fn Draft.dates_of(self, own: Int) -> List<Int> {
 fn Draft.new(grid: Grid) -> Draft {
   var unused = List<Finding>()
   found = couples.find(grid, edit unused)
-  spouses = found.marriages.flat_map(couple => couple.partners.map(partner => partner.piece))
-  Draft { grid, labels: found.labels, spouses: Set.of(spouses) }
+  Draft { grid, labels: found.labels, spouses: found.marriages.spouses }
 }
 
 // Only a reading shows what's a name or a marriage date, so one is drafted if any dates could move.

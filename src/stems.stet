@@ -137,7 +137,7 @@ fn Stems.bare_dates(self, grid: Grid, labels: Labels, couples: [Marriage], row: 
 
 // Whether a row holds something of the couple's, and nothing of anyone else's under their sign.
 fn Stems.passes(self, grid: Grid, labels: Labels, marriage: Marriage, row: Int) -> Bool {
-  spouses = marriage.partners.map(partner => labels.of_piece[partner.piece])
+  spouses = marriage.spouse_labels(labels.of_piece)
   pieces = under_sign(grid, marriage, row)
   if pieces.is_empty() {
     return spouses.any(spouse => {
