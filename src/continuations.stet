@@ -32,6 +32,43 @@ fn birth_year(label: Label) -> Int? {
   if date.precision is :exact | :about { date.year } else { none }
 }
 
+// The label that the mark at the top of a line is directly under, leaving out any caption.
+fn label_over_stub(grid: Grid, labels: Labels, id: Int) -> Int? {
+  if labels.stubs[id].position != :top { return none }
+  mark = try stubs.lone_mark(grid, id)
+  uppers = grid.within(grid.pieces[id].row - 1, mark.start, mark.end)
+  if uppers.filter_map(upper => labels.of_piece.get(upper)) is [only] { only } else { none }
+}
+
+// A mark between a label and a line is that label's if its partner is on a name that agrees. With
+// any other partner, the label could be a title.
+pub fn adopt_stubs(grid: Grid, edit labels: Labels) {
+  claim labels.all.size == old labels.all.size
+  claim labels.stems == old labels.stems
+  claim every at, label in labels.all { label.pieces == (old labels.all)[at].pieces }
+
+  // By letter, each piece that it's typed in, with the label that it's on or under.
+  var uses = Map<Text, List<(Int, Int?)>>()
+  for id, stub in labels.stubs {
+    uses.get_or_insert(stub.letter, []).push((id, label_over_stub(grid, labels, id)))
+  }
+
+  for index, label in labels.all {
+    for (letter, id) in label.marks { uses.get_or_insert(letter, []).push((id, index)) }
+  }
+
+  for letter, found in uses {
+    [(first, some(one)), (second, some(other))] = found else continue
+    names = [one, other].map(label => labels.all[label].name)
+    if names.has("") or not names_agree(names[0], names[1]) { continue }
+    for (id, label) in [(first, one), (second, other)] {
+      edit stub = labels.stubs.get(id) else continue
+      stub.owner = label
+      labels.all[label].marks.push((letter, id))
+    }
+  }
+}
+
 type Joiner {
   grid: read Grid,
   labels: read Labels,

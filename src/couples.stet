@@ -1,9 +1,12 @@
 // Reads the marriages and the labels together, since each depends on the other.
+import ./continuations
 import ./findings { Finding }
 import ./grid { Grid }
 import ./kinship
 import ./labels { Label, Labels }
 import ./marriages { Marriages }
+import ./spouse_checks
+import ./unknown_strokes
 
 pub data Couples { marriages: Marriages, labels: Labels }
 
@@ -64,10 +67,14 @@ pub fn find(grid: Grid, edit findings: List<Finding>, children: Set<Int> = Set()
   loop {
     var doubts = List<Finding>()
     found = marriages.find(grid, edit doubts, confined)
-    names = labels.gather(grid, found, edit doubts, children)
+    var names = labels.gather(grid, found, edit doubts, children)
+    continuations.adopt_stubs(grid, edit names)
     signs = overreaching(grid, names, found)
     if signs.is_empty() {
       findings.append(doubts)
+      findings.append(spouse_checks.nameless(grid, found, names))
+      findings.append(spouse_checks.stray_numbers(grid, found, names))
+      findings.append(unknown_strokes.check(grid, names.stems, found.signs))
       return Couples { marriages: found, labels: names }
     }
 

@@ -1,14 +1,12 @@
 // Gathers the words on a chart into labels: a name, with the dates and remarks that are under it.
-import unicode
-import ./continuations
 import ./dates
 import ./findings { Finding, Place }
 import ./grid { Grid }
 import ./kinship
 import ./marriages { Marriages }
+import ./shared_dates
 import ./stems { Stems }
 import ./stubs
-import ./unknown_strokes
 import ./text/captions
 import ./text/guesses
 import ./text/locations
@@ -276,54 +274,6 @@ fn Labels.above(self, grid: Grid, stems: Stems, id: Int, spouses: Set<Int>) -> L
   labels
 }
 
-// Whether one text reads as going on to a later event of another's life, as a death after a birth.
-fn could_be_one_life(left: Str, right: Str) -> Bool {
-  before = parser.parse(left) else return false
-  last = before.last()?.event else return false
-  next = if undated_events.find(right) is some(undated) and undated.rest.is_empty() {
-    undated.mentions[0].event
-  } else {
-    parser.parse("{left} {right}")?.get(before.size)?.event else return false
-  }
-
-  Int(next) > Int(last)
-}
-
-// Neighbors' dates can run together, as in "b. 1802 b. 1805". Returns each part with its label and
-// its place, if every part is dates and is under one label, and no life is cut in two.
-fn Labels.share_dates(self, grid: Grid, stems: Stems, id: Int) -> List<(Int, Text, Place)>? {
-  piece = grid.pieces[id]
-  var parts = List<(Int, Text, Place)>(), start = piece.start, pending = ""
-  for word in (try grid.words(id)).split(' ') {
-    pending += word
-    if not word.bytes.any(byte => byte.is_digit() or byte == '?') {
-      pending += " "
-      continue
-    }
-
-    end = start + unicode.display_width(pending)
-    [label] = stems.above(grid, piece.row, start, end).filter_map(upper => @of_piece.get(upper))
-      else return none
-    if edit parts.last() is some(last) and last.0 == label {
-      last.1 += " {pending}"
-    } else {
-      parts.push((label, pending, Place { ..grid.place(id), column: start + 1 }))
-    }
-
-    start = end + 1
-    pending = ""
-  }
-
-  splits_life = any at in 1..parts.size { could_be_one_life(parts[at - 1].1, parts[at].1) }
-  if pending.is_empty()
-      and parts.all(part => parser.parse(part.1) is not none)
-      and not splits_life {
-    parts
-  } else {
-    none
-  }
-}
-
 fn unused(grid: Grid, id: Int, typed: Str, under: Str) -> Finding {
   message = "\"{typed}\" is under {under}, so it wasn't used."
   Finding { kind: :unclear, place: grid.place(id), message }
@@ -341,81 +291,6 @@ fn Labels.is_cut_off(self, grid: Grid, id: Int, uppers: [Int]) -> Bool {
     and tokens.is_date_word(word.cut(' ').0)
     and unfinished_dates.lacks_year(word)
     and (locations.is_bare_with_any_place(text) or parser.is_aged_date("{word} {text}"))
-}
-
-// Reports each spouse who has dates in place of a name, and whom no mark or line identifies.
-fn Labels.nameless_spouses(self, grid: Grid, spouses: Set<Int>) -> List<Finding> {
-  spouses.filter_map(spouse => {
-    label = @all[@of_piece[spouse]]
-    if label.name_piece() is not none or not label.marks.is_empty() { return none }
-    if grid.hangs(label.pieces[0]) { return none }
-    text = marriage_numbers.split(try grid.words(spouse)).name
-    if parser.split_before_place(text) is none and not undated_events.is_undated_event(text) {
-      return none
-    }
-
-    message = "These dates have no name, so they were read as an unknown spouse."
-    Finding { kind: :unclear, place: grid.place(label.pieces[0]), message }
-  })
-}
-
-// Reports each bracketed number that's over or under a sign or a spouse, and isn't one in its row.
-fn Labels.stray_numbers(self, grid: Grid, found_marriages: Marriages) -> List<Finding> {
-  (spouses, signs) = (found_marriages.spouses, found_marriages.signs)
-  married = Set.of(spouses.map(spouse => @of_piece[spouse]))
-  var found = List<Finding>()
-  for id, piece in grid.pieces {
-    :words(typed) = piece.shape else continue
-    if marriages.lone_number(grid, id)?.form != :bracketed or spouses.has(id) { continue }
-    if found_marriages.lone_numbers.has(id) { continue }
-    is_by_marriage = (grid.above(id) + grid.below(id)).any(near => {
-      signs.has(near) or (@of_piece.get(near) is some(label) and married.has(label))
-    })
-
-    if is_by_marriage {
-      message = "\"{typed}\" is over or under a marriage, so it wasn't used. Type it beside the "
-        + "spouse's name."
-      found.push(Finding { kind: :unclear, place: grid.place(id), message })
-    }
-  }
-
-  found
-}
-
-// The label that the mark at the top of a line is directly under, leaving out any caption.
-fn Labels.over_stub(self, grid: Grid, id: Int) -> Int? {
-  if @stubs[id].position != :top { return none }
-  mark = try stubs.lone_mark(grid, id)
-  uppers = grid.within(grid.pieces[id].row - 1, mark.start, mark.end)
-  if uppers.filter_map(upper => @of_piece.get(upper)) is [only] { only } else { none }
-}
-
-// A mark between a label and a line is that label's if its partner is on a name that agrees. With
-// any other partner, the label could be a title.
-fn Labels.adopt_stubs(edit self, grid: Grid) {
-  claim @all.size == old @all.size
-  claim every at, label in @all { label.pieces == (old @all)[at].pieces }
-
-  // By letter, each piece that it's typed in, with the label that it's on or under.
-  var uses = Map<Text, List<(Int, Int?)>>()
-  for id, stub in @stubs {
-    uses.get_or_insert(stub.letter, []).push((id, @over_stub(grid, id)))
-  }
-
-  for index, label in @all {
-    for (letter, id) in label.marks { uses.get_or_insert(letter, []).push((id, index)) }
-  }
-
-  for letter, found in uses {
-    [(first, some(one)), (second, some(other))] = found else continue
-    names = [one, other].map(label => @all[label].name)
-    if names.has("") or not continuations.names_agree(names[0], names[1]) { continue }
-    for (id, label) in [(first, one), (second, other)] {
-      edit stub = @stubs.get(id) else continue
-      stub.owner = label
-      @all[label].marks.push((letter, id))
-    }
-  }
 }
 
 // Whether the labels have only pieces before `end`, and no marriage date that isn't a spouse too.
@@ -485,11 +360,11 @@ pub fn gather(
 
     above = stems.above(grid, piece.row, piece.start, piece.end)
     if uppers.size > 1 and not is_spouse and not could_be_name(grid, id) {
-      if labels.share_dates(grid, stems, id) is some(parts) {
-        for (label, text, place) in parts {
+      if shared_dates.share_out(grid, stems, labels.of_piece, id) is some(shares) {
+        for share in shares {
           invariant are_personal(labels.all, id + 1, stems.marriages_of_date, spouses)
 
-          labels.all[label].add_row(id, text, place, above)
+          labels.all[share.label].add_row(id, share.words, share.place, above)
         }
       } else {
         findings.push(unused(grid, id, typed, "more than one name"))
@@ -527,10 +402,6 @@ pub fn gather(
     labels.of_piece[id] = label
   }
 
-  labels.adopt_stubs(grid)
-  findings.append(labels.nameless_spouses(grid, spouses))
-  findings.append(labels.stray_numbers(grid, found))
-  findings.append(unknown_strokes.check(grid, stems, signs))
   labels.stems = stems
   labels
 }

@@ -1,10 +1,10 @@
+import ./couples
 import ./helpers { grid_of }
 
 fn labels_in(text: Str) -> Text {
   chart = grid_of(text)
   var found = List<Finding>()
-  couples = marriages.find(chart, edit found)
-  labels = gather(chart, couples, edit found).all
+  labels = couples.find(chart, edit found).labels.all
   shown = labels.map(label => {
     years = label.dates.map(written => "{written.date.event.noun} {written.date.typed}")
     ([label.name] + years + label.remarks.map(remark => "<{remark}>")).join(" ")
@@ -90,7 +90,7 @@ test "a marriage or a death after a name isn't read as a birth" {
 fn years_in(text: Str) -> Text? {
   chart = grid_of(text)
   var found = List<Finding>()
-  labels = gather(chart, marriages.find(chart, edit found), edit found).all
+  labels = couples.find(chart, edit found).labels.all
   years = labels
     .flat_map(label => label.dates)
     .map(each => "{each.date.event.noun} {each.date.precision.name} {each.date.year}")
