@@ -352,7 +352,7 @@ pub fn gather(
     }
 
     uppers = labels.above(grid, stems, id, spouses)
-    if uppers.size != 1 and marriage_dates.is_marriage(typed) {
+    if not is_spouse and uppers.size != 1 and marriage_dates.is_marriage(typed) {
       stems.add_stray(id)
       findings.push(unused(grid, id, typed, "neither a couple's equals sign nor one name"))
       continue

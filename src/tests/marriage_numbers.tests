@@ -351,3 +351,7 @@ test "a number under a spouse's dates is reported, unless it counts in its own r
   expect not reading([row, "Jonathan Webb = Di"]).contains("unclear")
   expect reading(["The Webbs", "=========", "   (2)"]) == "; note a:1:1"
 }
+
+test "a spouse is kept even if their initial and number make them look like a marriage date" {
+  expect reading(["Al = M. (1) May 1815"]) == "Al, M. May 1815; Al=M. May:"
+}
