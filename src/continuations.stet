@@ -44,7 +44,6 @@ fn label_over_stub(grid: Grid, labels: Labels, id: Int) -> Int? {
 // any other partner, the label could be a title.
 pub fn adopt_stubs(grid: Grid, edit labels: Labels) {
   claim labels.all.size == old labels.all.size
-  claim labels.stems == old labels.stems
   claim every at, label in labels.all { label.pieces == (old labels.all)[at].pieces }
 
   // By letter, each piece that it's typed in, with the label that it's on or under.

@@ -1,14 +1,13 @@
 // Reads the marriages and the labels together, since each depends on the other.
 import ./continuations
 import ./findings { Finding }
+import ./gathering { Draft }
 import ./grid { Grid }
 import ./kinship
 import ./labels { Label, Labels }
 import ./marriages { Marriages }
 import ./spouse_checks
 import ./unknown_strokes
-
-pub data Couples { marriages: Marriages, labels: Labels }
 
 // Whether a label over a row is someone's, and isn't a title, as far as can be told before lines
 // are followed. A sign in that row can't show it, since its reach is what's in question.
@@ -59,23 +58,23 @@ fn overreaching(grid: Grid, names: Labels, found: Marriages) -> List<Int> {
 // A sign under a person is for that person's spouse, so it mustn't reach into the next column. Only
 // the labels show which signs those are, so if one reached too far, the charts are read again.
 // `children` has the bare dates that are known to be children with no name.
-pub fn find(grid: Grid, edit findings: List<Finding>, children: Set<Int> = Set()) -> Couples {
-  claim kinship.are_under_signs(result.labels.stems.marriages_of_date, grid, result.marriages.all)
-  claim kinship.dates_are_nobody(result.labels, result.marriages.all)
+pub fn find(grid: Grid, children: Set<Int> = Set()) -> Draft {
+  claim kinship.are_under_signs(result.stems.marriages_of_date, grid, result.marriages.all)
+  claim kinship.dates_are_nobody(result.labels, result.stems, result.marriages.all)
 
   var confined = Set<Int>()
   loop {
-    var doubts = List<Finding>()
-    found = marriages.find(grid, edit doubts, confined)
-    var names = labels.gather(grid, found, edit doubts, children)
-    continuations.adopt_stubs(grid, edit names)
-    signs = overreaching(grid, names, found)
+    var findings = List<Finding>()
+    var draft = gathering.gather(grid, marriages.find(grid, edit findings, confined), children)
+    continuations.adopt_stubs(grid, edit draft.labels)
+    signs = overreaching(grid, draft.labels, draft.marriages)
     if signs.is_empty() {
-      findings.append(doubts)
-      findings.append(spouse_checks.nameless(grid, found, names))
-      findings.append(spouse_checks.stray_numbers(grid, found, names))
-      findings.append(unknown_strokes.check(grid, names.stems, found.signs))
-      return Couples { marriages: found, labels: names }
+      draft.findings = findings
+        + draft.findings
+        + spouse_checks.nameless(grid, draft.marriages, draft.labels)
+        + spouse_checks.stray_numbers(grid, draft.marriages, draft.labels)
+        + unknown_strokes.check(grid, draft.stems, draft.marriages.signs)
+      return draft
     }
 
     confined.extend(signs)

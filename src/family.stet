@@ -343,16 +343,14 @@ fn Builder.add_source(edit self, source: Source) {
 }
 
 fn Builder.add_marriages(edit self) {
-  proved require kinship.are_under_signs(
-    @chart.labels.stems.marriages_of_date, @grid, @chart.marriages,
-  )
+  proved require kinship.are_under_signs(@chart.stems.marriages_of_date, @grid, @chart.marriages)
   claim @has_all_dates()
   claim kinship.marriages_have_families(@chart.marriages, @tree.family_of_source)
   claim @builds_on(old self)
   claim if kinship.is_childless(old @tree) { kinship.is_childless(@tree) }
 
   for index in 0..@chart.marriages.size { @add_source(:marriage(index)) }
-  for piece, reaching in @chart.labels.stems.marriages_of_date {
+  for piece, reaching in @chart.stems.marriages_of_date {
     invariant every done: Int {
       _rest.has(done) or kinship.is_given(done, @tree, @grid, @chart)
     }

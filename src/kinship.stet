@@ -7,6 +7,7 @@ import ./labels { Label, Labels }
 import ./lines { Line, Source }
 import ./marriages { Marriage }
 import ./reading { Reading }
+import ./stems { Stems }
 import ./text/guesses
 import ./text/marriage_dates
 
@@ -262,10 +263,10 @@ pub spec fn is_spouse(piece: Int, couples: [Marriage]) -> Bool {
 }
 
 // A marriage date is no part of anyone's label, unless it's also beside a sign, where a name goes.
-pub spec fn dates_are_nobody(labels: Labels, couples: [Marriage]) -> Bool {
+pub spec fn dates_are_nobody(labels: Labels, stems: Stems, couples: [Marriage]) -> Bool {
   every label in labels.all {
     every piece in label.pieces {
-      not labels.stems.marriages_of_date.has(piece) or is_spouse(piece, couples)
+      not stems.marriages_of_date.has(piece) or is_spouse(piece, couples)
     }
   }
 }
@@ -279,7 +280,7 @@ pub spec fn is_date_of(
   grid: Grid,
   chart: Reading,
 ) -> Bool {
-  any date, found in chart.labels.stems.marriages_of_date {
+  any date, found in chart.stems.marriages_of_date {
     found is [only]
       and families.get(:marriage(only)) == family
       and is_under_sign(date, only, grid, chart.marriages)
@@ -305,7 +306,7 @@ pub spec fn marriage_dates_are_own(tree: Tree, grid: Grid, chart: Reading) -> Bo
 // Whether a piece that's one couple's marriage date, with no birth or death in it, is on their
 // family.
 pub spec fn is_given(date: Int, tree: Tree, grid: Grid, chart: Reading) -> Bool {
-  if chart.labels.stems.marriages_of_date.get(date) is some([only])
+  if chart.stems.marriages_of_date.get(date) is some([only])
       and grid.pieces.get(date)?.shape is some(:words(text)) {
     if guesses.mentions_birth_or_death(text) returns has_event {
       has_event

@@ -1,18 +1,11 @@
-// Gathers the words on a chart into labels: a name, with the dates and remarks that are under it.
+// A label is a name, with the dates and remarks that are under it. This reads one a row at a time.
 import ./dates
 import ./findings { Finding, Place }
 import ./grid { Grid }
-import ./kinship
-import ./marriages { Marriages }
-import ./shared_dates
-import ./stems { Stems }
-import ./stubs
-import ./text/captions
+import ./stubs { Stub }
 import ./text/guesses
 import ./text/locations
-import ./text/marks
 import ./text/marriage_dates
-import ./text/marriage_numbers
 import ./text/names
 import ./text/parser
 import ./text/prose
@@ -43,7 +36,6 @@ pub data Labels {
   all: List<Label> = [],
   of_piece: Map<Int, Int> = Map(),
   stubs: Map<Int, stubs.Stub>,
-  stems: Stems = Stems.new(Set()),
 }
 
 pub fn Label.name_piece(self) -> Int? { (try @name_parts.first()).0 }
@@ -112,7 +104,7 @@ fn Label.unread_age(edit self) {
 }
 
 // `above` has the pieces that the words are under.
-fn Label.add_row(edit self, piece: Int, words: Str, place: Place, above: [Int]) {
+pub fn Label.add_row(edit self, piece: Int, words: Str, place: Place, above: [Int]) {
   claim @pieces == old @pieces + [piece]
 
   if words.is_empty() { return @pieces.push(piece) }
@@ -220,188 +212,4 @@ pub fn unread_dates(text: Str, place: Place) -> Finding {
 fn Label.doubt_dates(edit self, text: Str, place: Place, is_bare_birth: Bool) {
   @doubts.push(unread_dates(text, place))
   if guesses.mentions_birth(text, is_bare_birth) { @has_unread_birth = true }
-}
-
-// Whether a piece could be someone's name, as opposed to dates.
-pub fn could_be_name(grid: Grid, id: Int) -> Bool {
-  grid.words(id) is some(text) and not guesses.looks_like_dates(marriage_numbers.split(text).name)
-}
-
-fn is_marriage_date(grid: Grid, stems: Stems, id: Int) -> Bool {
-  stems.marriages_of_date.has(id)
-    or (grid.words(id) is some(text) and marriage_dates.is_marriage(text))
-}
-
-// Text that lies over an equals sign or over several names is a heading, and not part of a name.
-pub fn is_heading(grid: Grid, stems: Stems, id: Int) -> Bool {
-  below = grid.below(id)
-  below.any(lower => grid.is_sign(lower))
-    or below.count(lower => {
-      could_be_name(grid, lower)
-        and not is_marriage_date(grid, stems, lower)
-        and not unfinished_dates.lacks_year(grid.words(lower) else "")
-    }) > 1
-}
-
-// The labels directly above a piece that it may be part of. Dates and remarks look past a couple's
-// marriage date, but a name doesn't.
-fn Labels.above(self, grid: Grid, stems: Stems, id: Int, spouses: Set<Int>) -> List<Int> {
-  piece = grid.pieces[id]
-  var uppers = grid.above(id)
-  past_dates = stems.above(grid, piece.row, piece.start, piece.end)
-  if past_dates != uppers
-      and not spouses.has(id)
-      and grid.words(id) is some(text)
-      and (guesses.is_dates(text)
-        or guesses.starts_like_remark(text)
-        or undated_events.is_undated_event(text)) {
-    uppers = past_dates
-  }
-
-  if could_be_name(grid, id) {
-    // Under both a label and a line, a name is a new child. A `+` isn't enough to show that, since
-    // it could be the corner of a bar that a long name's next row runs on under.
-    if uppers.any(upper => grid.stroke(upper)?.points_down() == true) { return [] }
-    uppers.retain(upper => not is_heading(grid, stems, upper))
-  }
-
-  var labels = uppers.filter_map(upper => @of_piece.get(upper))
-  labels.dedup()
-  if spouses.has(id) {
-    labels.retain(label => not @all[label].pieces.any(part => spouses.has(part)))
-  }
-
-  labels
-}
-
-fn unused(grid: Grid, id: Int, typed: Str, under: Str) -> Finding {
-  message = "\"{typed}\" is under {under}, so it wasn't used."
-  Finding { kind: :unclear, place: grid.place(id), message }
-}
-
-// Whether a date follows a word such as "d." that isn't in its label, and may be meant for it.
-fn Labels.is_cut_off(self, grid: Grid, id: Int, uppers: [Int]) -> Bool {
-  left = grid.beside(id, -1) else return false
-  label = @of_piece.get(left) else return false
-  word = grid.words(left) else return false
-  text = grid.words(id) else ""
-  is_near = grid.pieces[id].start - grid.pieces[left].end <= 2 or @all[label].pieces.size == 1
-  is_near
-    and not uppers.has(label)
-    and tokens.is_date_word(word.cut(' ').0)
-    and unfinished_dates.lacks_year(word)
-    and (locations.is_bare_with_any_place(text) or parser.is_aged_date("{word} {text}"))
-}
-
-// Whether the labels have only pieces before `end`, and no marriage date that isn't a spouse too.
-spec fn are_personal(
-  all: [Label],
-  end: Int,
-  marriages_of_date: Map<Int, List<Int>>,
-  spouses: Set<Int>,
-) -> Bool {
-  every label in all {
-    every piece in label.pieces {
-      0 <= piece < end and (spouses.has(piece) or not marriages_of_date.has(piece))
-    }
-  }
-}
-
-// Text belongs to the label that it's directly under, unless it's a couple's marriage date.
-// `children` has the bare dates that are known to be children with no name.
-pub fn gather(
-  grid: Grid,
-  found: Marriages,
-  edit findings: List<Finding>,
-  children: Set<Int> = Set(),
-) -> Labels {
-  claim kinship.are_under_signs(result.stems.marriages_of_date, grid, found.all)
-  claim kinship.dates_are_nobody(result, found.all)
-
-  (couples, spouses, signs) = (found.all, found.spouses, found.signs)
-  var labels = Labels { stubs: stubs.find(grid, spouses) }
-  var stems = Stems.new(spouses.union(children))
-  for id, piece in grid.pieces {
-    invariant stems.is_sound(grid, couples)
-    invariant stems.lowest_row() == if id == 0 { -1 } else { grid.pieces[id - 1].row }
-    invariant are_personal(labels.all, id, stems.marriages_of_date, spouses)
-
-    stems.descend(grid, labels, couples, piece.row)
-    prove are_personal(labels.all, id, stems.marriages_of_date, spouses)
-    typed = grid.words(id) else continue
-    is_spouse = spouses.has(id)
-    if not is_spouse and marriages.lone_number(grid, id) is not none { continue }
-    if not is_spouse and stems.marriages_of_date.get(id) is some(reaching) {
-      if reaching.size > 1 {
-        findings.push(unused(grid, id, typed, "more than one equals sign"))
-      } else if guesses.mentions_birth_or_death(typed) {
-        findings.push(unused(grid, id, typed, "an equals sign but has a birth or a death in it"))
-      }
-
-      continue
-    }
-
-    if not is_spouse
-        and stems.marriage_over_mark(grid, couples, id) is not none
-        and stubs.lone_mark(grid, id) is some(mark) {
-      labels.stubs[id] = stubs.Stub { letter: mark.letter, position: :bottom }
-    }
-
-    if labels.stubs.has(id) or (not is_spouse and captions.is_caption(typed, :anywhere)) {
-      continue
-    }
-
-    uppers = labels.above(grid, stems, id, spouses)
-    if not is_spouse and uppers.size != 1 and marriage_dates.is_marriage(typed) {
-      stems.add_stray(id)
-      findings.push(unused(grid, id, typed, "neither a couple's equals sign nor one name"))
-      continue
-    }
-
-    above = stems.above(grid, piece.row, piece.start, piece.end)
-    if uppers.size > 1 and not is_spouse and not could_be_name(grid, id) {
-      if shared_dates.share_out(grid, stems, labels.of_piece, id) is some(shares) {
-        for share in shares {
-          invariant are_personal(labels.all, id + 1, stems.marriages_of_date, spouses)
-
-          labels.all[share.label].add_row(id, share.words, share.place, above)
-        }
-      } else {
-        findings.push(unused(grid, id, typed, "more than one name"))
-      }
-
-      continue
-    }
-
-    if not is_spouse and labels.is_cut_off(grid, id, uppers) {
-      findings.push(unused(grid, id, typed, "a different name from the word before it"))
-      continue
-    }
-
-    is_under_sign = grid.above(id).any(upper => signs.has(upper))
-    is_nobodys = uppers.size > 1 or (uppers.is_empty() and is_under_sign)
-    if is_nobodys and not is_spouse and guesses.is_remark(typed) {
-      under = if uppers.is_empty() { "an equals sign and no name" } else { "more than one name" }
-      findings.push(Finding { ..unused(grid, id, typed, under), kind: :note })
-      continue
-    }
-
-    label = if uppers is [only] { only } else { labels.all.size }
-    if label == labels.all.size {
-      labels.all.push(Label {})
-      if is_under_sign and not is_spouse {
-        message = "\"{typed}\" is directly under an equals sign. A child needs a line."
-        labels.all[label].doubts.push(Finding { kind: :unclear, place: grid.place(id), message })
-      }
-    }
-
-    marked = marks.split(typed)
-    text = if is_spouse { marriage_numbers.split(marked.rest).name } else { marked.rest }
-    labels.all[label].marks.append(marked.letters.map(letter => (letter, id)))
-    labels.all[label].add_row(id, text, grid.place(id), above)
-    labels.of_piece[id] = label
-  }
-
-  labels.stems = stems
-  labels
 }

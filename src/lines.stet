@@ -1,8 +1,10 @@
 // Follows the strokes of each line, to find what it hangs from and which names it reaches.
 import graph
+import ./gathering { Draft }
 import ./grid { Arm, Grid, Stroke }
 import ./labels { Labels }
 import ./marriages { Marriage }
+import ./stems { Stems }
 import ./unknown_strokes
 import ./text/guesses
 
@@ -65,6 +67,7 @@ fn is_level(stroke: Stroke) -> Bool { stroke is :dash | :underscore }
 type Tracer {
   grid: read Grid,
   labels: read Labels,
+  stems: read Stems,
   marriages: [Marriage],
   marriage_at: Map<Int, Int>,       // by the piece of its sign
   unknown_at: Map<Int, List<Int>>,  // by stroke, the unknown strokes that it meets
@@ -107,27 +110,27 @@ fn Tracer.marriage_over(self, id: Int) -> Int? {
   var up = -1, passed = List<Int>()
   while @near(id, up, 0) is some(piece) and @grid.words(piece) is not none {
     if @labels.of_piece.get(piece) is some(label) { passed.push(label) }
-    if @labels.stems.marriages_of_date.has(piece) { break }
+    if @stems.marriages_of_date.has(piece) { break }
     up -= 1
   }
 
   top = try @near(id, up, 0)
   column = @grid.pieces[id].start
   marriage = try (@marriage_at.get(top)
-    else @labels.stems.marriage_through(@grid, @marriages, top, column, column + 1))
+    else @stems.marriage_through(@grid, @marriages, top, column, column + 1))
   spouses = @marriages[marriage].spouse_labels(@labels.of_piece)
   if passed.all(label => spouses.has(label)) { marriage } else { none }
 }
 
 // The marriage whose date is directly above a stroke, in any of the date's columns.
 fn Tracer.date_over(self, id: Int, stroke: Stroke) -> Int? {
-  if stroke.up == :closed { none } else { @labels.stems.sole_marriage(try @near(id, -1, 0)) }
+  if stroke.up == :closed { none } else { @stems.sole_marriage(try @near(id, -1, 0)) }
 }
 
 // Only a stroke that points up hangs from a name. A corner or a dash may just be passing below it.
 fn Tracer.source_of(self, id: Int, stroke: Stroke) -> Source? {
   if stroke.up == :closed { return none }
-  if (@labels.stems.marriage_of_upright.get(id) else @marriage_over(id)) is some(marriage) {
+  if (@stems.marriage_of_upright.get(id) else @marriage_over(id)) is some(marriage) {
     return :marriage(marriage)
   }
 
@@ -204,7 +207,7 @@ fn Tracer.contacts(self, id: Int) -> Contacts? {
     sides: [-1, 1].filter_map(right => @link(id, 0, right)) + @underscores_over(id),
     source: @source_of(id, stroke),
     child: @child_of(id, stroke),
-    leads_to_date: @labels.stems.marriage_of_upright.has(id),
+    leads_to_date: @stems.marriage_of_upright.has(id),
     date_over: @date_over(id, stroke),
     is_under_unknown: @has_unknown(id, -1),
     is_over_unknown: @has_unknown(id, 1),
@@ -349,7 +352,8 @@ fn Drawing.line_for(edit self, root: Int, edit line_of_root: Map<Int, Int>) -> I
   index
 }
 
-pub fn trace_lines(grid: Grid, labels: Labels, marriages: [Marriage]) -> Drawing {
+pub fn trace_lines(grid: Grid, draft: Draft) -> Drawing {
+  (labels, stems, marriages) = (draft.labels, draft.stems, draft.marriages.all)
   var marriage_at = Map<Int, Int>()
   for index, marriage in marriages { marriage_at[marriage.sign] = index }
   var unknown_at = Map<Int, List<Int>>()
@@ -360,7 +364,7 @@ pub fn trace_lines(grid: Grid, labels: Labels, marriages: [Marriage]) -> Drawing
     }
   }
 
-  tracer = Tracer { grid, labels, marriages, marriage_at, unknown_at }
+  tracer = Tracer { grid, labels, stems, marriages, marriage_at, unknown_at }
 
   var nodes = graph.UnionFind.new(), strokes = List<Contacts>()
   for id in 0..grid.pieces.size {
@@ -456,7 +460,7 @@ pub fn trace_lines(grid: Grid, labels: Labels, marriages: [Marriage]) -> Drawing
       if marriage_at.get(upper) is some(marriage) { line.sources.push(:marriage(marriage)) }
     }
 
-    if labels.stems.marriage_over_mark(grid, marriages, id) is some(marriage) {
+    if stems.marriage_over_mark(grid, marriages, id) is some(marriage) {
       line.sources.push(:marriage(marriage))
     }
   }

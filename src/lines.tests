@@ -1,16 +1,15 @@
-import ./findings { Finding }
+import ./couples
 import ./helpers { grid_of }
 
 // Shows each line as its sources and its children, with the places of its loose ends.
 fn lines_in(text: Str) -> Text {
   chart = grid_of(text)
-  var found = List<Finding>()
-  couples = marriages.find(chart, edit found)
-  names = labels.gather(chart, couples, edit found)
-  shown = trace_lines(chart, names, couples.all).lines.map(line => {
+  draft = couples.find(chart)
+  (marriages, names) = (draft.marriages, draft.labels)
+  shown = trace_lines(chart, draft).lines.map(line => {
     sources = line.sources.map(source => match source {
       :marriage(index) =>
-        couples.all[index].partners.map(p => chart.words(p.piece) else "").join("=")
+        marriages.all[index].partners.map(p => chart.words(p.piece) else "").join("=")
       :label(index) => names.all[index].name
     })
 

@@ -1,9 +1,8 @@
 // Joins dates to the name that's two spaces before them, and an age to its date, so that they're
 // read as with one space.
 import ./couples
-import ./findings { Finding }
+import ./gathering { Draft }
 import ./grid { Grid }
-import ./labels { Labels }
 import ./stubs
 import ./text/guesses
 import ./text/marks
@@ -46,11 +45,11 @@ fn is_number(grid: Grid, id: Int) -> Bool {
   marriage_numbers.lone(grid.words(id) else return false)?.form is some(:bracketed | :before_marks)
 }
 
-// The pieces of dates that follow a name, two spaces apart, as far as the first that `is_taken`.
+// The pieces of dates that follow a name, two spaces apart, as far as the first that it `stops_at`.
 // A marriage number can come first, and is joined if it has dates or a mark after it.
-fn dates_after(grid: Grid, name: Int, is_taken: fn(Int) -> Bool) -> List<Int> {
+fn dates_after(grid: Grid, name: Int, stops_at: fn(Int) -> Bool) -> List<Int> {
   var count = 0, id = name, begun = tokens.cut_at_date_word(grid.words(name) else "").1
-  while words_after(grid, id) is some(typed) and not is_taken(id + 1) {
+  while words_after(grid, id) is some(typed) and not stops_at(id + 1) {
     id += 1
     words = marriage_numbers.split(typed).name
     if id == name + 1 and is_number(grid, id) {
@@ -74,7 +73,7 @@ fn dates_after(grid: Grid, name: Int, is_taken: fn(Int) -> Bool) -> List<Int> {
 fn could_lead(grid: Grid, id: Int) -> Bool {
   if marks.letter_at(words_after(grid, id) else return false) is not none { return false }
   text = marriage_numbers.split(grid.words(id) else return false).name
-  (labels.could_be_name(grid, id) or is_unknown_name_first(text))
+  (gathering.could_be_name(grid, id) or is_unknown_name_first(text))
     and not unfinished_dates.lacks_year(text)
     and not is_only_dates(text)
 }
@@ -112,49 +111,41 @@ fn age_after(grid: Grid, id: Int) -> List<Int> {
   []
 }
 
-// A first reading of the charts, with every piece still apart.
-type Draft { grid: read Grid, labels: Labels, spouses: Set<Int> }
-
 // Whether a piece is under someone other than `own`. A heading or a lone mark is nobody, unless
 // it's a spouse or a child.
-fn Draft.is_under_another(self, id: Int, own: Int) -> Bool {
-  piece = @grid.pieces[id]
-  @labels.stems.above(@grid, piece.row, piece.start, piece.end).any(upper => {
-    label = @labels.of_piece.get(upper) else return false
-    top = @labels.all[label].pieces[0]
+fn is_under_another(grid: Grid, draft: Draft, id: Int, own: Int) -> Bool {
+  piece = grid.pieces[id]
+  draft.stems.above(grid, piece.row, piece.start, piece.end).any(upper => {
+    label = draft.labels.of_piece.get(upper) else return false
+    top = draft.labels.all[label].pieces[0]
     is_nobody =
-      labels.is_heading(@grid, @labels.stems, upper) or stubs.lone_mark(@grid, upper) is not none
-    label != own and (@spouses.has(top) or @grid.hangs(top) or not is_nobody)
+      gathering.is_heading(grid, draft.stems, upper) or stubs.lone_mark(grid, upper) is not none
+    label != own and (draft.marriages.spouses.has(top) or grid.hangs(top) or not is_nobody)
   })
 }
 
-fn Draft.is_taken(self, id: Int, own: Int) -> Bool {
-  @is_under_another(id, own) or @grid.hangs(id) or @labels.stems.marriages_of_date.has(id)
+fn is_taken(grid: Grid, draft: Draft, id: Int, own: Int) -> Bool {
+  is_under_another(grid, draft, id, own) or grid.hangs(id) or draft.stems.marriages_of_date.has(id)
 }
 
 // The dates that follow a label's name. Any dates end a name, so the rows below them are remarks.
-fn Draft.dates_of(self, own: Int) -> List<Int> {
-  label = @labels.all[own]
+fn dates_of(grid: Grid, draft: Draft, own: Int) -> List<Int> {
+  label = draft.labels.all[own]
   for piece in label.pieces {
-    text = @grid.words(piece) else ""
+    text = grid.words(piece) else ""
     is_in_name = piece == label.pieces[0] or label.name_parts.any(part => part.0 == piece)
     if not is_in_name and not begins_with_name(text) { break }
-    if could_lead(@grid, piece) {
-      found = dates_after(@grid, piece, id => @is_taken(id, own))
-      is_spouse = @spouses.has(piece) or found.any(id => @spouses.has(id))
-      if found is [first, ..] and (is_spouse or not is_number(@grid, first)) { return found }
+    if could_lead(grid, piece) {
+      found = dates_after(grid, piece, id => is_taken(grid, draft, id, own))
+      is_spouse =
+        draft.marriages.spouses.has(piece) or found.any(id => draft.marriages.spouses.has(id))
+      if found is [first, ..] and (is_spouse or not is_number(grid, first)) { return found }
     }
 
     if not is_in_name or tokens.mentions_year(marks.split(text).rest) { break }
   }
 
   []
-}
-
-fn Draft.new(grid: Grid) -> Draft {
-  var unused = List<Finding>()
-  found = couples.find(grid, edit unused)
-  Draft { grid, labels: found.labels, spouses: found.marriages.spouses }
 }
 
 // Only a reading shows what's a name or a marriage date, so one is drafted if any dates could move.
@@ -164,10 +155,10 @@ fn close_up_dates(take grid: Grid) -> Grid {
   }
 
   if not could_move { return grid }
-  draft = Draft.new(grid)
+  draft = couples.find(grid)
   var joined = Set<Int>()
   for index, label in draft.labels.all {
-    if not joined.has(label.pieces[0]) { joined.extend(draft.dates_of(index)) }
+    if not joined.has(label.pieces[0]) { joined.extend(dates_of(grid, draft, index)) }
   }
 
   grid.joined(joined)
@@ -181,10 +172,10 @@ fn close_up_ages(take grid: Grid) -> Grid {
   }
 
   if ages.is_empty() { return grid }
-  draft = Draft.new(grid)
+  draft = couples.find(grid)
   ages.retain(age => {
     own = draft.labels.of_piece.get(age[0] - 1) else -1
-    not age.any(id => draft.is_taken(id, own))
+    not age.any(id => is_taken(grid, draft, id, own))
   })
 
   grid.joined(Set.of(ages.join([])))
