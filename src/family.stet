@@ -9,7 +9,6 @@ import ./labels { Label, WrittenDate, unread_dates }
 import ./lines { Line, Source }
 import ./marriages { Marriage }
 import ./reading { Reading }
-import ./spacing
 import ./text/guesses
 import ./text/marriage_dates
 import ./text/prose
@@ -92,12 +91,7 @@ fn Tree.parent_names(self, family: Int) -> Text {
   @families[family].parents.map(parent => @people[parent].name).join(" and ")
 }
 
-type Builder {
-  grid: read Grid,
-  chart: read Reading,
-  tree: Tree,
-  family_of_parents: Map<List<Int>, Int> = Map(),
-}
+type Builder { chart: read Reading, tree: Tree, family_of_parents: Map<List<Int>, Int> = Map() }
 
 spec fn Builder.has_right_couples(self) -> Bool {
   kinship.couples_are_drawn(@tree, @chart) and every parents, index in @family_of_parents {
@@ -116,10 +110,12 @@ spec fn Builder.builds_on(self, before: Builder) -> Bool {
     and (if before.has_all_dates() { @has_all_dates() })
 }
 
-spec fn Builder.has_own_dates(self) -> Bool { kinship.marriage_dates_are_own(@tree, @grid, @chart) }
+spec fn Builder.has_own_dates(self) -> Bool {
+  kinship.marriage_dates_are_own(@tree, @chart.grid, @chart)
+}
 
 spec fn Builder.has_all_dates(self) -> Bool {
-  kinship.no_marriage_date_is_lost(@tree, @grid, @chart)
+  kinship.no_marriage_date_is_lost(@tree, @chart.grid, @chart)
 }
 
 fn Builder.report(edit self, kind: Kind, place: Place, message: Str, details: [Text] = []) {
@@ -127,7 +123,7 @@ fn Builder.report(edit self, kind: Kind, place: Place, message: Str, details: [T
 }
 
 fn Builder.label_place(self, label: Label) -> Place {
-  @grid.place(label.name_piece() else label.pieces[0])
+  @chart.grid.place(label.name_piece() else label.pieces[0])
 }
 
 fn Builder.people_married(self, marriage: Marriage) -> List<Int> {
@@ -233,7 +229,7 @@ fn Builder.add_people(edit self) {
       @add_appearance(index, firsts[index])
       @report(:note, place, "No line or equals sign reaches {label.name}.")
     } else {
-      typed = label.pieces.filter_map(piece => @grid.words(piece)).join(" / ")
+      typed = label.pieces.filter_map(piece => @chart.grid.words(piece)).join(" / ")
       @report(:note, place, "\"{typed}\" isn't joined to anything, so it wasn't read as a person.")
     }
   }
@@ -287,7 +283,7 @@ fn Builder.family_of(edit self, source: Source) -> Int {
   (labels, place) = match source {
     :marriage(index) => {
       marriage = @chart.marriages[index]
-      (marriage.spouse_labels(@chart.labels.of_piece), @grid.place(marriage.sign))
+      (marriage.spouse_labels(@chart.labels.of_piece), @chart.grid.place(marriage.sign))
     }
     :label(index) => (List.filled(1, index), @label_place(@chart.labels.all[index]))
   }
@@ -343,7 +339,9 @@ fn Builder.add_source(edit self, source: Source) {
 }
 
 fn Builder.add_marriages(edit self) {
-  proved require kinship.are_under_signs(@chart.stems.marriages_of_date, @grid, @chart.marriages)
+  proved require kinship.are_under_signs(
+    @chart.stems.marriages_of_date, @chart.grid, @chart.marriages,
+  )
   claim @has_all_dates()
   claim kinship.marriages_have_families(@chart.marriages, @tree.family_of_source)
   claim @builds_on(old self)
@@ -352,13 +350,13 @@ fn Builder.add_marriages(edit self) {
   for index in 0..@chart.marriages.size { @add_source(:marriage(index)) }
   for piece, reaching in @chart.stems.marriages_of_date {
     invariant every done: Int {
-      _rest.has(done) or kinship.is_given(done, @tree, @grid, @chart)
+      _rest.has(done) or kinship.is_given(done, @tree, @chart.grid, @chart)
     }
 
     if reaching is [only]
-        and @grid.words(piece) is some(text)
+        and @chart.grid.words(piece) is some(text)
         and not guesses.mentions_birth_or_death(text) {
-      place = @grid.place(piece)
+      place = @chart.grid.place(piece)
       written = marriage_dates.read_marriage(text).map(date => WrittenDate { date, place })
       if written is none { @tree.findings.push(unread_dates(text, place)) }
       @tree.families[@tree.family_of_source[:marriage(only)]].dates.push(MarriageDate {
@@ -445,7 +443,7 @@ fn Builder.check_line(edit self, line: Line, families: [Int]) {
   for stroke in line.loose_ends {
     @report(
       :unclear,
-      @grid.place(stroke),
+      @chart.grid.place(stroke),
       "This line stops without reaching a name or another line.",
     )
   }
@@ -464,7 +462,7 @@ fn Builder.check_line(edit self, line: Line, families: [Int]) {
     }
   }
 
-  place = @grid.place(line.pieces[0])
+  place = @chart.grid.place(line.pieces[0])
   children = line.children.map(child => {
     "{@tree.people[@tree.person_of_label[child]].name}, at {@label_place(@chart.labels.all[child])}"
   })
@@ -554,7 +552,7 @@ fn Builder.lines_to_children(self) -> Map<Int, List<Int>> {
     rivals = @tree.families_over(line)
     spec before = reaching
     in_order =
-      line.children.sorted_by(child => @grid.across_pages(@chart.labels.all[child].pieces[0]))
+      line.children.sorted_by(child => @chart.grid.across_pages(@chart.labels.all[child].pieces[0]))
     for at, label in in_order {
       invariant every done in in_order[..at] { @tree.person_of_label.has(done) }
       invariant every person: Int {
@@ -663,7 +661,7 @@ fn Builder.check_families(edit self) {
     people = @people_married(marriage)
     if people is [one, other] and one == other {
       message = "Marks make one person of the names on both sides of this equals sign."
-      @report(:unclear, @grid.place(marriage.sign), message)
+      @report(:unclear, @chart.grid.place(marriage.sign), message)
     }
   }
 
@@ -714,8 +712,7 @@ fn Builder.check_people(edit self) {
 }
 
 pub fn recover(take scanned: Grid) -> Tree {
-  spec closed = spacing.close_up(old scanned)
-  spec drawn = reading.read_charts(closed)
+  spec drawn = reading.read_charts(old scanned)
 
   // A child belongs to the one couple whose line reaches it. Otherwise it's nobody's, and the user
   // is told.
@@ -736,12 +733,11 @@ pub fn recover(take scanned: Grid) -> Tree {
   claim kinship.dates_are_kept(result, drawn.labels.all)
 
   // Each marriage date goes to its own couple, and to no other.
-  claim kinship.no_marriage_date_is_lost(result, closed, drawn)
-  claim kinship.marriage_dates_are_own(result, closed, drawn)
+  claim kinship.no_marriage_date_is_lost(result, drawn.grid, drawn)
+  claim kinship.marriage_dates_are_own(result, drawn.grid, drawn)
 
-  grid = spacing.close_up(scanned)
-  chart = reading.read_charts(grid)
-  var builder = Builder { grid, chart, tree: Tree { findings: chart.findings } }
+  chart = reading.read_charts(scanned)
+  var builder = Builder { chart, tree: Tree { findings: chart.findings } }
   builder.add_people()
   builder.add_marriages()
   builder.order_marriages()

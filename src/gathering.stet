@@ -37,7 +37,7 @@ type Gatherer {
   marriages: read Marriages,
   labels: Labels,
   stems: Stems,
-  findings: List<Finding> = [],
+  findings: List<Finding>,
 }
 
 // The first test that a piece meets decides its role. The comments say where the order matters.
@@ -245,8 +245,14 @@ fn Gatherer.add_row(edit self, label: Int, id: Int, typed: Str) {
 }
 
 // The stems are followed in step with the labels, since each depends on the other's rows above.
-// `children` has the bare dates that are known to be children with no name.
-pub fn gather(grid: Grid, take found: Marriages, children: Set<Int> = Set()) -> Draft {
+// `earlier` has the findings so far, and `children` has the bare dates that are known to be
+// children with no name.
+pub fn gather(
+  grid: Grid,
+  take found: Marriages,
+  take earlier: List<Finding>,
+  children: Set<Int>,
+) -> Draft {
   claim kinship.are_under_signs(result.stems.marriages_of_date, grid, result.marriages.all)
   claim kinship.dates_are_nobody(result.labels, result.stems, result.marriages.all)
 
@@ -255,6 +261,7 @@ pub fn gather(grid: Grid, take found: Marriages, children: Set<Int> = Set()) -> 
     marriages: found,
     labels: Labels { stubs: stubs.find(grid, found.spouses) },
     stems: Stems.new(found.spouses.union(children)),
+    findings: earlier,
   }
 
   for id, piece in grid.pieces {

@@ -1,15 +1,17 @@
-import ./couples
 import ./helpers { grid_of }
+import ./reading
 
 fn labels_in(text: Str) -> Text {
-  draft = couples.find(grid_of(text))
+  chart = grid_of(text)
+  draft = reading.draft_words(chart)
   labels = draft.labels.all
   shown = labels.map(label => {
     years = label.dates.map(written => "{written.date.event.noun} {written.date.typed}")
     ([label.name] + years + label.remarks.map(remark => "<{remark}>")).join(" ")
   })
 
-  found = draft.findings + labels.flat_map(label => label.doubts)
+  found =
+    draft.findings + reading.check_draft(chart, draft) + labels.flat_map(label => label.doubts)
   (shown + found.map(finding => "{finding.kind.name} {finding.place}")).join("; ")
 }
 
@@ -87,13 +89,15 @@ test "a marriage or a death after a name isn't read as a birth" {
 
 // The years in a text's one label, or none if it's reported that they couldn't be read.
 fn years_in(text: Str) -> Text? {
-  draft = couples.find(grid_of(text))
+  chart = grid_of(text)
+  draft = reading.draft_words(chart)
   labels = draft.labels.all
   years = labels
     .flat_map(label => label.dates)
     .map(each => "{each.date.event.noun} {each.date.precision.name} {each.date.year}")
-  is_reported =
-    (draft.findings + labels.flat_map(label => label.doubts)).any(each => each.kind == :unclear)
+  is_reported = (
+    draft.findings + reading.check_draft(chart, draft) + labels.flat_map(label => label.doubts)
+  ).any(each => each.kind == :unclear)
   if years.is_empty() and is_reported { none } else { years.join(", ") }
 }
 

@@ -1,10 +1,10 @@
-import ./couples
 import ./helpers { grid_of }
+import ./reading
 
 // Shows each line as its sources and its children, with the places of its loose ends.
 fn lines_in(text: Str) -> Text {
   chart = grid_of(text)
-  draft = couples.find(chart)
+  draft = reading.draft_words(chart)
   (marriages, names) = (draft.marriages, draft.labels)
   shown = trace_lines(chart, draft).lines.map(line => {
     sources = line.sources.map(source => match source {

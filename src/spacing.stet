@@ -1,6 +1,5 @@
 // Joins dates to the name that's two spaces before them, and an age to its date, so that they're
 // read as with one space.
-import ./couples
 import ./gathering { Draft }
 import ./grid { Grid }
 import ./stubs
@@ -148,14 +147,15 @@ fn dates_of(grid: Grid, draft: Draft, own: Int) -> List<Int> {
   []
 }
 
-// Only a reading shows what's a name or a marriage date, so one is drafted if any dates could move.
-fn close_up_dates(take grid: Grid) -> Grid {
-  could_move = any id in 0..grid.pieces.size {
+// Whether any dates could be joined to a name. This is much quicker than making a draft.
+pub fn has_dates_apart(grid: Grid) -> Bool {
+  any id in 0..grid.pieces.size {
     could_lead(grid, id) and not dates_after(grid, id, _ => false).is_empty()
   }
+}
 
-  if not could_move { return grid }
-  draft = couples.find(grid)
+// Joins dates to the name before them, unless the draft shows that they're someone else's.
+pub fn join_dates(grid: Grid, draft: Draft) -> Grid {
   var joined = Set<Int>()
   for index, label in draft.labels.all {
     if not joined.has(label.pieces[0]) { joined.extend(dates_of(grid, draft, index)) }
@@ -164,21 +164,24 @@ fn close_up_dates(take grid: Grid) -> Grid {
   grid.joined(joined)
 }
 
-fn close_up_ages(take grid: Grid) -> Grid {
+// The pieces of each age that's two spaces from its date.
+pub fn ages_apart(grid: Grid) -> List<List<Int>> {
   var ages = List<List<Int>>()
   for id in 0..grid.pieces.size {
     age = age_after(grid, id)
     if not age.is_empty() { ages.push(age) }
   }
 
-  if ages.is_empty() { return grid }
-  draft = couples.find(grid)
-  ages.retain(age => {
-    own = draft.labels.of_piece.get(age[0] - 1) else -1
-    not age.any(id => is_taken(grid, draft, id, own))
-  })
-
-  grid.joined(Set.of(ages.join([])))
+  ages
 }
 
-pub fn close_up(take grid: Grid) -> Grid { close_up_dates(close_up_ages(grid)) }
+// Joins each of those ages to its date, unless the draft shows that it's someone else's.
+pub fn join_ages(grid: Grid, draft: Draft, ages: [List<Int>]) -> Grid {
+  var joined = Set<Int>()
+  for age in ages {
+    own = draft.labels.of_piece.get(age[0] - 1) else -1
+    if not age.any(id => is_taken(grid, draft, id, own)) { joined.extend(age) }
+  }
+
+  grid.joined(joined)
+}
