@@ -3,8 +3,9 @@
 import ./findings { Finding, Kind }
 import ./grid { Grid }
 import ./kinship
-import ./labels { Label, Labels }
+import ./labels { Labels }
 import ./marriages { Marriages }
+import ./open_labels { OpenLabel, OpenLabels, Row }
 import ./shared_dates { Share }
 import ./stems { Stems }
 import ./stubs { Stub }
@@ -35,7 +36,7 @@ type Role =
 type Gatherer {
   grid: read Grid,
   marriages: read Marriages,
-  labels: Labels,
+  labels: OpenLabels,
   stems: Stems,
   findings: List<Finding>,
 }
@@ -145,7 +146,9 @@ fn Gatherer.labels_over(self, id: Int) -> List<Int> {
 
   // One spouse under another is someone else.
   if @marriages.spouses.has(id) {
-    found.retain(label => not @labels.all[label].pieces.any(part => @marriages.spouses.has(part)))
+    found.retain(
+      label => not @labels.all[label].label.pieces.any(part => @marriages.spouses.has(part))
+    )
   }
 
   found
@@ -156,7 +159,7 @@ fn Gatherer.is_cut_off(self, id: Int, text: Str, uppers: [Int]) -> Bool {
   left = @grid.beside(id, -1) else return false
   label = @labels.of_piece.get(left) else return false
   word = @grid.words(left) else return false
-  is_near = @grid.gap(left, id) <= 2 or @labels.all[label].pieces.size == 1
+  is_near = @grid.gap(left, id) <= 2 or @labels.all[label].label.pieces.size == 1
   is_near
     and not uppers.has(label)
     and tokens.is_date_word(word.cut(' ').0)
@@ -166,8 +169,8 @@ fn Gatherer.is_cut_off(self, id: Int, text: Str, uppers: [Int]) -> Bool {
 
 // Whether the labels have only pieces before `end`, and no marriage date that isn't a spouse too.
 spec fn Gatherer.are_personal(self, end: Int) -> Bool {
-  every label in @labels.all {
-    every piece in label.pieces {
+  every open in @labels.all {
+    every piece in open.label.pieces {
       0 <= piece < end
         and (@marriages.spouses.has(piece) or not @stems.marriages_of_date.has(piece))
     }
@@ -190,7 +193,8 @@ fn Gatherer.add(edit self, id: Int, typed: Str) {
     :shared(shares) => for share in shares {
       invariant @are_personal(id + 1)
 
-      @labels.all[share.label].add_row(id, share.words, share.place, @above_past_dates(id))
+      row = Row { piece: id, words: share.words, place: share.place }
+      @labels.all[share.label].add(row, [], @above_past_dates(id))
     }
     :unused(kind, under) => @report_unused(kind, id, typed, under)
     :row(label) => @add_row(label else @add_label(id, typed), id, typed)
@@ -222,7 +226,7 @@ fn Gatherer.add_label(edit self, id: Int, typed: Str) -> Int {
     doubts.push(Finding { kind: :unclear, place: @grid.place(id), message })
   }
 
-  @labels.all.push(Label { doubts })
+  @labels.all.push(OpenLabel.new(doubts))
   @labels.all.size - 1
 }
 
@@ -239,8 +243,8 @@ fn Gatherer.add_row(edit self, label: Int, id: Int, typed: Str) {
     marked.rest
   }
 
-  @labels.all[label].marks.append(marked.letters.map(letter => (letter, id)))
-  @labels.all[label].add_row(id, words, @grid.place(id), @above_past_dates(id))
+  row = Row { piece: id, words, place: @grid.place(id) }
+  @labels.all[label].add(row, marked.letters, @above_past_dates(id))
   @labels.of_piece[id] = label
 }
 
@@ -259,7 +263,7 @@ pub fn gather(
   var gatherer = Gatherer {
     grid,
     marriages: found,
-    labels: Labels { stubs: stubs.find(grid, found.spouses) },
+    labels: OpenLabels { stubs: stubs.find(grid, found.spouses) },
     stems: Stems.new(found.spouses.union(children)),
     findings: earlier,
   }
@@ -274,5 +278,5 @@ pub fn gather(
   }
 
   Gatherer { labels, stems, findings, .. } = take gatherer
-  Draft { marriages: found, labels, stems, findings }
+  Draft { marriages: found, labels: labels.close(), stems, findings }
 }

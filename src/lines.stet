@@ -259,7 +259,7 @@ fn Tracer.name_under_end(self, contacts: Contacts) -> Int? {
   piece = try (@near(id, 1, 0) else @near(id, 2, 0))
   index = try @labels.of_piece.get(piece)
   label = @labels.all[index]
-  is_name = piece == label.pieces[0] or label.name_parts.any(part => part.0 == piece)
+  is_name = piece == label.pieces[0] or label.name_pieces.has(piece)
   is_missed = is_name and not turns_down and not @grid.hangs(label.pieces[0])
   if is_missed and @grid.page(piece) == @grid.page(id) { index } else { none }
 }

@@ -132,7 +132,7 @@ fn dates_of(grid: Grid, draft: Draft, own: Int) -> List<Int> {
   label = draft.labels.all[own]
   for piece in label.pieces {
     text = grid.words(piece) else ""
-    is_in_name = piece == label.pieces[0] or label.name_parts.any(part => part.0 == piece)
+    is_in_name = piece == label.pieces[0] or label.name_pieces.has(piece)
     if not is_in_name and not begins_with_name(text) { break }
     if could_lead(grid, piece) {
       found = dates_after(grid, piece, id => is_taken(grid, draft, id, own))

@@ -1,8 +1,8 @@
 // Follows the columns under each equals sign, to find whose each marriage date is.
 import ./grid { Grid }
 import ./kinship
-import ./labels { Labels }
 import ./marriages { Marriage }
+import ./open_labels { OpenLabels }
 import ./stubs
 import ./text/locations
 import ./text/marks
@@ -99,7 +99,14 @@ fn Stems.has_line_under(self, grid: Grid, id: Int) -> Bool {
 }
 
 // Whether a bare date that a stem reaches is about one person, and isn't the couple's.
-fn Stems.is_personal(self, grid: Grid, labels: Labels, stem: Stem, sign: Int, date: Int) -> Bool {
+fn Stems.is_personal(
+  self,
+  grid: Grid,
+  labels: OpenLabels,
+  stem: Stem,
+  sign: Int,
+  date: Int,
+) -> Bool {
   // Under an upright it's in no spouse's label, so it doesn't matter how far its place runs on.
   typed = grid.words(date) else ""
   covering = if grid.hangs(date) { locations.bare_before_place(typed) else typed } else { typed }
@@ -121,7 +128,13 @@ fn Stems.is_personal(self, grid: Grid, labels: Labels, stem: Stem, sign: Int, da
 }
 
 // The bare dates in a row that are marriage dates. Two stems that reach one have to agree on it.
-fn Stems.bare_dates(self, grid: Grid, labels: Labels, couples: [Marriage], row: Int) -> Set<Int> {
+fn Stems.bare_dates(
+  self,
+  grid: Grid,
+  labels: OpenLabels,
+  couples: [Marriage],
+  row: Int,
+) -> Set<Int> {
   var bare = Set<Int>(), personal = Set<Int>()
   for stem in @open {
     marriage = couples[stem.marriage]
@@ -136,12 +149,12 @@ fn Stems.bare_dates(self, grid: Grid, labels: Labels, couples: [Marriage], row: 
 }
 
 // Whether a row holds something of the couple's, and nothing of anyone else's under their sign.
-fn Stems.passes(self, grid: Grid, labels: Labels, marriage: Marriage, row: Int) -> Bool {
+fn Stems.passes(self, grid: Grid, labels: OpenLabels, marriage: Marriage, row: Int) -> Bool {
   spouses = marriage.spouse_labels(labels.of_piece)
   pieces = under_sign(grid, marriage, row)
   if pieces.is_empty() {
     return spouses.any(spouse => {
-      labels.all[spouse].pieces.last() is some(last) and grid.pieces[last].row == row
+      labels.all[spouse].label.pieces.last() is some(last) and grid.pieces[last].row == row
     })
   }
 
@@ -168,7 +181,7 @@ pub spec fn Stems.lowest_row(self) -> Int { @row }
 
 // Extends the stems to a row, and finds the marriage dates that they reach there. It has to be
 // called for each row that has pieces, when `labels` has just the rows above it.
-pub fn Stems.descend(edit self, grid: Grid, labels: Labels, couples: [Marriage], row: Int) {
+pub fn Stems.descend(edit self, grid: Grid, labels: OpenLabels, couples: [Marriage], row: Int) {
   proved require @is_sound(grid, couples) and row >= @lowest_row()
   claim @is_sound(grid, couples) and @lowest_row() == row
 

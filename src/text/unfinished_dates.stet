@@ -48,6 +48,13 @@ pub fn begins_non_birth_after_year(text: Str) -> Bool {
   not begun.is_empty() and not awaits_birth_year(begun)
 }
 
+// Whether a text is the death that ends an open life, as "1870" is after "1802-".
+pub fn ends_open_life(before: Str, text: Str) -> Bool {
+  before.ends_with("-")
+    and parser.parse(before) is some([_])
+    and (parser.is_bare(text) or parser.is_aged_date("-{text}"))
+}
+
 // Whether a text may be the rest of a date that was begun in the piece before it. A bare date may
 // also follow a place, as in "d. at Ely", unless it would be a birth anyway.
 pub fn runs_on(before: Str, text: Str) -> Bool {

@@ -332,3 +332,9 @@ test "an age isn't in years if the next piece says so" {
   expect labels_in("Tom, {date}\n{unit}") == "Tom <{date}> <{unit}>; unclear a:1:1"
   expect labels_in("Tom\nd. 1870 aged 68\nday labourer") == "Tom death 1870 aged 68 <day labourer>"
 }
+
+test "only the date is taken from a name or a remark that the next piece goes on from" {
+  expect labels_in("Alfred b.\n1800") == "Alfred birth 1800"
+  expect labels_in("Alfred\nb.\n(A)\n1800").starts_with("Alfred birth 1800")
+  expect labels_in("1790-1850 Born\nBorn\n1800") == "Born birth 1790 death 1850 birth 1800"
+}
