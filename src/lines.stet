@@ -73,6 +73,26 @@ type Tracer {
   unknown_at: Map<Int, List<Int>>,  // by stroke, the unknown strokes that it meets
 }
 
+fn Tracer.new(grid: Grid, draft: Draft) -> Tracer {
+  var marriage_at = Map<Int, Int>(), unknown_at = Map<Int, List<Int>>()
+  for index, marriage in draft.marriages.all { marriage_at[marriage.sign] = index }
+  for id in 0..grid.pieces.size {
+    if not grid.is_unknown_stroke(id) { continue }
+    for stroke in unknown_strokes.strokes_meeting(grid, id) {
+      unknown_at.get_or_insert(stroke, []).push(id)
+    }
+  }
+
+  Tracer {
+    grid,
+    labels: draft.labels,
+    stems: draft.stems,
+    marriages: draft.marriages.all,
+    marriage_at,
+    unknown_at,
+  }
+}
+
 // The piece that covers the cell so many rows down and columns right of a stroke.
 fn Tracer.near(self, id: Int, down: Int, right: Int) -> Int? {
   piece = @grid.pieces[id]
@@ -345,125 +365,151 @@ fn Tracer.lost_arms(self, contacts: Contacts) -> List<LostArm> {
 fn upright_node(id: Int) -> Int { 2 * id }
 fn level_node(id: Int) -> Int { 2 * id + 1 }
 
-// Returns the line for a set of joined nodes, and adds it if it's new.
-fn Drawing.line_for(edit self, root: Int, edit line_of_root: Map<Int, Int>) -> Int {
-  index = line_of_root.get_or_insert(root, @lines.size)
-  if index == @lines.size { @lines.push(Line {}) }
-  index
-}
-
-pub fn trace_lines(grid: Grid, draft: Draft) -> Drawing {
-  (labels, stems, marriages) = (draft.labels, draft.stems, draft.marriages.all)
-  var marriage_at = Map<Int, Int>()
-  for index, marriage in marriages { marriage_at[marriage.sign] = index }
-  var unknown_at = Map<Int, List<Int>>()
-  for id in 0..grid.pieces.size {
-    if not grid.is_unknown_stroke(id) { continue }
-    for stroke in unknown_strokes.strokes_meeting(grid, id) {
-      unknown_at.get_or_insert(stroke, []).push(id)
-    }
-  }
-
-  tracer = Tracer { grid, labels, stems, marriages, marriage_at, unknown_at }
-
-  var nodes = graph.UnionFind.new(), strokes = List<Contacts>()
-  for id in 0..grid.pieces.size {
-    contacts = tracer.contacts(id) else continue
+// Joins the nodes of the strokes and stubs that are linked, and the two nodes of each piece that
+// isn't a crossing.
+fn Tracer.join_nodes(self, strokes: [Contacts]) -> graph.UnionFind {
+  var nodes = graph.UnionFind.new()
+  for contacts in strokes {
+    id = contacts.id
     for near in [contacts.up, contacts.down] {
       if near is some(other) { _ = nodes.union(upright_node(id), upright_node(other)) }
     }
 
     for side in contacts.sides { _ = nodes.union(level_node(id), level_node(side)) }
-    if not contacts.is_crossing() and tracer.lost_arms(contacts).is_empty() {
+    if not contacts.is_crossing() and @lost_arms(contacts).is_empty() {
       _ = nodes.union(upright_node(id), level_node(id))
     }
-
-    strokes.push(contacts)
   }
 
-  for id, _ in labels.stubs { _ = nodes.union(upright_node(id), level_node(id)) }
+  for id, _ in @labels.stubs { _ = nodes.union(upright_node(id), level_node(id)) }
+  nodes
+}
 
-  var drawing = Drawing { lines: [], crossings: [] }, line_of_root = Map<Int, Int>()
-  var junctions = List<(Int, Int)>(), by_gaps = List<Int>()
-  for contacts in strokes {
-    id = contacts.id
-    upright = drawing.line_for(nodes.find(upright_node(id)), edit line_of_root)
-    level = drawing.line_for(nodes.find(level_node(id)), edit line_of_root)
-    if upright != level { drawing.crossings.push((upright, level)) }
-    if contacts.source is some(source) { drawing.lines[upright].sources.push(source) }
-    if contacts.child is some(child) {
-      if upright != level { drawing.lines[upright].pieces.push(id) }  // It may be the only stroke.
-      if contacts.stroke == :plus and contacts.goes_up() {
-        junctions.push((upright, child))
-      } else {
-        drawing.lines[upright].children.push(child)
-      }
+// Makes a line of each set of joined nodes, and records what that line meets.
+type Assembler {
+  tracer: read Tracer,
+  nodes: graph.UnionFind,
+  drawing: Drawing = Drawing { lines: [], crossings: [] },
+  line_of_root: Map<Int, Int> = Map(),
+  junctions: List<(Int, Int)> = [],  // each line with a label that's under a `+` where it hangs
+  by_gaps: List<Int> = [],           // the strokes on either side of a gap
+}
+
+// Returns the line that a node is in, and adds it if it's new.
+fn Assembler.line_at(edit self, node: Int) -> Int {
+  index = @line_of_root.get_or_insert(@nodes.find(node), @drawing.lines.size)
+  if index == @drawing.lines.size { @drawing.lines.push(Line {}) }
+  index
+}
+
+fn Assembler.add_stroke(edit self, contacts: Contacts) {
+  id = contacts.id
+  upright = @line_at(upright_node(id))
+  level = @line_at(level_node(id))
+  if upright != level { @drawing.crossings.push((upright, level)) }
+  if contacts.source is some(source) { @drawing.lines[upright].sources.push(source) }
+  if contacts.child is some(child) {
+    if upright != level { @drawing.lines[upright].pieces.push(id) }  // It may be the only stroke.
+    if contacts.stroke == :plus and contacts.goes_up() {
+      @junctions.push((upright, child))
+    } else {
+      @drawing.lines[upright].children.push(child)
     }
-
-    for arm in tracer.lost_arms(contacts) {
-      drawing.lines[if arm.is_upright { upright } else { level }].is_cut = true
-      drawing.lines[level].loose_ends.push_unique(id)
-      if grid.stroke(arm.short) is not none { by_gaps.push(arm.short) }
-    }
-
-    // An upright that only leads to a marriage date isn't a line to children.
-    if contacts.leads_to_date and contacts.sides.is_empty() and contacts.child is none { continue }
-    edit line = drawing.lines[level]
-    line.pieces.push(id)
-    if contacts.date_over is some(marriage) { line.dates_over.push(marriage) }
-    if is_level(contacts.stroke) { line.sideways.extend(tracer.names_beside(id)) }
-    is_broken = is_level(contacts.stroke) and tracer.is_broken_at(id)
-    if is_broken or contacts.is_loose() {
-      line.loose_ends.push(id)
-      if is_broken or not contacts.goes_up() { line.is_cut = true }
-    } else if tracer.name_under_end(contacts) is some(label) {
-      line.overhangs.push((id, label))
-    }
-
-    by_gaps.extend(tracer.gaps_at(contacts))
   }
 
-  // A bar beside a gap may belong to the line across the gap, and not to one that it crosses.
-  for id in by_gaps {
-    drawing.lines[line_of_root[nodes.find(level_node(id))]].is_cut = true
+  for arm in @tracer.lost_arms(contacts) {
+    @drawing.lines[if arm.is_upright { upright } else { level }].is_cut = true
+    @drawing.lines[level].loose_ends.push_unique(id)
+    if @tracer.grid.stroke(arm.short) is not none { @by_gaps.push(arm.short) }
   }
 
-  // A line stops at an unknown stroke, which has been reported, and might have gone on from there.
-  for id, met in unknown_at {
-    // A `+` directly under another line's bar may have lost its way up in a crowded crossing.
-    leads_up = met.any(unknown => grid.pieces[unknown].row <= grid.pieces[id].row)
-      or (tracer.link(id, -1, 0) is none
-        and grid.above(id).any(upper => grid.stroke(upper) is not none))
+  // An upright that only leads to a marriage date isn't a line to children.
+  if contacts.leads_to_date and contacts.sides.is_empty() and contacts.child is none { return }
+  @tracer.extend(edit @drawing.lines[level], contacts)
+  @by_gaps.extend(@tracer.gaps_at(contacts))
+}
+
+// Adds a stroke to a line, with what it passes and whether the line stops there.
+fn Tracer.extend(self, edit line: Line, contacts: Contacts) {
+  id = contacts.id
+  line.pieces.push(id)
+  if contacts.date_over is some(marriage) { line.dates_over.push(marriage) }
+  if is_level(contacts.stroke) { line.sideways.extend(@names_beside(id)) }
+  is_broken = is_level(contacts.stroke) and @is_broken_at(id)
+  if is_broken or contacts.is_loose() {
+    line.loose_ends.push(id)
+    if is_broken or not contacts.goes_up() { line.is_cut = true }
+  } else if @name_under_end(contacts) is some(label) {
+    line.overhangs.push((id, label))
+  }
+}
+
+// A bar beside a gap may belong to the line across the gap, and not to one that it crosses.
+fn Assembler.mark_gaps(edit self) {
+  for id in take replace(edit @by_gaps, []) {
+    line = @line_at(level_node(id))
+    @drawing.lines[line].is_cut = true
+  }
+}
+
+// A line stops at an unknown stroke, and might have gone on from there. That stroke has been
+// reported, so the line has no loose end to report there.
+fn Assembler.mark_unknown_strokes(edit self) {
+  for id, met in @tracer.unknown_at {
+    is_cut = @tracer.may_lead_up(id, met)
     for node in [upright_node(id), level_node(id)] {
-      edit line = drawing.lines[line_of_root[nodes.find(node)]]
+      index = @line_at(node)
+      edit line = @drawing.lines[index]
       line.is_unfinished = true
-      if leads_up { line.is_cut = true }
+      if is_cut { line.is_cut = true }
     }
   }
 
-  for edit line in drawing.lines { line.loose_ends.retain(id => not unknown_at.has(id)) }
+  for edit line in @drawing.lines { line.loose_ends.retain(id => not @tracer.unknown_at.has(id)) }
+}
 
-  // The `+` where a bar hangs may just happen to be over a name that the bar reaches anyway.
-  for (line, child) in junctions { drawing.lines[line].children.push_unique(child) }
+// Whether a line may have gone up from a stroke, by one of the unknown strokes that it `met`. A `+`
+// directly under another line's bar may have lost its way up in a crowded crossing.
+fn Tracer.may_lead_up(self, id: Int, met: [Int]) -> Bool {
+  met.any(unknown => @grid.pieces[unknown].row <= @grid.pieces[id].row)
+    or (@link(id, -1, 0) is none and @grid.above(id).any(upper => @grid.stroke(upper) is not none))
+}
 
-  for id, stub in labels.stubs {
-    index = drawing.line_for(nodes.find(level_node(id)), edit line_of_root)
-    edit line = drawing.lines[index]
-    line.pieces.push(id)
-    if stub.owner is some(label) {
-      line.sources.push(:label(label))
-      continue
-    }
+// The `+` where a bar hangs may just happen to be over a name that the bar reaches anyway, so these
+// children come after the others, and only if they're new.
+fn Assembler.add_children_of_junctions(edit self) {
+  for (line, child) in @junctions { @drawing.lines[line].children.push_unique(child) }
+}
 
+fn Assembler.add_stub(edit self, id: Int, owner: Int?) {
+  index = @line_at(level_node(id))
+  edit line = @drawing.lines[index]
+  line.pieces.push(id)
+  if owner is some(label) {
+    line.sources.push(:label(label))
+  } else {
     line.stubs.push(id)
-    for upper in grid.above(id) {
-      if marriage_at.get(upper) is some(marriage) { line.sources.push(:marriage(marriage)) }
-    }
-
-    if stems.marriage_over_mark(grid, marriages, id) is some(marriage) {
-      line.sources.push(:marriage(marriage))
-    }
+    line.sources.append(@tracer.marriages_over_stub(id).map(marriage => Source.marriage(marriage)))
   }
+}
 
-  drawing
+// The marriages whose signs or dates a stub is directly under.
+fn Tracer.marriages_over_stub(self, id: Int) -> List<Int> {
+  var found = @grid.above(id).filter_map(upper => @marriage_at.get(upper))
+  if @stems.marriage_over_mark(@grid, @marriages, id) is some(marriage) { found.push(marriage) }
+  found
+}
+
+pub fn trace_lines(grid: Grid, draft: Draft) -> Drawing {
+  tracer = Tracer.new(grid, draft)
+  var strokes = List<Contacts>()
+  for id in 0..grid.pieces.size { strokes.push(tracer.contacts(id) else continue) }
+
+  var assembler = Assembler { tracer, nodes: tracer.join_nodes(strokes) }
+  for contacts in strokes { assembler.add_stroke(contacts) }
+  assembler.mark_gaps()
+  assembler.mark_unknown_strokes()
+  assembler.add_children_of_junctions()
+  for id, stub in draft.labels.stubs { assembler.add_stub(id, stub.owner) }
+  assembler.drawing
 }
