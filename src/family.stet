@@ -367,8 +367,9 @@ fn Builder.add_marriages(edit self) {
   }
 }
 
-// A line from under one name gives the children that parent alone.
-fn Builder.add_lone_parents(edit self) {
+// Gives a family to whatever a line hangs from. Each marriage has one by now, so the new ones are
+// lone parents', since a line from under one name gives the children that parent alone.
+fn Builder.add_sources_of_lines(edit self) {
   claim kinship.sources_have_families(@chart.descents, @tree.family_of_source)
   claim @builds_on(old self)
   claim if kinship.is_childless(old @tree) { kinship.is_childless(@tree) }
@@ -741,7 +742,7 @@ pub fn recover(take scanned: Grid) -> Tree {
   builder.add_people()
   builder.add_marriages()
   builder.order_marriages()
-  builder.add_lone_parents()
+  builder.add_sources_of_lines()
   builder.add_children()
   builder.check_families()
   builder.check_people()

@@ -176,15 +176,13 @@ fn trusted(facts: [Fact], is_disputed: [Bool]) -> List<Fact> {
   })
 }
 
-// So does each of its rules.
+// Any years keep this rule, which only says that the first event is no earlier than itself.
+const idle_rule = Rule { from: 0, to: 0, gap: 0 }
+
+// Bounds and clashes name rules by their positions, so a disputed fact's rules can't be removed.
+// Each is swapped for one that says nothing.
 fn trusted_rules(rules: [Rule], is_disputed: [Bool]) -> List<Rule> {
-  rules.map(rule => {
-    if rule.part_of is some(fact) and is_disputed[fact] {
-      Rule { from: 0, to: 0, gap: 0 }
-    } else {
-      rule
-    }
-  })
+  rules.map(rule => if rule.part_of is some(fact) and is_disputed[fact] { idle_rule } else { rule })
 }
 
 // Whatever is true of the rules and the facts is true of those that are trusted.

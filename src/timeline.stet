@@ -19,10 +19,13 @@ pub data Limits {
   about: Year,
 }
 
+// Each owner has an id for every kind of event, whether or not it has such an event.
+const events_per_owner = Event.all.size
+
 // An event's owner is a person, or for a marriage, a family. A baptism, a burial or a marriage that
 // has no date is linked to nothing.
-pub fn event_id(owner: Int, event: Event) -> Int { 5 * owner + Int(event) }
-pub fn owner_of(id: Int) -> Int { id / 5 }
+pub fn event_id(owner: Int, event: Event) -> Int { events_per_owner * owner + Int(event) }
+pub fn owner_of(id: Int) -> Int { id / events_per_owner }
 
 // Why a rule holds, where `from` and `to` are the owners of the events that it links.
 pub type Reason =
@@ -369,7 +372,7 @@ pub fn work_out(tree: Tree, limits: Limits) -> Timeline {
     }
   }
 
-  event_count = 5 * max(tree.people.size, tree.families.size)
+  event_count = events_per_owner * max(tree.people.size, tree.families.size)
   all = dates_in(tree)
   (related, aged) = (links_in(tree, limits), links_of_ages(all, limits))
   var links = related + aged
