@@ -269,6 +269,7 @@ pub fn gather(
   }
 
   for id, piece in grid.pieces {
+    invariant gatherer.grid == grid and gatherer.marriages == found
     invariant gatherer.stems.is_sound(grid, found.all)
     invariant gatherer.stems.lowest_row() == if id == 0 { -1 } else { grid.pieces[id - 1].row }
     invariant gatherer.are_personal(id)
