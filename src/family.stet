@@ -349,6 +349,7 @@ fn Builder.add_marriages(edit self) {
 
   for index in 0..@chart.marriages.size { @add_source(:marriage(index)) }
   for piece, reaching in @chart.stems.marriages_of_date {
+    // Each date that has been passed is on its family.
     invariant every done: Int {
       _rest.has(done) or kinship.is_given(done, @tree, @chart.grid, @chart)
     }

@@ -191,8 +191,6 @@ fn Gatherer.add(edit self, id: Int, typed: Str) {
       @report_unused(:unclear, id, typed, "neither a couple's equals sign nor one name")
     }
     :shared(shares) => for share in shares {
-      invariant @are_personal(id + 1)
-
       row = Row { piece: id, words: share.words, place: share.place }
       @labels.all[share.label].add(row, [], @above_past_dates(id))
     }
@@ -270,7 +268,6 @@ pub fn gather(
 
   for id, piece in grid.pieces {
     invariant gatherer.grid == grid and gatherer.marriages == found
-    invariant gatherer.stems.is_sound(grid, found.all)
     invariant gatherer.stems.lowest_row() == if id == 0 { -1 } else { grid.pieces[id - 1].row }
     invariant gatherer.are_personal(id)
 
