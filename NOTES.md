@@ -51,6 +51,7 @@ These are the rules that neither SPEC.md nor README.md gives.
 - In a name's row, `Died`, `Born`, `Abt` and the like begin the dates, though some are surnames too.
   A date there is reported and not used if it follows `m.`, if other words part it from its `b.` or
   `bur.`, or if it's bare and follows words in lower case other than `of`, `van` and the like.
+- Typing a name's row in capitals changes no year, unless it's then reported or has `bp.` or `chr.`.
 - `JOHN D. MAY 1870` is reported like `JOHN D. 1870`, since May could be a month. `JOHN D.` with
   `1870` in the row under it is a birth.
 - Dates two spaces after any row of a name are cited at the name's place. A heading isn't another
@@ -135,8 +136,8 @@ These are the rules that neither SPEC.md nor README.md gives.
   beside it, as in `-:-`. One that nothing meets is only in the notes.
 
 ### Marks and captions
-- A capital letter in brackets is always a mark, so `(B)`, `(C)`, `(D)` and `(M)` never stand for
-  `b.`, `c.`, `d.` or `m.`.
+- A capital letter in brackets is always a mark, whatever the letter, so `(B)`, `(C)`, `(D)` and
+  `(M)` never stand for `b.`, `c.`, `d.` or `m.`.
 - Names that share a mark have to agree, ignoring case: one may be the other's first words, and the
   longer is printed.
 - If a line runs from Tom to a stub, and on from its partner to another Tom, they're one man only if

@@ -1,3 +1,4 @@
+// Tests how the words on small charts are gathered into labels, and what each label is read as.
 import ./helpers { grid_of }
 import ./reading
 
