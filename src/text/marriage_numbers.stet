@@ -12,6 +12,9 @@ pub data Numbered { leading: Int?, name: Text, trailing: Int? }
 // Mary". In "3 May 1790" the number is a day.
 pub fn split(text: Str) -> Numbered {
   var numbered = Numbered { leading: none, name: text, trailing: none }
+
+  // Most names have no number, and this is much quicker than looking for each.
+  if not text.has('(') and text.get(0) is not some('1'..='9') { return numbered }
   for number in 1..=9 {
     if text.starts_with("{number} ") and parser.split_before_place(text) is not none { continue }
     if (text.strip_prefix("({number})") else text.strip_prefix("{number} ")) is some(rest) {
